@@ -2,6 +2,7 @@
 // millimeters.
 import math { pi, tau }
 import vectors { Vec3, vec3 }
+import extra/space { Quat }
 
 pub type Vector = Vec3<F64>
 
@@ -50,6 +51,20 @@ pub data Frame {
 
 pub fn Frame.point(self, right: F64, up: F64, out: F64) -> Vector {
   @origin + @right * right + @up * up + @out * out
+}
+
+// Swings the frame so that `out` leans by `tilt` toward `azimuth`, which goes from `up` at 0 to
+// `right` at 90. Both are in degrees.
+pub fn Frame.leaned(self, tilt: F64, azimuth: F64) -> Frame {
+  toward = @up * azimuth.to_radians().cos() + @right * azimuth.to_radians().sin()
+  turn = Quat.from_axis_angle(@out.cross(toward), tilt.to_radians())
+    else panic("a frame's axes are at right angles")
+  Frame {
+    origin: @origin,
+    right: turn.rotate(@right),
+    up: turn.rotate(@up),
+    out: turn.rotate(@out),
+  }
 }
 
 // A cut across a solid, at some distance along a frame's `out` axis.

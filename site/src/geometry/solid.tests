@@ -1,4 +1,4 @@
-pub fn cube(x: F64, y: F64, z: F64, side: F64) -> Solid {
+fn cube(x: F64, y: F64, z: F64, side: F64) -> Solid {
   Solid.box(Frame { origin: vec3(x, y, z) }, side, side, -side / 2.0, side / 2.0)
 }
 

@@ -1,0 +1,115 @@
+// Tests a cone against a solid. The answer is worked out from each edge, with no sampling, so even
+// a thin boom is found.
+import ./solid { Facet, Frame, Plane, Polygon, Solid, Vector }
+
+// A solid that comes less than this many degrees into a cone only grazes it.
+const grazing = 0.000001
+
+// A cone starts as a disc round the frame's origin, and widens along the frame's `out` axis.
+pub data Cone {
+  frame: Frame,
+  radius: F64,      // This is the disc's.
+  half_angle: F64,  // It's in degrees.
+  reach: F64?,      // It's measured along the axis. Without one, the cone has no end.
+}
+
+// A point, and the half-angle of the narrowest cone that would get to it.
+pub data Approach { point: Vector, angle: F64 }
+
+// The solid's deepest point in the cone, or none if the cone is clear of it.
+pub fn Cone.intrusion(self, solid: Solid) -> Approach? {
+  if @misses_ball(solid.center, solid.radius) { return none }
+  nearest = try @approach(solid)
+  if nearest.angle < @half_angle - grazing { nearest } else { none }
+}
+
+pub fn Cone.radius_at(self, distance: F64) -> F64 {
+  @radius + distance * @half_angle.to_radians().tan()
+}
+
+// A point's distance along the axis, and its offset from the axis.
+fn Cone.split(self, point: Vector) -> (F64, Vector) {
+  offset = point - @frame.origin
+  along = offset.dot(@frame.out)
+  (along, offset - @frame.out * along)
+}
+
+// Most solids are nowhere near most cones, and this rules those out quickly.
+fn Cone.misses_ball(self, center: Vector, radius: F64) -> Bool {
+  (along, aside) = @split(center)
+  gap = (aside.length() - @radius_at(along)) * @half_angle.to_radians().cos()
+  along < -radius or gap > radius
+}
+
+// The point of the solid that a widening cone would meet first. It's none if all of the solid is
+// behind the cone or out of its reach.
+fn Cone.approach(self, solid: Solid) -> Approach? {
+  if solid.contains(@frame.origin) { return Approach { point: @frame.origin, angle: 0.0 } }
+  points = solid.facets.flat_map(facet => @candidates(facet))
+  points.map(point => @approach_to(point)).min_by(approach => approach.angle)
+}
+
+fn Cone.approach_to(self, point: Vector) -> Approach {
+  (along, aside) = @split(point)
+  angle = max(aside.length() - @radius, 0.0).atan2(along.abs()).to_degrees()
+  Approach { point, angle }
+}
+
+// A few points of a facet, one of which is its nearest to the cone. Unless the axis goes through
+// the facet, the nearest is on an edge.
+fn Cone.candidates(self, facet: Facet) -> List<Vector> {
+  if @crossing(facet) is some(point) { return [point] }
+  corners = @within_reach(facet.corners)
+  var points = List<Vector>()
+  for i, from in corners {
+    to = corners[(i + 1) % corners.size]
+    points.push(from)
+    for fraction in @turning_points(from, to) {
+      if 0.0 < fraction < 1.0 { points.push(from.mix(to, fraction)) }
+    }
+  }
+
+  points
+}
+
+// The part of a polygon that's ahead of the disc, and within reach.
+pub fn Cone.within_reach(self, polygon: [Vector]) -> Polygon {
+  ahead = Plane.through(@frame.origin, @frame.out * -1.0).clip(polygon)
+  reach = @reach else return ahead
+  Plane.through(@frame.point(0.0, 0.0, reach), @frame.out).clip(ahead)
+}
+
+// Where the cone's axis goes through a facet, if it does.
+fn Cone.crossing(self, facet: Facet) -> Vector? {
+  distance = -facet.plane.height_of(@frame.origin) / facet.plane.normal.dot(@frame.out)
+  if not (0.0 <= distance <= (@reach else F64.max_value())) { return none }
+  point = @frame.point(0.0, 0.0, distance)
+  for i, from in facet.corners {
+    edge = facet.corners[(i + 1) % facet.corners.size] - from
+    if edge.cross(point - from).dot(facet.plane.normal) < 0.0 { return none }
+  }
+
+  point
+}
+
+// The fractions of the way along an edge at which its angle may be least.
+//
+// At the fraction t, the squared distance from the axis is s = a·t² + 2b·t + c, and the distance
+// along it is z + rise·t. The angle's tangent is (√s − radius) / (z + rise·t). Its slope is zero
+// where (p·t + q)² = k·s, which gives two fractions. The third is where s is least, for an edge
+// that passes straight in front of the disc. One that doesn't exist comes out as NaN or infinite.
+fn Cone.turning_points(self, from: Vector, to: Vector) -> [F64; 3] {
+  ((z, start), (end_z, end)) = (@split(from), @split(to))
+  (rise, step) = (end_z - z, end - start)
+  (a, b, c) = (step.dot(step), step.dot(start), start.dot(start))
+  (p, q, k) = (a * z - b * rise, b * z - c * rise, (rise * @radius).powi(2))
+  (first, second) = roots(p * p - k * a, p * q - k * b, q * q - k * c)
+  [first, second, -b / a]
+}
+
+// The roots of a·t² + 2b·t + c, in the form that stays accurate when `a` is nearly zero. Rounding
+// can make a double root look like none, so a discriminant below zero counts as zero.
+fn roots(a: F64, b: F64, c: F64) -> (F64, F64) {
+  larger = -(b + max(b * b - a * c, 0.0).sqrt().copysign(b))
+  (larger / a, c / larger)
+}

@@ -1,0 +1,95 @@
+import random
+import vectors { vec3 }
+
+fn upward(half_angle: F64, radius: F64 = 0.0, reach: F64? = none) -> Cone {
+  Cone { frame: Frame {}, radius, half_angle, reach }
+}
+
+// A box from x = left to x = right, which runs a long way in y.
+fn bar(left: F64, right: F64, bottom: F64, top: F64) -> Solid {
+  Solid.box(
+    Frame { origin: vec3((left + right) / 2.0, 700.0, 0.0) },
+    right - left,
+    9000.0,
+    bottom,
+    top,
+  )
+}
+
+fn angle_of(found: Approach?) -> Text { found.map(it => it.angle.to_fixed(2)) else "clear" }
+
+test "an edge is found though both of its ends are far outside the cone" {
+  wire = bar(100.0, 101.0, 99.0, 100.0)
+  expect angle_of(upward(46.0).intrusion(wire)) == "45.00"
+  expect angle_of(upward(each(44.0, 45.0)).intrusion(wire)) == "clear"
+}
+
+test "a wall is found though all of its edges are outside the cone" {
+  expect angle_of(upward(1.0).intrusion(bar(-900.0, 800.0, 100.0, 110.0))) == "0.00"
+}
+
+test "a wide aperture sees what a point would miss" {
+  post = bar(100.0, 110.0, 0.0, 100.0)
+  expect angle_of(upward(30.0).intrusion(post)) == "clear"
+  expect angle_of(upward(30.0, radius: 50.0).intrusion(post)) == "26.57"
+  expect angle_of(upward(1.0, radius: 105.0).intrusion(post)) == "0.00"
+}
+
+test "nothing behind the cone or beyond its reach counts" {
+  expect upward(85.0, radius: 50.0).intrusion(bar(-900.0, 900.0, -20.0, -1.0)) is none
+  expect upward(30.0, reach: 99.0).intrusion(bar(-900.0, 900.0, 100.0, 110.0)) is none
+  expect angle_of(upward(60.0, reach: 100.0).intrusion(bar(100.0, 110.0, 0.0, 900.0))) == "45.00"
+}
+
+test "a cone that's wholly inside a solid is obstructed" {
+  expect angle_of(upward(5.0, reach: 10.0).intrusion(bar(-99.0, 99.0, -99.0, 99.0))) == "0.00"
+}
+
+// The least angle among many points of the solid's surface, by the plain definition of a cone.
+fn sampled_angle(cone: Cone, solid: Solid) -> F64 {
+  var least = 90.0
+  for facet in solid.facets {
+    [a, b, c, d] = facet.corners else panic("a box's sides have four corners")
+    for i in 0..=60 {
+      for j in 0..=60 {
+        (s, t) = (F64(i) / 60.0, F64(j) / 60.0)
+        least = min(least, plain_angle(cone, a.mix(b, s).mix(d.mix(c, s), t)))
+      }
+    }
+  }
+
+  least
+}
+
+fn plain_angle(cone: Cone, point: Vector) -> F64 {
+  offset = point - cone.frame.origin
+  along = offset.dot(cone.frame.out)
+  if along < -1e-6 or along > (cone.reach else 1e9) + 1e-6 { return 90.0 }
+  aside = offset.dot(cone.frame.right).hypot(offset.dot(cone.frame.up)) - cone.radius
+  if aside <= 1e-6 { 0.0 } else { (aside / max(along, 1e-12)).atan().to_degrees() }
+}
+
+test "each intrusion is a real point, and no sampled point is deeper" (seed: u32) {
+  var rng = random.new(seed)
+  for _ in 0..10 {
+    n = List.filled_by(15, _ => rng.float())
+    cone = Cone {
+      frame: Frame { origin: vec3(30.0, -20.0, 10.0) }.leaned(n[0] * 60.0, n[1] * 360.0),
+      radius: max(n[2] * 150.0 - 50.0, 0.0),
+      half_angle: 1.0 + n[3] * 84.0,
+      reach: if n[4] < 0.5 { none } else { n[5] * 600.0 },
+    }
+
+    origin = vec3(n[6] - 0.5, n[7] - 0.5, n[8] - 0.3) * 900.0
+    frame = Frame { origin }.leaned(n[9] * 180.0, n[10] * 360.0)
+    box = Solid.box(frame, 1.0 + n[11] * 900.0, 1.0 + n[12] * 300.0, 0.0, 1.0 + n[13] * 100.0)
+
+    found = cone.intrusion(box)
+    expect sampled_angle(cone, box) > (found?.angle else cone.half_angle) - 0.0001
+    if found is some(approach) {
+      expect box.facets.all(facet => facet.plane.height_of(approach.point) < 0.0001)
+      expect plain_angle(cone, approach.point).is_near(approach.angle, 0.0001)
+      expect approach.angle < cone.half_angle
+    }
+  }
+}
