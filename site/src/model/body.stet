@@ -1,0 +1,67 @@
+// The satellite's body is a box. Coordinates are in millimeters from its center.
+import json { Json }
+import vectors { vec3 }
+import ../geometry/solid { Frame, Solid, Vector }
+
+// A face is named for the axis that points out of it. `right` and `up` are the directions in which
+// it runs on the unfolded sheet, where it's seen from outside.
+pub table Face | label: Str | nickname: Str | right: Face | up: Face {
+  plus_x       | "+X"       | "front"       | :plus_y     | :plus_z
+  minus_x      | "−X"       | "back"        | :minus_y    | :plus_z
+  plus_y       | "+Y"       | "wing side"   | :minus_x    | :plus_z
+  minus_y      | "−Y"       | "wing side"   | :plus_x     | :plus_z
+  plus_z       | "+Z"       | "top"         | :plus_y     | :minus_x
+  minus_z      | "−Z"       | "bottom"      | :plus_y     | :plus_x
+}
+
+pub Face is Json
+
+pub fn Face.normal(self) -> Vector {
+  match self {
+    :plus_x => vec3(1.0, 0.0, 0.0)
+    :minus_x => vec3(-1.0, 0.0, 0.0)
+    :plus_y => vec3(0.0, 1.0, 0.0)
+    :minus_y => vec3(0.0, -1.0, 0.0)
+    :plus_z => vec3(0.0, 0.0, 1.0)
+    :minus_z => vec3(0.0, 0.0, -1.0)
+  }
+}
+
+pub type Side = Int where 100 <= it <= 4000, "Enter a whole number from 100 to 4000."
+
+pub data Body { x: Side, y: Side, z: Side }
+pub Body is Json
+
+// The body's size along the axis that points out of this face.
+pub fn Body.size_along(self, face: Face) -> Side {
+  match face {
+    :plus_x | :minus_x => @x
+    :plus_y | :minus_y => @y
+    :plus_z | :minus_z => @z
+  }
+}
+
+// A face's width and height on the unfolded sheet.
+pub fn Body.face_size(self, face: Face) -> (Side, Side) {
+  (@size_along(face.right), @size_along(face.up))
+}
+
+// The frame at the center of a face.
+pub fn Body.frame(self, face: Face) -> Frame {
+  origin = face.normal() * (F64(@size_along(face)) / 2.0)
+  Frame { origin, right: face.right.normal(), up: face.up.normal(), out: face.normal() }
+}
+
+pub fn Body.solid(self) -> Solid {
+  Solid.box(Frame {}, F64(@x), F64(@y), F64(@z) / -2.0, F64(@z) / 2.0)
+}
+
+pub type Offset = Int where -2000 <= it <= 2000, "Enter a whole number from -2000 to 2000."
+
+// A point on the body, measured from the center of its face.
+pub data Spot { face: Face, right: Offset = 0, up: Offset = 0 }
+pub Spot is Json
+
+pub fn Body.point_at(self, spot: Spot) -> Vector {
+  @frame(spot.face).point(F64(spot.right), F64(spot.up), 0.0)
+}

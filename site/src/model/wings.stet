@@ -1,0 +1,61 @@
+// The two solar wings. Folded, each is a stack of panels that stands just off a Y face. Deployed,
+// it's a row of panels on a boom, and turns about the Y axis.
+import json { Json }
+import vectors { vec3 }
+import ../geometry/solid { Frame, Solid }
+import ./body { Body, Face, Side }
+
+pub const wing_faces: List<Face> = [:plus_y, :minus_y]
+
+// Equipment that's no taller than this fits under a folded wing.
+pub const standoff = 80.0
+pub const boom_width = 50.0
+const panel_thickness = 20.0
+
+// At 0° the cells face +Z, and at 90° they face +X. Half a turn leaves a wing in the same space.
+pub type WingAngle = Int where 0 <= it <= 179, "Enter a whole number from 0 to 179."
+
+// A position of the wings.
+pub type Pose = folded | deployed(WingAngle)
+pub Pose is Json
+
+pub fn Pose.label(self) -> Text {
+  match self {
+    :folded => "Folded"
+    :deployed(angle) => "Deployed {angle}°"
+  }
+}
+
+pub type PanelCount = Int where 1 <= it <= 6, "Enter a whole number from 1 to 6."
+
+// A panel's length runs along Z when it's folded, and along the wing when it's deployed.
+pub data Wings { panels: PanelCount, panel_width: Side, panel_length: Side, boom: Side }
+pub Wings is Json
+
+// What holds the wing to the center of its face. Only a stub of it shows while the wing is folded.
+pub fn Wings.boom_solid(self, body: Body, face: Face, pose: Pose) -> Solid {
+  length = if pose is :folded { standoff } else { F64(@boom) }
+  Solid.box(root(body, face, pose), boom_width, boom_width, 0.0, length)
+}
+
+pub fn Wings.panel_solids(self, body: Body, face: Face, pose: Pose) -> List<Solid> {
+  (start, step, across) = match pose {
+    :folded => (standoff, panel_thickness, F64(@panel_length))
+    :deployed(_) => (F64(@boom), F64(@panel_length), panel_thickness)
+  }
+
+  frame = root(body, face, pose)
+  List.filled_by(@panels, i => {
+    from = start + step * F64(i)
+    Solid.box(frame, F64(@panel_width), across, from, from + step)
+  })
+}
+
+// The frame where a wing meets the body. Once it's deployed, its cells face `up`.
+fn root(body: Body, face: Face, pose: Pose) -> Frame {
+  frame = body.frame(face)
+  :deployed(angle) = pose else return frame
+  turn = F64(angle).to_radians()
+  up = vec3(turn.sin(), 0.0, turn.cos())
+  Frame { ..frame, right: up.cross(frame.out), up }
+}
