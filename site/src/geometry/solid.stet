@@ -72,7 +72,7 @@ pub data Section { at: F64, width: F64, length: F64 }
 
 // The polygon's sides touch the section's ellipse from outside. So four sides make a rectangle, and
 // a round part is never smaller than the real one.
-fn Section.corners(self, frame: Frame, sides: Int) -> Polygon {
+pub fn Section.corners(self, frame: Frame, sides: Int) -> Polygon {
   stretch = 0.5 / (pi / F64(sides)).cos()
   List.filled_by(sides, i => {
     angle = tau * (F64(i) + 0.5) / F64(sides)

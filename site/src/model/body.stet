@@ -65,3 +65,9 @@ pub Spot is Json
 pub fn Body.point_at(self, spot: Spot) -> Vector {
   @frame(spot.face).point(F64(spot.right), F64(spot.up), 0.0)
 }
+
+// Whether a spot is within the edges of its face.
+pub fn Body.has_spot(self, spot: Spot) -> Bool {
+  (width, height) = @face_size(spot.face)
+  2 * spot.right.abs() <= width and 2 * spot.up.abs() <= height
+}

@@ -1,0 +1,97 @@
+// One piece of equipment: what it is, where it sits, where it points and when it operates.
+import json { Json }
+import ./body { Body, Spot }
+import ./wings { Pose }
+
+// What an item's cone is. A view has no end, and exhaust only matters as far as its reach.
+pub type Beam = view | exhaust | nothing
+
+pub table Kind | label: Str    | beam: Beam | is_round: Bool {
+  antenna      | "Antenna"     | :view      | true
+  star_camera  | "Star camera" | :view      | true
+  radiator     | "Radiator"    | :view      | false
+  thruster     | "Thruster"    | :exhaust   | true
+  instrument   | "Instrument"  | :view      | false
+  box          | "Box"         | :nothing   | false
+}
+
+pub Kind is Json
+
+pub type Name = Text where 1 <= it.char_count() <= 24, "Use from 1 to 24 characters."
+pub type Extent = Int where 10 <= it <= 3000, "Enter a whole number from 10 to 3000."
+pub type Reach = Int where 100 <= it <= 20_000, "Enter a whole number from 100 to 20000."
+pub type HalfAngle = Int where 1 <= it <= 85, "Enter a whole number from 1 to 85."
+pub type Tilt = Int where 0 <= it <= 90, "Enter a whole number from 0 to 90."
+pub type Azimuth = Int where 0 <= it <= 359, "Enter a whole number from 0 to 359."
+
+// The tilt is from straight out of the face. The azimuth says which way it leans, clockwise from
+// the top of the unfolded sheet.
+pub data Aim { tilt: Tilt = 0, azimuth: Azimuth = 0 }
+pub Aim is Json
+
+pub data Item {
+  key id: u32,
+  name: Name,
+  kind: Kind,
+  spot: Spot,
+  aim: Aim = Aim {},
+  width: Extent,
+  length: Extent,  // A round item goes by its width alone.
+  height: Extent,
+  half_angle: HalfAngle,
+  reach: Reach = 2000,
+  operates: List<Pose> = [],
+}
+
+pub Item is Json
+
+// The width, length, height and half-angle with which each kind starts.
+table usual_shape(kind: Kind) -> (Extent, Extent, Extent, HalfAngle) {
+  :antenna     => (400, 400, 260, 10)
+  :star_camera => (140, 140, 240, 25)
+  :radiator    => (500, 360, 40, 50)
+  :thruster    => (100, 100, 160, 25)
+  :instrument  => (260, 260, 320, 15)
+  :box         => (260, 200, 180, 1)
+}
+
+// A typical item of its kind, in the middle of the top face. It doesn't operate yet.
+pub fn Item.new(id: u32, take name: Name, kind: Kind) -> Item {
+  (width, length, height, half_angle) = usual_shape(kind)
+  Item { id, name, kind, spot: Spot { face: :plus_z }, width, length, height, half_angle }
+}
+
+pub fn Item.has_cone(self) -> Bool { @kind.beam != :nothing }
+
+pub fn Item.operates_in(self, pose: Pose) -> Bool { @has_cone() and @operates.has(pose) }
+
+pub fn Item.set_operating(edit self, pose: Pose, is_on: Bool) {
+  claim @operates.has(pose) == is_on
+  claim every other: Pose {
+    other == pose or @operates.has(other) == (old @operates).has(other)
+  }
+
+  claim identical(self, Item { ..old self, operates: @operates })
+
+  @operates.retain(other => other != pose)
+  if is_on { @operates.push(pose) }
+}
+
+// How much of the sheet the item covers, across and then up, while it points straight out.
+pub fn Item.footprint(self) -> (Extent, Extent) {
+  (@width, if @kind.is_round { @width } else { @length })
+}
+
+// The nearest spot to this one at which the item's footprint is all on the face. If the item is
+// larger than the face, it's centered.
+pub fn Item.fitted_spot(self, body: Body, wanted: Spot) -> Spot {
+  claim result.face == wanted.face and body.has_spot(result)
+
+  ((face_width, face_height), (width, length)) = (body.face_size(wanted.face), @footprint())
+  (across, up) = (max((face_width - width) / 2, 0), max((face_height - length) / 2, 0))
+  Spot {
+    face: wanted.face,
+    right: wanted.right.clamp(-across, across),
+    up: wanted.up.clamp(-up, up),
+  }
+}

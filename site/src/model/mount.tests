@@ -1,0 +1,38 @@
+import vectors { vec3 }
+import ../geometry/solid { Vector }
+import ./body { Face, Spot }
+import ./item { Aim }
+
+const bus = Body { x: 1000, y: 800, z: 1200 }
+
+fn is_near(point: Vector, x: F64, y: F64, z: F64) -> Bool {
+  (point - vec3(x, y, z)).length() < 0.001
+}
+
+test "the cone of an upright item starts at its full height" {
+  camera = Item { ..Item(1, "A", :star_camera), spot: Spot { face: :minus_x, right: 100, up: 50 } }
+  found = cone_of(bus, camera)
+  expect is_near(found.frame.origin, -740.0, -100.0, 50.0)
+  expect is_near(found.frame.out, -1.0, 0.0, 0.0)
+  expect (found.radius, found.half_angle) == (70.0, 25.0)
+}
+
+test "only exhaust has a reach" {
+  expect cone_of(bus, Item(1, "A", :thruster)).reach == 2000.0
+  expect cone_of(bus, Item(1, "A", :antenna)).reach is none
+}
+
+fn axis(face: Face, aim: Aim) -> Vector {
+  cone_of(bus, Item { ..Item(1, "A", :antenna), spot: Spot { face }, aim }).frame.out
+}
+
+test "an azimuth goes clockwise from the top of the sheet" {
+  expect is_near(axis(:plus_x, Aim { tilt: 30, azimuth: 0 }), 0.866, 0.0, 0.5)
+  expect is_near(axis(:plus_x, Aim { tilt: 30, azimuth: 90 }), 0.866, 0.5, 0.0)
+  expect is_near(axis(:plus_z, Aim { tilt: 90, azimuth: 180 }), 1.0, 0.0, 0.0)
+}
+
+test "no item digs into the body, however it leans" (any_item: Item) {
+  mounted = Mount(bus, Item { ..any_item, spot: any_item.fitted_spot(bus, any_item.spot) })
+  expect not mounted.head.overlaps(bus.solid()) and not mounted.post.overlaps(bus.solid())
+}
