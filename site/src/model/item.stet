@@ -65,16 +65,18 @@ pub fn Item.has_cone(self) -> Bool { @kind.beam != :nothing }
 
 pub fn Item.operates_in(self, pose: Pose) -> Bool { @has_cone() and @operates.has(pose) }
 
-pub fn Item.set_operating(edit self, pose: Pose, is_on: Bool) {
-  claim @operates.has(pose) == is_on
+// The same item, switched on or off in one wing position.
+pub fn Item.with_operating(self, pose: Pose, is_on: Bool) -> Item {
+  claim result.operates.has(pose) == is_on
   claim every other: Pose {
-    other == pose or @operates.has(other) == (old @operates).has(other)
+    other == pose or result.operates.has(other) == @operates.has(other)
   }
 
-  claim identical(self, Item { ..old self, operates: @operates })
+  claim identical(result, Item { ..self, operates: result.operates })
 
-  @operates.retain(other => other != pose)
-  if is_on { @operates.push(pose) }
+  var operates = @operates.filter(other => other != pose)
+  if is_on { operates.push(pose) }
+  Item { ..self, operates }
 }
 
 // How much of the sheet the item covers, across and then up, while it points straight out.

@@ -1,0 +1,142 @@
+// A whole satellite, as it's edited and saved.
+import json { Json }
+import ./body { Body }
+import ./item { Item, Kind, Name }
+import ./wings { Pose, WingAngle, Wings }
+
+// Every cone is tested against every item at every angle as the pointer moves, and these limits
+// keep that quick.
+pub const max_items = 40
+pub const max_angles = 12
+
+// The names of the parts that aren't equipment.
+const reserved_names: List<Text> = ["Body", "+Y wing", "−Y wing"]
+
+pub type Refusal =
+  | name_taken
+  | id_taken
+  | too_many_items
+  | angle_taken
+  | too_many_angles
+  | last_angle
+
+pub type Design {
+  pub readonly body: Body,
+  pub readonly wings: Wings,
+  pub readonly angles: List<WingAngle>,
+  pub readonly items: List<Item>,
+}
+  claim @items.size <= max_items and 1 <= @angles.size <= max_angles
+  // A conflict can't be ambiguous, since no two items share an id or a name.
+  // allow(slow-guard): There are at most max_items.
+  claim every i, a in @items {
+    every j, b in @items { i == j or (a.id != b.id and a.name != b.name) }
+  }
+  claim every item in @items { not reserved_names.has(item.name) }
+  // No item is mounted on thin air.
+  claim every item in @items { @body.has_spot(item.spot) }
+  // allow(slow-guard): There are at most max_angles.
+  claim every j in 0..@angles.size {
+    every i in 0..j { @angles[i] < @angles[j] }
+  }
+
+pub Design is Json
+
+// A body with wings and no equipment.
+pub fn Design.new() -> Design {
+  Design {
+    body: Body { x: 1000, y: 1000, z: 1200 },
+    wings: Wings { panels: 2, panel_width: 900, panel_length: 800, boom: 300 },
+    angles: [0, 45, 90, 135],
+    items: [],
+  }
+}
+
+pub fn Design.poses(self) -> List<Pose> {
+  claim result.has(:folded)
+  claim every angle: WingAngle { result.has(:deployed(angle)) == @angles.has(angle) }
+
+  [Pose.folded] + @angles.map(angle => Pose.deployed(angle))
+}
+
+pub fn Design.item(self, id: u32) -> Item? { @items.first_where(item => item.id == id) }
+
+pub fn Design.unused_id(self) -> u32 {
+  var id: u32 = 1
+  while @items.any(item => item.id == id) { id += 1 }
+  id
+}
+
+pub fn Design.unused_name(self, kind: Kind) -> Name {
+  var number = 1
+  while @items.any(item => item.name == "{kind.label} {number}") { number += 1 }
+  "{kind.label} {number}"
+}
+
+pub fn Design.add(edit self, item: Item) {
+  claim if fails { identical(self, old self) }
+
+  if @items.size >= max_items { fail Refusal.too_many_items }
+  if @items.any(other => other.id == item.id) { fail Refusal.id_taken }
+  @items.push(@admit(item))
+}
+
+// Puts this item in place of the one with its id, if there's one.
+pub fn Design.update(edit self, item: Item) {
+  claim if fails { identical(self, old self) }
+
+  index = @items.find_where(other => other.id == item.id) else return
+  @items[index] = @admit(item)
+}
+
+fn Design.admit(self, item: Item) -> Item {
+  is_taken = @items.any(other => other.id != item.id and other.name == item.name)
+  if is_taken or reserved_names.has(item.name) { fail Refusal.name_taken }
+  Item { ..item, spot: item.fitted_spot(@body, item.spot) }
+}
+
+pub fn Design.remove(edit self, id: u32) {
+  index = @items.find_where(item => item.id == id) else return
+  _ = @items.remove(index)
+}
+
+// Items that a smaller face would leave behind are moved in with its edges.
+pub fn Design.resize(edit self, body: Body) {
+  @items = @items.map(item => Item { ..item, spot: item.fitted_spot(body, item.spot) })
+  @body = body
+}
+
+pub fn Design.set_wings(edit self, wings: Wings) { @wings = wings }
+
+// An item that operates at any deployed angle starts out operating at the new one too, since a
+// false alarm does less harm than a conflict that's never checked.
+pub fn Design.add_angle(edit self, angle: WingAngle) {
+  claim if fails { identical(self, old self) } else { @angles.has(angle) }
+  claim keeps_duties(old @items, @items, :deployed(angle))
+
+  if @angles.has(angle) { fail Refusal.angle_taken }
+  if @angles.size >= max_angles { fail Refusal.too_many_angles }
+  @angles.insert(@angles.find_where(other => other > angle) else @angles.size, angle)
+  @items = @items.map(item => {
+    item.with_operating(:deployed(angle), item.operates.any(pose => pose != :folded))
+  })
+}
+
+pub fn Design.remove_angle(edit self, angle: WingAngle) {
+  claim if fails { identical(self, old self) } else { not @angles.has(angle) }
+  claim keeps_duties(old @items, @items, :deployed(angle))
+
+  index = @angles.find(angle) else return
+  if @angles.size == 1 { fail Refusal.last_angle }
+  _ = @angles.remove(index)
+  @items = @items.map(item => item.with_operating(:deployed(angle), false))
+}
+
+// Whether each item operates just where it did before, apart from in one wing position.
+spec fn keeps_duties(before: [Item], after: [Item], changed: Pose) -> Bool {
+  before.size == after.size and every i in 0..before.size {
+    every pose: Pose {
+      pose == changed or after[i].operates_in(pose) == before[i].operates_in(pose)
+    }
+  }
+}

@@ -1,0 +1,53 @@
+import ./body { Spot }
+
+pub fn design_of(items: [Item]) -> Design {
+  var design = Design()
+  for item in items { design.add(item) }
+  design
+}
+
+test "a name can't be used twice, or be that of a wing" {
+  var design = design_of([Item(1, "Antenna 1", :antenna), Item(2, "B", :box)])
+  expect design.update(Item(2, each("Antenna 1", "+Y wing"), :box)) fails Refusal.name_taken
+  expect (design.unused_id(), design.unused_name(:antenna)) == (3, "Antenna 2")
+}
+
+test "a smaller body brings its items in" {
+  var design = design_of([
+    Item { ..Item(1, "A", :thruster), spot: Spot { face: :plus_x, right: 450, up: -100 } },
+  ])
+  design.resize(Body { x: 1000, y: 400, z: 1200 })
+  expect design.items[0].spot == Spot { face: :plus_x, right: 150, up: -100 }
+}
+
+test "a new angle is checked for the items that operate deployed, and no others" {
+  var design = design_of([
+    Item { ..Item(1, "A", :antenna), operates: [:folded] },
+    Item { ..Item(2, "B", :antenna), operates: [:deployed(90)] },
+  ])
+  design.add_angle(60)
+  expect design.angles == [0, 45, 60, 90, 135]
+  expect design.items.map(item => item.operates_in(:deployed(60))) == [false, true]
+  expect design.add_angle(60) fails Refusal.angle_taken
+}
+
+test "the last deployed angle stays" {
+  var design = Design()
+  for angle in [0, 45, 135] { design.remove_angle(angle) }
+  expect design.remove_angle(90) fails Refusal.last_angle
+  expect design.poses() == [:folded, :deployed(90)]
+}
+
+test "a file that breaks a rule isn't read" {
+  design = design_of([Item(1, "A", :antenna), Item(2, "B", :box)])
+  text = json.encode(design)
+  expect json.try_decode<Design>(text) == design
+  (good, bad) = each(
+    (`"B"`, `"A"`),
+    (`"id":2`, `"id":1`),
+    (`"right":0`, `"right":501`),
+    (`[0,45`, `[45,45`),
+    (`"tilt":0`, `"tilt":91`),
+  )
+  expect json.try_decode<Design>(text.replace(good, bad)) is none
+}
