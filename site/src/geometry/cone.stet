@@ -16,8 +16,13 @@ pub data Cone {
 // A point, and the half-angle of the narrowest cone that would get to it.
 pub data Approach { point: Vector, angle: F64 }
 
+// The deepest point that any of the solids has in the cone, or none if it's clear of them all.
+pub fn Cone.deepest(self, solids: [Solid]) -> Approach? {
+  solids.filter_map(solid => @intrusion(solid)).min_by(approach => approach.angle)
+}
+
 // The solid's deepest point in the cone, or none if the cone is clear of it.
-pub fn Cone.intrusion(self, solid: Solid) -> Approach? {
+fn Cone.intrusion(self, solid: Solid) -> Approach? {
   if @misses_ball(solid.center, solid.radius) { return none }
   nearest = try @approach(solid)
   if nearest.angle < @half_angle - grazing { nearest } else { none }

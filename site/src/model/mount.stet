@@ -45,6 +45,8 @@ pub fn Mount.new(body: Body, item: Item) -> Mount {
   }
 }
 
+pub fn Mount.solids(self) -> List<Solid> { [@post, @head] }
+
 // An item's cone starts as the widest disc that fits on its front.
 pub fn cone_of(body: Body, item: Item) -> Cone {
   (width, length) = item.footprint()

@@ -5,8 +5,6 @@ import vectors { vec3 }
 import ../geometry/solid { Frame, Solid }
 import ./body { Body, Face, Side }
 
-pub const wing_faces: List<Face> = [:plus_y, :minus_y]
-
 // Equipment that's no taller than this fits under a folded wing.
 pub const standoff = 80.0
 pub const boom_width = 50.0

@@ -1,0 +1,89 @@
+// Finds who obstructs whom. Everything is in the body's coordinates by now, so it makes no
+// difference which faces two items are on.
+import ../geometry/cone { Approach }
+import ./design { Design }
+import ./item { Item }
+import ./mount { cone_of }
+import ./parts { Part, Placed, assemble, is_part_of }
+import ./wings { Pose }
+
+// The obstacle is in the source's cone while the wings are in this position.
+pub data Conflict { source: Item, obstacle: Part, pose: Pose }
+
+// What the geometry says of one cone and one part, taken by themselves.
+spec fn is_in_cone(design: Design, it: Conflict) -> Bool {
+  cone_of(design.body, it.source).deepest(it.obstacle.solids(design, it.pose)) is not none
+}
+
+spec fn is_real(design: Design, it: Conflict) -> Bool {
+  it.source.operates_in(it.pose)
+    and is_part_of(design, it.obstacle)
+    and not it.obstacle.is_item(it.source.id)
+    and is_in_cone(design, it)
+}
+
+pub fn find_conflicts(design: Design) -> List<Conflict> {
+  // Every real conflict is reported, and nothing else is.
+  claim every it: Conflict {
+    result.has(it)
+      == (design.poses().has(it.pose) and design.items.has(it.source) and is_real(design, it))
+  }
+
+  // Nobody is sent to mend a cone that's switched off, or an item that obstructs itself.
+  claim every it in result {
+    it.source.operates.has(it.pose) and it.obstacle != :equipment(it.source)
+  }
+
+  var found = List<Conflict>()
+  for pose in design.poses() { found += conflicts_in(design, pose) }
+  found
+}
+
+fn conflicts_in(design: Design, pose: Pose) -> List<Conflict> {
+  claim every it: Conflict {
+    result.has(it) == (it.pose == pose and design.items.has(it.source) and is_real(design, it))
+  }
+
+  placed = assemble(design, pose)
+  var found = List<Conflict>()
+  for source in design.items { found += conflicts_of(design, source, pose, placed) }
+  found
+}
+
+fn conflicts_of(design: Design, source: Item, pose: Pose, placed: [Placed]) -> List<Conflict> {
+  proved require parts.is_assembly(placed, design, pose)
+  claim every it: Conflict {
+    result.has(it) == (it.pose == pose and it.source == source and is_real(design, it))
+  }
+
+  var found = List<Conflict>()
+  if not source.operates_in(pose) { return found }
+  source_cone = cone_of(design.body, source)
+  for done, other in placed {
+    invariant every it in found {
+      it.pose == pose and it.source == source and is_real(design, it)
+    }
+
+    invariant every earlier in placed[..done] {
+      it = Conflict { source, obstacle: earlier.part, pose }
+      if is_real(design, it) { found.has(it) }
+    }
+
+    if not other.part.is_item(source.id) and source_cone.deepest(other.solids) is not none {
+      found.push(Conflict { source, obstacle: other.part, pose })
+    }
+  }
+
+  found
+}
+
+// The obstacle's deepest point in the cone.
+pub fn Conflict.approach(self, design: Design) -> Approach {
+  cone_of(design.body, @source).deepest(@obstacle.solids(design, @pose))
+    else panic("a conflict's obstacle is in its cone")
+}
+
+// How many degrees the obstacle comes in from the cone's edge.
+pub fn Conflict.depth(self, design: Design) -> F64 {
+  F64(@source.half_angle) - @approach(design).angle
+}

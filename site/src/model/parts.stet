@@ -1,0 +1,58 @@
+// Puts the whole satellite together, with its wings in one position.
+import ../geometry/solid { Solid }
+import ./body { Face }
+import ./design { Design }
+import ./item { Item }
+import ./mount { Mount }
+import ./wings { Pose }
+
+// Anything that can get in the way.
+pub type Part = equipment(Item) | wing(Face) | body
+
+pub fn Part.label(self) -> Text {
+  match self {
+    :equipment(item) => item.name
+    :wing(face) => "{face.label} wing"
+    :body => "Body"
+  }
+}
+
+pub fn Part.is_item(self, id: u32) -> Bool { self is :equipment(item) and item.id == id }
+
+pub fn Part.solids(self, design: Design, pose: Pose) -> List<Solid> {
+  match self {
+    :equipment(item) => Mount(design.body, item).solids()
+    :wing(face) => [design.wings.boom_solid(design.body, face, pose)]
+      + design.wings.panel_solids(design.body, face, pose)
+    :body => [design.body.solid()]
+  }
+}
+
+pub spec fn is_part_of(design: Design, part: Part) -> Bool {
+  match part {
+    :equipment(item) => design.items.has(item)
+    :wing(face) => face == :plus_y or face == :minus_y
+    :body => true
+  }
+}
+
+fn parts_of(design: Design) -> List<Part> {
+  claim every part: Part { result.has(part) == is_part_of(design, part) }
+
+  design.items.map(item => Part.equipment(item)) + [:wing(:plus_y), :wing(:minus_y), :body]
+}
+
+pub data Placed { part: Part, solids: List<Solid> }
+
+// Whether these are just the design's parts, each with the solids that it has in this pose.
+pub spec fn is_assembly(placed: [Placed], design: Design, pose: Pose) -> Bool {
+  (every part: Part {
+    is_part_of(design, part) == any it in placed { it.part == part }
+  }) and every it in placed { identical(it.solids, it.part.solids(design, pose)) }
+}
+
+pub fn assemble(design: Design, pose: Pose) -> List<Placed> {
+  claim is_assembly(result, design, pose)
+
+  parts_of(design).map(part => Placed { part, solids: part.solids(design, pose) })
+}
