@@ -1,0 +1,63 @@
+// Lays the six faces out flat, as a cross that would fold back into the body. A point on the sheet
+// is measured from its top left corner, in the drawing's own units.
+import vectors { Vec2, vec2 }
+import ../model/body { Body, Face, Spot }
+import ../model/design { Design }
+import ../model/wings { Pose }
+
+pub type Point = Vec2<F64>
+
+pub const sheet_width = 800.0
+pub const sheet_height = 650.0
+const margin = 16.0
+
+// The scale is the number of the drawing's units to a millimeter.
+pub type Sheet { body: Body, pub readonly scale: F64 }
+
+pub fn Sheet.new(body: Body) -> Sheet {
+  across = (sheet_width - 2.0 * margin) / F64(2 * body.x + 2 * body.y)
+  down = (sheet_height - 2.0 * margin) / F64(2 * body.x + body.z)
+  Sheet { body, scale: min(across, down) }
+}
+
+pub fn Sheet.center_of(self, face: Face) -> Point {
+  (x, y, z) = (F64(@body.x), F64(@body.y), F64(@body.z))
+  offset = match face {
+    :minus_y => vec2(-y - x / 2.0, 0.0)
+    :plus_x => vec2(-y / 2.0, 0.0)
+    :plus_y => vec2(x / 2.0, 0.0)
+    :minus_x => vec2(x + y / 2.0, 0.0)
+    :plus_z => vec2(-y / 2.0, -(x + z) / 2.0)
+    :minus_z => vec2(-y / 2.0, (x + z) / 2.0)
+  }
+
+  vec2(sheet_width, sheet_height) / 2.0 + offset * @scale
+}
+
+pub fn Sheet.size_of(self, face: Face) -> Point {
+  (width, height) = @body.face_size(face)
+  vec2(F64(width), F64(height)) * @scale
+}
+
+pub fn Sheet.point_of(self, spot: Spot) -> Point {
+  @center_of(spot.face) + vec2(F64(spot.right), F64(-spot.up)) * @scale
+}
+
+// A wing's outline, as it's seen by someone who looks straight at its face.
+pub fn Sheet.wing_outline(self, design: Design, face: Face, pose: Pose) -> List<Point> {
+  frame = @body.frame(face)
+  inner_end = design.wings.panel_solids(@body, face, pose)[0].facets[0].corners
+  inner_end.map(
+    corner => @center_of(face) + vec2(corner.dot(frame.right), -corner.dot(frame.up)) * @scale
+  )
+}
+
+// The step of length 1 that goes toward an azimuth, which is clockwise from the top of the sheet.
+pub fn toward(azimuth: F64) -> Point {
+  vec2(azimuth.to_radians().sin(), -azimuth.to_radians().cos())
+}
+
+// A closed outline, as SVG's path data.
+pub fn path_of(points: [Point]) -> Text {
+  "M" + points.map(point => "{point.x.round_to(1)} {point.y.round_to(1)}").join("L") + "Z"
+}

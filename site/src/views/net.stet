@@ -1,0 +1,100 @@
+// The unfolded body, with the equipment on its faces.
+import ../drawing/sheet { Sheet, path_of, sheet_height, sheet_width, toward }
+import ../editor
+import ../model/body { Face }
+import ../model/findings { Finding }
+import ../model/item { Item }
+import ../model/wings { boom_width }
+
+live layout = Sheet(editor.design.body)
+
+pub view Net() {
+  <svg
+    id="net"
+    viewBox="0 0 {sheet_width} {sheet_height}"
+    role="group"
+    aria-label="The six faces, unfolded"
+  >
+    for face in Face.all { <FacePanel face={face}/> }
+    <WingOutline face={:plus_y}/>
+    <WingOutline face={:minus_y}/>
+    for finding in editor.shown_findings key finding.sentence() { <Link finding={finding}/> }
+    for item in editor.design.items { <Piece item={item}/> }
+  </svg>
+}
+
+view FacePanel(face: Face) {
+  size = @layout.size_of(face)
+  corner = @layout.center_of(face) - size / 2.0
+
+  <g class="face" transform="translate({corner.x} {corner.y})">
+    <rect width={size.x} height={size.y}/>
+    <text x="8" y="22">
+      {face.label}
+      if size.x > 120.0 { <tspan dx="6">{face.nickname}</tspan> }
+    </text>
+  </g>
+}
+
+view WingOutline(face: Face) {
+  center = @layout.center_of(face)
+
+  <g class="wing-outline">
+    <path d={path_of(@layout.wing_outline(editor.design, face, editor.pose))}/>
+    <circle cx={center.x} cy={center.y} r={boom_width * 0.7 * @layout.scale}/>
+  </g>
+}
+
+// A line from an item to what's in its way.
+view Link(finding: Finding) {
+  from = @layout.point_of(finding.source.spot)
+  to = match finding.obstacle {
+    :equipment(other) => @layout.point_of(other.spot)
+    :wing(face) => @layout.center_of(face)
+    :body => from
+  }
+
+  <line class="trouble-link" x1={from.x} y1={from.y} x2={to.x} y2={to.y}/>
+}
+
+view Piece(item: Item) {
+  center = @layout.point_of(item.spot)
+  width = F64(item.footprint().0) * @layout.scale
+  length = F64(item.footprint().1) * @layout.scale
+
+  <g
+    class="piece kind-{item.kind.name}"
+    class.troubled={editor.shown_findings.any(finding => finding.source.id == item.id)}
+    transform="translate({center.x.round_to(1)} {center.y.round_to(1)})"
+    role="button"
+    tabindex="0"
+    aria-label="{item.name} on {item.spot.face.label}"
+    aria-pressed={editor.selected?.id == item.id}
+    on.focus={editor.select(item.id)}
+  >
+    <Footprint
+      class="halo"
+      width={width + 12.0}
+      length={length + 12.0}
+      is_round={item.kind.is_round}
+    />
+    <Footprint class="shape" width={width} length={length} is_round={item.kind.is_round}/>
+    if item.has_cone() {
+      tip = toward(F64(item.aim.azimuth)) * (F64(item.aim.tilt) / 2.0)
+      <line class="aim" x2={tip.x.round_to(1)} y2={tip.y.round_to(1)}/>
+      <circle class="aim" cx={tip.x} cy={tip.y} r="2.5"/>
+    }
+    <text y={length / 2.0 + 21.0}>{item.name}</text>
+  </g>
+}
+
+view Footprint(width: F64, length: F64, is_round: Bool, ...rect) {
+  <rect
+    x={-width / 2.0}
+    y={-length / 2.0}
+    width={width}
+    height={length}
+    rx={if is_round { width } else { 3.0 }}
+    ...
+  />
+}
