@@ -46,8 +46,8 @@ pub fn Sheet.point_of(self, spot: Spot) -> Point {
 // A wing's outline, as it's seen by someone who looks straight at its face.
 pub fn Sheet.wing_outline(self, design: Design, face: Face, pose: Pose) -> List<Point> {
   frame = @body.frame(face)
-  inner_end = design.wings.panel_solids(@body, face, pose)[0].facets[0].corners
-  inner_end.map(
+  end = design.wings.panel_solids(@body, face, pose)[0].front()
+  end.map(
     corner => @center_of(face) + vec2(corner.dot(frame.right), -corner.dot(frame.up)) * @scale
   )
 }
@@ -59,5 +59,6 @@ pub fn toward(azimuth: F64) -> Point {
 
 // A closed outline, as SVG's path data.
 pub fn path_of(points: [Point]) -> Text {
+  if points.is_empty() { return "" }
   "M" + points.map(point => "{point.x.round_to(1)} {point.y.round_to(1)}").join("L") + "Z"
 }

@@ -1,6 +1,6 @@
 // Tests a cone against a solid. The answer is worked out from each edge, with no sampling, so even
 // a thin boom is found.
-import ./solid { Facet, Frame, Plane, Polygon, Solid, Vector }
+import ./solid { Facet, Frame, Plane, Polygon, Section, Solid, Vector }
 
 // A solid that comes less than this many degrees into a cone only grazes it.
 const grazing = 0.000001
@@ -28,7 +28,14 @@ fn Cone.intrusion(self, solid: Solid) -> Approach? {
   if nearest.angle < @half_angle - grazing { nearest } else { none }
 }
 
-pub fn Cone.radius_at(self, distance: F64) -> F64 {
+// The start of the cone as a solid with many sides. It's only for drawing.
+pub fn Cone.solid(self, length: F64) -> Solid {
+  (start, end) = (2.0 * @radius, 2.0 * @radius_at(length))
+  back = Section { at: 0.0, width: start, length: start }
+  Solid(@frame, back, Section { at: length, width: end, length: end }, sides: 40)
+}
+
+fn Cone.radius_at(self, distance: F64) -> F64 {
   @radius + distance * @half_angle.to_radians().tan()
 }
 
@@ -78,7 +85,7 @@ fn Cone.candidates(self, facet: Facet) -> List<Vector> {
 }
 
 // The part of a polygon that's ahead of the disc, and within reach.
-pub fn Cone.within_reach(self, polygon: [Vector]) -> Polygon {
+fn Cone.within_reach(self, polygon: [Vector]) -> Polygon {
   ahead = Plane.through(@frame.origin, @frame.out * -1.0).clip(polygon)
   reach = @reach else return ahead
   Plane.through(@frame.point(0.0, 0.0, reach), @frame.out).clip(ahead)

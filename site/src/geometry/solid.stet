@@ -116,6 +116,9 @@ pub fn Solid.box(frame: Frame, width: F64, length: F64, from: F64, to: F64) -> S
   Solid(frame, Section { at: from, width, length }, Section { at: to, width, length })
 }
 
+// The end that was made from the front section.
+pub fn Solid.front(self) -> Polygon { @facets[1].corners }
+
 pub fn Solid.contains(self, point: Vector) -> Bool {
   @facets.all(facet => facet.plane.height_of(point) < -touching)
 }
@@ -123,15 +126,16 @@ pub fn Solid.contains(self, point: Vector) -> Bool {
 // Whether two solids share some volume. Touching doesn't count.
 pub fn Solid.overlaps(self, other: Solid) -> Bool {
   if (@center - other.center).length() > @radius + other.radius { return false }
-  other.contains(@center) or other.facets.any(facet => @is_entered_by(facet))
+  other.contains(@center) or other.facets.any(facet => not @clip(facet.corners).is_empty())
 }
 
-fn Solid.is_entered_by(self, facet: Facet) -> Bool {
-  var inside = facet.corners
+// The part of a polygon that's inside the solid.
+pub fn Solid.clip(self, polygon: [Vector]) -> Polygon {
+  var inside: Polygon = polygon
   for side in @facets {
     inside = Plane { ..side.plane, offset: side.plane.offset - touching }.clip(inside)
-    if inside.is_empty() { return false }
+    if inside.is_empty() { break }
   }
 
-  true
+  inside
 }

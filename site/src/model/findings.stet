@@ -22,6 +22,11 @@ pub fn Finding.sentence(self) -> Text { "{@source.name} {@problem.phrase} {@obst
 
 pub fn Finding.arises_in(self, pose: Pose) -> Bool { @cases.any(it => it.pose == pose) }
 
+// Whether this says that something is in the item's cone, in that wing position.
+pub fn Finding.blocks(self, item: Item, pose: Pose) -> Bool {
+  @source.id == item.id and @problem != :collision and @arises_in(pose)
+}
+
 pub fn find_all(design: Design) -> List<Finding> {
   var found = Map<(u32, Problem, Text), Finding>()
   for it in find_conflicts(design) {
@@ -58,9 +63,7 @@ pub fn status_of(findings: [Finding], item: Item, pose: Pose) -> Status {
   claim (result == :off) == not item.operates_in(pose)
 
   if not item.operates_in(pose) { return :off }
-  is_blocked =
-    findings.any(it => it.source.id == item.id and it.problem != :collision and it.arises_in(pose))
-  if is_blocked { :blocked } else { :clear }
+  if findings.any(it => it.blocks(item, pose)) { :blocked } else { :clear }
 }
 
 // A depth that would round to nothing is still shown as something.
