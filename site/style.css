@@ -33,7 +33,14 @@ main {
 }
 
 .panel { background: var(--panel); border: 1px solid var(--line); border-radius: 10px; overflow: hidden; }
-.panel.sheet { grid-area: sheet; }
+.panel.sheet { grid-area: sheet; position: relative; }
+
+.panel.model {
+  grid-area: model;
+  position: relative;
+  min-height: 340px;
+  background: radial-gradient(circle at 50% 45%, #14203c, #05080f 85%);
+}
 
 .caption {
   color: var(--muted-foreground);

@@ -1,3 +1,4 @@
+import ./views/model { Model }
 import ./views/net { Net }
 import ./views/pose_bar { PoseBar }
 
@@ -6,6 +7,7 @@ view Page() {
     <main>
       <PoseBar/>
       <section class="panel sheet" aria-label="Unfolded body"><Net/></section>
+      <section class="panel model" aria-label="Assembled body"><Model/></section>
     </main>
   </div>
 }

@@ -3,6 +3,9 @@ import vectors { vec2, vec3 }
 import ../geometry/solid { Frame, Solid, Vector }
 import ./sheet { Point }
 
+const least_zoom = 0.3
+pub const most_zoom = 8.0
+
 // The yaw goes round Z from +X, and the pitch goes up from there. Both are in degrees.
 pub data Camera { yaw: F64 = 42.0, pitch: F64 = 22.0, zoom: F64 = 1.0 }
 
@@ -10,7 +13,7 @@ pub fn Camera.moved(self, yaw: F64, pitch: F64, zoom: F64) -> Camera {
   Camera {
     yaw: @yaw + yaw,
     pitch: (@pitch + pitch).clamp(-90.0, 90.0),
-    zoom: (@zoom * zoom).clamp(0.3, 8.0),
+    zoom: (@zoom * zoom).clamp(least_zoom, most_zoom),
   }
 }
 

@@ -1,0 +1,26 @@
+import test_tabs { css, open_tab }
+
+with test_tabs
+
+test "the model shows just the cones that operate, and marks each hit" {
+  tab = open_tab("/")
+  expect (tab.count(css(".beam")), tab.count(css(".beam.blocked")), tab.count(css(".hit")))
+    == (7, 2, 2)
+  tab.click("Folded, 1 conflict")
+  expect (tab.count(css(".beam")), tab.count(css(".beam.blocked")), tab.count(css(".hit")))
+    == (3, 1, 1)
+  expect tab.has_text(css(".legend"), "3 cones operating")
+}
+
+test "the model turns while it's dragged, and then stops" {
+  tab = open_tab("/")
+  rim = css(".beam.chosen .rim")
+  first = tab.attribute(rim, "d")
+  tab.point_at(css("#model"), 0.0, 0.0)
+  tab.pointer_down()
+  tab.point_at(css("#model"), 90.0, 20.0)
+  tab.pointer_up()
+  turned = tab.attribute(rim, "d")
+  tab.point_at(css("#model"), -90.0, 20.0)
+  expect turned != first and tab.attribute(rim, "d") == turned
+}
