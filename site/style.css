@@ -11,7 +11,16 @@
   --bad: #ff6b78;
 }
 
-body { background: #070b16; }
+:root, .dark {
+  --background: #070b16;
+  --card: var(--panel);
+  --popover: #131d33;
+  --secondary: #1a2642;
+  --muted: #1a2642;
+  --accent: #22304d;
+  --border: var(--line);
+  --muted-foreground: #9dabc7;
+}
 
 .kind-antenna { --kind: #5cc8ff; }
 .kind-star_camera { --kind: #b99bff; }

@@ -1,13 +1,42 @@
+import extra/zoomable { Zoomable }
+import widgets/shortcuts { Command }
+import widgets/toasts
+import widgets/tooltips
+import ./editor
 import ./views/model { Model }
 import ./views/net { Net }
 import ./views/pose_bar { PoseBar }
+import ./views/top_bar { TopBar }
+
+type Shortcut = undo | redo | cancel
+
+const commands: List<Command<Shortcut>> = [
+  Command { id: :undo, label: "Undo", keys: "mod+z" },
+  Command { id: :redo, label: "Redo", keys: "mod+shift+z" },
+  Command { id: :cancel, label: "Cancel a drag", keys: "escape" },
+]
+
+fn run(shortcut: Shortcut) {
+  match shortcut {
+    :undo => editor.step_back()
+    :redo => editor.step_forward()
+    :cancel => editor.cancel_drag()
+  }
+}
 
 view Page() {
-  <div class="app dark">
+  var listener = shortcuts.Listener()
+
+  <div class="app dark" on.keydown={if @listener.press(event, commands) is some(id) { run(id) }}>
+    <TopBar/>
     <main>
       <PoseBar/>
-      <section class="panel sheet" aria-label="Unfolded body"><Net/></section>
+      <section class="panel sheet" aria-label="Unfolded body">
+        <Zoomable label="Unfolded faces" most={4.0}><Net/></Zoomable>
+      </section>
       <section class="panel model" aria-label="Assembled body"><Model/></section>
     </main>
+    <toasts.ToastList/>
+    <tooltips.Tooltips/>
   </div>
 }

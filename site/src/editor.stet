@@ -1,9 +1,23 @@
 // The page's state: the design, what's selected in it, and the wing position that's shown.
+import storage
+import extra/undo { History }
+import widgets/toasts
 import ./model/findings { find_all }
+import ./model/design { Design, Refusal, max_angles, max_items }
+import ./model/item { Item }
 import ./model/sample { sample_design }
 import ./model/wings { Pose }
 
-pub var design = sample_design()
+// The design as it was after the last finished change.
+live saved = storage.slot("satellite", sample_design(), on.outside_change: forget_history())
+
+// The design as a drag has it so far. It's neither saved nor a step to undo until the drag ends.
+var draft: Design? = none
+var history = History<Design>.new()
+
+pub live design = @draft else @saved.value
+pub live can_undo = @history.can_undo()
+pub live can_redo = @history.can_redo()
 pub live findings = find_all(@design)
 
 var selected_id: u32? = 1
@@ -23,3 +37,72 @@ pub live shown_findings = @findings.filter(finding => finding.arises_in(@pose))
 pub fn select(id: u32?) { @selected_id = id }
 
 pub fn show_pose(wanted: Pose) { @chosen_pose = wanted }
+
+// Makes one change, as one step to undo. If it's refused, this says why and returns false.
+pub fn change(make: fn(edit Design) fails Refusal) -> ignorable Bool {
+  cancel_drag()
+  var next = copy @saved.value
+  make(edit next) catch refusal {
+    toasts.show(explain(refusal), kind: :warning)
+    return false
+  }
+
+  commit(next)
+  true
+}
+
+pub fn change_item(id: u32, make: fn(edit Item)) {
+  var changed = @saved.value.item(id) else return
+  make(edit changed)
+  change(it => it.update(changed))
+}
+
+fn commit(next: Design) {
+  if next == @saved.value { return }
+  @history.record(@saved.value)
+  @saved.set(next)
+}
+
+fn explain(refusal: Refusal) -> Text {
+  match refusal {
+    :name_taken | :id_taken => "Another part already has that name."
+    :too_many_items => "There's room for {max_items} items at most."
+    :angle_taken => "That wing angle is already checked."
+    :too_many_angles => "There's room for {max_angles} wing angles at most."
+    :last_angle => "Keep at least one deployed angle."
+  }
+}
+
+pub fn begin_drag() { @draft = @design }
+
+// This does nothing once the drag has been canceled, though the pointer may still be down.
+pub fn drag_item(id: u32, make: fn(edit Item)) {
+  var next = @draft else return
+  var changed = next.item(id) else return
+  make(edit changed)
+  next.update(changed) catch _ { panic("a drag doesn't rename an item") }
+  @draft = next
+}
+
+pub fn finish_drag() { commit(@draft.take() else return) }
+
+pub fn cancel_drag() { @draft = none }
+
+// In the middle of a drag, Undo takes back just the drag.
+pub fn step_back() {
+  if @draft is not none { return cancel_drag() }
+  var restored = copy @saved.value
+  if @history.undo(edit restored) { @saved.set(restored) }
+}
+
+pub fn step_forward() {
+  cancel_drag()
+  var restored = copy @saved.value
+  if @history.redo(edit restored) { @saved.set(restored) }
+}
+
+// Once another tab has changed the design, finishing a drag or undoing would erase its work.
+fn forget_history() {
+  cancel_drag()
+  @history.clear()
+}

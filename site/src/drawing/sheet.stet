@@ -43,6 +43,25 @@ pub fn Sheet.point_of(self, spot: Spot) -> Point {
   @center_of(spot.face) + vec2(F64(spot.right), F64(-spot.up)) * @scale
 }
 
+// The spot that's nearest to a point, even to one that's off every face. On all but a small body
+// it's rounded to a centimeter, which is about as finely as a hand can place it.
+pub fn Sheet.spot_near(self, point: Point) -> Spot {
+  face =
+    Face.all.min_by(it => (point - @nearest_on(it, point)).length()) else panic("there are six")
+  step = if @scale < 0.5 { 10.0 } else { 1.0 }
+  offset = ((@nearest_on(face, point) - @center_of(face)) / (@scale * step)).map(F64.round) * step
+  Spot {
+    face,
+    right: offset.x.to_int_clamped(-2000, 2000),
+    up: (-offset.y).to_int_clamped(-2000, 2000),
+  }
+}
+
+fn Sheet.nearest_on(self, face: Face, point: Point) -> Point {
+  (center, half) = (@center_of(face), @size_of(face) / 2.0)
+  point.max(center - half).min(center + half)
+}
+
 // A wing's outline, as it's seen by someone who looks straight at its face.
 pub fn Sheet.wing_outline(self, design: Design, face: Face, pose: Pose) -> List<Point> {
   frame = @body.frame(face)

@@ -17,3 +17,8 @@ test "every face of any body is on the sheet" (any_body: Body, face: Face) {
   expect size.x / 2.0 < center.x < sheet_width - size.x / 2.0
   expect size.y / 2.0 < center.y < sheet_height - size.y / 2.0
 }
+
+test "a spot is found again where it's drawn" (face: Face) {
+  spot = Spot { face, right: -390, up: 120 }
+  expect Sheet(bus).spot_near(Sheet(bus).point_of(spot)) == spot
+}

@@ -62,6 +62,14 @@ pub type Offset = Int where -2000 <= it <= 2000, "Enter a whole number from -200
 pub data Spot { face: Face, right: Offset = 0, up: Offset = 0 }
 pub Spot is Json
 
+pub fn Spot.shifted(self, right: Int, up: Int) -> Spot {
+  Spot {
+    face: @face,
+    right: Offset.of(@right + right) else @right,
+    up: Offset.of(@up + up) else @up,
+  }
+}
+
 pub fn Body.point_at(self, spot: Spot) -> Vector {
   @frame(spot.face).point(F64(spot.right), F64(spot.up), 0.0)
 }

@@ -1,12 +1,73 @@
 // The unfolded body, with the equipment on its faces.
-import ../drawing/sheet { Sheet, path_of, sheet_height, sheet_width, toward }
+import page
+import vectors { vec2 }
+import ../drawing/sheet { Point, Sheet, path_of, sheet_height, sheet_width, toward }
 import ../editor
 import ../model/body { Face }
 import ../model/findings { Finding }
 import ../model/item { Item }
 import ../model/wings { boom_width }
 
+// A pointer that moves less than this has only clicked, and the item stays where it is.
+const click_slack = 4.0
+
 live layout = Sheet(editor.design.body)
+
+// The pointer that's dragging an item, and how far the item's center is from it.
+data Grip { pointer: Int, item: u32, start: Point, offset: Point, has_moved: Bool = false }
+
+var grip: Grip? = none
+
+fn point_under(event: PointerEvent) -> Point {
+  box = page.rect("#net") else panic("the event came from inside it")
+  vec2(event.client_x - box.x, event.client_y - box.y) * (sheet_width / box.width)
+}
+
+fn pick_up(item: Item, event: PointerEvent) {
+  // The sheet would otherwise pan under the item.
+  event.stop_propagation()
+  if event.button != 0 { return }
+  start = point_under(event)
+  @grip = Grip {
+    pointer: event.id,
+    item: item.id,
+    start,
+    offset: @layout.point_of(item.spot) - start,
+  }
+
+  editor.select(item.id)
+  editor.begin_drag()
+}
+
+fn carry(event: PointerEvent) {
+  held = @grip else return
+  point = point_under(event)
+  if held.pointer != event.id { return }
+  if not held.has_moved and (point - held.start).length() < click_slack { return }
+  @grip = Grip { ..held, has_moved: true }
+  spot = @layout.spot_near(point + held.offset)
+  editor.drag_item(held.item, it => it.spot = spot)
+}
+
+fn let_go(event: PointerEvent, keeps_move: Bool) {
+  if @grip?.pointer != event.id { return }
+  @grip = none
+  if keeps_move { editor.finish_drag() } else { editor.cancel_drag() }
+}
+
+fn nudge(id: u32, event: KeyEvent) {
+  step = if event.shift { 1 } else { 10 }
+  (right, up) = match event.key {
+    "ArrowLeft" => (-step, 0)
+    "ArrowRight" => (step, 0)
+    "ArrowUp" => (0, step)
+    "ArrowDown" => (0, -step)
+    else => return
+  }
+
+  event.prevent_default()
+  editor.change_item(id, it => it.spot = it.spot.shifted(right, up))
+}
 
 pub view Net() {
   <svg
@@ -27,9 +88,17 @@ view FacePanel(face: Face) {
   size = @layout.size_of(face)
   corner = @layout.center_of(face) - size / 2.0
 
+  // A label goes outside its face if it can, where no item will cover it.
+  label = match face {
+    :plus_x => vec2(8.0, size.y - 10.0)
+    :plus_z => vec2(size.x + 8.0, 16.0)
+    :minus_z => vec2(size.x + 8.0, size.y - 2.0)
+    else => vec2(8.0, -9.0)
+  }
+
   <g class="face" transform="translate({corner.x} {corner.y})">
     <rect width={size.x} height={size.y}/>
-    <text x="8" y="22">
+    <text x={label.x} y={label.y}>
       {face.label}
       if size.x > 120.0 { <tspan dx="6">{face.nickname}</tspan> }
     </text>
@@ -71,6 +140,11 @@ view Piece(item: Item) {
     aria-label="{item.name} on {item.spot.face.label}"
     aria-pressed={editor.selected?.id == item.id}
     on.focus={editor.select(item.id)}
+    on.keydown={nudge(item.id, event)}
+    on.pointerdown={pick_up(item, event)}
+    on.pointermove={carry(event)}
+    on.pointerup={let_go(event, true)}
+    on.pointercancel={let_go(event, false)}
   >
     <Footprint
       class="halo"

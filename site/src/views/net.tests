@@ -1,4 +1,4 @@
-import test_tabs { css, open_tab }
+import test_tabs { BrowserTab, css, open_tab }
 
 with test_tabs
 
@@ -18,4 +18,69 @@ test "the items that are marked follow the wing position" {
   tab.click("Folded, 1 conflict")
   expect tab.texts(css(".piece.troubled")) == ["Launch beacon"]
   expect tab.attribute(css(".trouble-link"), "x2") == "112"
+}
+
+const sheet_target = css("#net")
+
+// Picks up the telescope a little off its center, and holds it over the left of the +X face.
+fn hold_telescope(tab: BrowserTab) {
+  tab.point_at(sheet_target, 362.0, 63.9)
+  tab.pointer_down()
+  tab.point_at(sheet_target, 275.6, 344.2)
+}
+
+test "an item that's dragged to another face stays there, and one Undo brings it back" {
+  tab = open_tab("/")
+  hold_telescope(tab)
+  tab.pointer_up()
+  expect tab.attribute("Telescope on +X", "transform") == "translate(265.6 344.2)"
+  tab.click("Undo")
+  expect tab.is_visible("Telescope on +Z") and tab.is_disabled("Undo")
+  tab.press("ctrl+shift+z")
+  tab.reload()
+  expect tab.is_visible("Telescope on +X")
+}
+
+test "a drag that's interrupted leaves nothing behind" {
+  tab = open_tab("/")
+  hold_telescope(tab)
+  expect tab.is_visible("Telescope on +X")
+  tab.press(each("escape", "ctrl+z"))
+  tab.point_at(sheet_target, 300.0, 300.0)
+  tab.pointer_up()
+  expect tab.is_visible("Telescope on +Z") and tab.is_disabled("Undo")
+}
+
+test "a touch that's canceled puts the item back" {
+  tab = open_tab("/")
+  tab.finger_down(sheet_target, 352.0, 64.0)
+  tab.finger_move(sheet_target, 300.0, 330.0)
+  expect tab.is_visible("Telescope on +X")
+  tab.cancel_touch()
+  expect tab.is_visible("Telescope on +Z")
+}
+
+test "an item that's dropped off the faces lands on the nearest" {
+  tab = open_tab("/")
+  hold_telescope(tab)
+  tab.point_at(sheet_target, 900.0, 600.0)
+  tab.pointer_up()
+  expect tab.attribute("Telescope on −X", "transform") == "translate(759 415.2)"
+}
+
+test "the arrow keys move an item, and its conflict goes" {
+  tab = open_tab("/")
+  expect tab.texts(css(".verdict")) == ["3 conflicts"]
+  for _ in 0..6 { tab.press_in("Launch beacon on −Y", "down") }
+  expect tab.texts(css(".verdict")) == ["2 conflicts"] and tab.is_visible("Folded, 0 conflicts")
+}
+
+test "neither a drag nor Undo erases what another tab has done meanwhile" {
+  (tab, other) = (open_tab("/"), open_tab("/"))
+  tab.press_in("Radiator on −X", "up")
+  hold_telescope(tab)
+  other.press_in("Radiator on −X", "left")
+  tab.pointer_up()
+  expect tab.attribute("Radiator on −X", "transform") == "translate(686.1 303.9)"
+  expect tab.is_disabled("Undo")
 }
