@@ -28,6 +28,8 @@
 .kind-thruster { --kind: #ffab4d; }
 .kind-instrument { --kind: #5fe0b7; }
 .kind-box { --kind: #97a3b8; }
+.hull { --kind: #d9ad52; }
+.wing { --kind: #3a6be0; }
 
 .app { max-width: 1720px; margin-inline: auto; padding: 0 16px 16px; }
 
@@ -43,6 +45,7 @@ main {
 
 .panel { background: var(--panel); border: 1px solid var(--line); border-radius: 10px; overflow: hidden; }
 .panel.sheet { grid-area: sheet; position: relative; }
+.panel.results { grid-area: results; padding: 6px 14px 12px; }
 
 .panel.model {
   grid-area: model;

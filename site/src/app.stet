@@ -6,6 +6,7 @@ import ./editor
 import ./views/model { Model }
 import ./views/net { Net }
 import ./views/pose_bar { PoseBar }
+import ./views/results { Results }
 import ./views/top_bar { TopBar }
 
 type Shortcut = undo | redo | cancel
@@ -35,6 +36,7 @@ view Page() {
         <Zoomable label="Unfolded faces" most={4.0}><Net/></Zoomable>
       </section>
       <section class="panel model" aria-label="Assembled body"><Model/></section>
+      <section class="panel results" aria-label="Tables"><Results/></section>
     </main>
     <toasts.ToastList/>
     <tooltips.Tooltips/>

@@ -1,6 +1,7 @@
 // Looks at the satellite from far away, so that parallel lines stay parallel.
 import vectors { vec2, vec3 }
 import ../geometry/solid { Frame, Solid, Vector }
+import ../model/body { Face }
 import ./sheet { Point }
 
 const least_zoom = 0.3
@@ -8,6 +9,14 @@ pub const most_zoom = 8.0
 
 // The yaw goes round Z from +X, and the pitch goes up from there. Both are in degrees.
 pub data Camera { yaw: F64 = 42.0, pitch: F64 = 22.0, zoom: F64 = 1.0 }
+
+// Looks at a face from off to one side, so that its cones aren't seen end on.
+pub table facing(face: Face) -> Camera {
+  :plus_x or :plus_y or :plus_z => Camera {}
+  :minus_x                      => Camera { yaw: 138.0 }
+  :minus_y                      => Camera { yaw: -42.0 }
+  :minus_z                      => Camera { pitch: -22.0 }
+}
 
 pub fn Camera.moved(self, yaw: F64, pitch: F64, zoom: F64) -> Camera {
   Camera {

@@ -8,9 +8,6 @@
   outline-offset: -2px;
 }
 
-.hull { --kind: #d9ad52; }
-.wing { --kind: #3a6be0; }
-
 .tile {
   fill: color-mix(in srgb, var(--kind) var(--light), #070b16);
   stroke: color-mix(in srgb, var(--kind) var(--light), #39435c);

@@ -26,6 +26,11 @@ fn zoom(factor: F64) {
   @viewpoint = if factor == 0.0 { Camera {} } else { @viewpoint.moved(0.0, 0.0, factor.sqrt()) }
 }
 
+pub fn turn_to(face: Face) {
+  @viewpoint = Camera { ..camera.facing(face), zoom: @viewpoint.zoom }
+  Window.scroll_into_view("model")
+}
+
 pub view Model() {
   var pointers = gestures.Pointers.new()
   live glows = @shown.glows(@lens)

@@ -1,0 +1,71 @@
+// Who obstructs whom, and in which wing positions.
+import fields
+import extra/data_table { column }
+import ../editor
+import ../model/findings { Case, Finding, depth_text }
+import ./model
+import ./part_name { PartName }
+
+// The table sorts by these, and finds the rest of a row by its sentence.
+data Row { sentence: Text, item: Text, problem: Text, obstacle: Text }
+Row is fields.Fields
+
+fn Row.new(it: Finding) -> Row {
+  Row {
+    sentence: it.sentence(),
+    item: it.source.name,
+    problem: it.problem.phrase,
+    obstacle: it.obstacle.label(),
+  }
+}
+
+pub view ConflictTable() {
+  live columns = [
+    column("item", "Item"),
+    column("problem", "Problem"),
+    column("obstacle", "Obstacle"),
+    column("cases", "Wing positions", cell_class: "wrap", has_data: false),
+  ]
+  live rows = data_table.table(
+    editor.findings.map(it => Row(it)),
+    row => row.sentence,
+    @columns,
+    is_paged: false,
+  )
+
+  <data_table.Table
+    table={@rows}
+    label="Conflicts"
+    empty="Nothing obstructs anything, in any wing position that's checked."
+  >
+    view cell(row, field) {
+      finding = editor.findings.first_where(it => it.sentence() == row.sentence) else return
+      match field {
+        "item" => <PartName part={:equipment(finding.source)}/>
+        "problem" => <span class="muted">{row.problem}</span>
+        "obstacle" => <PartName part={finding.obstacle}/>
+        else => <div class="cases">
+          for case in finding.cases key case.pose.label() {
+            <CaseButton finding={finding} case={case}/>
+          }
+        </div>
+      }
+    }
+  </data_table.Table>
+}
+
+view CaseButton(finding: Finding, case: Case) {
+  <button
+    class="small case"
+    class.shown={case.pose == editor.pose}
+    aria-label="Show {finding.sentence()}, {case.pose.label()}"
+    on.click={
+      editor.select(finding.source.id)
+      editor.show_pose(case.pose)
+      model.turn_to(finding.source.spot.face)
+    }
+  >
+    {case.pose.label()}
+    if case.depth is some(depth) { <b>" by {depth_text(depth)}"</b> }
+  </button>
+}

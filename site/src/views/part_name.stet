@@ -1,0 +1,15 @@
+import ../editor
+import ../model/parts { Part }
+
+// A part's name in a table. An item's has its color and its face, and selects it.
+pub view PartName(part: Part) {
+  if part is :equipment(item) {
+    <button class="plain name kind-{item.kind.name}" on.click={editor.select(item.id)}>
+      "{item.name} "<small>{item.spot.face.label}</small>
+    </button>
+  } else {
+    <span class="name" class.wing={part is :wing(_)} class.hull={part is :body}>
+      {part.label()}
+    </span>
+  }
+}

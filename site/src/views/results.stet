@@ -1,0 +1,62 @@
+// The three tables, under their tabs.
+import browser
+import icons { Icon }
+import extra/data_table { column }
+import widgets/tabs
+import ../editor
+import ../model/report { conflicts_csv, mounting_csv, mountings }
+import ./checks_table { ChecksTable }
+import ./conflict_table { ConflictTable }
+
+table Report | label: Str             | note: Str {
+  conflicts  | "Who obstructs whom"   | "The angle after a wing position is how far the obstacle comes into the cone. Press one to see it."
+  checks     | "Every check"          | "A cone is checked only where its item operates. An item that's off can still obstruct others."
+  mounting   | "Mounting coordinates" | "Each item's foot is measured from the center of the body, and its axis is the unit vector along which it points."
+}
+
+fn download(name: Str, text: Str) { Files.download(File([text], name)) }
+
+pub view Results() {
+  var chosen = Report.conflicts
+
+  <header>
+    <tabs.Tabs
+      id="reports"
+      aria-label="Results"
+      items={Report.all}
+      selected={@chosen}
+      on.select={@chosen = value}
+    >
+      view label(tab) { {tab.label} }
+    </tabs.Tabs>
+    <button
+      class="ghost small"
+      on.click={download("conflicts.csv", conflicts_csv(editor.findings))}
+    >
+      <Icon name={icons.download}/>"Conflicts CSV"
+    </button>
+    <button class="ghost small" on.click={download("mounting.csv", mounting_csv(editor.design))}>
+      <Icon name={icons.download}/>"Mounting CSV"
+    </button>
+  </header>
+  <tabs.Panel id="reports">
+    match @chosen {
+      :conflicts => <ConflictTable/>
+      :checks => <ChecksTable/>
+      :mounting => <MountingTable/>
+    }
+    <p>{@chosen.note}</p>
+  </tabs.Panel>
+}
+
+view MountingTable() {
+  live columns = [
+    column("name", "Item"), column("face", "Face"),
+    column("x", "X (mm)"), column("y", "Y (mm)"), column("z", "Z (mm)"),
+    column("axis_x", "Axis X"), column("axis_y", "Axis Y"), column("axis_z", "Axis Z"),
+    column("half_angle", "Half-angle (°)"),
+  ]
+  live rows = data_table.table(mountings(editor.design), row => row.name, @columns, is_paged: false)
+
+  <data_table.Table table={@rows} label="Mounting coordinates" empty="Nothing is mounted yet."/>
+}

@@ -1,0 +1,62 @@
+import test_tabs { css, open_tab }
+import ../model/report { lines_of }
+
+with test_tabs
+
+const rows = css("tbody tr")
+
+test "each conflict names both parts, and the wing positions that cause it" {
+  tab = open_tab("/")
+  expect tab.texts(rows) == [
+    "Star camera A +X view blocked by Downlink dish +Z Deployed 0° by 12.4° Deployed 45° by 12.4° Deployed 90° by 12.4° Deployed 135° by 12.4°",
+    "Trim thruster +Y exhaust hits +Y wing Deployed 90° by 6.1°",
+    "Launch beacon −Y view blocked by −Y wing Folded by 17.4°",
+  ]
+}
+
+test "pressing a conflict shows its item and its wing position" {
+  tab = open_tab("/")
+  tab.click("Show Launch beacon view blocked by −Y wing, Folded")
+  expect tab.texts(css("[aria-pressed=true]")) == ["Folded 1", "Launch beacon"]
+}
+
+test "the checks say where each cone is off, clear or blocked" {
+  tab = open_tab("/")
+  tab.click("Every check")
+  expect tab.texts(rows) == [
+    "Star camera A +X Off Blocked Blocked Blocked Blocked",
+    "Star camera B +X Off Clear Clear Clear Clear",
+    "Downlink dish +Z Off Clear Clear Clear Clear",
+    "Telescope +Z Off Clear Clear Clear Clear",
+    "Radiator −X Clear Clear Clear Clear Clear",
+    "Main engine −Z Off Clear Clear Clear Clear",
+    "Trim thruster +Y Clear Clear Clear Blocked Clear",
+    "Launch beacon −Y Blocked Off Off Off Off",
+  ]
+}
+
+test "the mounting table has each item's foot and axis" {
+  tab = open_tab("/")
+  tab.click("Mounting coordinates")
+  expect tab.texts(rows) == [
+    "Star camera A +X 500.0 -220.0 300.0 0.4226 0.0000 0.9063 35",
+    "Star camera B +X 500.0 220.0 -250.0 0.8660 0.2500 -0.4330 25",
+    "Downlink dish +Z 240.0 -190.0 600.0 0.6428 0.0000 0.7660 10",
+    "Telescope +Z -260.0 250.0 600.0 0.0000 0.0000 1.0000 10",
+    "Radiator −X -500.0 0.0 100.0 -1.0000 0.0000 0.0000 50",
+    "Main engine −Z 0.0 0.0 -600.0 0.0000 0.0000 -1.0000 20",
+    "Trim thruster +Y 0.0 500.0 520.0 0.0000 0.9703 0.2419 22",
+    "Launch beacon −Y -150.0 -500.0 -480.0 0.0000 -1.0000 0.0000 40",
+  ]
+}
+
+test "the downloads are of the design as it now is" {
+  tab = open_tab("/")
+  tab.press_in("Launch beacon on −Y", "down")
+  tab.click("Conflicts CSV")
+  tab.click("Mounting CSV")
+  expect tab.downloads().map(file => (file.name, lines_of(file.text()).last() else "")) == [
+    ("conflicts.csv", "Launch beacon|view blocked by|−Y wing|Folded|9.744"),
+    ("mounting.csv", "Launch beacon|−Y|-150.0|-500.0|-490.0|0.0000|-1.0000|0.0000|40"),
+  ]
+}
