@@ -45,7 +45,8 @@ main {
 
 .panel { background: var(--panel); border: 1px solid var(--line); border-radius: 10px; overflow: hidden; }
 .panel.sheet { grid-area: sheet; position: relative; }
-.panel.results { grid-area: results; padding: 6px 14px 12px; }
+.panel.inspector { grid-area: inspector; }
+.panel.results { --background: var(--panel); grid-area: results; padding: 6px 14px 12px; }
 
 .panel.model {
   grid-area: model;
@@ -60,4 +61,17 @@ main {
   font-weight: 700;
   letter-spacing: 0.08em;
   text-transform: uppercase;
+}
+
+.fields { display: grid; grid-template-columns: repeat(3, minmax(0, 1fr)); gap: 8px 6px; }
+.fields label { gap: 2px; color: var(--muted-foreground); font-size: 12px; font-weight: 400; }
+.fields .input { gap: 2px; padding-inline: 8px 6px; font-size: 11px; }
+.fields :is(input, select) { min-width: 0; color: var(--foreground); }
+.fields .input > * { margin: 0; padding-inline: 0; }
+.fields input { appearance: textfield; font-size: 14px; }
+.fields input::-webkit-inner-spin-button { display: none; }
+
+/* A column that's only as wide as its words, which leaves the rest to its neighbor. */
+@media (width > 700px) {
+  td.snug { width: 1%; }
 }

@@ -3,17 +3,19 @@ import widgets/shortcuts { Command }
 import widgets/toasts
 import widgets/tooltips
 import ./editor
+import ./views/inspector { Inspector }
 import ./views/model { Model }
 import ./views/net { Net }
 import ./views/pose_bar { PoseBar }
 import ./views/results { Results }
 import ./views/top_bar { TopBar }
 
-type Shortcut = undo | redo | cancel
+type Shortcut = undo | redo | remove | cancel
 
 const commands: List<Command<Shortcut>> = [
   Command { id: :undo, label: "Undo", keys: "mod+z" },
   Command { id: :redo, label: "Redo", keys: "mod+shift+z" },
+  Command { id: :remove, label: "Remove the selected item", keys: "delete" },
   Command { id: :cancel, label: "Cancel a drag", keys: "escape" },
 ]
 
@@ -21,6 +23,7 @@ fn run(shortcut: Shortcut) {
   match shortcut {
     :undo => editor.step_back()
     :redo => editor.step_forward()
+    :remove => editor.remove_selected()
     :cancel => editor.cancel_drag()
   }
 }
@@ -36,6 +39,7 @@ view Page() {
         <Zoomable label="Unfolded faces" most={4.0}><Net/></Zoomable>
       </section>
       <section class="panel model" aria-label="Assembled body"><Model/></section>
+      <section class="panel inspector" aria-label="Selected item"><Inspector/></section>
       <section class="panel results" aria-label="Tables"><Results/></section>
     </main>
     <toasts.ToastList/>

@@ -1,10 +1,11 @@
 // The page's state: the design, what's selected in it, and the wing position that's shown.
 import storage
+import unicode
 import extra/undo { History }
 import widgets/toasts
 import ./model/findings { find_all }
 import ./model/design { Design, Refusal, max_angles, max_items }
-import ./model/item { Item }
+import ./model/item { Item, Name }
 import ./model/sample { sample_design }
 import ./model/wings { Pose }
 
@@ -55,6 +56,20 @@ pub fn change_item(id: u32, make: fn(edit Item)) {
   var changed = @saved.value.item(id) else return
   make(edit changed)
   change(it => it.update(changed))
+}
+
+pub fn rename(id: u32, typed: Str) {
+  // Names that differed only in their spaces would look the same in a table.
+  name = Name.of(unicode.trim(typed).words().list().join(" ")) else return toasts.show(
+    "A name needs from 1 to {item.max_name_length} characters.",
+    kind: :warning,
+  )
+  change_item(id, it => it.name = name)
+}
+
+pub fn remove_selected() {
+  id = @selected_id else return
+  change(it => it.remove(id))
 }
 
 fn commit(next: Design) {

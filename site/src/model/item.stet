@@ -17,7 +17,9 @@ pub table Kind | label: Str    | beam: Beam | is_round: Bool {
 
 pub Kind is Json
 
-pub type Name = Text where 1 <= it.char_count() <= 24, "Use from 1 to 24 characters."
+pub const max_name_length = 24
+
+pub type Name = Text where 1 <= it.char_count() <= max_name_length and not it.is_blank()
 pub type Extent = Int where 10 <= it <= 3000, "Enter a whole number from 10 to 3000."
 pub type Reach = Int where 100 <= it <= 20_000, "Enter a whole number from 100 to 20000."
 pub type HalfAngle = Int where 1 <= it <= 85, "Enter a whole number from 1 to 85."

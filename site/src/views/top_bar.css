@@ -1,4 +1,5 @@
 header { display: flex; flex-wrap: wrap; align-items: center; gap: 6px 14px; padding-block: 12px; }
+header > * { margin-block: 0; }
 h1 { display: flex; align-items: center; gap: 10px; font-size: 19px; }
 h1 :global(svg) { color: #e6bd62; }
 .tools { display: flex; gap: 4px; margin-inline-start: auto; }

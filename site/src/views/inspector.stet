@@ -1,0 +1,151 @@
+// Everything about the selected item, to read and to change.
+import icons { Icon }
+import ../editor { change_item }
+import ../model/body { Face }
+import ../model/item { Item }
+import ./checks_table { Outcome }
+import ./field { Field }
+
+pub view Inspector() {
+  if editor.selected is some(chosen) {
+    <Details item={chosen} key={chosen.id}/>
+  } else {
+    <p class="empty">
+      "Select an item on the unfolded body to move it, aim it and say when it operates."
+    </p>
+  }
+}
+
+view Details(item: Item) {
+  <section class="kind-{item.kind.name}">
+    <h2 class="caption">{item.kind.label}</h2>
+    <div class="title">
+      <input aria-label="Name" value={Text(item.name)} on.change={editor.rename(item.id, value)}/>
+      <button
+        class="ghost icon"
+        aria-label="Remove"
+        data-tip="Remove"
+        on.click={editor.remove_selected()}
+      >
+        <Icon name={icons.trash_2}/>
+      </button>
+    </div>
+  </section>
+  if item.has_cone() {
+    <Pointing item={item}/>
+    <Duty item={item}/>
+  }
+  <Placing item={item}/>
+}
+
+view Pointing(item: Item) {
+  <section>
+    <h2 class="caption">
+      if item.kind.beam == :exhaust { "Cone of exhaust" } else { "Cone of view" }
+    </h2>
+    <div class="fields">
+      <Field label="Tilt" unit="°">
+        <input
+          type="number"
+          value={item.aim.tilt}
+          on.change={change_item(item.id, it => it.aim.tilt = value)}
+        />
+      </Field>
+      <Field label="Azimuth" unit="°">
+        <input
+          type="number"
+          value={item.aim.azimuth}
+          on.change={change_item(item.id, it => it.aim.azimuth = value)}
+        />
+      </Field>
+      <Field label="Half-angle" unit="°">
+        <input
+          type="number"
+          value={item.half_angle}
+          on.change={change_item(item.id, it => it.half_angle = value)}
+        />
+      </Field>
+      if item.kind.beam == :exhaust {
+        <Field label="Reach">
+          <input
+            type="number"
+            value={item.reach}
+            on.change={change_item(item.id, it => it.reach = value)}
+          />
+        </Field>
+      }
+    </div>
+  </section>
+}
+
+view Duty(item: Item) {
+  <section>
+    <h2 class="caption">"Operates with wings"</h2>
+    <ul>
+      for pose in editor.design.poses() key pose.label() {
+        <li>
+          <label>
+            <input
+              type="checkbox"
+              checked={item.operates_in(pose)}
+              on.change={change_item(item.id, it => it = it.with_operating(pose, checked))}
+            />
+            {pose.label()}
+          </label>
+          <Outcome item={item} pose={pose}/>
+        </li>
+      }
+    </ul>
+  </section>
+}
+
+view Placing(item: Item) {
+  <section>
+    <h2 class="caption">"Place and size"</h2>
+    <div class="fields">
+      <label>
+        "Face"
+        <select value={item.spot.face} on.change={change_item(item.id, it => it.spot.face = value)}>
+          for face in Face.all { <option value={face.name}>{face.label}</option> }
+        </select>
+      </label>
+      <Field label="Right">
+        <input
+          type="number"
+          value={item.spot.right}
+          on.change={change_item(item.id, it => it.spot.right = value)}
+        />
+      </Field>
+      <Field label="Up">
+        <input
+          type="number"
+          value={item.spot.up}
+          on.change={change_item(item.id, it => it.spot.up = value)}
+        />
+      </Field>
+      <Field label={if item.kind.is_round { "Diameter" } else { "Width" }}>
+        <input
+          type="number"
+          value={item.width}
+          on.change={change_item(item.id, it => it.width = value)}
+        />
+      </Field>
+      if not item.kind.is_round {
+        <Field label="Length">
+          <input
+            type="number"
+            value={item.length}
+            on.change={change_item(item.id, it => it.length = value)}
+          />
+        </Field>
+      }
+      <Field label="Height">
+        <input
+          type="number"
+          value={item.height}
+          on.change={change_item(item.id, it => it.height = value)}
+        />
+      </Field>
+    </div>
+  </section>
+}

@@ -1,0 +1,77 @@
+import test_tabs { BrowserTab, css, open_tab, role }
+
+with test_tabs
+
+pub fn enter(tab: BrowserTab, label: Str, text: Str) {
+  tab.type(label, text)
+  tab.press("enter")
+}
+
+pub fn verdict(tab: BrowserTab) -> Text { tab.texts(css(".verdict")).join("") }
+
+test "each field of the selected item reaches its mounting row" {
+  tab = open_tab("/")
+  tab.click("Mounting coordinates")
+  tab.type(role(:field, "Face"), "+Y")
+  for (label, text) in [
+    ("Name", " Tracker "), ("Right", "120"), ("Up", "-2000"), ("Tilt", "30"), ("Azimuth", "270"),
+    ("Half-angle", "12"),
+  ] {
+    enter(tab, label, text)
+  }
+
+  expect tab.texts(css("tbody tr"))[0] == "Tracker +Y -120.0 500.0 -530.0 0.5000 0.8660 0.0000 12"
+}
+
+test "a conflict goes when its item is switched off there, and comes back with it" {
+  tab = open_tab("/")
+  tab.focus("Trim thruster on +Y")
+  tab.click("Deployed 90°")
+  expect tab.texts(css(".inspector .outcome")) == ["Clear", "Clear", "Clear", "Off", "Clear"]
+  expect verdict(tab) == "2 conflicts"
+  tab.click("Deployed 90°")
+  expect tab.texts(css(".inspector .outcome"))[3] == "Blocked" and verdict(tab) == "3 conflicts"
+}
+
+test "the sample can be made clear by a size, a reach and a half-angle" {
+  tab = open_tab("/")
+  tab.focus("Downlink dish on +Z")
+  enter(tab, "Height", "260")
+  tab.focus("Trim thruster on +Y")
+  enter(tab, "Reach", "200")
+  tab.focus("Launch beacon on −Y")
+  enter(tab, "Half-angle", "23")
+  expect verdict(tab) == "1 conflict"
+  enter(tab, "Diameter", "100")
+  expect verdict(tab) == "No conflicts" and tab.has_text(css(".results"), "Nothing obstructs")
+}
+
+test "an entry that's out of range, or a name that's blank or taken, changes nothing" {
+  tab = open_tab("/")
+  (label, text) = each(
+    ("Tilt", "91"),
+    ("Tilt", ""),
+    ("Height", "12.5"),
+    ("Name", "  "),
+    ("Name", "Downlink  dish"),
+  )
+  enter(tab, label, text)
+  expect tab.is_disabled("Undo") and tab.value("Name") == "Star camera A"
+}
+
+test "a half-typed entry goes to its own item when another is pressed" {
+  tab = open_tab("/")
+  tab.type("Tilt", "20")
+  tab.click(css(".kind-radiator .shape"))
+  expect (tab.value("Name"), tab.value("Tilt"), verdict(tab)) == ("Radiator", "0", "2 conflicts")
+}
+
+test "removing an obstacle clears the view, and Undo puts it back" {
+  tab = open_tab("/")
+  tab.focus("Downlink dish on +Z")
+  if each(true, false) { tab.click("Remove") } else { tab.press("delete") }
+  tab.press("delete")
+  expect tab.count(css(".piece")) == 7 and verdict(tab) == "2 conflicts"
+  tab.press("ctrl+z")
+  expect verdict(tab) == "3 conflicts"
+}
