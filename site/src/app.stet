@@ -8,6 +8,7 @@ import ./views/model { Model }
 import ./views/net { Net }
 import ./views/pose_bar { PoseBar }
 import ./views/results { Results }
+import ./views/shelf { Shelf }
 import ./views/top_bar { TopBar }
 
 type Shortcut = undo | redo | remove | cancel
@@ -36,6 +37,7 @@ view Page() {
     <main>
       <PoseBar/>
       <section class="panel sheet" aria-label="Unfolded body">
+        <Shelf/>
         <Zoomable label="Unfolded faces" most={4.0}><Net/></Zoomable>
       </section>
       <section class="panel model" aria-label="Assembled body"><Model/></section>

@@ -5,7 +5,8 @@ import extra/undo { History }
 import widgets/toasts
 import ./model/findings { find_all }
 import ./model/design { Design, Refusal, max_angles, max_items }
-import ./model/item { Item, Name }
+import ./model/item { Item, Kind, Name }
+import ./model/prospects { new_item }
 import ./model/sample { sample_design }
 import ./model/wings { Pose }
 
@@ -56,6 +57,11 @@ pub fn change_item(id: u32, make: fn(edit Item)) {
   var changed = @saved.value.item(id) else return
   make(edit changed)
   change(it => it.update(changed))
+}
+
+pub fn add_item(kind: Kind) {
+  added = new_item(@saved.value, kind)
+  if change(it => it.add(added)) { select(added.id) }
 }
 
 pub fn rename(id: u32, typed: Str) {

@@ -61,6 +61,10 @@ pub fn Design.poses(self) -> List<Pose> {
 
 pub fn Design.item(self, id: u32) -> Item? { @items.first_where(item => item.id == id) }
 
+pub fn Design.ever_operates(self, item: Item) -> Bool {
+  @poses().any(pose => item.operates_in(pose))
+}
+
 pub fn Design.unused_id(self) -> u32 {
   var id: u32 = 1
   while @items.any(item => item.id == id) { id += 1 }

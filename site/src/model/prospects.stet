@@ -1,0 +1,101 @@
+// Answers "what if this item were somewhere else, or pointed another way?", quickly enough to ask
+// it a thousand times.
+import ../geometry/cone { Cone }
+import ../geometry/solid { Solid }
+import ./body { Body, Face, Spot }
+import ./clashes { collide }
+import ./design { Design }
+import ./item { Aim, Item, Kind }
+import ./mount { Mount, cone_of }
+import ./parts { assemble }
+
+// Each face is tried on a grid with this many cells each way.
+pub const cells_across = 12
+
+// Aims are tried this many degrees apart, in both tilt and azimuth.
+pub const aim_step = 10
+
+// An item, and what's around it in all the wing positions together.
+pub type Prospects {
+  body: Body,
+  item: Item,
+  solids: List<Solid> = [],
+  solids_while_operating: List<Solid> = [],
+  cones: List<Cone> = [],
+}
+
+pub fn Prospects.new(design: Design, item: Item) -> Prospects {
+  var around = Prospects { body: design.body, item }
+  for pose in design.poses() {
+    for placed in assemble(design, pose) {
+      if placed.part is :wing(_) {
+        around.add(placed.solids, item.operates_in(pose))
+      } else if pose == :folded and not placed.part.is_item(item.id) {
+        // Only the wings move, so one position does for the other parts.
+        around.add(placed.solids, design.ever_operates(item))
+      }
+    }
+  }
+
+  others = design.items.filter(other => other.id != item.id and design.ever_operates(other))
+  around.cones = others.map(other => cone_of(design.body, other))
+  around
+}
+
+fn Prospects.add(edit self, solids: [Solid], is_operating: Bool) {
+  @solids.extend(solids)
+  if is_operating { @solids_while_operating.extend(solids) }
+}
+
+// Whether the item would have no part in any conflict, as its source or as its obstacle.
+pub fn Prospects.is_clear(self, spot: Spot, aim: Aim) -> Bool {
+  moved = Item { ..@item, spot: @item.fitted_spot(@body, spot), aim }
+  own = Mount(@body, moved).solids()
+  not collide(own, @solids)
+    and cone_of(@body, moved).deepest(@solids_while_operating) is none
+    and @cones.all(other => other.deepest(own) is none)
+}
+
+// The middles of the cells of a face in which the item would be clear, as it's now aimed.
+pub fn Prospects.clear_spots(self, face: Face) -> List<Spot> {
+  (width, height) = @body.face_size(face)
+  cells = List.filled_by(cells_across * cells_across, i => {
+    Spot {
+      face,
+      right: cell_middle(i % cells_across, width),
+      up: cell_middle(i / cells_across, height),
+    }
+  })
+
+  cells.filter(spot => @is_clear(spot, @item.aim))
+}
+
+fn cell_middle(index: Int, size: Int) -> Int {
+  (2 * index + 1 - cells_across) * size / (2 * cells_across)
+}
+
+// The aims with which the item would be clear, where it now is.
+pub fn Prospects.clear_aims(self) -> List<Aim> {
+  var clear = List<Aim>()
+  for tilt in (aim_step / 2)..90 by aim_step {
+    for azimuth in 0..360 by aim_step {
+      aim = Aim { tilt, azimuth }
+      if @is_clear(@item.spot, aim) { clear.push(aim) }
+    }
+  }
+
+  clear
+}
+
+// A new item, which operates in every wing position. It's put somewhere clear if there's such a
+// place, as near to the middle of a face as it can be.
+pub fn new_item(design: Design, kind: Kind) -> Item {
+  fresh = Item {
+    ..Item(design.unused_id(), design.unused_name(kind), kind),
+    operates: design.poses(),
+  }
+
+  around = Prospects(design, fresh)
+  spots = Face.all.flat_map(face => around.clear_spots(face))
+  Item { ..fresh, spot: spots.min_by(spot => spot.right.abs() + spot.up.abs()) else fresh.spot }
+}
