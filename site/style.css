@@ -75,3 +75,5 @@ main {
 @media (width > 700px) {
   td.snug { width: 1%; }
 }
+
+.hint { fill: var(--good); fill-opacity: 0.2; }

@@ -5,7 +5,7 @@ import widgets/tooltips
 import ./editor
 import ./views/inspector { Inspector }
 import ./views/model { Model }
-import ./views/net { Net }
+import ./views/net { Net, NetKey }
 import ./views/pose_bar { PoseBar }
 import ./views/results { Results }
 import ./views/shelf { Shelf }
@@ -39,6 +39,7 @@ view Page() {
       <section class="panel sheet" aria-label="Unfolded body">
         <Shelf/>
         <Zoomable label="Unfolded faces" most={4.0}><Net/></Zoomable>
+        <NetKey/>
       </section>
       <section class="panel model" aria-label="Assembled body"><Model/></section>
       <section class="panel inspector" aria-label="Selected item"><Inspector/></section>

@@ -3,6 +3,7 @@
 import vectors { Vec2, vec2 }
 import ../model/body { Body, Face, Spot }
 import ../model/design { Design }
+import ../model/prospects { cells_across }
 import ../model/wings { Pose }
 
 pub type Point = Vec2<F64>
@@ -60,6 +61,13 @@ pub fn Sheet.spot_near(self, point: Point) -> Spot {
 fn Sheet.nearest_on(self, face: Face, point: Point) -> Point {
   (center, half) = (@center_of(face), @size_of(face) / 2.0)
   point.max(center - half).min(center + half)
+}
+
+// The outline of the cell that one tried spot stands for.
+pub fn Sheet.cell_round(self, spot: Spot) -> Text {
+  (center, half) = (@point_of(spot), @size_of(spot.face) / F64(2 * cells_across))
+  other = vec2(half.x, -half.y)
+  path_of([center - half, center + other, center + half, center - other])
 }
 
 // A wing's outline, as it's seen by someone who looks straight at its face.

@@ -5,13 +5,13 @@ import ../geometry/solid { Frame, Solid, Vector }
 
 // A face is named for the axis that points out of it. `right` and `up` are the directions in which
 // it runs on the unfolded sheet, where it's seen from outside.
-pub table Face | label: Str | nickname: Str | right: Face | up: Face {
-  plus_x       | "+X"       | "front"       | :plus_y     | :plus_z
-  minus_x      | "−X"       | "back"        | :minus_y    | :plus_z
-  plus_y       | "+Y"       | "wing side"   | :minus_x    | :plus_z
-  minus_y      | "−Y"       | "wing side"   | :plus_x     | :plus_z
-  plus_z       | "+Z"       | "top"         | :plus_y     | :minus_x
-  minus_z      | "−Z"       | "bottom"      | :plus_y     | :plus_x
+pub table Face | label: Str | nickname: Str | right: Face | up: Face | opposite: Face {
+  plus_x       | "+X"       | "front"       | :plus_y     | :plus_z  | :minus_x
+  minus_x      | "−X"       | "back"        | :minus_y    | :plus_z  | :plus_x
+  plus_y       | "+Y"       | "wing side"   | :minus_x    | :plus_z  | :minus_y
+  minus_y      | "−Y"       | "wing side"   | :plus_x     | :plus_z  | :plus_y
+  plus_z       | "+Z"       | "top"         | :plus_y     | :minus_x | :minus_z
+  minus_z      | "−Z"       | "bottom"      | :plus_y     | :plus_x  | :plus_z
 }
 
 pub Face is Json

@@ -8,3 +8,6 @@ h2.caption { color: var(--kind, var(--muted-foreground)); }
 ul { display: grid; gap: 4px; margin: 0; padding: 0; }
 li { display: flex; align-items: center; justify-content: space-between; }
 .empty { margin: 14px; }
+
+.aiming { display: grid; grid-template-columns: 1fr 84px; gap: 8px; align-items: center; }
+.aiming .fields { grid-template-columns: minmax(0, 1fr); gap: 4px; }

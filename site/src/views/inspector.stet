@@ -3,6 +3,7 @@ import icons { Icon }
 import ../editor { change_item }
 import ../model/body { Face }
 import ../model/item { Item }
+import ./aim_dial { AimDial }
 import ./checks_table { Outcome }
 import ./field { Field }
 
@@ -43,37 +44,40 @@ view Pointing(item: Item) {
     <h2 class="caption">
       if item.kind.beam == :exhaust { "Cone of exhaust" } else { "Cone of view" }
     </h2>
-    <div class="fields">
-      <Field label="Tilt" unit="°">
-        <input
-          type="number"
-          value={item.aim.tilt}
-          on.change={change_item(item.id, it => it.aim.tilt = value)}
-        />
-      </Field>
-      <Field label="Azimuth" unit="°">
-        <input
-          type="number"
-          value={item.aim.azimuth}
-          on.change={change_item(item.id, it => it.aim.azimuth = value)}
-        />
-      </Field>
-      <Field label="Half-angle" unit="°">
-        <input
-          type="number"
-          value={item.half_angle}
-          on.change={change_item(item.id, it => it.half_angle = value)}
-        />
-      </Field>
-      if item.kind.beam == :exhaust {
-        <Field label="Reach">
+    <div class="aiming">
+      <AimDial item={item}/>
+      <div class="fields">
+        <Field label="Tilt" unit="°">
           <input
             type="number"
-            value={item.reach}
-            on.change={change_item(item.id, it => it.reach = value)}
+            value={item.aim.tilt}
+            on.change={change_item(item.id, it => it.aim.tilt = value)}
           />
         </Field>
-      }
+        <Field label="Azimuth" unit="°">
+          <input
+            type="number"
+            value={item.aim.azimuth}
+            on.change={change_item(item.id, it => it.aim.azimuth = value)}
+          />
+        </Field>
+        <Field label="Half-angle" unit="°">
+          <input
+            type="number"
+            value={item.half_angle}
+            on.change={change_item(item.id, it => it.half_angle = value)}
+          />
+        </Field>
+        if item.kind.beam == :exhaust {
+          <Field label="Reach">
+            <input
+              type="number"
+              value={item.reach}
+              on.change={change_item(item.id, it => it.reach = value)}
+            />
+          </Field>
+        }
+      </div>
     </div>
   </section>
 }

@@ -29,3 +29,6 @@ svg { display: block; width: 100%; touch-action: none; user-select: none; }
 }
 
 .piece[aria-pressed="true"] text { fill: white; font-weight: 700; }
+
+p { margin: 0; padding: 0 14px 8px; color: var(--muted-foreground); font-size: 12px; }
+.green { color: var(--good); font-weight: 700; }

@@ -3,6 +3,7 @@ import page
 import vectors { vec2 }
 import ../drawing/sheet { Point, Sheet, path_of, sheet_height, sheet_width, toward }
 import ../editor
+import ../hints
 import ../model/body { Face }
 import ../model/findings { Finding }
 import ../model/item { Item }
@@ -12,6 +13,7 @@ import ../model/wings { boom_width }
 const click_slack = 4.0
 
 live layout = Sheet(editor.design.body)
+live clear_cells = hints.clear_spots.map(spot => @layout.cell_round(spot)).join("")
 
 // The pointer that's dragging an item, and how far the item's center is from it.
 data Grip { pointer: Int, item: u32, start: Point, offset: Point, has_moved: Bool = false }
@@ -77,11 +79,26 @@ pub view Net() {
     aria-label="The six faces, unfolded"
   >
     for face in Face.all { <FacePanel face={face}/> }
+    <path class="hint" d={@clear_cells}/>
     <WingOutline face={:plus_y}/>
     <WingOutline face={:minus_y}/>
     for finding in editor.shown_findings key finding.sentence() { <Link finding={finding}/> }
     for item in editor.design.items { <Piece item={item}/> }
   </svg>
+}
+
+pub view NetKey() {
+  <p>
+    if editor.selected is some(chosen) {
+      "Drag items to any face. "
+      <span class="green">"Green"</span>
+      " is where {chosen.name} would be clear."
+    } else if editor.design.items.is_empty() {
+      "Add some equipment, and then drag it to any face."
+    } else {
+      "Drag items to any face, or select one to see where it would be clear."
+    }
+  </p>
 }
 
 view FacePanel(face: Face) {

@@ -1,4 +1,4 @@
-import test_tabs { BrowserTab, css, open_tab }
+import test_tabs { BrowserTab, css, open_tab, wait }
 
 with test_tabs
 
@@ -83,4 +83,23 @@ test "neither a drag nor Undo erases what another tab has done meanwhile" {
   tab.pointer_up()
   expect tab.attribute("Radiator on −X", "transform") == "translate(686.1 303.9)"
   expect tab.is_disabled("Undo")
+}
+
+fn is_green(tab: BrowserTab, spot: body.Spot) -> Bool {
+  cell = Sheet(body.Body { x: 1000, y: 1000, z: 1200 }).cell_round(spot)
+  (tab.attribute(css("#net .hint"), "d") else "").contains(cell)
+}
+
+test "the green cells are those of the selected item, and stay while it's dragged" {
+  tab = open_tab("/")
+  free = body.Spot { face: :minus_z, right: 375, up: 375 }
+  on_engine = body.Spot { face: :minus_z, right: 125, up: 125 }
+  hold_telescope(tab)
+  wait(1s)
+  tab.point_at(sheet_target, 300.0, 300.0)
+  expect is_green(tab, free) and not is_green(tab, on_engine)
+  tab.pointer_up()
+  tab.focus("Radiator on −X")
+  wait(1s)
+  expect not is_green(tab, free)
 }

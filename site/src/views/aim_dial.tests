@@ -1,0 +1,24 @@
+import test_tabs { css, open_tab, wait }
+import ./inspector { verdict }
+
+with test_tabs
+
+test "dragging on the dial aims the item, as one step" {
+  tab = open_tab("/")
+  tab.point_at(css("#dial"), 0.0, -50.0)
+  tab.pointer_down()
+  tab.point_at(css("#dial"), -12.0, 16.0)
+  tab.pointer_up()
+  tab.point_at(css("#dial"), 50.0, 0.0)
+  expect (tab.value("Tilt"), tab.value("Azimuth"), verdict(tab)) == ("20", "217", "2 conflicts")
+  tab.click("Undo")
+  expect tab.value("Tilt") == "65" and tab.is_disabled("Undo")
+}
+
+test "the dial is green away from the dish, and not toward it" {
+  tab = open_tab("/")
+  wait(1s)
+  green = tab.attribute(css("#dial .hint"), "d") else ""
+  expect green.contains(dial.cell_round(item.Aim { tilt: 15, azimuth: 180 }))
+  expect not green.contains(dial.cell_round(item.Aim { tilt: 65, azimuth: 0 }))
+}
