@@ -64,6 +64,7 @@ main {
 }
 
 .fields { display: grid; grid-template-columns: repeat(3, minmax(0, 1fr)); gap: 8px 6px; }
+.fields button { align-self: end; }
 .fields label { gap: 2px; color: var(--muted-foreground); font-size: 12px; font-weight: 400; }
 .fields .input { gap: 2px; padding-inline: 8px 6px; font-size: 11px; }
 .fields :is(input, select) { min-width: 0; color: var(--foreground); }

@@ -8,7 +8,8 @@ import ./model/design { Design, Refusal, max_angles, max_items }
 import ./model/item { Item, Kind, Name }
 import ./model/prospects { new_item }
 import ./model/sample { sample_design }
-import ./model/wings { Pose }
+import ./model/wings { Pose, Wings }
+import ./model/body { Body }
 
 // The design as it was after the last finished change.
 live saved = storage.slot("satellite", sample_design(), on.outside_change: forget_history())
@@ -57,6 +58,18 @@ pub fn change_item(id: u32, make: fn(edit Item)) {
   var changed = @saved.value.item(id) else return
   make(edit changed)
   change(it => it.update(changed))
+}
+
+pub fn change_body(make: fn(edit Body)) {
+  var changed = copy @saved.value.body
+  make(edit changed)
+  change(it => it.resize(changed))
+}
+
+pub fn change_wings(make: fn(edit Wings)) {
+  var changed = copy @saved.value.wings
+  make(edit changed)
+  change(it => it.set_wings(changed))
 }
 
 pub fn add_item(kind: Kind) {

@@ -1,8 +1,11 @@
 // The page's title, its verdict, and the buttons that act on the whole design.
 import icons { Icon }
 import ../editor
+import ./setup { Setup }
 
 pub view TopBar() {
+  var is_setting_up = false
+
   count = editor.findings.size
 
   <header>
@@ -29,6 +32,10 @@ pub view TopBar() {
       >
         <Icon name={icons.redo_2}/>
       </button>
+      <button class="ghost" on.click={@is_setting_up = true}>
+        <Icon name={icons.ruler}/>"Body and wings"
+      </button>
     </div>
   </header>
+  if @is_setting_up { <Setup on.close={@is_setting_up = false}/> }
 }
