@@ -1,6 +1,7 @@
 // The page's title, its verdict, and the buttons that act on the whole design.
 import icons { Icon }
 import ../editor
+import ./file_menu { FileMenu }
 import ./setup { Setup }
 
 pub view TopBar() {
@@ -35,6 +36,7 @@ pub view TopBar() {
       <button class="ghost" on.click={@is_setting_up = true}>
         <Icon name={icons.ruler}/>"Body and wings"
       </button>
+      <FileMenu/>
     </div>
   </header>
   if @is_setting_up { <Setup on.close={@is_setting_up = false}/> }

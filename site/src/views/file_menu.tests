@@ -1,0 +1,48 @@
+import test_tabs { css, open_tab }
+import ./inspector { enter, verdict }
+
+with test_tabs
+
+test "a saved file opens in another browser as the same design" {
+  tab = open_tab("/")
+  enter(tab, "Tilt", "10")
+  tab.click("File")
+  tab.click("Save to a file")
+
+  other = open_tab("/", browser: "colleague")
+  other.add_file("satellite.json", "application/json", tab.downloads()[0].body)
+  other.click("File")
+  other.click("Open a file…")
+  other.type("Design file", "satellite.json")
+  expect verdict(other) == "2 conflicts"
+  expect other.stored(:local, "satellite") == tab.stored(:local, "satellite")
+}
+
+test "a file that isn't a design changes nothing" {
+  tab = open_tab("/")
+  tab.add_file("notes.json", "application/json", `{"items":[]}`.bytes)
+  tab.type("Design file", "notes.json")
+  expect tab.has_text(css(".toast"), "isn't a design") and tab.count(css(".piece")) == 8
+}
+
+test "starting afresh can be undone, and each empty table says so" {
+  tab = open_tab("/")
+  tab.click("File")
+  tab.click("Start with an empty body")
+  expect verdict(tab) == "No conflicts" and tab.count(css(".piece")) == 0
+  tab.click("Every check")
+  expect tab.is_visible("Nothing has a cone yet.")
+  tab.click("Mounting coordinates")
+  expect tab.is_visible("Nothing is mounted yet.")
+  tab.click("Undo")
+  expect tab.count(css(".piece")) == 8
+}
+
+test "the page goes on working when the browser's storage is damaged or full" {
+  tab = open_tab("/")
+  tab.store(:local, "satellite", "damaged")
+  tab.reload()
+  tab.set_storage_full(true)
+  enter(tab, "Tilt", "10")
+  expect verdict(tab) == "2 conflicts"
+}
