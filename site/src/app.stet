@@ -1,8 +1,8 @@
 import extra/zoomable { Zoomable }
-import widgets/shortcuts { Command }
+import widgets/shortcuts
 import widgets/toasts
 import widgets/tooltips
-import ./editor
+import ./commands
 import ./views/inspector { Inspector }
 import ./views/model { Model }
 import ./views/net { Net, NetKey }
@@ -11,28 +11,13 @@ import ./views/results { Results }
 import ./views/shelf { Shelf }
 import ./views/top_bar { TopBar }
 
-type Shortcut = undo | redo | remove | cancel
-
-const commands: List<Command<Shortcut>> = [
-  Command { id: :undo, label: "Undo", keys: "mod+z" },
-  Command { id: :redo, label: "Redo", keys: "mod+shift+z" },
-  Command { id: :remove, label: "Remove the selected item", keys: "delete" },
-  Command { id: :cancel, label: "Cancel a drag", keys: "escape" },
-]
-
-fn run(shortcut: Shortcut) {
-  match shortcut {
-    :undo => editor.step_back()
-    :redo => editor.step_forward()
-    :remove => editor.remove_selected()
-    :cancel => editor.cancel_drag()
-  }
-}
-
 view Page() {
   var listener = shortcuts.Listener()
 
-  <div class="app dark" on.keydown={if @listener.press(event, commands) is some(id) { run(id) }}>
+  <div
+    class="app dark"
+    on.keydown={if @listener.press(event, commands.available) is some(id) { commands.run(id) }}
+  >
     <TopBar/>
     <main>
       <PoseBar/>

@@ -19,6 +19,7 @@ var draft: Design? = none
 var history = History<Design>.new()
 
 pub live design = @draft else @saved.value
+pub live is_dragging = @draft is not none
 pub live can_undo = @history.can_undo()
 pub live can_redo = @history.can_redo()
 pub live findings = find_all(@design)
@@ -124,7 +125,7 @@ pub fn cancel_drag() { @draft = none }
 
 // In the middle of a drag, Undo takes back just the drag.
 pub fn step_back() {
-  if @draft is not none { return cancel_drag() }
+  if @is_dragging { return cancel_drag() }
   var restored = copy @saved.value
   if @history.undo(edit restored) { @saved.set(restored) }
 }

@@ -2,18 +2,17 @@
 import icons { Icon }
 import ../editor
 import ./file_menu { FileMenu }
+import ./help { Help }
 import ./setup { Setup }
 
 pub view TopBar() {
   var is_setting_up = false
+  var shows_help = false
 
-  count = editor.findings.size
 
   <header>
     <h1><Icon name={icons.satellite}/>"Satellite Faces and Clear Views"</h1>
-    <p class="verdict" class.bad={count > 0} role="status">
-      if count > 0 { {count.with_noun("conflict", "conflicts")} } else { "No conflicts" }
-    </p>
+    <Verdict/>
     <div class="tools">
       <button
         class="ghost icon"
@@ -37,7 +36,22 @@ pub view TopBar() {
         <Icon name={icons.ruler}/>"Body and wings"
       </button>
       <FileMenu/>
+      <button class="ghost icon" aria-label="Help" data-tip="How it works" on.click={@shows_help = true}>
+        <Icon name={icons.info}/>
+      </button>
     </div>
   </header>
+  if @shows_help { <Help on.close={@shows_help = false}/> }
   if @is_setting_up { <Setup on.close={@is_setting_up = false}/> }
+}
+
+view Verdict() {
+  count = editor.findings.size
+  <p class="verdict" class.bad={count > 0} role="status">
+    if count > 0 { {count.with_noun("conflict", "conflicts")} } else { "No conflicts" }
+  </p>
+
+  // Without this, a cone that's off everywhere would pass for one that's clear.
+  idle = editor.design.items.count(item => item.has_cone() and not editor.design.ever_operates(item))
+  if idle > 0 { <p class="badge warning">"{idle.with_noun("cone", "cones")} never checked"</p> }
 }
