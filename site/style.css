@@ -5,13 +5,15 @@
 :root {
   --font-size: 14px;
   --spacing: 3.5px;
+  --background: light-dark(white, #070b16);
   --panel: #0d1526;
   --line: #22304d;
   --good: #56dba0;
   --bad: #ff6b78;
 }
 
-:root, .dark {
+/* The page is always dark. */
+.app {
   --background: #070b16;
   --card: var(--panel);
   --popover: #131d33;
@@ -46,7 +48,7 @@ main {
 .panel { background: var(--panel); border: 1px solid var(--line); border-radius: 10px; overflow: hidden; }
 .panel.sheet { grid-area: sheet; position: relative; }
 .panel.inspector { grid-area: inspector; }
-.panel.results { --background: var(--panel); grid-area: results; padding: 6px 14px 12px; }
+.results { grid-area: results; padding-inline: 4px; }
 
 .panel.model {
   grid-area: model;
@@ -72,9 +74,20 @@ main {
 .fields input { appearance: textfield; font-size: 14px; }
 .fields input::-webkit-inner-spin-button { display: none; }
 
-/* A column that's only as wide as its words, which leaves the rest to its neighbor. */
-@media (width > 700px) {
-  td.snug { width: 1%; }
+.hint { fill: var(--good); fill-opacity: 0.2; }
+
+@media (width < 1120px) {
+  main {
+    grid-template:
+      "poses   poses" auto
+      "sheet   inspector" auto
+      "model   inspector" 1fr
+      "results results" auto
+      / minmax(0, 1fr) 290px;
+  }
 }
 
-.hint { fill: var(--good); fill-opacity: 0.2; }
+@media (width < 720px) {
+  .app { padding-inline: 8px; }
+  main { grid-template: "poses" "sheet" "model" "inspector" "results" / minmax(0, 1fr); }
+}

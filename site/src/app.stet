@@ -28,7 +28,7 @@ view Page() {
       </section>
       <section class="panel model" aria-label="Assembled body"><Model/></section>
       <section class="panel inspector" aria-label="Selected item"><Inspector/></section>
-      <section class="panel results" aria-label="Tables"><Results/></section>
+      <section class="results" aria-label="Tables"><Results/></section>
     </main>
     <toasts.ToastList/>
     <tooltips.Tooltips/>

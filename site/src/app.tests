@@ -22,3 +22,14 @@ test "a cone that's off everywhere is pointed out" {
   tab.click("Folded")
   expect tab.texts(css(".badge")) == ["1 cone never checked"]
 }
+
+test "the page fits a phone and a tablet" {
+  tab = open_tab("/")
+  tab.resize(each(360, 800), 800)
+  expect not tab.overflows_horizontally(css("html"))
+}
+
+test "nothing that's done at random breaks the page" {
+  set_time_limit(120s)
+  open_tab("/").run_random_steps(80)
+}

@@ -21,10 +21,10 @@ fn Row.new(it: Finding) -> Row {
 
 pub view ConflictTable() {
   live columns = [
-    column("item", "Item", cell_class: "snug"),
-    column("problem", "Problem", cell_class: "snug"),
-    column("obstacle", "Obstacle", cell_class: "snug"),
-    column("cases", "Wing positions", cell_class: "wrap", has_data: false),
+    column("item", "Item"),
+    column("problem", "Problem"),
+    column("obstacle", "Obstacle"),
+    column("cases", "Wing positions", width: 360, cell_class: "wrap", has_data: false),
   ]
   live rows = data_table.table(
     editor.findings.map(it => Row(it)),

@@ -15,3 +15,9 @@
 }
 
 .tally.bad { background: var(--bad); color: #24060a; }
+
+@media (width < 720px) {
+  .pose-bar { display: grid; grid-template-columns: repeat(3, auto); gap: 4px; }
+  .pose { padding-inline: 6px 2px; gap: 4px; font-size: 12px; white-space: nowrap; }
+  .caption { text-align: center; }
+}

@@ -6,3 +6,9 @@ h1 :global(svg) { color: #e6bd62; }
 
 .verdict { padding: 2px 12px; border-radius: 99px; background: #56dba022; color: var(--good); font-weight: 700; }
 .verdict.bad { background: #ff6b7822; color: var(--bad); }
+
+@media (width < 720px) {
+  header { column-gap: 4px; }
+  .tools { gap: 0; }
+  .tools > :global(button) { padding-inline: 6px; }
+}
