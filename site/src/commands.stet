@@ -1,6 +1,6 @@
 // The page's keyboard shortcuts.
-import ./editor
 import widgets/shortcuts { Command }
+import ./editor
 
 pub type Shortcut = undo | redo | remove | cancel
 

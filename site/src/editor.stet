@@ -38,7 +38,11 @@ pub live pose = if @design.poses().has(@chosen_pose) {
 
 pub live shown_findings = @findings.filter(finding => finding.arises_in(@pose))
 
-pub fn select(id: u32?) { @selected_id = id }
+pub fn select(id: u32?) {
+  // The dial goes with its item, so nothing would ever end a drag on it.
+  if id != @selected_id { cancel_drag() }
+  @selected_id = id
+}
 
 pub fn show_pose(wanted: Pose) { @chosen_pose = wanted }
 

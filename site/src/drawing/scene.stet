@@ -33,7 +33,10 @@ pub fn Scene.new(design: Design, pose: Pose, findings: [Finding]) -> Scene {
 
 fn LitCone.new(design: Design, item: Item, pose: Pose, findings: [Finding]) -> LitCone {
   hits = findings.filter(it => it.blocks(item, pose)).map(it => {
-    (it.obstacle, Conflict { source: copy item, obstacle: it.obstacle, pose }.approach(design).point)
+    (
+      it.obstacle,
+      Conflict { source: copy item, obstacle: it.obstacle, pose }.approach(design).point,
+    )
   })
 
   LitCone { item, cone: cone_of(design.body, item), hits }

@@ -15,6 +15,9 @@ pub const cells_across = 12
 // Aims are tried this many degrees apart, in both tilt and azimuth.
 pub const aim_step = 10
 
+// A new item's center is kept this many millimeters from its neighbors if there's space.
+const elbow_room = 250
+
 // An item, and what's around it in all the wing positions together.
 pub type Prospects {
   body: Body,
@@ -88,7 +91,7 @@ pub fn Prospects.clear_aims(self) -> List<Aim> {
 }
 
 // A new item, which operates in every wing position. It's put somewhere clear if there's such a
-// place, as near to the middle of a face as it can be.
+// place, and if possible away from the others.
 pub fn new_item(design: Design, kind: Kind) -> Item {
   fresh = Item {
     ..Item(design.unused_id(), design.unused_name(kind), kind),
@@ -97,5 +100,16 @@ pub fn new_item(design: Design, kind: Kind) -> Item {
 
   around = Prospects(design, fresh)
   spots = Face.all.flat_map(face => around.clear_spots(face))
-  Item { ..fresh, spot: spots.min_by(spot => spot.right.abs() + spot.up.abs()) else fresh.spot }
+  Item { ..fresh, spot: spots.min_by(spot => crowding(design, spot)) else fresh.spot }
+}
+
+// This is least for a spot that's far from every item, and then for one near its face's middle.
+fn crowding(design: Design, spot: Spot) -> (Int, Int) {
+  neighbors = design.items.filter(other => other.spot.face == spot.face)
+  near = neighbors.count(other => {
+    gap = max((other.spot.right - spot.right).abs(), (other.spot.up - spot.up).abs())
+    gap < other.width / 2 + elbow_room
+  })
+
+  (near, spot.right.abs() + spot.up.abs())
 }

@@ -22,3 +22,13 @@ test "the dial is green away from the dish, and not toward it" {
   expect green.contains(dial.cell_round(item.Aim { tilt: 15, azimuth: 180 }))
   expect not green.contains(dial.cell_round(item.Aim { tilt: 65, azimuth: 0 }))
 }
+
+test "selecting another item in the middle of a drag abandons the drag" {
+  tab = open_tab("/")
+  tab.point_at(css("#dial"), 0.0, 10.0)
+  tab.pointer_down()
+  expect verdict(tab) == "2 conflicts"
+  tab.focus("Radiator on −X")
+  tab.pointer_up()
+  expect verdict(tab) == "3 conflicts" and tab.value("Tilt") == "0"
+}

@@ -1,7 +1,7 @@
-import ../commands
-import ../model/wings { standoff }
 import widgets/dialog
 import widgets/shortcuts
+import ../commands
+import ../model/wings { standoff }
 
 pub view Help(on.close) {
   <dialog.Dialog aria-label="How it works" on.close={on.close()}>

@@ -15,6 +15,9 @@ const click_slack = 4.0
 live layout = Sheet(editor.design.body)
 live clear_cells = hints.clear_spots.map(spot => @layout.cell_round(spot)).join("")
 
+// A small item is drawn over a large one, so that it can still be picked up.
+live largest_first = editor.design.items.sorted_by(it => -it.footprint().0 * it.footprint().1)
+
 // The pointer that's dragging an item, and how far the item's center is from it.
 data Grip { pointer: Int, item: u32, start: Point, offset: Point, has_moved: Bool = false }
 
@@ -83,7 +86,7 @@ pub view Net() {
     <WingOutline face={:plus_y}/>
     <WingOutline face={:minus_y}/>
     for finding in editor.shown_findings key finding.sentence() { <Link finding={finding}/> }
-    for item in editor.design.items { <Piece item={item}/> }
+    for item in @largest_first { <Piece item={item}/> }
   </svg>
 }
 

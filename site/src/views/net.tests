@@ -103,3 +103,28 @@ test "the green cells are those of the selected item, and stay while it's dragge
   wait(1s)
   expect not is_green(tab, free)
 }
+
+test "a small item can still be picked up from under a large one" {
+  tab = open_tab("/")
+  tab.point_at(sheet_target, 688.0, 306.0)
+  tab.pointer_down()
+  tab.point_at(sheet_target, 280.0, 270.0)
+  tab.pointer_up()
+  expect tab.is_visible("Show Star camera A collides with Radiator, Folded")
+  tab.point_at(sheet_target, 262.0, 267.0)
+  tab.pointer_down()
+  expect tab.value("Name") == "Star camera A"
+}
+
+// Zooming in doubles the sheet about its middle, which leaves the second camera in sight.
+test "an item follows the pointer while the sheet is zoomed in" {
+  tab = open_tab("/")
+  tab.click(css(".panel.sheet [aria-label='Zoom in']"))
+  wait(1s)
+  tab.point_at(sheet_target, 346.2, 373.0)
+  tab.pointer_down()
+  tab.point_at(sheet_target, 323.2, 344.2)
+  tab.pointer_up()
+  expect (tab.value("Name"), tab.value("Right"), tab.value("Up"))
+    == ("Star camera B", "100", "-100")
+}

@@ -9,7 +9,6 @@ pub view TopBar() {
   var is_setting_up = false
   var shows_help = false
 
-
   <header>
     <h1><Icon name={icons.satellite}/>"Satellite Faces and Clear Views"</h1>
     <Verdict/>
@@ -36,7 +35,12 @@ pub view TopBar() {
         <Icon name={icons.ruler}/>"Body and wings"
       </button>
       <FileMenu/>
-      <button class="ghost icon" aria-label="Help" data-tip="How it works" on.click={@shows_help = true}>
+      <button
+        class="ghost icon"
+        aria-label="Help"
+        data-tip="How it works"
+        on.click={@shows_help = true}
+      >
         <Icon name={icons.info}/>
       </button>
     </div>
@@ -47,11 +51,16 @@ pub view TopBar() {
 
 view Verdict() {
   count = editor.findings.size
+
   <p class="verdict" class.bad={count > 0} role="status">
     if count > 0 { {count.with_noun("conflict", "conflicts")} } else { "No conflicts" }
   </p>
 
   // Without this, a cone that's off everywhere would pass for one that's clear.
-  idle = editor.design.items.count(item => item.has_cone() and not editor.design.ever_operates(item))
-  if idle > 0 { <p class="badge warning">"{idle.with_noun("cone", "cones")} never checked"</p> }
+  idle =
+    editor.design.items.count(item => item.has_cone() and not editor.design.ever_operates(item))
+
+  if idle > 0 {
+    <p class="badge warning">"{idle.with_noun("cone", "cones")} never checked"</p>
+  }
 }
