@@ -1,4 +1,8 @@
-import test_tabs { css, open_tab, role }
+import json
+import test_tabs { css, open_tab, role, wait }
+import ./model/body { Face, Spot }
+import ./model/design { Design, max_items }
+import ./model/item { Aim, Item, Kind }
 
 with test_tabs
 
@@ -32,4 +36,31 @@ test "the page fits a phone and a tablet" {
 test "nothing that's done at random breaks the page" {
   set_time_limit(120s)
   open_tab("/").run_random_steps(80)
+}
+
+fn largest_design() -> Design {
+  var crowded = Design()
+  for angle in [15, 30, 60, 75, 105, 120, 150, 165] { crowded.add_angle(angle) }
+  for i in 0..max_items {
+    crowded.add(Item {
+      ..Item(u32(i), "Item {i}", Kind.all[i % 5]),
+      spot: Spot { face: Face.all[i % 6], right: i / 6 % 3 * 380 - 380, up: i / 18 * 380 - 380 },
+      aim: Aim { tilt: i, azimuth: i * 9 },
+      width: 150,
+      length: 150,
+      operates: crowded.poses(),
+    })
+  }
+
+  crowded
+}
+
+test "the largest design can be edited, and takes no more items" {
+  set_time_limit(120s)
+  tab = open_tab("/")
+  tab.store(:local, "satellite", json.encode(largest_design()))
+  for _ in 0..10 { tab.press_in("Item 0 on +X", "up") }
+  wait(1s)
+  tab.click("Add Box")
+  expect tab.value("Up") == "-280" and tab.has_text(css(".toast"), "40 items at most")
 }

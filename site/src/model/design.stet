@@ -5,7 +5,7 @@ import ./item { Item, Kind, Name }
 import ./wings { Pose, WingAngle, Wings }
 
 // Every cone is tested against every item at every angle as the pointer moves, and these limits
-// keep that quick.
+// keep a drag usable.
 pub const max_items = 40
 pub const max_angles = 12
 
