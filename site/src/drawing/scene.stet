@@ -14,6 +14,8 @@ import ./sheet { Point, path_of }
 // This is farther than any part can be from any other.
 const endless = 100_000.0
 
+const cells_across = 6
+
 // A cone that's operating, with each part that's in it and that part's deepest point.
 data LitCone { item: Item, cone: Cone, hits: List<(Part, Vector)> }
 
@@ -49,8 +51,9 @@ pub fn Scene.radius(self) -> F64 {
 }
 
 // One side of a solid that faces the viewer. Its light is from 0 to 1, and its scorch is the
-// outline of where cones fall on it, if they do.
-pub data Tile { owner: Part, outline: Text, light: F64, scorch: Text }
+// outline of where cones fall on it, if they do. A wing's panel also has the lines between its
+// cells.
+pub data Tile { owner: Part, outline: Text, light: F64, scorch: Text, cells: Text }
 
 // The tiles go from back to front.
 pub fn Scene.tiles(self, lens: Lens) -> List<Tile> {
@@ -66,12 +69,26 @@ pub fn Scene.tiles(self, lens: Lens) -> List<Tile> {
         owner,
         outline: outline(facet.corners, lens),
         light: (facet.plane.normal.dot(sun) + 1.0) / 2.0,
+        cells: if owner is :wing(_) { cell_lines(facet, lens) } else { "" },
         scorch: beams.map(beam => outline(beam.clip(facet.corners), lens)).join(""),
       })
     }
   }
 
   tiles
+}
+
+// Lines that divide a panel into cells. A side that's as narrow as a panel's edge has none.
+fn cell_lines(facet: Facet, lens: Lens) -> Text {
+  [a, b, c, d] = facet.corners else panic("a wing is made of boxes")
+  if min((b - a).length(), (d - a).length()) < 2.0 * wings.boom_width { return "" }
+  var lines = ""
+  for i in 1..cells_across {
+    t = F64(i) / F64(cells_across)
+    lines += outline([a.mix(b, t), d.mix(c, t)], lens) + outline([a.mix(d, t), b.mix(c, t)], lens)
+  }
+
+  lines
 }
 
 // A cone as it's drawn. It fades out over the distance `spread` from its start.

@@ -17,6 +17,8 @@
 
 .tile.wing { stroke: #8fb0ff; }
 .tile.chosen { stroke: #ffffffb0; }
+.cells { fill: none; stroke: #8fb0ff; stroke-opacity: 0.3; stroke-width: 0.6; }
+.beam, .scorch, .sight, .hit { pointer-events: none; }
 .scorch { fill: #ff3348; fill-opacity: 0.85; }
 
 .beam { opacity: 0.5; }

@@ -13,6 +13,9 @@ const drawn_radius = 360.0
 
 var viewpoint = Camera {}
 
+// The item under the pointer when it went down. It's selected if that turns out to be a click.
+var pressed_item: u32? = none
+
 live shown = Scene(editor.design, editor.pose, editor.findings)
 live lens = @viewpoint.lens(drawn_radius / @shown.radius())
 
@@ -43,8 +46,14 @@ pub view Model() {
     aria-label="The satellite in three dimensions. Drag or use the arrow keys to turn it."
     on.pointerdown={if event.button == 0 { @pointers.press(event) }}
     on.pointermove={if @pointers.move(event) is some(motion) { follow(motion) }}
-    on.pointerup={@pointers.lift(event)}
-    on.pointercancel={@pointers.cancel(event)}
+    on.pointerup={
+      pressed = @pressed_item.take()
+      if @pointers.lift(event) and pressed is not none { editor.select(pressed) }
+    }
+    on.pointercancel={
+      @pressed_item = none
+      @pointers.cancel(event)
+    }
     on.wheel={
       if not (event.ctrl or event.meta) { return }
       event.prevent_default()
@@ -86,7 +95,9 @@ view Side(tile: Tile) {
     class.chosen={editor.selected is some(item) and tile.owner.is_item(item.id)}
     style.--light="{(22.0 + 78.0 * tile.light.powi(2)).round()}%"
     d={tile.outline}
+    on.pointerdown={if tile.owner is :equipment(item) { @pressed_item = item.id }}
   />
+  if tile.cells != "" { <path class="cells" d={tile.cells}/> }
   if tile.scorch != "" { <path class="scorch" d={tile.scorch}/> }
 }
 

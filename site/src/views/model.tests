@@ -24,3 +24,12 @@ test "the model turns while it's dragged, and then stops" {
   tab.point_at(css("#model"), -90.0, 20.0)
   expect turned != first and tab.attribute(rim, "d") == turned
 }
+
+// The telescope's middle is at (−260, 250, 760), which the first view draws near (53, −106).
+test "clicking an item in the model selects it" {
+  tab = open_tab("/")
+  tab.point_at(css("#model"), 53.0, -106.0)
+  tab.pointer_down()
+  tab.pointer_up()
+  expect tab.value("Name") == "Telescope"
+}
