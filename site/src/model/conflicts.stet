@@ -29,6 +29,19 @@ pub fn find_conflicts(design: Design) -> List<Conflict> {
       == (design.poses().has(it.pose) and design.items.has(it.source) and is_real(design, it))
   }
 
+  // An obstruction never goes unseen because the two items are on different faces.
+  claim every source in design.items {
+    every other in design.items {
+      every pose in source.operates {
+        it = Conflict { source, obstacle: :equipment(other), pose }
+        is_checked = source.kind != :box and design.poses().has(pose)
+        if is_checked and source.spot.face != other.spot.face and is_in_cone(design, it) {
+          result.has(it)
+        }
+      }
+    }
+  }
+
   // Nobody is sent to mend a cone that's switched off, or an item that obstructs itself.
   claim every it in result {
     it.source.operates.has(it.pose) and it.obstacle != :equipment(it.source)
