@@ -5,6 +5,9 @@ import ./solid { Facet, Frame, Plane, Polygon, Section, Solid, Vector }
 // A solid that comes less than this many degrees into a cone only grazes it.
 const grazing = 0.000001
 
+// A point that's less than this many millimeters ahead of a cone's disc is level with it.
+const level = 0.000001
+
 // A cone starts as a disc round the frame's origin, and widens along the frame's `out` axis.
 pub data Cone {
   frame: Frame,
@@ -86,7 +89,7 @@ fn Cone.candidates(self, facet: Facet) -> List<Vector> {
 
 // The part of a polygon that's ahead of the disc, and within reach.
 fn Cone.within_reach(self, polygon: [Vector]) -> Polygon {
-  ahead = Plane.through(@frame.origin, @frame.out * -1.0).clip(polygon)
+  ahead = Plane.through(@frame.point(0.0, 0.0, level), @frame.out * -1.0).clip(polygon)
   reach = @reach else return ahead
   Plane.through(@frame.point(0.0, 0.0, reach), @frame.out).clip(ahead)
 }

@@ -74,3 +74,10 @@ test "the body obstructs a view that skims its own face" {
   skimming = Item { ..camera, spot: Spot { face: :plus_z }, operates: [:folded] }
   expect report([skimming]) == ["Camera, Body, Folded, 25.00"]
 }
+
+test "radiators that are level and edge to edge don't obstruct each other" {
+  lower = Item { ..Item(1, "Lower", :radiator), operates: [:folded] }
+  upper = Item { ..lower, id: 2, name: "Upper", length: 200, spot: Spot { face: :plus_z, up: 280 } }
+  expect report([lower, upper]).is_empty()
+  expect report([lower, Item { ..upper, height: 41 }]) == ["Lower, Upper, Folded, 50.00"]
+}
