@@ -1,3 +1,4 @@
+import ../model/body { Body }
 import ../model/conflicts { mast, thruster }
 import ../model/design { design_of }
 import ../model/findings { find_all }
@@ -20,4 +21,24 @@ test "only the part that's hit is scorched" {
   scorched = scene_of([thruster], pose).tiles(Camera {}.lens(1.0)).filter(tile => tile.scorch != "")
   expect scorched.all(tile => tile.owner.label() == expected)
   expect scorched.is_empty() == expected.is_empty()
+}
+
+test "any satellite can be checked and drawn" (
+  bus: Body,
+  wing: wings.Wings,
+  one: Item,
+  other: Item,
+) {
+  var satellite = design_of([
+    Item { ..one, id: 1, name: "One", operates: [:folded, :deployed(45)] },
+    Item { ..other, id: 2, name: "Other" },
+  ])
+  satellite.resize(bus)
+  satellite.set_wings(wing)
+  found = find_all(satellite)
+  expect found.all(it => it.cases.all(case => 0.0 < (case.depth else 1.0) <= 85.0))
+
+  (shown, lens) = (Scene(satellite, :deployed(45), found), Camera {}.lens(1.0))
+  expect shown.tiles(lens).all(tile => not (tile.outline + tile.scorch).contains("{F64.nan()}"))
+  expect shown.glows(lens).all(glow => glow.spread.is_finite())
 }

@@ -22,3 +22,11 @@ test "a spot is found again where it's drawn" (face: Face) {
   spot = Spot { face, right: -390, up: 120 }
   expect Sheet(bus).spot_near(Sheet(bus).point_of(spot)) == spot
 }
+
+// At 45° the wing's upper edge is toward −X, which is to the right on +Y and to the left on −Y.
+test "a wing's outline leans as it would to someone who faces it" {
+  (face, right) = each((Face.plus_y, 310), (Face.minus_y, -310))
+  layout = Sheet(Design().body)
+  highest = layout.wing_outline(Design(), face, :deployed(45)).min_by(point => point.y)
+  expect highest.map(point => layout.spot_near(point)) == Spot { face, right, up: 330 }
+}
