@@ -32,3 +32,9 @@ test "selecting another item in the middle of a drag abandons the drag" {
   tab.pointer_up()
   expect verdict(tab) == "3 conflicts" and tab.value("Tilt") == "0"
 }
+
+test "the dial names the axes above, below, right and left of the item's face" {
+  tab = open_tab("/")
+  tab.focus("Telescope on +Z")
+  expect tab.texts(css("#dial text")) == ["−X", "+X", "+Y", "−Y"]
+}

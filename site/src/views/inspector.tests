@@ -75,3 +75,12 @@ test "removing an obstacle clears the view, and Undo puts it back" {
   tab.press("ctrl+z")
   expect verdict(tab) == "3 conflicts"
 }
+
+test "a width and a length are drawn across and up the sheet" {
+  tab = open_tab("/")
+  tab.focus("Radiator on −X")
+  enter(tab, "Width", "250")
+  enter(tab, "Length", "1000")
+  shape = css(".kind-radiator .shape")
+  expect tab.attribute(shape, "width") == "48" and tab.attribute(shape, "height") == "192"
+}

@@ -128,3 +128,10 @@ test "an item follows the pointer while the sheet is zoomed in" {
   expect (tab.value("Name"), tab.value("Right"), tab.value("Up"))
     == ("Star camera B", "100", "-100")
 }
+
+test "an arrow key moves an item by 10 mm, and with Shift by 1 mm" {
+  tab = open_tab("/")
+  tab.press_in("Main engine on −Z", "right")
+  tab.press("shift+up")
+  expect (tab.value("Right"), tab.value("Up")) == ("10", "1")
+}

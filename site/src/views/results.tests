@@ -18,6 +18,9 @@ test "pressing a conflict shows its item and its wing position" {
   tab = open_tab("/")
   tab.click("Show Launch beacon view blocked by −Y wing, Folded")
   expect tab.texts(css("[aria-pressed=true]")) == ["Folded 1", "Launch beacon"]
+
+  // The model has turned to the beacon's face, so its cone is painted after the body.
+  expect tab.count(css(".hull ~ .beam.chosen")) == 1
 }
 
 test "the checks say where each cone is off, clear or blocked" {
