@@ -59,9 +59,16 @@ pub fn Design.poses(self) -> List<Pose> {
   [Pose.folded] + @angles.map(angle => Pose.deployed(angle))
 }
 
-pub fn Design.item(self, id: u32) -> Item? { @items.first_where(item => item.id == id) }
+pub fn Design.item(self, id: u32) -> Item? {
+  claim every item: Item { (result == item) == (@items.has(item) and item.id == id) }
+
+  @items.first_where(item => item.id == id)
+}
 
 pub fn Design.ever_operates(self, item: Item) -> Bool {
+  claim result
+    == (item.operates_in(:folded) or any angle in @angles { item.operates_in(:deployed(angle)) })
+
   @poses().any(pose => item.operates_in(pose))
 }
 
@@ -78,7 +85,10 @@ pub fn Design.unused_name(self, kind: Kind) -> Name {
 }
 
 pub fn Design.add(edit self, item: Item) {
+  claim succeeds == old (@items.size < max_items and not @has_id(item.id) and @is_name_free(item))
   claim if fails { identical(self, old self) }
+  claim if succeeds { @items == old @items + [fitted(item, @body)] }
+  claim @body == old @body and @wings == old @wings and @angles == old @angles
 
   if @items.size >= max_items { fail Refusal.too_many_items }
   if @items.any(other => other.id == item.id) { fail Refusal.id_taken }
@@ -87,7 +97,13 @@ pub fn Design.add(edit self, item: Item) {
 
 // Puts this item in place of the one with its id, if there's one.
 pub fn Design.update(edit self, item: Item) {
+  claim fails == old (@has_id(item.id) and not @is_name_free(item))
   claim if fails { identical(self, old self) }
+  claim if succeeds {
+    @items == (old @items).map(it => if it.id == item.id { fitted(item, @body) } else { it })
+  }
+
+  claim @body == old @body and @wings == old @wings and @angles == old @angles
 
   index = @items.find_where(other => other.id == item.id) else return
   @items[index] = @admit(item)
@@ -100,23 +116,41 @@ fn Design.admit(self, item: Item) -> Item {
 }
 
 pub fn Design.remove(edit self, id: u32) {
+  claim @items == (old @items).filter(item => item.id != id)
+  claim @body == old @body and @wings == old @wings and @angles == old @angles
+
   index = @items.find_where(item => item.id == id) else return
   _ = @items.remove(index)
 }
 
 // Items that a smaller face would leave behind are moved in with its edges.
 pub fn Design.resize(edit self, body: Body) {
+  claim @items == (old @items).map(item => fitted(item, body))
+  claim @body == body and @wings == old @wings and @angles == old @angles
+
   @items = @items.map(item => Item { ..item, spot: item.fitted_spot(body, item.spot) })
   @body = body
 }
 
-pub fn Design.set_wings(edit self, wings: Wings) { @wings = wings }
+pub fn Design.set_wings(edit self, wings: Wings) {
+  claim identical(self, Design { ..old self, wings })
+
+  @wings = wings
+}
 
 // An item that operates at any deployed angle starts out operating at the new one too, since a
 // false alarm does less harm than a conflict that's never checked.
 pub fn Design.add_angle(edit self, angle: WingAngle) {
+  claim fails == old (@angles.has(angle) or @angles.size == max_angles)
   claim if fails { identical(self, old self) } else { @angles.has(angle) }
   claim keeps_duties(old @items, @items, :deployed(angle))
+  claim keeps_the_rest(old self, self, angle)
+  claim if succeeds {
+    every i, before in old @items {
+      @items[i].operates_in(:deployed(angle))
+        == any other: WingAngle { before.operates_in(:deployed(other)) }
+    }
+  }
 
   if @angles.has(angle) { fail Refusal.angle_taken }
   if @angles.size >= max_angles { fail Refusal.too_many_angles }
@@ -127,8 +161,10 @@ pub fn Design.add_angle(edit self, angle: WingAngle) {
 }
 
 pub fn Design.remove_angle(edit self, angle: WingAngle) {
+  claim fails == (old @angles == [angle])
   claim if fails { identical(self, old self) } else { not @angles.has(angle) }
   claim keeps_duties(old @items, @items, :deployed(angle))
+  claim keeps_the_rest(old self, self, angle)
 
   index = @angles.find(angle) else return
   if @angles.size == 1 { fail Refusal.last_angle }
@@ -143,4 +179,29 @@ spec fn keeps_duties(before: [Item], after: [Item], changed: Pose) -> Bool {
       pose == changed or after[i].operates_in(pose) == before[i].operates_in(pose)
     }
   }
+}
+
+// Whether nothing has changed but this one angle, and where the items operate.
+spec fn keeps_the_rest(before: Design, after: Design, changed: WingAngle) -> Bool {
+  after.body == before.body
+    and after.wings == before.wings
+    and (every angle: WingAngle {
+      angle == changed or after.angles.has(angle) == before.angles.has(angle)
+    })
+    and after.items.size == before.items.size
+    and every i, item in after.items { item == Item { ..before.items[i], operates: item.operates } }
+}
+
+spec fn Design.has_id(self, id: u32) -> Bool {
+  any item in @items { item.id == id }
+}
+
+spec fn Design.is_name_free(self, item: Item) -> Bool {
+  not reserved_names.has(item.name)
+    and every other in @items { other.id == item.id or other.name != item.name }
+}
+
+// The item moved onto its face, and otherwise just as it was.
+spec fn fitted(item: Item, body: Body) -> Item {
+  Item { ..item, spot: item.fitted_spot(body, item.spot) }
 }

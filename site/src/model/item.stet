@@ -65,7 +65,11 @@ pub fn Item.new(id: u32, take name: Name, kind: Kind) -> Item {
 
 pub fn Item.has_cone(self) -> Bool { @kind.beam != :nothing }
 
-pub fn Item.operates_in(self, pose: Pose) -> Bool { @has_cone() and @operates.has(pose) }
+pub fn Item.operates_in(self, pose: Pose) -> Bool {
+  claim result == (@kind != :box and @operates.has(pose))
+
+  @has_cone() and @operates.has(pose)
+}
 
 // The same item, switched on or off in one wing position.
 pub fn Item.with_operating(self, pose: Pose, is_on: Bool) -> Item {
@@ -90,6 +94,8 @@ pub fn Item.footprint(self) -> (Extent, Extent) {
 // larger than the face, it's centered.
 pub fn Item.fitted_spot(self, body: Body, wanted: Spot) -> Spot {
   claim result.face == wanted.face and body.has_spot(result)
+  claim is_nearest_fit(result.right, wanted.right, @footprint().0, body.face_size(wanted.face).0)
+  claim is_nearest_fit(result.up, wanted.up, @footprint().1, body.face_size(wanted.face).1)
 
   ((face_width, face_height), (width, length)) = (body.face_size(wanted.face), @footprint())
   (across, up) = (max((face_width - width) / 2, 0), max((face_height - length) / 2, 0))
@@ -97,5 +103,13 @@ pub fn Item.fitted_spot(self, body: Body, wanted: Spot) -> Spot {
     face: wanted.face,
     right: wanted.right.clamp(-across, across),
     up: wanted.up.clamp(-up, up),
+  }
+}
+
+// Whether this is the nearest offset to the wanted one at which the extent is within the side.
+spec fn is_nearest_fit(offset: Int, wanted: Int, extent: Int, side: Int) -> Bool {
+  if extent > side { return offset == 0 }
+  2 * offset.abs() + extent <= side and every other in -side..=side {
+    if 2 * other.abs() + extent <= side { (offset - wanted).abs() <= (other - wanted).abs() }
   }
 }
