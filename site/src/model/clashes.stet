@@ -2,23 +2,112 @@
 import ../geometry/solid { Solid }
 import ./design { Design }
 import ./item { Item }
-import ./parts { Part, assemble }
+import ./parts { Part, Placed, assemble, is_part_of }
 import ./wings { Pose }
 
 pub data Clash { item: Item, other: Part, pose: Pose }
 
-// Each pair is listed once for each wing position in which it clashes.
+// What the geometry says of two parts, taken by themselves.
+spec fn shares_space(design: Design, it: Clash) -> Bool {
+  collide(Part.equipment(it.item).solids(design, it.pose), it.other.solids(design, it.pose))
+}
+
+// A pair of items goes under the one that's earlier in the design.
+spec fn is_pair(design: Design, item: Item, other: Part) -> Bool {
+  any i, it in design.items {
+    it == item and match other {
+      :equipment(later) => any j in (i + 1)..design.items.size { design.items[j] == later }
+      else => is_part_of(design, other)
+    }
+  }
+}
+
+spec fn is_real(design: Design, it: Clash) -> Bool {
+  is_pair(design, it.item, it.other) and shares_space(design, it)
+}
+
+pub spec fn is_clash(design: Design, it: Clash) -> Bool {
+  design.poses().has(it.pose) and is_real(design, it)
+}
+
 pub fn find_clashes(design: Design) -> List<Clash> {
-  var found = List<Clash>()
-  for pose in design.poses() {
-    placed = assemble(design, pose)
-    for i, first in placed {
-      :equipment(item) = first.part else continue
-      for second in placed[i + 1..] {
-        if collide(first.solids, second.solids) {
-          found.push(Clash { item, other: second.part, pose })
+  // Each pair is listed once for each wing position in which it clashes, and nothing else is.
+  claim every it: Clash { result.has(it) == is_clash(design, it) }
+  claim result.all_distinct(it => it)
+
+  // Two items are never passed as fit to build in one place, whichever was added first.
+  claim every a in design.items {
+    every b in design.items {
+      every pose in design.poses() {
+        one = Clash { item: a, other: :equipment(b), pose }
+        mirrored = Clash { item: b, other: :equipment(a), pose }
+        if a != b and shares_space(design, one) and shares_space(design, mirrored) {
+          result.has(one) != result.has(mirrored)
         }
       }
+    }
+  }
+
+  claim every it in result { it.other != :equipment(it.item) }
+
+  var found = List<Clash>()
+  for pose in design.poses() { found += clashes_in(design, pose) }
+  found
+}
+
+fn clashes_in(design: Design, pose: Pose) -> List<Clash> {
+  claim every it: Clash { result.has(it) == (it.pose == pose and is_real(design, it)) }
+  claim result.all_distinct(it => it)
+
+  placed = assemble(design, pose)
+  var found = List<Clash>()
+  for index in 0..design.items.size {
+    invariant every it: Clash {
+      found.has(it)
+        == (it.pose == pose and design.items[..index].has(it.item) and is_real(design, it))
+    }
+
+    invariant found.all_distinct(it => it)
+
+    found += clashes_of(design, index, pose, placed)
+  }
+
+  found
+}
+
+// The clashes of one item with the parts that come after it.
+fn clashes_of(design: Design, index: Int, pose: Pose, placed: [Placed]) -> List<Clash> {
+  proved require 0 <= index < design.items.size and parts.is_assembly(placed, design, pose)
+  claim every it: Clash {
+    result.has(it) == (it.pose == pose and it.item == design.items[index] and is_real(design, it))
+  }
+
+  claim result.all_distinct(it => it)
+
+  item = design.items[index]
+  later = placed[index + 1..]
+  prove every other: Part {
+    is_pair(design, item, other) == any it in later { it.part == other }
+  }
+
+  var found = List<Clash>()
+  for done, other in later {
+    invariant every it in found {
+      it.pose == pose
+        and it.item == item
+        and is_real(design, it)
+        and any earlier in later[..done] { earlier.part == it.other }
+    }
+
+    invariant every earlier in later[..done] {
+      it = Clash { item, other: earlier.part, pose }
+      if is_real(design, it) { found.has(it) }
+    }
+
+    invariant found.all_distinct(it => it)
+
+    if collide(placed[index].solids, other.solids) {
+      found.push(Clash { item, other: other.part, pose })
     }
   }
 

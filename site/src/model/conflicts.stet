@@ -22,12 +22,14 @@ spec fn is_real(design: Design, it: Conflict) -> Bool {
     and is_in_cone(design, it)
 }
 
+pub spec fn is_conflict(design: Design, it: Conflict) -> Bool {
+  design.poses().has(it.pose) and design.items.has(it.source) and is_real(design, it)
+}
+
 pub fn find_conflicts(design: Design) -> List<Conflict> {
   // Every real conflict is reported, and nothing else is.
-  claim every it: Conflict {
-    result.has(it)
-      == (design.poses().has(it.pose) and design.items.has(it.source) and is_real(design, it))
-  }
+  claim every it: Conflict { result.has(it) == is_conflict(design, it) }
+  claim result.all_distinct(it => it)
 
   // An obstruction never goes unseen because the two items are on different faces.
   claim every source in design.items {
@@ -57,6 +59,8 @@ fn conflicts_in(design: Design, pose: Pose) -> List<Conflict> {
     result.has(it) == (it.pose == pose and design.items.has(it.source) and is_real(design, it))
   }
 
+  claim result.all_distinct(it => it)
+
   placed = assemble(design, pose)
   var found = List<Conflict>()
   for source in design.items { found += conflicts_of(design, source, pose, placed) }
@@ -69,13 +73,20 @@ fn conflicts_of(design: Design, source: Item, pose: Pose, placed: [Placed]) -> L
     result.has(it) == (it.pose == pose and it.source == source and is_real(design, it))
   }
 
+  claim result.all_distinct(it => it)
+
   var found = List<Conflict>()
   if not source.operates_in(pose) { return found }
   source_cone = cone_of(design.body, source)
   for done, other in placed {
     invariant every it in found {
-      it.pose == pose and it.source == source and is_real(design, it)
+      it.pose == pose
+        and it.source == source
+        and is_real(design, it)
+        and any earlier in placed[..done] { earlier.part == it.obstacle }
     }
+
+    invariant found.all_distinct(it => it)
 
     invariant every earlier in placed[..done] {
       it = Conflict { source, obstacle: earlier.part, pose }

@@ -55,6 +55,7 @@ pub fn Design.new() -> Design {
 pub fn Design.poses(self) -> List<Pose> {
   claim result.has(:folded)
   claim every angle: WingAngle { result.has(:deployed(angle)) == @angles.has(angle) }
+  claim result.all_distinct(pose => pose)
 
   [Pose.folded] + @angles.map(angle => Pose.deployed(angle))
 }

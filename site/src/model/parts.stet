@@ -38,17 +38,28 @@ pub spec fn is_part_of(design: Design, part: Part) -> Bool {
 
 fn parts_of(design: Design) -> List<Part> {
   claim every part: Part { result.has(part) == is_part_of(design, part) }
+  claim result.all_distinct(part => part)
 
   design.items.map(item => Part.equipment(item)) + [:wing(:plus_y), :wing(:minus_y), :body]
 }
 
 pub data Placed { part: Part, solids: List<Solid> }
 
-// Whether these are just the design's parts, each with the solids that it has in this pose.
+// Whether these are just the design's parts, each once, with the solids that it has in this pose.
+// The equipment comes first, in the design's order.
 pub spec fn is_assembly(placed: [Placed], design: Design, pose: Pose) -> Bool {
-  (every part: Part {
+  has_each_part = every part: Part {
     is_part_of(design, part) == any it in placed { it.part == part }
-  }) and every it in placed { identical(it.solids, it.part.solids(design, pose)) }
+  }
+
+  is_in_order = every i, item in design.items {
+    i < placed.size and placed[i].part == :equipment(item)
+  }
+
+  has_each_part
+    and is_in_order
+    and placed.all_distinct(it => it.part)
+    and every it in placed { identical(it.solids, it.part.solids(design, pose)) }
 }
 
 pub fn assemble(design: Design, pose: Pose) -> List<Placed> {
