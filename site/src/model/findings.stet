@@ -1,17 +1,9 @@
-// Gathers conflicts and clashes into what a person reads: one finding for each pair of parts.
-import ./clashes { find_clashes }
-import ./conflicts { find_conflicts }
+// Gathers faults into what a person reads: one finding for each problem between two parts.
 import ./design { Design }
+import ./faults { Fault, Problem, find_faults, is_fault }
 import ./item { Item }
 import ./parts { Part }
 import ./wings { Pose }
-
-// The phrase goes between the names of the two parts.
-pub table Problem | phrase: Str {
-  view            | "view blocked by"
-  exhaust         | "exhaust hits"
-  collision       | "collides with"
-}
 
 // One wing position in which a problem arises. The depth is in degrees, and a collision has none.
 pub data Case { pose: Pose, depth: F64? }
@@ -27,33 +19,104 @@ pub fn Finding.blocks(self, item: Item, pose: Pose) -> Bool {
   @source.id == item.id and @problem != :collision and @arises_in(pose)
 }
 
+// No two findings of one design have the same key.
+pub type Key = (u32, Problem, Text)
+
+pub fn Finding.key(self) -> Key { (@source.id, @problem, @obstacle.label()) }
+
+pub spec fn Finding.fault(self, pose: Pose) -> Fault {
+  Fault { source: @source, problem: @problem, obstacle: @obstacle, pose }
+}
+
+pub spec fn Finding.reports(self, fault: Fault) -> Bool {
+  any case in @cases { @fault(case.pose) == fault }
+}
+
+// Whether no finding is empty or repeats another's key, and none has a wing position twice.
+pub spec fn has_no_repeats(findings: [Finding]) -> Bool {
+  findings.all_distinct(it => it.key()) and every it in findings { it.has_distinct_cases() }
+}
+
+spec fn Finding.has_distinct_cases(self) -> Bool {
+  not @cases.is_empty() and @cases.all_distinct(case => case.pose)
+}
+
 pub fn find_all(design: Design) -> List<Finding> {
-  var found = Map<(u32, Problem, Text), Finding>()
-  for it in find_conflicts(design) {
-    problem: Problem = if it.source.kind.beam == :exhaust { :exhaust } else { :view }
-    record(edit found, it.source, problem, it.obstacle, Case {
-      pose: it.pose,
-      depth: it.depth(design),
-    })
+  // Each fault is reported once, under its own two parts and wing position, and nothing else is.
+  claim every fault: Fault {
+    is_fault(design, fault) == any it in result { it.reports(fault) }
   }
 
-  for it in find_clashes(design) {
-    record(edit found, it.item, :collision, it.other, Case { pose: it.pose, depth: none })
+  claim has_no_repeats(result)
+  claim every it in result {
+    every case in it.cases { identical(case.depth, it.fault(case.pose).depth(design)) }
   }
 
-  found.values().sorted_by(finding => finding.source.id)
+  all = find_faults(design)
+  prove has_telling_keys(all)
+  gather(all, all.map(it => it.depth(design))).sorted_by(finding => finding.source.id)
 }
 
-fn record(
-  edit found: Map<(u32, Problem, Text), Finding>,
-  source: Item,
-  problem: Problem,
-  obstacle: Part,
-  case: Case,
-) {
-  first = Finding { source, problem, obstacle, cases: [] }
-  found.get_or_insert((source.id, problem, obstacle.label()), first).cases.push(case)
+// Whether faults that share a key differ only in their wing positions.
+spec fn has_telling_keys(all: [Fault]) -> Bool {
+  every a in all {
+    every b in all { key_of(a) != key_of(b) or b == Fault { ..a, pose: b.pose } }
+  }
 }
+
+fn gather(all: [Fault], depths: [F64?]) -> List<Finding> {
+  proved require all.all_distinct(it => it) and has_telling_keys(all) and depths.size == all.size
+  claim every fault: Fault {
+    all.has(fault) == any it in result { it.reports(fault) }
+  }
+
+  claim has_no_repeats(result)
+  claim every it in result { it.has_depths_from(all, depths) }
+
+  var found = Map<Key, Finding>()
+  for done, fault in all {
+    invariant every _, it in found { it.has_depths_from(all, depths) }
+    invariant every key, it in found { it.key() == key and it.has_distinct_cases() }
+    invariant every _, it in found {
+      every case in it.cases { all[..done].has(it.fault(case.pose)) }
+    }
+
+    invariant every earlier in all[..done] {
+      found.get(key_of(earlier)) is some(it) and it.reports(earlier)
+    }
+
+    first = Finding {
+      source: fault.source,
+      problem: fault.problem,
+      obstacle: fault.obstacle,
+      cases: [],
+    }
+
+    prove if found.get(key_of(fault)) is some(it) {
+      all[..done].has(it.fault(it.cases[0].pose)) and it.fault(fault.pose) == fault
+    }
+
+    prove not all[..done].has(fault)
+    edit finding = found.get_or_insert(first.key(), first)
+    prove finding.fault(fault.pose) == fault
+    prove every case in finding.cases { case.pose != fault.pose }
+    finding.cases.push(Case { pose: fault.pose, depth: depths[done] })
+    prove finding.reports(fault) and finding.has_distinct_cases()
+    prove finding.has_depths_from(all, depths)
+  }
+
+  found.values()
+}
+
+spec fn Finding.has_depths_from(self, all: [Fault], depths: [F64?]) -> Bool {
+  every case in @cases {
+    any i, fault in all {
+      fault == @fault(case.pose) and i < depths.size and identical(case.depth, depths[i])
+    }
+  }
+}
+
+spec fn key_of(fault: Fault) -> Key { (fault.source.id, fault.problem, fault.obstacle.label()) }
 
 // How one item's cone fares in one wing position.
 pub type Status = off | clear | blocked

@@ -1,0 +1,52 @@
+// Lists conflicts and clashes together, as all that's wrong with a design.
+import ./clashes { Clash, find_clashes, is_clash }
+import ./conflicts { Conflict, find_conflicts, is_conflict }
+import ./design { Design }
+import ./item { Item }
+import ./parts { Part }
+import ./wings { Pose }
+
+// The phrase goes between the names of the two parts.
+pub table Problem | phrase: Str {
+  view            | "view blocked by"
+  exhaust         | "exhaust hits"
+  collision       | "collides with"
+}
+
+// One problem between two parts, in one wing position.
+pub data Fault { source: Item, problem: Problem, obstacle: Part, pose: Pose }
+
+pub spec fn is_fault(design: Design, it: Fault) -> Bool {
+  claim if result {
+    design.items.has(it.source) and parts.is_part_of(design, it.obstacle)
+  }
+
+  conflict = Conflict { source: it.source, obstacle: it.obstacle, pose: it.pose }
+  match it.problem {
+    :view => it.source.kind != :thruster and is_conflict(design, conflict)
+    :exhaust => it.source.kind == :thruster and is_conflict(design, conflict)
+    :collision => is_clash(design, Clash { item: it.source, other: it.obstacle, pose: it.pose })
+  }
+}
+
+pub fn find_faults(design: Design) -> List<Fault> {
+  claim every it: Fault { result.has(it) == is_fault(design, it) }
+  claim result.all_distinct(it => it)
+
+  obstructions = find_conflicts(design).map(it => {
+    problem: Problem = if it.source.kind.beam == :exhaust { :exhaust } else { :view }
+    Fault { source: it.source, problem, obstacle: it.obstacle, pose: it.pose }
+  })
+
+  collisions = find_clashes(design).map(it => {
+    Fault { source: it.item, problem: :collision, obstacle: it.other, pose: it.pose }
+  })
+
+  obstructions + collisions
+}
+
+// How many degrees the obstacle comes into the cone. A collision has no depth.
+pub fn Fault.depth(self, design: Design) -> F64? {
+  if @problem == :collision { return none }
+  Conflict { source: @source, obstacle: @obstacle, pose: @pose }.depth(design)
+}
