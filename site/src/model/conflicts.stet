@@ -11,7 +11,7 @@ import ./wings { Pose }
 pub data Conflict { source: Item, obstacle: Part, pose: Pose }
 
 // What the geometry says of one cone and one part, taken by themselves.
-spec fn is_in_cone(design: Design, it: Conflict) -> Bool {
+pub spec fn is_in_cone(design: Design, it: Conflict) -> Bool {
   cone_of(design.body, it.source).deepest(it.obstacle.solids(design, it.pose)) is not none
 }
 

@@ -1,8 +1,9 @@
 // Gathers faults into what a person reads: one finding for each problem between two parts.
+import ./conflicts { Conflict, is_in_cone }
 import ./design { Design }
 import ./faults { Fault, Problem, find_faults, is_fault }
 import ./item { Item }
-import ./parts { Part }
+import ./parts { Part, is_part_of }
 import ./wings { Pose }
 
 // One wing position in which a problem arises. The depth is in degrees, and a collision has none.
@@ -41,19 +42,25 @@ spec fn Finding.has_distinct_cases(self) -> Bool {
   not @cases.is_empty() and @cases.all_distinct(case => case.pose)
 }
 
-pub fn find_all(design: Design) -> List<Finding> {
-  // Each fault is reported once, under its own two parts and wing position, and nothing else is.
-  claim every fault: Fault {
-    is_fault(design, fault) == any it in result { it.reports(fault) }
+// Whether each fault is reported once, under its own parts and wing position, and nothing else is.
+pub spec fn is_report(findings: [Finding], design: Design) -> Bool {
+  has_no_repeats(findings) and every fault: Fault {
+    is_fault(design, fault) == any it in findings { it.reports(fault) }
   }
+}
 
-  claim has_no_repeats(result)
+pub fn find_all(design: Design) -> List<Finding> {
+  claim is_report(result, design)
   claim every it in result {
     every case in it.cases { identical(case.depth, it.fault(case.pose).depth(design)) }
   }
 
+  claim every pose: Pose {
+    count_in(result, pose) == find_faults(design).count(it => it.pose == pose)
+  }
+
   all = find_faults(design)
-  prove has_telling_keys(all)
+  proof keys_tell(all, design)
   gather(all, all.map(it => it.depth(design))).sorted_by(finding => finding.source.id)
 }
 
@@ -64,6 +71,16 @@ spec fn has_telling_keys(all: [Fault]) -> Bool {
   }
 }
 
+proof fn keys_tell(all: [Fault], design: Design) {
+  require every it in all {
+    design.items.has(it.source) and is_part_of(design, it.obstacle)
+  }
+
+  claim has_telling_keys(all)
+
+  parts.labels_differ(design)
+}
+
 fn gather(all: [Fault], depths: [F64?]) -> List<Finding> {
   proved require all.all_distinct(it => it) and has_telling_keys(all) and depths.size == all.size
   claim every fault: Fault {
@@ -72,10 +89,15 @@ fn gather(all: [Fault], depths: [F64?]) -> List<Finding> {
 
   claim has_no_repeats(result)
   claim every it in result { it.has_depths_from(all, depths) }
+  claim every pose: Pose { count_in(result, pose) == all.count(it => it.pose == pose) }
 
   var found = Map<Key, Finding>()
   for done, fault in all {
     invariant every _, it in found { it.has_depths_from(all, depths) }
+    invariant every pose: Pose {
+      count_in(found.values(), pose) == all[..done].count(it => it.pose == pose)
+    }
+
     invariant every key, it in found { it.key() == key and it.has_distinct_cases() }
     invariant every _, it in found {
       every case in it.cases { all[..done].has(it.fault(case.pose)) }
@@ -118,15 +140,60 @@ spec fn Finding.has_depths_from(self, all: [Fault], depths: [F64?]) -> Bool {
 
 spec fn key_of(fault: Fault) -> Key { (fault.source.id, fault.problem, fault.obstacle.label()) }
 
+pub fn count_in(findings: [Finding], pose: Pose) -> Int { findings.count(it => it.arises_in(pose)) }
+
 // How one item's cone fares in one wing position.
 pub type Status = off | clear | blocked
 
 pub fn status_of(findings: [Finding], item: Item, pose: Pose) -> Status {
   // A cone that wasn't checked is never called clear.
   claim (result == :off) == not item.operates_in(pose)
+  claim (result == :blocked)
+    == (item.operates_in(pose) and any it in findings { it.blocks(item, pose) })
 
   if not item.operates_in(pose) { return :off }
   if findings.any(it => it.blocks(item, pose)) { :blocked } else { :clear }
+}
+
+// A cone is called clear only if every other part is out of it, and blocked only if one is in it.
+pub proof fn status_is_true(findings: [Finding], design: Design, item: Item, pose: Pose) {
+  require is_report(findings, design) and design.items.has(item) and design.poses().has(pose)
+
+  claim if status_of(findings, item, pose) == :clear {
+    every part: Part { not is_in_the_way(design, item, part, pose) }
+  }
+
+  claim if status_of(findings, item, pose) == :blocked {
+    any part: Part { is_in_the_way(design, item, part, pose) }
+  }
+
+  problem: Problem = if item.kind == :thruster { :exhaust } else { :view }
+  prove every obstacle: Part {
+    if item.operates_in(pose) and is_in_the_way(design, item, obstacle, pose) {
+      is_fault(design, Fault { source: item, problem, obstacle, pose })
+    }
+  }
+
+  prove every it in findings {
+    if it.blocks(item, pose) {
+      is_fault(design, it.fault(pose)) and is_in_the_way(design, item, it.obstacle, pose)
+    }
+  }
+}
+
+spec fn is_in_the_way(design: Design, item: Item, part: Part, pose: Pose) -> Bool {
+  is_part_of(design, part)
+    and part != :equipment(item)
+    and is_in_cone(design, Conflict { source: item, obstacle: part, pose })
+}
+
+// The page says "No conflicts" just when the design has no fault.
+pub proof fn verdict_is_true(findings: [Finding], design: Design) {
+  require is_report(findings, design)
+
+  claim findings.is_empty() == every fault: Fault { not is_fault(design, fault) }
+
+  prove if findings.first() is some(it) { is_fault(design, it.fault(it.cases[0].pose)) }
 }
 
 // A depth that would round to nothing is still shown as something.

@@ -35,3 +35,12 @@ test "a cone is off, clear or blocked in each position" {
 }
 
 expect depth_text(0.01) == "<0.1°" and depth_text(3.64) == "3.6°"
+
+test "a collision doesn't make a cone blocked, and nor does being in another's cone" {
+  tall = Item { ..Item(1, "Tall", :instrument), operates: [:folded] }
+  low = Item { ..Item(2, "Low", :radiator), operates: [:folded] }
+  found = find_all(design_of([tall, low]))
+  expect found.map(it => it.sentence()) == ["Tall collides with Low", "Low view blocked by Tall"]
+  expect [tall, low].map(it => status_of(found, it, :folded)) == [:clear, :blocked]
+  expect (count_in(found, :folded), count_in(found, :deployed(0))) == (2, 1)
+}

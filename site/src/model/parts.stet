@@ -37,10 +37,12 @@ pub spec fn is_part_of(design: Design, part: Part) -> Bool {
 }
 
 // A name in a table stands for just one part.
-pub proof fn labels_differ(design: Design, a: Part, b: Part) {
-  require is_part_of(design, a) and is_part_of(design, b)
-
-  claim a == b or a.label() != b.label()
+pub proof fn labels_differ(design: Design) {
+  claim every a: Part {
+    every b: Part {
+      if is_part_of(design, a) and is_part_of(design, b) { a == b or a.label() != b.label() }
+    }
+  }
 }
 
 fn parts_of(design: Design) -> List<Part> {
