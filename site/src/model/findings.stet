@@ -196,6 +196,40 @@ pub proof fn verdict_is_true(findings: [Finding], design: Design) {
   prove if findings.first() is some(it) { is_fault(design, it.fault(it.cases[0].pose)) }
 }
 
+// The faults that the findings report, in the order that they're read.
+pub spec fn faults_in(findings: [Finding]) -> [Fault] {
+  findings.flat_map(it => it.cases.map(case => it.fault(case.pose)))
+}
+
+// Whoever goes through every case of every finding meets each fault once, and nothing else.
+pub proof fn lists_each_fault_once(findings: [Finding], design: Design) {
+  require is_report(findings, design)
+
+  claim every fault: Fault { faults_in(findings).has(fault) == is_fault(design, fault) }
+  claim faults_in(findings).all_distinct(it => it)
+
+  lists_what_is_reported(findings)
+}
+
+proof fn lists_what_is_reported(findings: [Finding]) {
+  require has_no_repeats(findings)
+
+  claim every fault: Fault {
+    faults_in(findings).has(fault) == any it in findings { it.reports(fault) }
+  }
+
+  claim faults_in(findings).all_distinct(it => it)
+
+  if findings.last() is some(last) {
+    rest = findings[..findings.size - 1]
+    lists_what_is_reported(rest)
+    added = last.cases.map(case => last.fault(case.pose))
+    prove faults_in(findings) == faults_in(rest) + added
+    prove every fault: Fault { added.has(fault) == last.reports(fault) }
+    prove every fault in added { not faults_in(rest).has(fault) }
+  }
+}
+
 // A depth that would round to nothing is still shown as something.
 pub fn depth_text(depth: F64) -> Text {
   if depth < 0.05 { "<0.1°" } else { "{depth.to_fixed(1)}°" }

@@ -2,7 +2,8 @@
 import csv
 import fields
 import ./design { Design }
-import ./findings { Finding }
+import ./faults { Fault }
+import ./findings { Case, Finding, faults_in }
 import ./item { Item }
 import ./mount { Mount }
 
@@ -70,21 +71,46 @@ pub fn mounting_csv(design: Design) -> Text {
   byte_order_mark + writer.take_text()
 }
 
-// There's a row for each wing position of each finding.
+// One row of the conflict sheet, as its cells are written.
+data ConflictRow { item: Text, problem: Text, obstacle: Text, wing_position: Text, depth: Text }
+
+fn ConflictRow.new(finding: Finding, case: Case) -> ConflictRow {
+  ConflictRow {
+    item: finding.source.name,
+    problem: finding.problem.phrase,
+    obstacle: finding.obstacle.label(),
+    wing_position: case.pose.label(),
+    depth: case.depth.map(degrees => degrees.to_fixed(3)) else "",
+  }
+}
+
+spec fn ConflictRow.names(self, fault: Fault) -> Bool {
+  @item == fault.source.name
+    and @problem == fault.problem.phrase
+    and @obstacle == fault.obstacle.label()
+    and @wing_position == fault.pose.label()
+}
+
+fn conflict_rows(findings: [Finding]) -> List<ConflictRow> {
+  claim result.size == faults_in(findings).size
+  claim every i, fault in faults_in(findings) { result[i].names(fault) }
+
+  var rows = List<ConflictRow>()
+  for done, finding in findings {
+    invariant rows.size == faults_in(findings[..done]).size
+    invariant every i, fault in faults_in(findings[..done]) { rows[i].names(fault) }
+
+    rows += finding.cases.map(case => ConflictRow(finding, case))
+  }
+
+  rows
+}
+
 pub fn conflicts_csv(findings: [Finding]) -> Text {
   var writer = csv.Writer.for_people(',', [:words, :words, :words])
   writer.write_row(["item", "problem", "obstacle", "wing_position", "depth_deg"])
-  for it in findings {
-    for case in it.cases {
-      depth = case.depth.map(degrees => degrees.to_fixed(3)) else ""
-      writer.write_row([
-        it.source.name,
-        it.problem.phrase,
-        it.obstacle.label(),
-        case.pose.label(),
-        depth,
-      ])
-    }
+  for row in conflict_rows(findings) {
+    writer.write_row([row.item, row.problem, row.obstacle, row.wing_position, row.depth])
   }
 
   byte_order_mark + writer.take_text()
