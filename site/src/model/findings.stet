@@ -20,7 +20,8 @@ pub fn Finding.blocks(self, item: Item, pose: Pose) -> Bool {
   @source.id == item.id and @problem != :collision and @arises_in(pose)
 }
 
-// No two findings of one design have the same key.
+// No two findings of one design have the same key. They can have the same sentence, since a name
+// may have a problem's phrase in it.
 pub type Key = (u32, Problem, Text)
 
 pub fn Finding.key(self) -> Key { (@source.id, @problem, @obstacle.label()) }

@@ -6,13 +6,18 @@ import ../model/findings { Case, Finding, depth_text }
 import ./model
 import ./part_name { PartName }
 
-// The table sorts by these, and finds the rest of a row by its sentence.
-data Row { sentence: Text, item: Text, problem: Text, obstacle: Text }
+// The table sorts by these, and finds the rest of a row by its id.
+data Row { id: Text, item: Text, problem: Text, obstacle: Text }
 Row is fields.Fields
+
+fn row_id(it: Finding) -> Text {
+  (source, problem, obstacle) = it.key()
+  "{source} {problem.name} {obstacle}"
+}
 
 fn Row.new(it: Finding) -> Row {
   Row {
-    sentence: it.sentence(),
+    id: row_id(it),
     item: it.source.name,
     problem: it.problem.phrase,
     obstacle: it.obstacle.label(),
@@ -28,7 +33,7 @@ pub view ConflictTable() {
   ]
   live rows = data_table.table(
     editor.findings.map(it => Row(it)),
-    row => row.sentence,
+    row => row.id,
     @columns,
     is_paged: false,
   )
@@ -39,7 +44,7 @@ pub view ConflictTable() {
     empty="Nothing obstructs anything, in any wing position that's checked."
   >
     view cell(row, field) {
-      finding = editor.findings.first_where(it => it.sentence() == row.sentence) else return
+      finding = editor.findings.first_where(it => row_id(it) == row.id) else return
       match field {
         "item" => <PartName part={:equipment(finding.source)}/>
         "problem" => <span class="muted">{row.problem}</span>

@@ -85,7 +85,7 @@ pub view Net() {
     <path class="hint" d={@clear_cells}/>
     <WingOutline face={:plus_y}/>
     <WingOutline face={:minus_y}/>
-    for finding in editor.shown_findings key finding.sentence() { <Link finding={finding}/> }
+    for finding in editor.shown_findings key finding.key() { <Link finding={finding}/> }
     for item in @largest_first { <Piece item={item}/> }
   </svg>
 }

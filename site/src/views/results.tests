@@ -1,4 +1,8 @@
+import json
 import test_tabs { css, open_tab }
+import ../model/body { Spot }
+import ../model/design { design_of }
+import ../model/item { Item }
 import ../model/report { lines_of }
 
 with test_tabs
@@ -62,4 +66,21 @@ test "the downloads are of the design as it now is" {
     ("conflicts.csv", "Launch beacon|view blocked by|−Y wing|Folded|9.744"),
     ("mounting.csv", "Launch beacon|−Y|-150.0|-500.0|-490.0|0.0000|-1.0000|0.0000|40"),
   ]
+}
+
+test "two conflicts that read alike each name their own parts" {
+  var alike = design_of([
+    Item(1, "A collides with B", :box),
+    Item(2, "C", :box),
+    Item { ..Item(3, "A", :box), spot: Spot { face: :minus_z } },
+    Item { ..Item(4, "B collides with C", :box), spot: Spot { face: :minus_z } },
+  ])
+  for angle in [45, 90, 135] { alike.remove_angle(angle) }
+  tab = open_tab("/")
+  tab.store(:local, "satellite", json.encode(alike))
+  expect tab.texts(rows) == [
+    "A collides with B +Z collides with C +Z Folded Deployed 0°",
+    "A −Z collides with B collides with C −Z Folded Deployed 0°",
+  ]
+  expect tab.count(css(".trouble-link")) == 2
 }
