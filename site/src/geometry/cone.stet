@@ -5,7 +5,8 @@ import ./solid { Facet, Frame, Plane, Polygon, Section, Solid, Vector }
 // A solid that comes less than this many degrees into a cone only grazes it.
 const grazing = 0.000001
 
-// A point that's less than this many millimeters ahead of a cone's disc is level with it.
+// A point that's less than this many millimeters from either end of a cone is level with that end,
+// and so only touches it.
 const level = 0.000001
 
 // A cone starts as a disc round the frame's origin, and widens along the frame's `out` axis.
@@ -59,7 +60,12 @@ fn Cone.misses_ball(self, center: Vector, radius: F64) -> Bool {
 // The point of the solid that a widening cone would meet first. It's none if all of the solid is
 // behind the cone or out of its reach.
 fn Cone.approach(self, solid: Solid) -> Approach? {
-  if solid.contains(@frame.origin) { return Approach { point: @frame.origin, angle: 0.0 } }
+  // A cone that starts inside the solid, or flush against it, may cross none of its facets.
+  start = @frame.point(0.0, 0.0, 2.0 * level)
+  if solid.facets.all(facet => facet.plane.height_of(start) < 0.0) {
+    return Approach { point: start, angle: 0.0 }
+  }
+
   points = solid.facets.flat_map(facet => @candidates(facet))
   points.map(point => @approach_to(point)).min_by(approach => approach.angle)
 }
@@ -91,13 +97,13 @@ fn Cone.candidates(self, facet: Facet) -> List<Vector> {
 fn Cone.within_reach(self, polygon: [Vector]) -> Polygon {
   ahead = Plane.through(@frame.point(0.0, 0.0, level), @frame.out * -1.0).clip(polygon)
   reach = @reach else return ahead
-  Plane.through(@frame.point(0.0, 0.0, reach), @frame.out).clip(ahead)
+  Plane.through(@frame.point(0.0, 0.0, reach - level), @frame.out).clip(ahead)
 }
 
 // Where the cone's axis goes through a facet, if it does.
 fn Cone.crossing(self, facet: Facet) -> Vector? {
   distance = -facet.plane.height_of(@frame.origin) / facet.plane.normal.dot(@frame.out)
-  if not (0.0 <= distance <= (@reach else F64.max_value())) { return none }
+  if not (level <= distance <= (@reach else F64.max_value()) - level) { return none }
   point = @frame.point(0.0, 0.0, distance)
   for i, from in facet.corners {
     edge = facet.corners[(i + 1) % facet.corners.size] - from

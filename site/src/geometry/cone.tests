@@ -1,5 +1,7 @@
 import random
 import vectors { vec3 }
+import ./drawn { Dice }
+import ./plain { cone_sliver, is_right, plain_cone, shared_radius }
 
 fn upward(half_angle: F64, radius: F64 = 0.0, reach: F64? = none) -> Cone {
   Cone { frame: Frame {}, radius, half_angle, reach }
@@ -92,4 +94,48 @@ test "each intrusion is a real point, and no sampled point is deeper" (seed: u32
       expect approach.angle < cone.half_angle
     }
   }
+}
+
+test "a cone meets a box, a drum or a horn just when the plain geometry says so" (
+  seed: u32,
+  is_round: Bool,
+) {
+  var dice = Dice(seed, is_round)
+  for _ in 0..40 {
+    bench = dice.bench()
+    (beam, (obstacle, shape)) = (dice.cone_on(bench), dice.solid_on(bench))
+    found = beam.intrusion(obstacle)
+    expect is_right(found is not none, shared_radius(plain_cone(beam), shape), cone_sliver)
+
+    // The angle is right too: a slightly wider cone meets the solid, and a narrower one doesn't.
+    angle = found?.angle else continue
+    (wider, narrower) =
+      (Cone { ..beam, half_angle: angle + 0.01 }, Cone { ..beam, half_angle: angle - 0.01 })
+    expect shared_radius(plain_cone(wider), shape) > plain.rounding
+    expect angle < 0.01 or shared_radius(plain_cone(narrower), shape) <= plain.rounding
+  }
+}
+
+// Each lean rounds differently, so a solid that touches a cone is a hair in or a hair out.
+fn leaning(tilt: Int) -> Cone {
+  frame = Frame { origin: vec3(500.0, 250.0, 600.0) }.leaned(F64(tilt), 30.0)
+  Cone { frame, radius: 50.0, half_angle: 20.0, reach: 100.0 }
+}
+
+test "a solid that only touches the end of a cone's reach isn't in it" {
+  beam = leaning(each(0..20))
+  place = Frame { ..beam.frame, origin: beam.frame.point(each(0.0, 260.0), 0.0, 0.0) }
+  expect beam.intrusion(Solid.box(place, 400.0, 400.0, 100.0, 200.0)) is none
+  expect beam.intrusion(Solid.box(place, 400.0, 400.0, 99.99, 200.0)) is not none
+}
+
+test "a solid that only touches the back of a cone's disc isn't in it" {
+  beam = leaning(each(0..20))
+  expect beam.intrusion(Solid.box(beam.frame, 400.0, 400.0, -50.0, 0.0)) is none
+  expect beam.intrusion(Solid.box(beam.frame, 400.0, 400.0, -50.0, 0.01)) is not none
+}
+
+test "a solid that's flush with a cone's disc and holds the whole cone obstructs it" {
+  beam = leaning(each(0..20))
+  expect angle_of(beam.intrusion(Solid.box(beam.frame, 400.0, 400.0, 0.0, 200.0))) == "0.00"
 }

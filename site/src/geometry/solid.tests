@@ -1,3 +1,6 @@
+import ./drawn { Dice }
+import ./plain { collision_sliver, is_right, shared_radius }
+
 fn cube(x: F64, y: F64, z: F64, side: F64) -> Solid {
   Solid.box(Frame { origin: vec3(x, y, z) }, side, side, -side / 2.0, side / 2.0)
 }
@@ -37,4 +40,18 @@ test "crossed bars overlap, though neither holds a corner or the middle of the o
   along_x = Solid.box(Frame { origin: vec3(30.0, 0.0, 0.0) }, 100.0, 2.0, 0.0, 2.0)
   along_y = Solid.box(Frame { origin: vec3(0.0, 30.0, 0.0) }, 2.0, 100.0, 0.0, 2.0)
   expect along_x.overlaps(along_y)
+}
+
+test "boxes, drums and horns at any angle overlap just when the plain geometry says so" (
+  seed: u32,
+  is_round: Bool,
+) {
+  var dice = Dice(seed, is_round)
+  for _ in 0..40 {
+    bench = dice.bench()
+    ((one, one_shape), (other, other_shape)) = (dice.solid_on(bench), dice.solid_on(bench))
+    shared = shared_radius(one_shape, other_shape)
+    expect is_right(one.overlaps(other), shared, collision_sliver)
+    expect is_right(other.overlaps(one), shared, collision_sliver)
+  }
 }

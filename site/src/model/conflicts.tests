@@ -53,6 +53,12 @@ test "a wing is hit only at the angles that bring it into the exhaust" {
   expect report([Item { ..thruster, reach: 130 }]).is_empty()
 }
 
+test "exhaust that stops just at a wing's edge doesn't hit it" {
+  edge_on = Item { ..thruster, operates: [:deployed(90)] }
+  expect report([Item { ..edge_on, reach: 140 }]).is_empty()
+  expect report([Item { ..edge_on, reach: 141 }]) == ["Jet, +Y wing, Deployed 90°, 20.00"]
+}
+
 test "a cone isn't checked where its item doesn't operate" {
   expect report([Item { ..thruster, operates: [:deployed(0), :deployed(135), :deployed(80)] }])
     == ["Jet, +Y wing, Deployed 135°, 3.64"]
