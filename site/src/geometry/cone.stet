@@ -9,6 +9,10 @@ const grazing = 0.000001
 // and so only touches it.
 const level = 0.000001
 
+// Each point is taken to be this many millimeters farther from the axis. Right by the disc's rim,
+// rounding alone could otherwise turn its angle by more than `grazing`.
+const rim_margin = 1e-10
+
 // A cone starts as a disc round the frame's origin, and widens along the frame's `out` axis.
 pub data Cone {
   frame: Frame,
@@ -72,7 +76,7 @@ fn Cone.approach(self, solid: Solid) -> Approach? {
 
 fn Cone.approach_to(self, point: Vector) -> Approach {
   (along, aside) = @split(point)
-  angle = max(aside.length() - @radius, 0.0).atan2(along.abs()).to_degrees()
+  angle = max(aside.length() - @radius + rim_margin, 0.0).atan2(along.abs()).to_degrees()
   Approach { point, angle }
 }
 

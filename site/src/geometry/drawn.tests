@@ -17,6 +17,10 @@ pub fn Dice.number(edit self, low: Int, high: Int, step: Int) -> F64 {
   F64(low) + F64(high - low) * @rng.float()
 }
 
+pub fn Dice.whole(edit self, low: Int, high: Int, step: Int) -> Int {
+  @number(low, high, step).round().to_int_clamped()
+}
+
 // Parts that are level in this frame are only nearly so once they're rounded.
 pub fn Dice.bench(edit self) -> Frame {
   Frame { origin: vec3(500.0, @number(-2000, 2000, 500), 0.0) }.leaned(

@@ -52,6 +52,12 @@ fn Limit.excess(self, at: Vector) -> (F64, Vector) {
   }
 }
 
+// Whether the point is within every limit, and on just three of them.
+pub fn is_corner(shape: Shape, point: Vector) -> Bool {
+  excesses = shape.map(it => it.excess(point).0)
+  excesses.all(it => it < 1e-6) and excesses.count(it => it > -1e-6) == 3
+}
+
 // The radius of the largest ball that's in both shapes, which is 0 if they touch or are apart.
 //
 // This is the ellipsoid method. The ball's center is somewhere in an ellipsoid. The limit that the

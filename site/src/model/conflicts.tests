@@ -1,6 +1,6 @@
 // The body here is 1000 by 1000 by 1200. Each deployed wing is 900 wide and 20 thick, and runs from
 // 800 to 2400 along Y.
-import ./body { Spot }
+import ./body { Face, Spot }
 import ./design { design_of }
 import ./item { Aim }
 
@@ -86,4 +86,20 @@ test "radiators that are level and edge to edge don't obstruct each other" {
   upper = Item { ..lower, id: 2, name: "Upper", length: 200, spot: Spot { face: :plus_z, up: 280 } }
   expect report([lower, upper]).is_empty()
   expect report([lower, Item { ..upper, height: 41 }]) == ["Lower, Upper, Folded, 50.00"]
+}
+
+test "a view whose edge runs along its own face only touches the body" {
+  // The head is so wide that its rim rests on the face.
+  resting = Item {
+    ..camera,
+    spot: Spot { face: each(Face.all), right: 250 },
+    aim: Aim { tilt: 45, azimuth: each(0, 90, 180, 270) },
+    width: 500,
+    height: 100,
+    half_angle: 45,
+    operates: [:folded],
+  }
+
+  expect not report([resting]).any(line => line.contains("Body"))
+  expect report([Item { ..resting, half_angle: 46 }]).has("Camera, Body, Folded, 1.00")
 }

@@ -1,7 +1,9 @@
 import vectors { vec3 }
+import ../geometry/plain { is_corner }
 import ../geometry/solid { Vector }
 import ./body { Face, Spot }
 import ./item { Aim }
+import ./plain_satellite { PlainItem }
 
 const bus = Body { x: 1000, y: 800, z: 1200 }
 
@@ -35,4 +37,19 @@ test "an azimuth goes clockwise from the top of the sheet" {
 test "no item digs into the body, however it leans" (any_item: Item) {
   mounted = Mount(bus, Item { ..any_item, spot: any_item.fitted_spot(bus, any_item.spot) })
   expect not mounted.head.overlaps(bus.solid()) and not mounted.post.overlaps(bus.solid())
+}
+
+test "any item's corners and aperture are where the plain satellite has them" (
+  any_bus: Body,
+  any_item: Item,
+) {
+  it = Item { ..any_item, spot: Spot { ..any_item.spot, face: Face.all[each(0..6)] } }
+  (built, expected) = (Mount(any_bus, it), PlainItem(any_bus, it))
+  for i, piece in built.solids() {
+    expect piece.facets.size == expected.solids[i].size
+    expect piece.corners.all(corner => is_corner(expected.solids[i], corner))
+  }
+
+  expect (built.aperture.origin - expected.aperture.origin).length() < 1e-6
+  expect (built.aperture.out - expected.aperture.out).length() < 1e-9
 }
