@@ -1,6 +1,6 @@
 // The body here is 1000 by 1000 by 1200. Each deployed wing is 900 wide and 20 thick, and runs from
 // 800 to 2400 along Y.
-import ./body { Face, Spot }
+import ./body { Body, Face, Spot }
 import ./design { design_of }
 import ./item { Aim }
 
@@ -102,4 +102,77 @@ test "a view whose edge runs along its own face only touches the body" {
 
   expect not report([resting]).any(line => line.contains("Body"))
   expect report([Item { ..resting, half_angle: 46 }]).has("Camera, Body, Folded, 1.00")
+}
+
+// The faces beyond each face's top, right, bottom and left edges, on the unfolded sheet.
+table neighbors(face: Face) -> [Face; 4] {
+  :plus_x  => [:plus_z, :plus_y, :minus_z, :minus_y]
+  :minus_x => [:plus_z, :minus_y, :minus_z, :plus_y]
+  :plus_y  => [:plus_z, :minus_x, :minus_z, :plus_x]
+  :minus_y => [:plus_z, :plus_x, :minus_z, :minus_x]
+  :plus_z  => [:minus_x, :plus_y, :plus_x, :minus_y]
+  :minus_z => [:plus_x, :plus_y, :minus_x, :minus_y]
+}
+
+fn edge_toward(face: Face, neighbor: Face) -> Int {
+  neighbors(face).find(neighbor) else panic("the faces share an edge")
+}
+
+fn spot_toward(face: Face, neighbor: Face, distance: Int) -> Spot {
+  (right, up) = [(0, 1), (1, 0), (0, -1), (-1, 0)][edge_toward(face, neighbor)]
+  Spot { face, right: right * distance, up: up * distance }
+}
+
+// The angle at which the source's cone meets the other item, on a body of 1000 by 800 by 1200.
+fn angle_between(source: Item, other: Item, half_angle: Int) -> Text {
+  var satellite = design_of([Item { ..source, half_angle, operates: [:folded] }, other])
+  satellite.resize(Body { x: 1000, y: 800, z: 1200 })
+  found = find_conflicts(satellite).first_where(it => it.obstacle.is_item(other.id))
+  found.map(it => it.approach(satellite).angle.to_fixed(2)) else "clear"
+}
+
+const x_faces = [Face.plus_x, Face.minus_x]
+const y_faces = [Face.plus_y, Face.minus_y]
+const z_faces = [Face.plus_z, Face.minus_z]
+
+test "an item obstructs a view from each of the four faces next to its own" {
+  // The camera stands 100 toward the shared edge and looks across it, and the mast stands 150
+  // toward it. If their faces are a and b from the center, the near edge of the mast's tip is
+  // a − 150 − 100 outside the camera's disc, and b + 600 − 100 − 180 along its axis.
+  (from_faces, to_faces, widest_clear, angle) = each(
+    (x_faces, y_faces, 19, "19.15"),  // 250 in 720
+    (x_faces, z_faces, 15, "15.20"),  // 250 in 920
+    (y_faces, x_faces, 10, "10.37"),  // 150 in 820
+    (y_faces, z_faces, 9, "9.26"),    // 150 in 920
+    (z_faces, x_faces, 23, "23.11"),  // 350 in 820
+    (z_faces, y_faces, 25, "25.92"),  // 350 in 720
+  )
+  (from, to) = (each(from_faces), each(to_faces))
+  aim = Aim { tilt: 90, azimuth: 90 * edge_toward(from, to) }
+  source = Item { ..camera, spot: spot_toward(from, to, 100), aim }
+  other = Item { ..mast, spot: spot_toward(to, from, 150), width: 200, length: 200 }
+  expect angle_between(source, other, widest_clear) == "clear"
+  expect angle_between(source, other, widest_clear + 1) == angle
+}
+
+test "an item that overhangs the body obstructs a view from the opposite face" {
+  // The plate's underside is 5 off its face, so its edge is the body's size and 5 outside the
+  // camera's disc, and 1500 − 180 along its axis.
+  (faces, widest_clear, angle) = each(
+    (x_faces, 37, "37.28"),  // 1005 in 1320
+    (y_faces, 31, "31.38"),  // 805 in 1320
+    (z_faces, 42, "42.39"),  // 1205 in 1320
+  )
+  side = each(0, 1)
+  source = Item { ..camera, spot: Spot { face: faces[side] } }
+  plate = Item {
+    ..mast,
+    spot: Spot { face: faces[1 - side] },
+    width: 3000,
+    length: 3000,
+    height: 100,
+  }
+
+  expect angle_between(source, plate, widest_clear) == "clear"
+  expect angle_between(source, plate, widest_clear + 1) == angle
 }
