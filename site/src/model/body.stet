@@ -71,7 +71,25 @@ pub fn Spot.shifted(self, right: Int, up: Int) -> Spot {
 }
 
 pub fn Body.point_at(self, spot: Spot) -> Vector {
+  spec exact = @doubled_point_at(spot)
+  claim (2.0 * result.x - F64(exact.0)).abs() <= 1e-6
+  claim (2.0 * result.y - F64(exact.1)).abs() <= 1e-6
+  claim (2.0 * result.z - F64(exact.2)).abs() <= 1e-6
+
   @frame(spot.face).point(F64(spot.right), F64(spot.up), 0.0)
+}
+
+// Twice a spot's coordinates, which are whole numbers even on a body whose sizes are odd.
+pub spec fn Body.doubled_point_at(self, spot: Spot) -> (Int, Int, Int) {
+  (right, up) = (2 * spot.right, 2 * spot.up)
+  match spot.face {
+    :plus_x => (@x, right, up)
+    :minus_x => (-@x, -right, up)
+    :plus_y => (-right, @y, up)
+    :minus_y => (right, -@y, up)
+    :plus_z => (-up, right, @z)
+    :minus_z => (up, right, -@z)
+  }
 }
 
 // Whether a spot is within the edges of its face.

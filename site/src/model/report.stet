@@ -33,10 +33,23 @@ Mounting is csv.Csv {
 }
 
 pub fn mountings(design: Design) -> List<Mounting> {
+  claim result.size == design.items.size
+  claim every i, item in design.items { result[i].locates(design, item) }
+
   design.items.map(item => Mounting(design, item))
 }
 
+// Whether this has the item's name, its face and exactly the coordinates of its spot.
+spec fn Mounting.locates(self, design: Design, item: Item) -> Bool {
+  (x, y, z) = design.body.doubled_point_at(item.spot)
+  @name == item.name
+    and @face == item.spot.face.label
+    and (@x.units, @y.units, @z.units) == (5 * x, 5 * y, 5 * z)
+}
+
 fn Mounting.new(design: Design, item: Item) -> Mounting {
+  claim result.locates(design, item)
+
   foot = design.body.point_at(item.spot)
   axis = Mount(design.body, item).aperture.out
   Mounting {
@@ -53,6 +66,10 @@ fn Mounting.new(design: Design, item: Item) -> Mounting {
 }
 
 fn millimeters(value: F64) -> Millimeters {
+  claim every doubled in -4000..=4000 {
+    if (2.0 * value - F64(doubled)).abs() <= 1e-6 { result.units == 5 * doubled }
+  }
+
   Millimeters.units((value * 10.0).round().to_int_clamped())
 }
 

@@ -31,12 +31,8 @@ pub view ConflictTable() {
     column("obstacle", "Obstacle"),
     column("cases", "Wing positions", width: 360, cell_class: "wrap", has_data: false),
   ]
-  live rows = data_table.table(
-    editor.findings.map(it => Row(it)),
-    row => row.id,
-    @columns,
-    is_paged: false,
-  )
+  live rows =
+    data_table.table(editor.findings.map(it => Row(it)), row => row.id, @columns, is_paged: false)
 
   <data_table.Table
     table={@rows}
