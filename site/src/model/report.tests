@@ -23,3 +23,12 @@ test "each row of the conflict sheet names both parts and a wing position" {
     "Jet|exhaust hits|+Y wing|Deployed 90°|20.000",
   ]
 }
+
+test "a collision has a row with no depth, and an awkward name stays in its own cell" {
+  name: item.Name = each(`Dish, 12"`, "=A1", "-Y horn", "007")
+  rows = lines_of(conflicts_csv(find_all(design_of([mast, Item { ..mast, id: 9, name }]))))
+  expect rows[1..]
+    == ["Folded", "Deployed 0°", "Deployed 45°", "Deployed 90°", "Deployed 135°"].map(
+      position => "Mast|collides with|{name}|{position}|"
+    )
+}
