@@ -104,8 +104,6 @@ fn clashes_of(design: Design, index: Int, pose: Pose, placed: [Placed]) -> List<
       if is_real(design, it) { found.has(it) }
     }
 
-    invariant found.all_distinct(it => it)
-
     if collide(placed[index].solids, other.solids) {
       found.push(Clash { item, other: other.part, pose })
     }

@@ -86,8 +86,6 @@ fn conflicts_of(design: Design, source: Item, pose: Pose, placed: [Placed]) -> L
         and any earlier in placed[..done] { earlier.part == it.obstacle }
     }
 
-    invariant found.all_distinct(it => it)
-
     invariant every earlier in placed[..done] {
       it = Conflict { source, obstacle: earlier.part, pose }
       if is_real(design, it) { found.has(it) }

@@ -6,6 +6,8 @@ import ./item { Item }
 import ./parts { Part, is_part_of }
 import ./wings { Pose }
 
+part proofs/findings
+
 // One wing position in which a problem arises. The depth is in degrees, and a collision has none.
 pub data Case { pose: Pose, depth: F64? }
 
@@ -65,23 +67,7 @@ pub fn find_all(design: Design) -> List<Finding> {
   gather(all, all.map(it => it.depth(design))).sorted_by(finding => finding.source.id)
 }
 
-// Whether faults that share a key differ only in their wing positions.
-spec fn has_telling_keys(all: [Fault]) -> Bool {
-  every a in all {
-    every b in all { key_of(a) != key_of(b) or b == Fault { ..a, pose: b.pose } }
-  }
-}
-
-proof fn keys_tell(all: [Fault], design: Design) {
-  require every it in all {
-    design.items.has(it.source) and is_part_of(design, it.obstacle)
-  }
-
-  claim has_telling_keys(all)
-
-  parts.labels_differ(design)
-}
-
+// Groups the faults by key. `depths` has the depth of each.
 fn gather(all: [Fault], depths: [F64?]) -> List<Finding> {
   proved require all.all_distinct(it => it) and has_telling_keys(all) and depths.size == all.size
   claim every fault: Fault {
@@ -115,6 +101,7 @@ fn gather(all: [Fault], depths: [F64?]) -> List<Finding> {
       cases: [],
     }
 
+    // A finding that's already there is about the same parts, and lacks this wing position.
     prove if found.get(key_of(fault)) is some(it) {
       all[..done].has(it.fault(it.cases[0].pose)) and it.fault(fault.pose) == fault
     }
@@ -131,16 +118,7 @@ fn gather(all: [Fault], depths: [F64?]) -> List<Finding> {
   found.values()
 }
 
-spec fn Finding.has_depths_from(self, all: [Fault], depths: [F64?]) -> Bool {
-  every case in @cases {
-    any i, fault in all {
-      fault == @fault(case.pose) and i < depths.size and identical(case.depth, depths[i])
-    }
-  }
-}
-
-spec fn key_of(fault: Fault) -> Key { (fault.source.id, fault.problem, fault.obstacle.label()) }
-
+// How many faults there are in one wing position.
 pub fn count_in(findings: [Finding], pose: Pose) -> Int { findings.count(it => it.arises_in(pose)) }
 
 // How one item's cone fares in one wing position.
@@ -156,79 +134,9 @@ pub fn status_of(findings: [Finding], item: Item, pose: Pose) -> Status {
   if findings.any(it => it.blocks(item, pose)) { :blocked } else { :clear }
 }
 
-// A cone is called clear only if every other part is out of it, and blocked only if one is in it.
-pub proof fn status_is_true(findings: [Finding], design: Design, item: Item, pose: Pose) {
-  require is_report(findings, design) and design.items.has(item) and design.poses().has(pose)
-
-  claim if status_of(findings, item, pose) == :clear {
-    every part: Part { not is_in_the_way(design, item, part, pose) }
-  }
-
-  claim if status_of(findings, item, pose) == :blocked {
-    any part: Part { is_in_the_way(design, item, part, pose) }
-  }
-
-  problem: Problem = if item.kind == :thruster { :exhaust } else { :view }
-  prove every obstacle: Part {
-    if item.operates_in(pose) and is_in_the_way(design, item, obstacle, pose) {
-      is_fault(design, Fault { source: item, problem, obstacle, pose })
-    }
-  }
-
-  prove every it in findings {
-    if it.blocks(item, pose) {
-      is_fault(design, it.fault(pose)) and is_in_the_way(design, item, it.obstacle, pose)
-    }
-  }
-}
-
-spec fn is_in_the_way(design: Design, item: Item, part: Part, pose: Pose) -> Bool {
-  is_part_of(design, part)
-    and part != :equipment(item)
-    and is_in_cone(design, Conflict { source: item, obstacle: part, pose })
-}
-
-// The page says "No conflicts" just when the design has no fault.
-pub proof fn verdict_is_true(findings: [Finding], design: Design) {
-  require is_report(findings, design)
-
-  claim findings.is_empty() == every fault: Fault { not is_fault(design, fault) }
-
-  prove if findings.first() is some(it) { is_fault(design, it.fault(it.cases[0].pose)) }
-}
-
 // The faults that the findings report, in the order that they're read.
 pub spec fn faults_in(findings: [Finding]) -> [Fault] {
   findings.flat_map(it => it.cases.map(case => it.fault(case.pose)))
-}
-
-// Whoever goes through every case of every finding meets each fault once, and nothing else.
-pub proof fn lists_each_fault_once(findings: [Finding], design: Design) {
-  require is_report(findings, design)
-
-  claim every fault: Fault { faults_in(findings).has(fault) == is_fault(design, fault) }
-  claim faults_in(findings).all_distinct(it => it)
-
-  lists_what_is_reported(findings)
-}
-
-proof fn lists_what_is_reported(findings: [Finding]) {
-  require has_no_repeats(findings)
-
-  claim every fault: Fault {
-    faults_in(findings).has(fault) == any it in findings { it.reports(fault) }
-  }
-
-  claim faults_in(findings).all_distinct(it => it)
-
-  if findings.last() is some(last) {
-    rest = findings[..findings.size - 1]
-    lists_what_is_reported(rest)
-    added = last.cases.map(case => last.fault(case.pose))
-    prove faults_in(findings) == faults_in(rest) + added
-    prove every fault: Fault { added.has(fault) == last.reports(fault) }
-    prove every fault in added { not faults_in(rest).has(fault) }
-  }
 }
 
 // A depth that would round to nothing is still shown as something.
