@@ -24,18 +24,27 @@ It opens on a sample that has three conflicts to mend.
 2. A cone is checked in exactly the wing positions in which its item operates.
 3. Each conflict names both parts, and the wing position that causes it.
 
-**Proved,** for every design, provided that the geometry returns an answer:
+**Proved,** for every design, of calls that return. The proofs take the geometry's word for whether a part is in a cone or collides with another, and for how deep it is.
 
-- The search for conflicts (site/src/model/conflicts.stet) reports an item, a part and a wing position just when the item operates there and the geometry puts that part in its cone. It leaves out no other item, on any face, and neither wing nor the body. The geometry itself is only tested.
-- No two items have the same name, and each item's mounting point is on its face. A saved design or a file is checked for both as it's read.
-- Adding or removing a wing angle doesn't change whether an item operates in any other position.
-- A cone's status is "off" just where its item doesn't operate, so one that wasn't checked is never given as clear.
+- An obstruction is found just when the item operates in that wing position and the geometry puts the part in its cone. No other item is left out, on any face, and nor is either wing or the body.
+- A collision is found just when the geometry says that an item overlaps another, a wing or the body. No pair or wing position is left out, or found twice.
+- Each of those reaches the findings that the tables are drawn from once, with its own two parts, problem, wing position and depth, and nothing else does. Each has one row for the conflicts CSV, which names its parts, problem and position. No two parts have the same name.
+- A wing position's count is the number of conflicts in it. There are no findings just when there's no conflict.
+- A cone's status is "off" just where its item doesn't operate. Elsewhere it's "blocked" if another part is in it, and "clear" if none is.
+- Adding, changing or removing an item leaves the other items, the body, the wings and the angles as they were. Resizing the body changes nothing about an item but its spot, and resizing the wings changes nothing else.
+- An item's spot is always on its face. An edit puts it at the nearest one where its footprint fits, and centers it along a side that's too short.
+- An item operates at a new wing angle just if it operated at some deployed angle. Adding or removing an angle changes nothing else, including where else an item operates.
+- An edit is refused just when a name, an id or an angle is taken, a limit is reached, or it would remove the last angle. It then changes nothing.
+- Each item has one row of mounting coordinates, with its name, its face and exactly the X, Y and Z of its spot.
+
+**Checked as the page runs:** a saved design or a file is refused unless its numbers are in range, its names, ids and angles are distinct, and each spot is on its face.
 
 **Only tested:**
 
-- The geometry, which is in floating point: building each part and cone, and finding whether they meet. It's compared with cases worked out by hand, and with thousands of points on random boxes.
-- Collisions, the green hints, gathering conflicts into rows, the coordinates and the CSV files.
-- All that the page shows and does. Tests read back the tables and parts of the drawings, and try interrupted drags, bad entries, bad files and two tabs at once.
+- Where each part and cone is built. Random satellites are compared with ones built by other formulas, and an obstruction is worked out by hand for all 30 pairs of different faces. Rule 1 rests on these tests as well as on the proof.
+- Whether two shapes meet, and at what angle, which is worked out in floating point. It's compared with a slow search for a point in both, on boxes, drums and horns. Those are drawn at any angle, and at round numbers that make them level or touching.
+- The green hints, the axes and half-angles in the mounting table, the rounding of depths, and writing rows out as CSV.
+- All that the page shows and does, including which design and edits it passes to the proved code. Tests read back the tables and parts of the drawings, and try interrupted drags, bad entries, bad files and two tabs at once.
 
 ## What was decided where the brief is silent
 
@@ -43,13 +52,15 @@ It opens on a sample that has three conflicts to mend.
 - **An item** is a head on a post. The head turns with the aim, and the post grows if the head would dig into the face. A round head is tested as a 16-sided solid that encloses it. An item doesn't obstruct itself, and one that's off still obstructs others. A box has no cone.
 - **A cone** starts as the widest disc that fits on the head's front, so a radiator's corners are outside it. Its half-angle is 1° to 85°. A view has no end, and exhaust stops at its reach. Every part in a cone is reported, even one that's behind another. Touching doesn't count, and cones may cross each other.
 - **The wings** are on the Y faces. Folded, they stand 80 mm off them. Deployed, they turn together about Y. Only the listed angles are checked, and not those between them or the motion of unfolding. A new angle starts ticked for each item that operates at some deployed angle.
-- **Collisions** of an item with another or with a wing are conflicts too, whether or not it operates.
+- **Collisions** of an item with another or with a wing are conflicts too, whether or not it operates. Parts that overlap by less than 0.01 mm only touch.
 - **Green hints** are tried at the middle of each patch, so go by the table near their edges.
 - **Limits.** A design has up to 40 items and 12 deployed angles. At that size a move took about 80 ms to check and draw, against about 25 ms for the sample.
 
 ## The code
 
 In site/src, geometry/ has solids and cones, model/ has the satellite and its rules, and drawing/ turns those into flat shapes. None of them has vars or views. editor.stet and hints.stet hold the state, and views/ has the page.
+
+In model/, a *conflict* is a part in a cone, a *clash* is a collision, and a *fault* is either. A *finding* gathers the faults that differ only in their wing position. geometry/plain.tests and model/plain_satellite.tests are the slow versions that the tests compare with, so keep them apart from the real code.
 
 The page uses Stet's look, data_table, zoomable, gestures, undo, icons, tabs, dialog, menus, toasts, tooltips and shortcuts. It leaves these:
 
