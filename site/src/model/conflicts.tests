@@ -88,6 +88,21 @@ test "radiators that are level and edge to edge don't obstruct each other" {
   expect report([lower, Item { ..upper, height: 41 }]) == ["Lower, Upper, Folded, 50.00"]
 }
 
+test "an item that hangs over one end of a long radiator obstructs it" {
+  strip = Item { ..Item(1, "Strip", :radiator), width: 1000, length: 100, operates: [:folded] }
+
+  // Its post stands beside the strip, and its head covers the strip's last 100 mm, just above it.
+  hood = Item {
+    ..Item(2, "Hood", :instrument),
+    spot: Spot { face: :plus_z, right: 450, up: 150 },
+    width: 100,
+    length: 500,
+    height: 290,
+  }
+
+  expect report([strip, hood]) == ["Strip, Hood, Folded, 50.00"]
+}
+
 test "a view whose edge runs along its own face only touches the body" {
   // The head is so wide that its rim rests on the face.
   resting = Item {
