@@ -1,4 +1,5 @@
 import vectors { vec3 }
+import ../geometry/drawn { Dice }
 import ../geometry/plain { is_corner }
 import ../geometry/solid { Vector }
 import ./body { Face, Spot }
@@ -52,4 +53,24 @@ test "any item's corners and aperture are where the plain satellite has them" (
 
   expect (built.aperture.origin - expected.aperture.origin).length() < 1e-6
   expect (built.aperture.out - expected.aperture.out).length() < 1e-9
+}
+
+test "whatever can be seen from some point of an item's front is in its cone" (
+  any_item: Item,
+  seed: u32,
+) {
+  it = Item { ..any_item, kind: each(Kind.all) }
+  built = Mount(bus, it)
+  var dice = Dice(seed, false)
+  for corner in built.head.front() {
+    // A round head's corners stand 2% outside its rim.
+    eye = built.aperture.origin.mix(corner, dice.number(0, 98, 1) / 100.0)
+    gaze = Frame { ..built.aperture, origin: eye }.leaned(
+      dice.number(0, it.half_angle, 1),
+      dice.number(0, 360, 1),
+    )
+    distance = dice.number(1, 99, 1)
+    speck = Solid.box(gaze, 0.1, 0.1, distance, distance + 0.1)
+    expect cone_of(bus, it).deepest([speck]) is not none
+  }
 }
