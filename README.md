@@ -50,11 +50,11 @@ It opens on a sample that has three conflicts to mend.
 
 - **Coordinates** are millimeters from the center of the body. A mounting point is the foot of the item.
 - **An item** is a head on a post. The head turns with the aim, and the post grows if the head would dig into the face. A round head is tested as a 16-sided solid that encloses it. An item doesn't obstruct itself, and one that's off still obstructs others. A box has no cone.
-- **A cone** starts as the widest disc that fits on the head's front, so a radiator's corners are outside it. Its half-angle is 1° to 85°. A view has no end, and exhaust stops at its reach. Every part in a cone is reported, even one that's behind another. Touching doesn't count, and cones may cross each other.
+- **A cone** starts from the whole of the head's front, which is a disc or a rectangle. Its half-angle is 1° to 85°. A view has no end, and exhaust stops at its reach. Every part in a cone is reported, even one that's behind another. Touching doesn't count, and cones may cross each other.
 - **The wings** are on the Y faces. Folded, they stand 80 mm off them. Deployed, they turn together about Y. Only the listed angles are checked, and not those between them or the motion of unfolding. A new angle starts ticked for each item that operates at some deployed angle.
 - **Collisions** of an item with another or with a wing are conflicts too, whether or not it operates. Parts that overlap by less than 0.01 mm only touch.
 - **Green hints** are tried at the middle of each patch, so go by the table near their edges.
-- **Limits.** A design has up to 40 items and 12 deployed angles. At that size a move took about 80 ms to check and draw, against about 25 ms for the sample.
+- **Limits.** A design has up to 40 items and 12 deployed angles. At that size a move takes about 120 ms to check and draw, by `stet profile`.
 
 ## The code
 

@@ -100,10 +100,11 @@ test "a cone meets a box, a drum or a horn just when the plain geometry says so"
   seed: u32,
   is_round: Bool,
 ) {
+  is_disc = each(true, false)
   var dice = Dice(seed, is_round)
   for _ in 0..40 {
     bench = dice.bench()
-    (beam, (obstacle, shape)) = (dice.cone_on(bench), dice.solid_on(bench))
+    (beam, (obstacle, shape)) = (dice.cone_on(bench, is_disc), dice.solid_on(bench))
     found = beam.intrusion(obstacle)
     expect is_right(found is not none, shared_radius(plain_cone(beam), shape), cone_sliver)
 
@@ -138,4 +139,16 @@ test "a solid that only touches the back of a cone's disc isn't in it" {
 test "a solid that's flush with a cone's disc and holds the whole cone obstructs it" {
   beam = leaning(each(0..20))
   expect angle_of(beam.intrusion(Solid.box(beam.frame, 400.0, 400.0, 0.0, 200.0))) == "0.00"
+}
+
+test "a cone from a rectangle is drawn out to its corners, and no farther" {
+  frame = leaning(each(0..20)).frame
+  shape = Cone { frame, half_width: 500.0, half_length: 50.0, half_angle: 1.0, reach: none }.solid(
+    100_000.0
+  )
+
+  // By 1000 mm it has widened by 17.5.
+  expect shape.contains(frame.point(-512.0, 62.0, 1000.0))
+  expect not shape.contains(frame.point(-513.0, 63.0, 1000.0))
+  expect not shape.contains(frame.point(0.0, 68.0, 1000.0))
 }

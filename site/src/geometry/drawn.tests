@@ -46,11 +46,13 @@ pub fn Dice.solid_on(edit self, bench: Frame) -> (Solid, Shape) {
   (Solid(frame, back, front, sides: sides), plain_solid(frame, back, front, sides))
 }
 
-pub fn Dice.cone_on(edit self, bench: Frame) -> Cone {
-  Cone {
+pub fn Dice.cone_on(edit self, bench: Frame, is_disc: Bool) -> Cone {
+  beam = Cone {
     frame: @frame_on(bench),
-    radius: @number(25, 100, 25),
     half_angle: @number(5, 85, 20),
     reach: if @below(2) == 0 { none } else { @number(50, 200, 50) },
   }
+
+  if is_disc { return Cone { ..beam, radius: @number(25, 100, 25) } }
+  Cone { ..beam, half_width: @number(25, 100, 25), half_length: @number(25, 100, 25) }
 }

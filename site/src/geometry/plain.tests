@@ -44,10 +44,24 @@ fn Limit.excess(self, at: Vector) -> (F64, Vector) {
     :wall(point, outward) => ((at - point).dot(outward), outward)
     :flare(beam) => {
       (offset, axis, angle) = (at - beam.frame.origin, beam.frame.out, beam.half_angle.to_radians())
-      turn = offset.dot(beam.frame.up).atan2(offset.dot(beam.frame.right))
+      (x, y) = (offset.dot(beam.frame.right), offset.dot(beam.frame.up))
+
+      // It's measured from the nearest corner of the start, which for a disc is its center.
+      corner = beam.frame.right * beam.half_width.copysign(x)
+        + beam.frame.up * beam.half_length.copysign(y)
+      (past_x, past_y) = (x.abs() - beam.half_width, y.abs() - beam.half_length)
+      (toward_x, toward_y) = if min(past_x, past_y) > 0.0 {
+        (past_x, past_y)
+      } else if past_x > past_y {
+        (1.0, 0.0)
+      } else {
+        (0.0, 1.0)
+      }
+
+      turn = toward_y.copysign(y).atan2(toward_x.copysign(x))
       aside = beam.frame.right * turn.cos() + beam.frame.up * turn.sin()
       outward = aside * angle.cos() - axis * angle.sin()
-      ((offset - aside * beam.radius).dot(outward), outward)
+      ((offset - corner - aside * beam.radius).dot(outward), outward)
     }
   }
 }

@@ -98,10 +98,14 @@ pub type Solid {
 
 // The solid between two sections of the same shape, such as a box, a drum or a horn.
 pub fn Solid.new(frame: Frame, back: Section, front: Section, sides: Int = 4) -> Solid {
-  (near, far) = (back.corners(frame, sides), front.corners(frame, sides))
+  Solid.between(back.corners(frame, sides), front.corners(frame, sides))
+}
+
+// The solid between two polygons, each side of which is parallel to the same side of the other.
+pub fn Solid.between(near: Polygon, far: Polygon) -> Solid {
   var facets: List<Facet> = [Facet(near.reversed()), Facet(far)]
-  for i in 0..sides {
-    next = (i + 1) % sides
+  for i in 0..near.size {
+    next = (i + 1) % near.size
     facets.push(Facet([near[i], near[next], far[next], far[i]]))
   }
 

@@ -47,13 +47,18 @@ pub fn Mount.new(body: Body, item: Item) -> Mount {
 
 pub fn Mount.solids(self) -> List<Solid> { [@post, @head] }
 
-// An item's cone starts as the widest disc that fits on its front.
+// An item's cone starts from the whole of its front.
 pub fn cone_of(body: Body, item: Item) -> Cone {
-  (width, length) = item.footprint()
-  Cone {
+  beam = Cone {
     frame: Mount(body, item).aperture,
-    radius: F64(min(width, length)) / 2.0,
     half_angle: F64(item.half_angle),
     reach: if item.kind.beam == :exhaust { F64(item.reach) } else { none },
+  }
+
+  (half_width, half_length) = (F64(item.width) / 2.0, F64(item.length) / 2.0)
+  if item.kind.is_round {
+    Cone { ..beam, radius: half_width }
+  } else {
+    Cone { ..beam, half_width, half_length }
   }
 }

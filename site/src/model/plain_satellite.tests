@@ -76,7 +76,9 @@ pub fn PlainItem.new(bus: Body, it: Item) -> PlainItem {
   aperture = Frame { ..pivot, origin: pivot.origin + pivot.out * depth }
   beam = plain_cone(Cone {
     frame: aperture,
-    radius: min(width, length) / 2.0,
+    radius: if sides == 4 { 0.0 } else { width / 2.0 },
+    half_width: if sides == 4 { width / 2.0 } else { 0.0 },
+    half_length: if sides == 4 { length / 2.0 } else { 0.0 },
     half_angle: F64(it.half_angle),
     reach: if it.kind == :thruster { F64(it.reach) } else { none },
   })

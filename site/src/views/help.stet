@@ -19,7 +19,7 @@ pub view Help(on.close) {
       </p>
       <p>
         <b>"Check. "</b>
-        "Each cone starts as a disc on the front of its item. A view has no end, and exhaust stops "
+        "Each cone starts from the whole front of its item. A view has no end, and exhaust stops "
         "at its reach. It's tested against the other items, the wings and the body, in just the "
         "wing positions that are ticked. A folded wing stands {standoff.to_fixed(0)} mm off its face."
       </p>
