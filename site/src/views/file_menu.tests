@@ -1,4 +1,4 @@
-import test_tabs { css, open_tab }
+import test_tabs { css, open_tab, role }
 import ./inspector { enter, verdict }
 
 with test_tabs
@@ -23,6 +23,16 @@ test "a file that isn't a design changes nothing" {
   tab.add_file("notes.json", "application/json", `{"items":[]}`.bytes)
   tab.type("Design file", "notes.json")
   expect tab.has_text(css(".toast"), "isn't a design") and tab.count(css(".piece")) == 8
+}
+
+test "a file's item is checked at an angle where it operates, though the file doesn't list it" {
+  text = json.encode(sample_design()).replace("[0,45,90,135]", "[0,45,135]")
+  tab = open_tab("/")
+  tab.add_file("edited.json", "application/json", text.bytes)
+  tab.type("Design file", "edited.json")
+  expect tab.has_text(css(".toast"), "Opened the file") and verdict(tab) == "3 conflicts"
+  tab.click("Show Trim thruster exhaust hits +Y wing, Deployed 90°")
+  expect tab.is_checked(role(:checkbox, "Deployed 90°"))
 }
 
 test "starting afresh can be undone, and each empty table says so" {
