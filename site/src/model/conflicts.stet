@@ -36,12 +36,16 @@ pub fn find_conflicts(design: Design) -> List<Conflict> {
     every other in design.items {
       every pose in source.operates {
         it = Conflict { source, obstacle: :equipment(other), pose }
-        is_checked = source.kind != :box and design.poses().has(pose)
-        if is_checked and source.spot.face != other.spot.face and is_in_cone(design, it) {
+        if source.kind != :box and source.spot.face != other.spot.face and is_in_cone(design, it) {
           result.has(it)
         }
       }
     }
+  }
+
+  // Wherever an item operates, nothing that's in its cone goes unreported.
+  claim every it: Conflict {
+    if design.items.has(it.source) and is_real(design, it) { result.has(it) }
   }
 
   // Nobody is sent to mend a cone that's switched off, or an item that obstructs itself.
