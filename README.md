@@ -26,7 +26,7 @@ It opens on a sample that has three conflicts to mend.
 
 **Proved,** for every design, of calls that return. The proofs take the geometry's word for whether a part is in a cone or collides with another, and for how deep it is.
 
-- An obstruction is found just when the item operates in that wing position and the geometry puts the part in its cone. No other item is left out, on any face, and nor is either wing or the body.
+- An obstruction is found just when the item operates in that wing position and the geometry puts the part in its cone. No other item is left out, on any face, and nor is either wing, the body, or a position in which the item operates.
 - A collision is found just when the geometry says that an item overlaps another, a wing or the body. No pair or wing position is left out, or found twice.
 - Each of those reaches the findings that the tables are drawn from once, with its own two parts, problem, wing position and depth, and nothing else does. Each has one row for the conflicts CSV, which names its parts, problem and position. No two parts have the same name.
 - A wing position's count is the number of conflicts in it. There are no findings just when there's no conflict.
@@ -51,7 +51,7 @@ It opens on a sample that has three conflicts to mend.
 - **Coordinates** are millimeters from the center of the body. A mounting point is the foot of the item.
 - **An item** is a head on a post. The head turns with the aim, and the post grows if the head would dig into the face. A round head is tested as a 16-sided solid that encloses it. An item doesn't obstruct itself, and one that's off still obstructs others. A box has no cone.
 - **A cone** starts from the whole of the head's front, which is a disc or a rectangle. Its half-angle is 1° to 85°. A view has no end, and exhaust stops at its reach. Every part in a cone is reported, even one that's behind another. Touching doesn't count, and cones may cross each other.
-- **The wings** are on the Y faces. Folded, they stand 80 mm off them. Deployed, they turn together about Y. Only the listed angles are checked, and not those between them or the motion of unfolding. A new angle starts ticked for each item that operates at some deployed angle.
+- **The wings** are on the Y faces. Folded, they stand 80 mm off them. Deployed, they turn together about Y. The listed angles are checked, along with any other at which a file has an item operate. Those between them aren't, and nor is the motion of unfolding. A new angle starts ticked for each item that operates at some deployed angle.
 - **Collisions** of an item with another or with a wing are conflicts too, whether or not it operates. Parts that overlap by less than 0.01 mm only touch.
 - **Green hints** are tried at the middle of each patch, so go by the table near their edges.
 - **Limits.** A design has up to 40 items and 12 deployed angles. At that size a move takes about 120 ms to check and draw, by `stet profile`.

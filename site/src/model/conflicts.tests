@@ -59,9 +59,9 @@ test "exhaust that stops just at a wing's edge doesn't hit it" {
   expect report([Item { ..edge_on, reach: 141 }]) == ["Jet, +Y wing, Deployed 90°, 20.00"]
 }
 
-test "a cone isn't checked where its item doesn't operate" {
+test "a cone is checked just where its item operates, even at an angle that isn't listed" {
   expect report([Item { ..thruster, operates: [:deployed(0), :deployed(135), :deployed(80)] }])
-    == ["Jet, +Y wing, Deployed 135°, 3.64"]
+    == ["Jet, +Y wing, Deployed 135°, 3.64", "Jet, +Y wing, Deployed 80°, 17.84"]
 }
 
 test "a folded wing covers what's under it, and a deployed one doesn't" {

@@ -52,25 +52,26 @@ pub fn Design.new() -> Design {
   }
 }
 
+// The wing positions that are checked. A file can have an item operate at an angle that it doesn't
+// list, and any such come last.
 pub fn Design.poses(self) -> List<Pose> {
   claim result.has(:folded)
-  claim every angle: WingAngle { result.has(:deployed(angle)) == @angles.has(angle) }
+  claim every angle: WingAngle {
+    result.has(:deployed(angle))
+      == (@angles.has(angle) or any item in @items { item.operates_in(:deployed(angle)) })
+  }
+
   claim result.all_distinct(pose => pose)
 
-  [Pose.folded] + @angles.map(angle => Pose.deployed(angle))
+  var all = [Pose.folded] + @angles.map(angle => Pose.deployed(angle))
+  for item in @items { item.add_poses_to(edit all) }
+  all
 }
 
 pub fn Design.item(self, id: u32) -> Item? {
   claim every item: Item { (result == item) == (@items.has(item) and item.id == id) }
 
   @items.first_where(item => item.id == id)
-}
-
-pub fn Design.ever_operates(self, item: Item) -> Bool {
-  claim result
-    == (item.operates_in(:folded) or any angle in @angles { item.operates_in(:deployed(angle)) })
-
-  @poses().any(pose => item.operates_in(pose))
 }
 
 pub fn Design.unused_id(self) -> u32 {

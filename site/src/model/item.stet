@@ -71,6 +71,26 @@ pub fn Item.operates_in(self, pose: Pose) -> Bool {
   @has_cone() and @operates.has(pose)
 }
 
+pub fn Item.ever_operates(self) -> Bool {
+  claim result == any pose: Pose { @operates_in(pose) }
+
+  @operates.any(pose => @operates_in(pose))
+}
+
+// Adds each wing position in which the item operates, unless it's already there.
+pub fn Item.add_poses_to(self, edit poses: List<Pose>) {
+  claim every pose: Pose {
+    poses.has(pose) == ((old poses).has(pose) or @operates_in(pose))
+  }
+
+  claim if (old poses).all_distinct(pose => pose) { poses.all_distinct(pose => pose) }
+
+  if not @has_cone() { return }
+  for pose in @operates {
+    if not poses.has(pose) { poses.push(pose) }
+  }
+}
+
 // The same item, switched on or off in one wing position.
 pub fn Item.with_operating(self, pose: Pose, is_on: Bool) -> Item {
   claim result.operates.has(pose) == is_on

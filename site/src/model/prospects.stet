@@ -29,18 +29,20 @@ pub type Prospects {
 
 pub fn Prospects.new(design: Design, item: Item) -> Prospects {
   var around = Prospects { body: design.body, item }
-  for pose in design.poses() {
+  var poses = design.poses()
+  item.add_poses_to(edit poses)  // The item may not be in the design.
+  for pose in poses {
     for placed in assemble(design, pose) {
       if placed.part is :wing(_) {
         around.add(placed.solids, item.operates_in(pose))
       } else if pose == :folded and not placed.part.is_item(item.id) {
         // Only the wings move, so one position does for the other parts.
-        around.add(placed.solids, design.ever_operates(item))
+        around.add(placed.solids, item.ever_operates())
       }
     }
   }
 
-  others = design.items.filter(other => other.id != item.id and design.ever_operates(other))
+  others = design.items.filter(other => other.id != item.id and other.ever_operates())
   around.cones = others.map(other => cone_of(design.body, other))
   around
 }

@@ -1,6 +1,7 @@
 import random
 import ./findings { find_all }
 import ./sample { sample_design }
+import ./conflicts
 
 test "an item is called clear just when moving it there would leave it out of every finding" (
   seed: u32,
@@ -21,4 +22,9 @@ test "a new item makes no conflict while there's room for it" {
   var satellite = Design()
   for kind in Kind.all { satellite.add(new_item(satellite, kind)) }
   expect find_all(satellite).is_empty()
+}
+
+test "an item isn't called clear if it's blocked at an angle that only it has" {
+  jet = Item { ..conflicts.thruster, operates: [:deployed(80)] }
+  expect not Prospects(Design(), jet).is_clear(jet.spot, jet.aim)
 }

@@ -57,8 +57,7 @@ view Verdict() {
   </p>
 
   // Without this, a cone that's off everywhere would pass for one that's clear.
-  idle =
-    editor.design.items.count(item => item.has_cone() and not editor.design.ever_operates(item))
+  idle = editor.design.items.count(item => item.has_cone() and not item.ever_operates())
 
   if idle > 0 {
     <p class="badge warning">"{idle.with_noun("cone", "cones")} never checked"</p>
