@@ -4,6 +4,7 @@ import ../model/body { Spot }
 import ../model/design { design_of }
 import ../model/item { Item }
 import ../model/report { lines_of }
+import ./inspector { enter }
 
 with test_tabs
 
@@ -83,4 +84,10 @@ test "two conflicts that read alike each name their own parts" {
     "A −Z collides with B collides with C −Z Folded Deployed 0°",
   ]
   expect tab.count(css(".trouble-link")) == 2
+}
+
+test "a conflict's row shows all of a long name" {
+  tab = open_tab("/")
+  enter(tab, "Name", "Wide Mapping Camera MW A")
+  expect not tab.overflows_horizontally(css("td"))
 }
