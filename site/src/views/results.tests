@@ -4,6 +4,7 @@ import ../model/body { Spot }
 import ../model/design { design_of }
 import ../model/item { Item }
 import ../model/report { lines_of }
+import ../model/sample { sample_design }
 import ./inspector { enter }
 
 with test_tabs
@@ -90,4 +91,24 @@ test "a conflict's row shows all of a long name" {
   tab = open_tab("/")
   enter(tab, "Name", "Wide Mapping Camera MW A")
   expect not tab.overflows_horizontally(css("td"))
+}
+
+test "no table cuts anything off, with the widest names and the most angles, on any screen" {
+  set_time_limit(120s)
+  var wide = sample_design()
+  for angle in [15, 30, 60, 75, 105, 120, 150, 165] { wide.add_angle(angle) }
+  for it in copy wide.items {
+    wide.update(Item { ..it, name: "{it.id}".pad_start(item.max_name_length, fill: 'W') })
+  }
+
+  tab = open_tab("/")
+  tab.store(:local, "satellite", json.encode(wide))
+  for width in [360, 800, 1280, 1920] {
+    tab.resize(width, 3000)
+    for shown in Report.all {
+      tab.click(shown.label)
+      expect tab.count(rows) >= 3
+      expect not tab.overflows_horizontally(css("html, tr, th, td, td button"))
+    }
+  }
 }
