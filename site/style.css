@@ -49,6 +49,7 @@ main {
 .panel.sheet { grid-area: sheet; position: relative; }
 .panel.inspector { grid-area: inspector; }
 .results { grid-area: results; padding-inline: 4px; }
+.results .wrap { overflow-wrap: anywhere; }
 
 .panel.model {
   grid-area: model;

@@ -5,14 +5,14 @@ import ../editor
 import ../model/findings { status_of }
 import ../model/item { Item }
 import ../model/wings { Pose }
-import ./part_name { PartName }
+import ./part_name { PartName, name_column }
 
 data Row { id: u32, name: Text }
 Row is fields.Fields
 
 pub view ChecksTable() {
   live poses = editor.design.poses()
-  live columns = [column("name", "Item")]
+  live columns = [name_column("name", "Item")]
     + @poses.map(pose => column(pose.label(), pose.label(), has_data: false))
   live with_cones = editor.design.items
     .filter(item => item.has_cone())

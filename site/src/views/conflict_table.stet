@@ -4,7 +4,7 @@ import extra/data_table { column }
 import ../editor
 import ../model/findings { Case, Finding, depth_text }
 import ./model
-import ./part_name { PartName }
+import ./part_name { PartName, name_column }
 
 // The table sorts by these, and finds the rest of a row by its id.
 data Row { id: Text, item: Text, problem: Text, obstacle: Text }
@@ -26,9 +26,9 @@ fn Row.new(it: Finding) -> Row {
 
 pub view ConflictTable() {
   live columns = [
-    column("item", "Item"),
-    column("problem", "Problem"),
-    column("obstacle", "Obstacle"),
+    name_column("item", "Item"),
+    column("problem", "Problem", width: 140),
+    name_column("obstacle", "Obstacle"),
     column("cases", "Wing positions", width: 360, cell_class: "wrap", has_data: false),
   ]
   live rows =

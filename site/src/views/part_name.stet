@@ -1,5 +1,11 @@
+import extra/data_table { Column, column }
 import ../editor
 import ../model/parts { Part }
+
+// Names often differ only at their ends, so a long one wraps and isn't cut off.
+pub fn name_column(field: Str, label: Str) -> Column {
+  column(field, label, width: 180, cell_class: "wrap")
+}
 
 // A part's name in a table. An item's has its color and its face, and selects it.
 pub view PartName(part: Part) {

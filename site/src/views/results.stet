@@ -7,6 +7,7 @@ import ../editor
 import ../model/report { conflicts_csv, mounting_csv, mountings }
 import ./checks_table { ChecksTable }
 import ./conflict_table { ConflictTable }
+import ./part_name { name_column }
 
 table Report | label: Str             | note: Str {
   conflicts  | "Who obstructs whom"   | "The angle after a wing position is how far the obstacle comes into the cone. Press one to see it."
@@ -51,10 +52,15 @@ pub view Results() {
 
 view MountingTable() {
   live columns = [
-    column("name", "Item"), column("face", "Face"),
-    column("x", "X (mm)"), column("y", "Y (mm)"), column("z", "Z (mm)"),
-    column("axis_x", "Axis X"), column("axis_y", "Axis Y"), column("axis_z", "Axis Z"),
-    column("half_angle", "Half-angle (°)"),
+    name_column("name", "Item"),
+    column("face", "Face", width: 85),
+    column("x", "X (mm)", width: 90),
+    column("y", "Y (mm)", width: 90),
+    column("z", "Z (mm)", width: 90),
+    column("axis_x", "Axis X", width: 85),
+    column("axis_y", "Axis Y", width: 85),
+    column("axis_z", "Axis Z", width: 85),
+    column("half_angle", "Half-angle (°)", width: 130),
   ]
   live rows = data_table.table(mountings(editor.design), row => row.name, @columns, is_paged: false)
 

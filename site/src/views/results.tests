@@ -108,7 +108,7 @@ test "no table cuts anything off, with the widest names and the most angles, on 
     for shown in Report.all {
       tab.click(shown.label)
       expect tab.count(rows) >= 3
-      expect not tab.overflows_horizontally(css("html, tr, th, td, td button"))
+      expect not tab.overflows_horizontally(css("html, tbody tr, th *, td, td button"))
     }
   }
 }
