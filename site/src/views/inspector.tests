@@ -59,6 +59,12 @@ test "an entry that's out of range, or a name that's blank or taken, changes not
   expect tab.is_disabled("Undo") and tab.value("Name") == "Star camera A"
 }
 
+test "a name that's pasted with a no-break space is still taken" {
+  tab = open_tab("/")
+  enter(tab, "Name", "Downlink\u{a0}dish")
+  expect tab.value("Name") == "Star camera A"
+}
+
 test "a half-typed entry goes to its own item when another is pressed" {
   tab = open_tab("/")
   tab.type("Tilt", "20")
