@@ -1,4 +1,6 @@
+import json
 import test_tabs { BrowserTab, css, open_tab, role }
+import ../model/sample { sample_design }
 
 with test_tabs
 
@@ -63,6 +65,27 @@ test "a name that's pasted with a no-break space is still taken" {
   tab = open_tab("/")
   enter(tab, "Name", "Downlink\u{a0}dish")
   expect tab.value("Name") == "Star camera A"
+}
+
+// Each reads like the name of a part of the sample, once its radiator is called "Café".
+const disguises: List<Text> = [
+  "Downlink dish ", "Downlink\u{2009} dish", "Down\u{ad}link dish", "\u{200e}Telescope",
+  "Body\u{200b}", "+Y\u{a0}wing", "-Y wing", "Cafe\u{301}",
+]
+
+test "a name that reads like another part's is refused if it's typed, and pointed out in a file" {
+  tab = open_tab("/")
+  text = json.encode(sample_design()).replace("Radiator", "Caf\u{e9}")
+  for i, name in disguises {
+    tab.store(:local, "satellite", text)
+    tab.focus("Star camera A on +X")
+    enter(tab, "Name", name)
+    expect tab.value("Name") == "Star camera A" and tab.count(css(".badge")) == 0
+
+    tab.add_file("{i}.json", "application/json", text.replace("Star camera A", name).bytes)
+    tab.type("Design file", "{i}.json")
+    expect tab.texts(css(".badge")).any(it => it.starts_with("Two parts are called"))
+  }
 }
 
 test "a half-typed entry goes to its own item when another is pressed" {
