@@ -28,7 +28,7 @@ It opens on a sample that has three conflicts to mend.
 
 - An obstruction is found just when the item operates in that wing position and the geometry puts the part in its cone. No other item is left out, on any face, and nor is either wing, the body, or a position in which the item operates.
 - A collision is found just when the geometry says that an item overlaps another, a wing or the body. No pair or wing position is left out, or found twice.
-- Each of those reaches the findings that the tables are drawn from once, with its own two parts, problem, wing position and depth, and nothing else does. Each has one row for the conflicts CSV, which names its parts, problem and position. No two parts have the same name.
+- Each of those reaches the findings that the tables are drawn from once, with its own two parts, problem, wing position and depth, and nothing else does. Each has one row for the conflicts CSV, which names its parts, problem and position. No two parts have exactly the same name.
 - A wing position's count is the number of conflicts in it. There are no findings just when there's no conflict.
 - A cone's status is "off" just where its item doesn't operate. Elsewhere it's "blocked" if another part is in it, and "clear" if none is.
 - Adding, changing or removing an item leaves the other items, the body, the wings and the angles as they were. Resizing the body changes nothing about an item but its spot, and resizing the wings changes nothing else.
@@ -43,7 +43,7 @@ It opens on a sample that has three conflicts to mend.
 
 - Where each part and cone is built. Random satellites are compared with ones built by other formulas, and an obstruction is worked out by hand for all 30 pairs of different faces. Rule 1 rests on these tests as well as on the proof.
 - Whether two shapes meet, and at what angle, which is worked out in floating point. It's compared with a slow search for a point in both, on boxes, drums and horns. Those are drawn at any angle, and at round numbers that make them level or touching.
-- The green hints, the axes and half-angles in the mounting table, the rounding of depths, and writing rows out as CSV.
+- The green hints, whether two names read alike, the axes and half-angles in the mounting table, the rounding of depths, and writing rows out as CSV.
 - All that the page shows and does, including which design and edits it passes to the proved code. Tests read back the tables and parts of the drawings, and try interrupted drags, bad entries, bad files and two tabs at once.
 
 ## What was decided where the brief is silent
@@ -53,6 +53,7 @@ It opens on a sample that has three conflicts to mend.
 - **A cone** starts from the whole of the head's front, which is a disc or a rectangle. Its half-angle is 1° to 85°. A view has no end, and exhaust stops at its reach. Every part in a cone is reported, even one that's behind another. Touching doesn't count, and cones may cross each other.
 - **The wings** are on the Y faces. Folded, they stand 80 mm off them. Deployed, they turn together about Y. The listed angles are checked, along with any other at which a file has an item operate. Those between them aren't, and nor is the motion of unfolding. A new angle starts ticked for each item that operates at some deployed angle.
 - **Collisions** of an item with another or with a wing are conflicts too, whether or not it operates. Parts that overlap by less than 0.01 mm only touch.
+- **Names** that differ only in their spaces, in invisible characters, in how an accent is encoded or by a hyphen for a minus sign can't be typed. A file that has two such opens with a warning.
 - **Green hints** are tried at the middle of each patch, so go by the table near their edges.
 - **Limits.** A design has up to 40 items and 12 deployed angles. At that size a move takes about 120 ms to check and draw, by `stet profile`.
 

@@ -1,11 +1,11 @@
 // The page's state: the design, what's selected in it, and the wing position that's shown.
 import storage
-import unicode
 import extra/undo { History }
 import widgets/toasts
 import ./model/findings { find_all }
 import ./model/design { Design, Refusal, max_angles, max_items }
-import ./model/item { Item, Kind, Name }
+import ./model/item { Item, Kind }
+import ./model/names { has_namesake, typed_name }
 import ./model/prospects { new_item }
 import ./model/sample { sample_design }
 import ./model/wings { Pose, Wings }
@@ -83,11 +83,11 @@ pub fn add_item(kind: Kind) {
 }
 
 pub fn rename(id: u32, typed: Str) {
-  // Names that differed only in their spaces would look the same in a table.
-  name = Name.of(unicode.trim(typed).words().list().join(" ")) else return toasts.show(
+  name = typed_name(typed) else return toasts.show(
     "A name needs from 1 to {item.max_name_length} characters.",
     kind: :warning,
   )
+  if has_namesake(@design, id, name) { return toasts.show(explain(:name_taken), kind: :warning) }
   change_item(id, it => it.name = name)
 }
 

@@ -27,7 +27,7 @@ pub type Design {
   pub readonly items: List<Item>,
 }
   claim @items.size <= max_items and 1 <= @angles.size <= max_angles
-  // A conflict can't be ambiguous, since no two items share an id or a name.
+  // No two items share an id or a name. names.stet looks for names that only read alike.
   // allow(slow-guard): There are at most max_items.
   claim every i, a in @items {
     every j, b in @items { i == j or (a.id != b.id and a.name != b.name) }

@@ -45,7 +45,7 @@ pub proof fn labels_differ(design: Design) {
   }
 }
 
-fn parts_of(design: Design) -> List<Part> {
+pub fn parts_of(design: Design) -> List<Part> {
   claim every part: Part { result.has(part) == is_part_of(design, part) }
   claim result.all_distinct(part => part)
 

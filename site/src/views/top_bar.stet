@@ -1,6 +1,7 @@
 // The page's title, its verdict, and the buttons that act on the whole design.
 import icons { Icon }
 import ../editor
+import ../model/names { shared_name }
 import ./file_menu { FileMenu }
 import ./help { Help }
 import ./setup { Setup }
@@ -61,5 +62,9 @@ view Verdict() {
 
   if idle > 0 {
     <p class="badge warning">"{idle.with_noun("cone", "cones")} never checked"</p>
+  }
+
+  if shared_name(editor.design) is some(name) {
+    <p class="badge warning">"Two parts are called “{name}”"</p>
   }
 }

@@ -1,0 +1,31 @@
+// A conflict only names its parts if a reader can tell their names apart.
+import unicode
+import ./design { Design }
+import ./item { Name }
+import ./parts { parts_of }
+
+// What was typed, with single spaces between its words. It's none if it's too long or invisible.
+pub fn typed_name(typed: Str) -> Name? {
+  if as_read(typed).is_empty() { return none }
+  Name.of(unicode.words(typed).join(" "))
+}
+
+// Whether any part but the item with this id has a name that reads like this one.
+pub fn has_namesake(design: Design, id: u32, name: Str) -> Bool {
+  wanted = as_read(name)
+  parts_of(design).any(part => not part.is_item(id) and as_read(part.label()) == wanted)
+}
+
+// A name that two parts seem to share, as they may in a file.
+pub fn shared_name(design: Design) -> Text? {
+  all = parts_of(design).map(part => as_read(part.label()))
+  all.first_where(name => all.count(other => other == name) > 1)
+}
+
+fn as_read(name: Str) -> Text {
+  visible = unicode.split_where(name, unicode.is_default_ignorable).join("")
+  unicode.nfc(unicode.words(visible).join(" ")).replace("−", "-")
+}
+
+expect typed_name(" Horn\u{a0} A") == "Horn A" and typed_name("\u{ad}\u{200e}") is none
+expect as_read("Horn A") != as_read("Horn a") and as_read("Horn 1 1") != as_read("Horn 11")
