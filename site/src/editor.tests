@@ -17,3 +17,44 @@ test "a tab that missed another's save doesn't erase it" {
   enter(tab, "Tilt", "10")
   expect (tab.stored(:local, "satellite") else "").contains("Their scope")
 }
+
+type Way = typing | nudging | dragging | adding | removing | starting_afresh | undoing | redoing
+
+test "no way of changing the design replaces one that this tab hasn't shown" {
+  set_time_limit(120s)
+  tab = open_tab("/")
+  for tilt in ["10", "20"] { enter(tab, "Tilt", tilt) }
+  tab.click("Undo")
+  theirs = save_unheard(tab)
+  match each(Way.all) {
+    :typing => enter(tab, "Name", "Mine")
+    :nudging => tab.press_in("Radiator on −X", "up")
+    :dragging => tab.drag(css(".kind-radiator .shape"), css(".kind-instrument .shape"))
+    :adding => tab.click("Add Box")
+    :removing => tab.click("Remove")
+    :starting_afresh => for label in ["File", "Start with an empty body"] { tab.click(label) }
+    :undoing => tab.click("Undo")
+    :redoing => tab.click("Redo")
+  }
+
+  expect tab.stored(:local, "satellite") == theirs and tab.is_visible("Their scope on +Z")
+  expect tab.count(css(".toast")) == 1 and tab.has_text(css(".toast"), "Another tab")
+  expect tab.is_disabled("Undo") and tab.is_disabled("Redo")
+
+  // Now that it's up to date, it can go on.
+  tab.press_in("Their scope on +Z", "down")
+  expect tab.value("Up") == "250"
+}
+
+test "edits and Undo build on each other while nothing can be saved" {
+  tab = open_tab("/")
+  enter(tab, "Tilt", "10")
+  tab.set_storage_full(true)
+  for (label, text) in [("Name", "A much longer name"), ("Azimuth", "100"), ("Height", "1000")] {
+    enter(tab, label, text)
+  }
+
+  tab.click("Undo")
+  expect ["Name", "Azimuth", "Height"].map(it => tab.value(it))
+    == ["A much longer name", "100", "240"]
+}
