@@ -56,7 +56,6 @@ pub fn change(make: fn(edit Design) fails Refusal) -> ignorable Bool {
   }
 
   commit(next)
-  true
 }
 
 pub fn change_item(id: u32, make: fn(edit Item)) {
@@ -96,10 +95,26 @@ pub fn remove_selected() {
   change(it => it.remove(id))
 }
 
-fn commit(next: Design) {
-  if next == @saved.value { return }
+fn commit(next: Design) -> ignorable Bool {
+  if next == @saved.value { return true }
   @history.record(@saved.value)
-  @saved.set(next)
+  save(next)
+}
+
+// A tab that was frozen may have missed another's save. It then takes that design, and not `next`.
+fn save(next: Design) -> ignorable Bool {
+  shown = copy @saved.value
+  is_saved = @saved.change(newest => {
+    if newest != shown { return false }
+    newest = copy next
+    true
+  })
+
+  if not is_saved {
+    toasts.show("Another tab had changed the design. Here it is, so try again.", kind: :warning)
+  }
+
+  is_saved
 }
 
 fn explain(refusal: Refusal) -> Text {
@@ -131,13 +146,13 @@ pub fn cancel_drag() { @draft = none }
 pub fn step_back() {
   if @is_dragging { return cancel_drag() }
   var restored = copy @saved.value
-  if @history.undo(edit restored) { @saved.set(restored) }
+  if @history.undo(edit restored) { save(restored) }
 }
 
 pub fn step_forward() {
   cancel_drag()
   var restored = copy @saved.value
-  if @history.redo(edit restored) { @saved.set(restored) }
+  if @history.redo(edit restored) { save(restored) }
 }
 
 // Once another tab has changed the design, finishing a drag or undoing would erase its work.

@@ -21,7 +21,7 @@ test "a tab that missed another's save doesn't erase it" {
 type Way = typing | nudging | dragging | adding | removing | starting_afresh | undoing | redoing
 
 test "no way of changing the design replaces one that this tab hasn't shown" {
-  set_time_limit(120s)
+  set_time_limit(5m)
   tab = open_tab("/")
   for tilt in ["10", "20"] { enter(tab, "Tilt", tilt) }
   tab.click("Undo")

@@ -21,7 +21,7 @@ action choose_file() {
 
 fn start_from(other: Design, what: Str) {
   if other == editor.design { return toasts.show("That's the design that's already open.") }
-  editor.change(it => it = other)
+  if not editor.change(it => it = other) { return }
   editor.select(none)
   toasts.show("Opened {what}. Undo brings back the design that you had.")
 }
