@@ -95,6 +95,13 @@ test "a half-typed entry goes to its own item when another is pressed" {
   expect (tab.value("Name"), tab.value("Tilt"), verdict(tab)) == ("Radiator", "0", "2 conflicts")
 }
 
+test "an entry is kept when a finger goes on to another item" {
+  tab = open_tab("/")
+  tab.type("Tilt", "20")
+  tab.tap(css(".kind-radiator .shape"))
+  expect (tab.value("Name"), tab.value("Tilt"), verdict(tab)) == ("Radiator", "0", "2 conflicts")
+}
+
 test "removing an obstacle clears the view, and Undo puts it back" {
   tab = open_tab("/")
   tab.focus("Downlink dish on +Z")
