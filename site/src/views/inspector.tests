@@ -102,6 +102,37 @@ test "an entry is kept when a finger goes on to another item" {
   expect (tab.value("Name"), tab.value("Tilt"), verdict(tab)) == ("Radiator", "0", "2 conflicts")
 }
 
+type Leaving = dragging | in_model | by_name | by_conflict | adding
+
+test "an entry is saved whichever way a finger selects another item" {
+  set_time_limit(5m)
+  tab = open_tab("/")
+  for way in Leaving.all {
+    tab.focus("Star camera A on +X")
+    typed = "{241 + Int(way)}"
+    tab.type("Height", typed)
+    match way {
+      :dragging => {
+        tab.finger_down(css("#net"), 688.0, 306.0)
+        tab.finger_move(css("#net"), 688.0, 344.4)
+        tab.finger_up()
+        expect tab.value("Up") == "-100"
+      }
+      :in_model => {
+        tab.finger_down(css("#model"), 53.0, -106.0)
+        tab.finger_up()
+      }
+      :by_name => tab.tap("Trim thruster +Y")
+      :by_conflict => tab.tap("Show Launch beacon view blocked by −Y wing, Folded")
+      :adding => tab.tap("Add Box")
+    }
+
+    expect tab.value("Name") != "Star camera A"
+    tab.reload()
+    expect (way, tab.value("Height")) == (way, typed)
+  }
+}
+
 test "removing an obstacle clears the view, and Undo puts it back" {
   tab = open_tab("/")
   tab.focus("Downlink dish on +Z")
