@@ -5,6 +5,7 @@ import ../drawing/camera { Camera }
 import ../drawing/scene { Glow, Scene, Tile }
 import ../editor
 import ../model/body { Face }
+import ./field { finish_entry }
 
 const degrees_per_pixel = 0.4
 
@@ -44,7 +45,10 @@ pub view Model() {
     role="img"
     tabindex="0"
     aria-label="The satellite in three dimensions. Drag or use the arrow keys to turn it."
-    on.pointerdown={if event.button == 0 { @pointers.press(event) }}
+    on.pointerdown={
+      if event.button == 0 { @pointers.press(event) }
+      await finish_entry()
+    }
     on.pointermove={if @pointers.move(event) is some(motion) { follow(motion) }}
     on.pointerup={
       pressed = @pressed_item.take()

@@ -8,6 +8,7 @@ import ../model/body { Face }
 import ../model/findings { Finding }
 import ../model/item { Item }
 import ../model/wings { boom_width }
+import ./field { finish_entry }
 
 // A pointer that moves less than this has only clicked, and the item stays where it is.
 const click_slack = 4.0
@@ -28,19 +29,18 @@ fn point_under(event: PointerEvent) -> Point {
   vec2(event.client_x - box.x, event.client_y - box.y) * (sheet_width / box.width)
 }
 
-fn pick_up(item: Item, event: PointerEvent) {
+action pick_up(id: u32, event: PointerEvent) {
+  restart if running
+
   // The sheet would otherwise pan under the item.
   event.stop_propagation()
   if event.button != 0 { return }
+  await finish_entry()
+  spot = editor.design.item(id)?.spot else return
   start = point_under(event)
-  @grip = Grip {
-    pointer: event.id,
-    item: item.id,
-    start,
-    offset: @layout.point_of(item.spot) - start,
-  }
+  @grip = Grip { pointer: event.id, item: id, start, offset: @layout.point_of(spot) - start }
 
-  editor.select(item.id)
+  editor.select(id)
   editor.begin_drag()
 }
 
@@ -161,7 +161,7 @@ view Piece(item: Item) {
     aria-pressed={editor.selected?.id == item.id}
     on.focus={editor.select(item.id)}
     on.keydown={nudge(item.id, event)}
-    on.pointerdown={pick_up(item, event)}
+    on.pointerdown={pick_up(item.id, event)}
     on.pointermove={carry(event)}
     on.pointerup={let_go(event, true)}
     on.pointercancel={let_go(event, false)}
