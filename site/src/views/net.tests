@@ -135,3 +135,13 @@ test "an arrow key moves an item by 10 mm, and with Shift by 1 mm" {
   tab.press("shift+up")
   expect (tab.value("Right"), tab.value("Up")) == ("10", "1")
 }
+
+test "the keyboard gets from an item to its own fields" {
+  tab = open_tab("/")
+  tab.press_in("Radiator on −X", "enter")
+  for _ in 0..40 {
+    if not tab.is_focused("Name") { tab.press("tab") }
+  }
+
+  expect tab.is_focused("Name") and tab.value("Name") == "Radiator"
+}
