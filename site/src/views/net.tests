@@ -1,4 +1,7 @@
+import json
 import test_tabs { BrowserTab, css, open_tab, wait }
+import ../model/design { Design, design_of }
+import ../model/item { Kind }
 
 with test_tabs
 
@@ -144,4 +147,25 @@ test "the keyboard gets from an item to its own fields" {
   }
 
   expect tab.is_focused("Name") and tab.value("Name") == "Radiator"
+}
+
+test "an item of every kind can be changed from the keyboard, by Enter or by Space" {
+  set_time_limit(120s)
+  items = Kind.all.map(kind => Item(u32(Int(kind)), "Old {kind.label}", kind))
+  tab = open_tab("/")
+  tab.store(:local, "satellite", json.encode(design_of(items)))
+  for key in ["enter", "space"] {
+    for it in items {
+      tab.press_in("{it.name} on +Z", key)
+      for _ in 0..40 {
+        if tab.is_focused("Height") { break }
+        tab.press("tab")
+      }
+
+      tab.press("up")
+    }
+  }
+
+  changed = json.decode<Design>(tab.stored(:local, "satellite") else "")
+  expect changed.items.map(it => Int(it.height)) == items.map(it => it.height + 2)
 }
