@@ -11,7 +11,7 @@ A web page for laying out a small satellite's equipment so that every instrument
 
 It opens on a sample that has three conflicts to mend.
 
-- **Place.** Add antennas, star cameras, radiators, thrusters, instruments and boxes, and drag them over the six unfolded faces. Green shows where the selected item would be clear.
+- **Place.** Add antennas, star cameras, radiators, thrusters, instruments and boxes, and drag them over the six unfolded faces. Green shows where the selected item would be clear. From the keyboard, the arrows move an item, and Enter goes to its fields.
 - **Aim.** Drag on the dial, or type a tilt and an azimuth. Tick the wing positions in which the item operates.
 - **Look.** Choose a wing position and turn the model. Red patches show where a cone falls on something.
 - **Read.** The tables say who obstructs whom, what was checked, and where each item is mounted. The conflicts and the coordinates download as CSV.

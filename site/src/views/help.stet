@@ -10,7 +10,8 @@ pub view Help(on.close) {
       <p>
         <b>"Place. "</b>
         "The six faces are shown from outside. Drag an item to any of them, or nudge it with the "
-        "arrow keys by 10 mm, and with Shift by 1 mm. Right and Up are from the center of its face."
+        "arrow keys by 10 mm, and with Shift by 1 mm. Enter goes from an item to its fields, where "
+        "Right and Up are from the center of its face."
       </p>
       <p>
         <b>"Aim. "</b>

@@ -7,6 +7,9 @@ import ./aim_dial { AimDial }
 import ./checks_table { Outcome }
 import ./field { Field }
 
+// Tab can't get here from an item, since it selects each of the others on the way.
+pub fn take_focus() { Window.focus("item-name") }
+
 pub view Inspector() {
   if editor.selected is some(chosen) {
     <Details item={chosen} key={chosen.id}/>
@@ -21,7 +24,7 @@ view Details(item: Item) {
   <section class="kind-{item.kind.name}">
     <h2 class="caption">{item.kind.label}</h2>
     <div class="title">
-      <input aria-label="Name" value={Text(item.name)} on.change={editor.rename(item.id, value)}/>
+      <input id="item-name" aria-label="Name" value={Text(item.name)} on.change={editor.rename(item.id, value)}/>
       <button
         class="ghost icon"
         aria-label="Remove"

@@ -9,6 +9,7 @@ import ../model/findings { Finding }
 import ../model/item { Item }
 import ../model/wings { boom_width }
 import ./field { finish_entry }
+import ./inspector
 
 // A pointer that moves less than this has only clicked, and the item stays where it is.
 const click_slack = 4.0
@@ -161,6 +162,8 @@ view Piece(item: Item) {
     aria-pressed={editor.selected?.id == item.id}
     on.focus={editor.select(item.id)}
     on.keydown={nudge(item.id, event)}
+    on.keydown.enter.prevent={inspector.take_focus()}
+    on.keydown.space.prevent={inspector.take_focus()}
     on.pointerdown={pick_up(item.id, event)}
     on.pointermove={carry(event)}
     on.pointerup={let_go(event, true)}
