@@ -56,3 +56,10 @@ test "the page goes on working when the browser's storage is damaged or full" {
   enter(tab, "Tilt", "10")
   expect verdict(tab) == "2 conflicts"
 }
+
+test "a saved design that can't be read isn't passed off as the sample" {
+  tab = open_tab("/")
+  tab.store(:local, "satellite", "damaged")
+  tab.reload()
+  expect tab.screen().contains("couldn't be read")
+}
