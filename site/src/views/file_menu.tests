@@ -63,3 +63,22 @@ test "a saved design that can't be read isn't passed off as the sample" {
   tab.reload()
   expect tab.screen().contains("couldn't be read")
 }
+
+test "whatever was saved is either shown, or offered as a download just as it was" {
+  mine = json.encode(sample_design()).replace("Telescope", "My scope")
+  tab = open_tab("/")
+  expect tab.count(css(".alert")) == 0
+  for text in [
+    mine, mine[..mine.size / 2], "null", mine.replace(`"tilt":65`, `"tilt":95`),
+    mine.replace("radiator", "sun_sensor"), mine.replace("Radiator", "My scope"),
+  ] {
+    tab.store(:local, "satellite", text)
+    tab.reload()
+    if text == mine {
+      expect tab.is_visible("My scope on +Z") and tab.count(css(".alert")) == 0
+    } else {
+      tab.click("Download it")
+      expect tab.downloads().last()?.text() == text
+    }
+  }
+}
