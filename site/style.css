@@ -45,6 +45,8 @@ main {
     / minmax(0, 11fr) minmax(0, 10fr) 290px;
 }
 
+.unreadable { margin-block: 0 10px; }
+
 .panel { background: var(--panel); border: 1px solid var(--line); border-radius: 10px; overflow: hidden; }
 .panel.sheet { grid-area: sheet; position: relative; }
 .panel.inspector { grid-area: inspector; }

@@ -3,6 +3,7 @@ import widgets/shortcuts
 import widgets/toasts
 import widgets/tooltips
 import ./commands
+import ./views/file_menu { UnreadableWarning }
 import ./views/inspector { Inspector }
 import ./views/model { Model }
 import ./views/net { Net, NetKey }
@@ -19,6 +20,7 @@ view Page() {
     on.keydown={if @listener.press(event, commands.available) is some(id) { commands.run(id) }}
   >
     <TopBar/>
+    <UnreadableWarning/>
     <main>
       <PoseBar/>
       <section class="panel sheet" aria-label="Unfolded body">

@@ -11,14 +11,17 @@ import ./model/sample { sample_design }
 import ./model/wings { Pose, Wings }
 import ./model/body { Body }
 
+const storage_key = "satellite"
+
 // The design as it was after the last finished change.
-live saved = storage.slot("satellite", sample_design(), on.outside_change: forget_history())
+live saved = storage.slot(storage_key, sample_design(), on.outside_change: forget_history())
 
 // The design as a drag has it so far. It's neither saved nor a step to undo until the drag ends.
 var draft: Design? = none
 var history = History<Design>.new()
 
 pub live design = @draft else @saved.value
+pub live is_unreadable = @saved.is_unreadable
 pub live is_dragging = @draft is not none
 pub live can_undo = @history.can_undo()
 pub live can_redo = @history.can_redo()
@@ -37,6 +40,8 @@ pub live pose = if @design.poses().has(@chosen_pose) {
 }
 
 pub live shown_findings = @findings.filter(finding => finding.arises_in(@pose))
+
+pub fn saved_text() -> Text? { Storage.get(:local, storage_key) }
 
 pub fn select(id: u32?) {
   // The dial goes with its item, so nothing would ever end a drag on it.

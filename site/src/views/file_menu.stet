@@ -26,6 +26,21 @@ fn start_from(other: Design, what: Str) {
   toasts.show("Opened {what}. Undo brings back the design that you had.")
 }
 
+pub view UnreadableWarning() {
+  if editor.is_unreadable {
+    <p class="alert warning row unreadable" role="alert">
+      "The design saved in this browser couldn't be read, so this is the sample. Your next change "
+      "will replace that design."
+      <button
+        class="small"
+        on.click={Files.download(File([editor.saved_text() else return], "unreadable.json"))}
+      >
+        "Download it"
+      </button>
+    </p>
+  }
+}
+
 pub view FileMenu() {
   var files_read = 0
 
