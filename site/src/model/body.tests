@@ -16,3 +16,8 @@ test "the same spot on each face has its own body coordinates" {
     vec3(20.0, 10.0, -600.0),
   ]
 }
+
+test "a step past the edge of the largest face goes as far as that edge" {
+  spot = Spot { face: :plus_x, right: 1991, up: -1991 }
+  expect spot.shifted(10, -10) == Spot { face: :plus_x, right: 2000, up: -2000 }
+}
