@@ -65,8 +65,8 @@ pub Spot is Json
 pub fn Spot.shifted(self, right: Int, up: Int) -> Spot {
   Spot {
     face: @face,
-    right: Offset.of(@right + right) else @right,
-    up: Offset.of(@up + up) else @up,
+    right: (@right + right).clamp(-2000, 2000),
+    up: (@up + up).clamp(-2000, 2000),
   }
 }
 
