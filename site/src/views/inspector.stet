@@ -24,7 +24,12 @@ view Details(item: Item) {
   <section class="kind-{item.kind.name}">
     <h2 class="caption">{item.kind.label}</h2>
     <div class="title">
-      <input id="item-name" aria-label="Name" value={Text(item.name)} on.change={editor.rename(item.id, value)}/>
+      <input
+        id="item-name"
+        aria-label="Name"
+        value={Text(item.name)}
+        on.change={editor.rename(item.id, value)}
+      />
       <button
         class="ghost icon"
         aria-label="Remove"
