@@ -97,3 +97,10 @@ pub fn Body.has_spot(self, spot: Spot) -> Bool {
   (width, height) = @face_size(spot.face)
   2 * spot.right.abs() <= width and 2 * spot.up.abs() <= height
 }
+
+// The design's claims and its code both rely on face_size, so this ties it to the body's own sizes.
+pub proof fn spots_are_on_the_body(body: Body, spot: Spot) {
+  spec point = body.doubled_point_at(spot)
+  claim body.has_spot(spot)
+    == (point.0.abs() <= body.x and point.1.abs() <= body.y and point.2.abs() <= body.z)
+}

@@ -113,5 +113,10 @@ fn clashes_of(design: Design, index: Int, pose: Pose, placed: [Placed]) -> List<
 }
 
 pub fn collide(these: [Solid], those: [Solid]) -> Bool {
+  // Two parts are passed only if no piece of one is in any piece of the other.
+  claim (not result) == every one in these {
+    every other in those { not one.overlaps(other) }
+  }
+
   these.any(one => those.any(other => one.overlaps(other)))
 }

@@ -24,6 +24,9 @@ pub fn Pose.label(self) -> Text {
   }
 }
 
+// A label in a table stands for just one wing position.
+pub proof fn labels_differ(a: Pose, b: Pose) { claim a == b or a.label() != b.label() }
+
 pub type PanelCount = Int where 1 <= it <= 6, "Enter a whole number from 1 to 6."
 
 // A panel's length runs along Z when it's folded, and along the wing when it's deployed.
