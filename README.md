@@ -7,6 +7,16 @@ A web page for laying out a small satellite's equipment so that every instrument
     stet test           # runs the tests, of which the page's need Chromium
     stet release        # writes the site to site/dist
 
+## Questions for the owner
+
+The brief is silent on these. The first two let the page say "No conflicts" of a design that may have one, so settle them before a release.
+
+1. **Should the angles between the listed ones be checked?** They aren't. A 20 mm mast, 600 tall, at Right 170 and Up 410 on +Y passes at the four usual angles, and the wing strikes it at 67°. The page could sweep the whole turn, at least for collisions.
+2. **Is it a conflict to look through exhaust?** A camera whose view crosses a plume is "Clear", since only solids obstruct. Cones could be tested against each other too.
+3. **Should a replaced design be kept?** Opening a file or starting afresh replaces the only saved design, and a smaller body moves its items in. Only Undo brings them back, and not after a reload. The page could ask first, or save its history.
+4. **Should the design outlast a crash?** Stet's guide says that a browser that's killed can lose a minute of saves. Its `:unsent` storage wouldn't, but saved designs would have to be moved there, and an older build wouldn't find them.
+5. **Are the CSV files for spreadsheets or for CAD?** They're written for spreadsheets, so +X is `'+X`, lest it run as a formula, and −X has a minus sign that isn't ASCII. They could be plain.
+
 ## Using it
 
 It opens on a sample that has three conflicts to mend.
@@ -16,7 +26,7 @@ It opens on a sample that has three conflicts to mend.
 - **Look.** Choose a wing position and turn the model. Red patches show where a cone falls on something.
 - **Read.** The tables say who obstructs whom, what was checked, and where each item is mounted. The conflicts and the coordinates download as CSV.
 
-"Body and wings" sets the sizes and the deployed angles, and "File" saves or opens a design. Changes can be undone until the page is reloaded or another tab edits the design.
+"Body and wings" sets the sizes and the deployed angles, and "File" saves or opens a design. Changes can be undone until the page is reloaded or another tab edits the design. If a tab has missed another's save, its next change is turned down, and it shows the newer design. If what's saved can't be read, the page says so and offers it as a download.
 
 ## Its rules
 
@@ -28,13 +38,13 @@ It opens on a sample that has three conflicts to mend.
 
 - An obstruction is found just when the item operates in that wing position and the geometry puts the part in its cone. No other item is left out, on any face, and nor is either wing, the body, or a position in which the item operates.
 - A collision is found just when the geometry says that an item overlaps another, a wing or the body. No pair or wing position is left out, or found twice.
-- Each of those reaches the findings that the tables are drawn from once, with its own two parts, problem, wing position and depth, and nothing else does. Each has one row for the conflicts CSV, which names its parts, problem and position. No two parts have exactly the same name.
+- Each of those reaches the findings that the tables are drawn from once, with its own two parts, problem, wing position and depth, and nothing else does. Each has one row for the conflicts CSV, which names its parts, problem and position. No two parts have exactly the same name, and nor do two wing positions.
 - A wing position's count is the number of conflicts in it. There are no findings just when there's no conflict.
 - A cone's status is "off" just where its item doesn't operate. Elsewhere it's "blocked" if another part is in it, and "clear" if none is.
 - Adding, changing or removing an item leaves the other items, the body, the wings and the angles as they were. Resizing the body changes nothing about an item but its spot, and resizing the wings changes nothing else.
 - An item's spot is always on its face. An edit puts it at the nearest one where its footprint fits, and centers it along a side that's too short.
 - An item operates at a new wing angle just if it operated at some deployed angle. Adding or removing an angle changes nothing else, including where else an item operates.
-- An edit is refused just when a name, an id or an angle is taken, a limit is reached, or it would remove the last angle. It then changes nothing.
+- A design refuses an edit just when a name, an id or an angle is taken, a limit is reached, or it would remove the last angle. It then changes nothing.
 - Each item has one row of mounting coordinates, with its name, its face and exactly the X, Y and Z of its spot.
 
 **Checked as the page runs:** a saved design or a file is refused unless its numbers are in range, its names, ids and angles are distinct, and each spot is on its face.
@@ -42,9 +52,9 @@ It opens on a sample that has three conflicts to mend.
 **Only tested:**
 
 - Where each part and cone is built. Random satellites are compared with ones built by other formulas, and an obstruction is worked out by hand for all 30 pairs of different faces. Rule 1 rests on these tests as well as on the proof.
-- Whether two shapes meet, and at what angle, which is worked out in floating point. It's compared with a slow search for a point in both, on boxes, drums and horns. Those are drawn at any angle, and at round numbers that make them level or touching.
+- Whether two shapes meet, and at what angle, which is worked out in floating point. It's compared with a slow search for a point in both, on boxes, drums and horns, and on cones from discs and rectangles. Those are drawn at any angle, and at round numbers that make them level or touching.
 - The green hints, whether two names read alike, the axes and half-angles in the mounting table, the rounding of depths, and writing rows out as CSV.
-- All that the page shows and does, including which design and edits it passes to the proved code. Tests read back the tables and parts of the drawings, and try interrupted drags, bad entries, bad files and two tabs at once.
+- All that the page shows and does, including which design and edits it passes to the proved code. Tests read back the tables and parts of the drawings, and try interrupted drags, bad entries, bad files, touch, the keyboard alone and two tabs at once.
 
 ## What was decided where the brief is silent
 
