@@ -6,7 +6,7 @@ import ./plain_satellite { PlainItem, plain_solids }
 import ./wings { Wings }
 
 // The items are large for the body, so that many overhang their faces and get in each other's way.
-fn random_design(edit dice: Dice) -> Design {
+pub fn random_design(edit dice: Dice) -> Design {
   var made = Design()
   for angle in [0, 45, 90] { made.remove_angle(angle) }
   angle = dice.whole(0, 179, 30)
@@ -51,7 +51,7 @@ fn random_design(edit dice: Dice) -> Design {
   made
 }
 
-fn most_shared(these: [Shape], those: [Shape]) -> F64 {
+pub fn most_shared(these: [Shape], those: [Shape]) -> F64 {
   these.flat_map(one => those.map(other => shared_radius(one, other))).max()
     else panic("a part has solids")
 }

@@ -1,6 +1,11 @@
+import ../geometry/drawn { Dice }
+import ../geometry/plain { collision_sliver, is_right }
+import ./body { Face, Spot }
 import ./conflicts { camera, mast, thruster }
 import ./design { design_of }
+import ./faults { most_shared, random_design }
 import ./findings { find_all }
+import ./plain_satellite { plain_solids }
 
 pub fn lines_of(text: Str) -> List<Text> {
   csv.rows(text, ',').map(row => row.map(cell => csv.unescape_formula(cell)).join("|"))
@@ -31,4 +36,44 @@ test "a collision has a row with no depth, and an awkward name stays in its own 
     == ["Folded", "Deployed 0°", "Deployed 45°", "Deployed 90°", "Deployed 135°"].map(
       position => "Mast|collides with|{name}|{position}|"
     )
+}
+
+// The first and last degrees of each run that the conflict sheet has for this item and this wing.
+fn runs_in(sheet: [Text], name: Str, face: Face) -> List<(Int, Int)> {
+  sheet.filter_map(line => {
+    run = try line.strip_prefix("{name}|collides with|{face.label} wing|Turning ")
+    ends = run.replace("°|", "").split_text("° to ").map(end => end.to_int() else panic("a number"))
+    (ends[0], ends[ends.size - 1])
+  })
+}
+
+test "the sheet's runs are just the whole degrees at which a plain wing strikes a plain item" (
+  seed: u32,
+  is_round: Bool,
+) {
+  set_time_limit(120s)
+  var dice = Dice(seed, is_round)
+  var satellite = random_design(edit dice)
+
+  // One item is made slim and put on a wing's face, where it's apt to be struck now and then.
+  slim = satellite.items[0]
+  satellite.update(Item {
+    ..slim,
+    spot: Spot { ..slim.spot, face: [Face.plus_y, Face.minus_y][dice.below(2)] },
+    width: dice.whole(20, 100, 20),
+    length: dice.whole(20, 100, 20),
+  })
+
+  sheet = lines_of(conflicts_csv(find_all(satellite)))
+  for it in satellite.items {
+    own = plain_solids(satellite, :equipment(it), :folded)
+    for face in [Face.plus_y, Face.minus_y] {
+      runs = runs_in(sheet, it.name, face)
+      for i in 1..runs.size { expect runs[i - 1].1 + 1 < runs[i].0 }
+      for angle in 0..180 {
+        shared = most_shared(own, plain_solids(satellite, :wing(face), :deployed(angle)))
+        expect is_right(runs.any(run => run.0 <= angle <= run.1), shared, collision_sliver)
+      }
+    }
+  }
 }
