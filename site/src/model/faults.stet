@@ -1,10 +1,11 @@
-// Lists conflicts and clashes together, as all that's wrong with a design.
+// Lists conflicts, clashes and strikes together, as all that's wrong with a design.
 import ./clashes { Clash, find_clashes, is_clash }
 import ./conflicts { Conflict, find_conflicts, is_conflict }
 import ./design { Design }
 import ./item { Item }
 import ./parts { Part }
-import ./wings { Pose }
+import ./strikes { Strike, find_strikes, is_strike }
+import ./wings { Phase }
 
 // The phrase goes between the names of the two parts.
 pub table Problem | phrase: Str {
@@ -13,19 +14,26 @@ pub table Problem | phrase: Str {
   collision       | "collides with"
 }
 
-// One problem between two parts, in one wing position.
-pub data Fault { source: Item, problem: Problem, obstacle: Part, pose: Pose }
+// One problem between two parts, in one wing position or through one run.
+pub data Fault { source: Item, problem: Problem, obstacle: Part, phase: Phase }
 
 pub spec fn is_fault(design: Design, it: Fault) -> Bool {
   claim if result {
     design.items.has(it.source) and parts.is_part_of(design, it.obstacle)
   }
 
-  conflict = Conflict { source: it.source, obstacle: it.obstacle, pose: it.pose }
-  match it.problem {
-    :view => it.source.kind != :thruster and is_conflict(design, conflict)
-    :exhaust => it.source.kind == :thruster and is_conflict(design, conflict)
-    :collision => is_clash(design, Clash { item: it.source, other: it.obstacle, pose: it.pose })
+  match it.phase {
+    :at(pose) => {
+      conflict = Conflict { source: it.source, obstacle: it.obstacle, pose }
+      match it.problem {
+        :view => it.source.kind != :thruster and is_conflict(design, conflict)
+        :exhaust => it.source.kind == :thruster and is_conflict(design, conflict)
+        :collision => is_clash(design, Clash { item: it.source, other: it.obstacle, pose })
+      }
+    }
+    :turning(run) => it.problem == :collision
+      and it.obstacle is :wing(face)
+      and is_strike(design, Strike { item: it.source, face, run })
   }
 }
 
@@ -35,18 +43,27 @@ pub fn find_faults(design: Design) -> List<Fault> {
 
   obstructions = find_conflicts(design).map(it => {
     problem: Problem = if it.source.kind.beam == :exhaust { :exhaust } else { :view }
-    Fault { source: it.source, problem, obstacle: it.obstacle, pose: it.pose }
+    Fault { source: it.source, problem, obstacle: it.obstacle, phase: :at(it.pose) }
   })
 
   collisions = find_clashes(design).map(it => {
-    Fault { source: it.item, problem: :collision, obstacle: it.other, pose: it.pose }
+    Fault { source: it.item, problem: :collision, obstacle: it.other, phase: :at(it.pose) }
   })
 
-  obstructions + collisions
+  jams = find_strikes(design).map(it => {
+    Fault {
+      source: it.item,
+      problem: :collision,
+      obstacle: :wing(it.face),
+      phase: :turning(it.run),
+    }
+  })
+
+  obstructions + collisions + jams
 }
 
 // How many degrees the obstacle comes into the cone. A collision has no depth.
 pub fn Fault.depth(self, design: Design) -> F64? {
   if @problem == :collision { return none }
-  Conflict { source: @source, obstacle: @obstacle, pose: @pose }.depth(design)
+  Conflict { source: @source, obstacle: @obstacle, pose: @phase.first_pose() }.depth(design)
 }

@@ -67,7 +67,9 @@ test "a random satellite has just the faults that a plain one has" (seed: u32, i
       own = PlainItem(satellite.body, source)
       for j, obstacle in all_parts {
         shapes = plain_solids(satellite, obstacle, pose)
-        between = found.filter(it => (it.source, it.obstacle, it.pose) == (source, obstacle, pose))
+        between = found.filter(
+          it => (it.source, it.obstacle) == (source, obstacle) and it.phase == :at(pose)
+        )
         is_checked = i != j and source.kind != :box and source.operates.has(pose)
         in_cone = if is_checked { most_shared([own.beam], shapes) } else { 0.0 }
         expect is_right(between.any(it => it.problem != :collision), in_cone, cone_sliver)

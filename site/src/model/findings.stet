@@ -4,18 +4,20 @@ import ./design { Design }
 import ./faults { Fault, Problem, find_faults, is_fault }
 import ./item { Item }
 import ./parts { Part, is_part_of }
-import ./wings { Pose }
+import ./wings { Phase, Pose }
 
 part proofs/findings
 
-// One wing position in which a problem arises. The depth is in degrees, and a collision has none.
-pub data Case { pose: Pose, depth: F64? }
+// A wing position or a run in which a problem arises. The depth is in degrees, and a collision has
+// none.
+pub data Case { phase: Phase, depth: F64? }
 
 pub data Finding { source: Item, problem: Problem, obstacle: Part, cases: List<Case> }
 
 pub fn Finding.sentence(self) -> Text { "{@source.name} {@problem.phrase} {@obstacle.label()}" }
 
-pub fn Finding.arises_in(self, pose: Pose) -> Bool { @cases.any(it => it.pose == pose) }
+// Whether this has a case for just that wing position. A run through it doesn't count.
+pub fn Finding.arises_in(self, pose: Pose) -> Bool { @cases.any(it => it.phase == :at(pose)) }
 
 // Whether this says that something is in the item's cone, in that wing position.
 pub fn Finding.blocks(self, item: Item, pose: Pose) -> Bool {
@@ -28,24 +30,24 @@ pub type Key = (u32, Problem, Text)
 
 pub fn Finding.key(self) -> Key { (@source.id, @problem, @obstacle.label()) }
 
-pub spec fn Finding.fault(self, pose: Pose) -> Fault {
-  Fault { source: @source, problem: @problem, obstacle: @obstacle, pose }
+pub spec fn Finding.fault(self, phase: Phase) -> Fault {
+  Fault { source: @source, problem: @problem, obstacle: @obstacle, phase }
 }
 
 pub spec fn Finding.reports(self, fault: Fault) -> Bool {
-  any case in @cases { @fault(case.pose) == fault }
+  any case in @cases { @fault(case.phase) == fault }
 }
 
-// Whether no finding is empty or repeats another's key, and none has a wing position twice.
+// Whether no finding is empty or repeats another's key, and none has a phase twice.
 pub spec fn has_no_repeats(findings: [Finding]) -> Bool {
   findings.all_distinct(it => it.key()) and every it in findings { it.has_distinct_cases() }
 }
 
 spec fn Finding.has_distinct_cases(self) -> Bool {
-  not @cases.is_empty() and @cases.all_distinct(case => case.pose)
+  not @cases.is_empty() and @cases.all_distinct(case => case.phase)
 }
 
-// Whether each fault is reported once, under its own parts and wing position, and nothing else is.
+// Whether each fault is reported once, under its own parts and phase, and nothing else is.
 pub spec fn is_report(findings: [Finding], design: Design) -> Bool {
   has_no_repeats(findings) and every fault: Fault {
     is_fault(design, fault) == any it in findings { it.reports(fault) }
@@ -55,11 +57,11 @@ pub spec fn is_report(findings: [Finding], design: Design) -> Bool {
 pub fn find_all(design: Design) -> List<Finding> {
   claim is_report(result, design)
   claim every it in result {
-    every case in it.cases { identical(case.depth, it.fault(case.pose).depth(design)) }
+    every case in it.cases { identical(case.depth, it.fault(case.phase).depth(design)) }
   }
 
   claim every pose: Pose {
-    count_in(result, pose) == find_faults(design).count(it => it.pose == pose)
+    count_in(result, pose) == find_faults(design).count(it => it.phase == :at(pose))
   }
 
   all = find_faults(design)
@@ -76,18 +78,20 @@ fn gather(all: [Fault], depths: [F64?]) -> List<Finding> {
 
   claim has_no_repeats(result)
   claim every it in result { it.has_depths_from(all, depths) }
-  claim every pose: Pose { count_in(result, pose) == all.count(it => it.pose == pose) }
+  claim every pose: Pose {
+    count_in(result, pose) == all.count(it => it.phase == :at(pose))
+  }
 
   var found = Map<Key, Finding>()
   for done, fault in all {
     invariant every _, it in found { it.has_depths_from(all, depths) }
     invariant every pose: Pose {
-      count_in(found.values(), pose) == all[..done].count(it => it.pose == pose)
+      count_in(found.values(), pose) == all[..done].count(it => it.phase == :at(pose))
     }
 
     invariant every key, it in found { it.key() == key and it.has_distinct_cases() }
     invariant every _, it in found {
-      every case in it.cases { all[..done].has(it.fault(case.pose)) }
+      every case in it.cases { all[..done].has(it.fault(case.phase)) }
     }
 
     invariant every earlier in all[..done] {
@@ -101,16 +105,16 @@ fn gather(all: [Fault], depths: [F64?]) -> List<Finding> {
       cases: [],
     }
 
-    // A finding that's already there is about the same parts, and lacks this wing position.
+    // A finding that's already there is about the same parts, and lacks this phase.
     prove if found.get(key_of(fault)) is some(it) {
-      all[..done].has(it.fault(it.cases[0].pose)) and it.fault(fault.pose) == fault
+      all[..done].has(it.fault(it.cases[0].phase)) and it.fault(fault.phase) == fault
     }
 
     prove not all[..done].has(fault)
     edit finding = found.get_or_insert(first.key(), first)
-    prove finding.fault(fault.pose) == fault
-    prove every case in finding.cases { case.pose != fault.pose }
-    finding.cases.push(Case { pose: fault.pose, depth: depths[done] })
+    prove finding.fault(fault.phase) == fault
+    prove every case in finding.cases { case.phase != fault.phase }
+    finding.cases.push(Case { phase: fault.phase, depth: depths[done] })
     prove finding.reports(fault) and finding.has_distinct_cases()
     prove finding.has_depths_from(all, depths)
   }
@@ -136,7 +140,7 @@ pub fn status_of(findings: [Finding], item: Item, pose: Pose) -> Status {
 
 // The faults that the findings report, in the order that they're read.
 pub spec fn faults_in(findings: [Finding]) -> [Fault] {
-  findings.flat_map(it => it.cases.map(case => it.fault(case.pose)))
+  findings.flat_map(it => it.cases.map(case => it.fault(case.phase)))
 }
 
 // A depth that would round to nothing is still shown as something.

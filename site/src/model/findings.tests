@@ -4,7 +4,7 @@ import ./design { design_of }
 
 fn summary(items: [Item]) -> List<Text> {
   find_all(design_of(items))
-    .map(it => "{it.sentence()}: {it.cases.map(case => case.pose.label()).join(", ")}")
+    .map(it => "{it.sentence()}: {it.cases.map(case => case.phase.label()).join(", ")}")
 }
 
 test "a pair's wing positions are gathered into one finding" {

@@ -96,7 +96,7 @@ fn ConflictRow.new(finding: Finding, case: Case) -> ConflictRow {
     item: finding.source.name,
     problem: finding.problem.phrase,
     obstacle: finding.obstacle.label(),
-    wing_position: case.pose.label(),
+    wing_position: case.phase.label(),
     depth: case.depth.map(degrees => degrees.to_fixed(3)) else "",
   }
 }
@@ -105,7 +105,7 @@ spec fn ConflictRow.names(self, fault: Fault) -> Bool {
   @item == fault.source.name
     and @problem == fault.problem.phrase
     and @obstacle == fault.obstacle.label()
-    and @wing_position == fault.pose.label()
+    and @wing_position == fault.phase.label()
 }
 
 fn conflict_rows(findings: [Finding]) -> List<ConflictRow> {

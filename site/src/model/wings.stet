@@ -24,8 +24,29 @@ pub fn Pose.label(self) -> Text {
   }
 }
 
-// A label in a table stands for just one wing position.
-pub proof fn labels_differ(a: Pose, b: Pose) { claim a == b or a.label() != b.label() }
+// The whole degrees from the first to the last, through which the wings turn.
+pub data Run { first: WingAngle, last: WingAngle }
+
+// Where the wings are when a problem arises.
+pub type Phase = at(Pose) | turning(Run)
+
+pub fn Phase.label(self) -> Text {
+  match self {
+    :at(pose) => pose.label()
+    :turning(run) if run.first == run.last => "Turning {run.first}°"
+    :turning(run) => "Turning {run.first}° to {run.last}°"
+  }
+}
+
+pub fn Phase.first_pose(self) -> Pose {
+  match self {
+    :at(pose) => pose
+    :turning(run) => :deployed(run.first)
+  }
+}
+
+// A label in a table stands for just one wing position, or one run.
+pub proof fn labels_differ(a: Phase, b: Phase) { claim a == b or a.label() != b.label() }
 
 pub type PanelCount = Int where 1 <= it <= 6, "Enter a whole number from 1 to 6."
 

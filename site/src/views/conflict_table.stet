@@ -46,7 +46,7 @@ pub view ConflictTable() {
         "problem" => <span class="muted">{row.problem}</span>
         "obstacle" => <PartName part={finding.obstacle}/>
         else => <div class="cases">
-          for case in finding.cases key case.pose.label() {
+          for case in finding.cases key case.phase.label() {
             <CaseButton finding={finding} case={case}/>
           }
         </div>
@@ -58,15 +58,15 @@ pub view ConflictTable() {
 view CaseButton(finding: Finding, case: Case) {
   <button
     class="small case"
-    class.shown={case.pose == editor.pose}
-    aria-label="Show {finding.sentence()}, {case.pose.label()}"
+    class.shown={case.phase == :at(editor.pose)}
+    aria-label="Show {finding.sentence()}, {case.phase.label()}"
     on.click={
       editor.select(finding.source.id)
-      editor.show_pose(case.pose)
+      editor.show_pose(case.phase.first_pose())
       model.turn_to(finding.source.spot.face)
     }
   >
-    {case.pose.label()}
+    {case.phase.label()}
     if case.depth is some(depth) { <b>" by {depth_text(depth)}"</b> }
   </button>
 }

@@ -1,19 +1,13 @@
 import json
-import test_tabs { BrowserTab, css, open_tab }
+import test_tabs { BrowserTab, css, open_tab, role }
 import ../model/body { Spot }
 import ../model/design { Design, design_of }
 import ../model/item { Item }
-import ./inspector { verdict }
+import ../model/report { lines_of }
+import ../model/strikes { mast }
+import ./inspector { enter, verdict }
 
 with test_tabs
-
-pub const mast = Item {
-  ..Item(7, "Mast", :box),
-  spot: Spot { face: :plus_y, right: 170, up: 410 },
-  width: 20,
-  length: 20,
-  height: 600,
-}
 
 pub fn open_on(saved: Design) -> BrowserTab {
   tab = open_tab("/")
@@ -27,4 +21,29 @@ test "a wing that strikes an item between the listed angles is a conflict" {
   tab = open_on(design_of([mast]))
   expect verdict(tab) == "1 conflict"
   expect tab.texts(rows) == ["Mast +Y collides with +Y wing Turning 65° to 70°"]
+}
+
+fn sheet_of(tab: BrowserTab) -> List<Text> {
+  tab.click("Conflicts CSV")
+  lines_of(tab.downloads().last()?.text() else panic("it was downloaded"))[1..]
+}
+
+test "a run is a row of the CSV, and counts in no wing position" {
+  tab = open_on(design_of([mast]))
+  expect sheet_of(tab) == ["Mast|collides with|+Y wing|Turning 65° to 70°|"]
+  expect (tab.count(css(".tally")), tab.count(css(".tally.bad"))) == (5, 0)
+
+  tab.click(role(:button, "Body and wings"))
+  enter(tab, "New angle", "67")
+  tab.click("Done")
+  expect tab.texts(rows) == ["Mast +Y collides with +Y wing Deployed 67° Turning 65° to 70°"]
+  expect verdict(tab) == "1 conflict" and tab.is_visible("Deployed 67°, 1 conflict")
+}
+
+test "runs come after the wing positions, and don't wrap" {
+  tab = open_on(design_of([Item { ..mast, spot: Spot { face: :plus_y, right: 440 } }]))
+  labels: List<Text> = ["Folded", "Deployed 0°", "Turning 0° to 2°", "Turning 178° to 179°"]
+  expect tab.texts(css(".case")) == labels and verdict(tab) == "1 conflict"
+  expect sheet_of(tab) == labels.map(label => "Mast|collides with|+Y wing|{label}|")
+  expect tab.texts(css(".tally.bad")) == ["1", "1"]
 }

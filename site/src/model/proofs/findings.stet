@@ -16,13 +16,13 @@ pub proof fn status_is_true(findings: [Finding], design: Design, item: Item, pos
   problem: Problem = if item.kind == :thruster { :exhaust } else { :view }
   prove every obstacle: Part {
     if item.operates_in(pose) and is_in_the_way(design, item, obstacle, pose) {
-      is_fault(design, Fault { source: item, problem, obstacle, pose })
+      is_fault(design, Fault { source: item, problem, obstacle, phase: :at(pose) })
     }
   }
 
   prove every it in findings {
     if it.blocks(item, pose) {
-      is_fault(design, it.fault(pose)) and is_in_the_way(design, item, it.obstacle, pose)
+      is_fault(design, it.fault(:at(pose))) and is_in_the_way(design, item, it.obstacle, pose)
     }
   }
 }
@@ -39,7 +39,7 @@ pub proof fn verdict_is_true(findings: [Finding], design: Design) {
 
   claim findings.is_empty() == every fault: Fault { not is_fault(design, fault) }
 
-  prove if findings.first() is some(it) { is_fault(design, it.fault(it.cases[0].pose)) }
+  prove if findings.first() is some(it) { is_fault(design, it.fault(it.cases[0].phase)) }
 }
 
 // Whoever goes through every case of every finding meets each fault once, and nothing else.
@@ -64,15 +64,15 @@ proof fn lists_what_is_reported(findings: [Finding]) {
   if findings.last() is some(last) {
     rest = findings[..findings.size - 1]
     lists_what_is_reported(rest)
-    added = last.cases.map(case => last.fault(case.pose))
+    added = last.cases.map(case => last.fault(case.phase))
     prove every fault in added { not faults_in(rest).has(fault) }
   }
 }
 
-// Whether faults that share a key differ only in their wing positions.
+// Whether faults that share a key differ only in their phases.
 spec fn has_telling_keys(all: [Fault]) -> Bool {
   every a in all {
-    every b in all { key_of(a) != key_of(b) or b == Fault { ..a, pose: b.pose } }
+    every b in all { key_of(a) != key_of(b) or b == Fault { ..a, phase: b.phase } }
   }
 }
 
@@ -90,7 +90,7 @@ proof fn keys_tell(all: [Fault], design: Design) {
 spec fn Finding.has_depths_from(self, all: [Fault], depths: [F64?]) -> Bool {
   every case in @cases {
     any i, fault in all {
-      fault == @fault(case.pose) and i < depths.size and identical(case.depth, depths[i])
+      fault == @fault(case.phase) and i < depths.size and identical(case.depth, depths[i])
     }
   }
 }

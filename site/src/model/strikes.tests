@@ -1,0 +1,51 @@
+import ./body { Spot }
+import ./design { design_of }
+import ./findings { find_all }
+
+pub const mast = Item {
+  ..Item(7, "Mast", :box),
+  spot: Spot { face: :plus_y, right: 170, up: 410 },
+  width: 20,
+  length: 20,
+  height: 600,
+}
+
+fn summary(item: Item) -> Text {
+  find_all(design_of([item]))
+    .map(it => "{it.obstacle.label()}: {it.cases.map(case => case.phase.label()).join(", ")}")
+    .join(". ")
+}
+
+fn mast_at(face: Face, right: Int, up: Int) -> Text {
+  summary(Item { ..mast, spot: Spot { face, right, up } })
+}
+
+test mast_at {
+  :plus_y, 170, 410  => "+Y wing: Turning 65° to 70°"
+  :minus_y, 170, 410 => "−Y wing: Turning 110° to 115°"
+  :plus_y, 440, 0    => "+Y wing: Folded, Deployed 0°, Turning 0° to 2°, Turning 178° to 179°"
+  :plus_y, 170, 440  => ""
+}
+
+test "an item on the wing's axis is struck all the way round" {
+  expect mast_at(:plus_y, 0, 0)
+    == "+Y wing: Folded, Deployed 0°, Deployed 45°, Deployed 90°, Deployed 135°, Turning 0° to 179°"
+}
+
+test "an item that only touches the turning panel isn't struck" {
+  expect summary(Item { ..mast, height: 300 }) == ""
+  expect summary(Item { ..mast, height: 301 }) == "+Y wing: Turning 65° to 70°"
+}
+
+// The boom is 50 square, so its corners reach 35.4 from the axis, and the item's side is 34 from
+// it.
+test "the boom's corners strike an item that its sides miss" {
+  expect summary(Item { ..mast, spot: Spot { face: :plus_y, right: 44 }, height: 50 })
+    == "+Y wing: Deployed 45°, Deployed 135°, Turning 30° to 60°, Turning 120° to 150°"
+}
+
+test "a run may be a single degree, even the first or the last" {
+  marked = List.filled_by(180, angle => angle is 0 | 67 | 69 | 70 | 179)
+  expect runs_of(marked).map(run => wings.Phase.turning(run).label())
+    == ["Turning 0°", "Turning 67°", "Turning 69° to 70°", "Turning 179°"]
+}
