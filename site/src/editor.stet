@@ -8,7 +8,7 @@ import ./model/item { Item, Kind }
 import ./model/names { has_namesake, typed_name }
 import ./model/prospects { new_item }
 import ./model/sample { sample_design }
-import ./model/wings { Pose, Wings }
+import ./model/wings { Phase, Pose, Wings }
 import ./model/body { Body }
 
 const storage_key = "satellite"
@@ -28,18 +28,19 @@ pub live can_redo = @history.can_redo()
 pub live findings = find_all(@design)
 
 var selected_id: u32? = 1
-var chosen_pose = Pose.deployed(90)
+var chosen_phase = Phase.at(:deployed(90))
 
 // What was chosen may since have been removed, so these two look it up afresh.
 pub live selected = if @selected_id is some(id) { @design.item(id) } else { none }
 
-pub live pose = if @design.poses().has(@chosen_pose) {
-  @chosen_pose
+// A run's angle needn't be listed, and stays while the item is moved out of the wing's way.
+pub live pose = if @chosen_phase is :turning(_) or @design.poses().has(@chosen_phase.first_pose()) {
+  @chosen_phase.first_pose()
 } else {
   Pose.deployed(@design.angles[0])
 }
 
-pub live shown_findings = @findings.filter(finding => finding.arises_in(@pose))
+pub live shown_findings = @findings.filter(finding => finding.covers(@pose))
 
 pub fn saved_text() -> Text? { Storage.get(:local, storage_key) }
 
@@ -49,7 +50,7 @@ pub fn select(id: u32?) {
   @selected_id = id
 }
 
-pub fn show_pose(wanted: Pose) { @chosen_pose = wanted }
+pub fn show_phase(wanted: Phase) { @chosen_phase = wanted }
 
 // Makes one change, as one step to undo. If it's refused, this says why and returns false.
 pub fn change(make: fn(edit Design) fails Refusal) -> ignorable Bool {

@@ -19,6 +19,9 @@ pub fn Finding.sentence(self) -> Text { "{@source.name} {@problem.phrase} {@obst
 // Whether this has a case for just that wing position. A run through it doesn't count.
 pub fn Finding.arises_in(self, pose: Pose) -> Bool { @cases.any(it => it.phase == :at(pose)) }
 
+// Whether the problem is there to see with the wings in that position, listed or not.
+pub fn Finding.covers(self, pose: Pose) -> Bool { @cases.any(it => it.phase.covers(pose)) }
+
 // Whether this says that something is in the item's cone, in that wing position.
 pub fn Finding.blocks(self, item: Item, pose: Pose) -> Bool {
   @source.id == item.id and @problem != :collision and @arises_in(pose)

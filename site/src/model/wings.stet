@@ -38,6 +38,13 @@ pub fn Phase.label(self) -> Text {
   }
 }
 
+pub fn Phase.covers(self, pose: Pose) -> Bool {
+  match self {
+    :at(own) => own == pose
+    :turning(run) => pose is :deployed(angle) and run.first <= angle <= run.last
+  }
+}
+
 pub fn Phase.first_pose(self) -> Pose {
   match self {
     :at(pose) => pose

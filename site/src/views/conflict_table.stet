@@ -58,11 +58,11 @@ pub view ConflictTable() {
 view CaseButton(finding: Finding, case: Case) {
   <button
     class="small case"
-    class.shown={case.phase == :at(editor.pose)}
+    class.shown={case.phase.covers(editor.pose)}
     aria-label="Show {finding.sentence()}, {case.phase.label()}"
     on.click={
       editor.select(finding.source.id)
-      editor.show_pose(case.phase.first_pose())
+      editor.show_phase(case.phase)
       model.turn_to(finding.source.spot.face)
     }
   >

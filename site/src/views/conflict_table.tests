@@ -47,3 +47,20 @@ test "runs come after the wing positions, and don't wrap" {
   expect sheet_of(tab) == labels.map(label => "Mast|collides with|+Y wing|{label}|")
   expect tab.texts(css(".tally.bad")) == ["1", "1"]
 }
+
+fn shown_pose(tab: BrowserTab) -> Text { tab.texts(css(".legend .caption")).join("") }
+
+test "pressing a run shows its item and its first angle, and leaves the design alone" {
+  tab = open_on(design_of([mast]))
+  expect tab.count(css(".troubled")) == 0
+  tab.click("Show Mast collides with +Y wing, Turning 65° to 70°")
+  expect shown_pose(tab) == "Deployed 65°" and tab.value("Name") == "Mast"
+  expect [".troubled", ".trouble-link", ".case.shown"].all(mark => tab.count(css(mark)) == 1)
+  expect tab.count(css(".pose")) == 5 and tab.is_disabled("Undo")
+  expect tab.stored(:local, "satellite") == json.encode(design_of([mast]))
+
+  enter(tab, "Up", "440")
+  expect (verdict(tab), shown_pose(tab)) == ("No conflicts", "Deployed 65°")
+  tab.click("Deployed 45°, 0 conflicts")
+  expect shown_pose(tab) == "Deployed 45°"
+}
