@@ -3,6 +3,7 @@ import test_tabs { css, open_tab, role, wait }
 import ./model/body { Face, Spot }
 import ./model/design { Design, max_items }
 import ./model/item { Aim, Item, Kind }
+import ./model/wings { Wings }
 
 with test_tabs
 
@@ -63,4 +64,21 @@ test "the largest design can be edited, and takes no more items" {
   wait(1s)
   tab.click("Add Box")
   expect tab.value("Up") == "-280" and tab.has_text(css(".toast"), "40 items at most")
+}
+
+test "the largest design can be edited with every item in the way of the longest wings" {
+  set_time_limit(120s)
+  var forest = largest_design()
+  forest.set_wings(Wings { panels: 6, panel_width: 1200, panel_length: 100, boom: 100 })
+  for i, it in copy forest.items {
+    face = [Face.plus_y, Face.minus_y][i % 2]
+    spot = Spot { face, right: i / 2 % 5 * 190 - 380, up: i / 10 * 200 - 300 }
+    forest.update(Item { ..it, spot, aim: Aim {}, height: 700, half_angle: 1 })
+  }
+
+  tab = open_tab("/")
+  tab.store(:local, "satellite", json.encode(forest))
+  for _ in 0..10 { tab.press_in("Item 0 on +Y", "down") }
+  expect tab.value("Up") == "-400"
+  expect tab.texts(css("tbody tr")).count(row => row.contains("Turning")) == max_items
 }

@@ -8,6 +8,7 @@ import ./model/item { Item, Kind }
 import ./model/names { has_namesake, typed_name }
 import ./model/prospects { new_item }
 import ./model/sample { sample_design }
+import ./model/sweep { Sweep }
 import ./model/wings { Phase, Pose, Wings }
 import ./model/body { Body }
 
@@ -25,7 +26,11 @@ pub live is_unreadable = @saved.is_unreadable
 pub live is_dragging = @draft is not none
 pub live can_undo = @history.can_undo()
 pub live can_redo = @history.can_redo()
-pub live findings = find_all(@design)
+
+// The sweep reads only the sizes, so that moving an item doesn't build it again.
+live sizes = (@design.body, @design.wings)
+live swept = Sweep(@sizes.0, @sizes.1)
+pub live findings = find_all(@design, @swept)
 
 var selected_id: u32? = 1
 var chosen_phase = Phase.at(:deployed(90))

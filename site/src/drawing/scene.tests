@@ -1,11 +1,11 @@
 import ../model/body { Body }
 import ../model/conflicts { mast, thruster }
 import ../model/design { design_of }
-import ../model/findings { find_all }
+import ../model/findings { findings_of }
 import ./camera { Camera }
 
 fn scene_of(items: [Item], pose: Pose) -> Scene {
-  Scene(design_of(items), pose, find_all(design_of(items)))
+  Scene(design_of(items), pose, findings_of(design_of(items)))
 }
 
 test "a cone is drawn only where it operates, from its aperture to what it meets" {
@@ -35,7 +35,7 @@ test "any satellite can be checked and drawn" (
   ])
   satellite.resize(bus)
   satellite.set_wings(wing)
-  found = find_all(satellite)
+  found = findings_of(satellite)
   expect found.all(it => it.cases.all(case => 0.0 < (case.depth else 1.0) <= 85.0))
 
   (shown, lens) = (Scene(satellite, :deployed(45), found), Camera {}.lens(1.0))

@@ -130,7 +130,13 @@ pub fn Solid.contains(self, point: Vector) -> Bool {
 // Whether two solids share some volume. Touching doesn't count.
 pub fn Solid.overlaps(self, other: Solid) -> Bool {
   if (@center - other.center).length() > @radius + other.radius { return false }
+  if @is_beyond_a_side_of(other) { return false }
   other.contains(@center) or other.facets.any(facet => not @clip(facet.corners).is_empty())
+}
+
+// A wide, thin panel's ball holds much that the panel is nowhere near, and this rules that out.
+fn Solid.is_beyond_a_side_of(self, other: Solid) -> Bool {
+  other.facets.any(side => @corners.all(corner => side.plane.height_of(corner) >= 0.0))
 }
 
 // The part of a polygon that's inside the solid.

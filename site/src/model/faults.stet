@@ -5,6 +5,7 @@ import ./design { Design }
 import ./item { Item }
 import ./parts { Part }
 import ./strikes { Strike, find_strikes, is_strike }
+import ./sweep { Sweep }
 import ./wings { Phase }
 
 // The phrase goes between the names of the two parts.
@@ -37,7 +38,7 @@ pub spec fn is_fault(design: Design, it: Fault) -> Bool {
   }
 }
 
-pub fn find_faults(design: Design) -> List<Fault> {
+pub fn find_faults(design: Design, sweep: Sweep) -> List<Fault> {
   claim every it: Fault { result.has(it) == is_fault(design, it) }
   claim result.all_distinct(it => it)
 
@@ -50,7 +51,7 @@ pub fn find_faults(design: Design) -> List<Fault> {
     Fault { source: it.item, problem: :collision, obstacle: it.other, phase: :at(it.pose) }
   })
 
-  jams = find_strikes(design).map(it => {
+  jams = find_strikes(design, sweep).map(it => {
     Fault {
       source: it.item,
       problem: :collision,

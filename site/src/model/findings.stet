@@ -4,6 +4,7 @@ import ./design { Design }
 import ./faults { Fault, Problem, find_faults, is_fault }
 import ./item { Item }
 import ./parts { Part, is_part_of }
+import ./sweep { Sweep }
 import ./wings { Phase, Pose }
 
 part proofs/findings
@@ -57,17 +58,18 @@ pub spec fn is_report(findings: [Finding], design: Design) -> Bool {
   }
 }
 
-pub fn find_all(design: Design) -> List<Finding> {
+pub fn find_all(design: Design, sweep: Sweep) -> List<Finding> {
+  require sweep.is_for(design)
   claim is_report(result, design)
   claim every it in result {
     every case in it.cases { identical(case.depth, it.fault(case.phase).depth(design)) }
   }
 
   claim every pose: Pose {
-    count_in(result, pose) == find_faults(design).count(it => it.phase == :at(pose))
+    count_in(result, pose) == find_faults(design, sweep).count(it => it.phase == :at(pose))
   }
 
-  all = find_faults(design)
+  all = find_faults(design, sweep)
   proof keys_tell(all, design)
   gather(all, all.map(it => it.depth(design))).sorted_by(finding => finding.source.id)
 }

@@ -2,8 +2,12 @@ import ./body { Spot }
 import ./conflicts { camera, mast, thruster }
 import ./design { design_of }
 
+pub fn findings_of(satellite: Design) -> List<Finding> {
+  find_all(satellite, Sweep(satellite.body, satellite.wings))
+}
+
 fn summary(items: [Item]) -> List<Text> {
-  find_all(design_of(items))
+  findings_of(design_of(items))
     .map(it => "{it.sentence()}: {it.cases.map(case => case.phase.label()).join(", ")}")
 }
 
@@ -30,7 +34,7 @@ test "two items in one place collide once, and side by side they don't" {
 test "a cone is off, clear or blocked in each position" {
   jet = thruster.with_operating(:deployed(90), false)
   satellite = design_of([camera, mast, jet])
-  expect satellite.poses().map(pose => status_of(find_all(satellite), jet, pose))
+  expect satellite.poses().map(pose => status_of(findings_of(satellite), jet, pose))
     == [:clear, :clear, :blocked, :off, :blocked]
 }
 
@@ -39,7 +43,7 @@ expect depth_text(0.01) == "<0.1°" and depth_text(3.64) == "3.6°"
 test "a collision doesn't make a cone blocked, and nor does being in another's cone" {
   tall = Item { ..Item(1, "Tall", :instrument), operates: [:folded] }
   low = Item { ..Item(2, "Low", :radiator), operates: [:folded] }
-  found = find_all(design_of([tall, low]))
+  found = findings_of(design_of([tall, low]))
   expect found.map(it => it.sentence()) == ["Tall collides with Low", "Low view blocked by Tall"]
   expect [tall, low].map(it => status_of(found, it, :folded)) == [:clear, :blocked]
   expect (count_in(found, :folded), count_in(found, :deployed(0))) == (2, 1)

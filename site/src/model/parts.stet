@@ -22,8 +22,7 @@ pub fn Part.is_item(self, id: u32) -> Bool { self is :equipment(item) and item.i
 pub fn Part.solids(self, design: Design, pose: Pose) -> List<Solid> {
   match self {
     :equipment(item) => Mount(design.body, item).solids()
-    :wing(face) => [design.wings.boom_solid(design.body, face, pose)]
-      + design.wings.panel_solids(design.body, face, pose)
+    :wing(face) => design.wings.solids(design.body, face, pose)
     :body => [design.body.solid()]
   }
 }

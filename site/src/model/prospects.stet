@@ -8,6 +8,7 @@ import ./design { Design }
 import ./item { Aim, Item, Kind }
 import ./mount { Mount, cone_of }
 import ./parts { assemble }
+import ./sweep { Sweep }
 
 // Each face is tried on a grid with this many cells each way.
 pub const cells_across = 12
@@ -18,17 +19,18 @@ pub const aim_step = 10
 // A new item's center is kept this many millimeters from its neighbors if there's space.
 const elbow_room = 250
 
-// An item, and what's around it in all the wing positions together.
+// An item, and what's around it in all the wing positions together, and as the wings turn.
 pub type Prospects {
   body: Body,
   item: Item,
+  sweep: Sweep,
   solids: List<Solid> = [],
   solids_while_operating: List<Solid> = [],
   cones: List<Cone> = [],
 }
 
 pub fn Prospects.new(design: Design, item: Item) -> Prospects {
-  var around = Prospects { body: design.body, item }
+  var around = Prospects { body: design.body, item, sweep: Sweep(design.body, design.wings) }
   var poses = design.poses()
   item.add_poses_to(edit poses)  // The item may not be in the design.
   for pose in poses {
@@ -59,6 +61,7 @@ pub fn Prospects.is_clear(self, spot: Spot, aim: Aim) -> Bool {
   not collide(own, @solids)
     and cone_of(@body, moved).deepest(@solids_while_operating) is none
     and @cones.all(other => other.deepest(own) is none)
+    and not [Face.plus_y, Face.minus_y].any(face => @sweep.struck_angles(own, face).has(true))
 }
 
 // The middles of the cells of a face in which the item would be clear, as it's now aimed.

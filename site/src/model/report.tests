@@ -4,7 +4,7 @@ import ./body { Face, Spot }
 import ./conflicts { camera, mast, thruster }
 import ./design { design_of }
 import ./faults { most_shared, random_design }
-import ./findings { find_all }
+import ./findings { findings_of }
 import ./plain_satellite { plain_solids }
 
 pub fn lines_of(text: Str) -> List<Text> {
@@ -21,7 +21,7 @@ test "the mounting sheet has each foot and axis in the body's coordinates" {
 
 test "each row of the conflict sheet names both parts and a wing position" {
   jet = Item { ..thruster, operates: [:deployed(90)] }
-  expect lines_of(conflicts_csv(find_all(design_of([camera, mast, jet])))) == [
+  expect lines_of(conflicts_csv(findings_of(design_of([camera, mast, jet])))) == [
     "item|problem|obstacle|wing_position|depth_deg",
     "Camera|view blocked by|Mast|Folded|14.114",
     "Camera|view blocked by|Mast|Deployed 90°|14.114",
@@ -31,7 +31,7 @@ test "each row of the conflict sheet names both parts and a wing position" {
 
 test "a collision has a row with no depth, and an awkward name stays in its own cell" {
   name: item.Name = each(`Dish, 12"`, "=A1", "-Y horn", "007")
-  rows = lines_of(conflicts_csv(find_all(design_of([mast, Item { ..mast, id: 9, name }]))))
+  rows = lines_of(conflicts_csv(findings_of(design_of([mast, Item { ..mast, id: 9, name }]))))
   expect rows[1..]
     == ["Folded", "Deployed 0°", "Deployed 45°", "Deployed 90°", "Deployed 135°"].map(
       position => "Mast|collides with|{name}|{position}|"
@@ -64,7 +64,7 @@ test "the sheet's runs are just the whole degrees at which a plain wing strikes 
     length: dice.whole(20, 100, 20),
   })
 
-  sheet = lines_of(conflicts_csv(find_all(satellite)))
+  sheet = lines_of(conflicts_csv(findings_of(satellite)))
   for it in satellite.items {
     own = plain_solids(satellite, :equipment(it), :folded)
     for face in [Face.plus_y, Face.minus_y] {

@@ -5,6 +5,7 @@ import ./design { Design }
 import ./item { Item }
 import ./mount { Mount }
 import ./parts { Part }
+import ./sweep { Sweep }
 import ./wings { Run, WingAngle }
 
 // The wing on this face is in the item's space all through the run.
@@ -29,13 +30,11 @@ pub spec fn is_strike(design: Design, it: Strike) -> Bool {
     }
 }
 
-pub fn find_strikes(design: Design) -> List<Strike> {
+pub fn find_strikes(design: Design, sweep: Sweep) -> List<Strike> {
   var found = List<Strike>()
   for face in [Face.plus_y, Face.minus_y] {
-    positions = List.filled_by(180, angle => Part.wing(face).solids(design, :deployed(angle)))
     for item in design.items {
-      own = Mount(design.body, item).solids()
-      struck = positions.map(wing => collide(own, wing))
+      struck = sweep.struck_angles(Mount(design.body, item).solids(), face)
       found += runs_of(struck).map(run => Strike { item, face, run })
     }
   }

@@ -1,6 +1,6 @@
 import ./body { Spot }
 import ./design { design_of }
-import ./findings { find_all }
+import ./findings { findings_of }
 
 pub const mast = Item {
   ..Item(7, "Mast", :box),
@@ -11,7 +11,7 @@ pub const mast = Item {
 }
 
 fn summary(item: Item) -> Text {
-  find_all(design_of([item]))
+  findings_of(design_of([item]))
     .map(it => "{it.obstacle.label()}: {it.cases.map(case => case.phase.label()).join(", ")}")
     .join(". ")
 }

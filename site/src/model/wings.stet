@@ -61,6 +61,10 @@ pub type PanelCount = Int where 1 <= it <= 6, "Enter a whole number from 1 to 6.
 pub data Wings { panels: PanelCount, panel_width: Side, panel_length: Side, boom: Side }
 pub Wings is Json
 
+pub fn Wings.solids(self, body: Body, face: Face, pose: Pose) -> List<Solid> {
+  [@boom_solid(body, face, pose)] + @panel_solids(body, face, pose)
+}
+
 // What holds the wing to the center of its face. Only a stub of it shows while the wing is folded.
 pub fn Wings.boom_solid(self, body: Body, face: Face, pose: Pose) -> Solid {
   length = if pose is :folded { standoff } else { F64(@boom) }

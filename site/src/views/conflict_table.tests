@@ -64,3 +64,21 @@ test "pressing a run shows its item and its first angle, and leaves the design a
   tab.click("Deployed 45°, 0 conflicts")
   expect shown_pose(tab) == "Deployed 45°"
 }
+
+test "the runs follow the sizes of the body and the wings" {
+  set_time_limit(120s)
+  tab = open_on(design_of([mast]))
+  tab.click(role(:button, "Body and wings"))
+  for (label, size) in [("Boom length", "600"), ("Panel width", "800")] {
+    before = tab.value(label)
+    enter(tab, label, size)
+    expect verdict(tab) == "No conflicts"
+    enter(tab, label, before)
+    expect verdict(tab) == "1 conflict"
+  }
+
+  // The mast comes in with its face, and would be clear of a wing that stayed where it was.
+  enter(tab, "Along Y", "100")
+  tab.click("Done")
+  expect tab.texts(css(".case")) == ["Turning 65° to 70°"]
+}

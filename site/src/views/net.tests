@@ -2,6 +2,9 @@ import json
 import test_tabs { BrowserTab, css, open_tab, wait }
 import ../model/design { Design, design_of }
 import ../model/item { Kind }
+import ../model/design { design_of }
+import ../model/strikes { mast }
+import ./conflict_table { open_on }
 
 with test_tabs
 
@@ -105,6 +108,15 @@ test "the green cells are those of the selected item, and stay while it's dragge
   tab.focus("Radiator on −X")
   wait(1s)
   expect not is_green(tab, free)
+}
+
+// The panel's corners turn 450 from the axis. The mast would come within 441 of it, or within 455.
+test "a cell isn't green if the wing would strike the item there as it turns" {
+  tab = open_on(design_of([mast]))
+  tab.focus("Mast on +Y")
+  wait(1s)
+  expect [41, 125].map(right => is_green(tab, body.Spot { face: :plus_y, right, up: 450 }))
+    == [false, true]
 }
 
 test "a small item can still be picked up from under a large one" {

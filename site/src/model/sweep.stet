@@ -1,0 +1,37 @@
+// The two deployed wings at every whole degree. That's up to 2,520 solids, so the page keeps them
+// for as long as the body and the wings keep their sizes.
+import ../geometry/solid { Solid }
+import ./body { Body, Face }
+import ./clashes { collide }
+import ./design { Design }
+import ./wings { Wings }
+
+// A wing's solids at each angle in turn.
+type Turn = List<List<Solid>>
+
+pub type Sweep { body: Body, wings: Wings, plus_y: Turn, minus_y: Turn }
+
+pub fn Sweep.new(body: Body, wings: Wings) -> Sweep {
+  Sweep {
+    body,
+    wings,
+    plus_y: turn_of(body, wings, :plus_y),
+    minus_y: turn_of(body, wings, :minus_y),
+  }
+}
+
+pub fn Sweep.is_for(self, design: Design) -> Bool {
+  @body == design.body and @wings == design.wings
+}
+
+fn turn_of(body: Body, wings: Wings, face: Face) -> Turn {
+  List.filled_by(180, angle => wings.solids(body, face, :deployed(angle)))
+}
+
+// For each angle, whether the wing on this face collides with the solids.
+pub fn Sweep.struck_angles(self, solids: [Solid], face: Face) -> List<Bool> {
+  require face is :plus_y | :minus_y
+
+  turn = if face == :plus_y { @plus_y[..] } else { @minus_y[..] }
+  turn.map(wing => collide(solids, wing))
+}
