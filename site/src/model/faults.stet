@@ -39,6 +39,7 @@ pub spec fn is_fault(design: Design, it: Fault) -> Bool {
 }
 
 pub fn find_faults(design: Design, sweep: Sweep) -> List<Fault> {
+  proved require sweep.is_for(design)
   claim every it: Fault { result.has(it) == is_fault(design, it) }
   claim result.all_distinct(it => it)
 
@@ -59,6 +60,19 @@ pub fn find_faults(design: Design, sweep: Sweep) -> List<Fault> {
       phase: :turning(it.run),
     }
   })
+
+  prove every it: Fault {
+    obstructions.has(it)
+      == (it.phase is :at(_) and it.problem != :collision and is_fault(design, it))
+  }
+
+  prove every it: Fault {
+    collisions.has(it) == (it.phase is :at(_) and it.problem == :collision and is_fault(design, it))
+  }
+
+  prove every it: Fault {
+    jams.has(it) == (it.phase is :turning(_) and is_fault(design, it))
+  }
 
   obstructions + collisions + jams
 }

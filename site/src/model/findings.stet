@@ -1,11 +1,13 @@
 // Gathers faults into what a person reads: one finding for each problem between two parts.
+import ./body { Face }
 import ./conflicts { Conflict, is_in_cone }
 import ./design { Design }
 import ./faults { Fault, Problem, find_faults, is_fault }
 import ./item { Item }
 import ./parts { Part, is_part_of }
+import ./strikes { Strike, is_struck, widened }
 import ./sweep { Sweep }
-import ./wings { Phase, Pose }
+import ./wings { Phase, Pose, Run, WingAngle }
 
 part proofs/findings
 

@@ -31,21 +31,48 @@ pub spec fn is_strike(design: Design, it: Strike) -> Bool {
 }
 
 pub fn find_strikes(design: Design, sweep: Sweep) -> List<Strike> {
+  proved require sweep.is_for(design)
+  claim every it: Strike { result.has(it) == is_strike(design, it) }
+  claim result.all_distinct(it => it)
+
   var found = List<Strike>()
-  for face in [Face.plus_y, Face.minus_y] {
-    for item in design.items {
-      struck = sweep.struck_angles(Mount(design.body, item).solids(), face)
-      found += runs_of(struck).map(run => Strike { item, face, run })
-    }
+  for item in design.items {
+    found += strikes_of(design, item, :plus_y, sweep) + strikes_of(design, item, :minus_y, sweep)
   }
 
   found
 }
 
+fn strikes_of(design: Design, item: Item, face: Face, sweep: Sweep) -> List<Strike> {
+  proved require sweep.is_for(design) and design.items.has(item) and face is :plus_y | :minus_y
+  claim every it: Strike {
+    result.has(it) == (it.item == item and it.face == face and is_strike(design, it))
+  }
+
+  claim result.all_distinct(it => it)
+
+  struck = sweep.struck_angles(Mount(design.body, item).solids(), face)
+  runs_of(struck).map(run => Strike { item, face, run })
+}
+
+spec fn is_run(marked: [Bool], run: Run) -> Bool {
+  run.first <= run.last and every angle: WingAngle {
+    if run.first - 1 <= angle <= run.last + 1 { marked[angle] == (run.first <= angle <= run.last) }
+  }
+}
+
 // The unbroken runs of degrees that are marked, in rising order.
 fn runs_of(marked: [Bool]) -> List<Run> {
+  require marked.size == 180
+  claim every run: Run { result.has(run) == is_run(marked, run) }
+  claim result.all_distinct(it => it)
+
   var runs = List<Run>(), first = 0
   for angle in 0..180 {
+    invariant 0 <= first <= angle and every earlier in first..angle { marked[earlier] }
+    invariant first == 0 or not marked[first - 1]
+    invariant every run: Run { runs.has(run) == (run.last < angle and is_run(marked, run)) }
+
     if not marked[angle] {
       first = angle + 1
     } else if angle == 179 or not marked[angle + 1] {
@@ -54,4 +81,25 @@ fn runs_of(marked: [Bool]) -> List<Run> {
   }
 
   runs
+}
+
+// The whole of the run that a struck angle is in, given a part of it.
+pub spec fn widened(design: Design, it: Strike) -> Strike {
+  require it.run.first <= it.run.last and every angle: WingAngle {
+    if it.run.first <= angle <= it.run.last { is_struck(design, it.item, it.face, angle) }
+  }
+
+  require design.items.has(it.item) and parts.is_part_of(design, :wing(it.face))
+  claim is_strike(design, result) and result.item == it.item and result.face == it.face
+  claim result.run.first <= it.run.first and it.run.last <= result.run.last
+  decreases 179 - it.run.last + it.run.first
+
+  (first, last) = (it.run.first, it.run.last)
+  if first > 0 and is_struck(design, it.item, it.face, first - 1) {
+    widened(design, Strike { ..it, run: Run { first: first - 1, last } })
+  } else if last < 179 and is_struck(design, it.item, it.face, last + 1) {
+    widened(design, Strike { ..it, run: Run { first, last: last + 1 } })
+  } else {
+    it
+  }
 }

@@ -4,12 +4,19 @@ import ../geometry/solid { Solid }
 import ./body { Body, Face }
 import ./clashes { collide }
 import ./design { Design }
-import ./wings { Wings }
+import ./wings { WingAngle, Wings }
 
 // A wing's solids at each angle in turn.
 type Turn = List<List<Solid>>
 
 pub type Sweep { body: Body, wings: Wings, plus_y: Turn, minus_y: Turn }
+  claim is_turn(@plus_y, @body, @wings, :plus_y) and is_turn(@minus_y, @body, @wings, :minus_y)
+
+spec fn is_turn(turn: [List<Solid>], body: Body, wings: Wings, face: Face) -> Bool {
+  turn.size == 180 and every angle: WingAngle {
+    identical(turn[angle], wings.solids(body, face, :deployed(angle)))
+  }
+}
 
 pub fn Sweep.new(body: Body, wings: Wings) -> Sweep {
   Sweep {
@@ -31,6 +38,9 @@ fn turn_of(body: Body, wings: Wings, face: Face) -> Turn {
 // For each angle, whether the wing on this face collides with the solids.
 pub fn Sweep.struck_angles(self, solids: [Solid], face: Face) -> List<Bool> {
   require face is :plus_y | :minus_y
+  claim result.size == 180 and every angle: WingAngle {
+    result[angle] == collide(solids, @wings.solids(@body, face, :deployed(angle)))
+  }
 
   turn = if face == :plus_y { @plus_y[..] } else { @minus_y[..] }
   turn.map(wing => collide(solids, wing))

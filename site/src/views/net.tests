@@ -2,7 +2,6 @@ import json
 import test_tabs { BrowserTab, css, open_tab, wait }
 import ../model/design { Design, design_of }
 import ../model/item { Kind }
-import ../model/design { design_of }
 import ../model/strikes { mast }
 import ./conflict_table { open_on }
 

@@ -42,6 +42,41 @@ pub proof fn verdict_is_true(findings: [Finding], design: Design) {
   prove if findings.first() is some(it) { is_fault(design, it.fault(it.cases[0].phase)) }
 }
 
+// A wing never jams unannounced, and nobody is sent to mend an angle at which it turns freely.
+pub proof fn runs_are_true(
+  findings: [Finding],
+  design: Design,
+  item: Item,
+  face: Face,
+  angle: WingAngle,
+) {
+  require is_report(findings, design) and design.items.has(item) and is_part_of(design, :wing(face))
+
+  claim if is_struck(design, item, face, angle) { not findings.is_empty() }
+  claim is_struck(design, item, face, angle) == any it in findings {
+    it.source == item
+      and it.problem == :collision
+      and it.obstacle == :wing(face)
+      and any case in it.cases {
+        case.phase is :turning(run) and run.first <= angle <= run.last
+      }
+  }
+
+  if is_struck(design, item, face, angle) {
+    run = widened(design, Strike { item, face, run: Run { first: angle, last: angle } }).run
+    prove is_fault(design, Fault {
+      source: item,
+      problem: :collision,
+      obstacle: :wing(face),
+      phase: :turning(run),
+    })
+  }
+
+  prove every it in findings {
+    every case in it.cases { is_fault(design, it.fault(case.phase)) }
+  }
+}
+
 // Whoever goes through every case of every finding meets each fault once, and nothing else.
 pub proof fn lists_each_fault_once(findings: [Finding], design: Design) {
   require is_report(findings, design)
