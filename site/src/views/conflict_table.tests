@@ -1,11 +1,17 @@
 import json
 import test_tabs { BrowserTab, css, open_tab, role }
+import ../drawing/camera
+import ../drawing/scene { Scene }
 import ../model/body { Spot }
 import ../model/design { Design, design_of }
+import ../model/findings { findings_of }
 import ../model/item { Item }
 import ../model/report { lines_of }
+import ../model/sample { sample_design }
 import ../model/strikes { mast }
+import ../model/wings { Pose }
 import ./inspector { enter, verdict }
+import ./model { is_drawn }
 
 with test_tabs
 
@@ -81,4 +87,35 @@ test "the runs follow the sizes of the body and the wings" {
   enter(tab, "Along Y", "100")
   tab.click("Done")
   expect tab.texts(css(".case")) == ["Turning 65° to 70°"]
+}
+
+test "pressing a row's last wing position shows that one, and not its first" {
+  tab = open_tab("/")
+  tab.click("Show Star camera A view blocked by Downlink dish, Deployed 135°")
+  expect shown_pose(tab) == "Deployed 135°"
+}
+
+// The wing position that a button's words name. For a run, that's its first angle.
+fn named_pose(words: Str) -> Pose {
+  if words.starts_with("Folded") { return :folded }
+  :deployed(words.words().list()[1].replace("°", "").to_int() else panic("it's an angle"))
+}
+
+test "every button in the table shows its own item, with the wings where it says" {
+  set_time_limit(120s)
+  var satellite = sample_design()
+  satellite.add(Item { ..mast, id: 9, spot: Spot { face: :minus_y, right: 440 } })
+  tab = open_on(satellite)
+  var pressed = List<Text>()
+  for finding in findings_of(satellite) {
+    for words in finding.cases.map(case => case.phase.label()) {
+      tab.click("Show {finding.sentence()}, {words}")
+      (source, pose) = (finding.source, named_pose(words))
+      expect (tab.value("Name"), shown_pose(tab)) == (source.name, pose.label())
+      expect is_drawn(tab, Scene(satellite, pose, []), camera.facing(source.spot.face))
+      pressed.push(words)
+    }
+  }
+
+  expect pressed.size == tab.count(css(".case")) and pressed.has("Turning 178° to 179°")
 }

@@ -1,4 +1,4 @@
-import test_tabs { css, open_tab }
+import test_tabs { BrowserTab, css, open_tab }
 
 with test_tabs
 
@@ -32,4 +32,11 @@ test "clicking an item in the model selects it" {
   tab.pointer_down()
   tab.pointer_up()
   expect tab.value("Name") == "Telescope"
+}
+
+// Whether the model has each of the scene's wing panels, as the camera sees them.
+pub fn is_drawn(tab: BrowserTab, expected: Scene, seen_by: Camera) -> Bool {
+  tiles = expected.tiles(seen_by.lens(drawn_radius / expected.radius()))
+  panels = tiles.filter(tile => tile.cells != "")
+  not panels.is_empty() and panels.all(tile => tab.count(css(".tile[d='{tile.outline}']")) == 1)
 }
