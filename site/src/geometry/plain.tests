@@ -66,6 +66,11 @@ fn Limit.excess(self, at: Vector) -> (F64, Vector) {
   }
 }
 
+// How far a point is outside the shape. It's negative inside it.
+pub fn distance_outside(shape: Shape, point: Vector) -> F64 {
+  shape.map(it => it.excess(point).0).max() else panic("a shape has limits")
+}
+
 // Whether the point is within every limit, and on just three of them.
 pub fn is_corner(shape: Shape, point: Vector) -> Bool {
   excesses = shape.map(it => it.excess(point).0)

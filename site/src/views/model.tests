@@ -3,7 +3,9 @@ import vectors { vec2 }
 import ../drawing/sheet { Point }
 import ../model/body { Body, Spot }
 import ../model/design { design_of }
+import ../model/findings { findings_of }
 import ../model/item { Item }
+import ../model/sample { sample_design }
 import ./conflict_table { open_on }
 
 with test_tabs
@@ -45,6 +47,15 @@ pub fn is_drawn(tab: BrowserTab, expected: Scene, seen_by: Camera) -> Bool {
   tiles = expected.tiles(seen_by.lens(drawn_radius / expected.radius()))
   panels = tiles.filter(tile => tile.cells != "")
   not panels.is_empty() and panels.all(tile => tab.count(css(".tile[d='{tile.outline}']")) == 1)
+}
+
+test "the model has just the red patches of its scene" {
+  tab = open_tab("/")
+  expected = Scene(sample_design(), :deployed(90), findings_of(sample_design()))
+  red = expected.tiles(Camera {}.lens(drawn_radius / expected.radius()))
+    .filter(it => it.scorch != "")
+  expect red.any(it => it.owner == :wing(:plus_y)) and tab.count(css(".scorch")) == red.size
+  expect red.all(it => tab.count(css(".scorch[d='{it.scorch}']")) == 1)
 }
 
 fn point_of(tab: BrowserTab, target: Str, x: Str, y: Str) -> Point {
