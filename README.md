@@ -7,15 +7,13 @@ A web page for laying out a small satellite's equipment so that every instrument
     stet test           # runs the tests, of which the page's need Chromium
     stet release        # writes the site to site/dist
 
-## Questions for the owner
+## What the owner decided
 
-The brief is silent on these. The first two let the page say "No conflicts" of a design that may have one, so settle them before a release.
-
-1. **Should the angles between the listed ones be checked?** They aren't. A 20 mm mast, 600 tall, at Right 170 and Up 410 on +Y passes at the four usual angles, and the wing strikes it at 67°. The page could sweep the whole turn, at least for collisions.
-2. **Is it a conflict to look through exhaust?** A camera whose view crosses a plume is "Clear", since only solids obstruct. Cones could be tested against each other too.
-3. **Should a replaced design be kept?** Opening a file or starting afresh replaces the only saved design, and a smaller body moves its items in. Only Undo brings them back, and not after a reload. The page could ask first, or save its history.
-4. **Should the design outlast a crash?** Stet's guide says that a browser that's killed can lose a minute of saves. Its `:unsent` storage wouldn't, but saved designs would have to be moved there, and an older build wouldn't find them.
-5. **Are the CSV files for spreadsheets or for CAD?** They're written for spreadsheets, so +X is `'+X`, lest it run as a formula, and −X has a minus sign that isn't ASCII. They could be plain.
+1. **A turning wing.** Each item is checked for collisions with each deployed wing at every whole degree from 0 to 179, listed or not. Touching doesn't count. Cones are checked only where their items operate. Fractions of a degree and the unfolding aren't checked.
+2. **Only solids obstruct,** so looking through exhaust is no conflict.
+3. **Replacing a design.** Opening a file, or starting with the sample or an empty body, asks first, with "Save to a file and replace", "Replace" and "Cancel". Escape cancels. The file saved is the design that's being replaced, and Undo still brings that back. It doesn't ask if the present design is the untouched sample or the untouched empty body, if the new one is the same, or if the file is refused. Shrinking the body doesn't ask.
+4. **Saving.** Each change is saved in the browser at once, but a browser that's killed can lose the last minute of saves.
+5. **The CSV files are for spreadsheets.** So +X is `'+X`, lest it run as a formula, and −X has a minus sign that isn't ASCII.
 
 ## Using it
 
@@ -25,6 +23,7 @@ It opens on a sample that has three conflicts to mend.
 - **Aim.** Drag on the dial, or type a tilt and an azimuth. Tick the wing positions in which the item operates.
 - **Look.** Choose a wing position and turn the model. Red patches show where a cone falls on something.
 - **Read.** The tables say who obstructs whom, what was checked, and where each item is mounted. The conflicts and the coordinates download as CSV.
+- **Turn.** Each unbroken run of degrees at which a wing strikes an item reads "Turning 65° to 70°", or "Turning 67°". Runs follow the wing positions in that pair's row, in rising order, and don't wrap from 179° to 0°. Each is a row of the CSV, and none adds to a wing position's count. Press one to see the wings at its first angle. Green hints and new items keep out of the wings' way.
 
 "Body and wings" sets the sizes and the deployed angles, and "File" saves or opens a design. Changes can be undone until the page is reloaded or another tab edits the design. If a tab has missed another's save, its next change is turned down, and it shows the newer design. If what's saved can't be read, the page says so and offers it as a download.
 
@@ -61,8 +60,10 @@ It opens on a sample that has three conflicts to mend.
 - **Coordinates** are millimeters from the center of the body. A mounting point is the foot of the item.
 - **An item** is a head on a post. The head turns with the aim, and the post grows if the head would dig into the face. A round head is tested as a 16-sided solid that encloses it. An item doesn't obstruct itself, and one that's off still obstructs others. A box has no cone.
 - **A cone** starts from the whole of the head's front, which is a disc or a rectangle. Its half-angle is 1° to 85°. A view has no end, and exhaust stops at its reach. Every part in a cone is reported, even one that's behind another. Touching doesn't count, and cones may cross each other.
-- **The wings** are on the Y faces. Folded, they stand 80 mm off them. Deployed, they turn together about Y. The listed angles are checked, along with any other at which a file has an item operate. Those between them aren't, and nor is the motion of unfolding. A new angle starts ticked for each item that operates at some deployed angle.
+- **The wings** are on the Y faces. Folded, they stand 80 mm off them. Deployed, they turn together about Y. The listed angles are checked, along with any other at which a file has an item operate. Between them, only collisions with the wings are, booms included. A new angle starts ticked for each item that operates at some deployed angle.
 - **Collisions** of an item with another or with a wing are conflicts too, whether or not it operates. Parts that overlap by less than 0.01 mm only touch.
+- **A run's angle** stays in view until another position is chosen or the design is replaced, so that the item can be moved clear of it. No cone is drawn there unless its item operates at that angle.
+- **"Untouched"** means the same as the sample or the empty body, however it got that way. While the sample stands in for a saved design that can't be read, the page does ask, and the file that it saves is the unreadable one. If another tab edits the design while the question is open, the answer is about the design as it then is.
 - **Names** that differ only in their spaces, in invisible characters, in how an accent is encoded or by a hyphen for a minus sign can't be typed. A file that has two such opens with a warning.
 - **Green hints** are tried at the middle of each patch, so go by the table near their edges.
 - **Limits.** A design has up to 40 items and 12 deployed angles. At that size a move takes about 120 ms to check and draw, by `stet profile`.
