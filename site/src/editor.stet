@@ -87,6 +87,14 @@ pub fn change_wings(make: fn(edit Wings)) {
   change(it => it.set_wings(changed))
 }
 
+// Puts a whole other design in place of this one, as one step to undo.
+pub fn open(other: Design) -> Bool {
+  if not change(it => it = other) { return false }
+  select(none)
+  @chosen_phase = :at(@chosen_phase.first_pose())  // A run that was shown was the old design's.
+  true
+}
+
 pub fn add_item(kind: Kind) {
   added = new_item(@saved.value, kind)
   if change(it => it.add(added)) { select(added.id) }

@@ -32,7 +32,9 @@ test "no way of changing the design replaces one that this tab hasn't shown" {
     :dragging => tab.drag(css(".kind-radiator .shape"), css(".kind-instrument .shape"))
     :adding => tab.click("Add Box")
     :removing => tab.click("Remove")
-    :starting_afresh => for label in ["File", "Start with an empty body"] { tab.click(label) }
+    :starting_afresh => for label in ["File", "Start with an empty body", "Replace"] {
+      tab.click(label)
+    }
     :undoing => tab.click("Undo")
     :redoing => tab.click("Redo")
   }

@@ -2,14 +2,25 @@
 import browser
 import icons { Icon }
 import json
+import widgets/dialog
 import widgets/menus
 import widgets/toasts
 import ../editor
 import ../model/design { Design }
 import ../model/sample { sample_design }
 
+// A design to put in place of the present one, and what to call it in a sentence.
+data Replacement { design: Design, what: Text }
+
+// This waits for the person to agree.
+var proposed: Replacement? = none
+
 fn save_file() {
   Files.download(File([json.encode(editor.design)], "satellite.json"))
+}
+
+fn save_unreadable() {
+  Files.download(File([editor.saved_text() else return], "unreadable.json"))
 }
 
 // A menu's item can't be a file field, so it presses one that's out of sight.
@@ -19,11 +30,54 @@ action choose_file() {
   await document.element("input#design-file").click()
 }
 
-fn start_from(other: Design, what: Str) {
+fn is_untouched() -> Bool {
+  editor.design == sample_design() or editor.design == Design()
+}
+
+// Whether the sample is shown only because someone's own design couldn't be read.
+fn is_standing_in() -> Bool { editor.is_unreadable and is_untouched() }
+
+fn start_from(other: Design, what: Str, is_agreed: Bool = false) {
+  editor.cancel_drag()  // A file may finish loading in the middle of one.
   if other == editor.design { return toasts.show("That's the design that's already open.") }
-  if not editor.change(it => it = other) { return }
-  editor.select(none)
-  toasts.show("Opened {what}. Undo brings back the design that you had.")
+  if not is_agreed and (is_standing_in() or not is_untouched()) {
+    @proposed = Replacement { design: other, what }
+  } else if editor.open(other) {
+    toasts.show("Opened {what}. Undo brings back the design that you had.")
+  }
+}
+
+fn agree(saves_first: Bool) {
+  next = @proposed.take() else return
+  if saves_first {
+    if is_standing_in() { save_unreadable() } else { save_file() }
+  }
+
+  start_from(next.design, next.what, is_agreed: true)
+}
+
+pub view ReplaceQuestion() {
+  next = @proposed else return
+
+  <dialog.AlertDialog aria-label="Replace your design?" on.close={@proposed = none}>
+    <div class="stack">
+      <h2>"Replace your design?"</h2>
+      <p>
+        "This opens {next.what} in its place. "
+        if is_standing_in() {
+          "Your design couldn't be read, so Undo can't bring it back."
+        } else {
+          "Undo can bring yours back, but not after a reload."
+        }
+      </p>
+      <div class="row">
+        <button class="primary" on.click={agree(true)}>"Save to a file and replace"</button>
+        <button on.click={agree(false)}>"Replace"</button>
+        // The focus starts here, so that a second Enter in the menu replaces nothing.
+        <button autofocus on.click={@proposed = none}>"Cancel"</button>
+      </div>
+    </div>
+  </dialog.AlertDialog>
 }
 
 pub view UnreadableWarning() {
@@ -31,12 +85,7 @@ pub view UnreadableWarning() {
     <p class="alert warning row unreadable" role="alert">
       "The design saved in this browser couldn't be read, so this is the sample. Your next change "
       "will replace that design."
-      <button
-        class="small"
-        on.click={Files.download(File([editor.saved_text() else return], "unreadable.json"))}
-      >
-        "Download it"
-      </button>
+      <button class="small" on.click={save_unreadable()}>"Download it"</button>
     </p>
   }
 }

@@ -1,4 +1,10 @@
-import test_tabs { css, open_tab, role }
+import test_tabs { BrowserTab, css, open_tab, role }
+import ../model/body { Body }
+import ../model/design { design_of }
+import ../model/item { Item }
+import ../model/strikes { mast }
+import ../model/wings { Wings }
+import ./conflict_table { open_on }
 import ./inspector { enter, verdict }
 
 with test_tabs
@@ -81,4 +87,146 @@ test "whatever was saved is either shown, or offered as a download just as it wa
       expect tab.downloads().last()?.text() == text
     }
   }
+}
+
+type Way = sample | empty | file
+
+fn Way.design(self) -> Design {
+  match self {
+    :sample => sample_design()
+    :empty => Design()
+    :file => design_of([Item(1, "Theirs", :antenna)])
+  }
+}
+
+fn choose(tab: BrowserTab, way: Way) {
+  tab.add_file("theirs.json", "application/json", json.encode(Way.file.design()).bytes)
+  tab.click("File")
+  match way {
+    :sample => tab.click("Start with the sample")
+    :empty => tab.click("Start with an empty body")
+    :file => {
+      tab.click("Open a file…")
+      tab.type("Design file", "theirs.json")
+    }
+  }
+}
+
+fn is_asking(tab: BrowserTab) -> Bool { tab.count(css("dialog")) == 1 }
+
+fn holds(tab: BrowserTab, expected: Design) -> Bool {
+  tab.stored(:local, "satellite") == json.encode(expected)
+}
+
+fn saved_files(tab: BrowserTab) -> List<Text> { tab.downloads().map(file => file.text()) }
+
+test "a design is kept after Cancel, and saved to a file before the sample replaces it" {
+  tab = open_on(design_of([mast]))
+  choose(tab, :sample)
+  expect tab.texts(css("dialog button")) == ["Save to a file and replace", "Replace", "Cancel"]
+  tab.click("Cancel")
+  expect tab.is_visible("Mast on +Y") and tab.is_focused("File")
+  tab.reload()
+  tab.click("Show Mast collides with +Y wing, Turning 65° to 70°")
+
+  choose(tab, :sample)
+  tab.click("Save to a file and replace")
+  expect saved_files(tab) == [json.encode(design_of([mast]))]
+  expect verdict(tab) == "3 conflicts" and not tab.screen().contains("Turning")
+  expect tab.texts(css(".legend .caption")) == ["Deployed 0°"]
+
+  choose(tab, :empty)
+  expect not is_asking(tab) and holds(tab, Design())
+}
+
+test "each way of replacing a design waits for an answer, and does just what that says" {
+  set_time_limit(5m)
+  (way, mine) = (each(Way.all), design_of([mast]))
+  tab = open_on(mine)
+  for key in ["escape", "enter"] {
+    choose(tab, way)
+    expect is_asking(tab) and holds(tab, mine)
+    tab.press(key)
+    expect not is_asking(tab) and holds(tab, mine) and tab.is_disabled("Undo")
+  }
+
+  for (answer, files) in [("Replace", 0), ("Save to a file and replace", 1)] {
+    choose(tab, way)
+    tab.click(answer)
+    expect not is_asking(tab) and holds(tab, way.design())
+    expect saved_files(tab) == List.filled(files, json.encode(mine))
+    tab.click("Undo")
+    expect holds(tab, mine)
+  }
+}
+
+test "a change to any one part of the sample or the empty body is asked about" {
+  set_time_limit(5m)
+  start = each(Way.sample, Way.empty).design()
+  var changed = List.filled(4, start)
+  changed[0].resize(Body { ..start.body, x: 1001 })
+  changed[1].set_wings(Wings { ..start.wings, boom: 301 })
+  changed[2].remove_angle(45)
+  changed[3].add(Item { ..mast, id: 9 })
+  tab = open_tab("/")
+  for mine in changed {
+    tab.store(:local, "satellite", json.encode(mine))
+    choose(tab, :file)
+    tab.click("Cancel")
+    expect holds(tab, mine)
+  }
+}
+
+test "nothing is asked when there's nothing to lose" {
+  set_time_limit(5m)
+  tab = open_tab("/")
+  for (present, way) in [
+    (Way.sample, Way.file),
+    (Way.sample, Way.empty),
+    (Way.empty, Way.file),
+    (Way.empty, Way.sample),
+    (Way.file, Way.file),
+  ] {
+    tab.store(:local, "satellite", json.encode(present.design()))
+    choose(tab, way)
+    expect not is_asking(tab) and holds(tab, way.design())
+  }
+
+  tab.add_file("notes.json", "application/json", "notes".bytes)
+  tab.type("Design file", "notes.json")
+  expect tab.screen().contains("isn't a design") and not is_asking(tab)
+  expect holds(tab, Way.file.design())
+}
+
+test "keys don't edit the design behind the question" {
+  tab = open_tab("/")
+  enter(tab, "Tilt", "10")
+  before = tab.stored(:local, "satellite")
+  choose(tab, :empty)
+  for key in ["delete", "control+z"] {
+    tab.press(key)
+    expect is_asking(tab) and tab.stored(:local, "satellite") == before
+  }
+}
+
+test "what another tab saves while the question is open goes into the file, and can be undone to" {
+  tab = open_on(design_of([mast]))
+  other = open_tab("/")
+  choose(tab, :empty)
+  other.press_in("Mast on +Y", "down")
+  newer = other.stored(:local, "satellite") else ""
+  tab.click("Save to a file and replace")
+  expect newer.contains(`"up":400`) and saved_files(tab) == [newer] and holds(tab, Design())
+  tab.click("Undo")
+  expect tab.stored(:local, "satellite") == newer
+}
+
+test "a saved design that can't be read is asked about too, and it's what goes into the file" {
+  tab = open_tab("/")
+  tab.store(:local, "satellite", "damaged")
+  tab.reload()
+  choose(tab, :empty)
+  expect is_asking(tab) and tab.stored(:local, "satellite") == "damaged"
+  tab.click("Save to a file and replace")
+  expect saved_files(tab) == ["damaged"] and holds(tab, Design())
 }

@@ -2,7 +2,7 @@
 import icons { Icon }
 import ../editor
 import ../model/names { shared_name }
-import ./file_menu { FileMenu }
+import ./file_menu { FileMenu, ReplaceQuestion }
 import ./help { Help }
 import ./setup { Setup }
 
@@ -46,6 +46,7 @@ pub view TopBar() {
       </button>
     </div>
   </header>
+  <ReplaceQuestion/>
   if @shows_help { <Help on.close={@shows_help = false}/> }
   if @is_setting_up { <Setup on.close={@is_setting_up = false}/> }
 }
