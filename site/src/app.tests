@@ -20,6 +20,19 @@ test "the help opens, and keeps the Delete key from the design" {
   expect tab.count(role(:dialog)) == 0 and tab.count(css(".piece")) == 8
 }
 
+test "the help says what's checked as the wings turn, and what isn't" {
+  tab = open_tab("/")
+  tab.click("Help")
+  for words in [
+    "every whole degree from 0 to 179, listed or not",
+    "only where their items operate",
+    "Fractions of a degree and the unfolding aren't checked",
+    "through exhaust is no conflict",
+  ] {
+    expect tab.has_text(role(:dialog), words)
+  }
+}
+
 test "a cone that's off everywhere is pointed out" {
   tab = open_tab("/")
   expect tab.count(css(".badge")) == 0

@@ -203,7 +203,7 @@ test "keys don't edit the design behind the question" {
   enter(tab, "Tilt", "10")
   before = tab.stored(:local, "satellite")
   choose(tab, :empty)
-  for key in ["delete", "control+z"] {
+  for key in ["delete", "ctrl+z"] {
     tab.press(key)
     expect is_asking(tab) and tab.stored(:local, "satellite") == before
   }
