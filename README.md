@@ -32,13 +32,16 @@ It opens on a sample that has three conflicts to mend.
 1. An obstruction is found whichever faces the two items are on.
 2. A cone is checked in exactly the wing positions in which its item operates.
 3. Each conflict names both parts, and the wing position that causes it.
+4. The page never says "No conflicts" when a wing would strike an item at some whole degree, and a run names just the degrees at which it would.
+5. A design that you've changed is replaced from the File menu only when you agree.
 
 **Proved,** for every design, of calls that return. The proofs take the geometry's word for whether a part is in a cone or collides with another, and for how deep it is.
 
 - An obstruction is found just when the item operates in that wing position and the geometry puts the part in its cone. No other item is left out, on any face, and nor is either wing, the body, or a position in which the item operates.
 - A collision is found just when the geometry says that an item overlaps another, a wing or the body. No pair or wing position is left out, or found twice.
-- Each of those reaches the findings that the tables are drawn from once, with its own two parts, problem, wing position and depth, and nothing else does. Each has one row for the conflicts CSV, which names its parts, problem and position. No two parts have exactly the same name, and nor do two wing positions.
-- A wing position's count is the number of conflicts in it. There are no findings just when there's no conflict.
+- A whole degree is in a run for an item and a wing just when the geometry says that they overlap at that angle. Each run is as long as it can be, and none is found twice.
+- Each of those reaches the findings that the tables are drawn from once, with its own two parts, problem, wing position or run, and depth, and nothing else does. Each has one row for the conflicts CSV, which names its parts, its problem and its position or run. No two parts have exactly the same name, and nor do two wing positions or runs.
+- A wing position's count is the number of conflicts in it, leaving out runs. There are no findings just when there's no conflict, so there's one whenever a wing strikes an item.
 - A cone's status is "off" just where its item doesn't operate. Elsewhere it's "blocked" if another part is in it, and "clear" if none is.
 - Adding, changing or removing an item leaves the other items, the body, the wings and the angles as they were. Resizing the body changes nothing about an item but its spot, and resizing the wings changes nothing else.
 - An item's spot is always on its face. An edit puts it at the nearest one where its footprint fits, and centers it along a side that's too short.
@@ -46,14 +49,14 @@ It opens on a sample that has three conflicts to mend.
 - A design refuses an edit just when a name, an id or an angle is taken, a limit is reached, or it would remove the last angle. It then changes nothing.
 - Each item has one row of mounting coordinates, with its name, its face and exactly the X, Y and Z of its spot.
 
-**Checked as the page runs:** a saved design or a file is refused unless its numbers are in range, its names, ids and angles are distinct, and each spot is on its face.
+**Checked as the page runs:** a saved design or a file is refused unless its numbers are in range, its names, ids and angles are distinct, and each spot is on its face. The turned wings are kept between edits, and each use checks that they were built for the design's sizes.
 
 **Only tested:**
 
-- Where each part and cone is built. Random satellites are compared with ones built by other formulas, and an obstruction is worked out by hand for all 30 pairs of different faces. Rule 1 rests on these tests as well as on the proof.
+- Where each part and cone is built. Random satellites are compared with ones built by other formulas, with their wings at every whole degree, and an obstruction is worked out by hand for all 30 pairs of different faces. Rules 1 and 4 rest on these tests as well as on the proof.
 - Whether two shapes meet, and at what angle, which is worked out in floating point. It's compared with a slow search for a point in both, on boxes, drums and horns, and on cones from discs and rectangles. Those are drawn at any angle, and at round numbers that make them level or touching.
-- The green hints, whether two names read alike, the axes and half-angles in the mounting table, the rounding of depths, and writing rows out as CSV.
-- All that the page shows and does, including which design and edits it passes to the proved code. Tests read back the tables and parts of the drawings, and try interrupted drags, bad entries, bad files, touch, the keyboard alone and two tabs at once.
+- The green hints, the place of a new item, the order and wording of runs, whether two names read alike, the axes and half-angles in the mounting table, the rounding of depths, and writing rows out as CSV.
+- All that the page shows and does, including which design and edits it passes to the proved code. That includes rule 5, for which each answer is tried with each way of replacing a design. Tests read back the tables, the model's axes, its red patches and the wings that each conflict's button shows. They try interrupted drags, bad entries, bad files, touch, the keyboard alone and two tabs at once.
 
 ## What was decided where the brief is silent
 
@@ -66,16 +69,17 @@ It opens on a sample that has three conflicts to mend.
 - **"Untouched"** means the same as the sample or the empty body, however it got that way. While the sample stands in for a saved design that can't be read, the page does ask, and the file that it saves is the unreadable one. If another tab edits the design while the question is open, the answer is about the design as it then is.
 - **Names** that differ only in their spaces, in invisible characters, in how an accent is encoded or by a hyphen for a minus sign can't be typed. A file that has two such opens with a warning.
 - **Green hints** are tried at the middle of each patch, so go by the table near their edges.
-- **Limits.** A design has up to 40 items and 12 deployed angles. At that size a move takes about 120 ms to check and draw, by `stet profile`.
+- **Limits.** A design has up to 40 items and 12 deployed angles. At that size a move takes about 140 ms to check and draw, by `stet profile`, and about 200 with all 40 in the wings' way.
 
 ## The code
 
 In site/src, geometry/ has solids and cones, model/ has the satellite and its rules, and drawing/ turns those into flat shapes. None of them has vars or views. editor.stet and hints.stet hold the state, and views/ has the page.
 
-In model/, a *conflict* is a part in a cone, a *clash* is a collision, and a *fault* is either. A *finding* gathers the faults that differ only in their wing position. geometry/plain.tests and model/plain_satellite.tests are the slow versions that the tests compare with, so keep them apart from the real code.
+In model/, a *conflict* is a part in a cone, a *clash* is a collision in one wing position, a *strike* is one through a run of degrees, and a *fault* is any of those. A fault's *phase* is its wing position or its run, and a *finding* gathers the faults that differ only in that. geometry/plain.tests and model/plain_satellite.tests are the slow versions that the tests compare with, so keep them apart from the real code.
 
 The page uses Stet's look, data_table, zoomable, gestures, undo, icons, tabs, dialog, menus, toasts, tooltips and shortcuts. It leaves these:
 
 - extra/panes, since the sheet keeps its proportions, and the panels stack on a phone.
 - extra/zoomable's frame for the model, since a drag there turns it. Its buttons are used.
+- dialog's `confirm`, since the question about replacing a design has three answers. It's an AlertDialog.
 - uploads, since one small file is opened from a menu, with nothing to send and no progress to show.
