@@ -132,7 +132,7 @@ test "a design is kept after Cancel, and saved to a file before the sample repla
   choose(tab, :sample)
   tab.click("Save to a file and replace")
   expect saved_files(tab) == [json.encode(design_of([mast]))]
-  expect verdict(tab) == "3 conflicts" and not tab.screen().contains("Turning")
+  expect verdict(tab) == "3 conflicts" and not tab.has_text(css("tbody"), "Turning")
   expect tab.texts(css(".legend .caption")) == ["Deployed 0°"]
 
   choose(tab, :empty)

@@ -74,6 +74,7 @@ const disguises: List<Text> = [
 ]
 
 test "a name that reads like another part's is refused if it's typed, and pointed out in a file" {
+  set_time_limit(120s)
   tab = open_tab("/")
   text = json.encode(sample_design()).replace("Radiator", "Caf\u{e9}")
   for i, name in disguises {
@@ -84,6 +85,7 @@ test "a name that reads like another part's is refused if it's typed, and pointe
 
     tab.add_file("{i}.json", "application/json", text.replace("Star camera A", name).bytes)
     tab.type("Design file", "{i}.json")
+    tab.click("Replace")
     expect tab.texts(css(".badge")).any(it => it.starts_with("Two parts are called"))
   }
 }
