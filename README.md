@@ -14,26 +14,31 @@ A web page for laying out a small satellite's equipment so that every instrument
 3. **Replacing a design.** Opening a file, or starting with the sample or an empty body, asks first, with "Save to a file and replace", "Replace" and "Cancel". Escape cancels. The file saved is the design that's being replaced, and Undo still brings that back. It doesn't ask if the present design is the untouched sample or the untouched empty body, if the new one is the same, or if the file is refused. Shrinking the body doesn't ask.
 4. **Saving.** Each change is saved in the browser at once, but a browser that's killed can lose the last minute of saves.
 5. **The CSV files are for spreadsheets.** So +X is `'+X`, lest it run as a formula, and −X has a minus sign that isn't ASCII.
+6. **Two ways to operate.** An item with a cone operates "At the ticked angles", or "Through the whole turn", which is at every whole degree from 0 to 179 outside its keep-outs. Folded keeps its own tick. Switching ways sets the ticks or the keep-outs aside, and switching back restores them. New items start in the second way, and the sample and older designs open in the first.
+7. **Keep-outs** are whole degrees with both ends included, and pass through 179° and 0° if From is greater than To. Any that overlap or adjoin become one, but they're split between 179° and 0°. They can't cover all 180 degrees. They stay put when anything is moved or aimed, and never hide a collision.
 
 ## Using it
 
 It opens on a sample that has three conflicts to mend.
 
 - **Place.** Add antennas, star cameras, radiators, thrusters, instruments and boxes, and drag them over the six unfolded faces. Green shows where the selected item would be clear. From the keyboard, the arrows move an item, and Enter goes to its fields.
-- **Aim.** Drag on the dial, or type a tilt and an azimuth. Tick the wing positions in which the item operates.
+- **Aim.** Drag on the dial, or type a tilt and an azimuth. Tick the wing positions in which the item operates, or have it operate through the whole turn.
+- **Keep out.** Add a keep-out by From and To. "Keep out of the wings" adds each degree at which a deployed wing would be in the cone, and a guard of 0 to 30 degrees on either side. A strip shows where the selected item is clear, blocked and kept out.
 - **Look.** Choose a wing position and turn the model. Red patches show where a cone falls on something.
-- **Read.** The tables say who obstructs whom, what was checked, and where each item is mounted. The conflicts and the coordinates download as CSV.
-- **Turn.** Each unbroken run of degrees at which a wing strikes an item reads "Turning 65° to 70°", or "Turning 67°". Runs follow the wing positions in that pair's row, in rising order, and don't wrap from 179° to 0°. Each is a row of the CSV, and none adds to a wing position's count. Press one to see the wings at its first angle. Green hints and new items keep out of the wings' way.
+- **Read.** The tables say who obstructs whom, what was checked, which keep-outs are in force, and where each item is mounted. The conflicts, the keep-outs and the coordinates download as CSV.
+- **Turn.** Each unbroken run of degrees at which a wing strikes an item reads "Turning 65° to 70°", or "Turning 67°". Runs follow the wing positions in that pair's row, in rising order, and don't wrap from 179° to 0°. Each is a row of the CSV, and none adds to a wing position's count. Press one to see the wings at its first angle. A cone that operates through the whole turn has runs too, for any obstacle, each with its greatest depth: "Turning 51° to 129° by 6.1°". Press one of those to see its deepest degree, which is the lowest of any that agree to three decimals. Green hints and new items keep out of the wings' way, and allow for every degree at which an item operates.
 
-"Body and wings" sets the sizes and the deployed angles, and "File" saves or opens a design. Changes can be undone until the page is reloaded or another tab edits the design. If a tab has missed another's save, its next change is turned down, and it shows the newer design. If what's saved can't be read, the page says so and offers it as a download.
+"Body and wings" sets the sizes and the deployed angles, and "File" saves or opens a design. A number that's out of range is refused with its range. Changes can be undone until the page is reloaded or another tab edits the design. If a tab has missed another's save, its next change is turned down, and it shows the newer design. If what's saved can't be read, the page says so and offers it as a download.
 
 ## Its rules
 
 1. An obstruction is found whichever faces the two items are on.
-2. A cone is checked in exactly the wing positions in which its item operates.
+2. A cone is checked in exactly the wing positions and at exactly the degrees at which its item operates, and its runs name just those at which the obstacle is in it.
 3. Each conflict names both parts, and the wing position that causes it.
 4. The page never says "No conflicts" when a wing would strike an item at some whole degree, and a run names just the degrees at which it would.
 5. A design that you've changed is replaced from the File menu only when you agree.
+6. Once "Keep out of the wings" succeeds, no deployed wing is in that cone wherever it still operates, and only those degrees and their guard were added.
+7. A design that was saved before there were keep-outs gives the same answers as it did.
 
 **Proved,** for every design, of calls that return. The proofs take the geometry's word for whether a part is in a cone or collides with another, and for how deep it is.
 
