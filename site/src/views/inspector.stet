@@ -5,7 +5,7 @@ import ../model/body { Face }
 import ../model/item { Item }
 import ./aim_dial { AimDial }
 import ./checks_table { Outcome }
-import ./field { Field }
+import ./field { NumberField }
 
 // Tab can't get here from an item, since it selects each of the others on the way.
 pub fn take_focus() { Window.focus("item-name") }
@@ -55,35 +55,31 @@ view Pointing(item: Item) {
     <div class="aiming">
       <AimDial item={item}/>
       <div class="fields">
-        <Field label="Tilt" unit="°">
-          <input
-            type="number"
-            value={item.aim.tilt}
-            on.change={change_item(item.id, it => it.aim.tilt = value)}
-          />
-        </Field>
-        <Field label="Azimuth" unit="°">
-          <input
-            type="number"
-            value={item.aim.azimuth}
-            on.change={change_item(item.id, it => it.aim.azimuth = value)}
-          />
-        </Field>
-        <Field label="Half-angle" unit="°">
-          <input
-            type="number"
-            value={item.half_angle}
-            on.change={change_item(item.id, it => it.half_angle = value)}
-          />
-        </Field>
+        <NumberField
+          label="Tilt"
+          range={:tilt}
+          number={item.aim.tilt}
+          on.change={change_item(item.id, it => it.aim.tilt = value)}
+        />
+        <NumberField
+          label="Azimuth"
+          range={:azimuth}
+          number={item.aim.azimuth}
+          on.change={change_item(item.id, it => it.aim.azimuth = value)}
+        />
+        <NumberField
+          label="Half-angle"
+          range={:half_angle}
+          number={item.half_angle}
+          on.change={change_item(item.id, it => it.half_angle = value)}
+        />
         if item.kind.beam == :exhaust {
-          <Field label="Reach">
-            <input
-              type="number"
-              value={item.reach}
-              on.change={change_item(item.id, it => it.reach = value)}
-            />
-          </Field>
+          <NumberField
+            label="Reach"
+            range={:reach}
+            number={item.reach}
+            on.change={change_item(item.id, it => it.reach = value)}
+          />
         }
       </div>
     </div>
@@ -121,43 +117,38 @@ view Placing(item: Item) {
           for face in Face.all { <option value={face.name}>{face.label}</option> }
         </select>
       </label>
-      <Field label="Right">
-        <input
-          type="number"
-          value={item.spot.right}
-          on.change={change_item(item.id, it => it.spot.right = value)}
-        />
-      </Field>
-      <Field label="Up">
-        <input
-          type="number"
-          value={item.spot.up}
-          on.change={change_item(item.id, it => it.spot.up = value)}
-        />
-      </Field>
-      <Field label={if item.kind.is_round { "Diameter" } else { "Width" }}>
-        <input
-          type="number"
-          value={item.width}
-          on.change={change_item(item.id, it => it.width = value)}
-        />
-      </Field>
+      <NumberField
+        label="Right"
+        range={:offset}
+        number={item.spot.right}
+        on.change={change_item(item.id, it => it.spot.right = value)}
+      />
+      <NumberField
+        label="Up"
+        range={:offset}
+        number={item.spot.up}
+        on.change={change_item(item.id, it => it.spot.up = value)}
+      />
+      <NumberField
+        label={if item.kind.is_round { "Diameter" } else { "Width" }}
+        range={:extent}
+        number={item.width}
+        on.change={change_item(item.id, it => it.width = value)}
+      />
       if not item.kind.is_round {
-        <Field label="Length">
-          <input
-            type="number"
-            value={item.length}
-            on.change={change_item(item.id, it => it.length = value)}
-          />
-        </Field>
-      }
-      <Field label="Height">
-        <input
-          type="number"
-          value={item.height}
-          on.change={change_item(item.id, it => it.height = value)}
+        <NumberField
+          label="Length"
+          range={:extent}
+          number={item.length}
+          on.change={change_item(item.id, it => it.length = value)}
         />
-      </Field>
+      }
+      <NumberField
+        label="Height"
+        range={:extent}
+        number={item.height}
+        on.change={change_item(item.id, it => it.height = value)}
+      />
     </div>
   </section>
 }

@@ -2,8 +2,7 @@
 import icons { Icon }
 import widgets/dialog
 import ../editor { change_body, change_wings }
-import ../model/wings { WingAngle }
-import ./field { Field }
+import ./field { FormField, NumberField, checked_entry }
 
 pub view Setup(on.close) {
   <dialog.Sheet side={:right} aria-label="Body and wings" on.close={on.close()}>
@@ -22,15 +21,24 @@ view BodySize() {
 
   <h3 class="caption">"Body"</h3>
   <div class="fields">
-    <Field label="Along X">
-      <input type="number" value={body.x} on.change={change_body(it => it.x = value)}/>
-    </Field>
-    <Field label="Along Y">
-      <input type="number" value={body.y} on.change={change_body(it => it.y = value)}/>
-    </Field>
-    <Field label="Along Z">
-      <input type="number" value={body.z} on.change={change_body(it => it.z = value)}/>
-    </Field>
+    <NumberField
+      label="Along X"
+      range={:side}
+      number={body.x}
+      on.change={change_body(it => it.x = value)}
+    />
+    <NumberField
+      label="Along Y"
+      range={:side}
+      number={body.y}
+      on.change={change_body(it => it.y = value)}
+    />
+    <NumberField
+      label="Along Z"
+      range={:side}
+      number={body.z}
+      on.change={change_body(it => it.z = value)}
+    />
   </div>
 }
 
@@ -39,35 +47,39 @@ view WingSize() {
 
   <h3 class="caption">"Each wing"</h3>
   <div class="fields">
-    <Field label="Panels" unit="">
-      <input type="number" value={wing.panels} on.change={change_wings(it => it.panels = value)}/>
-    </Field>
-    <Field label="Panel width">
-      <input
-        type="number"
-        value={wing.panel_width}
-        on.change={change_wings(it => it.panel_width = value)}
-      />
-    </Field>
-    <Field label="Panel length">
-      <input
-        type="number"
-        value={wing.panel_length}
-        on.change={change_wings(it => it.panel_length = value)}
-      />
-    </Field>
-    <Field label="Boom length">
-      <input type="number" value={wing.boom} on.change={change_wings(it => it.boom = value)}/>
-    </Field>
+    <NumberField
+      label="Panels"
+      range={:panels}
+      number={wing.panels}
+      on.change={change_wings(it => it.panels = value)}
+    />
+    <NumberField
+      label="Panel width"
+      range={:side}
+      number={wing.panel_width}
+      on.change={change_wings(it => it.panel_width = value)}
+    />
+    <NumberField
+      label="Panel length"
+      range={:side}
+      number={wing.panel_length}
+      on.change={change_wings(it => it.panel_length = value)}
+    />
+    <NumberField
+      label="Boom length"
+      range={:side}
+      number={wing.boom}
+      on.change={change_wings(it => it.boom = value)}
+    />
   </div>
 }
 
 view Angles() {
-  var typed: WingAngle? = none
+  var typed = ""
 
   fn add() {
-    angle = @typed else return
-    if editor.change(it => it.add_angle(angle)) { @typed = none }
+    angle = checked_entry("New angle", :wing_angle, @typed) else return
+    if editor.change(it => it.add_angle(angle)) { @typed = "" }
   }
 
   <h3 class="caption">"Deployed angles to check"</h3>
@@ -82,8 +94,8 @@ view Angles() {
       </button>
     }
   </div>
-  <form class="fields" on.submit={add()}>
-    <Field label="New angle" unit="°"><input type="number" required value={edit @typed}/></Field>
+  <form class="fields" novalidate on.submit={add()}>
+    <FormField label="New angle" range={:wing_angle} typed={edit @typed}/>
     <button>"Add angle"</button>
   </form>
   <small class="muted">
