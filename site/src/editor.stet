@@ -143,6 +143,8 @@ fn explain(refusal: Refusal) -> Text {
     :angle_taken => "That wing angle is already checked."
     :too_many_angles => "There's room for {max_angles} wing angles at most."
     :last_angle => "Keep at least one deployed angle."
+    :already_kept_out => "There's nothing to add, since those degrees are already kept out."
+    :all_kept_out => "That would keep out all 180 degrees, and leave none at which to operate."
   }
 }
 

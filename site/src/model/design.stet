@@ -2,7 +2,7 @@
 import json { Json }
 import ./body { Body }
 import ./item { Item, Kind, Name }
-import ./wings { Pose, WingAngle, Wings }
+import ./wings { Pose, Run, WingAngle, Wings }
 
 // Every cone is tested against every item at every angle as the pointer moves, and these limits
 // keep a drag usable.
@@ -19,6 +19,8 @@ pub type Refusal =
   | angle_taken
   | too_many_angles
   | last_angle
+  | already_kept_out
+  | all_kept_out
 
 pub type Design {
   pub readonly body: Body,
@@ -52,13 +54,14 @@ pub fn Design.new() -> Design {
   }
 }
 
-// The wing positions that are checked. A file can have an item operate at an angle that it doesn't
+// The wing positions that are checked. A file can have an item ticked at an angle that it doesn't
 // list, and any such come last.
 pub fn Design.poses(self) -> List<Pose> {
   claim result.has(:folded)
   claim every angle: WingAngle {
     result.has(:deployed(angle))
-      == (@angles.has(angle) or any item in @items { item.operates_in(:deployed(angle)) })
+      == (@angles.has(angle)
+        or any item in @items { item.way == :ticked and item.operates_in(:deployed(angle)) })
   }
 
   claim result.all_distinct(pose => pose)
@@ -140,8 +143,9 @@ pub fn Design.set_wings(edit self, wings: Wings) {
   @wings = wings
 }
 
-// An item that operates at any deployed angle starts out operating at the new one too, since a
-// false alarm does less harm than a conflict that's never checked.
+// An item that's ticked at any deployed angle starts out ticked at the new one too, since a false
+// alarm does less harm than a conflict that's never checked. That goes for ticks that are set
+// aside as well.
 pub fn Design.add_angle(edit self, angle: WingAngle) {
   claim fails == old (@angles.has(angle) or @angles.size == max_angles)
   claim if fails { identical(self, old self) } else { @angles.has(angle) }
@@ -149,8 +153,8 @@ pub fn Design.add_angle(edit self, angle: WingAngle) {
   claim keeps_the_rest(old self, self, angle)
   claim if succeeds {
     every i, before in old @items {
-      @items[i].operates_in(:deployed(angle))
-        == any other: WingAngle { before.operates_in(:deployed(other)) }
+      by_ticks(@items[i]).operates_in(:deployed(angle))
+        == any other: WingAngle { by_ticks(before).operates_in(:deployed(other)) }
     }
   }
 
@@ -174,16 +178,70 @@ pub fn Design.remove_angle(edit self, angle: WingAngle) {
   @items = @items.map(item => item.with_operating(:deployed(angle), false))
 }
 
-// Whether each item operates just where it did before, apart from in one wing position.
+// Adds the marked degrees to the keep-outs of the item with this id, if there's one.
+pub fn Design.keep_out(edit self, id: u32, marked: [Bool]) {
+  require marked.size == 180
+  claim fails == any item in old @items {
+    item.id == id
+      and ((every angle: WingAngle { item.keep_outs.has(angle) or not marked[angle] })
+        or every angle: WingAngle { item.keep_outs.has(angle) or marked[angle] })
+  }
+
+  claim if fails { identical(self, old self) }
+  claim changes_only_keep_outs(old self, self, id)
+  claim every i, before in old @items {
+    if succeeds and before.id == id {
+      every angle: WingAngle {
+        @items[i].keep_outs.has(angle) == (before.keep_outs.has(angle) or marked[angle])
+      }
+    }
+  }
+
+  index = @items.find_where(item => item.id == id) else return
+  kept = @items[index].keep_outs
+  if kept.has_all(marked) { fail Refusal.already_kept_out }
+  @items[index].keep_outs = kept.plus(marked) else fail Refusal.all_kept_out
+}
+
+pub fn Design.remove_keep_out(edit self, id: u32, run: Run) {
+  claim changes_only_keep_outs(old self, self, id)
+  claim every i, before in old @items {
+    if before.id == id { @items[i].keep_outs == before.keep_outs.minus(run) }
+  }
+
+  index = @items.find_where(item => item.id == id) else return
+  @items[index].keep_outs = @items[index].keep_outs.minus(run)
+}
+
+pub spec fn changes_only_keep_outs(before: Design, after: Design, id: u32) -> Bool {
+  after.body == before.body
+    and after.wings == before.wings
+    and after.angles == before.angles
+    and after.items.size == before.items.size
+    and every i, item in before.items {
+      after.items[i]
+        == if item.id == id { Item { ..item, keep_outs: after.items[i].keep_outs } } else { item }
+    }
+}
+
+// The item as it would be with its ticks in force.
+spec fn by_ticks(item: Item) -> Item { Item { ..item, way: :ticked } }
+
+// Whether each item's ticks are as they were, apart from in one wing position, and each that
+// operates through the whole turn does so just where it did before.
 spec fn keeps_duties(before: [Item], after: [Item], changed: Pose) -> Bool {
   before.size == after.size and every i in 0..before.size {
     every pose: Pose {
-      pose == changed or after[i].operates_in(pose) == before[i].operates_in(pose)
+      (pose == changed
+          or by_ticks(after[i]).operates_in(pose) == by_ticks(before[i]).operates_in(pose))
+        and if pose != changed or before[i].way == :whole_turn {
+          after[i].operates_in(pose) == before[i].operates_in(pose)
+        }
     }
   }
 }
 
-// Whether nothing has changed but this one angle, and where the items operate.
+// Whether nothing has changed but this one angle, and the items' ticks.
 spec fn keeps_the_rest(before: Design, after: Design, changed: WingAngle) -> Bool {
   after.body == before.body
     and after.wings == before.wings

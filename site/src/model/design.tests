@@ -1,4 +1,5 @@
 import ./body { Spot }
+import ./keep_outs { kept_out, span }
 
 pub fn design_of(items: [Item]) -> Design {
   var design = Design()
@@ -48,6 +49,49 @@ test "a file that breaks a rule isn't read" {
     (`"right":0`, `"right":501`),
     (`[0,45`, `[45,45`),
     (`"tilt":0`, `"tilt":91`),
+  )
+  expect json.try_decode<Design>(text.replace(good, bad)) is none
+}
+
+test "listing an angle doesn't change where an item operates through the whole turn" {
+  kept = kept_out([(80, 100)])
+  var design = design_of([
+    Item { ..Item(1, "A", :antenna), operates: [:deployed(90)], way: :whole_turn, keep_outs: kept },
+  ])
+  for angle in [60, 85] { design.add_angle(angle) }
+  design.remove_angle(45)
+  item = design.items[0]
+  expect not item.operates_in(:folded)
+  for angle in 0..180 {
+    expect item.operates_in(:deployed(angle)) == not (80 <= angle <= 100)
+  }
+
+  // The ticks that were set aside have followed the list.
+  ticked = Item { ..item, way: :ticked }
+  expect design.poses().filter(pose => ticked.operates_in(pose))
+    == [:deployed(60), :deployed(85), :deployed(90)]
+}
+
+test "a keep-out is refused if it adds nothing, or leaves nothing" {
+  var design = design_of([Item(1, "A", :antenna)])
+  design.keep_out(1, span(170, 20))
+  expect design.keep_out(1, span(175, 5)) fails Refusal.already_kept_out
+  expect design.keep_out(1, span(21, 169)) fails Refusal.all_kept_out
+  design.remove_keep_out(1, Run { first: 0, last: 20 })
+  expect design.items[0].keep_outs == kept_out([(170, 179)])
+}
+
+test "a file's keep-outs are read only if they're in range, in order and leave a degree" {
+  design = design_of([Item { ..Item(1, "A", :antenna), keep_outs: kept_out([(0, 20), (70, 179)]) }])
+  text = json.encode(design)
+  expect json.try_decode<Design>(text) == design
+  (good, bad) = each(
+    (`"last":179`, `"last":180`),
+    (`"first":0`, `"first":-1`),
+    (`"first":0`, `"first":21`),
+    (`"first":70`, `"first":21`),
+    (`"last":20},{"first":70,`, ""),
+    (`"ticked"`, `"sometimes"`),
   )
   expect json.try_decode<Design>(text.replace(good, bad)) is none
 }

@@ -1,6 +1,7 @@
 // One piece of equipment: what it is, where it sits, where it points and when it operates.
 import json { Json }
 import ./body { Body, Spot }
+import ./keep_outs { KeepOuts }
 import ./wings { Pose }
 
 // What an item's cone is. A view has no end, and exhaust only matters as far as its reach.
@@ -31,6 +32,15 @@ pub type Azimuth = Int where 0 <= it <= 359, "Enter a whole number from 0 to 359
 pub data Aim { tilt: Tilt = 0, azimuth: Azimuth = 0 }
 pub Aim is Json
 
+// How an item's deployed angles are chosen. Folded has its own tick either way.
+pub table Way | label: Str {
+  ticked      | "At the ticked angles"
+  whole_turn  | "Through the whole turn"
+}
+
+pub Way is Json
+
+// The way says which of `operates` and `keep_outs` is in force, and the other is only set aside.
 pub data Item {
   key id: u32,
   name: Name,
@@ -43,6 +53,8 @@ pub data Item {
   half_angle: HalfAngle,
   reach: Reach = 2000,
   operates: List<Pose> = [],
+  way: Way = :ticked,
+  keep_outs: KeepOuts = KeepOuts(),
 }
 
 pub Item is Json
@@ -66,32 +78,43 @@ pub fn Item.new(id: u32, take name: Name, kind: Kind) -> Item {
 pub fn Item.has_cone(self) -> Bool { @kind.beam != :nothing }
 
 pub fn Item.operates_in(self, pose: Pose) -> Bool {
-  claim result == (@kind != :box and @operates.has(pose))
+  claim if @way == :ticked or pose == :folded { result == (@kind != :box and @operates.has(pose)) }
+  claim if @way == :whole_turn and pose is :deployed(angle) {
+    result == (@kind != :box and not @keep_outs.has(angle))
+  }
 
-  @has_cone() and @operates.has(pose)
+  if not @has_cone() { return false }
+  if @way == :whole_turn and pose is :deployed(angle) { return not @keep_outs.has(angle) }
+  @operates.has(pose)
+}
+
+pub fn Item.has_turning_cone(self) -> Bool {
+  claim result == (@kind != :box and @way == :whole_turn)
+
+  @has_cone() and @way == :whole_turn
 }
 
 pub fn Item.ever_operates(self) -> Bool {
   claim result == any pose: Pose { @operates_in(pose) }
 
-  @operates.any(pose => @operates_in(pose))
+  @has_turning_cone() or @operates.any(pose => @operates_in(pose))
 }
 
-// Adds each wing position in which the item operates, unless it's already there.
+// If the item operates at its ticked angles, this adds each of its positions that isn't there.
 pub fn Item.add_poses_to(self, edit poses: List<Pose>) {
   claim every pose: Pose {
-    poses.has(pose) == ((old poses).has(pose) or @operates_in(pose))
+    poses.has(pose) == ((old poses).has(pose) or (@way == :ticked and @operates_in(pose)))
   }
 
   claim if (old poses).all_distinct(pose => pose) { poses.all_distinct(pose => pose) }
 
-  if not @has_cone() { return }
+  if not @has_cone() or @way != :ticked { return }
   for pose in @operates {
     if not poses.has(pose) { poses.push(pose) }
   }
 }
 
-// The same item, switched on or off in one wing position.
+// The same item, with one wing position ticked or unticked.
 pub fn Item.with_operating(self, pose: Pose, is_on: Bool) -> Item {
   claim result.operates.has(pose) == is_on
   claim every other: Pose {
@@ -102,7 +125,7 @@ pub fn Item.with_operating(self, pose: Pose, is_on: Bool) -> Item {
 
   var operates = @operates.filter(other => other != pose)
   if is_on { operates.push(pose) }
-  Item { ..self, operates }
+  Item { ..copy self, operates }
 }
 
 // How much of the sheet the item covers, across and then up, while it points straight out.

@@ -5,6 +5,7 @@ import ./design { Design }
 import ./item { Item }
 import ./mount { Mount }
 import ./parts { Part }
+import ./runs { runs_of }
 import ./sweep { Sweep }
 import ./wings { Run, WingAngle }
 
@@ -53,34 +54,6 @@ fn strikes_of(design: Design, item: Item, face: Face, sweep: Sweep) -> List<Stri
 
   struck = sweep.struck_angles(Mount(design.body, item).solids(), face)
   runs_of(struck).map(run => Strike { item, face, run })
-}
-
-spec fn is_run(marked: [Bool], run: Run) -> Bool {
-  run.first <= run.last and every angle: WingAngle {
-    if run.first - 1 <= angle <= run.last + 1 { marked[angle] == (run.first <= angle <= run.last) }
-  }
-}
-
-// The unbroken runs of degrees that are marked, in rising order.
-fn runs_of(marked: [Bool]) -> List<Run> {
-  require marked.size == 180
-  claim every run: Run { result.has(run) == is_run(marked, run) }
-  claim result.all_distinct(it => it)
-
-  var runs = List<Run>(), first = 0
-  for angle in 0..180 {
-    invariant 0 <= first <= angle and every earlier in first..angle { marked[earlier] }
-    invariant first == 0 or not marked[first - 1]
-    invariant every run: Run { runs.has(run) == (run.last < angle and is_run(marked, run)) }
-
-    if not marked[angle] {
-      first = angle + 1
-    } else if angle == 179 or not marked[angle + 1] {
-      runs.push(Run { first, last: angle })
-    }
-  }
-
-  runs
 }
 
 // The whole of the run that a struck angle is in, given a part of it.

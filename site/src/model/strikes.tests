@@ -43,9 +43,3 @@ test "the boom's corners strike an item that its sides miss" {
   expect summary(Item { ..mast, spot: Spot { face: :plus_y, right: 44 }, height: 50 })
     == "+Y wing: Deployed 45°, Deployed 135°, Turning 30° to 60°, Turning 120° to 150°"
 }
-
-test "a run may be a single degree, even the first or the last" {
-  marked = List.filled_by(180, angle => angle is 0 | 67 | 69 | 70 | 179)
-  expect runs_of(marked).map(run => wings.Phase.turning(run).label())
-    == ["Turning 0°", "Turning 67°", "Turning 69° to 70°", "Turning 179°"]
-}

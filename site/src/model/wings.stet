@@ -26,6 +26,13 @@ pub fn Pose.label(self) -> Text {
 
 // The whole degrees from the first to the last, through which the wings turn.
 pub data Run { first: WingAngle, last: WingAngle }
+pub Run is Json
+
+pub fn Run.has(self, angle: WingAngle) -> Bool { @first <= angle <= @last }
+
+pub fn Run.label(self) -> Text {
+  if @first == @last { "{@first}°" } else { "{@first}° to {@last}°" }
+}
 
 // Where the wings are when a problem arises.
 pub type Phase = at(Pose) | turning(Run)
@@ -33,15 +40,14 @@ pub type Phase = at(Pose) | turning(Run)
 pub fn Phase.label(self) -> Text {
   match self {
     :at(pose) => pose.label()
-    :turning(run) if run.first == run.last => "Turning {run.first}°"
-    :turning(run) => "Turning {run.first}° to {run.last}°"
+    :turning(run) => "Turning {run.label()}"
   }
 }
 
 pub fn Phase.covers(self, pose: Pose) -> Bool {
   match self {
     :at(own) => own == pose
-    :turning(run) => pose is :deployed(angle) and run.first <= angle <= run.last
+    :turning(run) => pose is :deployed(angle) and run.has(angle)
   }
 }
 
