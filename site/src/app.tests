@@ -95,3 +95,13 @@ test "the largest design can be edited with every item in the way of the longest
   expect tab.value("Up") == "-400"
   expect tab.texts(css("tbody tr")).count(row => row.contains("Turning")) == max_items
 }
+
+test "the largest design can be edited with every item operating through the whole turn" {
+  set_time_limit(5m)
+  var turning = largest_design()
+  for it in copy turning.items { turning.update(Item { ..it, way: :whole_turn }) }
+  tab = open_tab("/")
+  tab.store(:local, "satellite", json.encode(turning))
+  for _ in 0..10 { tab.press_in("Item 0 on +X", "up") }
+  expect tab.value("Up") == "-280"
+}

@@ -8,6 +8,7 @@ import ./model/item { Item, Kind }
 import ./model/names { has_namesake, typed_name }
 import ./model/prospects { new_item }
 import ./model/sample { sample_design }
+import ./model/scans { Scan, scans_of }
 import ./model/sweep { Sweep }
 import ./model/wings { Phase, Pose, Wings }
 import ./model/body { Body }
@@ -30,7 +31,18 @@ pub live can_redo = @history.can_redo()
 // The sweep reads only the sizes, so that moving an item doesn't build it again.
 live sizes = (@design.body, @design.wings)
 live swept = Sweep(@sizes.0, @sizes.1)
-pub live findings = find_all(@design, @swept)
+
+// The last scans are kept, so that moving one item doesn't scan the others' cones again.
+var last_scans: List<Scan> = []
+live scans = scans_of(@design, @swept, @last_scans)
+
+task keep_scans {
+  restart on @scans
+
+  @last_scans = @scans
+}
+
+pub live findings = find_all(@design, @swept, @scans)
 
 var selected_id: u32? = 1
 var chosen_phase = Phase.at(:deployed(90))

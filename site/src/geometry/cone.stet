@@ -33,6 +33,11 @@ pub fn Cone.deepest(self, solids: [Solid]) -> Approach? {
   solids.filter_map(solid => @intrusion(solid)).min_by(approach => approach.angle)
 }
 
+// How many degrees the solids come in from the cone's edge, or none if it's clear of them all.
+pub fn Cone.depth_of(self, solids: [Solid]) -> F64? {
+  @deepest(solids).map(approach => @half_angle - approach.angle)
+}
+
 // The solid's deepest point in the cone, or none if the cone is clear of it.
 fn Cone.intrusion(self, solid: Solid) -> Approach? {
   if @misses_ball(solid.center, solid.radius) { return none }

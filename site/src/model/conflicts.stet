@@ -15,7 +15,7 @@ pub spec fn is_in_cone(design: Design, it: Conflict) -> Bool {
   cone_of(design.body, it.source).deepest(it.obstacle.solids(design, it.pose)) is not none
 }
 
-spec fn is_real(design: Design, it: Conflict) -> Bool {
+pub spec fn is_real(design: Design, it: Conflict) -> Bool {
   it.source.operates_in(it.pose)
     and is_part_of(design, it.obstacle)
     and not it.obstacle.is_item(it.source.id)
@@ -34,23 +34,33 @@ pub fn find_conflicts(design: Design) -> List<Conflict> {
   // An obstruction never goes unseen because the two items are on different faces.
   claim every source in design.items {
     every other in design.items {
-      every pose in source.operates {
+      every pose in if source.way == :ticked { source.operates } else { design.poses() } {
         it = Conflict { source, obstacle: :equipment(other), pose }
-        if source.kind != :box and source.spot.face != other.spot.face and is_in_cone(design, it) {
+        if source.operates_in(pose)
+            and source.spot.face != other.spot.face
+            and is_in_cone(design, it) {
           result.has(it)
         }
       }
     }
   }
 
-  // Wherever an item operates, nothing that's in its cone goes unreported.
+  // Wherever an item is ticked, nothing that's in its cone goes unreported. The degrees between the
+  // wing positions are left to find_blockages.
   claim every it: Conflict {
-    if design.items.has(it.source) and is_real(design, it) { result.has(it) }
+    if design.items.has(it.source) and it.source.way == :ticked and is_real(design, it) {
+      result.has(it)
+    }
   }
 
   // Nobody is sent to mend a cone that's switched off, or an item that obstructs itself.
   claim every it in result {
-    it.source.operates.has(it.pose) and it.obstacle != :equipment(it.source)
+    it.obstacle != :equipment(it.source)
+      and if it.source.way == :whole_turn and it.pose is :deployed(angle) {
+        not it.source.keep_outs.has(angle)
+      } else {
+        it.source.operates.has(it.pose)
+      }
   }
 
   var found = List<Conflict>()
@@ -111,5 +121,6 @@ pub fn Conflict.approach(self, design: Design) -> Approach {
 
 // How many degrees the obstacle comes in from the cone's edge.
 pub fn Conflict.depth(self, design: Design) -> F64 {
-  F64(@source.half_angle) - @approach(design).angle
+  cone_of(design.body, @source).depth_of(@obstacle.solids(design, @pose))
+    else panic("a conflict's obstacle is in its cone")
 }

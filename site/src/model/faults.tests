@@ -59,7 +59,7 @@ pub fn most_shared(these: [Shape], those: [Shape]) -> F64 {
 test "a random satellite has just the faults that a plain one has" (seed: u32, is_round: Bool) {
   var dice = Dice(seed, is_round)
   satellite = random_design(edit dice)
-  found = find_faults(satellite, Sweep(satellite.body, satellite.wings))
+  found = find_faults(satellite, Sweep(satellite.body, satellite.wings), [])
   all_parts =
     satellite.items.map(it => Part.equipment(it)) + [:wing(:plus_y), :wing(:minus_y), :body]
   for pose in satellite.poses() {

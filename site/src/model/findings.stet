@@ -5,6 +5,7 @@ import ./design { Design }
 import ./faults { Fault, Problem, find_faults, is_fault }
 import ./item { Item }
 import ./parts { Part, is_part_of }
+import ./scans { Scan }
 import ./strikes { Strike, is_struck, widened }
 import ./sweep { Sweep }
 import ./wings { Phase, Pose, Run, WingAngle }
@@ -25,9 +26,9 @@ pub fn Finding.arises_in(self, pose: Pose) -> Bool { @cases.any(it => it.phase =
 // Whether the problem is there to see with the wings in that position, listed or not.
 pub fn Finding.covers(self, pose: Pose) -> Bool { @cases.any(it => it.phase.covers(pose)) }
 
-// Whether this says that something is in the item's cone, in that wing position.
+// Whether this says that something is in the item's cone, in that wing position, listed or not.
 pub fn Finding.blocks(self, item: Item, pose: Pose) -> Bool {
-  @source.id == item.id and @problem != :collision and @arises_in(pose)
+  @source.id == item.id and @problem != :collision and @covers(pose)
 }
 
 // No two findings of one design have the same key. They can have the same sentence, since a name
@@ -60,20 +61,22 @@ pub spec fn is_report(findings: [Finding], design: Design) -> Bool {
   }
 }
 
-pub fn find_all(design: Design, sweep: Sweep) -> List<Finding> {
+pub fn find_all(design: Design, sweep: Sweep, known: [Scan]) -> List<Finding> {
   require sweep.is_for(design)
   claim is_report(result, design)
   claim every it in result {
-    every case in it.cases { identical(case.depth, it.fault(case.phase).depth(design)) }
+    every case in it.cases {
+      identical(case.depth, it.fault(case.phase).depth(design, sweep, known))
+    }
   }
 
   claim every pose: Pose {
-    count_in(result, pose) == find_faults(design, sweep).count(it => it.phase == :at(pose))
+    count_in(result, pose) == find_faults(design, sweep, known).count(it => it.phase == :at(pose))
   }
 
-  all = find_faults(design, sweep)
+  all = find_faults(design, sweep, known)
   proof keys_tell(all, design)
-  gather(all, all.map(it => it.depth(design))).sorted_by(finding => finding.source.id)
+  gather(all, all.map(it => it.depth(design, sweep, known))).sorted_by(finding => finding.source.id)
 }
 
 // Groups the faults by key. `depths` has the depth of each.

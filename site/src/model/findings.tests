@@ -1,9 +1,11 @@
 import ./body { Spot }
 import ./conflicts { camera, mast, thruster }
 import ./design { design_of }
+import ./scans { scans_of }
 
 pub fn findings_of(satellite: Design) -> List<Finding> {
-  find_all(satellite, Sweep(satellite.body, satellite.wings))
+  swept = Sweep(satellite.body, satellite.wings)
+  find_all(satellite, swept, scans_of(satellite, swept, []))
 }
 
 fn summary(items: [Item]) -> List<Text> {

@@ -35,6 +35,13 @@ fn turn_of(body: Body, wings: Wings, face: Face) -> Turn {
   List.filled_by(180, angle => wings.solids(body, face, :deployed(angle)))
 }
 
+pub fn Sweep.solids(self, face: Face, angle: WingAngle) -> read List<Solid> {
+  require face is :plus_y | :minus_y
+  claim identical(result, @wings.solids(@body, face, :deployed(angle)))
+
+  if face == :plus_y { @plus_y[angle] } else { @minus_y[angle] }
+}
+
 // For each angle, whether the wing on this face collides with the solids.
 pub fn Sweep.struck_angles(self, solids: [Solid], face: Face) -> List<Bool> {
   require face is :plus_y | :minus_y

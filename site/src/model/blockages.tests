@@ -1,0 +1,147 @@
+import ../geometry/drawn { Dice }
+import ../geometry/plain { cone_sliver, is_right }
+import ./body { Body, Spot }
+import ./design { design_of }
+import ./faults { most_shared, random_design }
+import ./findings { depth_text, findings_of }
+import ./item { Aim }
+import ./keep_outs { kept_out }
+import ./plain_satellite { PlainItem, plain_solids }
+import ./scans { scans_of }
+import ./wings { Wings }
+
+// It fires along +Y from the front face, where the wing's edge comes round between 135° and 0°.
+pub const jet = Item {
+  ..Item(1, "Jet", :thruster),
+  spot: Spot { face: :plus_x, right: 400, up: 250 },
+  aim: Aim { tilt: 90, azimuth: 90 },
+  half_angle: 5,
+  operates: Design().poses(),
+  way: :whole_turn,
+}
+
+fn summary(item: Item) -> List<Text> {
+  findings_of(design_of([item])).flat_map(it => it.cases.map(case => {
+    "{it.obstacle.label()}: {case.phase.label()} by {depth_text(case.depth else 0.0)}"
+  }))
+}
+
+test "a wing is found in a cone between the listed angles, unless those degrees are kept out" {
+  expect summary(jet) == ["+Y wing: Turning 138° to 173° by 1.8°"]
+  expect summary(Item { ..jet, way: :ticked }).is_empty()
+  expect summary(Item { ..jet, keep_outs: kept_out([(138, 173)]) }).is_empty()
+  expect summary(Item { ..jet, keep_outs: kept_out([(139, 172)]) }).map(it => it.cut_text(" by").0)
+    == ["+Y wing: Turning 138°", "+Y wing: Turning 173°"]
+}
+
+test "the body is in a cone at each degree where that operates" {
+  skimming = Item {
+    ..conflicts.camera,
+    spot: Spot { face: :plus_z },
+    way: :whole_turn,
+    keep_outs: kept_out([(170, 100), (130, 140)]),
+  }
+
+  expect summary(skimming) == [
+    "Body: Folded by 25.0°",
+    "Body: Turning 101° to 129° by 25.0°",
+    "Body: Turning 141° to 169° by 25.0°",
+  ]
+}
+
+// Two of its three items operate through the whole turn. All have these keep-outs, From and To.
+pub fn random_turning_design(edit dice: Dice) -> (Design, List<(Int, Int)>) {
+  var made = random_design(edit dice), spans = List<(Int, Int)>()
+  for _ in 0..dice.below(4) {
+    from = dice.whole(0, 179, 30)
+    spans.push((from, (from + dice.below(50)) % 180))
+  }
+
+  for i, it in copy made.items {
+    made.update(Item {
+      ..it,
+      way: if i < 2 { :whole_turn } else { :ticked },
+      keep_outs: kept_out(spans),
+    })
+  }
+
+  (made, spans)
+}
+
+pub fn is_plainly_kept_out(spans: [(Int, Int)], angle: Int) -> Bool {
+  for (from, to) in spans {
+    var passed = from
+    while passed != angle and passed != to { passed = (passed + 1) % 180 }
+    if passed == angle { return true }
+  }
+
+  false
+}
+
+test "a cone's runs are just the degrees at which it's on and a plain part is in a plain cone" (
+  seed: u32,
+  is_round: Bool,
+) {
+  set_time_limit(5m)
+  var dice = Dice(seed, is_round)
+  (satellite, spans) = random_turning_design(edit dice)
+  found = findings_of(satellite).filter(it => it.problem != :collision)
+  all_parts =
+    satellite.items.map(it => Part.equipment(it)) + [:wing(:plus_y), :wing(:minus_y), :body]
+  for i, source in satellite.items {
+    beam = PlainItem(satellite.body, source).beam
+    for j, obstacle in all_parts {
+      runs = found.filter(it => (it.source, it.obstacle) == (source, obstacle)).flat_map(it => {
+        it.cases.filter_map(case => if case.phase is :turning(run) { run } else { none })
+      })
+
+      for k in 1..runs.size { expect runs[k - 1].last + 1 < runs[k].first }
+      is_checked = i != j and i < 2 and source.kind != :box
+      var shared = 0.0
+      for angle in 0..180 {
+        if is_checked and (angle == 0 or obstacle is :wing(_)) {
+          shared = most_shared([beam], plain_solids(satellite, obstacle, :deployed(angle)))
+        }
+
+        in_cone = if is_plainly_kept_out(spans, angle) { 0.0 } else { shared }
+        expect is_right(runs.any(run => run.first <= angle <= run.last), in_cone, cone_sliver)
+      }
+    }
+  }
+}
+
+test "a run's depth and deepest degree are those that ticking each of its degrees would give" (
+  seed: u32,
+  is_round: Bool,
+) {
+  set_time_limit(5m)
+  var dice = Dice(seed, is_round)
+  satellite = random_turning_design(edit dice).0
+  swept = Sweep(satellite.body, satellite.wings)
+  known = scans_of(satellite, swept, [])
+  for it in find_blockages(satellite, swept, known) {
+    angles = List.filled_by(it.run.last - it.run.first + 1, i => it.run.first + i)
+    depths = angles.map(angle => it.at(angle).depth(satellite))
+    greatest = depths.max() else panic("a run has a degree")
+    expect it.depth(satellite, swept, known) == greatest
+    expect it.deepest_angle(satellite, swept, known) - it.run.first
+      == depths.find_where(depth => depth.to_fixed(3) == greatest.to_fixed(3))
+  }
+}
+
+test "a scan isn't used again once its item or a size has changed" {
+  before = design_of([jet])
+  known = scans_of(before, Sweep(before.body, before.wings), [])
+  var after = copy before
+  match each(0..4) {
+    0 => after.update(Item { ..jet, half_angle: 6 })
+    1 => after.update(Item { ..jet, keep_outs: kept_out([(150, 150)]) })
+    2 => after.resize(Body { ..before.body, x: 900 })
+    else => after.set_wings(Wings { ..before.wings, panel_width: 1000 })
+  }
+
+  swept = Sweep(after.body, after.wings)
+  runs = find_blockages(after, swept, known).map(it => it.run)
+  expect runs == find_blockages(after, swept, []).map(it => it.run)
+  expect runs != [Run { first: 138, last: 173 }]
+}
