@@ -24,13 +24,22 @@ pub type Prospects {
   body: Body,
   item: Item,
   sweep: Sweep,
+  turning_spaces: List<(Face, List<Solid>)>,
   solids: List<Solid> = [],
   solids_while_operating: List<Solid> = [],
   cones: List<Cone> = [],
 }
 
 pub fn Prospects.new(design: Design, item: Item) -> Prospects {
-  var around = Prospects { body: design.body, item, sweep: Sweep(design.body, design.wings) }
+  var around = Prospects {
+    body: design.body,
+    item,
+    sweep: Sweep(design.body, design.wings),
+    turning_spaces: [Face.plus_y, Face.minus_y].map(
+      face => (face, design.wings.turning_space(design.body, face))
+    ),
+  }
+
   var poses = design.poses()
   item.add_poses_to(edit poses)  // The item may not be in the design.
   for pose in poses {
@@ -57,11 +66,27 @@ fn Prospects.add(edit self, solids: [Solid], is_operating: Bool) {
 // Whether the item would have no part in any conflict, as its source or as its obstacle.
 pub fn Prospects.is_clear(self, spot: Spot, aim: Aim) -> Bool {
   moved = Item { ..@item, spot: @item.fitted_spot(@body, spot), aim }
-  own = Mount(@body, moved).solids()
+  (own, beam) = (Mount(@body, moved).solids(), cone_of(@body, moved))
   not collide(own, @solids)
-    and cone_of(@body, moved).deepest(@solids_while_operating) is none
+    and beam.deepest(@solids_while_operating) is none
     and @cones.all(other => other.deepest(own) is none)
     and not [Face.plus_y, Face.minus_y].any(face => @sweep.struck_angles(own, face).has(true))
+    and not @meets_turning_wing(beam)
+}
+
+fn Prospects.meets_turning_wing(self, beam: Cone) -> Bool {
+  if not @item.has_turning_cone() { return false }
+  for (face, space) in @turning_spaces {
+    if beam.deepest(space) is none { continue }
+    for step in 0..180 {
+      // Steps of 67° come to every degree once, and to a long run much sooner than steps of 1°.
+      angle = step * 67 % 180
+      if not @item.operates_in(:deployed(angle)) { continue }
+      if beam.deepest(@sweep.solids(face, angle)) is not none { return true }
+    }
+  }
+
+  false
 }
 
 // The middles of the cells of a face in which the item would be clear, as it's now aimed.
@@ -95,12 +120,13 @@ pub fn Prospects.clear_aims(self) -> List<Aim> {
   clear
 }
 
-// A new item, which operates in every wing position. It's put somewhere clear if there's such a
-// place, and if possible away from the others.
+// A new item, which operates folded and through the whole turn, with every angle ticked in reserve.
+// It's put somewhere clear if there's such a place, and if possible away from the others.
 pub fn new_item(design: Design, kind: Kind) -> Item {
   fresh = Item {
     ..Item(design.unused_id(), design.unused_name(kind), kind),
     operates: design.poses(),
+    way: :whole_turn,
   }
 
   around = Prospects(design, fresh)

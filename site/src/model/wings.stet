@@ -2,7 +2,7 @@
 // it's a row of panels on a boom, and turns about the Y axis.
 import json { Json }
 import vectors { vec3 }
-import ../geometry/solid { Frame, Solid }
+import ../geometry/solid { Frame, Section, Solid }
 import ./body { Body, Face, Side }
 
 // Equipment that's no taller than this fits under a folded wing.
@@ -88,6 +88,21 @@ pub fn Wings.panel_solids(self, body: Body, face: Face, pose: Pose) -> List<Soli
     from = start + step * F64(i)
     Solid.box(frame, F64(@panel_width), across, from, from + step)
   })
+}
+
+// Two drums that hold the deployed boom and panels at every angle, with a millimeter to spare.
+pub fn Wings.turning_space(self, body: Body, face: Face) -> List<Solid> {
+  (frame, boom) = (body.frame(face), F64(@boom))
+  tip = boom + F64(@panels * @panel_length)
+  [
+    drum(frame, boom_width.hypot(boom_width), 0.0, boom),
+    drum(frame, F64(@panel_width).hypot(panel_thickness), boom, tip),
+  ]
+}
+
+fn drum(frame: Frame, diameter: F64, from: F64, to: F64) -> Solid {
+  back = Section { at: from - 1.0, width: diameter + 2.0, length: diameter + 2.0 }
+  Solid(frame, back, Section { ..back, at: to + 1.0 }, sides: 16)
 }
 
 // The frame where a wing meets the body. Once it's deployed, its cells face `up`.

@@ -26,3 +26,11 @@ test "both wings turn the same way, from +Z toward +X" {
   expect not is_in_panel(face, :deployed(45), 200.0, y, 200.0)
   expect is_in_panel(face, :deployed(90), 0.0, y, 299.0)
 }
+
+test "a wing's turning space holds it at every angle" (hull: Body, sizes: Wings, angle: WingAngle) {
+  face = each(Face.plus_y, Face.minus_y)
+  space = sizes.turning_space(hull, face)
+  for piece in sizes.solids(hull, face, :deployed(angle)) {
+    expect space.any(held => piece.corners.all(corner => held.contains(corner)))
+  }
+}
