@@ -2,7 +2,7 @@
 import storage
 import extra/undo { History }
 import widgets/toasts
-import ./model/findings { find_all }
+import ./model/findings { Finding, find_all }
 import ./model/design { Design, Refusal, max_angles, max_items }
 import ./model/item { Item, Kind }
 import ./model/names { has_namesake, typed_name }
@@ -45,14 +45,15 @@ task keep_scans {
 pub live findings = find_all(@design, @swept, @scans)
 
 var selected_id: u32? = 1
-var chosen_phase = Phase.at(:deployed(90))
+var chosen_pose = Pose.deployed(90)
+var is_showing_run = false
 
 // What was chosen may since have been removed, so these two look it up afresh.
 pub live selected = if @selected_id is some(id) { @design.item(id) } else { none }
 
 // A run's angle needn't be listed, and stays while the item is moved out of the wing's way.
-pub live pose = if @chosen_phase is :turning(_) or @design.poses().has(@chosen_phase.first_pose()) {
-  @chosen_phase.first_pose()
+pub live pose = if @is_showing_run or @design.poses().has(@chosen_pose) {
+  @chosen_pose
 } else {
   Pose.deployed(@design.angles[0])
 }
@@ -67,7 +68,15 @@ pub fn select(id: u32?) {
   @selected_id = id
 }
 
-pub fn show_phase(wanted: Phase) { @chosen_phase = wanted }
+pub fn show_pose(wanted: Pose) {
+  @chosen_pose = wanted
+  @is_showing_run = false
+}
+
+pub fn show_case(finding: Finding, phase: Phase) {
+  @chosen_pose = finding.pose_to_show(phase, @design, @swept, @scans)
+  @is_showing_run = phase is :turning(_)
+}
 
 // Makes one change, as one step to undo. If it's refused, this says why and returns false.
 pub fn change(make: fn(edit Design) fails Refusal) -> ignorable Bool {
@@ -103,7 +112,7 @@ pub fn change_wings(make: fn(edit Wings)) {
 pub fn open(other: Design) -> Bool {
   if not change(it => it = other) { return false }
   select(none)
-  @chosen_phase = :at(@chosen_phase.first_pose())  // A run that was shown was the old design's.
+  @is_showing_run = false  // A run that was shown was the old design's.
   true
 }
 

@@ -1,4 +1,5 @@
 // Gathers faults into what a person reads: one finding for each problem between two parts.
+import ./blockages { Blockage }
 import ./body { Face }
 import ./conflicts { Conflict, is_in_cone }
 import ./design { Design }
@@ -29,6 +30,16 @@ pub fn Finding.covers(self, pose: Pose) -> Bool { @cases.any(it => it.phase.cove
 // Whether this says that something is in the item's cone, in that wing position, listed or not.
 pub fn Finding.blocks(self, item: Item, pose: Pose) -> Bool {
   @source.id == item.id and @problem != :collision and @covers(pose)
+}
+
+// Where to put the wings to see one of its cases. In a run, that's where the obstacle is deepest in
+// the cone, or where a collision begins.
+pub fn Finding.pose_to_show(self, phase: Phase, design: Design, sweep: Sweep, known: [Scan]) -> Pose {
+  match phase {
+    :at(pose) => pose
+    :turning(run) if @problem == :collision => :deployed(run.first)
+    :turning(run) => :deployed(Blockage { source: @source, obstacle: @obstacle, run }.deepest_angle(design, sweep, known))
+  }
 }
 
 // No two findings of one design have the same key. They can have the same sentence, since a name

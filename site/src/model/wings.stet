@@ -51,13 +51,6 @@ pub fn Phase.covers(self, pose: Pose) -> Bool {
   }
 }
 
-pub fn Phase.first_pose(self) -> Pose {
-  match self {
-    :at(pose) => pose
-    :turning(run) => :deployed(run.first)
-  }
-}
-
 // A label in a table stands for just one wing position, or one run.
 pub proof fn labels_differ(a: Phase, b: Phase) { claim a == b or a.label() != b.label() }
 

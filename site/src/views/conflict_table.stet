@@ -62,7 +62,7 @@ view CaseButton(finding: Finding, case: Case) {
     aria-label="Show {finding.sentence()}, {case.phase.label()}"
     on.click={
       editor.select(finding.source.id)
-      editor.show_phase(case.phase)
+      editor.show_case(finding, case.phase)
       model.turn_to(finding.source.spot.face)
     }
   >

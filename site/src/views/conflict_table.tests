@@ -29,7 +29,7 @@ test "a wing that strikes an item between the listed angles is a conflict" {
   expect tab.texts(rows) == ["Mast +Y collides with +Y wing Turning 65° to 70°"]
 }
 
-fn sheet_of(tab: BrowserTab) -> List<Text> {
+pub fn sheet_of(tab: BrowserTab) -> List<Text> {
   tab.click("Conflicts CSV")
   lines_of(tab.downloads().last()?.text() else panic("it was downloaded"))[1..]
 }
@@ -54,7 +54,7 @@ test "runs come after the wing positions, and don't wrap" {
   expect tab.texts(css(".tally.bad")) == ["1", "1"]
 }
 
-fn shown_pose(tab: BrowserTab) -> Text { tab.texts(css(".legend .caption")).join("") }
+pub fn shown_pose(tab: BrowserTab) -> Text { tab.texts(css(".legend .caption")).join("") }
 
 test "pressing a run shows its item and its first angle, and leaves the design alone" {
   tab = open_on(design_of([mast]))

@@ -5,8 +5,6 @@ h2.caption { color: var(--kind, var(--muted-foreground)); }
 .title { display: flex; gap: 4px; }
 .title input { flex: 1; min-width: 0; font-size: 16px; font-weight: 700; }
 
-ul { display: grid; gap: 4px; margin: 0; padding: 0; }
-li { display: flex; align-items: center; justify-content: space-between; }
 .empty { margin: 14px; }
 
 .aiming { display: grid; grid-template-columns: 1fr 84px; gap: 8px; align-items: center; }

@@ -4,7 +4,7 @@ import ../editor { change_item }
 import ../model/body { Face }
 import ../model/item { Item }
 import ./aim_dial { AimDial }
-import ./checks_table { Outcome }
+import ./duty { Duty }
 import ./field { NumberField }
 
 // Tab can't get here from an item, since it selects each of the others on the way.
@@ -83,27 +83,6 @@ view Pointing(item: Item) {
         }
       </div>
     </div>
-  </section>
-}
-
-view Duty(item: Item) {
-  <section>
-    <h2 class="caption">"Operates with wings"</h2>
-    <ul>
-      for pose in editor.design.poses() key pose.label() {
-        <li>
-          <label>
-            <input
-              type="checkbox"
-              checked={item.operates_in(pose)}
-              on.change={change_item(item.id, it => it = it.with_operating(pose, checked))}
-            />
-            {pose.label()}
-          </label>
-          <Outcome item={item} pose={pose}/>
-        </li>
-      }
-    </ul>
   </section>
 }
 

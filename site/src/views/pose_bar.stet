@@ -12,7 +12,7 @@ pub view PoseBar() {
         class="pose"
         aria-label="{pose.label()}, {count.with_noun("conflict", "conflicts")}"
         aria-pressed={pose == editor.pose}
-        on.click={editor.show_phase(:at(pose))}
+        on.click={editor.show_pose(pose)}
       >
         {pose.label()}
         <span class="tally" class.bad={count > 0}>

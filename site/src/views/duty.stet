@@ -1,0 +1,80 @@
+// When the selected item operates: its way, its ticks and its keep-outs.
+import icons { Icon }
+import ../editor { change_item }
+import ../model/item { Item, Way }
+import ../model/keep_outs { span }
+import ./checks_table { Outcome }
+import ./field { FormField, checked_entry }
+
+pub view Duty(item: Item) {
+  <section>
+    <h2 class="caption">"Operates with wings"</h2>
+    <div class="ways" role="radiogroup" aria-label="Operates">
+      for way in Way.all {
+        <label>
+          <input
+            type="radio"
+            name="way"
+            checked={item.way == way}
+            on.change={change_item(item.id, it => it.way = way)}
+          />
+          {way.label}
+        </label>
+      }
+    </div>
+    <ul>
+      for pose in editor.design.poses() key pose.label() {
+        <li>
+          <label>
+            <input
+              type="checkbox"
+              checked={item.operates_in(pose)}
+              disabled={item.way == :whole_turn and pose != :folded}
+              on.change={change_item(item.id, it => it = it.with_operating(pose, checked))}
+            />
+            {pose.label()}
+          </label>
+          <Outcome item={item} pose={pose}/>
+        </li>
+      }
+    </ul>
+  </section>
+  if item.way == :whole_turn { <KeepOutList item={item} key={item.id}/> }
+}
+
+view KeepOutList(item: Item) {
+  var typed_from = ""
+  var typed_to = ""
+
+  fn add() {
+    from = checked_entry("From", :wing_angle, @typed_from) else return
+    to = checked_entry("To", :wing_angle, @typed_to) else return
+    if editor.change(it => it.keep_out(item.id, span(from, to))) {
+      @typed_from = ""
+      @typed_to = ""
+    }
+  }
+
+  <section>
+    <h2 class="caption">"Keep-outs"</h2>
+    <div class="row keep-outs" tabindex="-1">
+      for run in item.keep_outs.runs key run.label() {
+        <button
+          class="small"
+          aria-label="Remove keep-out {run.label()}"
+          on.click={editor.change(it => it.remove_keep_out(item.id, run))}
+        >
+          {run.label()}<Icon name={icons.x}/>
+        </button>
+      }
+      if item.keep_outs.runs.is_empty() {
+        <small class="muted">"None, so it operates at every degree."</small>
+      }
+    </div>
+    <form class="fields" novalidate on.submit={add()}>
+      <FormField label="From" range={:wing_angle} typed={edit @typed_from}/>
+      <FormField label="To" range={:wing_angle} typed={edit @typed_to}/>
+      <button aria-label="Add keep-out">"Add"</button>
+    </form>
+  </section>
+}
