@@ -166,6 +166,7 @@ fn explain(refusal: Refusal) -> Text {
     :last_angle => "Keep at least one deployed angle."
     :already_kept_out => "There's nothing to add, since those degrees are already kept out."
     :all_kept_out => "That would keep out all 180 degrees, and leave none at which to operate."
+    :no_wing_in_cone => "There's nothing to add, since no deployed wing comes into this cone."
   }
 }
 

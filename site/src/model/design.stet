@@ -21,6 +21,7 @@ pub type Refusal =
   | last_angle
   | already_kept_out
   | all_kept_out
+  | no_wing_in_cone
 
 pub type Design {
   pub readonly body: Body,

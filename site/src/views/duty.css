@@ -5,3 +5,4 @@ section + section { border-block-start: none; }
 .ways { margin-block-end: 4px; }
 li { display: flex; align-items: center; justify-content: space-between; }
 .keep-outs { --gap: 4px; }
+.two-wide { grid-column: span 2; padding-inline: 4px; }

@@ -1,10 +1,14 @@
 // When the selected item operates: its way, its ticks and its keep-outs.
 import icons { Icon }
 import ../editor { change_item }
+import ../model/guard { keep_out_of_wings }
 import ../model/item { Item, Way }
 import ../model/keep_outs { span }
 import ./checks_table { Outcome }
 import ./field { FormField, checked_entry }
+
+// It carries over from one item to the next, and isn't part of the design.
+var typed_guard = "5"
 
 pub view Duty(item: Item) {
   <section>
@@ -55,6 +59,11 @@ view KeepOutList(item: Item) {
     }
   }
 
+  fn add_wings() {
+    degrees = checked_entry("Guard", :guard, @typed_guard) else return
+    editor.change(it => keep_out_of_wings(edit it, item.id, degrees))
+  }
+
   <section>
     <h2 class="caption">"Keep-outs"</h2>
     <div class="row keep-outs" tabindex="-1">
@@ -75,6 +84,10 @@ view KeepOutList(item: Item) {
       <FormField label="From" range={:wing_angle} typed={edit @typed_from}/>
       <FormField label="To" range={:wing_angle} typed={edit @typed_to}/>
       <button aria-label="Add keep-out">"Add"</button>
+    </form>
+    <form class="fields" novalidate on.submit={add_wings()}>
+      <FormField label="Guard" range={:guard} typed={edit @typed_guard}/>
+      <button class="two-wide">"Keep out of the wings"</button>
     </form>
   </section>
 }

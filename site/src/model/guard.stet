@@ -1,0 +1,92 @@
+// "Keep out of the wings": switches an item off wherever a deployed wing would be in its cone.
+import ./body { Face }
+import ./conflicts { Conflict, is_in_cone }
+import ./design { Design, Refusal, changes_only_keep_outs }
+import ./item { Item }
+import ./mount { cone_of }
+import ./wings { WingAngle }
+
+// How many more degrees to keep out on either side.
+pub type Guard = Int where 0 <= it <= 30
+
+// What the geometry says, whether or not the item operates at this angle.
+spec fn meets_wing(design: Design, source: Item, angle: WingAngle) -> Bool {
+  is_in_cone(design, Conflict { source, obstacle: :wing(:plus_y), pose: :deployed(angle) })
+    or is_in_cone(design, Conflict { source, obstacle: :wing(:minus_y), pose: :deployed(angle) })
+}
+
+// Whether a wing is in the cone at most so many degrees away, going either way round.
+spec fn is_guarded(design: Design, source: Item, guard: Guard, angle: WingAngle) -> Bool {
+  any met: WingAngle {
+    meets_wing(design, source, met) and min((angle - met).abs(), 180 - (angle - met).abs()) <= guard
+  }
+}
+
+pub fn keep_out_of_wings(edit design: Design, id: u32, guard: Guard) {
+  spec before = old design
+  claim if fails { identical(design, before) }
+  claim changes_only_keep_outs(before, design, id)
+
+  // It's refused just when it would add nothing, or leave nothing.
+  claim fails == any item in before.items {
+    item.id == id
+      and ((every angle: WingAngle {
+        item.keep_outs.has(angle) or not is_guarded(before, item, guard, angle)
+      })
+        or every angle: WingAngle {
+          item.keep_outs.has(angle) or is_guarded(before, item, guard, angle)
+        })
+  }
+
+  claim every i, item in before.items {
+    if succeeds and item.id == id {
+      every angle: WingAngle {
+        design.items[i].keep_outs.has(angle)
+          == (item.keep_outs.has(angle) or is_guarded(before, item, guard, angle))
+      }
+    }
+  }
+
+  // Nobody who has pressed the button is left with a cone that falls on a deployed wing.
+  claim every item in design.items {
+    if succeeds and item.id == id and item.way == :whole_turn {
+      every angle: WingAngle {
+        not (item.operates_in(:deployed(angle)) and meets_wing(design, item, angle))
+      }
+    }
+  }
+
+  met = wing_angles(design, design.item(id) else return)
+  if not met.has(true) { fail Refusal.no_wing_in_cone }
+  design.keep_out(id, widened(met, guard))
+}
+
+// Marks each degree at which a wing would be in the item's cone.
+fn wing_angles(design: Design, source: Item) -> List<Bool> {
+  claim result.size == 180
+    and every angle: WingAngle { result[angle] == meets_wing(design, source, angle) }
+
+  beam = cone_of(design.body, source)
+  List.filled_by(180, angle => [Face.plus_y, Face.minus_y].any(face => {
+    beam.deepest(design.wings.solids(design.body, face, :deployed(angle))) is not none
+  }))
+}
+
+fn widened(marked: [Bool], guard: Guard) -> List<Bool> {
+  require marked.size == 180
+  claim result.size == 180 and every angle: WingAngle {
+    result[angle] == any met: WingAngle {
+      marked[met] and min((angle - met).abs(), 180 - (angle - met).abs()) <= guard
+    }
+  }
+
+  List.filled_by(180, angle => is_near_a_mark(marked, angle, guard))
+}
+
+fn is_near_a_mark(marked: [Bool], angle: WingAngle, guard: Guard) -> Bool {
+  for met in 0..180 {
+    if marked[met] and (met - angle + guard).floor_mod(180) <= 2 * guard { return true }
+  }
+
+  false
+}
