@@ -6,6 +6,7 @@ import ./design { Design }
 import ./faults { Fault, Problem, find_faults, is_fault }
 import ./item { Item }
 import ./parts { Part, is_part_of }
+import ./runs { runs_of }
 import ./scans { Scan }
 import ./strikes { Strike, is_struck, widened }
 import ./sweep { Sweep }
@@ -157,6 +158,28 @@ pub fn status_of(findings: [Finding], item: Item, pose: Pose) -> Status {
 
   if not item.operates_in(pose) { return :off }
   if findings.any(it => it.blocks(item, pose)) { :blocked } else { :clear }
+}
+
+// How one item's cone fares through the whole turn.
+pub fn turning_status_of(findings: [Finding], item: Item) -> Status {
+  claim (result == :off) == not item.has_turning_cone()
+
+  if not item.has_turning_cone() { return :off }
+  if findings.any(it => it.has_run_blocking(item)) { :blocked } else { :clear }
+}
+
+fn Finding.has_run_blocking(self, item: Item) -> Bool {
+  @source.id == item.id and @problem != :collision and @cases.any(it => it.phase is :turning(_))
+}
+
+// The runs of degrees at which one item's cone has this status.
+pub fn degrees_with(findings: [Finding], item: Item, status: Status) -> List<Run> {
+  claim every angle: WingAngle {
+    (status_of(findings, item, :deployed(angle)) == status) == any run in result { run.has(angle) }
+  }
+
+  own = findings.filter(it => it.source.id == item.id)
+  runs_of(List.filled_by(180, angle => status_of(own, item, :deployed(angle)) == status))
 }
 
 // The faults that the findings report, in the order that they're read.

@@ -2,9 +2,7 @@
 import fields
 import extra/data_table { column }
 import ../editor
-import ../model/findings { status_of }
-import ../model/item { Item }
-import ../model/wings { Pose }
+import ../model/findings { Status, status_of, turning_status_of }
 import ./part_name { PartName, name_column }
 
 data Row { id: u32, name: Text }
@@ -14,6 +12,7 @@ pub view ChecksTable() {
   live poses = editor.design.poses()
   live columns = [name_column("name", "Item")]
     + @poses.map(pose => column(pose.label(), pose.label(), has_data: false))
+    + [column("turning", "Turning", has_data: false)]
   live with_cones = editor.design.items
     .filter(item => item.has_cone())
     .map(item => Row { id: item.id, name: item.name })
@@ -23,7 +22,9 @@ pub view ChecksTable() {
     view cell(row, field) {
       found = editor.design.item(row.id) else return
       if @poses.first_where(pose => pose.label() == field) is some(pose) {
-        <Outcome item={found} pose={pose}/>
+        <Outcome status={status_of(editor.findings, found, pose)}/>
+      } else if field == "turning" {
+        <Outcome status={turning_status_of(editor.findings, found)}/>
       } else {
         <PartName part={:equipment(found)}/>
       }
@@ -31,8 +32,8 @@ pub view ChecksTable() {
   </data_table.Table>
 }
 
-pub view Outcome(item: Item, pose: Pose) {
-  match status_of(editor.findings, item, pose) {
+pub view Outcome(status: Status) {
+  match status {
     :off => <span class="outcome muted">"Off"</span>
     :clear => <span class="outcome status success">"Clear"</span>
     :blocked => <span class="outcome status danger">"Blocked"</span>

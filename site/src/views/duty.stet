@@ -1,11 +1,13 @@
 // When the selected item operates: its way, its ticks and its keep-outs.
 import icons { Icon }
 import ../editor { change_item }
+import ../model/findings { status_of }
 import ../model/guard { keep_out_of_wings }
 import ../model/item { Item, Way }
 import ../model/keep_outs { span }
 import ./checks_table { Outcome }
 import ./field { FormField, checked_entry }
+import ./strip { Strip }
 
 // It carries over from one item to the next, and isn't part of the design.
 var typed_guard = "5"
@@ -38,10 +40,11 @@ pub view Duty(item: Item) {
             />
             {pose.label()}
           </label>
-          <Outcome item={item} pose={pose}/>
+          <Outcome status={status_of(editor.findings, item, pose)}/>
         </li>
       }
     </ul>
+    <Strip item={item}/>
   </section>
   if item.way == :whole_turn { <KeepOutList item={item} key={item.id}/> }
 }

@@ -11,7 +11,7 @@ import ./part_name { name_column }
 
 table Report | label: Str             | note: Str {
   conflicts  | "Who obstructs whom"   | "The angle after a wing position is how far the obstacle comes into the cone. “Turning” gives the degrees at which it happens as the wings turn, with the greatest depth. Press one to see it."
-  checks     | "Every check"          | "A cone is checked only where its item operates. An item that's off can still obstruct others."
+  checks     | "Every check"          | "A cone is checked only where its item operates. “Turning” is for those that operate through the whole turn. An item that's off can still obstruct others."
   mounting   | "Mounting coordinates" | "Each item's foot is measured from the center of the body, and its axis is the unit vector along which it points."
 }
 

@@ -1,10 +1,13 @@
 import json
 import test_tabs { css, open_tab }
+import ../model/blockages { jet }
 import ../model/body { Spot }
 import ../model/design { design_of }
-import ../model/item { Item }
+import ../model/item { Aim, Item }
 import ../model/report { lines_of }
 import ../model/sample { sample_design }
+import ./conflict_table { open_on }
+import ./duty { open_turning }
 import ./inspector { enter }
 
 with test_tabs
@@ -33,15 +36,41 @@ test "the checks say where each cone is off, clear or blocked" {
   tab = open_tab("/")
   tab.click("Every check")
   expect tab.texts(rows) == [
-    "Star camera A +X Off Blocked Blocked Blocked Blocked",
-    "Star camera B +X Off Clear Clear Clear Clear",
-    "Downlink dish +Z Off Clear Clear Clear Clear",
-    "Telescope +Z Off Clear Clear Clear Clear",
-    "Radiator −X Clear Clear Clear Clear Clear",
-    "Main engine −Z Off Clear Clear Clear Clear",
-    "Trim thruster +Y Clear Clear Clear Blocked Clear",
-    "Launch beacon −Y Blocked Off Off Off Off",
+    "Star camera A +X Off Blocked Blocked Blocked Blocked Off",
+    "Star camera B +X Off Clear Clear Clear Clear Off",
+    "Downlink dish +Z Off Clear Clear Clear Clear Off",
+    "Telescope +Z Off Clear Clear Clear Clear Off",
+    "Radiator −X Clear Clear Clear Clear Clear Off",
+    "Main engine −Z Off Clear Clear Clear Clear Off",
+    "Trim thruster +Y Clear Clear Clear Blocked Clear Off",
+    "Launch beacon −Y Blocked Off Off Off Off Off",
   ]
+}
+
+test "the last column is for the cones that operate through the whole turn" {
+  tab = open_turning("Trim thruster on +Y")
+  tab.click("Every check")
+  turning = css("tbody td:last-child")
+  expect tab.texts(css("th")).last() == "Turning"
+  expect tab.texts(turning) == ["Off", "Off", "Off", "Off", "Off", "Off", "Blocked", "Off"]
+  tab.click("Keep out of the wings")
+  expect tab.texts(rows)[6] == "Trim thruster +Y Clear Clear Clear Off Clear Clear"
+
+  // Being in another's cone is no run of its own cone.
+  for other in ["Star camera A on +X", "Downlink dish on +Z"] {
+    tab.focus(other)
+    tab.click("Through the whole turn")
+  }
+
+  expect tab.texts(turning)[..3] == ["Blocked", "Off", "Clear"]
+}
+
+test "a collision's run doesn't make a cone blocked" {
+  spot = Spot { face: :plus_y, right: 170, up: 420 }
+  tab = open_on(design_of([Item { ..jet, spot, aim: Aim {}, width: 20, height: 2000 }]))
+  expect tab.texts(rows) == ["Jet +Y collides with +Y wing Turning 66° to 70°"]
+  tab.click("Every check")
+  expect tab.texts(rows) == ["Jet +Y Clear Clear Clear Clear Clear Clear"]
 }
 
 test "the mounting table has each item's foot and axis" {
