@@ -79,6 +79,11 @@ main {
 
 .hint { fill: var(--good); fill-opacity: 0.2; }
 
+/* A toast is often about a field at the foot of the inspector, so it mustn't cover that. */
+@media (width >= 720px) {
+  .toasts { --toasts-inset: auto 320px 1rem auto; }
+}
+
 @media (width < 1120px) {
   main {
     grid-template:

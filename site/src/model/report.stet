@@ -1,4 +1,5 @@
-// What the page puts out: mounting coordinates and conflicts, for its tables and for spreadsheets.
+// What the page puts out: mounting coordinates, conflicts and keep-outs, for its tables and for
+// spreadsheets.
 import csv
 import fields
 import ./design { Design }
@@ -6,6 +7,7 @@ import ./faults { Fault }
 import ./findings { Case, Finding, faults_in }
 import ./item { Item }
 import ./mount { Mount }
+import ./wings { WingAngle }
 
 type Millimeters = Decimal(1)
 type Cosine = Decimal(4)
@@ -130,5 +132,39 @@ pub fn conflicts_csv(findings: [Finding]) -> Text {
     writer.write_row([row.item, row.problem, row.obstacle, row.wing_position, row.depth])
   }
 
+  byte_order_mark + writer.take_text()
+}
+
+// The item has to be off from one degree to the other, both included.
+pub data KeepOutRow { item: Text, from: Int, to: Int }
+pub KeepOutRow is fields.Fields
+
+// The items are in the design's order, and each one's keep-outs are in rising order.
+pub fn keep_outs_in_force(design: Design) -> List<KeepOutRow> {
+  // An item is never listed as off where it's checked, or left unlisted where it isn't.
+  claim every item in design.items {
+    every angle: WingAngle {
+      (any row in result { row.item == item.name and row.from <= angle <= row.to })
+        == (item.has_turning_cone() and not item.operates_in(:deployed(angle)))
+    }
+  }
+
+  var rows = List<KeepOutRow>()
+  for item in design.items {
+    if not item.has_turning_cone() { continue }
+    rows += item.keep_outs.runs.map(run => KeepOutRow {
+      item: item.name,
+      from: run.first,
+      to: run.last,
+    })
+  }
+
+  rows
+}
+
+pub fn keep_outs_csv(design: Design) -> Text {
+  var writer = csv.Writer.for_people(',', [:words])
+  writer.write_row(["item", "from_deg", "to_deg"])
+  for row in keep_outs_in_force(design) { writer.write_row([row.item, "{row.from}", "{row.to}"]) }
   byte_order_mark + writer.take_text()
 }

@@ -5,6 +5,7 @@ import ./conflicts { camera, mast, thruster }
 import ./design { design_of }
 import ./faults { most_shared, random_design }
 import ./findings { findings_of }
+import ./keep_outs { kept_out }
 import ./plain_satellite { plain_solids }
 
 pub fn lines_of(text: Str) -> List<Text> {
@@ -36,6 +37,15 @@ test "a collision has a row with no depth, and an awkward name stays in its own 
     == ["Folded", "Deployed 0°", "Deployed 45°", "Deployed 90°", "Deployed 135°"].map(
       position => "Mast|collides with|{name}|{position}|"
     )
+}
+
+test "the keep-out sheet leaves out a box, and keeps an awkward name in its own cell" {
+  name: item.Name = each(`Dish, 12"`, "=A1", "007")
+  keep_outs = kept_out([(170, 10)])
+  satellite =
+    design_of([mast, Item { ..camera, name }].map(it => Item { ..it, way: :whole_turn, keep_outs }))
+  expect lines_of(keep_outs_csv(satellite))
+    == ["item|from_deg|to_deg", "{name}|0|10", "{name}|170|179"]
 }
 
 // The first and last degrees of each run that the conflict sheet has for this item and this wing.

@@ -1,17 +1,19 @@
-// The three tables, under their tabs.
+// The four tables, under their tabs.
 import browser
 import icons { Icon }
 import extra/data_table { column }
 import widgets/tabs
 import ../editor
-import ../model/report { conflicts_csv, mounting_csv, mountings }
+import ../model/report { conflicts_csv, keep_outs_csv, mounting_csv, mountings }
 import ./checks_table { ChecksTable }
 import ./conflict_table { ConflictTable }
+import ./keep_out_table { KeepOutTable }
 import ./part_name { name_column }
 
 table Report | label: Str             | note: Str {
   conflicts  | "Who obstructs whom"   | "The angle after a wing position is how far the obstacle comes into the cone. “Turning” gives the degrees at which it happens as the wings turn, with the greatest depth. Press one to see it."
   checks     | "Every check"          | "A cone is checked only where its item operates. “Turning” is for those that operate through the whole turn. An item that's off can still obstruct others."
+  keep_outs  | "Keep-outs"            | "Each item must be off from one angle to the other, both included. An item that operates at its ticked angles has none in force."
   mounting   | "Mounting coordinates" | "Each item's foot is measured from the center of the body, and its axis is the unit vector along which it points."
 }
 
@@ -36,6 +38,9 @@ pub view Results() {
     >
       <Icon name={icons.download}/>"Conflicts CSV"
     </button>
+    <button class="ghost small" on.click={download("keep-outs.csv", keep_outs_csv(editor.design))}>
+      <Icon name={icons.download}/>"Keep-outs CSV"
+    </button>
     <button class="ghost small" on.click={download("mounting.csv", mounting_csv(editor.design))}>
       <Icon name={icons.download}/>"Mounting CSV"
     </button>
@@ -44,6 +49,7 @@ pub view Results() {
     match @chosen {
       :conflicts => <ConflictTable/>
       :checks => <ChecksTable/>
+      :keep_outs => <KeepOutTable/>
       :mounting => <MountingTable/>
     }
     <p>{@chosen.note}</p>

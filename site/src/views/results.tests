@@ -4,6 +4,7 @@ import ../model/blockages { jet }
 import ../model/body { Spot }
 import ../model/design { design_of }
 import ../model/item { Aim, Item }
+import ../model/keep_outs { kept_out }
 import ../model/report { lines_of }
 import ../model/sample { sample_design }
 import ./conflict_table { open_on }
@@ -129,6 +130,12 @@ test "no table cuts anything off, with the widest names and the most angles, on 
   for it in copy wide.items {
     wide.update(Item { ..it, name: "{it.id}".pad_start(item.max_name_length, fill: 'W') })
   }
+
+  wide.update(Item {
+    ..wide.items[6],
+    way: :whole_turn,
+    keep_outs: kept_out([(170, 10), (100, 110)]),
+  })
 
   tab = open_tab("/")
   tab.store(:local, "satellite", json.encode(wide))
