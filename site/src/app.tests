@@ -28,6 +28,10 @@ test "the help says what's checked as the wings turn, and what isn't" {
     "only where their items operate",
     "Fractions of a degree and the unfolding aren't checked",
     "through exhaust is no conflict",
+    "every whole degree outside its keep-outs",
+    "the Guard on either side",
+    "never hide a collision",
+    "its deepest degree",
   ] {
     expect tab.has_text(role(:dialog), words)
   }

@@ -23,7 +23,7 @@ pub view Help(on.close) {
         <b>"Check. "</b>
         "Each cone starts from the whole front of its item. A view has no end, and exhaust stops "
         "at its reach. It's tested against the other items, the wings and the body, in just the "
-        "wing positions that are ticked. A folded wing stands {standoff.to_fixed(0)} mm off its face. "
+        "wing positions where the item operates. A folded wing stands {standoff.to_fixed(0)} mm off its face. "
         "Only solids obstruct, so looking through exhaust is no conflict."
       </p>
       <p>
@@ -31,6 +31,28 @@ pub view Help(on.close) {
         "Each item is checked for collisions with each deployed wing at every whole degree from 0 "
         "to 179, listed or not, and touching doesn't count. Cones are checked only where their "
         "items operate. Fractions of a degree and the unfolding aren't checked."
+      </p>
+      <p>
+        <b>"Operate. "</b>
+        "An item operates “At the ticked angles”, or “Through the whole turn”, which is at every "
+        "whole degree outside its keep-outs. Folded keeps its own tick. Switching sets the ticks or "
+        "the keep-outs aside until you switch back. Green patches and a new item's place allow for "
+        "every degree at which an item operates."
+      </p>
+      <p>
+        <b>"Keep out. "</b>
+        "A keep-out includes both From and To, and passes through 179° and 0° if From is greater. "
+        "“Keep out of the wings” adds each degree at which a deployed wing would be in the cone, and "
+        "the Guard on either side. At least one degree has to be left. Keep-outs stay put when "
+        "anything is moved or aimed, and never hide a collision. The “Keep-outs” tab lists those in "
+        "force."
+      </p>
+      <p>
+        <b>"Read. "</b>
+        "“Turning 51° to 129° by 6.1°” is a run of degrees at which the obstacle is in the cone, with "
+        "its greatest depth. Press it to see its deepest degree. The “Turning” column of “Every "
+        "check” says which cones have a run. The selected item's strip is a tall bar where it's "
+        "blocked, hatched where it's off or kept out, and a thin line where it's clear."
       </p>
       <shortcuts.Sheet commands={commands.all}/>
       <button class="primary" on.click={on.close()}>"Got it"</button>
