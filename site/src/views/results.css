@@ -3,6 +3,5 @@ header :global([role="tablist"]) { margin-inline-end: auto; max-width: 100%; }
 p { margin-block-start: 10px; color: var(--muted-foreground); font-size: 12px; }
 
 @media (width < 720px) {
-  header :global([role="tablist"]) { flex-wrap: wrap; row-gap: 0; }
-  header :global([role="tab"]) { font-size: 12px; }
+  header :global([role="tab"]) { flex: 1 1 auto; font-size: 12px; line-height: 1.2; white-space: normal; }
 }
