@@ -1,5 +1,6 @@
 // Finds what's in the cones that operate through the whole turn, at every whole degree.
-import ./conflicts { Conflict, is_real }
+import ../geometry/cone { Cone }
+import ./conflicts { Conflict, depth_in_cone, is_real }
 import ./design { Design }
 import ./item { Item }
 import ./mount { cone_of }
@@ -21,8 +22,8 @@ pub spec fn is_blockage(design: Design, it: Blockage) -> Bool {
   (first, last) = (it.run.first, it.run.last)
   design.items.has(it.source)
     and it.source.way == :whole_turn
+    and parts.is_part_of(design, it.obstacle)
     and first <= last
-    and is_real(design, it.at(first))
     and every angle: WingAngle {
       if first - 1 <= angle <= last + 1 {
         is_real(design, it.at(angle)) == (first <= angle <= last)
@@ -37,7 +38,16 @@ pub fn find_blockages(design: Design, sweep: Sweep, known: [Scan]) -> List<Block
 
   placed = assemble(design, :folded)
   var found = List<Blockage>()
-  for source in design.items { found += blockages_of(design, sweep, known, source, placed) }
+  for done, source in design.items {
+    invariant every it: Blockage {
+      found.has(it) == (design.items[..done].has(it.source) and is_blockage(design, it))
+    }
+
+    invariant found.all_distinct(it => it)
+
+    found += blockages_of(design, sweep, known, source, placed)
+  }
+
   found
 }
 
@@ -59,29 +69,101 @@ fn blockages_of(
   var found = List<Blockage>()
   if not source.has_turning_cone() { return found }
   (beam, scan) = (cone_of(design.body, source), scan_of(design, sweep, source, known))
-  operating = runs_of(List.filled_by(180, angle => source.operates_in(:deployed(angle))))
-  for other in placed {
-    runs = if other.part is :wing(face) {
-      runs_of(scan.depths(face).map(depth => depth is not none))
-    } else if not other.part.is_item(source.id) and beam.deepest(other.solids) is not none {
-      copy operating  // Only the wings move, so any other part is in the cone all the way round.
-    } else {
-      continue
+  operating = List.filled_by(180, angle => source.operates_in(:deployed(angle)))
+  for done, other in placed {
+    invariant every it: Blockage {
+      found.has(it)
+        == (it.source == source
+          and is_blockage(design, it)
+          and any earlier in placed[..done] { earlier.part == it.obstacle })
     }
 
+    invariant found.all_distinct(it => it)
+
+    runs = runs_blocked_by(design, source, other, beam, scan, operating)
     found += runs.map(run => Blockage { source: copy source, obstacle: other.part, run })
   }
 
   found
 }
 
+fn runs_blocked_by(
+  design: Design,
+  source: Item,
+  other: Placed,
+  beam: Cone,
+  scan: Scan,
+  operating: [Bool],
+) -> List<Run> {
+  proved require design.items.has(source) and source.way == :whole_turn
+  proved require parts.is_part_of(design, other.part)
+  proved require identical(other.solids, other.part.solids(design, :folded))
+  proved require identical(beam, cone_of(design.body, source)) and scan.is_for(design, source)
+  proved require operating.size == 180
+    and every angle: WingAngle { operating[angle] == source.operates_in(:deployed(angle)) }
+  claim every run: Run {
+    result.has(run) == is_blockage(design, Blockage { source, obstacle: other.part, run })
+  }
+
+  claim result.all_distinct(it => it)
+
+  if other.part is :wing(face) {
+    marked = scan.depths(face).map(depth => depth is not none)
+    prove every angle: WingAngle {
+      marked[angle]
+        == is_real(design, Conflict { source, obstacle: other.part, pose: :deployed(angle) })
+    }
+
+    return runs_of(marked)
+  }
+
+  // Only the wings move, so any other part is in the cone either all the way round or not at all.
+  if other.part.is_item(source.id) or beam.deepest(other.solids) is none { return [] }
+  prove every angle: WingAngle {
+    operating[angle]
+      == is_real(design, Conflict { source, obstacle: other.part, pose: :deployed(angle) })
+  }
+
+  runs_of(operating)
+}
+
 // The most degrees that the obstacle comes in from the cone's edge, anywhere in the run.
 pub fn Blockage.depth(self, design: Design, sweep: Sweep, known: [Scan]) -> F64 {
+  claim if @run.first <= @run.last
+      and every angle in @run.first..=@run.last { depth_in_cone(design, @at(angle)) returns _ } {
+    any angle in @run.first..=@run.last {
+      identical(depth_in_cone(design, @at(angle)), some(result))
+    }
+  }
+
+  claim every angle in @run.first..=@run.last {
+    if depth_in_cone(design, @at(angle)) returns found {
+      found is some(depth) and not (depth > result)
+    }
+  }
+
   :wing(face) = @obstacle else return @at(@run.first).depth(design)
   scan = scan_of(design, sweep, @source, known)
-  var greatest = depth_at(scan.depths(face), @run.first)
-  for angle in @run.first..=@run.last {
-    depth = depth_at(scan.depths(face), angle)
+  depths = scan.depths(face)
+  greatest = greatest_in(depths, @run)
+  prove every angle in @run.first..=@run.last {
+    if depth_in_cone(design, @at(angle)) returns found { identical(depths[angle], found) }
+  }
+
+  greatest
+}
+
+fn greatest_in(depths: [F64?], run: Run) -> F64 {
+  proved require depths.size == 180
+  claim run.last < run.first
+    or any angle in run.first..=run.last { identical(depths[angle], some(result)) }
+  claim every angle in run.first..=run.last {
+    depths[angle] is some(depth) and not (depth > result)
+  }
+
+  var greatest = depth_at(depths, run.first)
+  for angle in run.first..=run.last {
+    depth = depth_at(depths, angle)
     if depth > greatest { greatest = depth }
   }
 

@@ -15,6 +15,10 @@ pub spec fn is_in_cone(design: Design, it: Conflict) -> Bool {
   cone_of(design.body, it.source).deepest(it.obstacle.solids(design, it.pose)) is not none
 }
 
+pub fn depth_in_cone(design: Design, it: Conflict) -> F64? {
+  cone_of(design.body, it.source).depth_of(it.obstacle.solids(design, it.pose))
+}
+
 pub spec fn is_real(design: Design, it: Conflict) -> Bool {
   it.source.operates_in(it.pose)
     and is_part_of(design, it.obstacle)
@@ -121,6 +125,5 @@ pub fn Conflict.approach(self, design: Design) -> Approach {
 
 // How many degrees the obstacle comes in from the cone's edge.
 pub fn Conflict.depth(self, design: Design) -> F64 {
-  cone_of(design.body, @source).depth_of(@obstacle.solids(design, @pose))
-    else panic("a conflict's obstacle is in its cone")
+  depth_in_cone(design, self) else panic("a conflict's obstacle is in its cone")
 }

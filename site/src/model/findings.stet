@@ -6,7 +6,7 @@ import ./design { Design }
 import ./faults { Fault, Problem, find_faults, is_fault }
 import ./item { Item }
 import ./parts { Part, is_part_of }
-import ./runs { runs_of }
+import ./runs { runs_of, whole_run }
 import ./scans { Scan }
 import ./strikes { Strike, is_struck, widened }
 import ./sweep { Sweep }
@@ -35,11 +35,19 @@ pub fn Finding.blocks(self, item: Item, pose: Pose) -> Bool {
 
 // Where to put the wings to see one of its cases. In a run, that's where the obstacle is deepest in
 // the cone, or where a collision begins.
-pub fn Finding.pose_to_show(self, phase: Phase, design: Design, sweep: Sweep, known: [Scan]) -> Pose {
+pub fn Finding.pose_to_show(
+  self,
+  phase: Phase,
+  design: Design,
+  sweep: Sweep,
+  known: [Scan],
+) -> Pose {
   match phase {
     :at(pose) => pose
     :turning(run) if @problem == :collision => :deployed(run.first)
-    :turning(run) => :deployed(Blockage { source: @source, obstacle: @obstacle, run }.deepest_angle(design, sweep, known))
+    :turning(run) => :deployed(
+      Blockage { source: @source, obstacle: @obstacle, run }.deepest_angle(design, sweep, known)
+    )
   }
 }
 

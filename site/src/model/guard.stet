@@ -56,9 +56,12 @@ pub fn keep_out_of_wings(edit design: Design, id: u32, guard: Guard) {
     }
   }
 
-  met = wing_angles(design, design.item(id) else return)
+  item = design.item(id) else return
+  met = wing_angles(design, item)
+  marked = with_guard(met, guard)
+  prove every angle: WingAngle { marked[angle] == is_guarded(before, item, guard, angle) }
   if not met.has(true) { fail Refusal.no_wing_in_cone }
-  design.keep_out(id, widened(met, guard))
+  design.keep_out(id, marked)
 }
 
 // Marks each degree at which a wing would be in the item's cone.
@@ -72,7 +75,7 @@ fn wing_angles(design: Design, source: Item) -> List<Bool> {
   }))
 }
 
-fn widened(marked: [Bool], guard: Guard) -> List<Bool> {
+fn with_guard(marked: [Bool], guard: Guard) -> List<Bool> {
   require marked.size == 180
   claim result.size == 180 and every angle: WingAngle {
     result[angle] == any met: WingAngle {

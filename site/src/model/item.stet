@@ -2,7 +2,7 @@
 import json { Json }
 import ./body { Body, Spot }
 import ./keep_outs { KeepOuts }
-import ./wings { Pose }
+import ./wings { Pose, WingAngle }
 
 // What an item's cone is. A view has no end, and exhaust only matters as far as its reach.
 pub type Beam = view | exhaust | nothing
@@ -97,6 +97,11 @@ pub fn Item.has_turning_cone(self) -> Bool {
 pub fn Item.ever_operates(self) -> Bool {
   claim result == any pose: Pose { @operates_in(pose) }
 
+  prove every angle: WingAngle {
+    if @has_turning_cone() { @operates_in(:deployed(angle)) or @keep_outs.has(angle) }
+  }
+
+  proof keep_outs.leave_a_degree(@keep_outs)
   @has_turning_cone() or @operates.any(pose => @operates_in(pose))
 }
 

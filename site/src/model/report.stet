@@ -139,6 +139,12 @@ pub fn conflicts_csv(findings: [Finding]) -> Text {
 pub data KeepOutRow { item: Text, from: Int, to: Int }
 pub KeepOutRow is fields.Fields
 
+spec fn KeepOutRow.is_keep_out_of(self, item: Item) -> Bool {
+  @item == item.name
+    and item.has_turning_cone()
+    and any run in item.keep_outs.runs { run.first == @from and run.last == @to }
+}
+
 // The items are in the design's order, and each one's keep-outs are in rising order.
 pub fn keep_outs_in_force(design: Design) -> List<KeepOutRow> {
   // An item is never listed as off where it's checked, or left unlisted where it isn't.
@@ -150,13 +156,26 @@ pub fn keep_outs_in_force(design: Design) -> List<KeepOutRow> {
   }
 
   var rows = List<KeepOutRow>()
-  for item in design.items {
-    if not item.has_turning_cone() { continue }
-    rows += item.keep_outs.runs.map(run => KeepOutRow {
-      item: item.name,
-      from: run.first,
-      to: run.last,
-    })
+  for done, item in design.items {
+    invariant every row: KeepOutRow {
+      rows.has(row) == any earlier in design.items[..done] { row.is_keep_out_of(earlier) }
+    }
+
+    if item.has_turning_cone() {
+      rows += item.keep_outs.runs.map(run => KeepOutRow {
+        item: item.name,
+        from: run.first,
+        to: run.last,
+      })
+    }
+  }
+
+  prove every item in design.items {
+    every run in item.keep_outs.runs {
+      if item.has_turning_cone() {
+        rows.has(KeepOutRow { item: item.name, from: run.first, to: run.last })
+      }
+    }
   }
 
   rows

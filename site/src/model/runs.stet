@@ -25,6 +25,11 @@ pub fn runs_of(marked: [Bool]) -> List<Run> {
     invariant 0 <= first <= angle and every earlier in first..angle { marked[earlier] }
     invariant first == 0 or not marked[first - 1]
     invariant every run: Run { runs.has(run) == (run.last < angle and is_run(marked, run)) }
+    invariant every earlier in 0..angle {
+      if marked[earlier] and (earlier < first or angle == 180 or not marked[angle]) {
+        any run in runs { run.first <= earlier <= run.last }
+      }
+    }
 
     if not marked[angle] {
       first = angle + 1
@@ -34,4 +39,20 @@ pub fn runs_of(marked: [Bool]) -> List<Run> {
   }
 
   runs
+}
+
+// The whole of a run, given a part of it.
+pub spec fn whole_run(marked: [Bool], part: Run) -> Run {
+  require marked.size == 180 and part.first <= part.last
+  require every angle in part.first..=part.last { marked[angle] }
+  claim is_run(marked, result) and result.first <= part.first and part.last <= result.last
+  decreases 179 - part.last + part.first
+
+  if part.first > 0 and marked[part.first - 1] {
+    whole_run(marked, Run { ..part, first: part.first - 1 })
+  } else if part.last < 179 and marked[part.last + 1] {
+    whole_run(marked, Run { ..part, last: part.last + 1 })
+  } else {
+    part
+  }
 }

@@ -46,7 +46,7 @@ pub fn scans_of(design: Design, sweep: Sweep, known: [Scan]) -> List<Scan> {
   design.items.filter(it => it.has_turning_cone()).map(it => scan_of(design, sweep, it, known))
 }
 
-fn Scan.is_for(self, design: Design, source: Item) -> Bool {
+pub fn Scan.is_for(self, design: Design, source: Item) -> Bool {
   @source == source and @body == design.body and @wings == design.wings
 }
 

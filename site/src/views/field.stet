@@ -12,7 +12,7 @@ pub table Range | least: Int | most: Int | unit: Str {
   side          | 100        | 4000      | "mm"
   panels        | 1          | 6         | ""
   wing_angle    | 0          | 179       | "°"
-  guard | 0 | 30 | "°"
+  guard         | 0          | 30        | "°"
 }
 
 // The number that was typed in a field. If it isn't in range, this says what is and returns none.

@@ -2,8 +2,9 @@
 part of findings
 
 // A cone is called clear only if every other part is out of it, and blocked only if one is in it.
+// That goes for every whole degree, listed or not.
 pub proof fn status_is_true(findings: [Finding], design: Design, item: Item, pose: Pose) {
-  require is_report(findings, design) and design.items.has(item) and design.poses().has(pose)
+  require is_report(findings, design) and design.items.has(item) and design.poses() returns _
 
   claim if status_of(findings, item, pose) == :clear {
     every part: Part { not is_in_the_way(design, item, part, pose) }
@@ -13,17 +14,121 @@ pub proof fn status_is_true(findings: [Finding], design: Design, item: Item, pos
     any part: Part { is_in_the_way(design, item, part, pose) }
   }
 
-  problem: Problem = if item.kind == :thruster { :exhaust } else { :view }
-  prove every obstacle: Part {
-    if item.operates_in(pose) and is_in_the_way(design, item, obstacle, pose) {
-      is_fault(design, Fault { source: item, problem, obstacle, phase: :at(pose) })
+  prove every part: Part {
+    (item.operates_in(pose) and is_in_the_way(design, item, part, pose))
+      == any it in findings { it.blocks(item, pose) and it.obstacle == part }
+  } by {
+    blocks_are_true(findings, design, item, part, pose)
+  }
+}
+
+// Wherever an item operates, nothing that's in its cone goes unreported, and nothing is reported
+// where it's off.
+pub proof fn blocks_are_true(
+  findings: [Finding],
+  design: Design,
+  item: Item,
+  part: Part,
+  pose: Pose,
+) {
+  require is_report(findings, design) and design.items.has(item) and design.poses() returns _
+
+  claim (item.operates_in(pose) and is_in_the_way(design, item, part, pose))
+    == any it in findings { it.blocks(item, pose) and it.obstacle == part }
+
+  prove every it in findings {
+    every case in it.cases { is_fault(design, it.fault(case.phase)) }
+  }
+
+  if pose is :deployed(angle) { cone_runs_are_true(findings, design, item, part, angle) }
+  prove every it in findings {
+    every case in it.cases {
+      if it.source == item and it.problem != :collision and case.phase.covers(pose) {
+        it.blocks(item, pose)
+      }
     }
   }
 
-  prove every it in findings {
-    if it.blocks(item, pose) {
-      is_fault(design, it.fault(:at(pose))) and is_in_the_way(design, item, it.obstacle, pose)
+  if item.operates_in(pose) and is_in_the_way(design, item, part, pose) {
+    if design.poses().has(pose) {
+      problem: Problem = if item.kind == :thruster { :exhaust } else { :view }
+      fault = Fault { source: item, problem, obstacle: part, phase: :at(pose) }
+      prove is_fault(design, fault)
+      prove any it in findings { it.reports(fault) }
+      prove any it in findings { it.blocks(item, pose) and it.obstacle == part }
+    } else {
+      prove item.has_turning_cone() and pose is :deployed(angle) and not item.keep_outs.has(angle)
+      prove any it in findings { it.blocks(item, pose) and it.obstacle == part }
     }
+  }
+}
+
+// A cone's runs name just the degrees at which it's on and the part is in it. One that operates at
+// its ticked angles, as all did before there were keep-outs, has no runs.
+pub proof fn cone_runs_are_true(
+  findings: [Finding],
+  design: Design,
+  item: Item,
+  part: Part,
+  angle: WingAngle,
+) {
+  require is_report(findings, design) and design.items.has(item)
+
+  spec is_blocked = item.has_turning_cone()
+    and not item.keep_outs.has(angle)
+    and is_in_the_way(design, item, part, :deployed(angle))
+  claim is_blocked == any it in findings {
+    it.source == item
+      and it.problem != :collision
+      and it.obstacle == part
+      and any case in it.cases {
+        case.phase is :turning(run) and run.first <= angle <= run.last
+      }
+  }
+
+  if is_blocked {
+    marked = range_list(0, 180).map(other => {
+      conflicts.is_real(design, Conflict { source: item, obstacle: part, pose: :deployed(other) })
+    })
+
+    run = whole_run(marked, Run { first: angle, last: angle })
+    prove blockages.is_blockage(design, Blockage { source: item, obstacle: part, run })
+    problem: Problem = if item.kind == :thruster { :exhaust } else { :view }
+    prove is_fault(design, Fault { source: item, problem, obstacle: part, phase: :turning(run) })
+  }
+
+  prove every it in findings {
+    every case in it.cases { is_fault(design, it.fault(case.phase)) }
+  }
+}
+
+// The "Turning" column calls a cone blocked just when it's blocked at some degree of the turn.
+pub proof fn turning_status_is_true(findings: [Finding], design: Design, item: Item) {
+  require is_report(findings, design) and design.items.has(item) and item.has_turning_cone()
+  require design.poses() returns _
+
+  claim (turning_status_of(findings, item) == :blocked)
+    == any angle: WingAngle { status_of(findings, item, :deployed(angle)) == :blocked }
+
+  prove every it in findings {
+    every case in it.cases { is_fault(design, it.fault(case.phase)) }
+  }
+
+  prove every it in findings {
+    every case in it.cases {
+      if it.has_run_blocking(item) and case.phase is :turning(run) {
+        status_of(findings, item, :deployed(run.first)) == :blocked
+      }
+    }
+  }
+
+  prove every angle: WingAngle {
+    every it in findings {
+      if it.blocks(item, :deployed(angle)) { turning_status_of(findings, item) == :blocked }
+    }
+  } by {
+    blocks_are_true(findings, design, item, it.obstacle, :deployed(angle))
+    cone_runs_are_true(findings, design, item, it.obstacle, angle)
   }
 }
 
