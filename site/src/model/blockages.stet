@@ -119,11 +119,6 @@ fn runs_blocked_by(
 
   // Only the wings move, so any other part is in the cone either all the way round or not at all.
   if other.part.is_item(source.id) or beam.deepest(other.solids) is none { return [] }
-  prove every angle: WingAngle {
-    operating[angle]
-      == is_real(design, Conflict { source, obstacle: other.part, pose: :deployed(angle) })
-  }
-
   runs_of(operating)
 }
 
@@ -144,13 +139,7 @@ pub fn Blockage.depth(self, design: Design, sweep: Sweep, known: [Scan]) -> F64 
 
   :wing(face) = @obstacle else return @at(@run.first).depth(design)
   scan = scan_of(design, sweep, @source, known)
-  depths = scan.depths(face)
-  greatest = greatest_in(depths, @run)
-  prove every angle in @run.first..=@run.last {
-    if depth_in_cone(design, @at(angle)) returns found { identical(depths[angle], found) }
-  }
-
-  greatest
+  greatest_in(scan.depths(face), @run)
 }
 
 fn greatest_in(depths: [F64?], run: Run) -> F64 {

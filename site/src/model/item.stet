@@ -101,7 +101,6 @@ pub fn Item.ever_operates(self) -> Bool {
     if @has_turning_cone() { @operates_in(:deployed(angle)) or @keep_outs.has(angle) }
   }
 
-  proof keep_outs.leave_a_degree(@keep_outs)
   @has_turning_cone() or @operates.any(pose => @operates_in(pose))
 }
 

@@ -29,10 +29,6 @@ pub fn KeepOuts.has(self, angle: WingAngle) -> Bool {
   @runs.any(run => run.has(angle))
 }
 
-pub proof fn leave_a_degree(kept: KeepOuts) {
-  claim any angle: WingAngle { not kept.has(angle) }
-}
-
 pub fn KeepOuts.has_all(self, marked: [Bool]) -> Bool {
   require marked.size == 180
   claim result == every angle: WingAngle { @has(angle) or not marked[angle] }

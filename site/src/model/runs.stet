@@ -23,6 +23,8 @@ pub fn runs_of(marked: [Bool]) -> List<Run> {
   var runs = List<Run>(), first = 0
   for angle in 0..180 {
     invariant 0 <= first <= angle and every earlier in first..angle { marked[earlier] }
+
+    // The run that's under way can't reach back any farther.
     invariant first == 0 or not marked[first - 1]
     invariant every run: Run { runs.has(run) == (run.last < angle and is_run(marked, run)) }
     invariant every earlier in 0..angle {

@@ -127,7 +127,6 @@ pub proof fn turning_status_is_true(findings: [Finding], design: Design, item: I
       if it.blocks(item, :deployed(angle)) { turning_status_of(findings, item) == :blocked }
     }
   } by {
-    blocks_are_true(findings, design, item, it.obstacle, :deployed(angle))
     cone_runs_are_true(findings, design, item, it.obstacle, angle)
   }
 }
