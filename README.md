@@ -42,49 +42,57 @@ It opens on a sample that has three conflicts to mend.
 
 **Proved,** for every design, of calls that return. The proofs take the geometry's word for whether a part is in a cone or collides with another, and for how deep it is.
 
-- An obstruction is found just when the item operates in that wing position and the geometry puts the part in its cone. No other item is left out, on any face, and nor is either wing, the body, or a position in which the item operates.
+- An obstruction is found just when the item operates in that wing position or at that whole degree, and the geometry puts the part in its cone. No other item is left out, on any face, and nor is either wing, the body, or a position or a degree at which the item operates.
+- A whole degree is in a run for a cone and a part just when the item operates through the whole turn, the degree isn't kept out, and the geometry puts the part in the cone. So an item that operates at its ticked angles has no such runs. Each run is as long as it can be, and its depth is the greatest at any of its degrees. What's remembered of a cone from one edit to the next can't change an answer.
 - A collision is found just when the geometry says that an item overlaps another, a wing or the body. No pair or wing position is left out, or found twice.
 - A whole degree is in a run for an item and a wing just when the geometry says that they overlap at that angle. Each run is as long as it can be, and none is found twice.
 - Each of those reaches the findings that the tables are drawn from once, with its own two parts, problem, wing position or run, and depth, and nothing else does. Each has one row for the conflicts CSV, which names its parts, its problem and its position or run. No two parts have exactly the same name, and nor do two wing positions or runs.
 - A wing position's count is the number of conflicts in it, leaving out runs. There are no findings just when there's no conflict, so there's one whenever a wing strikes an item.
-- A cone's status is "off" just where its item doesn't operate. Elsewhere it's "blocked" if another part is in it, and "clear" if none is.
+- A cone's status is "off" just where its item doesn't operate. Elsewhere it's "blocked" if another part is in it, and "clear" if none is. That goes for each degree of the strip too. Its "Turning" is "off" just for the first way, and otherwise "blocked" just if some degree is.
+- Keep-outs are in rising order, never overlap or adjoin, and leave at least one degree. Adding one adds just the degrees from From to To, removing one frees just its own, and neither changes anything else. The rows of the keep-outs table cover just the degrees at which an item in the second way is off.
+- "Keep out of the wings" adds just the degrees that are within the guard of one at which the geometry puts a deployed wing in the cone, and changes nothing else. No deployed wing is then in that cone where it operates. It's refused just when it would add nothing or leave nothing.
 - Adding, changing or removing an item leaves the other items, the body, the wings and the angles as they were. Resizing the body changes nothing about an item but its spot, and resizing the wings changes nothing else.
 - An item's spot is always on its face. An edit puts it at the nearest one where its footprint fits, and centers it along a side that's too short.
-- An item operates at a new wing angle just if it operated at some deployed angle. Adding or removing an angle changes nothing else, including where else an item operates.
-- A design refuses an edit just when a name, an id or an angle is taken, a limit is reached, or it would remove the last angle. It then changes nothing.
+- An item is ticked at a new wing angle just if it was ticked at some deployed angle. Adding or removing an angle changes nothing else, including the other ticks, the keep-outs, and where an item in the second way operates.
+- A design refuses an edit just when a name, an id or an angle is taken, a limit is reached, it would remove the last angle, or a keep-out would add nothing or leave nothing. It then changes nothing.
 - Each item has one row of mounting coordinates, with its name, its face and exactly the X, Y and Z of its spot.
 
-**Checked as the page runs:** a saved design or a file is refused unless its numbers are in range, its names, ids and angles are distinct, and each spot is on its face. The turned wings are kept between edits, and each use checks that they were built for the design's sizes.
+**Checked as the page runs:** a saved design or a file is refused unless its numbers are in range, its names, ids and angles are distinct, each spot is on its face, and each item's keep-outs are in order, apart and leave a degree. The turned wings are kept between edits, and each use checks that they were built for the design's sizes.
 
 **Only tested:**
 
-- Where each part and cone is built. Random satellites are compared with ones built by other formulas, with their wings at every whole degree, and an obstruction is worked out by hand for all 30 pairs of different faces. Rules 1 and 4 rest on these tests as well as on the proof.
+- Where each part and cone is built. Random satellites are compared with ones built by other formulas, with their wings and their cones at every whole degree, and an obstruction is worked out by hand for all 30 pairs of different faces. Rules 1, 2, 4 and 6 rest on these tests as well as on the proof.
 - Whether two shapes meet, and at what angle, which is worked out in floating point. It's compared with a slow search for a point in both, on boxes, drums and horns, and on cones from discs and rectangles. Those are drawn at any angle, and at round numbers that make them level or touching.
-- The green hints, the place of a new item, the order and wording of runs, whether two names read alike, the axes and half-angles in the mounting table, the rounding of depths, and writing rows out as CSV.
-- All that the page shows and does, including which design and edits it passes to the proved code. That includes rule 5, for which each answer is tried with each way of replacing a design. Tests read back the tables, the model's axes, its red patches and the wings that each conflict's button shows. They try interrupted drags, bad entries, bad files, touch, the keyboard alone and two tabs at once.
+- The green hints, the place of a new item, the order and wording of runs, which degree a pressed run shows, the order of the keep-outs table, whether two names read alike, the axes and half-angles in the mounting table, the rounding of depths, and writing rows out as CSV.
+- Rule 7, by the sample as the last release saved it. As a one-off, 2,000 random designs that it saved gave the same conflicts CSV in both.
+- All that the page shows and does, including which design and edits it passes to the proved code. That includes rule 5, for which each answer is tried with each way of replacing a design. Tests switch ways, try each number field at both ends of its range and beyond, and read back the tables, the strip, the model's axes, its red patches and the wings that each conflict's button shows. They try interrupted drags, bad entries, bad files, touch, the keyboard alone and two tabs at once.
 
 ## What was decided where the brief is silent
 
 - **Coordinates** are millimeters from the center of the body. A mounting point is the foot of the item.
 - **An item** is a head on a post. The head turns with the aim, and the post grows if the head would dig into the face. A round head is tested as a 16-sided solid that encloses it. An item doesn't obstruct itself, and one that's off still obstructs others. A box has no cone.
 - **A cone** starts from the whole of the head's front, which is a disc or a rectangle. Its half-angle is 1° to 85°. A view has no end, and exhaust stops at its reach. Every part in a cone is reported, even one that's behind another. Touching doesn't count, and cones may cross each other.
-- **The wings** are on the Y faces. Folded, they stand 80 mm off them. Deployed, they turn together about Y. The listed angles are checked, along with any other at which a file has an item operate. Between them, only collisions with the wings are, booms included. A new angle starts ticked for each item that operates at some deployed angle.
+- **The wings** are on the Y faces. Folded, they stand 80 mm off them. Deployed, they turn together about Y. The listed angles are checked, along with any other that a file has ticked for an item in the first way. Between them, collisions with the wings are checked, booms included, and so are the cones that operate through the whole turn. A new angle starts ticked for each item that's ticked at some deployed angle.
+- **Ticks that are set aside** follow the list of angles as the others do. A new item has them all ticked.
+- **The guard** isn't part of the design. It stays as it was typed from one item to the next, until a reload. A keep-out that's typed and adds nothing is answered as "Keep out of the wings" is, and isn't a step to undo.
+- **The strip** is shown in the first way too, where every degree that isn't ticked is "Off". The "Keep-outs" tab has the items in the order that they were added.
 - **Collisions** of an item with another or with a wing are conflicts too, whether or not it operates. Parts that overlap by less than 0.01 mm only touch.
 - **A run's angle** stays in view until another position is chosen or the design is replaced, so that the item can be moved clear of it. No cone is drawn there unless its item operates at that angle.
 - **"Untouched"** means the same as the sample or the empty body, however it got that way. While the sample stands in for a saved design that can't be read, the page does ask, and the file that it saves is the unreadable one. If another tab edits the design while the question is open, the answer is about the design as it then is.
 - **Names** that differ only in their spaces, in invisible characters, in how an accent is encoded or by a hyphen for a minus sign can't be typed. A file that has two such opens with a warning.
 - **Green hints** are tried at the middle of each patch, so go by the table near their edges.
-- **Limits.** A design has up to 40 items and 12 deployed angles. At that size a move takes about 140 ms to check and draw, by `stet profile`, and about 200 with all 40 in the wings' way.
+- **Limits.** A design has up to 40 items and 12 deployed angles. At that size, by `stet profile`, an arrow key's move takes about 140 ms to check and draw, and about 200 with all 40 in the wings' way. A drag takes about 170 ms a frame, with all 40 operating through the whole turn or none, since only the moved item's cone is tried against the turning wings again. That rises to about 350 if each has 90 keep-outs, or if each has the widest cone and the wings have six panels. Changing the size of the body or the wings tries all 40 again, which takes 0.4 to 0.8 seconds.
 
 ## The code
 
 In site/src, geometry/ has solids and cones, model/ has the satellite and its rules, and drawing/ turns those into flat shapes. None of them has vars or views. editor.stet and hints.stet hold the state, and views/ has the page.
 
-In model/, a *conflict* is a part in a cone, a *clash* is a collision in one wing position, a *strike* is one through a run of degrees, and a *fault* is any of those. A fault's *phase* is its wing position or its run, and a *finding* gathers the faults that differ only in that. geometry/plain.tests and model/plain_satellite.tests are the slow versions that the tests compare with, so keep them apart from the real code.
+In model/, a *conflict* is a part in a cone in one wing position, and a *blockage* is that through a run of degrees. A *clash* is a collision in one wing position, a *strike* is one through a run of degrees, and a *fault* is any of those. A fault's *phase* is its wing position or its run, and a *finding* gathers the faults that differ only in that. A *sweep* has the wings at every degree, and a *scan* has how far they come into one cone. geometry/plain.tests and model/plain_satellite.tests are the slow versions that the tests compare with, so keep them apart from the real code.
 
 The page uses Stet's look, data_table, zoomable, gestures, undo, icons, tabs, dialog, menus, toasts, tooltips and shortcuts. It leaves these:
 
 - extra/panes, since the sheet keeps its proportions, and the panels stack on a phone.
 - extra/zoomable's frame for the model, since a drag there turns it. Its buttons are used.
 - dialog's `confirm`, since the question about replacing a design has three answers. It's an AlertDialog.
+- range_slider for From and To, since its thumbs can't cross to pass through 179° and 0°, and combobox's chips for the keep-outs, since those aren't picked from a list.
 - uploads, since one small file is opened from a menu, with nothing to send and no progress to show.
