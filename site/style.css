@@ -79,9 +79,10 @@ main {
 
 .hint { fill: var(--good); fill-opacity: 0.2; }
 
-/* A toast is often about a field at the foot of the inspector, so it mustn't cover that. */
+/* The corner is where the keep-outs' fields are, and a toast about one mustn't cover it. Nor may it
+   cover a dialog, so it stays in the corner while one is open. */
 @media (width >= 720px) {
-  .toasts { --toasts-inset: auto 320px 1rem auto; }
+  :root:has(.keep-outs):not(:has(:modal)) .toasts { --toasts-inset: auto 320px 1rem auto; }
 }
 
 @media (width < 1120px) {

@@ -252,3 +252,11 @@ test "two tabs that each add a keep-out keep both" {
   enter(other, "To", "20")
   for it in [tab, other] { expect keep_outs_of(it) == ["10° to 20°", "46° to 134°"] }
 }
+
+test "a refusal doesn't cover the button that it's about" {
+  tab = open_turning("Trim thruster on +Y")
+  tab.resize(1280, 900)
+  guard_by(tab, 31)
+  guard_by(tab, 0)
+  expect tab.count(css(".toast")) == 1 and keep_outs_of(tab) == ["51° to 129°"]
+}
