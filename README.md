@@ -16,6 +16,7 @@ A web page for laying out a small satellite's equipment so that every instrument
 5. **The CSV files are for spreadsheets.** So +X is `'+X`, lest it run as a formula, and −X has a minus sign that isn't ASCII.
 6. **Two ways to operate.** An item with a cone operates "At the ticked angles", or "Through the whole turn", which is at every whole degree from 0 to 179 outside its keep-outs. Folded keeps its own tick. Switching ways sets the ticks or the keep-outs aside, and switching back restores them. New items start in the second way, and the sample and older designs open in the first.
 7. **Keep-outs** are whole degrees with both ends included, and pass through 179° and 0° if From is greater than To. Any that overlap or adjoin become one, but they're split between 179° and 0°. They can't cover all 180 degrees. They stay put when anything is moved or aimed, and never hide a collision.
+8. **A mirror image** is a new item in which one body coordinate has changed sign. It has the original's kind, sizes, tilt, half-angle, reach and way. "Mirror X" and "Mirror Z" turn a wing angle of a into 180 − a, and 0 stays 0, in ticks and keep-outs alike, in force or set aside. "Mirror Y" changes no angle, and Folded is as it was. The image comes last, is selected, and doesn't follow the original afterward. It's added even if it makes a conflict, and refused if its foot would be the original's own or the design has 40 items.
 
 ## Using it
 
@@ -24,6 +25,7 @@ It opens on a sample that has three conflicts to mend.
 - **Place.** Add antennas, star cameras, radiators, thrusters, instruments and boxes, and drag them over the six unfolded faces. Green shows where the selected item would be clear. From the keyboard, the arrows move an item, and Enter goes to its fields.
 - **Aim.** Drag on the dial, or type a tilt and an azimuth. Tick the wing positions in which the item operates, or have it operate through the whole turn.
 - **Keep out.** Add a keep-out by From and To. "Keep out of the wings" adds each degree at which a deployed wing would be in the cone, and a guard of 0 to 30 degrees on either side. A strip shows where the selected item is clear, blocked and kept out.
+- **Mirror.** "Mirror X", "Mirror Y" and "Mirror Z" add the selected item's mirror image, named as in "Trim thruster mirror", as one step to undo.
 - **Look.** Choose a wing position and turn the model. Red patches show where a cone falls on something.
 - **Read.** The tables say who obstructs whom, what was checked, which keep-outs are in force, and where each item is mounted. The conflicts, the keep-outs and the coordinates download as CSV.
 - **Turn.** Each unbroken run of degrees at which a wing strikes an item reads "Turning 65° to 70°", or "Turning 67°". Runs follow the wing positions in that pair's row, in rising order, and don't wrap from 179° to 0°. Each is a row of the CSV, and none adds to a wing position's count. Press one to see the wings at its first angle. A cone that operates through the whole turn has runs too, for any obstacle, each with its greatest depth: "Turning 51° to 129° by 6.1°". Press one of those to see its deepest degree, which is the lowest of any that agree to three decimals. Green hints and new items keep out of the wings' way, and allow for every degree at which an item operates.
@@ -39,6 +41,8 @@ It opens on a sample that has three conflicts to mend.
 5. A design that you've changed is replaced from the File menu only when you agree.
 6. Once "Keep out of the wings" succeeds, no deployed wing is in that cone wherever it still operates, and only those degrees and their guard were added.
 7. A design that was saved before there were keep-outs gives the same answers as it did.
+8. A mirror image's foot and axis are the original's, with the sign of that one coordinate changed.
+9. Adding a mirror image leaves the original and every other item as they were.
 
 **Proved,** for every design, of calls that return. The proofs take the geometry's word for whether a part is in a cone or collides with another, and for how deep it is.
 
@@ -72,8 +76,11 @@ It opens on a sample that has three conflicts to mend.
 - **Coordinates** are millimeters from the center of the body. A mounting point is the foot of the item.
 - **An item** is a head on a post. The head turns with the aim, and the post grows if the head would dig into the face. A round head is tested as a 16-sided solid that encloses it. An item doesn't obstruct itself, and one that's off still obstructs others. A box has no cone.
 - **A cone** starts from the whole of the head's front, which is a disc or a rectangle. Its half-angle is 1° to 85°. A view has no end, and exhaust stops at its reach. Every part in a cone is reported, even one that's behind another. Touching doesn't count, and cones may cross each other.
-- **The wings** are on the Y faces. Folded, they stand 80 mm off them. Deployed, they turn together about Y. The listed angles are checked, along with any other that a file has ticked for an item in the first way. Between them, collisions with the wings are checked, booms included, and so are the cones that operate through the whole turn. A new angle starts ticked for each item that's ticked at some deployed angle.
+- **The wings** are on the Y faces. Folded, they stand 80 mm off them. Deployed, they turn together about Y. The listed angles are checked, along with any other that a file or a mirror has ticked for an item in the first way. Between them, collisions with the wings are checked, booms included, and so are the cones that operate through the whole turn. A new angle starts ticked for each item that's ticked at some deployed angle.
 - **Ticks that are set aside** follow the list of angles as the others do. A new item has them all ticked.
+- **A mirrored angle that isn't listed,** such as 150° for 30°, is ticked for the image and isn't added to the list, since that would tick it for the other items too. It's shown and checked after the listed ones, for as long as an item in the first way is ticked there.
+- **An image's name** gets a number if it would read like another part's, as in "Jet mirror 2". The original's name is cut short if the whole wouldn't fit in 24 characters, but never in the middle of the word "mirror". So the image of "Trim thruster mirror" is "Trim thruster mirror 2".
+- **An image's spot** is never moved to fit. If a file has the original overhanging its face, the image overhangs too, until it's edited.
 - **The guard** isn't part of the design. It stays as it was typed from one item to the next, until a reload. A keep-out that's typed and adds nothing is answered as "Keep out of the wings" is, and isn't a step to undo.
 - **The strip** is shown in the first way too, where every degree that isn't ticked is "Off". The "Keep-outs" tab has the items in the order that they were added.
 - **Collisions** of an item with another or with a wing are conflicts too, whether or not it operates. Parts that overlap by less than 0.01 mm only touch.
