@@ -1,12 +1,56 @@
 // An item's mirror image, in which one body coordinate changes sign.
 import ./body { Body, Face, Spot }
-import ./item { Aim, Azimuth }
+import ./item { Aim, Azimuth, Item }
+import ./keep_outs { KeepOuts }
+import ./wings { Pose, WingAngle }
 
 // The coordinate that changes sign, and the face that it points out of.
 pub table Axis | label: Str | face: Face {
   x            | "X"        | :plus_x
   y            | "Y"        | :plus_y
   z            | "Z"        | :plus_z
+}
+
+// The image still has the original's id and name.
+fn Axis.mirror_item(self, item: Item) -> Item {
+  claim @is_image(item, result) and result.id == item.id and result.name == item.name
+
+  Item {
+    ..copy item,
+    spot: @mirror_spot(item.spot),
+    aim: @mirror_aim(item.spot.face, item.aim),
+    operates: @mirror_ticks(item.operates),
+    keep_outs: @mirror_keep_outs(item.keep_outs),
+  }
+}
+
+// What a mirror image is, whatever its id and its name.
+spec fn Axis.is_image(self, original: Item, image: Item) -> Bool {
+  is_alike = image.kind == original.kind
+    and (image.width, image.length, image.height)
+      == (original.width, original.length, original.height)
+    and (image.aim.tilt, image.half_angle, image.reach)
+      == (original.aim.tilt, original.half_angle, original.reach)
+    and image.way == original.way
+  has_mirrored_foot = every body: Body {
+    body.doubled_point_at(image.spot) == @negated(body.doubled_point_at(original.spot))
+  }
+
+  has_mirrored_duty = every a: WingAngle {
+    every b: WingAngle {
+      if @pairs(a, b) {
+        image.operates.has(:deployed(b)) == original.operates.has(:deployed(a))
+          and image.keep_outs.has(b) == original.keep_outs.has(a)
+      }
+    }
+  }
+
+  is_alike
+    and has_mirrored_foot
+    and lean(image.spot.face, image.aim.azimuth)
+      == @negated(lean(original.spot.face, original.aim.azimuth))
+    and has_mirrored_duty
+    and image.operates.has(:folded) == original.operates.has(:folded)
 }
 
 fn Axis.mirror_face(self, face: Face) -> Face {
@@ -66,4 +110,38 @@ spec fn lean(face: Face, azimuth: Azimuth) -> (Int, Int, Int) {
     :plus_z => (-up, right, 0)
     :minus_z => (up, right, 0)
   }
+}
+
+// The wings turn about Y, so a mirror in X or in Z has them turn the other way.
+fn Axis.mirror_angle(self, angle: WingAngle) -> WingAngle {
+  claim every other: WingAngle { @pairs(angle, other) == (other == result) }
+
+  if self == :y { angle } else { (180 - angle) % 180 }
+}
+
+// Whether each of these wing angles is the other's image.
+spec fn Axis.pairs(self, a: WingAngle, b: WingAngle) -> Bool {
+  if self == :y or a == 0 { b == a } else { b == 180 - a }
+}
+
+// They come in rising order, since angles that aren't listed are shown in the order of their ticks.
+fn Axis.mirror_ticks(self, ticks: [Pose]) -> List<Pose> {
+  claim result.has(:folded) == ticks.has(:folded)
+  claim every angle: WingAngle {
+    result.has(:deployed(angle)) == ticks.has(:deployed(@mirror_angle(angle)))
+  }
+
+  var mirrored = ticks.filter(pose => pose == :folded)
+  for angle in 0..180 {
+    if ticks.has(:deployed(@mirror_angle(angle))) { mirrored.push(:deployed(angle)) }
+  }
+
+  mirrored
+}
+
+fn Axis.mirror_keep_outs(self, kept: KeepOuts) -> KeepOuts {
+  claim every angle: WingAngle { result.has(angle) == kept.has(@mirror_angle(angle)) }
+
+  marked = List.filled_by(180, angle => kept.has(@mirror_angle(angle)))
+  KeepOuts().plus(marked) else panic("the image of a degree that's left is left too")
 }

@@ -1,7 +1,8 @@
 import vectors { vec3 }
-import ../geometry/solid { Vector }
-import ./item { Item }
-import ./mount { Mount }
+import ../geometry/solid { Solid, Vector }
+import ./design { Design }
+import ./keep_outs { kept_out }
+import ./mount { Mount, cone_of }
 
 fn seen_in(axis: Axis, point: Vector) -> Vector {
   match axis {
@@ -25,4 +26,65 @@ test "the foot and the axis change just one sign, on every face and at every azi
     image = Item { ..it, spot: axis.mirror_spot(spot), aim: axis.mirror_aim(face, it.aim) }
     expect is_mirrored(axis, Mount(bus, it).aperture.out, Mount(bus, image).aperture.out)
   }
+}
+
+// Whether the second solids have the mirrored corners of the first.
+fn are_mirrored(axis: Axis, solids: [Solid], images: [Solid]) -> Bool {
+  for i, solid in solids {
+    for corner in solid.corners {
+      if not images[i].corners.any(it => is_mirrored(axis, corner, it)) { return false }
+    }
+  }
+
+  solids.size == images.size
+}
+
+test "any item's image has the mirrored post, head and cone" (bus: Body, any_item: Item) {
+  (axis, face) = (each(Axis.all), each(Face.all))
+  it = Item { ..any_item, spot: Spot { ..any_item.spot, face } }
+  image = axis.mirror_item(it)
+  expect are_mirrored(axis, Mount(bus, it).solids(), Mount(bus, image).solids())
+
+  (beam, mirrored) = (cone_of(bus, it), cone_of(bus, image))
+  expect is_mirrored(axis, beam.frame.origin, mirrored.frame.origin)
+  expect is_mirrored(axis, beam.frame.out, mirrored.frame.out)
+  expect (mirrored.half_angle, mirrored.reach) == (beam.half_angle, beam.reach)
+}
+
+test "at the mirrored angle, the wings are where the mirror puts them" {
+  (axis, face, empty) = (each(Axis.all), each(Face.plus_y, Face.minus_y), Design())
+  for angle in 0..180 {
+    expect are_mirrored(
+      axis,
+      empty.wings.solids(empty.body, face, :deployed(angle)),
+      empty.wings.solids(empty.body, axis.mirror_face(face), :deployed(axis.mirror_angle(angle))),
+    )
+  }
+}
+
+fn mirrored_keep_outs(axis: Axis, spans: [(Int, Int)]) -> Text {
+  axis.mirror_keep_outs(kept_out(spans)).runs.map(run => run.label()).join(", ")
+}
+
+test mirrored_keep_outs {
+  :x, []                   => ""
+  :z, [(140, 150)]         => "30° to 40°"
+  :y, [(140, 150)]         => "140° to 150°"
+  :x, [(128, 3)]           => "0° to 52°, 177° to 179°"
+  :x, [(0, 0), (90, 90)]   => "0°, 90°"
+  :z, [(0, 10)]            => "0°, 170° to 179°"
+  :z, [(0, 0), (170, 179)] => "0° to 10°"
+  :x, [(1, 179)]           => "1° to 179°"
+  :x, [(0, 178)]           => "0°, 2° to 179°"
+}
+
+fn mirrored_ticks(axis: Axis, ticks: [Pose]) -> Text {
+  axis.mirror_ticks(ticks).map(pose => pose.label()).join(", ")
+}
+
+test mirrored_ticks {
+  :x, []                        => ""
+  :x, [:deployed(135), :folded] => "Folded, Deployed 45°"
+  :y, [:deployed(135), :folded] => "Folded, Deployed 135°"
+  :z, [:deployed(0), :deployed(1), :deployed(30)] => "Deployed 0°, Deployed 150°, Deployed 179°"
 }
