@@ -1,7 +1,7 @@
 // A conflict only names its parts if a reader can tell their names apart.
 import unicode
 import ./design { Design }
-import ./item { Name }
+import ./item { Name, max_name_length }
 import ./parts { parts_of }
 
 // What was typed, with single spaces between its words. It's none if it's too long or invisible.
@@ -20,6 +20,28 @@ pub fn has_namesake(design: Design, id: u32, name: Str) -> Bool {
 pub fn shared_name(design: Design) -> Text? {
   all = parts_of(design).map(part => as_read(part.label()))
   all.first_where(name => all.count(other => other == name) > 1)
+}
+
+// A name for the image with this id, which reads like no other part's.
+pub fn mirror_name(design: Design, id: u32, original: Name) -> Name {
+  var number = 1
+  loop {
+    ending = if number == 1 { " mirror" } else { " mirror {number}" }
+    start = shortened(original, max_name_length - ending.char_count())
+    name = typed_name("{start}{ending}") else panic("it fits, and its ending shows")
+    if not has_namesake(design, id, name) { return name }
+    number += 1
+  }
+}
+
+// As much of a name as fits, with no letter parted from its accents and no stump of "mirror".
+fn shortened(name: Str, room: Int) -> Str {
+  if name.char_count() <= room { return name }
+  var letters = room
+  while unicode.first_graphemes(name, letters).char_count() > room { letters -= 1 }
+  kept = unicode.first_graphemes(name, letters)
+  (before, _) = kept.cut_last(' ')
+  if name.starts_with("{before} mirror") { before } else { kept }
 }
 
 fn as_read(name: Str) -> Text {
