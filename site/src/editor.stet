@@ -167,6 +167,7 @@ fn explain(refusal: Refusal) -> Text {
     :already_kept_out => "There's nothing to add, since those degrees are already kept out."
     :all_kept_out => "That would keep out all 180 degrees, and leave none at which to operate."
     :no_wing_in_cone => "There's nothing to add, since no deployed wing comes into this cone."
+    :same_foot => "The image's foot would be this item's own, since that coordinate is 0."
   }
 }
 

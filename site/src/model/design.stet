@@ -22,6 +22,7 @@ pub type Refusal =
   | already_kept_out
   | all_kept_out
   | no_wing_in_cone
+  | same_foot
 
 pub type Design {
   pub readonly body: Body,
@@ -55,8 +56,8 @@ pub fn Design.new() -> Design {
   }
 }
 
-// The wing positions that are checked. A file can have an item ticked at an angle that it doesn't
-// list, and any such come last.
+// The wing positions that are checked. A file or a mirror can have an item ticked at an angle that
+// isn't listed, and any such come last.
 pub fn Design.poses(self) -> List<Pose> {
   claim result.has(:folded)
   claim every angle: WingAngle {
@@ -96,9 +97,17 @@ pub fn Design.add(edit self, item: Item) {
   claim if succeeds { @items == old @items + [fitted(item, @body)] }
   claim @body == old @body and @wings == old @wings and @angles == old @angles
 
+  @add_unfitted(Item { ..item, spot: item.fitted_spot(@body, item.spot) })
+}
+
+// Adds an item just where it is, even if it overhangs its face.
+pub fn Design.add_unfitted(edit self, take item: Item) {
+  proved require @body.has_spot(item.spot)
+
   if @items.size >= max_items { fail Refusal.too_many_items }
   if @items.any(other => other.id == item.id) { fail Refusal.id_taken }
-  @items.push(@admit(item))
+  @check_name(item)
+  @items.push(item)
 }
 
 // Puts this item in place of the one with its id, if there's one.
@@ -112,13 +121,13 @@ pub fn Design.update(edit self, item: Item) {
   claim @body == old @body and @wings == old @wings and @angles == old @angles
 
   index = @items.find_where(other => other.id == item.id) else return
-  @items[index] = @admit(item)
+  @check_name(item)
+  @items[index] = Item { ..item, spot: item.fitted_spot(@body, item.spot) }
 }
 
-fn Design.admit(self, item: Item) -> Item {
+fn Design.check_name(self, item: Item) {
   is_taken = @items.any(other => other.id != item.id and other.name == item.name)
   if is_taken or reserved_names.has(item.name) { fail Refusal.name_taken }
-  Item { ..item, spot: item.fitted_spot(@body, item.spot) }
 }
 
 pub fn Design.remove(edit self, id: u32) {

@@ -1,7 +1,9 @@
 // An item's mirror image, in which one body coordinate changes sign.
 import ./body { Body, Face, Spot }
+import ./design { Design, Refusal, max_items }
 import ./item { Aim, Azimuth, Item }
 import ./keep_outs { KeepOuts }
+import ./names { mirror_name }
 import ./wings { Pose, WingAngle }
 
 // The coordinate that changes sign, and the face that it points out of.
@@ -9,6 +11,40 @@ pub table Axis | label: Str | face: Face {
   x            | "X"        | :plus_x
   y            | "Y"        | :plus_y
   z            | "Z"        | :plus_z
+}
+
+// Adds the image of one of the design's items, and returns its id.
+pub fn add_mirror_image(edit design: Design, original: Item, axis: Axis) -> u32 {
+  require design.body.has_spot(original.spot)
+  spec before = old design
+  spec foot = before.body.doubled_point_at(original.spot)
+  claim fails == (axis.negated(foot) == foot or before.items.size == max_items)
+  claim if fails { identical(design, before) }
+  claim design.body == before.body
+    and design.wings == before.wings
+    and design.angles == before.angles
+  claim if succeeds {
+    design.items.size == before.items.size + 1
+      and design.items[..before.items.size] == before.items
+      and design.items[before.items.size].id == result
+      and axis.is_image(original, design.items[before.items.size])
+  }
+
+  // The image is never left unchecked in the mirror of a position where the original is checked.
+  claim if succeeds {
+    every angle: WingAngle {
+      if original.operates_in(:deployed(angle)) {
+        design.items[before.items.size].has_turning_cone()
+          or design.poses().has(:deployed(axis.mirror_angle(angle)))
+      }
+    }
+  }
+
+  image = axis.mirror_item(original)
+  if image.spot == original.spot { fail Refusal.same_foot }
+  id = design.unused_id()
+  design.add_unfitted(Item { ..image, id, name: mirror_name(design, id, original.name) })
+  id
 }
 
 // The image still has the original's id and name.

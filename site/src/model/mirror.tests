@@ -1,6 +1,9 @@
+import json
 import vectors { vec3 }
 import ../geometry/solid { Solid, Vector }
-import ./design { Design }
+import ./blockages { jet }
+import ./design { design_of }
+import ./findings { findings_of }
 import ./keep_outs { kept_out }
 import ./mount { Mount, cone_of }
 
@@ -87,4 +90,28 @@ test mirrored_ticks {
   :x, [:deployed(135), :folded] => "Folded, Deployed 45°"
   :y, [:deployed(135), :folded] => "Folded, Deployed 135°"
   :z, [:deployed(0), :deployed(1), :deployed(30)] => "Deployed 0°, Deployed 150°, Deployed 179°"
+}
+
+test "an image is refused at its original's foot, though it would point another way" {
+  var design = design_of([Item { ..jet, spot: Spot { face: :plus_x, up: 250 } }])
+  expect add_mirror_image(edit design, copy design.items[0], :y) fails Refusal.same_foot
+  expect design.items.size == 1
+}
+
+test "the image of an item that a file has overhanging its face isn't moved in" {
+  text = json.encode(design_of([jet])).replace(`"right":400`, `"right":500`)
+  var design = json.decode<Design>(text)
+  _ = add_mirror_image(edit design, copy design.items[0], :y)
+  expect design.items.map(it => it.spot.right) == [500, -500]
+}
+
+test "an image is checked at a mirrored angle that isn't listed, and no other item is" {
+  var design = design_of([Item { ..jet, way: :ticked, operates: [:deployed(0)] }])
+  design.add_angle(150)
+  before = copy design
+  _ = add_mirror_image(edit design, before.items[0], :z)
+  expect design.angles == before.angles and design.items[0] == before.items[0]
+  expect findings_of(design).flat_map(it => it.cases.map(case => {
+    "{it.source.name}, {it.obstacle.label()}, {case.phase.label()}"
+  })) == ["Jet, +Y wing, Deployed 150°", "Jet mirror, +Y wing, Deployed 30°"]
 }
