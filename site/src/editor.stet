@@ -5,6 +5,7 @@ import widgets/toasts
 import ./model/findings { Finding, find_all }
 import ./model/design { Design, Refusal, max_angles, max_items }
 import ./model/item { Item, Kind }
+import ./model/mirror { Axis, add_mirror_image }
 import ./model/names { has_namesake, typed_name }
 import ./model/prospects { new_item }
 import ./model/sample { sample_design }
@@ -119,6 +120,14 @@ pub fn open(other: Design) -> Bool {
 pub fn add_item(kind: Kind) {
   added = new_item(@saved.value, kind)
   if change(it => it.add(added)) { select(added.id) }
+}
+
+pub fn mirror_item(id: u32, axis: Axis) -> Bool {
+  original = @saved.value.item(id) else return false
+  var added = id
+  if not change(it => added = add_mirror_image(edit it, original, axis)) { return false }
+  select(added)
+  true
 }
 
 pub fn rename(id: u32, typed: Str) {

@@ -30,7 +30,7 @@ fn guard_by(tab: BrowserTab, degrees: Int) {
 pub fn keep_outs_of(tab: BrowserTab) -> List<Text> { tab.texts(css(".keep-outs button")) }
 
 // The wing positions and runs in each of the conflict table's rows that starts with these words.
-fn cases_of(tab: BrowserTab, start: Str) -> List<Text> {
+pub fn cases_of(tab: BrowserTab, start: Str) -> List<Text> {
   tab.texts(css("tbody tr")).filter_map(row => Text(try row.strip_prefix("{start} ")))
 }
 
@@ -102,7 +102,7 @@ test "another item blocks a cone all the way round, and keep-outs join up but le
   expect keep_outs_of(tab) == ["0° to 20°", "170° to 179°"]
 }
 
-fn ticks(tab: BrowserTab) -> List<Bool> {
+pub fn ticks(tab: BrowserTab) -> List<Bool> {
   ["Folded", "Deployed 0°", "Deployed 45°", "Deployed 90°", "Deployed 135°"].map(
     label => tab.is_checked(role(:checkbox, label))
   )

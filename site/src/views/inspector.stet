@@ -3,6 +3,7 @@ import icons { Icon }
 import ../editor { change_item }
 import ../model/body { Face }
 import ../model/item { Item }
+import ../model/mirror { Axis }
 import ./aim_dial { AimDial }
 import ./duty { Duty }
 import ./field { NumberField }
@@ -39,12 +40,28 @@ view Details(item: Item) {
         <Icon name={icons.trash_2}/>
       </button>
     </div>
+    <MirrorButtons item={item}/>
   </section>
   if item.has_cone() {
     <Pointing item={item}/>
     <Duty item={item}/>
   }
   <Placing item={item}/>
+}
+
+view MirrorButtons(item: Item) {
+  <div class="fields" role="group" aria-label="Add a mirror image">
+    for axis in Axis.all {
+      // The image gets new buttons, so the focus has to be passed on to the same one of those.
+      <button
+        id="mirror-{axis.name}"
+        class="small"
+        on.click={if editor.mirror_item(item.id, axis) { Window.focus("mirror-{axis.name}") }}
+      >
+        "Mirror {axis.label}"
+      </button>
+    }
+  </div>
 }
 
 view Pointing(item: Item) {
