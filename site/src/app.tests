@@ -37,6 +37,14 @@ test "the help says what's checked as the wings turn, and what isn't" {
   }
 }
 
+test "the help explains the Mirror buttons" {
+  tab = open_tab("/")
+  tab.click("Help")
+  for words in ["“Mirror X”, “Mirror Y” and “Mirror Z”", "changes sign", "into 180 − a"] {
+    expect tab.has_text(role(:dialog), words)
+  }
+}
+
 test "a cone that's off everywhere is pointed out" {
   tab = open_tab("/")
   expect tab.count(css(".badge")) == 0

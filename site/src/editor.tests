@@ -18,7 +18,16 @@ test "a tab that missed another's save doesn't erase it" {
   expect (tab.stored(:local, "satellite") else "").contains("Their scope")
 }
 
-type Way = typing | nudging | dragging | adding | removing | starting_afresh | undoing | redoing
+type Way =
+  | typing
+  | nudging
+  | dragging
+  | adding
+  | mirroring
+  | removing
+  | starting_afresh
+  | undoing
+  | redoing
 
 test "no way of changing the design replaces one that this tab hasn't shown" {
   set_time_limit(5m)
@@ -31,6 +40,7 @@ test "no way of changing the design replaces one that this tab hasn't shown" {
     :nudging => tab.press_in("Radiator on −X", "up")
     :dragging => tab.drag(css(".kind-radiator .shape"), css(".kind-instrument .shape"))
     :adding => tab.click("Add Box")
+    :mirroring => tab.click("Mirror Y")
     :removing => tab.click("Remove")
     :starting_afresh => for label in ["File", "Start with an empty body", "Replace"] {
       tab.click(label)

@@ -39,7 +39,7 @@ const camera = "Star camera A +X view blocked by Downlink dish +Z"
 
 fn tallies(tab: BrowserTab) -> List<Text> { tab.texts(css(".tally")) }
 
-fn list_angle(tab: BrowserTab, angle: Str) {
+pub fn list_angle(tab: BrowserTab, angle: Str) {
   tab.click(role(:button, "Body and wings"))
   enter(tab, "New angle", angle)
   tab.click("Done")

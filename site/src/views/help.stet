@@ -48,6 +48,14 @@ pub view Help(on.close) {
         "force."
       </p>
       <p>
+        <b>"Mirror. "</b>
+        "“Mirror X”, “Mirror Y” and “Mirror Z” add the selected item's mirror image, in which that "
+        "body coordinate changes sign, even if it makes a conflict. X and Z turn each tick and "
+        "keep-out at an angle of a into 180 − a, and 0° stays 0°. Y changes no angle. A tick that "
+        "lands on an angle that isn't listed is still checked. The image doesn't follow the "
+        "original afterward, and is refused if its foot would be the original's own."
+      </p>
+      <p>
         <b>"Read. "</b>
         "“Turning 51° to 129° by 6.1°” is a run of degrees at which the obstacle is in the cone, with "
         "its greatest depth. Press it to see its deepest degree. The “Turning” column of “Every "

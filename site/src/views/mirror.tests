@@ -4,7 +4,7 @@ import ../model/blockages { jet }
 import ../model/design { design_of }
 import ../model/sample { sample_design }
 import ./conflict_table { open_on }
-import ./duty { cases_of, keep_out, keep_outs_of, ticks }
+import ./duty { cases_of, keep_out, keep_outs_of, list_angle, ticks }
 import ./field { said }
 import ./inspector { enter, verdict }
 
@@ -145,4 +145,52 @@ test "a box's image is added even though the two collide" {
   expect tab.texts(css("tbody tr")) == [
     "Box 1 +Z collides with Box 1 mirror +Z Folded Deployed 0° Deployed 45° Deployed 90° Deployed 135°",
   ]
+}
+
+test "a mirrored angle that isn't listed is shown and checked, even from ticks that were set aside" {
+  set_time_limit(120s)
+  tab = open_on(design_of([jet]))
+  list_angle(tab, "30")
+  tab.focus("Jet on +X")
+  tab.click("Mirror X")
+  expect not tab.is_visible("Deployed 150°")
+  tab.click("At the ticked angles")
+  expect tab.is_checked(role(:checkbox, "Deployed 150°"))
+  expect not tab.is_checked(role(:checkbox, "Deployed 30°"))
+  expect tab.texts(css(".inspector .outcome"))
+    == ["Clear", "Clear", "Off", "Clear", "Clear", "Clear", "Clear"]
+}
+
+test "the keyboard alone makes a set of four, and the focus stays on the button" {
+  set_time_limit(120s)
+  tab = open_on(design_of([jet]))
+  tab.press_in("Jet on +X", "enter")
+  for key in ["tab", "tab", "enter"] { tab.press(key) }
+  expect tab.is_focused("Mirror X") and place_of(tab) == ["Jet mirror", "minus_x", "-400", "250"]
+  for key in ["tab", "space", "shift+tab", "enter"] { tab.press(key) }
+  expect tab.is_focused("Mirror X") and place_of(tab)[1..] == ["plus_x", "-400", "250"]
+  expect tab.count(css(".piece")) == 4
+  tab.press("ctrl+z")
+  expect tab.count(css(".piece")) == 3
+}
+
+test "on a phone, a tap mirrors the item with the entry that was being typed" {
+  set_time_limit(120s)
+  tab = open_tab("/")
+  tab.resize(360, 800)
+  tab.type("Tilt", "20")
+  tab.tap("Mirror Z")
+  expect place_of(tab) == ["Star camera A mirror", "plus_x", "-220", "-300"]
+  expect aim_of(tab) == ["20", "180"] and not tab.overflows_horizontally(css("html"))
+}
+
+test "two tabs that each mirror the same item keep both images" {
+  set_time_limit(120s)
+  tab = open_on(design_of([jet]))
+  other = open_tab("/")
+  tab.click("Mirror Y")
+  other.click("Mirror Z")
+  expect place_of(tab) == ["Jet mirror", "plus_x", "-400", "250"]
+  expect place_of(other) == ["Jet mirror 2", "plus_x", "400", "-250"]
+  for it in [tab, other] { expect it.count(css(".piece")) == 3 }
 }
