@@ -50,7 +50,7 @@ view Details(item: Item) {
 }
 
 view MirrorButtons(item: Item) {
-  <div class="fields" role="group" aria-label="Add a mirror image">
+  <div class="fields mirrors" role="group" aria-label="Add a mirror image">
     for axis in Axis.all {
       // The image gets new buttons, so the focus has to be passed on to the same one of those.
       <button
