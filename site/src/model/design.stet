@@ -80,6 +80,8 @@ pub fn Design.item(self, id: u32) -> Item? {
 }
 
 pub fn Design.unused_id(self) -> u32 {
+  claim not @has_id(result)
+
   var id: u32 = 1
   while @items.any(item => item.id == id) { id += 1 }
   id

@@ -4,6 +4,7 @@ import ./design { Design, Refusal, max_items }
 import ./item { Aim, Azimuth, Item }
 import ./keep_outs { KeepOuts }
 import ./names { mirror_name }
+import ./parts { Part }
 import ./wings { Pose, WingAngle }
 
 // The coordinate that changes sign, and the face that it points out of.
@@ -43,7 +44,10 @@ pub fn add_mirror_image(edit design: Design, original: Item, axis: Axis) -> u32 
   image = axis.mirror_item(original)
   if image.spot == original.spot { fail Refusal.same_foot }
   id = design.unused_id()
-  design.add_unfitted(Item { ..image, id, name: mirror_name(design, id, original.name) })
+  name = mirror_name(design, id, original.name)
+  prove every part in [Part.body, :wing(:plus_y), :wing(:minus_y)] { part.label() != name }
+  prove every other in design.items { Part.equipment(other).label() != name }
+  design.add_unfitted(Item { ..image, id, name })
   id
 }
 

@@ -2,7 +2,7 @@
 import unicode
 import ./design { Design }
 import ./item { Name, max_name_length }
-import ./parts { parts_of }
+import ./parts { Part, is_part_of, parts_of }
 
 // What was typed, with single spaces between its words. It's none if it's too long or invisible.
 pub fn typed_name(typed: Str) -> Name? {
@@ -24,6 +24,12 @@ pub fn shared_name(design: Design) -> Text? {
 
 // A name for the image with this id, which reads like no other part's.
 pub fn mirror_name(design: Design, id: u32, original: Name) -> Name {
+  claim every part: Part {
+    if is_part_of(design, part) and not part.is_item(id) {
+      as_read(part.label()) != as_read(result)
+    }
+  }
+
   var number = 1
   loop {
     ending = if number == 1 { " mirror" } else { " mirror {number}" }
