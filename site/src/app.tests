@@ -3,6 +3,7 @@ import test_tabs { css, open_tab, role, wait }
 import ./model/body { Face, Spot }
 import ./model/design { Design, max_items }
 import ./model/item { Aim, Item, Kind }
+import ./model/mirror { add_mirror_image }
 import ./model/wings { Wings }
 
 with test_tabs
@@ -116,4 +117,26 @@ test "the largest design can be edited with every item operating through the who
   tab.store(:local, "satellite", json.encode(turning))
   for _ in 0..10 { tab.press_in("Item 0 on +X", "up") }
   expect tab.value("Up") == "-280"
+}
+
+test "the largest design can be made by mirroring, with no mirrored angle listed" {
+  set_time_limit(5m)
+  var half = largest_design()
+  for it in copy half.items[20..] { half.remove(it.id) }
+  for i, angle in copy half.angles {
+    half.remove_angle(angle)
+    half.add_angle(1 + i)
+  }
+
+  for it in copy half.items[1..] {
+    _ = add_mirror_image(edit half, it, if it.spot.up == 0 { :x } else { :z })
+  }
+
+  tab = open_tab("/")
+  tab.store(:local, "satellite", json.encode(half))
+  tab.focus("Item 0 on +X")
+  tab.click("Mirror X")
+  expect tab.count(css(".piece")) == max_items and tab.count(css(".pose")) == 25
+  for _ in 0..10 { tab.press_in("Item 0 mirror on −X", "up") }
+  expect (tab.value("Right"), tab.value("Up")) == ("380", "-280")
 }
