@@ -55,10 +55,11 @@ It opens on a sample that has three conflicts to mend.
 - A cone's status is "off" just where its item doesn't operate. Elsewhere it's "blocked" if another part is in it, and "clear" if none is. That goes for each degree of the strip too. Its "Turning" is "off" just for the first way, and otherwise "blocked" just if some degree is.
 - Keep-outs are in rising order, never overlap or adjoin, and leave at least one degree. Adding one adds just the degrees from From to To, removing one frees just its own, and neither changes anything else. The rows of the keep-outs table cover just the degrees at which an item in the second way is off.
 - "Keep out of the wings" adds just the degrees that are within the guard of one at which the geometry puts a deployed wing in the cone, and changes nothing else. No deployed wing is then in that cone where it operates. It's refused just when it would add nothing or leave nothing.
+- A mirror image's foot is the original's with the sign of that one coordinate changed, and so is the direction in which it leans, in whole degrees. It has the same kind, sizes, tilt, half-angle, reach, way and Folded tick, and just the mirrored ticks and keep-outs. Each deployed angle at which it operates is checked, listed or not. It comes last, and the other items, the body, the wings and the angles stay as they were. It's refused just when its foot would be the original's own or there are 40 items, and so never for its name.
 - Adding, changing or removing an item leaves the other items, the body, the wings and the angles as they were. Resizing the body changes nothing about an item but its spot, and resizing the wings changes nothing else.
-- An item's spot is always on its face. An edit puts it at the nearest one where its footprint fits, and centers it along a side that's too short.
+- An item's spot is always on its face. Adding an item, changing it or resizing the body puts it at the nearest one where its footprint fits, and centers it along a side that's too short. Mirroring doesn't.
 - An item is ticked at a new wing angle just if it was ticked at some deployed angle. Adding or removing an angle changes nothing else, including the other ticks, the keep-outs, and where an item in the second way operates.
-- A design refuses an edit just when a name, an id or an angle is taken, a limit is reached, it would remove the last angle, or a keep-out would add nothing or leave nothing. It then changes nothing.
+- A design refuses any other edit just when a name, an id or an angle is taken, a limit is reached, it would remove the last angle, or a keep-out would add nothing or leave nothing. It then changes nothing.
 - Each item has one row of mounting coordinates, with its name, its face and exactly the X, Y and Z of its spot.
 
 **Checked as the page runs:** a saved design or a file is refused unless its numbers are in range, its names, ids and angles are distinct, each spot is on its face, and each item's keep-outs are in order, apart and leave a degree. The turned wings are kept between edits, and each use checks that they were built for the design's sizes.
@@ -66,8 +67,9 @@ It opens on a sample that has three conflicts to mend.
 **Only tested:**
 
 - Where each part and cone is built. Random satellites are compared with ones built by other formulas, with their wings and their cones at every whole degree, and an obstruction is worked out by hand for all 30 pairs of different faces. Rules 1, 2, 4 and 6 rest on these tests as well as on the proof.
+- That a mirror image's axis, which is worked out in floating point from its tilt and its lean, is the original's with one sign changed. That's tried on every face at every azimuth, so rule 8 rests on it as well as on the proof. The corners of random items and their images are compared too, and those of the wings at every degree and its image.
 - Whether two shapes meet, and at what angle, which is worked out in floating point. It's compared with a slow search for a point in both, on boxes, drums and horns, and on cones from discs and rectangles. Those are drawn at any angle, and at round numbers that make them level or touching.
-- The green hints, the place of a new item, the order and wording of runs, which degree a pressed run shows, the order of the keep-outs table, whether two names read alike, the axes and half-angles in the mounting table, the rounding of depths, and writing rows out as CSV.
+- The green hints, the place of a new item, the wording of an image's name, the order and wording of runs, which degree a pressed run shows, the order of the keep-outs table, whether two names read alike, the axes and half-angles in the mounting table, the rounding of depths, and writing rows out as CSV.
 - Rule 7, by the sample as the last release saved it. As a one-off, 2,000 random designs that it saved gave the same conflicts CSV in both.
 - All that the page shows and does, including which design and edits it passes to the proved code. That includes rule 5, for which each answer is tried with each way of replacing a design. Tests switch ways, try each number field at both ends of its range and beyond, and read back the tables, the strip, the model's axes, its red patches and the wings that each conflict's button shows. They try interrupted drags, bad entries, bad files, touch, the keyboard alone and two tabs at once.
 
@@ -78,7 +80,7 @@ It opens on a sample that has three conflicts to mend.
 - **A cone** starts from the whole of the head's front, which is a disc or a rectangle. Its half-angle is 1° to 85°. A view has no end, and exhaust stops at its reach. Every part in a cone is reported, even one that's behind another. Touching doesn't count, and cones may cross each other.
 - **The wings** are on the Y faces. Folded, they stand 80 mm off them. Deployed, they turn together about Y. The listed angles are checked, along with any other that a file or a mirror has ticked for an item in the first way. Between them, collisions with the wings are checked, booms included, and so are the cones that operate through the whole turn. A new angle starts ticked for each item that's ticked at some deployed angle.
 - **Ticks that are set aside** follow the list of angles as the others do. A new item has them all ticked.
-- **A mirrored angle that isn't listed,** such as 150° for 30°, is ticked for the image and isn't added to the list, since that would tick it for the other items too. It's shown and checked after the listed ones, for as long as an item in the first way is ticked there.
+- **A mirrored angle that isn't listed,** such as 150° for 30°, is ticked for the image and isn't added to the list, since that would tick it for the other items too. It's shown and checked after the listed ones, for as long as an item in the first way is ticked there, so unticking the last takes it away.
 - **An image's name** gets a number if it would read like another part's, as in "Jet mirror 2". The original's name is cut short if the whole wouldn't fit in 24 characters, but never in the middle of the word "mirror". So the image of "Trim thruster mirror" is "Trim thruster mirror 2".
 - **An image's spot** is never moved to fit. If a file has the original overhanging its face, the image overhangs too, until it's edited.
 - **The guard** isn't part of the design. It stays as it was typed from one item to the next, until a reload. A keep-out that's typed and adds nothing is answered as "Keep out of the wings" is, and isn't a step to undo.
@@ -88,7 +90,7 @@ It opens on a sample that has three conflicts to mend.
 - **"Untouched"** means the same as the sample or the empty body, however it got that way. While the sample stands in for a saved design that can't be read, the page does ask, and the file that it saves is the unreadable one. If another tab edits the design while the question is open, the answer is about the design as it then is.
 - **Names** that differ only in their spaces, in invisible characters, in how an accent is encoded or by a hyphen for a minus sign can't be typed. A file that has two such opens with a warning.
 - **Green hints** are tried at the middle of each patch, so go by the table near their edges.
-- **Limits.** A design has up to 40 items and 12 deployed angles. At that size, by `stet profile`, an arrow key's move takes about 140 ms to check and draw, and about 200 with all 40 in the wings' way. A drag takes about 180 ms a frame, with all 40 operating through the whole turn or none, since only the moved item's cone is tried against the turning wings again. That rises to about 350 if each has 90 keep-outs, or if each has the widest cone and the wings have six panels. Changing the size of the body or the wings tries all 40 again, which takes 0.4 to 0.8 seconds.
+- **Limits.** A design has up to 40 items and 12 deployed angles. At that size, by `stet profile`, an arrow key's move takes about 140 ms to check and draw, and about 200 with all 40 in the wings' way. A drag takes about 180 ms a frame, with all 40 operating through the whole turn or none, since only the moved item's cone is tried against the turning wings again. That rises to about 350 if each has 90 keep-outs, or if each has the widest cone and the wings have six panels. Changing the size of the body or the wings tries all 40 again, which takes 0.4 to 0.8 seconds. Mirroring the 40th item takes about 0.6 seconds where the images bring in 12 more angles, and a move then takes about 180 ms.
 
 ## The code
 
