@@ -44,32 +44,47 @@ It opens on a sample that has three conflicts to mend.
 8. A mirror image's foot and axis are the original's, with the sign of that one coordinate changed.
 9. Adding a mirror image leaves the original and every other item as they were.
 
-**Proved,** for every design, of calls that return. The proofs take the geometry's word for whether a part is in a cone or collides with another, and for how deep it is.
+**Proved,** for every design. The proofs take the geometry's word for whether a part is in a cone or collides with another, and for how deep it is. They don't cover what the page draws, and don't rule out a crash or a hang. A *run* is an unbroken stretch of whole degrees, as in "Turning 65° to 70°".
 
-- An obstruction is found just when the item operates in that wing position or at that whole degree, and the geometry puts the part in its cone. No other item is left out, on any face, and nor is either wing, the body, or a position or a degree at which the item operates.
-- A whole degree is in a run for a cone and a part just when the item operates through the whole turn, the degree isn't kept out, and the geometry puts the part in the cone. So an item that operates at its ticked angles has no such runs. Each run is as long as it can be, and its depth is the greatest at any of its degrees. What's remembered of a cone from one edit to the next can't change an answer.
-- A collision is found just when the geometry says that an item overlaps another, a wing or the body. No pair or wing position is left out, or found twice.
-- A whole degree is in a run for an item and a wing just when the geometry says that they overlap at that angle. Each run is as long as it can be, and none is found twice.
-- Each of those reaches the findings that the tables are drawn from once, with its own two parts, problem, wing position or run, and depth, and nothing else does. Each has one row for the conflicts CSV, which names its parts, its problem and its position or run. No two parts have exactly the same name, and nor do two wing positions or runs.
-- A wing position's count is the number of conflicts in it, leaving out runs. There are no findings just when there's no conflict, so there's one whenever a wing strikes an item.
-- A cone's status is "off" just where its item doesn't operate. Elsewhere it's "blocked" if another part is in it, and "clear" if none is. That goes for each degree of the strip too. Its "Turning" is "off" just for the first way, and otherwise "blocked" just if some degree is.
-- Keep-outs are in rising order, never overlap or adjoin, and leave at least one degree. Adding one adds just the degrees from From to To, removing one frees just its own, and neither changes anything else. The rows of the keep-outs table cover just the degrees at which an item in the second way is off.
-- "Keep out of the wings" adds just the degrees that are within the guard of one at which the geometry puts a deployed wing in the cone, and changes nothing else. No deployed wing is then in that cone where it operates. It's refused just when it would add nothing or leave nothing.
-- A mirror image's foot is the original's with the sign of that one coordinate changed, and so is the direction in which it leans, in whole degrees. It has the same kind, sizes, tilt, half-angle, reach, way and Folded tick, and just the mirrored ticks and keep-outs. Each deployed angle at which it operates is checked, listed or not. It comes last, and the other items, the body, the wings and the angles stay as they were. It's refused just when its foot would be the original's own or there are 40 items, and so never for its name.
+Conflicts:
+
+- An obstruction is found just when the item operates in that wing position and the part is in its cone. No part is left out, whether it's an item on any face, a wing or the body. Nor is any position or whole degree at which the item operates.
+- A cone's runs have just the degrees at which its item operates and the part is in it. An item that operates at its ticked angles has none. What's remembered of a cone from one edit to the next can't change an answer.
+- A collision is found just when an item overlaps another, a wing or the body. No pair or wing position is left out. A collision's runs have just the degrees at which the wing overlaps the item.
+- Each run is as long as it can be. The depth that's worked out for a cone's run is the greatest at any of its degrees. Passing it on to the tables and the CSV is only tested.
+- Each obstruction, collision and run is reported once, with its own two parts, its problem and its wing position or degrees, and nothing else is reported. That goes for the rows of the conflicts CSV too. No two parts have exactly the same name, and nor do two wing positions or runs.
+- The report is empty just when there's no conflict, so never when a wing strikes an item at a whole degree. A wing position's count is the number of conflicts in it, leaving out runs.
+- A cone is "Off" just where its item doesn't operate. Elsewhere it's "Blocked" if another part is in it, and "Clear" if none is. That goes for each degree of the strip too.
+- In the "Turning" column, a cone is "Off" just if its item operates at its ticked angles. Otherwise it's "Blocked" just if it's blocked at some degree.
+
+Keep-outs:
+
+- An item's keep-outs are in rising order, never overlap or adjoin, and leave at least one degree. Adding one adds just the degrees from From to To, removing one frees just its own, and neither changes anything else.
+- The keep-outs table covers just the degrees at which an item that operates through the whole turn is off.
+- "Keep out of the wings" adds just the degrees at which a deployed wing would be in the cone, and the guard on either side, and changes nothing else. No deployed wing is then in that cone where it operates. It's refused just when it would add nothing or leave nothing.
+
+Mirror images:
+
+- An image's foot is the original's with the sign of that one coordinate changed, and so is the direction in which it leans. The axis that's worked out from that is only tested.
+- It has the original's kind, sizes, tilt, half-angle, reach, way of operating and Folded tick, and just the mirrored ticks and keep-outs. Each deployed angle at which it operates is checked, listed or not.
+- It comes last, and the other items, the body, the wings and the listed angles stay as they were. It's refused just when its foot would be the original's own or there are 40 items, and so never for its name.
+
+Other edits, and mounting:
+
 - Adding, changing or removing an item leaves the other items, the body, the wings and the angles as they were. Resizing the body changes nothing about an item but its spot, and resizing the wings changes nothing else.
-- An item's spot is always on its face. Adding an item, changing it or resizing the body puts it at the nearest one where its footprint fits, and centers it along a side that's too short. Mirroring doesn't.
-- An item is ticked at a new wing angle just if it was ticked at some deployed angle. Adding or removing an angle changes nothing else, including the other ticks, the keep-outs, and where an item in the second way operates.
-- A design refuses any other edit just when a name, an id or an angle is taken, a limit is reached, it would remove the last angle, or a keep-out would add nothing or leave nothing. It then changes nothing.
-- Each item has one row of mounting coordinates, with its name, its face and exactly the X, Y and Z of its spot.
+- An item's foot is always on its face. Adding an item, changing it or resizing the body moves it to the nearest spot where its footprint fits, or centers it along a side that's too short. Mirroring doesn't. Working out the footprint is only tested. It ignores the tilt, so a tilted head can overhang.
+- An item is ticked at a new wing angle just if it was ticked at some deployed angle. Removing an angle takes away the ticks at it, which is only tested. Neither changes anything else, including the other ticks and the keep-outs.
+- These edits, and adding a keep-out, are refused just when a name, an id or an angle is taken, a limit is reached, the last angle would go, or a keep-out would add nothing or leave nothing. Nothing then changes.
+- Each item has one row of mounting coordinates, with its name, its face and exactly the X, Y and Z of its foot.
 
-**Checked as the page runs:** a saved design or a file is refused unless its numbers are in range, its names, ids and angles are distinct, each spot is on its face, and each item's keep-outs are in order, apart and leave a degree. The turned wings are kept between edits, and each use checks that they were built for the design's sizes.
+**Checked as the page runs:** a saved design or a file is refused unless its numbers are in range, its names and ids are distinct, its angles are in rising order, each foot is on its face, and each item's keep-outs are in order, apart and leave a degree. A field that's misspelled in a file is ignored, so an item's aim, ticks or way of operating can silently take its default. The turned wings are kept between edits, and each use checks that they were built for the design's sizes.
 
 **Only tested:**
 
 - Where each part and cone is built. Random satellites are compared with ones built by other formulas, with their wings and their cones at every whole degree, and an obstruction is worked out by hand for all 30 pairs of different faces. Rules 1, 2, 4 and 6 rest on these tests as well as on the proof.
 - That a mirror image's axis, which is worked out in floating point from its tilt and its lean, is the original's with one sign changed. That's tried on every face at every azimuth, so rule 8 rests on it as well as on the proof. The corners of random items and their images are compared too, and those of the wings at every degree and its image.
 - Whether two shapes meet, and at what angle, which is worked out in floating point. It's compared with a slow search for a point in both, on boxes, drums and horns, and on cones from discs and rectangles. Those are drawn at any angle, and at round numbers that make them level or touching.
-- The green hints, the place of a new item, the wording of an image's name, the order and wording of runs, which degree a pressed run shows, the order of the keep-outs table, whether two names read alike, the axes and half-angles in the mounting table, the rounding of depths, and writing rows out as CSV.
+- The green hints, the place of a new item, the wording of an image's name, the order and wording of runs, which degree a pressed run shows, the order of the keep-outs table, whether two names read alike, the axes and half-angles in the mounting table, which depth is shown for each conflict and how it's rounded, and writing rows out as CSV.
 - Rule 7, by the sample as the last release saved it. As a one-off, 2,000 random designs that it saved gave the same conflicts CSV in both.
 - All that the page shows and does, including which design and edits it passes to the proved code. That includes rule 5, for which each answer is tried with each way of replacing a design. Tests switch ways, try each number field at both ends of its range and beyond, and read back the tables, the strip, the model's axes, its red patches and the wings that each conflict's button shows. They try interrupted drags, bad entries, bad files, touch, the keyboard alone and two tabs at once.
 
