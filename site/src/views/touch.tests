@@ -1,0 +1,87 @@
+// Taps, pinches and drags by finger.
+import test_tabs { BrowserTab, css, open_tab, wait }
+import ./inspector { verdict }
+
+with test_tabs
+
+const sheet = css("#net")
+
+// Points of the sample's sheet, in the drawing's own units.
+const camera_b = (346.2, 373.0)
+const beacon = (83.2, 417.2)
+const radiator = (688.0, 305.8)
+const telescope = (352.0, 63.9)
+const bare = (560.0, 380.0)
+
+fn open_phone() -> BrowserTab {
+  tab = open_tab("/")
+  tab.resize(390, 800)
+  tab
+}
+
+fn touch(tab: BrowserTab, at: (F64, F64), finger: Int = 1) {
+  tab.finger_down(sheet, at.0, at.1, finger: finger)
+}
+
+// Slides a finger to so many screen pixels across and down from a point of the sheet.
+fn slide(tab: BrowserTab, from: (F64, F64), across: F64, down: F64, finger: Int = 1) {
+  pixel = 800.0 / tab.bounding_box(sheet).width
+  tab.finger_move(sheet, from.0 + across * pixel, from.1 + down * pixel, finger: finger)
+}
+
+fn zoom_in(tab: BrowserTab) {
+  tab.click(css(".panel.sheet [aria-label='Zoom in']"))
+  wait(1s)
+}
+
+fn place_of(tab: BrowserTab) -> List<Text> { ["Name", "Right", "Up"].map(it => tab.value(it)) }
+
+// Whether the sample is shown, with nothing saved and nothing to undo.
+fn is_untouched(tab: BrowserTab) -> Bool {
+  tab.stored(:local, "satellite") is none
+    and tab.is_disabled("Undo")
+    and verdict(tab) == "3 conflicts"
+}
+
+test "on a phone, a tap that slips 7 pixels only selects, zoomed in or not" {
+  set_time_limit(120s)
+  tab = open_phone()
+  is_zoomed = each(false, true)
+  if is_zoomed { zoom_in(tab) }
+  touch(tab, camera_b)
+  slide(tab, camera_b, 7.0, 0.0)
+  tab.finger_up()
+  expect place_of(tab) == ["Star camera B", "220", "-250"]
+
+  // This pans the beacon into sight.
+  if is_zoomed {
+    touch(tab, (230.0, 350.0))
+    slide(tab, (230.0, 350.0), 170.0, 0.0)
+    tab.finger_up()
+  }
+
+  touch(tab, beacon)
+  slide(tab, beacon, 0.0, 7.0)
+  tab.finger_up()
+  expect place_of(tab) == ["Launch beacon", "-150", "-480"] and is_untouched(tab)
+}
+
+test "on a phone, a finger drags an item to another face, as one step to undo" {
+  tab = open_phone()
+  touch(tab, telescope)
+  tab.finger_move(sheet, 265.6, 344.2)
+  tab.finger_up()
+  expect tab.is_visible("Telescope on +X") and place_of(tab) == ["Telescope", "-200", "-100"]
+  tab.click("Undo")
+  expect tab.is_visible("Telescope on +Z") and tab.is_disabled("Undo")
+}
+
+test "a pinch that starts on an item leaves it where it was, whichever finger lifts first" {
+  tab = open_phone()
+  touch(tab, radiator)
+  touch(tab, bare, finger: 2)
+  slide(tab, radiator, 26.0, -15.0)
+  slide(tab, bare, -26.0, 15.0, finger: 2)
+  for finger in each([1, 2], [2, 1]) { tab.finger_up(finger: finger) }
+  expect place_of(tab) == ["Radiator", "0", "100"] and is_untouched(tab)
+}
