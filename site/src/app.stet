@@ -1,8 +1,10 @@
+import browser
 import extra/zoomable { Zoomable }
 import widgets/shortcuts
 import widgets/toasts
 import widgets/tooltips
 import ./commands
+import ./editor
 import ./views/file_menu { UnreadableWarning }
 import ./views/inspector { Inspector }
 import ./views/model { Model }
@@ -17,6 +19,8 @@ view Page() {
 
   <div
     class="app dark"
+    // This captures, since an item keeps its presses from the elements round it.
+    on.mount={document.on_pointerdown(press => editor.note_press(press.is_primary), capture: true)}
     on.keydown={if @listener.press(event, commands.available) is some(id) { commands.run(id) }}
   >
     <TopBar/>

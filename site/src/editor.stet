@@ -21,6 +21,7 @@ live saved = storage.slot(storage_key, sample_design(), on.outside_change: forge
 
 // The design as a drag has it so far. It's neither saved nor a step to undo until the drag ends.
 var draft: Design? = none
+var is_pinching = false
 var history = History<Design>.new()
 
 pub live design = @draft else @saved.value
@@ -180,7 +181,16 @@ fn explain(refusal: Refusal) -> Text {
   }
 }
 
-pub fn begin_drag() { @draft = @design }
+// Hears of each pointer that comes down anywhere on the page. A second finger makes a pinch, which
+// takes back the first one's drag, and starts none of its own.
+pub fn note_press(is_first: Bool) {
+  @is_pinching = not is_first
+  if @is_pinching { cancel_drag() }
+}
+
+pub fn begin_drag() {
+  if not @is_pinching { @draft = @design }
+}
 
 // This does nothing once the drag has been canceled, though the pointer may still be down.
 pub fn drag_item(id: u32, make: fn(edit Item)) {

@@ -11,8 +11,11 @@ import ../model/wings { boom_width }
 import ./field { finish_entry }
 import ./inspector
 
-// A pointer that moves less than this has only clicked, and the item stays where it is.
+// A pointer that moves less than this on the sheet has only clicked, and the item stays put.
 const click_slack = 4.0
+
+// A finger or a pen slips as it taps, by up to this many pixels of the screen.
+const tap_slack = 8.0
 
 live layout = Sheet(editor.design.body)
 live clear_cells = hints.clear_spots.map(spot => @layout.cell_round(spot)).join("")
@@ -21,13 +24,29 @@ live clear_cells = hints.clear_spots.map(spot => @layout.cell_round(spot)).join(
 live largest_first = editor.design.items.sorted_by(it => -it.footprint().0 * it.footprint().1)
 
 // The pointer that's dragging an item, and how far the item's center is from it.
-data Grip { pointer: Int, item: u32, start: Point, offset: Point, has_moved: Bool = false }
+data Grip {
+  pointer: Int,
+  item: u32,
+  start: Point,
+  start_on_screen: Point,
+  offset: Point,
+  has_moved: Bool = false,
+}
 
 var grip: Grip? = none
 
 fn point_under(event: PointerEvent) -> Point {
   box = page.rect("#net") else panic("the event came from inside it")
   vec2(event.client_x - box.x, event.client_y - box.y) * (sheet_width / box.width)
+}
+
+fn on_screen(event: PointerEvent) -> Point { vec2(event.client_x, event.client_y) }
+
+fn Grip.has_left_start(self, event: PointerEvent) -> Bool {
+  // The rounding keeps a slip of just the slack from coming out a hair over.
+  pixels = (on_screen(event) - @start_on_screen).length().round_to(1)
+  if (event.touch or event.pen) and pixels <= tap_slack { return false }
+  (point_under(event) - @start).length() >= click_slack
 }
 
 action pick_up(id: u32, event: PointerEvent) {
@@ -39,7 +58,8 @@ action pick_up(id: u32, event: PointerEvent) {
   await finish_entry()
   spot = editor.design.item(id)?.spot else return
   start = point_under(event)
-  @grip = Grip { pointer: event.id, item: id, start, offset: @layout.point_of(spot) - start }
+  offset = @layout.point_of(spot) - start
+  @grip = Grip { pointer: event.id, item: id, start, start_on_screen: on_screen(event), offset }
 
   editor.select(id)
   editor.begin_drag()
@@ -47,11 +67,10 @@ action pick_up(id: u32, event: PointerEvent) {
 
 fn carry(event: PointerEvent) {
   held = @grip else return
-  point = point_under(event)
   if held.pointer != event.id { return }
-  if not held.has_moved and (point - held.start).length() < click_slack { return }
+  if not held.has_moved and not held.has_left_start(event) { return }
   @grip = Grip { ..held, has_moved: true }
-  spot = @layout.spot_near(point + held.offset)
+  spot = @layout.spot_near(point_under(event) + held.offset)
   editor.drag_item(held.item, it => it.spot = spot)
 }
 
