@@ -1,4 +1,5 @@
 import test_tabs { BrowserTab, css, open_tab, role }
+import ./views/duty { keep_outs_of }
 import ./views/inspector { enter, verdict }
 
 with test_tabs
@@ -43,4 +44,103 @@ test "Ctrl+Z in one field takes back a tick, and not another field's entry" {
   expect not tab.is_checked(role(:checkbox, "Folded")) and tab.value("Right") == "-100"
   tab.reload()
   expect not tab.is_checked(role(:checkbox, "Folded")) and tab.value("Right") == "-100"
+}
+
+fn saved(tab: BrowserTab) -> Text? { tab.stored(:local, "satellite") }
+
+test "in every field, Ctrl+Z takes back its typing and then the latest change, and nothing else" {
+  set_time_limit(5m)
+  tab = open_tab("/")
+  tab.focus("Trim thruster on +Y")
+  enter(tab, "Tilt", "20")
+  before = saved(tab)
+  tab.click("Through the whole turn")
+  after = saved(tab)
+  if each(true, false) { tab.click(open_setup) }
+
+  // Each field's label is found from the page, so that one that's added later is tried too.
+  around = if tab.count(role(:dialog)) == 1 { "dialog" } else { ".inspector" }
+  labels = tab.texts(css("{around} label:has(.input)")).map(label_in)
+  expect labels.size >= 8
+  for label in labels + if around == "dialog" { [] } else { ["Name"] } {
+    shown = tab.value(label)
+    tab.type(label, "7")
+    tab.press("ctrl+z")
+    expect (label, tab.value(label)) == (label, shown) and saved(tab) == after
+
+    // Undoing the way would take the keep-outs' fields away, so those have a test of their own.
+    if ["From", "To", "Guard"].has(label) { continue }
+    tab.press("ctrl+z")
+    expect (label, tab.value(label)) == (label, shown) and saved(tab) == before
+    tab.type(label, "7")
+    tab.press("ctrl+shift+z")
+    expect (label, tab.value(label)) == (label, shown) and saved(tab) == after
+  }
+}
+
+// A field's label, without its unit.
+fn label_in(text: Str) -> Text { text.replace("mm", "").replace("°", "").trim() }
+
+test "what's entered in a form is undone from its field, and what's taken back isn't sent" {
+  set_time_limit(120s)
+  tab = open_tab("/")
+  tab.focus("Trim thruster on +Y")
+  tab.click("Through the whole turn")
+  enter(tab, "Guard", "10")
+  expect keep_outs_of(tab) == ["41° to 139°"]
+  tab.press("ctrl+z")
+  expect keep_outs_of(tab).is_empty() and tab.value("Guard") == "10"
+  tab.type("Guard", "2")
+  for key in ["ctrl+z", "enter"] { tab.press(key) }
+  expect keep_outs_of(tab) == ["41° to 139°"]
+
+  tab.type("From", "3")
+  enter(tab, "To", "4")
+  tab.press("ctrl+z")
+  expect keep_outs_of(tab) == ["41° to 139°"] and tab.value("To") == ""
+
+  // A lone minus sign is typing too, though the browser says that the field is empty.
+  for key in ["-", "ctrl+z"] { tab.press(key) }
+  expect keep_outs_of(tab) == ["41° to 139°"]
+  tab.press("ctrl+z")
+  expect keep_outs_of(tab).is_empty()
+}
+
+test "a field follows each Undo, and takes an entry again that was taken back" {
+  set_time_limit(120s)
+  tab = open_tab("/")
+  (label, first, typed) = each(("Half-angle", "35", "10"), ("Name", "Star camera A", "Mine"))
+  for _ in 0..2 {
+    enter(tab, label, typed)
+    expect tab.is_enabled("Undo")
+    tab.type(label, "7")
+    tab.press("ctrl+z")
+    expect tab.value(label) == typed
+    tab.press("ctrl+z")
+    expect tab.value(label) == first and tab.is_disabled("Undo")
+  }
+
+  // With nothing left to undo, the browser's own history stays out of it.
+  tab.press("ctrl+z")
+  tab.click(css("h1"))
+  expect tab.value(label) == first and tab.is_disabled("Undo") and tab.is_enabled("Redo")
+}
+
+test "the keys change nothing behind the help or the question, wherever the focus is" {
+  set_time_limit(120s)
+  tab = open_tab("/")
+  for tilt in ["10", "20"] { enter(tab, "Tilt", tilt) }
+  tab.click("Undo")
+  before = saved(tab)
+  enter(tab, "Height", "1")  // This is refused, with a toast.
+  for label in each(["Help"].list(), ["File", "Start with an empty body"].list()) {
+    tab.click(label)
+  }
+
+  for place in [css("dialog .primary"), css(".toast button")] {
+    for key in ["ctrl+z", "ctrl+z", "ctrl+shift+z"] {
+      tab.press_in(place, key)
+      expect saved(tab) == before and (tab.value("Tilt"), tab.value("Height")) == ("10", "240")
+    }
+  }
 }
