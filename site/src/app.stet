@@ -19,8 +19,11 @@ view Page() {
 
   <div
     class="app dark"
-    // This captures, since an item keeps its presses from the elements round it.
-    on.mount={document.on_pointerdown(press => editor.note_press(press.is_primary), capture: true)}
+    // These capture, since an item keeps its presses to itself, and a dialog its keys.
+    on.mount={
+      document.on_pointerdown(press => editor.note_press(press.is_primary), capture: true)
+      document.on_keydown(press => commands.undo_by_key(press), capture: true)
+    }
     on.keydown={if @listener.press(event, commands.available) is some(id) { commands.run(id) }}
   >
     <TopBar/>

@@ -120,10 +120,26 @@ test "a field follows each Undo, and takes an entry again that was taken back" {
     expect tab.value(label) == first and tab.is_disabled("Undo")
   }
 
+  tab.type(label, "7")
+  tab.press("ctrl+shift+z")
+  expect tab.value(label) == typed and tab.is_focused(label)
+  tab.press("ctrl+z")
+
   // With nothing left to undo, the browser's own history stays out of it.
   tab.press("ctrl+z")
   tab.click(css("h1"))
   expect tab.value(label) == first and tab.is_disabled("Undo") and tab.is_enabled("Redo")
+}
+
+test "a field that's typed back to what it held, or a choice of face, follows Undo too" {
+  set_time_limit(120s)
+  tab = open_tab("/")
+  tab.type(role(:field, "Face"), "−X")
+  enter(tab, "Tilt", "10")
+  for key in ["5", "backspace", "ctrl+z"] { tab.press(key) }
+  expect tab.value("Tilt") == "65"
+  tab.press_in(role(:field, "Face"), "ctrl+z")
+  expect tab.value(role(:field, "Face")) == "plus_x" and tab.is_disabled("Undo")
 }
 
 test "the keys change nothing behind the help or the question, wherever the focus is" {

@@ -11,6 +11,7 @@ import ./strip { Strip }
 
 // It carries over from one item to the next, and isn't part of the design.
 var typed_guard = "5"
+var entered_guard = "5"
 
 pub view Duty(item: Item) {
   <section>
@@ -64,6 +65,7 @@ view KeepOutList(item: Item) {
 
   fn add_wings() {
     degrees = checked_entry("Guard", :guard, @typed_guard) else return
+    @entered_guard = @typed_guard
     editor.change(it => keep_out_of_wings(edit it, item.id, degrees))
   }
 
@@ -89,7 +91,7 @@ view KeepOutList(item: Item) {
       <button aria-label="Add keep-out">"Add"</button>
     </form>
     <form class="fields" novalidate on.submit={add_wings()}>
-      <FormField label="Guard" range={:guard} typed={edit @typed_guard}/>
+      <FormField label="Guard" range={:guard} typed={edit @typed_guard} entered={@entered_guard}/>
       <button class="two-wide">"Keep out of the wings"</button>
     </form>
   </section>

@@ -29,6 +29,7 @@ view Details(item: Item) {
         id="item-name"
         aria-label="Name"
         value={Text(item.name)}
+        data-entered={item.name}
         on.change={editor.rename(item.id, value)}
       />
       <button

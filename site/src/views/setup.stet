@@ -5,7 +5,7 @@ import ../editor { change_body, change_wings }
 import ./field { FormField, NumberField, checked_entry }
 
 pub view Setup(on.close) {
-  <dialog.Sheet side={:right} aria-label="Body and wings" on.close={on.close()}>
+  <dialog.Sheet side={:right} aria-label="Body and wings" data-allows-undo="" on.close={on.close()}>
     <div class="stack">
       <h2>"Body and wings"</h2>
       <BodySize/>
