@@ -30,7 +30,7 @@ It opens on a sample that has three conflicts to mend.
 - **Read.** The tables say who obstructs whom, what was checked, which keep-outs are in force, and where each item is mounted. The conflicts, the keep-outs and the coordinates download as CSV.
 - **Turn.** Each unbroken run of degrees at which a wing strikes an item reads "Turning 65° to 70°", or "Turning 67°". Runs follow the wing positions in that pair's row, in rising order, and don't wrap from 179° to 0°. Each is a row of the CSV, and none adds to a wing position's count. Press one to see the wings at its first angle. A cone that operates through the whole turn has runs too, for any obstacle, each with its greatest depth: "Turning 51° to 129° by 6.1°". Press one of those to see its deepest degree, which is the lowest of any that agree to three decimals. Green hints and new items keep out of the wings' way, and allow for every degree at which an item operates.
 
-"Body and wings" sets the sizes and the deployed angles, and "File" saves or opens a design. A number that's out of range is refused with its range. Changes can be undone until the page is reloaded or another tab edits the design. If a tab has missed another's save, its next change is turned down, and it shows the newer design. If what's saved can't be read, the page says so and offers it as a download.
+"Body and wings" sets the sizes and the deployed angles, and "File" saves or opens a design. A number that's out of range is refused with its range. Every change can be undone, however many there are, until the page is reloaded or another tab edits the design. If a tab has missed another's save, its next change is turned down, and it shows the newer design. If what's saved can't be read, the page says so and offers it as a download.
 
 ## Its rules
 
@@ -109,7 +109,7 @@ Other edits, and mounting:
 - **Ctrl+Z and Ctrl+Shift+Z** do what Undo and Redo do, in fields and in "Body and wings" too, and nothing while the help or a question is open. In a field with typing that isn't yet entered, Ctrl+Z takes back only that, and Ctrl+Shift+Z drops it if there's something to redo. From, To, Guard and "New angle" are entered when their form is sent.
 - **A tap** is a finger or a pen that stays within 8 screen pixels of where it came down, and only selects. A second finger anywhere on the page makes a pinch, which takes back a drag on the sheet or the dial. A pinch zooms only if both fingers are on bare sheet.
 - **Green hints** are tried at the middle of each patch, so go by the table near their edges.
-- **Limits.** A design has up to 40 items and 12 deployed angles. At that size, by `stet profile`, an arrow key's move takes about 140 ms to check and draw, and about 200 with all 40 in the wings' way. A drag takes about 180 ms a frame, with all 40 operating through the whole turn or none, since only the moved item's cone is tried against the turning wings again. That rises to about 350 if each has 90 keep-outs, or if each has the widest cone and the wings have six panels. Changing the size of the body or the wings tries all 40 again, which takes 0.4 to 0.8 seconds. Mirroring the 40th item takes about 0.6 seconds where the images bring in 12 more angles, and a move then takes about 180 ms.
+- **Limits.** A design has up to 40 items and 12 deployed angles. At that size, by `stet profile`, an arrow key's move takes about 140 ms to check and draw, and about 200 with all 40 in the wings' way. A drag takes about 180 ms a frame, with all 40 operating through the whole turn or none, since only the moved item's cone is tried against the turning wings again. That rises to about 350 if each has 90 keep-outs, or if each has the widest cone and the wings have six panels. Changing the size of the body or the wings tries all 40 again, which takes 0.4 to 0.8 seconds. Mirroring the 40th item takes about 0.6 seconds where the images bring in 12 more angles, and a move then takes about 180 ms. Each move that can be undone keeps about 4 KB.
 
 ## The code
 

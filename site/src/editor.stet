@@ -22,7 +22,7 @@ live saved = storage.slot(storage_key, sample_design(), on.outside_change: forge
 // The design as a drag has it so far. It's neither saved nor a step to undo until the drag ends.
 var draft: Design? = none
 var is_pinching = false
-var history = History<Design>.new()
+var history = History<Design>.new(max_steps: Size.largest())
 
 pub live design = @draft else @saved.value
 pub live is_unreadable = @saved.is_unreadable
