@@ -230,3 +230,13 @@ test "a saved design that can't be read is asked about too, and it's what goes i
   tab.click("Save to a file and replace")
   expect saved_files(tab) == ["damaged"] and holds(tab, Design())
 }
+
+test "replacing a design that can't be read promises no Undo" {
+  tab = open_tab("/")
+  tab.store(:local, "satellite", "damaged")
+  tab.reload()
+  choose(tab, :empty)
+  tab.click("Replace")
+  expect tab.has_text(css(".toast"), "Opened an empty body.")
+  expect not tab.has_text(css(".toast"), "Undo")
+}
