@@ -240,3 +240,29 @@ test "replacing a design that can't be read promises no Undo" {
   expect tab.has_text(css(".toast"), "Opened an empty body.")
   expect not tab.has_text(css(".toast"), "Undo")
 }
+
+fn promises_undo(tab: BrowserTab) -> Bool {
+  tab.texts(css(".toast")).any(it => it.contains("Undo"))
+}
+
+test "the page says that Undo brings a design back just while it would" {
+  set_time_limit(5m)
+  (way, mine) = (each(Way.all), design_of([mast]))
+  tab = open_on(mine)
+  choose(tab, way)
+  tab.click("Replace")
+  tab.click("Add Box")
+  for _ in 0..2 {
+    expect promises_undo(tab)
+    tab.click("Undo")
+  }
+
+  expect holds(tab, mine) and not promises_undo(tab)
+
+  choose(tab, way)
+  expect tab.has_text(css("dialog"), "not after a reload or another tab's edit")
+  tab.click("Replace")
+  expect promises_undo(tab)
+  tab.store(:local, "satellite", json.encode(design_of([Item(1, "Another tab's", :box)])))
+  expect tab.is_disabled("Undo") and not promises_undo(tab)
+}
