@@ -44,7 +44,7 @@ It opens on a sample that has three conflicts to mend.
 8. A mirror image's foot and axis are the original's, with the sign of that one coordinate changed.
 9. Adding a mirror image leaves the original and every other item as they were.
 10. Tapping an item or pinching the sheet never changes the design.
-11. Undo, by button or by key, takes back the latest change.
+11. Undo, by button or by key, takes back the latest change, and the page never promises an Undo that it can't give.
 
 **Proved,** for every design. The proofs take the geometry's word for whether a part is in a cone or collides with another, and for how deep it is. They don't cover what the page draws, and don't rule out a crash or a hang. A *run* is an unbroken stretch of whole degrees, as in "Turning 65° to 70°".
 
@@ -107,6 +107,7 @@ Other edits, and mounting:
 - **"Untouched"** means the same as the sample or the empty body, however it got that way. While the sample stands in for a saved design that can't be read, the page does ask, and the file that it saves is the unreadable one. If another tab edits the design while the question is open, the answer is about the design as it then is.
 - **Names** that differ only in their spaces, in invisible characters, in how an accent is encoded or by a hyphen for a minus sign can't be typed. A file that has two such opens with a warning.
 - **Ctrl+Z and Ctrl+Shift+Z** do what Undo and Redo do, in fields and in "Body and wings" too, and nothing while the help or a question is open. In a field with typing that isn't yet entered, Ctrl+Z takes back only that, and Ctrl+Shift+Z drops it if there's something to redo. From, To, Guard and "New angle" are entered when their form is sent.
+- **A notice that promises an Undo** stays for 10 seconds, through any later changes, which Undo takes back first. It goes sooner once Undo has done what it says, another tab edits the design, or another such notice takes its place. Replacing a design that can't be read promises none.
 - **A tap** is a finger or a pen that stays within 8 screen pixels of where it came down, and only selects. A second finger anywhere on the page makes a pinch, which takes back a drag on the sheet or the dial. A pinch zooms only if both fingers are on bare sheet.
 - **Green hints** are tried at the middle of each patch, so go by the table near their edges.
 - **Limits.** A design has up to 40 items and 12 deployed angles. At that size, by `stet profile`, an arrow key's move takes about 140 ms to check and draw, and about 200 with all 40 in the wings' way. A drag takes about 180 ms a frame, with all 40 operating through the whole turn or none, since only the moved item's cone is tried against the turning wings again. That rises to about 350 if each has 90 keep-outs, or if each has the widest cone and the wings have six panels. Changing the size of the body or the wings tries all 40 again, which takes 0.4 to 0.8 seconds. Mirroring the 40th item takes about 0.6 seconds where the images bring in 12 more angles, and a move then takes about 180 ms. Each move that can be undone keeps about 4 KB.

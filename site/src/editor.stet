@@ -24,6 +24,9 @@ var draft: Design? = none
 var is_pinching = false
 var history = History<Design>.new(max_steps: Size.largest())
 
+// The design that the latest notice said Undo would bring back.
+var promised: Design? = none
+
 pub live design = @draft else @saved.value
 pub live is_unreadable = @saved.is_unreadable
 pub live is_dragging = @draft is not none
@@ -145,6 +148,14 @@ pub fn remove_selected() {
   change(it => it.remove(id))
 }
 
+// Says that Undo will bring back this design, and stops saying so once it has, or no longer can.
+pub action promise_undo(before: Design, notice: Text) {
+  restart if running
+
+  @promised = before
+  _ = await toasts.show_with_button(notice, "OK")  // Only a toast with a button can be withdrawn.
+}
+
 fn commit(next: Design) -> ignorable Bool {
   if next == @saved.value { return true }
   @history.record(@saved.value)
@@ -210,6 +221,7 @@ pub fn step_back() {
   if @is_dragging { return cancel_drag() }
   var restored = copy @saved.value
   if @history.undo(edit restored) { save(restored) }
+  if restored == @promised { promise_undo.stop() }
 }
 
 pub fn step_forward() {
@@ -222,4 +234,5 @@ pub fn step_forward() {
 fn forget_history() {
   cancel_drag()
   @history.clear()
+  promise_undo.stop()
 }

@@ -40,10 +40,12 @@ fn is_standing_in() -> Bool { editor.is_unreadable and is_untouched() }
 fn start_from(other: Design, what: Str, is_agreed: Bool = false) {
   editor.cancel_drag()  // A file may finish loading in the middle of one.
   if other == editor.design { return toasts.show("That's the design that's already open.") }
-  if not is_agreed and (is_standing_in() or not is_untouched()) {
+  (before, was_standing_in) = (copy editor.design, is_standing_in())
+  if not is_agreed and (was_standing_in or not is_untouched()) {
     @proposed = Replacement { design: other, what }
   } else if editor.open(other) {
-    toasts.show("Opened {what}. Undo brings back the design that you had.")
+    if was_standing_in { return toasts.show("Opened {what}.") }
+    editor.promise_undo(before, "Opened {what}. Undo brings back the design that you had.")
   }
 }
 
@@ -67,7 +69,7 @@ pub view ReplaceQuestion() {
         if is_standing_in() {
           "Your design couldn't be read, so Undo can't bring it back."
         } else {
-          "Undo can bring yours back, but not after a reload."
+          "Undo can bring yours back, but not after a reload or another tab's edit."
         }
       </p>
       <div class="row">
