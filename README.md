@@ -17,6 +17,7 @@ A web page for laying out a small satellite's equipment so that every instrument
 6. **Two ways to operate.** An item with a cone operates "At the ticked angles", or "Through the whole turn", which is at every whole degree from 0 to 179 outside its keep-outs. Folded keeps its own tick. Switching ways sets the ticks or the keep-outs aside, and switching back restores them. New items start in the second way, and the sample and older designs open in the first.
 7. **Keep-outs** are whole degrees with both ends included, and pass through 179° and 0° if From is greater than To. Any that overlap or adjoin become one, but they're split between 179° and 0°. They can't cover all 180 degrees. They stay put when anything is moved or aimed, and never hide a collision.
 8. **A mirror image** is a new item in which one body coordinate has changed sign. It has the original's kind, sizes, tilt, half-angle, reach and way. "Mirror X" and "Mirror Z" turn a wing angle of a into 180 − a, and 0 stays 0, in ticks and keep-outs alike, in force or set aside. "Mirror Y" changes no angle, and Folded is as it was. The image comes last, is selected, and doesn't follow the original afterward. It's added even if it makes a conflict, and refused if its foot would be the original's own or the design has 40 items.
+9. **Items move to fit, without asking.** When a change of the body's size, or of an item's size or face, changes any item's Right or Up, a notice names the first three in the order added, counts the rest, and says that Undo puts them back. Drags, arrow keys and a typed Right or Up get none.
 
 ## Using it
 
@@ -45,6 +46,7 @@ It opens on a sample that has three conflicts to mend.
 9. Adding a mirror image leaves the original and every other item as they were.
 10. Tapping an item or pinching the sheet never changes the design.
 11. Undo, by button or by key, takes back the latest change, and the page never promises an Undo that it can't give.
+12. No change of size or face shifts an item without saying so.
 
 **Proved,** for every design. The proofs take the geometry's word for whether a part is in a cone or collides with another, and for how deep it is. They don't cover what the page draws, and don't rule out a crash or a hang. A *run* is an unbroken stretch of whole degrees, as in "Turning 65° to 70°".
 
@@ -77,6 +79,7 @@ Other edits, and mounting:
 - An item's foot is always on its face. Adding an item, changing it or resizing the body moves it to the nearest spot where its footprint fits, or centers it along a side that's too short. Mirroring doesn't. Working out the footprint is only tested. It ignores the tilt, so a tilted head can overhang.
 - An item is ticked at a new wing angle just if it was ticked at some deployed angle. Removing an angle takes away the ticks at it, which is only tested. Neither changes anything else, including the other ticks and the keep-outs.
 - These edits, and adding a keep-out, are refused just when a name, an id or an angle is taken, a limit is reached, the last angle would go, or a keep-out would add nothing or leave nothing. Nothing then changes.
+- An edit has a notice of moves just when some item's Right or Up has changed. Its wording, and which edits show it, are only tested.
 - Each item has one row of mounting coordinates, with its name, its face and exactly the X, Y and Z of its foot.
 
 **Checked as the page runs:** a saved design or a file is refused unless its numbers are in range, its names and ids are distinct, its angles are in rising order, each foot is on its face, and each item's keep-outs are in order, apart and leave a degree. A field that's misspelled in a file is ignored, so an item's aim, ticks or way of operating can silently take its default. The turned wings are kept between edits, and each use checks that they were built for the design's sizes.
@@ -108,6 +111,7 @@ Other edits, and mounting:
 - **Names** that differ only in their spaces, in invisible characters, in how an accent is encoded or by a hyphen for a minus sign can't be typed. A file that has two such opens with a warning.
 - **Ctrl+Z and Ctrl+Shift+Z** do what Undo and Redo do, in fields and in "Body and wings" too, and nothing while the help or a question is open. In a field with typing that isn't yet entered, Ctrl+Z takes back only that, and Ctrl+Shift+Z drops it if there's something to redo. From, To, Guard and "New angle" are entered when their form is sent.
 - **A notice that promises an Undo** stays for 10 seconds, through any later changes, which Undo takes back first. It goes sooner once Undo has done what it says, another tab edits the design, or another such notice takes its place. Replacing a design that can't be read promises none.
+- **Moving to fit** is told of after any other edit that does it too, such as renaming an item that a file left overhanging. Undo and Redo tell of nothing.
 - **A tap** is a finger or a pen that stays within 8 screen pixels of where it came down, and only selects. A second finger anywhere on the page makes a pinch, which takes back a drag on the sheet or the dial. A pinch zooms only if both fingers are on bare sheet.
 - **Green hints** are tried at the middle of each patch, so go by the table near their edges.
 - **Limits.** A design has up to 40 items and 12 deployed angles. At that size, by `stet profile`, an arrow key's move takes about 140 ms to check and draw, and about 200 with all 40 in the wings' way. A drag takes about 180 ms a frame, with all 40 operating through the whole turn or none, since only the moved item's cone is tried against the turning wings again. That rises to about 350 if each has 90 keep-outs, or if each has the widest cone and the wings have six panels. Changing the size of the body or the wings tries all 40 again, which takes 0.4 to 0.8 seconds. Mirroring the 40th item takes about 0.6 seconds where the images bring in 12 more angles, and a move then takes about 180 ms. Each move that can be undone keeps about 4 KB.

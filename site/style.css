@@ -79,10 +79,13 @@ main {
 
 .hint { fill: var(--good); fill-opacity: 0.2; }
 
-/* The corner is where the keep-outs' fields are, and a toast about one mustn't cover it. Nor may it
-   cover a dialog, so it stays in the corner while one is open. */
+/* The corner is where the keep-outs' fields are, and a toast about one mustn't cover it. The same
+   goes for an item's place and size, and the warning with two buttons that says it has moved. Nor
+   may a toast cover a dialog, so it stays in the corner while one is open. */
 @media (width >= 720px) {
-  :root:has(.keep-outs):not(:has(:modal)) .toasts { --toasts-inset: auto 320px 1rem auto; }
+  :root:has(.keep-outs, .toast[data-kind="warning"] button ~ button):not(:has(:modal)) .toasts {
+    --toasts-inset: auto 320px 1rem auto;
+  }
 }
 
 @media (width < 1120px) {

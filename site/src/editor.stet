@@ -6,6 +6,7 @@ import ./model/findings { Finding, find_all }
 import ./model/design { Design, Refusal, max_angles, max_items }
 import ./model/item { Item, Kind }
 import ./model/mirror { Axis, add_mirror_image }
+import ./model/moves { notice_of_moves }
 import ./model/names { has_namesake, typed_name }
 import ./model/prospects { new_item }
 import ./model/sample { sample_design }
@@ -83,22 +84,29 @@ pub fn show_case(finding: Finding, phase: Phase) {
   @is_showing_run = phase is :turning(_)
 }
 
-// Makes one change, as one step to undo. If it's refused, this says why and returns false.
-pub fn change(make: fn(edit Design) fails Refusal) -> ignorable Bool {
+// Makes one change, as one step to undo. If it's refused, this says why and returns false. It
+// tells of any item that moves, unless the person `is_placing` it.
+pub fn change(make: fn(edit Design) fails Refusal, is_placing: Bool = false) -> ignorable Bool {
   cancel_drag()
-  var next = copy @saved.value
+  before = copy @saved.value
+  var next = copy before
   make(edit next) catch refusal {
     toasts.show(explain(refusal), kind: :warning)
     return false
   }
 
-  commit(next)
+  if not commit(next) { return false }
+  if not is_placing and notice_of_moves(before, next) is some(notice) {
+    promise_undo(before, notice, kind: :warning)
+  }
+
+  true
 }
 
-pub fn change_item(id: u32, make: fn(edit Item)) {
+pub fn change_item(id: u32, make: fn(edit Item), is_placing: Bool = false) {
   var changed = @saved.value.item(id) else return
   make(edit changed)
-  change(it => it.update(changed))
+  change(it => it.update(changed), is_placing: is_placing)
 }
 
 pub fn change_body(make: fn(edit Body)) {
@@ -115,7 +123,7 @@ pub fn change_wings(make: fn(edit Wings)) {
 
 // Puts a whole other design in place of this one, as one step to undo.
 pub fn open(other: Design) -> Bool {
-  if not change(it => it = other) { return false }
+  if not change(it => it = other, is_placing: true) { return false }
   select(none)
   @is_showing_run = false  // A run that was shown was the old design's.
   true
@@ -149,11 +157,13 @@ pub fn remove_selected() {
 }
 
 // Says that Undo will bring back this design, and stops saying so once it has, or no longer can.
-pub action promise_undo(before: Design, notice: Text) {
+pub action promise_undo(before: Design, notice: Text, kind: toasts.Kind = :info) {
   restart if running
 
   @promised = before
-  _ = await toasts.show_with_button(notice, "OK")  // Only a toast with a button can be withdrawn.
+
+  // Only a toast with a button can be withdrawn.
+  _ = await toasts.show_with_button(notice, "OK", kind: kind)
 }
 
 fn commit(next: Design) -> ignorable Bool {

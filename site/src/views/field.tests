@@ -1,5 +1,6 @@
 import test_tabs { BrowserTab, css, open_tab, role }
 import ./inspector { enter }
+import ./moved { notice_between, saved_design, words_of }
 
 with test_tabs
 
@@ -19,7 +20,7 @@ pub fn refuses_beyond(tab: BrowserTab, label: Str, least: Int, most: Int) -> Boo
 // The words of the toast that's showing, if there's one. It's then dismissed.
 pub fn said(tab: BrowserTab) -> Text {
   words = tab.texts(css(".toast")).join("")
-  if words != "" { tab.click(css(".toast button")) }
+  if words != "" { tab.click(css(".toast button", text: "×")) }
   words
 }
 
@@ -27,9 +28,11 @@ fn keeps_to(tab: BrowserTab, label: Str, least: Int, most: Int) {
   before = tab.value(label)
   expect refuses_beyond(tab, label, least, most) and tab.value(label) == before
   for end in [least, most] {
-    was = tab.stored(:local, "satellite")
+    was = saved_design(tab)
     enter(tab, label, "{end}")
-    expect said(tab) == "" and tab.stored(:local, "satellite") != was
+    now = saved_design(tab)
+    notice = if label is "Right" | "Up" { "" } else { notice_between(was, now) }
+    expect words_of(said(tab)) == notice and now != was
   }
 }
 

@@ -118,13 +118,13 @@ view Placing(item: Item) {
         label="Right"
         range={:offset}
         number={item.spot.right}
-        on.change={change_item(item.id, it => it.spot.right = value)}
+        on.change={change_item(item.id, it => it.spot.right = value, is_placing: true)}
       />
       <NumberField
         label="Up"
         range={:offset}
         number={item.spot.up}
-        on.change={change_item(item.id, it => it.spot.up = value)}
+        on.change={change_item(item.id, it => it.spot.up = value, is_placing: true)}
       />
       <NumberField
         label={if item.kind.is_round { "Diameter" } else { "Width" }}

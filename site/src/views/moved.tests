@@ -8,9 +8,10 @@ import ./inspector { enter }
 
 with test_tabs
 
-fn notices(tab: BrowserTab) -> List<Text> {
-  tab.texts(css(".toast")).map(it => it.replace(" OK ×", ""))
-}
+// A notice's words, without its buttons.
+pub fn words_of(toast: Str) -> Text { toast.cut_text(" OK ").0 }
+
+fn notices(tab: BrowserTab) -> List<Text> { tab.texts(css(".toast")).map(it => words_of(it)) }
 
 fn up_of(tab: BrowserTab, item: Str) -> Text {
   tab.focus(item)
@@ -32,6 +33,7 @@ test "a shorter body names the first three items that it moves, and one Undo put
   enter(tab, "Along Z", "900")
   expect notices(tab) == ["Moved to fit: Trim thruster and Launch beacon. Undo puts them back."]
   tab.click("Done")
+  expect notices(tab).size == 1
   expect ["Trim thruster on +Y", "Launch beacon on −Y"].map(it => up_of(tab, it)) == ["400", "-395"]
 }
 
@@ -41,6 +43,7 @@ test "a change of face that moves an item names it alone" {
   tab.type(role(:field, "Face"), "+Z")
   expect tab.value("Up") == "450"
   expect notices(tab) == ["Moved to fit: Trim thruster. Undo puts it back."]
+  expect not tab.bounding_box(css(".toast")).overlaps(tab.bounding_box(css(".inspector")))
 }
 
 pub fn saved_design(tab: BrowserTab) -> Design {

@@ -91,7 +91,7 @@ fn nudge(id: u32, event: KeyEvent) {
   }
 
   event.prevent_default()
-  editor.change_item(id, it => it.spot = it.spot.shifted(right, up))
+  editor.change_item(id, it => it.spot = it.spot.shifted(right, up), is_placing: true)
 }
 
 pub view Net() {
