@@ -194,3 +194,27 @@ test "two tabs that each mirror the same item keep both images" {
   expect place_of(other) == ["Jet mirror 2", "plus_x", "400", "-250"]
   for it in [tab, other] { expect it.count(css(".piece")) == 3 }
 }
+
+// Mirrors the item on the sheet that has this label, and returns its image's name.
+fn image_name(tab: BrowserTab, item: Str, button: Str) -> Text {
+  tab.focus(item)
+  tab.click(button)
+  tab.value("Name")
+}
+
+test "an image's name keeps the end that tells its original from another item" {
+  set_time_limit(120s)
+  tab = open_tab("/")
+  enter(tab, "Name", "Cold gas nozzle 12")
+  tab.focus("Star camera B on +X")
+  enter(tab, "Name", "Cold gas nozzle 1")
+  for (item, button, name) in [
+    ("Cold gas nozzle 12 on +X", "Mirror X", "Cold gas nozz… 12 mirror"),
+    ("Cold gas nozzle 1 on +X", "Mirror X", "Cold gas nozzle 1 mirror"),
+    ("Cold gas nozzle 12 on +X", "Mirror Y", "Cold gas no… 12 mirror 2"),
+    ("Trim thruster on +Y", "Mirror Y", "Trim thruster mirror"),
+    ("Trim thruster mirror on −Y", "Mirror Z", "Trim thruster mirror 2"),
+  ] {
+    expect image_name(tab, item, button) == name
+  }
+}
