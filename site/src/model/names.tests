@@ -29,3 +29,44 @@ test "any name has 40 images whose names can be told apart" (original: Name) {
 
   expect shared_name(design) is none
 }
+
+table Letter | text: Str {
+  plain      | "a"
+  digit      | "7"
+  accented   | "e\u{301}"
+  space      | " "
+}
+
+type Length = Int where 14 <= it <= max_name_length
+
+test "an image has its original's whole name, or its start and its end with a mark between" (
+  ending: List<Letter>,
+  length: Length,
+  has_twin: Bool,
+) {
+  typed = ending.map(it => it.text).join("").pad_start(length, fill: 'X')
+  original = typed_name(typed) else return
+  var names: List<Text> = [original]
+  if has_twin { names.push(name_beside(names)) }
+  name = name_beside(names)
+  kept = name.strip_suffix(if has_twin { " mirror 2" } else { " mirror" }) else panic("{name}")
+  if original.char_count() <= (if has_twin { 15 } else { 17 }) {
+    expect kept == original
+    return
+  }
+
+  expect kept.contains("…")
+  (start, end) = (kept.cut_text("…").0, kept.cut_text("…").1 else "")
+  expect original.starts_with(start) and original.ends_with(end)
+  expect not original[start.size..].starts_with("\u{301}") and not end.starts_with("\u{301}")
+
+  // An accented letter is two characters, so it can leave one spare.
+  spare = if original.contains("\u{301}") { 1 } else { 0 }
+  expect name.char_count() >= max_name_length - spare
+  last_word = " {original.cut_last(' ').1 else original}"
+  if last_word.char_count() <= 8 {
+    expect end == last_word
+  } else {
+    expect 8 - spare <= end.char_count() <= 8
+  }
+}
