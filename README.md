@@ -101,7 +101,7 @@ Other edits, and mounting:
 - **The wings** are on the Y faces. Folded, they stand 80 mm off them. Deployed, they turn together about Y. The listed angles are checked, along with any other that a file or a mirror has ticked for an item in the first way. Between them, collisions with the wings are checked, booms included, and so are the cones that operate through the whole turn. A new angle starts ticked for each item that's ticked at some deployed angle.
 - **Ticks that are set aside** follow the list of angles as the others do. A new item has them all ticked.
 - **A mirrored angle that isn't listed,** such as 150° for 30°, is ticked for the image and isn't added to the list, since that would tick it for the other items too. It's shown and checked after the listed ones, for as long as an item in the first way is ticked there, so unticking the last takes it away.
-- **An image's name** gets a number if it would read like another part's, as in "Jet mirror 2". The original's name is cut short if the whole wouldn't fit in 24 characters, but never in the middle of the word "mirror". So the image of "Trim thruster mirror" is "Trim thruster mirror 2".
+- **An image's name** gets a number if it would read like another part's, as in "Jet mirror 2". If the whole wouldn't fit in 24 characters, the original's own ending of "mirror", with any number, goes first. So the image of "Trim thruster mirror" is "Trim thruster mirror 2". If it still wouldn't, the name keeps its end, from its last space on but eight characters at most, and as much of its start as fits, as in "Cold gas nozz… 12 mirror". So the images of names that differ only in the middle are told apart just by a number.
 - **An image's spot** is never moved to fit. If a file has the original overhanging its face, the image overhangs too, until it's edited.
 - **The guard** isn't part of the design. It stays as it was typed from one item to the next, until a reload. A keep-out that's typed and adds nothing is answered as "Keep out of the wings" is, and isn't a step to undo.
 - **The strip** is shown in the first way too, where every degree that isn't ticked is "Off". The "Keep-outs" tab has the items in the order that they were added.

@@ -4,6 +4,9 @@ import ./design { Design }
 import ./item { Name, max_name_length }
 import ./parts { Part, is_part_of, parts_of }
 
+// The most characters of a name's end that are kept when it's shortened.
+const longest_end = 8
+
 // What was typed, with single spaces between its words. It's none if it's too long or invisible.
 pub fn typed_name(typed: Str) -> Name? {
   if as_read(typed).is_empty() { return none }
@@ -40,14 +43,28 @@ pub fn mirror_name(design: Design, id: u32, original: Name) -> Name {
   }
 }
 
-// As much of a name as fits, with no letter parted from its accents and no stump of "mirror".
-fn shortened(name: Str, room: Int) -> Str {
+// As much of a name as fits, with no letter parted from its accents. Its end is kept, since that's
+// where names tend to differ.
+fn shortened(original: Str, room: Int) -> Text {
+  whole = unicode.words(original).join(" ")  // A file's name may have stray spaces.
+  if whole.char_count() <= room { return whole }
+  name = without_mirror(whole)
   if name.char_count() <= room { return name }
-  var letters = room
-  while unicode.first_graphemes(name, letters).char_count() > room { letters -= 1 }
-  kept = unicode.first_graphemes(name, letters)
-  (before, _) = kept.cut_last(' ')
-  if name.starts_with("{before} mirror") { before } else { kept }
+
+  var start = name, end = name[(name.find_last(' ') else 0)..]
+  while end.char_count() > longest_end { end = end[unicode.first_graphemes(end, 1).size..] }
+  while "{start}…{end}".char_count() > room {
+    start = start[..unicode.grapheme_start(start, start.size - 1)]
+  }
+
+  "{start}…{end}"
+}
+
+// The name without its own ending of "mirror", and any number after that.
+fn without_mirror(name: Str) -> Str {
+  (before, last) = name.cut_last(' ')
+  is_numbered = last is some(word) and word.bytes.all(byte => byte.is_digit())
+  (if is_numbered { before } else { name }).strip_suffix(" mirror") else name
 }
 
 fn as_read(name: Str) -> Text {

@@ -13,12 +13,20 @@ test name_beside {
   ["Jet", "Jet mirror", "Jet mirror 2"] => "Jet mirror 3"
   ["Jet", "Jet\u{a0}mirror"]            => "Jet mirror 2"
   ["Seventeen letters"]                 => "Seventeen letters mirror"
-  ["Forward navigation light"]          => "Forward navigatio mirror"
-  ["Sixteen letters, and so"]           => "Sixteen letters, mirror"
-  ["Seventeen letters", "Seventeen letters mirror"] => "Seventeen lette mirror 2"
+  ["Forward navigation light"]          => "Forward na… light mirror"
+  ["Sixteen letters, and so"]           => "Sixteen lette… so mirror"
+  ["Seventeen letters", "Seventeen letters mirror"] => "Sevent… letters mirror 2"
   ["Trim thruster mirror"]              => "Trim thruster mirror 2"
   ["Trim thruster mirror 2", "Trim thruster mirror"] => "Trim thruster mirror 3"
-  ["Sixteen letters e\u{301}"]          => "Sixteen letters mirror"
+  ["Sixteen letters e\u{301}"]          => "Sixteen lette… e\u{301} mirror"
+  ["Reaction wheel pack B"]             => "Reaction wheel… B mirror"
+  ["Magnetometer_boom_tip_04"]          => "Magnetom…m_tip_04 mirror"
+  ["Forward star detector"]             => "Forward …detector mirror"
+  ["Cold gas nozzle 12\u{a0}"]          => "Cold gas nozz… 12 mirror"
+  ["Cold gas nozz… 12 mirror"]          => "Cold gas no… 12 mirror 2"
+  ["Cold gas jet mirror 12"]            => "Cold gas jet mirror"
+  ["Scanning mirror drive"]             => "Scanning m… drive mirror"
+  ["Sun sensor mirror", "Sun sensor mirror mirror"] => "Sun sensor mirror 2"
 }
 
 test "any name has 40 images whose names can be told apart" (original: Name) {
