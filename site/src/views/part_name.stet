@@ -11,7 +11,7 @@ pub fn name_column(field: Str, label: Str) -> Column {
 pub view PartName(part: Part) {
   if part is :equipment(item) {
     <button class="plain name kind-{item.kind.name}" on.click={editor.select(item.id)}>
-      "{item.name} "<small>{item.spot.face.label}</small>
+      <span>{item.name}</span>" "<small>{item.spot.face.label}</small>
     </button>
   } else {
     <span class="name" class.wing={part is :wing(_)} class.hull={part is :body}>

@@ -148,3 +148,30 @@ test "no table cuts anything off, with the widest names and the most angles, on 
     }
   }
 }
+
+// Each name here is one word, so it's broken just if it takes two lines.
+test "no table breaks a word that has room on a line of its own, on any screen" {
+  set_time_limit(5m)
+  tab = open_tab("/")
+  for (word, widths) in [
+    ("Downlink", [320, 390, 800, 1280].list()),
+    ("Magnetometerboom", [320, 390, 800, 1280].list()),
+    ("Magnetometer_boom_tip_0", [320, 390].list()),
+  ] {
+    var named = sample_design()
+    for it in copy named.items { named.update(Item { ..it, name: "{word}{it.id}" }) }
+    tab.store(:local, "satellite", json.encode(named))
+    for width in widths {
+      tab.resize(width, 3000)
+      for shown in [Report.checks, Report.conflicts] {
+        tab.click(shown.label)
+        for box in tab.bounding_boxes(css("button.name > span")) {
+          expect (word, width, box.height < 25.0) == (word, width, true)
+        }
+      }
+
+      // Nor do the names squeeze the words beside them. "blocked" is 48 pixels wide.
+      expect tab.bounding_boxes(css("td > .muted")).all(box => box.width >= 48.0)
+    }
+  }
+}
