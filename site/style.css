@@ -53,6 +53,9 @@ main {
 .results { grid-area: results; padding-inline: 4px; }
 .results .wrap { overflow-wrap: anywhere; }
 
+/* On a card these share a line, and `anywhere` would let them be squeezed narrower than a word. */
+.results td:not(:first-child) { overflow-wrap: break-word; }
+
 .panel.model {
   grid-area: model;
   position: relative;

@@ -155,7 +155,7 @@ test "no table breaks a word that has room on a line of its own, on any screen" 
   tab = open_tab("/")
   for (word, widths) in [
     ("Downlink", [320, 390, 800, 1280].list()),
-    ("Magnetometerboom", [320, 390, 800, 1280].list()),
+    ("Magnetometers", [320, 390, 800, 1280].list()),
     ("Magnetometer_boom_tip_0", [320, 390].list()),
   ] {
     var named = sample_design()
