@@ -5,6 +5,7 @@ import ../model/item { Item }
 import ../model/strikes { mast }
 import ../model/wings { Wings }
 import ./conflict_table { open_on }
+import ./field { said }
 import ./inspector { enter, verdict }
 
 with test_tabs
@@ -265,4 +266,18 @@ test "the page says that Undo brings a design back just while it would" {
   expect promises_undo(tab)
   tab.store(:local, "satellite", json.encode(design_of([Item(1, "Another tab's", :box)])))
   expect tab.is_disabled("Undo") and not promises_undo(tab)
+}
+
+test "the sample is untouched after any tick is taken off and put back" {
+  set_time_limit(120s)
+  tab = open_tab("/")
+  tab.focus("Radiator on −X")
+  for pose in sample_design().poses().reversed() {
+    for _ in 0..2 { tab.click(pose.label()) }
+    choose(tab, :sample)
+    expect not is_asking(tab) and said(tab).contains("already open")
+  }
+
+  choose(tab, :empty)
+  expect not is_asking(tab) and holds(tab, Design())
 }
