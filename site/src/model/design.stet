@@ -73,6 +73,16 @@ pub fn Design.poses(self) -> List<Pose> {
   all
 }
 
+// Unlike `==`, this ignores the order in which an item's ticks were made.
+pub fn Design.is_same_as(self, other: Design) -> Bool {
+  (@body, @wings, @angles) == (other.body, other.wings, other.angles)
+    and @items.map(with_sorted_ticks) == other.items.map(with_sorted_ticks)
+}
+
+fn with_sorted_ticks(item: Item) -> Item {
+  Item { ..copy item, operates: item.operates.sorted_by(pose => pose.label()) }
+}
+
 pub fn Design.item(self, id: u32) -> Item? {
   claim every item: Item { (result == item) == (@items.has(item) and item.id == id) }
 

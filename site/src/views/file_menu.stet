@@ -31,7 +31,7 @@ action choose_file() {
 }
 
 fn is_untouched() -> Bool {
-  editor.design == sample_design() or editor.design == Design()
+  editor.design.is_same_as(sample_design()) or editor.design.is_same_as(Design())
 }
 
 // Whether the sample is shown only because someone's own design couldn't be read.
@@ -39,7 +39,10 @@ fn is_standing_in() -> Bool { editor.is_unreadable and is_untouched() }
 
 fn start_from(other: Design, what: Str, is_agreed: Bool = false) {
   editor.cancel_drag()  // A file may finish loading in the middle of one.
-  if other == editor.design { return toasts.show("That's the design that's already open.") }
+  if other.is_same_as(editor.design) {
+    return toasts.show("That's the design that's already open.")
+  }
+
   (before, was_standing_in) = (copy editor.design, is_standing_in())
   if not is_agreed and (was_standing_in or not is_untouched()) {
     @proposed = Replacement { design: other, what }
