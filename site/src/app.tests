@@ -92,6 +92,20 @@ test "the largest design can be edited, and takes no more items" {
   expect tab.value("Up") == "-280" and tab.has_text(css(".toast"), "40 items at most")
 }
 
+test "the shortest body moves many of the largest design's items, and Ctrl+Z puts it all back" {
+  set_time_limit(120s)
+  tab = open_tab("/")
+  tab.store(:local, "satellite", json.encode(largest_design()))
+  tab.click(role(:button, "Body and wings"))
+  tab.type("Along Z", "100")
+  tab.press("enter")
+
+  // Of the 28 items on the four sides, 12 are level with the center.
+  expect tab.has_text(css(".toast"), "Item 0, Item 1, Item 2 and 13 more.")
+  tab.press("ctrl+z")
+  expect tab.stored(:local, "satellite") == json.encode(largest_design())
+}
+
 test "the largest design can be edited with every item in the way of the longest wings" {
   set_time_limit(120s)
   var forest = largest_design()
