@@ -82,7 +82,7 @@ Other edits, and mounting:
 - An edit has a notice of moves just when some item's Right or Up has changed. Its wording, and which edits show it, are only tested.
 - Each item has one row of mounting coordinates, with its name, its face and exactly the X, Y and Z of its foot.
 
-**Checked as the page runs:** a saved design or a file is refused unless its numbers are in range, its names and ids are distinct, its angles are in rising order, each foot is on its face, and each item's keep-outs are in order, apart and leave a degree. A field that's misspelled in a file is ignored, so an item's aim, ticks or way of operating can silently take its default. The turned wings are kept between edits, and each use checks that they were built for the design's sizes.
+**Checked as the page runs:** a saved design or a file is refused unless its numbers are in range, its names and ids are distinct, its angles are in rising order, each foot is on its face, and each item's keep-outs are in order, apart and leave a degree. The turned wings are kept between edits, and each use checks that they were built for the design's sizes.
 
 **Only tested:**
 
@@ -92,6 +92,7 @@ Other edits, and mounting:
 - The green hints, the place of a new item, the wording of an image's name, the order and wording of runs, which degree a pressed run shows, the order of the keep-outs table, whether two names read alike, the axes and half-angles in the mounting table, which depth is shown for each conflict and how it's rounded, and writing rows out as CSV.
 - Rule 7, by the sample as the last release saved it. As a one-off, 2,000 random designs that it saved gave the same conflicts CSV in both.
 - All that the page shows and does, including which design and edits it passes to the proved code. That includes rule 5, for which each answer is tried with each way of replacing a design. Tests switch ways, try each number field at both ends of its range and beyond, and read back the tables, the strip, the model's axes, its red patches and the wings that each conflict's button shows. They try interrupted drags, bad entries, bad files, touch, the keyboard alone and two tabs at once.
+- Rules 10 and 11, and most of 12. Taps slip 8 pixels in eight directions at three widths and three zooms, and two fingers land on items, bare sheet, the model and the dial. That's in Chromium's emulation, and not on a real phone. Ctrl+Z is tried in every field, and 1,002 changes are undone and redone. The notice of moves is compared with the saved design after each size and face.
 
 ## What was decided where the brief is silent
 
@@ -116,11 +117,21 @@ Other edits, and mounting:
 - **Green hints** are tried at the middle of each patch, so go by the table near their edges.
 - **Limits.** A design has up to 40 items and 12 deployed angles. At that size, by `stet profile`, an arrow key's move takes about 140 ms to check and draw, and about 200 with all 40 in the wings' way. A drag takes about 180 ms a frame, with all 40 operating through the whole turn or none, since only the moved item's cone is tried against the turning wings again. That rises to about 350 if each has 90 keep-outs, or if each has the widest cone and the wings have six panels. Changing the size of the body or the wings tries all 40 again, which takes 0.4 to 0.8 seconds. Mirroring the 40th item takes about 0.6 seconds where the images bring in 12 more angles, and a move then takes about 180 ms. Each move that can be undone keeps about 4 KB.
 
+## Limits that the owner has accepted
+
+- **An angle that's removed and added back** doesn't get its ticks back. It starts ticked only for items that are ticked at another deployed angle, so one that was ticked just there is then off at every deployed angle, with no warning if it's ticked Folded.
+- **Unknown fields in a file** are ignored without a word. So if one is misspelled, an item's aim, ticks or way of operating can take its default.
+- **Only whole degrees are checked.** A very wide wing can pass through a small item between two of them, while the page says "No conflicts".
+- **Delete** removes the selected item from anywhere but a field or a dialog, even from one of its keep-outs' buttons. Undo brings it back.
+- **Clearing the browser's storage** turns an open design into the sample at once, with no message and no Undo. Keep a copy with "Save to a file".
+
 ## The code
 
 In site/src, geometry/ has solids and cones, model/ has the satellite and its rules, and drawing/ turns those into flat shapes. None of them has vars or views. editor.stet and hints.stet hold the state, and views/ has the page.
 
 In model/, a *conflict* is a part in a cone in one wing position, and a *blockage* is that through a run of degrees. A *clash* is a collision in one wing position, a *strike* is one through a run of degrees, and a *fault* is any of those. A fault's *phase* is its wing position or its run, and a *finding* gathers the faults that differ only in that. A *sweep* has the wings at every degree, and a *scan* has how far they come into one cone. geometry/plain.tests and model/plain_satellite.tests are the slow versions that the tests compare with, so keep them apart from the real code.
+
+The shortcuts' Listener leaves Ctrl+Z to the browser in fields and dialogs, so commands.stet hears Undo and Redo for itself. For that, a field needs a `data-entered`, and a dialog that allows them a `data-allows-undo`.
 
 The page uses Stet's look, data_table, zoomable, gestures, undo, icons, tabs, dialog, menus, toasts, tooltips and shortcuts. It leaves these:
 
