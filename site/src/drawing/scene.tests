@@ -1,10 +1,8 @@
 import ../geometry/drawn { Dice }
 import ../geometry/plain { distance_outside }
+import ../helpers/designs { design_of, findings_of, random_design }
+import ../helpers/items { pillar, star_camera, thruster }
 import ../model/body { Body }
-import ../model/conflicts { mast, thruster }
-import ../model/design { design_of }
-import ../model/faults { random_design }
-import ../model/findings { findings_of }
 import ../model/plain_satellite { PlainItem }
 import ../model/sample { sample_design }
 import ./camera { Camera }
@@ -16,8 +14,8 @@ fn scene_of(items: [Item], pose: Pose) -> Scene {
 test "a cone is drawn only where it operates, from its aperture to what it meets" {
   // From −Y, X runs to the right.
   side = Camera { yaw: -90.0, pitch: 0.0 }.lens(1.0)
-  expect scene_of([conflicts.camera, mast], :deployed(0)).glows(side).is_empty()
-  [glow] = scene_of([conflicts.camera, mast], :folded).glows(side) else panic("one cone")
+  expect scene_of([star_camera, pillar], :deployed(0)).glows(side).is_empty()
+  [glow] = scene_of([star_camera, pillar], :folded).glows(side) else panic("one cone")
   expect path_of([glow.start] + glow.hits) == "M580 -670L1100 -500Z"
 }
 

@@ -103,6 +103,11 @@ pub fn shared_radius(one: Shape, other: Shape) -> F64 {
   panic("the search narrows down in a few hundred steps")
 }
 
+pub fn most_shared(these: [Shape], those: [Shape]) -> F64 {
+  these.flat_map(one => those.map(other => shared_radius(one, other))).max()
+    else panic("a part has solids")
+}
+
 // Shapes that share no more than this only touch, and the rest is rounding.
 pub const rounding = 1e-9
 

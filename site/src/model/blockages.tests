@@ -1,81 +1,42 @@
 import ../geometry/drawn { Dice }
-import ../geometry/plain { cone_sliver, is_right }
+import ../geometry/plain { cone_sliver, is_right, most_shared }
+import ../helpers/designs { design_of, findings_of, random_turning_design }
+import ../helpers/items { jet, kept_out, star_camera }
 import ./body { Body, Spot }
-import ./design { design_of }
-import ./faults { most_shared, random_design }
-import ./findings { depth_text, findings_of }
+import ./findings { depth_text }
 import ./item { Aim }
-import ./keep_outs { kept_out }
-import ./plain_satellite { PlainItem, plain_solids }
+import ./plain_satellite { PlainItem, is_plainly_kept_out, plain_solids }
 import ./scans { scans_of }
 import ./wings { Wings }
 
-// It fires along +Y from the front face, where the wing's edge comes round between 135° and 0°.
-pub const jet = Item {
-  ..Item(1, "Jet", :thruster),
-  spot: Spot { face: :plus_x, right: 400, up: 250 },
-  aim: Aim { tilt: 90, azimuth: 90 },
-  half_angle: 5,
-  operates: Design().poses(),
-  way: :whole_turn,
-}
-
-fn summary(item: Item) -> List<Text> {
+fn depths_found(item: Item) -> List<Text> {
   findings_of(design_of([item])).flat_map(it => it.cases.map(case => {
     "{it.obstacle.label()}: {case.phase.label()} by {depth_text(case.depth else 0.0)}"
   }))
 }
 
 test "a wing is found in a cone between the listed angles, unless those degrees are kept out" {
-  expect summary(jet) == ["+Y wing: Turning 138° to 173° by 1.8°"]
-  expect summary(Item { ..jet, way: :ticked }).is_empty()
-  expect summary(Item { ..jet, keep_outs: kept_out([(138, 173)]) }).is_empty()
-  expect summary(Item { ..jet, keep_outs: kept_out([(139, 172)]) }).map(it => it.cut_text(" by").0)
+  expect depths_found(jet) == ["+Y wing: Turning 138° to 173° by 1.8°"]
+  expect depths_found(Item { ..jet, way: :ticked }).is_empty()
+  expect depths_found(Item { ..jet, keep_outs: kept_out([(138, 173)]) }).is_empty()
+  expect depths_found(Item { ..jet, keep_outs: kept_out([(139, 172)]) })
+      .map(it => it.cut_text(" by").0)
     == ["+Y wing: Turning 138°", "+Y wing: Turning 173°"]
 }
 
 test "the body is in a cone at each degree where that operates" {
   skimming = Item {
-    ..conflicts.camera,
+    ..star_camera,
     spot: Spot { face: :plus_z },
     way: :whole_turn,
     keep_outs: kept_out([(170, 100), (130, 140)]),
   }
 
-  expect summary(skimming) == [
+  expect depths_found(skimming) == [
     "Body: Folded by 25.0°",
     "Body: Turning 101° to 129° by 25.0°",
     "Body: Turning 141° to 169° by 25.0°",
   ]
-}
-
-// Two of its three items operate through the whole turn. All have these keep-outs, From and To.
-pub fn random_turning_design(edit dice: Dice) -> (Design, List<(Int, Int)>) {
-  var made = random_design(edit dice), spans = List<(Int, Int)>()
-  for _ in 0..dice.below(4) {
-    from = dice.whole(0, 179, 30)
-    spans.push((from, (from + dice.below(50)) % 180))
-  }
-
-  for i, it in copy made.items {
-    made.update(Item {
-      ..it,
-      way: if i < 2 { :whole_turn } else { :ticked },
-      keep_outs: kept_out(spans),
-    })
-  }
-
-  (made, spans)
-}
-
-pub fn is_plainly_kept_out(spans: [(Int, Int)], angle: Int) -> Bool {
-  for (from, to) in spans {
-    var passed = from
-    while passed != angle and passed != to { passed = (passed + 1) % 180 }
-    if passed == angle { return true }
-  }
-
-  false
 }
 
 test "a cone's runs are just the degrees at which it's on and a plain part is in a plain cone" (

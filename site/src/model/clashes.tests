@@ -1,7 +1,7 @@
+import ../helpers/designs { design_of }
 import ./body { Spot }
-import ./design { design_of }
 
-fn report(items: [Item]) -> List<Text> {
+fn collisions_among(items: [Item]) -> List<Text> {
   find_clashes(design_of(items)).map(it => "{it.item.name}, {it.other.label()}, {it.pose.label()}")
 }
 
@@ -13,13 +13,14 @@ test "a tall item is struck by a deployed wing only at the angle that turns it t
     height: 400,
   }
 
-  expect report([tower]) == ["Tower, +Y wing, Folded", "Tower, +Y wing, Deployed 45°"]
-  expect report([Item { ..tower, height: 300 }]) == ["Tower, +Y wing, Folded"]
+  expect collisions_among([tower]) == ["Tower, +Y wing, Folded", "Tower, +Y wing, Deployed 45°"]
+  expect collisions_among([Item { ..tower, height: 300 }]) == ["Tower, +Y wing, Folded"]
 }
 
 test "items on different faces collide where they overhang the edge between them" {
   roof = Item { ..Item(1, "Roof", :box), length: 1200 }
   wall = Item { ..Item(2, "Wall", :box), spot: Spot { face: :plus_x }, length: 1400 }
-  expect report([roof, wall]) == Design().poses().map(pose => "Roof, Wall, {pose.label()}")
-  expect report([roof, Item { ..wall, length: 1200 }]).is_empty()
+  expect collisions_among([roof, wall])
+    == Design().poses().map(pose => "Roof, Wall, {pose.label()}")
+  expect collisions_among([roof, Item { ..wall, length: 1200 }]).is_empty()
 }

@@ -1,36 +1,9 @@
-// The body here is 1000 by 1000 by 1200. Each deployed wing is 900 wide and 20 thick, and runs from
-// 800 to 2400 along Y.
+import ../helpers/designs { design_of }
+import ../helpers/items { pillar, star_camera, thruster }
 import ./body { Body, Face, Spot }
-import ./design { design_of }
 import ./item { Aim }
 
-// It lies on the top face and looks along +X, from a disc of radius 70 at (580, 0, 670).
-pub const camera = Item {
-  ..Item(1, "Camera", :star_camera),
-  spot: Spot { face: :plus_z, up: -400 },
-  aim: Aim { tilt: 90, azimuth: 180 },
-  operates: [:folded, :deployed(90)],
-}
-
-// It stands on the front face, and its tip's upper edge goes through (1100, 0, 500). That's 520
-// along the camera's axis and 100 outside its disc, which is 10.89°.
-pub const mast = Item {
-  ..Item(2, "Mast", :box),
-  spot: Spot { face: :plus_x, up: 400 },
-  height: 600,
-}
-
-// It fires along +Y from a disc of radius 50 at (0, 660, 500). At the end of its reach, the wing is
-// 440 outside that disc at 0°, 293.6 at 45° and 135°, and just meets it at 90°.
-pub const thruster = Item {
-  ..Item(3, "Jet", :thruster),
-  spot: Spot { face: :plus_y, up: 500 },
-  half_angle: 20,
-  reach: 1000,
-  operates: [:folded, :deployed(0), :deployed(45), :deployed(90), :deployed(135)],
-}
-
-fn report(items: [Item]) -> List<Text> {
+fn obstructions_among(items: [Item]) -> List<Text> {
   satellite = design_of(items)
   find_conflicts(satellite).map(it => {
     "{it.source.name}, {it.obstacle.label()}, {it.pose.label()}, {it.depth(satellite).to_fixed(2)}"
@@ -38,30 +11,32 @@ fn report(items: [Item]) -> List<Text> {
 }
 
 test "an item on one face obstructs a view from another" {
-  expect report([camera, mast])
-    == ["Camera, Mast, Folded, 14.11", "Camera, Mast, Deployed 90°, 14.11"]
-  expect report([Item { ..camera, half_angle: 10 }, mast]).is_empty()
-  expect report([camera]).is_empty() and report([]).is_empty()
+  expect obstructions_among([star_camera, pillar])
+    == ["Camera, Pillar, Folded, 14.11", "Camera, Pillar, Deployed 90°, 14.11"]
+  expect obstructions_among([Item { ..star_camera, half_angle: 10 }, pillar]).is_empty()
+  expect obstructions_among([star_camera]).is_empty() and obstructions_among([]).is_empty()
 }
 
 test "a wing is hit only at the angles that bring it into the exhaust" {
-  expect report([thruster]) == [
-    "Jet, +Y wing, Deployed 45°, 3.64",
-    "Jet, +Y wing, Deployed 90°, 20.00",
-    "Jet, +Y wing, Deployed 135°, 3.64",
+  expect obstructions_among([thruster]) == [
+    "Thruster, +Y wing, Deployed 45°, 3.64",
+    "Thruster, +Y wing, Deployed 90°, 20.00",
+    "Thruster, +Y wing, Deployed 135°, 3.64",
   ]
-  expect report([Item { ..thruster, reach: 130 }]).is_empty()
+  expect obstructions_among([Item { ..thruster, reach: 130 }]).is_empty()
 }
 
 test "exhaust that stops just at a wing's edge doesn't hit it" {
   edge_on = Item { ..thruster, operates: [:deployed(90)] }
-  expect report([Item { ..edge_on, reach: 140 }]).is_empty()
-  expect report([Item { ..edge_on, reach: 141 }]) == ["Jet, +Y wing, Deployed 90°, 20.00"]
+  expect obstructions_among([Item { ..edge_on, reach: 140 }]).is_empty()
+  expect obstructions_among([Item { ..edge_on, reach: 141 }])
+    == ["Thruster, +Y wing, Deployed 90°, 20.00"]
 }
 
 test "a cone is checked just where its item operates, even at an angle that isn't listed" {
-  expect report([Item { ..thruster, operates: [:deployed(0), :deployed(135), :deployed(80)] }])
-    == ["Jet, +Y wing, Deployed 135°, 3.64", "Jet, +Y wing, Deployed 80°, 17.84"]
+  expect obstructions_among([
+    Item { ..thruster, operates: [:deployed(0), :deployed(135), :deployed(80)] },
+  ]) == ["Thruster, +Y wing, Deployed 135°, 3.64", "Thruster, +Y wing, Deployed 80°, 17.84"]
 }
 
 test "a folded wing covers what's under it, and a deployed one doesn't" {
@@ -73,19 +48,20 @@ test "a folded wing covers what's under it, and a deployed one doesn't" {
     operates: [:folded, :deployed(0)],
   }
 
-  expect report([covered]) == ["Jet, −Y wing, Folded, 5.00"]
+  expect obstructions_among([covered]) == ["Thruster, −Y wing, Folded, 5.00"]
 }
 
 test "the body obstructs a view that skims its own face" {
-  skimming = Item { ..camera, spot: Spot { face: :plus_z }, operates: [:folded] }
-  expect report([skimming]) == ["Camera, Body, Folded, 25.00"]
+  skimming = Item { ..star_camera, spot: Spot { face: :plus_z }, operates: [:folded] }
+  expect obstructions_among([skimming]) == ["Camera, Body, Folded, 25.00"]
 }
 
 test "radiators that are level and edge to edge don't obstruct each other" {
   lower = Item { ..Item(1, "Lower", :radiator), operates: [:folded] }
   upper = Item { ..lower, id: 2, name: "Upper", length: 200, spot: Spot { face: :plus_z, up: 280 } }
-  expect report([lower, upper]).is_empty()
-  expect report([lower, Item { ..upper, height: 41 }]) == ["Lower, Upper, Folded, 50.00"]
+  expect obstructions_among([lower, upper]).is_empty()
+  expect obstructions_among([lower, Item { ..upper, height: 41 }])
+    == ["Lower, Upper, Folded, 50.00"]
 }
 
 test "an item that hangs over one end of a long radiator obstructs it" {
@@ -100,13 +76,13 @@ test "an item that hangs over one end of a long radiator obstructs it" {
     height: 290,
   }
 
-  expect report([strip, hood]) == ["Strip, Hood, Folded, 50.00"]
+  expect obstructions_among([strip, hood]) == ["Strip, Hood, Folded, 50.00"]
 }
 
 test "a view whose edge runs along its own face only touches the body" {
   // The head is so wide that its rim rests on the face.
   resting = Item {
-    ..camera,
+    ..star_camera,
     spot: Spot { face: each(Face.all), right: 250 },
     aim: Aim { tilt: 45, azimuth: each(0, 90, 180, 270) },
     width: 500,
@@ -115,8 +91,8 @@ test "a view whose edge runs along its own face only touches the body" {
     operates: [:folded],
   }
 
-  expect not report([resting]).any(line => line.contains("Body"))
-  expect report([Item { ..resting, half_angle: 46 }]).has("Camera, Body, Folded, 1.00")
+  expect not obstructions_among([resting]).any(line => line.contains("Body"))
+  expect obstructions_among([Item { ..resting, half_angle: 46 }]).has("Camera, Body, Folded, 1.00")
 }
 
 // The faces beyond each face's top, right, bottom and left edges, on the unfolded sheet.
@@ -151,8 +127,8 @@ const y_faces = [Face.plus_y, Face.minus_y]
 const z_faces = [Face.plus_z, Face.minus_z]
 
 test "an item obstructs a view from each of the four faces next to its own" {
-  // The camera stands 100 toward the shared edge and looks across it, and the mast stands 150
-  // toward it. If their faces are a and b from the center, the near edge of the mast's tip is
+  // The camera stands 100 toward the shared edge and looks across it, and the pillar stands 150
+  // toward it. If their faces are a and b from the center, the near edge of the pillar's tip is
   // a − 150 − 100 outside the camera's disc, and b + 600 − 100 − 180 along its axis.
   (from_faces, to_faces, widest_clear, angle) = each(
     (x_faces, y_faces, 19, "19.15"),  // 250 in 720
@@ -164,8 +140,8 @@ test "an item obstructs a view from each of the four faces next to its own" {
   )
   (from, to) = (each(from_faces), each(to_faces))
   aim = Aim { tilt: 90, azimuth: 90 * edge_toward(from, to) }
-  source = Item { ..camera, spot: spot_toward(from, to, 100), aim }
-  other = Item { ..mast, spot: spot_toward(to, from, 150), width: 200, length: 200 }
+  source = Item { ..star_camera, spot: spot_toward(from, to, 100), aim }
+  other = Item { ..pillar, spot: spot_toward(to, from, 150), width: 200, length: 200 }
   expect angle_between(source, other, widest_clear) == "clear"
   expect angle_between(source, other, widest_clear + 1) == angle
 }
@@ -179,9 +155,9 @@ test "an item that overhangs the body obstructs a view from the opposite face" {
     (z_faces, 42, "42.39"),  // 1205 in 1320
   )
   side = each(0, 1)
-  source = Item { ..camera, spot: Spot { face: faces[side] } }
+  source = Item { ..star_camera, spot: Spot { face: faces[side] } }
   plate = Item {
-    ..mast,
+    ..pillar,
     spot: Spot { face: faces[1 - side] },
     width: 3000,
     length: 3000,

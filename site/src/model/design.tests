@@ -1,11 +1,7 @@
+import ../helpers/designs { design_of }
+import ../helpers/items { kept_out }
 import ./body { Spot }
-import ./keep_outs { kept_out, span }
-
-pub fn design_of(items: [Item]) -> Design {
-  var design = Design()
-  for item in items { design.add(item) }
-  design
-}
+import ./keep_outs { span }
 
 test "a name can't be used twice, or be that of a wing" {
   var design = design_of([Item(1, "Antenna 1", :antenna), Item(2, "B", :box)])

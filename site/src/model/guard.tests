@@ -1,11 +1,11 @@
 import json
 import ../geometry/drawn { Dice }
-import ./blockages { is_plainly_kept_out, jet, random_turning_design }
+import ../helpers/designs { design_of, findings_of, random_turning_design }
+import ../helpers/items { jet, kept_out }
 import ./body { Spot }
-import ./design { design_of }
-import ./findings { findings_of }
 import ./item { Aim }
-import ./keep_outs { KeepOuts, kept_out }
+import ./keep_outs { KeepOuts }
+import ./plain_satellite { is_plainly_kept_out }
 
 fn guarded(item: Item, guard: Guard) -> Text {
   var satellite = design_of([item])

@@ -1,11 +1,4 @@
-pub fn kept_out(spans: [(Int, Int)]) -> KeepOuts {
-  var kept = KeepOuts()
-  for (from, to) in spans {
-    kept = kept.plus(span(from, to)) else panic("a degree is left")
-  }
-
-  kept
-}
+import ../helpers/items { kept_out }
 
 fn listed(spans: [(Int, Int)]) -> Text { kept_out(spans).runs.map(run => run.label()).join(", ") }
 

@@ -1,10 +1,8 @@
 import json
 import vectors { vec3 }
 import ../geometry/solid { Solid, Vector }
-import ./blockages { jet }
-import ./design { design_of }
-import ./findings { findings_of }
-import ./keep_outs { kept_out }
+import ../helpers/designs { design_of, findings_of }
+import ../helpers/items { jet, kept_out }
 import ./mount { Mount, cone_of }
 
 fn seen_in(axis: Axis, point: Vector) -> Vector {

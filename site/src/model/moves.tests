@@ -1,5 +1,5 @@
+import ../helpers/designs { design_of }
 import ./body { Body, Spot }
-import ./design { design_of }
 import ./item { Item }
 
 // The notice for shrinking a body that has boxes with these ids at its edge, added in this order.

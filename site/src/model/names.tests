@@ -1,4 +1,4 @@
-import ./design { design_of }
+import ../helpers/designs { design_of }
 import ./item { Item }
 
 // The name for an image of the first of these.

@@ -117,3 +117,13 @@ pub fn plain_solids(whole: Design, part: Part, pose: Pose) -> List<Shape> {
     :body => [plain_box(Frame {}, F64(bus.x), F64(bus.y), F64(-bus.z) / 2.0, F64(bus.z) / 2.0)]
   }
 }
+
+pub fn is_plainly_kept_out(spans: [(Int, Int)], angle: Int) -> Bool {
+  for (from, to) in spans {
+    var passed = from
+    while passed != angle and passed != to { passed = (passed + 1) % 180 }
+    if passed == angle { return true }
+  }
+
+  false
+}

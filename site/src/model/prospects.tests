@@ -1,11 +1,7 @@
 import random
-import ./findings { findings_of }
+import ../helpers/designs { design_of, findings_of }
+import ../helpers/items { jet, kept_out, mast, thruster }
 import ./sample { sample_design }
-import ./blockages { jet }
-import ./conflicts
-import ./keep_outs { kept_out }
-import ./design { design_of }
-import ./strikes { mast }
 import ./wings { Wings }
 
 test "an item is called clear just when moving it there would leave it out of every finding" (
@@ -30,7 +26,7 @@ test "a new item makes no conflict while there's room for it" {
 }
 
 test "an item isn't called clear if it's blocked at an angle that only it has" {
-  odd = Item { ..conflicts.thruster, operates: [:deployed(80)] }
+  odd = Item { ..thruster, operates: [:deployed(80)] }
   expect not Prospects(Design(), odd).is_clear(odd.spot, odd.aim)
 }
 

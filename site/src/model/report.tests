@@ -1,49 +1,46 @@
 import ../geometry/drawn { Dice }
-import ../geometry/plain { collision_sliver, is_right }
+import ../geometry/plain { collision_sliver, is_right, most_shared }
+import ../helpers/designs { design_of, findings_of, lines_of, random_design }
+import ../helpers/items { kept_out, pillar, star_camera, thruster }
 import ./body { Face, Spot }
-import ./conflicts { camera, mast, thruster }
-import ./design { design_of }
-import ./faults { most_shared, random_design }
-import ./findings { findings_of }
-import ./keep_outs { kept_out }
 import ./plain_satellite { plain_solids }
 
-pub fn lines_of(text: Str) -> List<Text> {
-  csv.rows(text, ',').map(row => row.map(cell => csv.unescape_formula(cell)).join("|"))
-}
-
 test "the mounting sheet has each foot and axis in the body's coordinates" {
-  expect lines_of(mounting_csv(design_of([camera, mast]))) == [
+  expect lines_of(mounting_csv(design_of([star_camera, pillar]))) == [
     "name|face|x_mm|y_mm|z_mm|axis_x|axis_y|axis_z|half_angle_deg",
     "Camera|+Z|400.0|0.0|600.0|1.0000|0.0000|0.0000|25",
-    "Mast|+X|500.0|0.0|400.0|1.0000|0.0000|0.0000|",
+    "Pillar|+X|500.0|0.0|400.0|1.0000|0.0000|0.0000|",
   ]
 }
 
 test "each row of the conflict sheet names both parts and a wing position" {
-  jet = Item { ..thruster, operates: [:deployed(90)] }
-  expect lines_of(conflicts_csv(findings_of(design_of([camera, mast, jet])))) == [
+  edge_on = Item { ..thruster, operates: [:deployed(90)] }
+  expect lines_of(conflicts_csv(findings_of(design_of([star_camera, pillar, edge_on])))) == [
     "item|problem|obstacle|wing_position|depth_deg",
-    "Camera|view blocked by|Mast|Folded|14.114",
-    "Camera|view blocked by|Mast|Deployed 90°|14.114",
-    "Jet|exhaust hits|+Y wing|Deployed 90°|20.000",
+    "Camera|view blocked by|Pillar|Folded|14.114",
+    "Camera|view blocked by|Pillar|Deployed 90°|14.114",
+    "Thruster|exhaust hits|+Y wing|Deployed 90°|20.000",
   ]
 }
 
 test "a collision has a row with no depth, and an awkward name stays in its own cell" {
   name: item.Name = each(`Dish, 12"`, "=A1", "-Y horn", "007")
-  rows = lines_of(conflicts_csv(findings_of(design_of([mast, Item { ..mast, id: 9, name }]))))
+  rows = lines_of(conflicts_csv(findings_of(design_of([pillar, Item { ..pillar, id: 9, name }]))))
   expect rows[1..]
     == ["Folded", "Deployed 0°", "Deployed 45°", "Deployed 90°", "Deployed 135°"].map(
-      position => "Mast|collides with|{name}|{position}|"
+      position => "Pillar|collides with|{name}|{position}|"
     )
 }
 
 test "the keep-out sheet leaves out a box, and keeps an awkward name in its own cell" {
   name: item.Name = each(`Dish, 12"`, "=A1", "007")
   keep_outs = kept_out([(170, 10)])
-  satellite =
-    design_of([mast, Item { ..camera, name }].map(it => Item { ..it, way: :whole_turn, keep_outs }))
+  satellite = design_of([pillar, Item { ..star_camera, name }].map(it => Item {
+    ..it,
+    way: :whole_turn,
+    keep_outs,
+  }))
+
   expect lines_of(keep_outs_csv(satellite))
     == ["item|from_deg|to_deg", "{name}|0|10", "{name}|170|179"]
 }

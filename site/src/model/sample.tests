@@ -1,6 +1,6 @@
 import json
-import ./findings { findings_of }
-import ./report { conflicts_csv, lines_of }
+import ../helpers/designs { findings_of, lines_of }
+import ./report { conflicts_csv }
 
 test "the sample has a conflict across faces, one at a single angle and one while folded" {
   expect findings_of(sample_design()).map(it => (it.sentence(), it.cases.size)) == [

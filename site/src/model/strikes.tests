@@ -1,23 +1,15 @@
+import ../helpers/designs { design_of, findings_of }
+import ../helpers/items { mast }
 import ./body { Spot }
-import ./design { design_of }
-import ./findings { findings_of }
 
-pub const mast = Item {
-  ..Item(7, "Mast", :box),
-  spot: Spot { face: :plus_y, right: 170, up: 410 },
-  width: 20,
-  length: 20,
-  height: 600,
-}
-
-fn summary(item: Item) -> Text {
+fn collisions_found(item: Item) -> Text {
   findings_of(design_of([item]))
     .map(it => "{it.obstacle.label()}: {it.cases.map(case => case.phase.label()).join(", ")}")
     .join(". ")
 }
 
 fn mast_at(face: Face, right: Int, up: Int) -> Text {
-  summary(Item { ..mast, spot: Spot { face, right, up } })
+  collisions_found(Item { ..mast, spot: Spot { face, right, up } })
 }
 
 test mast_at {
@@ -33,13 +25,13 @@ test "an item on the wing's axis is struck all the way round" {
 }
 
 test "an item that only touches the turning panel isn't struck" {
-  expect summary(Item { ..mast, height: 300 }) == ""
-  expect summary(Item { ..mast, height: 301 }) == "+Y wing: Turning 65° to 70°"
+  expect collisions_found(Item { ..mast, height: 300 }) == ""
+  expect collisions_found(Item { ..mast, height: 301 }) == "+Y wing: Turning 65° to 70°"
 }
 
 // The boom is 50 square, so its corners reach 35.4 from the axis, and the item's side is 34 from
 // it.
 test "the boom's corners strike an item that its sides miss" {
-  expect summary(Item { ..mast, spot: Spot { face: :plus_y, right: 44 }, height: 50 })
+  expect collisions_found(Item { ..mast, spot: Spot { face: :plus_y, right: 44 }, height: 50 })
     == "+Y wing: Deployed 45°, Deployed 135°, Turning 30° to 60°, Turning 120° to 150°"
 }

@@ -2,13 +2,12 @@ import json
 import test_tabs { BrowserTab, css, open_tab, role }
 import ../drawing/camera
 import ../drawing/scene { Scene }
+import ../helpers/designs { design_of, findings_of, lines_of }
+import ../helpers/items { mast }
 import ../model/body { Spot }
-import ../model/design { Design, design_of }
-import ../model/findings { findings_of }
+import ../model/design { Design }
 import ../model/item { Item }
-import ../model/report { lines_of }
 import ../model/sample { sample_design }
-import ../model/strikes { mast }
 import ../model/wings { Pose }
 import ./inspector { enter, verdict }
 import ./model { is_drawn }

@@ -1,7 +1,7 @@
 import test_tabs { BrowserTab, css, open_tab, role }
-import ../model/blockages { jet }
+import ../helpers/designs { design_of }
+import ../helpers/items { jet }
 import ../model/body { Spot }
-import ../model/design { design_of }
 import ../model/item { Aim }
 import ./conflict_table { open_on, sheet_of, shown_pose }
 import ./field { refuses_beyond, said }

@@ -1,8 +1,8 @@
 import test_tabs { BrowserTab, css, open_tab, role }
+import ../helpers/designs { design_of }
+import ../helpers/items { mast }
 import ../model/body { Body }
-import ../model/design { design_of }
 import ../model/item { Item }
-import ../model/strikes { mast }
 import ../model/wings { Wings }
 import ./conflict_table { open_on }
 import ./field { said }

@@ -1,5 +1,5 @@
 import test_tabs { BrowserTab, css, role }
-import ../model/report { lines_of }
+import ../helpers/designs { lines_of }
 import ./duty { keep_out, open_turning }
 
 with test_tabs

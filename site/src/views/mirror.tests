@@ -1,7 +1,7 @@
 import json
 import test_tabs { BrowserTab, css, open_tab, role }
-import ../model/blockages { jet }
-import ../model/design { design_of }
+import ../helpers/designs { design_of }
+import ../helpers/items { jet }
 import ../model/sample { sample_design }
 import ./conflict_table { open_on }
 import ./duty { cases_of, keep_out, keep_outs_of, list_angle, ticks }

@@ -1,9 +1,8 @@
 import test_tabs { BrowserTab, css, open_tab }
 import vectors { vec2 }
 import ../drawing/sheet { Point }
+import ../helpers/designs { design_of, findings_of }
 import ../model/body { Body, Spot }
-import ../model/design { design_of }
-import ../model/findings { findings_of }
 import ../model/item { Item }
 import ../model/sample { sample_design }
 import ./conflict_table { open_on }

@@ -1,8 +1,9 @@
 import json
 import test_tabs { BrowserTab, css, open_tab, wait }
-import ../model/design { Design, design_of }
+import ../helpers/designs { design_of }
+import ../helpers/items { mast }
+import ../model/design { Design }
 import ../model/item { Kind }
-import ../model/strikes { mast }
 import ./conflict_table { open_on }
 
 with test_tabs

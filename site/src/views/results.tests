@@ -1,11 +1,9 @@
 import json
 import test_tabs { css, open_tab }
-import ../model/blockages { jet }
+import ../helpers/designs { design_of, lines_of }
+import ../helpers/items { jet, kept_out }
 import ../model/body { Spot }
-import ../model/design { design_of }
 import ../model/item { Aim, Item }
-import ../model/keep_outs { kept_out }
-import ../model/report { lines_of }
 import ../model/sample { sample_design }
 import ./conflict_table { open_on }
 import ./duty { open_turning }
