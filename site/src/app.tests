@@ -1,5 +1,7 @@
-import json
 import test_tabs { css, open_tab, role, wait }
+import ./helpers/readings { table_rows }
+import ./helpers/steps { open_on, open_setup }
+import ./helpers/stored { has_stored }
 import ./model/body { Face, Spot }
 import ./model/design { Design, max_items }
 import ./model/item { Aim, Item, Kind }
@@ -84,8 +86,7 @@ fn largest_design() -> Design {
 
 test "the largest design can be edited, and takes no more items" {
   set_time_limit(120s)
-  tab = open_tab("/")
-  tab.store(:local, "satellite", json.encode(largest_design()))
+  tab = open_on(largest_design())
   for _ in 0..10 { tab.press_in("Item 0 on +X", "up") }
   wait(1s)
   tab.click("Add Box")
@@ -94,16 +95,15 @@ test "the largest design can be edited, and takes no more items" {
 
 test "the shortest body moves many of the largest design's items, and Ctrl+Z puts it all back" {
   set_time_limit(120s)
-  tab = open_tab("/")
-  tab.store(:local, "satellite", json.encode(largest_design()))
-  tab.click(role(:button, "Body and wings"))
+  tab = open_on(largest_design())
+  open_setup(tab)
   tab.type("Along Z", "100")
   tab.press("enter")
 
   // Of the 28 items on the four sides, 12 are level with the center.
   expect tab.has_text(css(".toast"), "Item 0, Item 1, Item 2 and 13 more.")
   tab.press("ctrl+z")
-  expect tab.stored(:local, "satellite") == json.encode(largest_design())
+  expect has_stored(tab, largest_design())
 }
 
 test "the largest design can be edited with every item in the way of the longest wings" {
@@ -116,19 +116,17 @@ test "the largest design can be edited with every item in the way of the longest
     forest.update(Item { ..it, spot, aim: Aim {}, height: 700, half_angle: 1 })
   }
 
-  tab = open_tab("/")
-  tab.store(:local, "satellite", json.encode(forest))
+  tab = open_on(forest)
   for _ in 0..10 { tab.press_in("Item 0 on +Y", "down") }
   expect tab.value("Up") == "-400"
-  expect tab.texts(css("tbody tr")).count(row => row.contains("Turning")) == max_items
+  expect tab.texts(table_rows).count(row => row.contains("Turning")) == max_items
 }
 
 test "the largest design can be edited with every item operating through the whole turn" {
   set_time_limit(5m)
   var turning = largest_design()
   for it in copy turning.items { turning.update(Item { ..it, way: :whole_turn }) }
-  tab = open_tab("/")
-  tab.store(:local, "satellite", json.encode(turning))
+  tab = open_on(turning)
   for _ in 0..10 { tab.press_in("Item 0 on +X", "up") }
   expect tab.value("Up") == "-280"
 }
@@ -146,8 +144,7 @@ test "the largest design can be made by mirroring, with no mirrored angle listed
     _ = add_mirror_image(edit half, it, if it.spot.up == 0 { :x } else { :z })
   }
 
-  tab = open_tab("/")
-  tab.store(:local, "satellite", json.encode(half))
+  tab = open_on(half)
   tab.focus("Item 0 on +X")
   tab.click("Mirror X")
   expect tab.count(css(".piece")) == max_items and tab.count(css(".pose")) == 25

@@ -1,14 +1,13 @@
 import test_tabs { BrowserTab, css, open_tab, role }
-import ./views/duty { keep_outs_of }
-import ./views/inspector { enter, verdict }
+import ./helpers/readings { keep_outs_of, verdict }
+import ./helpers/steps { enter, open_setup }
+import ./helpers/stored { stored_text }
 
 with test_tabs
 
-const open_setup = role(:button, "Body and wings")
-
 test "Ctrl+Z in “Body and wings” takes back the latest change first" {
   tab = open_tab("/")
-  tab.click(open_setup)
+  open_setup(tab)
   enter(tab, "Panel width", "1000")
   tab.click("Remove 90°")
   tab.press("ctrl+z")
@@ -46,17 +45,15 @@ test "Ctrl+Z in one field takes back a tick, and not another field's entry" {
   expect not tab.is_checked(role(:checkbox, "Folded")) and tab.value("Right") == "-100"
 }
 
-fn saved(tab: BrowserTab) -> Text? { tab.stored(:local, "satellite") }
-
 test "in every field, Ctrl+Z takes back its typing and then the latest change, and nothing else" {
   set_time_limit(5m)
   tab = open_tab("/")
   tab.focus("Trim thruster on +Y")
   enter(tab, "Tilt", "20")
-  before = saved(tab)
+  before = stored_text(tab)
   tab.click("Through the whole turn")
-  after = saved(tab)
-  if each(true, false) { tab.click(open_setup) }
+  after = stored_text(tab)
+  if each(true, false) { open_setup(tab) }
 
   // Each field's label is found from the page, so that one that's added later is tried too.
   around = if tab.count(role(:dialog)) == 1 { "dialog" } else { ".inspector" }
@@ -66,15 +63,15 @@ test "in every field, Ctrl+Z takes back its typing and then the latest change, a
     shown = tab.value(label)
     tab.type(label, "7")
     tab.press("ctrl+z")
-    expect (label, tab.value(label)) == (label, shown) and saved(tab) == after
+    expect (label, tab.value(label)) == (label, shown) and stored_text(tab) == after
 
     // Undoing the way would take the keep-outs' fields away, so those have a test of their own.
     if ["From", "To", "Guard"].has(label) { continue }
     tab.press("ctrl+z")
-    expect (label, tab.value(label)) == (label, shown) and saved(tab) == before
+    expect (label, tab.value(label)) == (label, shown) and stored_text(tab) == before
     tab.type(label, "7")
     tab.press("ctrl+shift+z")
-    expect (label, tab.value(label)) == (label, shown) and saved(tab) == after
+    expect (label, tab.value(label)) == (label, shown) and stored_text(tab) == after
   }
 }
 
@@ -147,7 +144,7 @@ test "the keys change nothing behind the help or the question, wherever the focu
   tab = open_tab("/")
   for tilt in ["10", "20"] { enter(tab, "Tilt", tilt) }
   tab.click("Undo")
-  before = saved(tab)
+  before = stored_text(tab)
   enter(tab, "Height", "1")  // This is refused, with a toast.
   for label in each(["Help"].list(), ["File", "Start with an empty body"].list()) {
     tab.click(label)
@@ -156,7 +153,8 @@ test "the keys change nothing behind the help or the question, wherever the focu
   for place in [css("dialog .primary"), css(".toast button")] {
     for key in ["ctrl+z", "ctrl+z", "ctrl+shift+z"] {
       tab.press_in(place, key)
-      expect saved(tab) == before and (tab.value("Tilt"), tab.value("Height")) == ("10", "240")
+      expect stored_text(tab) == before
+        and (tab.value("Tilt"), tab.value("Height")) == ("10", "240")
     }
   }
 }

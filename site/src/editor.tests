@@ -1,13 +1,14 @@
 import json
 import test_tabs { BrowserTab, css, open_tab }
-import ./views/inspector { enter }
+import ./helpers/steps { enter }
+import ./helpers/stored { store_text, stored_text }
 
 with test_tabs
 
 // Saves a design as another tab would while this one was frozen, and returns its text.
 fn save_unheard(tab: BrowserTab) -> Text {
   theirs = json.encode(sample_design()).replace("Telescope", "Their scope")
-  tab.store(:local, "satellite", theirs, is_heard: false)
+  store_text(tab, theirs, is_heard: false)
   theirs
 }
 
@@ -15,10 +16,10 @@ test "a tab that missed another's save doesn't erase it" {
   tab = open_tab("/")
   _ = save_unheard(tab)
   enter(tab, "Tilt", "10")
-  expect (tab.stored(:local, "satellite") else "").contains("Their scope")
+  expect (stored_text(tab) else "").contains("Their scope")
 }
 
-type Way =
+type Edit =
   | typing
   | nudging
   | dragging
@@ -35,7 +36,7 @@ test "no way of changing the design replaces one that this tab hasn't shown" {
   for tilt in ["10", "20"] { enter(tab, "Tilt", tilt) }
   tab.click("Undo")
   theirs = save_unheard(tab)
-  match each(Way.all) {
+  match each(Edit.all) {
     :typing => enter(tab, "Name", "Mine")
     :nudging => tab.press_in("Radiator on −X", "up")
     :dragging => tab.drag(css(".kind-radiator .shape"), css(".kind-instrument .shape"))
@@ -49,7 +50,7 @@ test "no way of changing the design replaces one that this tab hasn't shown" {
     :redoing => tab.click("Redo")
   }
 
-  expect tab.stored(:local, "satellite") == theirs and tab.is_visible("Their scope on +Z")
+  expect stored_text(tab) == theirs and tab.is_visible("Their scope on +Z")
   expect tab.count(css(".toast")) == 1 and tab.has_text(css(".toast"), "Another tab")
   expect tab.is_disabled("Undo") and tab.is_disabled("Redo")
 
@@ -91,11 +92,11 @@ test "a design that was replaced comes back after 1,000 more changes, and Redo h
   expect tab.value("Right") == "-300"
 
   hold(tab, ["ctrl", "z"], 1000)
-  expect tab.stored(:local, "satellite") == sample and tab.is_enabled("Undo")
+  expect stored_text(tab) == sample and tab.is_enabled("Undo")
   tab.click("Undo")
   expect tab.is_visible("My camera on +X")
   tab.click("Undo")
-  expect tab.stored(:local, "satellite") == sample and tab.is_disabled("Undo")
+  expect stored_text(tab) == sample and tab.is_disabled("Undo")
 
   hold(tab, ["ctrl", "shift", "z"], 1002)
   expect tab.value("Right") == "-300" and tab.is_disabled("Redo")

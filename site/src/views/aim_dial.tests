@@ -1,5 +1,5 @@
 import test_tabs { css, open_tab, wait }
-import ./inspector { verdict }
+import ../helpers/readings { verdict }
 
 with test_tabs
 

@@ -1,47 +1,34 @@
-import json
 import test_tabs { BrowserTab, css, open_tab, role }
-import ../drawing/camera
+import ../drawing/camera { Camera }
 import ../drawing/scene { Scene }
-import ../helpers/designs { design_of, findings_of, lines_of }
+import ../helpers/designs { design_of, findings_of }
 import ../helpers/items { mast }
+import ../helpers/readings { downloaded, shown_pose, table_rows, verdict }
+import ../helpers/steps { enter, open_on, open_setup }
+import ../helpers/stored { has_stored }
 import ../model/body { Spot }
-import ../model/design { Design }
 import ../model/item { Item }
 import ../model/sample { sample_design }
 import ../model/wings { Pose }
-import ./inspector { enter, verdict }
-import ./model { is_drawn }
+import ./model { drawn_radius }
 
 with test_tabs
-
-pub fn open_on(saved: Design) -> BrowserTab {
-  tab = open_tab("/")
-  tab.store(:local, "satellite", json.encode(saved))
-  tab
-}
-
-const rows = css("tbody tr")
 
 test "a wing that strikes an item between the listed angles is a conflict" {
   tab = open_on(design_of([mast]))
   expect verdict(tab) == "1 conflict"
-  expect tab.texts(rows) == ["Mast +Y collides with +Y wing Turning 65° to 70°"]
-}
-
-pub fn sheet_of(tab: BrowserTab) -> List<Text> {
-  tab.click("Conflicts CSV")
-  lines_of(tab.downloads().last()?.text() else panic("it was downloaded"))[1..]
+  expect tab.texts(table_rows) == ["Mast +Y collides with +Y wing Turning 65° to 70°"]
 }
 
 test "a run is a row of the CSV, and counts in no wing position" {
   tab = open_on(design_of([mast]))
-  expect sheet_of(tab) == ["Mast|collides with|+Y wing|Turning 65° to 70°|"]
+  expect downloaded(tab, "Conflicts CSV")[1..] == ["Mast|collides with|+Y wing|Turning 65° to 70°|"]
   expect (tab.count(css(".tally")), tab.count(css(".tally.bad"))) == (5, 0)
 
-  tab.click(role(:button, "Body and wings"))
+  open_setup(tab)
   enter(tab, "New angle", "67")
   tab.click("Done")
-  expect tab.texts(rows) == ["Mast +Y collides with +Y wing Deployed 67° Turning 65° to 70°"]
+  expect tab.texts(table_rows) == ["Mast +Y collides with +Y wing Deployed 67° Turning 65° to 70°"]
   expect verdict(tab) == "1 conflict" and tab.is_visible("Deployed 67°, 1 conflict")
 }
 
@@ -49,11 +36,10 @@ test "runs come after the wing positions, and don't wrap" {
   tab = open_on(design_of([Item { ..mast, spot: Spot { face: :plus_y, right: 440 } }]))
   labels: List<Text> = ["Folded", "Deployed 0°", "Turning 0° to 2°", "Turning 178° to 179°"]
   expect tab.texts(css(".case")) == labels and verdict(tab) == "1 conflict"
-  expect sheet_of(tab) == labels.map(label => "Mast|collides with|+Y wing|{label}|")
+  expect downloaded(tab, "Conflicts CSV")[1..]
+    == labels.map(label => "Mast|collides with|+Y wing|{label}|")
   expect tab.texts(css(".tally.bad")) == ["1", "1"]
 }
-
-pub fn shown_pose(tab: BrowserTab) -> Text { tab.texts(css(".legend .caption")).join("") }
 
 test "pressing a run shows its item and its first angle, and leaves the design alone" {
   tab = open_on(design_of([mast]))
@@ -62,7 +48,7 @@ test "pressing a run shows its item and its first angle, and leaves the design a
   expect shown_pose(tab) == "Deployed 65°" and tab.value("Name") == "Mast"
   expect [".troubled", ".trouble-link", ".case.shown"].all(mark => tab.count(css(mark)) == 1)
   expect tab.count(css(".pose")) == 5 and tab.is_disabled("Undo")
-  expect tab.stored(:local, "satellite") == json.encode(design_of([mast]))
+  expect has_stored(tab, design_of([mast]))
 
   enter(tab, "Up", "440")
   expect (verdict(tab), shown_pose(tab)) == ("No conflicts", "Deployed 65°")
@@ -73,7 +59,7 @@ test "pressing a run shows its item and its first angle, and leaves the design a
 test "the runs follow the sizes of the body and the wings" {
   set_time_limit(120s)
   tab = open_on(design_of([mast]))
-  tab.click(role(:button, "Body and wings"))
+  open_setup(tab)
   for (label, size) in [("Boom length", "600"), ("Panel width", "800")] {
     before = tab.value(label)
     enter(tab, label, size)
@@ -92,6 +78,13 @@ test "pressing a row's last wing position shows that one, and not its first" {
   tab = open_tab("/")
   tab.click("Show Star camera A view blocked by Downlink dish, Deployed 135°")
   expect shown_pose(tab) == "Deployed 135°"
+}
+
+// Whether the model has each of the scene's wing panels, as the camera sees them.
+fn is_drawn(tab: BrowserTab, expected: Scene, seen_by: Camera) -> Bool {
+  tiles = expected.tiles(seen_by.lens(drawn_radius / expected.radius()))
+  panels = tiles.filter(tile => tile.cells != "")
+  not panels.is_empty() and panels.all(tile => tab.count(css(".tile[d='{tile.outline}']")) == 1)
 }
 
 // The wing position that a button's words name. For a run, that's its first angle.

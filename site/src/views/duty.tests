@@ -1,54 +1,31 @@
 import test_tabs { BrowserTab, css, open_tab, role }
 import ../helpers/designs { design_of }
 import ../helpers/items { jet }
+import ../helpers/readings {
+  cases_of, downloaded, keep_outs_of, said, shown_pose, table_rows, ticks, verdict,
+}
+import ../helpers/steps { enter, keep_out, list_angle, open_on, open_turning, refuses_beyond }
+import ../helpers/stored { stored_text }
 import ../model/body { Spot }
 import ../model/item { Aim }
-import ./conflict_table { open_on, sheet_of, shown_pose }
-import ./field { refuses_beyond, said }
-import ./inspector { enter, verdict }
 
 with test_tabs
-
-// The sample, with one of its items selected and operating through the whole turn.
-pub fn open_turning(item: Str) -> BrowserTab {
-  tab = open_tab("/")
-  tab.focus(item)
-  tab.click("Through the whole turn")
-  tab
-}
-
-pub fn keep_out(tab: BrowserTab, from: Int, to: Int) {
-  tab.type("From", "{from}")
-  enter(tab, "To", "{to}")
-}
 
 fn guard_by(tab: BrowserTab, degrees: Int) {
   tab.type("Guard", "{degrees}")
   tab.click("Keep out of the wings")
 }
 
-pub fn keep_outs_of(tab: BrowserTab) -> List<Text> { tab.texts(css(".keep-outs button")) }
-
-// The wing positions and runs in each of the conflict table's rows that starts with these words.
-pub fn cases_of(tab: BrowserTab, start: Str) -> List<Text> {
-  tab.texts(css("tbody tr")).filter_map(row => Text(try row.strip_prefix("{start} ")))
-}
-
-const trim = "Trim thruster +Y exhaust hits +Y wing"
-const camera = "Star camera A +X view blocked by Downlink dish +Z"
+const trim_row = "Trim thruster +Y exhaust hits +Y wing"
+const camera_row = "Star camera A +X view blocked by Downlink dish +Z"
 
 fn tallies(tab: BrowserTab) -> List<Text> { tab.texts(css(".tally")) }
 
-pub fn list_angle(tab: BrowserTab, angle: Str) {
-  tab.click(role(:button, "Body and wings"))
-  enter(tab, "New angle", angle)
-  tab.click("Done")
-}
-
 test "through the whole turn, the trim thruster has a run, which shows its deepest degree" {
   tab = open_turning("Trim thruster on +Y")
-  expect cases_of(tab, trim) == ["Deployed 90° by 6.1° Turning 51° to 129° by 6.1°"]
-  expect sheet_of(tab).has("Trim thruster|exhaust hits|+Y wing|Turning 51° to 129°|6.092")
+  expect cases_of(tab, trim_row) == ["Deployed 90° by 6.1° Turning 51° to 129° by 6.1°"]
+  expect downloaded(tab, "Conflicts CSV")[1..]
+    .has("Trim thruster|exhaust hits|+Y wing|Turning 51° to 129°|6.092")
   expect verdict(tab) == "3 conflicts" and tallies(tab) == ["1", "1", "1", "2", "1"]
 
   tab.click("Show Trim thruster exhaust hits +Y wing, Turning 51° to 129°")
@@ -64,14 +41,14 @@ test "a keep-out splits a run, and switches the item off at the listed angles in
   expect tab.texts(css(".inspector .outcome")) == ["Clear", "Clear", "Clear", "Off", "Clear"]
   expect tallies(tab) == ["1", "1", "1", "1", "1"] and tab.value("From") == ""
   runs = "Turning 51° to 79° by 5.6° Turning 101° to 129° by 5.6°"
-  expect cases_of(tab, trim) == [runs]
+  expect cases_of(tab, trim_row) == [runs]
   for (run, deepest) in [("51° to 79°", "79°"), ("101° to 129°", "101°")] {
     tab.click("Show Trim thruster exhaust hits +Y wing, Turning {run}")
     expect shown_pose(tab) == "Deployed {deepest}"
   }
 
   for angle in ["60", "85"] { list_angle(tab, angle) }
-  expect cases_of(tab, trim) == ["Deployed 60° by 2.3° {runs}"]
+  expect cases_of(tab, trim_row) == ["Deployed 60° by 2.3° {runs}"]
   expect tab.texts(css(".inspector .outcome"))[3..6] == ["Blocked", "Off", "Off"]
 }
 
@@ -79,18 +56,18 @@ test "another item blocks a cone all the way round, and keep-outs join up but le
   set_time_limit(120s)
   tab = open_turning("Star camera A on +X")
   listed = "Deployed 45° by 12.4° Deployed 90° by 12.4° Deployed 135° by 12.4°"
-  expect cases_of(tab, camera) == ["Deployed 0° by 12.4° {listed} Turning 0° to 179° by 12.4°"]
+  expect cases_of(tab, camera_row) == ["Deployed 0° by 12.4° {listed} Turning 0° to 179° by 12.4°"]
   tab.click("Keep out of the wings")
   expect said(tab).contains("nothing to add") and keep_outs_of(tab).is_empty()
   keep_out(tab, 170, 10)
   keep_out(tab, 11, 20)
   expect keep_outs_of(tab) == ["0° to 20°", "170° to 179°"]
-  expect cases_of(tab, camera) == ["{listed} Turning 21° to 169° by 12.4°"]
+  expect cases_of(tab, camera_row) == ["{listed} Turning 21° to 169° by 12.4°"]
 
   keep_out(tab, 21, 169)
   expect said(tab).contains("all 180 degrees") and keep_outs_of(tab).size == 2
   keep_out(tab, 21, 135)
-  expect cases_of(tab, camera) == ["Turning 136° to 169° by 12.4°"]
+  expect cases_of(tab, camera_row) == ["Turning 136° to 169° by 12.4°"]
   tab.click("Show Star camera A view blocked by Downlink dish, Turning 136° to 169°")
   expect shown_pose(tab) == "Deployed 136°" and tab.count(css(".hit")) == 1
 
@@ -100,12 +77,6 @@ test "another item blocks a cone all the way round, and keep-outs join up but le
   expect keep_outs_of(tab) == ["0° to 135°", "170° to 179°"]
   tab.click("Undo")
   expect keep_outs_of(tab) == ["0° to 20°", "170° to 179°"]
-}
-
-pub fn ticks(tab: BrowserTab) -> List<Bool> {
-  ["Folded", "Deployed 0°", "Deployed 45°", "Deployed 90°", "Deployed 135°"].map(
-    label => tab.is_checked(role(:checkbox, label))
-  )
 }
 
 test "each way sets the other's choices aside, and Folded keeps its own tick" {
@@ -152,14 +123,14 @@ test "From, To and Guard give their ranges" {
 test "keeping out of the wings clears the trim thruster in one step, which is saved" {
   set_time_limit(120s)
   tab = open_turning("Trim thruster on +Y")
-  before = cases_of(tab, trim)
+  before = cases_of(tab, trim_row)
   tab.click("Keep out of the wings")
   expect tab.value("Guard") == "5" and keep_outs_of(tab) == ["46° to 134°"]
-  expect cases_of(tab, trim).is_empty() and verdict(tab) == "2 conflicts"
+  expect cases_of(tab, trim_row).is_empty() and verdict(tab) == "2 conflicts"
   tab.click("Keep out of the wings")
   expect said(tab).contains("nothing to add")
   tab.click("Undo")
-  expect keep_outs_of(tab).is_empty() and cases_of(tab, trim) == before
+  expect keep_outs_of(tab).is_empty() and cases_of(tab, trim_row) == before
 
   guard_by(tab, 0)
   tab.reload()
@@ -174,7 +145,7 @@ test "keeping out of the wings clears the trim thruster in one step, which is sa
   }
 
   tab.click("At the ticked angles")
-  expect cases_of(tab, trim) == ["Deployed 90° by 6.1°"]
+  expect cases_of(tab, trim_row) == ["Deployed 90° by 6.1°"]
   tab.click("Through the whole turn")
   expect keep_outs_of(tab) == ["51° to 129°"]
 }
@@ -222,16 +193,16 @@ test "a keep-out doesn't hide a collision" {
   spot = Spot { face: :plus_y, right: 170, up: 420 }
   tab = open_on(design_of([Item { ..upright, spot, width: 20, height: 600, half_angle: 2 }]))
   collision = "Jet +Y collides with +Y wing Turning 66° to 70°"
-  expect tab.texts(css("tbody tr"))
+  expect tab.texts(table_rows)
     == ["Jet +Y exhaust hits +Y wing Turning 60° to 76° by 2.0°", collision]
   guard_by(tab, 0)
-  expect keep_outs_of(tab) == ["60° to 76°"] and tab.texts(css("tbody tr")) == [collision]
+  expect keep_outs_of(tab) == ["60° to 76°"] and tab.texts(table_rows) == [collision]
 }
 
 test "a file with a keep-out beyond 179°, or with all 180 degrees kept out, changes nothing" {
   tab = open_turning("Trim thruster on +Y")
   keep_out(tab, 0, 100)
-  good = tab.stored(:local, "satellite") else panic("it was saved")
+  good = stored_text(tab) else panic("it was saved")
   for last in ["180", "179"] {
     tab.add_file(
       "{last}.json",
@@ -239,7 +210,7 @@ test "a file with a keep-out beyond 179°, or with all 180 degrees kept out, cha
       good.replace(`"last":100`, `"last":` + last).bytes,
     )
     tab.type("Design file", "{last}.json")
-    expect said(tab).contains("isn't a design") and tab.stored(:local, "satellite") == good
+    expect said(tab).contains("isn't a design") and stored_text(tab) == good
   }
 }
 

@@ -1,38 +1,20 @@
 import test_tabs { BrowserTab, css, open_tab, role }
-import ./inspector { enter }
-import ./moved { notice_between, saved_design, words_of }
+import ../helpers/plain_notice { notice_between }
+import ../helpers/readings { said, without_buttons }
+import ../helpers/steps { enter, open_setup, refuses_beyond }
+import ../helpers/stored { stored_design }
 
 with test_tabs
-
-// Whether each of these entries changes nothing, and is answered with the field's range.
-pub fn refuses_beyond(tab: BrowserTab, label: Str, least: Int, most: Int) -> Bool {
-  before = tab.stored(:local, "satellite")
-  for typed in ["{least - 1}", "{most + 1}", "{least}.5", "99999999999999999999", ""] {
-    enter(tab, label, typed)
-    if not said(tab).contains("{label} must be a whole number from {least} to {most}.") {
-      return false
-    }
-  }
-
-  tab.stored(:local, "satellite") == before
-}
-
-// The words of the toast that's showing, if there's one. It's then dismissed.
-pub fn said(tab: BrowserTab) -> Text {
-  words = tab.texts(css(".toast")).join("")
-  if words != "" { tab.click(css(".toast button", text: "×")) }
-  words
-}
 
 fn keeps_to(tab: BrowserTab, label: Str, least: Int, most: Int) {
   before = tab.value(label)
   expect refuses_beyond(tab, label, least, most) and tab.value(label) == before
   for end in [least, most] {
-    was = saved_design(tab)
+    was = stored_design(tab)
     enter(tab, label, "{end}")
-    now = saved_design(tab)
+    now = stored_design(tab)
     notice = if label is "Right" | "Up" { "" } else { notice_between(was, now) }
-    expect words_of(said(tab)) == notice and now != was
+    expect without_buttons(said(tab)) == notice and now != was
   }
 }
 
@@ -56,7 +38,7 @@ test "each number of an item takes both ends of its range, and gives the range b
 test "so does each number of the body and the wings" {
   set_time_limit(5m)
   tab = open_tab("/")
-  tab.click(role(:button, "Body and wings"))
+  open_setup(tab)
   for label in ["Along X", "Along Y", "Along Z", "Panel width", "Panel length", "Boom length"] {
     keeps_to(tab, label, 100, 4000)
   }

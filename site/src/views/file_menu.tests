@@ -1,12 +1,12 @@
 import test_tabs { BrowserTab, css, open_tab, role }
 import ../helpers/designs { design_of }
 import ../helpers/items { mast }
+import ../helpers/readings { said, shown_pose, verdict }
+import ../helpers/steps { enter, open_on }
+import ../helpers/stored { has_stored, store_design, store_text, stored_text }
 import ../model/body { Body }
 import ../model/item { Item }
 import ../model/wings { Wings }
-import ./conflict_table { open_on }
-import ./field { said }
-import ./inspector { enter, verdict }
 
 with test_tabs
 
@@ -22,7 +22,7 @@ test "a saved file opens in another browser as the same design" {
   other.click("Open a file…")
   other.type("Design file", "satellite.json")
   expect verdict(other) == "2 conflicts"
-  expect other.stored(:local, "satellite") == tab.stored(:local, "satellite")
+  expect stored_text(other) == stored_text(tab)
 }
 
 test "a file that isn't a design changes nothing" {
@@ -57,7 +57,7 @@ test "starting afresh can be undone, and each empty table says so" {
 
 test "the page goes on working when the browser's storage is damaged or full" {
   tab = open_tab("/")
-  tab.store(:local, "satellite", "damaged")
+  store_text(tab, "damaged")
   tab.reload()
   tab.set_storage_full(true)
   enter(tab, "Tilt", "10")
@@ -66,7 +66,7 @@ test "the page goes on working when the browser's storage is damaged or full" {
 
 test "a saved design that can't be read isn't passed off as the sample" {
   tab = open_tab("/")
-  tab.store(:local, "satellite", "damaged")
+  store_text(tab, "damaged")
   tab.reload()
   expect tab.screen().contains("couldn't be read")
 }
@@ -79,7 +79,7 @@ test "whatever was saved is either shown, or offered as a download just as it wa
     mine, mine[..mine.size / 2], "null", mine.replace(`"tilt":65`, `"tilt":95`),
     mine.replace("radiator", "sun_sensor"), mine.replace("Radiator", "My scope"),
   ] {
-    tab.store(:local, "satellite", text)
+    store_text(tab, text)
     tab.reload()
     if text == mine {
       expect tab.is_visible("My scope on +Z") and tab.count(css(".alert")) == 0
@@ -90,9 +90,9 @@ test "whatever was saved is either shown, or offered as a download just as it wa
   }
 }
 
-type Way = sample | empty | file
+type Source = sample | empty | file
 
-fn Way.design(self) -> Design {
+fn Source.design(self) -> Design {
   match self {
     :sample => sample_design()
     :empty => Design()
@@ -100,10 +100,10 @@ fn Way.design(self) -> Design {
   }
 }
 
-fn choose(tab: BrowserTab, way: Way) {
-  tab.add_file("theirs.json", "application/json", json.encode(Way.file.design()).bytes)
+fn choose(tab: BrowserTab, source: Source) {
+  tab.add_file("theirs.json", "application/json", json.encode(Source.file.design()).bytes)
   tab.click("File")
-  match way {
+  match source {
     :sample => tab.click("Start with the sample")
     :empty => tab.click("Start with an empty body")
     :file => {
@@ -114,10 +114,6 @@ fn choose(tab: BrowserTab, way: Way) {
 }
 
 fn is_asking(tab: BrowserTab) -> Bool { tab.count(css("dialog")) == 1 }
-
-fn holds(tab: BrowserTab, expected: Design) -> Bool {
-  tab.stored(:local, "satellite") == json.encode(expected)
-}
 
 fn saved_files(tab: BrowserTab) -> List<Text> { tab.downloads().map(file => file.text()) }
 
@@ -134,36 +130,36 @@ test "a design is kept after Cancel, and saved to a file before the sample repla
   tab.click("Save to a file and replace")
   expect saved_files(tab) == [json.encode(design_of([mast]))]
   expect verdict(tab) == "3 conflicts" and not tab.has_text(css("tbody"), "Turning")
-  expect tab.texts(css(".legend .caption")) == ["Deployed 0°"]
+  expect shown_pose(tab) == "Deployed 0°"
 
   choose(tab, :empty)
-  expect not is_asking(tab) and holds(tab, Design())
+  expect not is_asking(tab) and has_stored(tab, Design())
 }
 
 test "each way of replacing a design waits for an answer, and does just what that says" {
   set_time_limit(5m)
-  (way, mine) = (each(Way.all), design_of([mast]))
+  (source, mine) = (each(Source.all), design_of([mast]))
   tab = open_on(mine)
   for key in ["escape", "enter"] {
-    choose(tab, way)
-    expect is_asking(tab) and holds(tab, mine)
+    choose(tab, source)
+    expect is_asking(tab) and has_stored(tab, mine)
     tab.press(key)
-    expect not is_asking(tab) and holds(tab, mine) and tab.is_disabled("Undo")
+    expect not is_asking(tab) and has_stored(tab, mine) and tab.is_disabled("Undo")
   }
 
   for (answer, files) in [("Replace", 0), ("Save to a file and replace", 1)] {
-    choose(tab, way)
+    choose(tab, source)
     tab.click(answer)
-    expect not is_asking(tab) and holds(tab, way.design())
+    expect not is_asking(tab) and has_stored(tab, source.design())
     expect saved_files(tab) == List.filled(files, json.encode(mine))
     tab.click("Undo")
-    expect holds(tab, mine)
+    expect has_stored(tab, mine)
   }
 }
 
 test "a change to any one part of the sample or the empty body is asked about" {
   set_time_limit(5m)
-  start = each(Way.sample, Way.empty).design()
+  start = each(Source.sample, Source.empty).design()
   var changed = List.filled(4, start)
   changed[0].resize(Body { ..start.body, x: 1001 })
   changed[1].set_wings(Wings { ..start.wings, boom: 301 })
@@ -171,42 +167,42 @@ test "a change to any one part of the sample or the empty body is asked about" {
   changed[3].add(Item { ..mast, id: 9 })
   tab = open_tab("/")
   for mine in changed {
-    tab.store(:local, "satellite", json.encode(mine))
+    store_design(tab, mine)
     choose(tab, :file)
     tab.click("Cancel")
-    expect holds(tab, mine)
+    expect has_stored(tab, mine)
   }
 }
 
 test "nothing is asked when there's nothing to lose" {
   set_time_limit(5m)
   tab = open_tab("/")
-  for (present, way) in [
-    (Way.sample, Way.file),
-    (Way.sample, Way.empty),
-    (Way.empty, Way.file),
-    (Way.empty, Way.sample),
-    (Way.file, Way.file),
+  for (present, source) in [
+    (Source.sample, Source.file),
+    (Source.sample, Source.empty),
+    (Source.empty, Source.file),
+    (Source.empty, Source.sample),
+    (Source.file, Source.file),
   ] {
-    tab.store(:local, "satellite", json.encode(present.design()))
-    choose(tab, way)
-    expect not is_asking(tab) and holds(tab, way.design())
+    store_design(tab, present.design())
+    choose(tab, source)
+    expect not is_asking(tab) and has_stored(tab, source.design())
   }
 
   tab.add_file("notes.json", "application/json", "notes".bytes)
   tab.type("Design file", "notes.json")
   expect tab.screen().contains("isn't a design") and not is_asking(tab)
-  expect holds(tab, Way.file.design())
+  expect has_stored(tab, Source.file.design())
 }
 
 test "keys don't edit the design behind the question" {
   tab = open_tab("/")
   enter(tab, "Tilt", "10")
-  before = tab.stored(:local, "satellite")
+  before = stored_text(tab)
   choose(tab, :empty)
   for key in ["delete", "ctrl+z"] {
     tab.press(key)
-    expect is_asking(tab) and tab.stored(:local, "satellite") == before
+    expect is_asking(tab) and stored_text(tab) == before
   }
 }
 
@@ -215,26 +211,26 @@ test "what another tab saves while the question is open goes into the file, and 
   other = open_tab("/")
   choose(tab, :empty)
   other.press_in("Mast on +Y", "down")
-  newer = other.stored(:local, "satellite") else ""
+  newer = stored_text(other) else ""
   tab.click("Save to a file and replace")
-  expect newer.contains(`"up":400`) and saved_files(tab) == [newer] and holds(tab, Design())
+  expect newer.contains(`"up":400`) and saved_files(tab) == [newer] and has_stored(tab, Design())
   tab.click("Undo")
-  expect tab.stored(:local, "satellite") == newer
+  expect stored_text(tab) == newer
 }
 
 test "a saved design that can't be read is asked about too, and it's what goes into the file" {
   tab = open_tab("/")
-  tab.store(:local, "satellite", "damaged")
+  store_text(tab, "damaged")
   tab.reload()
   choose(tab, :empty)
-  expect is_asking(tab) and tab.stored(:local, "satellite") == "damaged"
+  expect is_asking(tab) and stored_text(tab) == "damaged"
   tab.click("Save to a file and replace")
-  expect saved_files(tab) == ["damaged"] and holds(tab, Design())
+  expect saved_files(tab) == ["damaged"] and has_stored(tab, Design())
 }
 
 test "replacing a design that can't be read promises no Undo" {
   tab = open_tab("/")
-  tab.store(:local, "satellite", "damaged")
+  store_text(tab, "damaged")
   tab.reload()
   choose(tab, :empty)
   tab.click("Replace")
@@ -248,9 +244,9 @@ fn promises_undo(tab: BrowserTab) -> Bool {
 
 test "the page says that Undo brings a design back just while it would" {
   set_time_limit(5m)
-  (way, mine) = (each(Way.all), design_of([mast]))
+  (source, mine) = (each(Source.all), design_of([mast]))
   tab = open_on(mine)
-  choose(tab, way)
+  choose(tab, source)
   tab.click("Replace")
   tab.click("Add Box")
   for _ in 0..2 {
@@ -258,13 +254,13 @@ test "the page says that Undo brings a design back just while it would" {
     tab.click("Undo")
   }
 
-  expect holds(tab, mine) and not promises_undo(tab)
+  expect has_stored(tab, mine) and not promises_undo(tab)
 
-  choose(tab, way)
+  choose(tab, source)
   expect tab.has_text(css("dialog"), "not after a reload or another tab's edit")
   tab.click("Replace")
   expect promises_undo(tab)
-  tab.store(:local, "satellite", json.encode(design_of([Item(1, "Another tab's", :box)])))
+  store_design(tab, design_of([Item(1, "Another tab's", :box)]))
   expect tab.is_disabled("Undo") and not promises_undo(tab)
 }
 
@@ -279,5 +275,5 @@ test "the sample is untouched after any tick is taken off and put back" {
   }
 
   choose(tab, :empty)
-  expect not is_asking(tab) and holds(tab, Design())
+  expect not is_asking(tab) and has_stored(tab, Design())
 }

@@ -1,15 +1,11 @@
 import json
 import test_tabs { BrowserTab, css, open_tab, role }
+import ../helpers/readings { sheet_target, table_rows, verdict }
+import ../helpers/steps { enter }
+import ../helpers/stored { store_text }
 import ../model/sample { sample_design }
 
 with test_tabs
-
-pub fn enter(tab: BrowserTab, label: Str, text: Str) {
-  tab.type(label, text)
-  tab.press("enter")
-}
-
-pub fn verdict(tab: BrowserTab) -> Text { tab.texts(css(".verdict")).join("") }
 
 test "each field of the selected item reaches its mounting row" {
   tab = open_tab("/")
@@ -22,7 +18,7 @@ test "each field of the selected item reaches its mounting row" {
     enter(tab, label, text)
   }
 
-  expect tab.texts(css("tbody tr"))[0] == "Tracker +Y -120.0 500.0 -530.0 0.5000 0.8660 0.0000 12"
+  expect tab.texts(table_rows)[0] == "Tracker +Y -120.0 500.0 -530.0 0.5000 0.8660 0.0000 12"
 }
 
 test "a conflict goes when its item is switched off there, and comes back with it" {
@@ -78,7 +74,7 @@ test "a name that reads like another part's is refused if it's typed, and pointe
   tab = open_tab("/")
   text = json.encode(sample_design()).replace("Radiator", "Caf\u{e9}")
   for i, name in disguises {
-    tab.store(:local, "satellite", text)
+    store_text(tab, text)
     tab.focus("Star camera A on +X")
     enter(tab, "Name", name)
     expect tab.value("Name") == "Star camera A" and tab.count(css(".badge")) == 0
@@ -115,8 +111,8 @@ test "an entry is saved whichever way a finger selects another item" {
     tab.type("Height", typed)
     match way {
       :dragging => {
-        tab.finger_down(css("#net"), 688.0, 306.0)
-        tab.finger_move(css("#net"), 688.0, 344.4)
+        tab.finger_down(sheet_target, 688.0, 306.0)
+        tab.finger_move(sheet_target, 688.0, 344.4)
         tab.finger_up()
         expect tab.value("Up") == "-100"
       }

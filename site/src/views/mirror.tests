@@ -2,11 +2,12 @@ import json
 import test_tabs { BrowserTab, css, open_tab, role }
 import ../helpers/designs { design_of }
 import ../helpers/items { jet }
+import ../helpers/readings {
+  cases_of, keep_outs_of, place_of, said, sheet_target, table_rows, ticks, verdict,
+}
+import ../helpers/steps { enter, keep_out, list_angle, open_on }
+import ../helpers/stored { has_stored, stored_text }
 import ../model/sample { sample_design }
-import ./conflict_table { open_on }
-import ./duty { cases_of, keep_out, keep_outs_of, list_angle, ticks }
-import ./field { said }
-import ./inspector { enter, verdict }
 
 with test_tabs
 
@@ -17,16 +18,11 @@ fn mirror_in_sample(item: Str, button: Str) -> BrowserTab {
   tab
 }
 
-// The selected item's Name, Face, Right and Up.
-fn place_of(tab: BrowserTab) -> List<Text> {
-  ["Name", "Face", "Right", "Up"].map(label => tab.value(role(:field, label)))
-}
-
 fn aim_of(tab: BrowserTab) -> List<Text> { ["Tilt", "Azimuth"].map(label => tab.value(label)) }
 
 fn last_mounting(tab: BrowserTab) -> Text? {
   tab.click("Mounting coordinates")
-  tab.texts(css("tbody tr")).last()
+  tab.texts(table_rows).last()
 }
 
 test "the trim thruster's image is one step, is saved, and doesn't follow it" {
@@ -37,7 +33,7 @@ test "the trim thruster's image is one step, is saved, and doesn't follow it" {
   expect cases_of(tab, "Trim thruster mirror −Y exhaust hits −Y wing") == ["Deployed 90° by 6.1°"]
   expect verdict(tab) == "4 conflicts"
   tab.click("Undo")
-  expect tab.stored(:local, "satellite") == json.encode(sample_design()) and tab.is_disabled("Undo")
+  expect has_stored(tab, sample_design()) and tab.is_disabled("Undo")
 
   tab.click("Redo")
   tab.reload()
@@ -80,13 +76,13 @@ test "a 41st item is refused, and Undo then takes back the last box" {
   set_time_limit(5m)
   tab = open_tab("/")
   for _ in 8..40 { tab.click("Add Box") }
-  full = tab.stored(:local, "satellite")
+  full = stored_text(tab)
   tab.focus("Main engine on −Z")
   tab.click("Mirror Z")
-  expect said(tab).contains("40 items at most") and tab.stored(:local, "satellite") == full
-  expect tab.value("Name") == "Main engine" and tab.has_text(css("#net"), "Box 32")
+  expect said(tab).contains("40 items at most") and stored_text(tab) == full
+  expect tab.value("Name") == "Main engine" and tab.has_text(sheet_target, "Box 32")
   tab.click("Undo")
-  expect tab.count(css(".piece")) == 39 and not tab.has_text(css("#net"), "Box 32")
+  expect tab.count(css(".piece")) == 39 and not tab.has_text(sheet_target, "Box 32")
 }
 
 fn open_on_jet(from: Int, to: Int) -> BrowserTab {
@@ -142,7 +138,7 @@ test "a box's image is added even though the two collide" {
   for (label, text) in [("Right", "50"), ("Up", "200")] { enter(tab, label, text) }
   tab.click("Mirror Y")
   expect place_of(tab) == ["Box 1 mirror", "plus_z", "-50", "200"]
-  expect tab.texts(css("tbody tr")) == [
+  expect tab.texts(table_rows) == [
     "Box 1 +Z collides with Box 1 mirror +Z Folded Deployed 0° Deployed 45° Deployed 90° Deployed 135°",
   ]
 }

@@ -10,7 +10,7 @@ import ./field { finish_entry }
 const degrees_per_pixel = 0.4
 
 // This is a little over half the picture's width, since a wing is seldom seen at its full length.
-const drawn_radius = 360.0
+pub const drawn_radius = 360.0
 
 var viewpoint = Camera {}
 

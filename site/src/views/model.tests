@@ -2,10 +2,10 @@ import test_tabs { BrowserTab, css, open_tab }
 import vectors { vec2 }
 import ../drawing/sheet { Point }
 import ../helpers/designs { design_of, findings_of }
+import ../helpers/steps { open_on }
 import ../model/body { Body, Spot }
 import ../model/item { Item }
 import ../model/sample { sample_design }
-import ./conflict_table { open_on }
 
 with test_tabs
 
@@ -39,13 +39,6 @@ test "clicking an item in the model selects it" {
   tab.pointer_down()
   tab.pointer_up()
   expect tab.value("Name") == "Telescope"
-}
-
-// Whether the model has each of the scene's wing panels, as the camera sees them.
-pub fn is_drawn(tab: BrowserTab, expected: Scene, seen_by: Camera) -> Bool {
-  tiles = expected.tiles(seen_by.lens(drawn_radius / expected.radius()))
-  panels = tiles.filter(tile => tile.cells != "")
-  not panels.is_empty() and panels.all(tile => tab.count(css(".tile[d='{tile.outline}']")) == 1)
 }
 
 test "the model has just the red patches of its scene" {

@@ -2,9 +2,11 @@ import json
 import test_tabs { BrowserTab, css, open_tab, wait }
 import ../helpers/designs { design_of }
 import ../helpers/items { mast }
+import ../helpers/readings { sheet_target, verdict }
+import ../helpers/steps { open_on }
+import ../helpers/stored { stored_text }
 import ../model/design { Design }
 import ../model/item { Kind }
-import ./conflict_table { open_on }
 
 with test_tabs
 
@@ -25,8 +27,6 @@ test "the items that are marked follow the wing position" {
   expect tab.texts(css(".piece.troubled")) == ["Launch beacon"]
   expect tab.attribute(css(".trouble-link"), "x2") == "112"
 }
-
-const sheet_target = css("#net")
 
 // Picks up the telescope a little off its center, and holds it over the left of the +X face.
 fn hold_telescope(tab: BrowserTab) {
@@ -76,9 +76,9 @@ test "an item that's dropped off the faces lands on the nearest" {
 
 test "the arrow keys move an item, and its conflict goes" {
   tab = open_tab("/")
-  expect tab.texts(css(".verdict")) == ["3 conflicts"]
+  expect verdict(tab) == "3 conflicts"
   for _ in 0..6 { tab.press_in("Launch beacon on −Y", "down") }
-  expect tab.texts(css(".verdict")) == ["2 conflicts"] and tab.is_visible("Folded, 0 conflicts")
+  expect verdict(tab) == "2 conflicts" and tab.is_visible("Folded, 0 conflicts")
 }
 
 test "neither a drag nor Undo erases what another tab has done meanwhile" {
@@ -164,8 +164,7 @@ test "the keyboard gets from an item to its own fields" {
 test "an item of every kind can be changed from the keyboard, by Enter or by Space" {
   set_time_limit(120s)
   items = Kind.all.map(kind => Item(u32(Int(kind)), "Old {kind.label}", kind))
-  tab = open_tab("/")
-  tab.store(:local, "satellite", json.encode(design_of(items)))
+  tab = open_on(design_of(items))
   for key in ["enter", "space"] {
     for it in items {
       tab.press_in("{it.name} on +Z", key)
@@ -178,6 +177,6 @@ test "an item of every kind can be changed from the keyboard, by Enter or by Spa
     }
   }
 
-  changed = json.decode<Design>(tab.stored(:local, "satellite") else "")
+  changed = json.decode<Design>(stored_text(tab) else "")
   expect changed.items.map(it => Int(it.height)) == items.map(it => it.height + 2)
 }

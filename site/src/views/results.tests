@@ -1,21 +1,18 @@
-import json
 import test_tabs { css, open_tab }
 import ../helpers/designs { design_of, lines_of }
 import ../helpers/items { jet, kept_out }
+import ../helpers/readings { table_rows }
+import ../helpers/steps { enter, open_on, open_turning }
+import ../helpers/stored { store_design }
 import ../model/body { Spot }
 import ../model/item { Aim, Item }
 import ../model/sample { sample_design }
-import ./conflict_table { open_on }
-import ./duty { open_turning }
-import ./inspector { enter }
 
 with test_tabs
 
-const rows = css("tbody tr")
-
 test "each conflict names both parts, and the wing positions that cause it" {
   tab = open_tab("/")
-  expect tab.texts(rows) == [
+  expect tab.texts(table_rows) == [
     "Star camera A +X view blocked by Downlink dish +Z Deployed 0° by 12.4° Deployed 45° by 12.4° Deployed 90° by 12.4° Deployed 135° by 12.4°",
     "Trim thruster +Y exhaust hits +Y wing Deployed 90° by 6.1°",
     "Launch beacon −Y view blocked by −Y wing Folded by 17.4°",
@@ -34,7 +31,7 @@ test "pressing a conflict shows its item and its wing position" {
 test "the checks say where each cone is off, clear or blocked" {
   tab = open_tab("/")
   tab.click("Every check")
-  expect tab.texts(rows) == [
+  expect tab.texts(table_rows) == [
     "Star camera A +X Off Blocked Blocked Blocked Blocked Off",
     "Star camera B +X Off Clear Clear Clear Clear Off",
     "Downlink dish +Z Off Clear Clear Clear Clear Off",
@@ -53,7 +50,7 @@ test "the last column is for the cones that operate through the whole turn" {
   expect tab.texts(css("th")).last() == "Turning"
   expect tab.texts(turning) == ["Off", "Off", "Off", "Off", "Off", "Off", "Blocked", "Off"]
   tab.click("Keep out of the wings")
-  expect tab.texts(rows)[6] == "Trim thruster +Y Clear Clear Clear Off Clear Clear"
+  expect tab.texts(table_rows)[6] == "Trim thruster +Y Clear Clear Clear Off Clear Clear"
 
   // Being in another's cone is no run of its own cone.
   for other in ["Star camera A on +X", "Downlink dish on +Z"] {
@@ -67,15 +64,15 @@ test "the last column is for the cones that operate through the whole turn" {
 test "a collision's run doesn't make a cone blocked" {
   spot = Spot { face: :plus_y, right: 170, up: 420 }
   tab = open_on(design_of([Item { ..jet, spot, aim: Aim {}, width: 20, height: 2000 }]))
-  expect tab.texts(rows) == ["Jet +Y collides with +Y wing Turning 66° to 70°"]
+  expect tab.texts(table_rows) == ["Jet +Y collides with +Y wing Turning 66° to 70°"]
   tab.click("Every check")
-  expect tab.texts(rows) == ["Jet +Y Clear Clear Clear Clear Clear Clear"]
+  expect tab.texts(table_rows) == ["Jet +Y Clear Clear Clear Clear Clear Clear"]
 }
 
 test "the mounting table has each item's foot and axis" {
   tab = open_tab("/")
   tab.click("Mounting coordinates")
-  expect tab.texts(rows) == [
+  expect tab.texts(table_rows) == [
     "Star camera A +X 500.0 -220.0 300.0 0.4226 0.0000 0.9063 35",
     "Star camera B +X 500.0 220.0 -250.0 0.8660 0.2500 -0.4330 25",
     "Downlink dish +Z 240.0 -190.0 600.0 0.6428 0.0000 0.7660 10",
@@ -106,9 +103,8 @@ test "two conflicts that read alike each name their own parts" {
     Item { ..Item(4, "B collides with C", :box), spot: Spot { face: :minus_z } },
   ])
   for angle in [45, 90, 135] { alike.remove_angle(angle) }
-  tab = open_tab("/")
-  tab.store(:local, "satellite", json.encode(alike))
-  expect tab.texts(rows) == [
+  tab = open_on(alike)
+  expect tab.texts(table_rows) == [
     "A collides with B +Z collides with C +Z Folded Deployed 0°",
     "A −Z collides with B collides with C −Z Folded Deployed 0°",
   ]
@@ -135,13 +131,12 @@ test "no table cuts anything off, with the widest names and the most angles, on 
     keep_outs: kept_out([(170, 10), (100, 110)]),
   })
 
-  tab = open_tab("/")
-  tab.store(:local, "satellite", json.encode(wide))
+  tab = open_on(wide)
   for width in [360, 800, 1280, 1920] {
     tab.resize(width, 3000)
     for shown in Report.all {
       tab.click(shown.label)
-      expect tab.count(rows) >= 3
+      expect tab.count(table_rows) >= 3
       expect not tab.overflows_horizontally(css("html, tbody tr, th *, td, td button"))
     }
   }
@@ -158,7 +153,7 @@ test "no table breaks a word that has room on a line of its own, on any screen" 
   ] {
     var named = sample_design()
     for it in copy named.items { named.update(Item { ..it, name: "{word}{it.id}" }) }
-    tab.store(:local, "satellite", json.encode(named))
+    store_design(tab, named)
     for width in widths {
       tab.resize(width, 3000)
       for shown in [Report.checks, Report.conflicts] {

@@ -1,13 +1,13 @@
 import test_tabs { css, open_tab, role }
-import ./inspector { enter, verdict }
+import ../helpers/readings { shown_pose, verdict }
+import ../helpers/steps { enter, open_setup }
+import ../helpers/stored { stored_text }
 
 with test_tabs
 
-const open_setup = role(:button, "Body and wings")
-
 test "an angle that's added is checked, and can't be added twice" {
   tab = open_tab("/")
-  tab.click(open_setup)
+  open_setup(tab)
   enter(tab, "New angle", "80")
   enter(tab, "New angle", "80")
   expect tab.has_text(css(".toast"), "already checked")
@@ -17,15 +17,15 @@ test "an angle that's added is checked, and can't be added twice" {
 
 test "removing the angle that's shown shows another, and takes its conflict away" {
   tab = open_tab("/")
-  tab.click(open_setup)
+  open_setup(tab)
   tab.click("Remove 90°")
   tab.click("Done")
-  expect tab.texts(css(".legend .caption")) == ["Deployed 0°"] and verdict(tab) == "2 conflicts"
+  expect shown_pose(tab) == "Deployed 0°" and verdict(tab) == "2 conflicts"
 }
 
 test "each size is saved as itself, and narrower wings miss the exhaust" {
   tab = open_tab("/")
-  tab.click(open_setup)
+  open_setup(tab)
   for (label, text) in [
     ("Along X", "1010"), ("Along Y", "1020"), ("Along Z", "1230"), ("Panels", "3"),
     ("Panel width", "400"), ("Panel length", "810"),
@@ -36,7 +36,7 @@ test "each size is saved as itself, and narrower wings miss the exhaust" {
   tab.type("Boom length", "350")
   tab.click("Done")
   expect verdict(tab) == "2 conflicts"
-  saved = tab.stored(:local, "satellite") else ""
+  saved = stored_text(tab) else ""
   expect saved.contains(`{"x":1010,"y":1020,"z":1230}`)
   expect saved.contains(`{"panels":3,"panel_width":400,"panel_length":810,"boom":350}`)
 }

@@ -1,5 +1,5 @@
 import test_tabs { css, open_tab }
-import ./inspector { verdict }
+import ../helpers/readings { verdict }
 
 test "adding the same kind twice gives two items, each with its own name and a clear place"
     with test_tabs {

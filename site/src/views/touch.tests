@@ -1,11 +1,10 @@
 // Taps, pinches and drags by finger.
 import test_tabs { BrowserTab, css, open_tab, wait }
 import ../drawing/sheet { toward }
-import ./inspector { verdict }
+import ../helpers/readings { place_of, sheet_target, verdict }
+import ../helpers/stored { stored_text }
 
 with test_tabs
-
-const sheet_target = css("#net")
 
 // Points of the sample's sheet, in the drawing's own units.
 const camera_b = (346.2, 373.0)
@@ -35,13 +34,9 @@ fn zoom_in(tab: BrowserTab) {
   wait(1s)
 }
 
-fn place_of(tab: BrowserTab) -> List<Text> { ["Name", "Right", "Up"].map(it => tab.value(it)) }
-
 // Whether the sample is shown, with nothing saved and nothing to undo.
-fn is_untouched(tab: BrowserTab) -> Bool {
-  tab.stored(:local, "satellite") is none
-    and tab.is_disabled("Undo")
-    and verdict(tab) == "3 conflicts"
+fn shows_unedited_sample(tab: BrowserTab) -> Bool {
+  stored_text(tab) is none and tab.is_disabled("Undo") and verdict(tab) == "3 conflicts"
 }
 
 test "on a phone, a tap that slips 7 pixels only selects, zoomed in or not" {
@@ -52,7 +47,7 @@ test "on a phone, a tap that slips 7 pixels only selects, zoomed in or not" {
   touch(tab, camera_b)
   slide(tab, camera_b, 7.0, 0.0)
   tab.finger_up()
-  expect place_of(tab) == ["Star camera B", "220", "-250"]
+  expect place_of(tab) == ["Star camera B", "plus_x", "220", "-250"]
 
   // This pans the beacon into sight.
   if is_zoomed {
@@ -64,7 +59,8 @@ test "on a phone, a tap that slips 7 pixels only selects, zoomed in or not" {
   touch(tab, beacon)
   slide(tab, beacon, 0.0, 7.0)
   tab.finger_up()
-  expect place_of(tab) == ["Launch beacon", "-150", "-480"] and is_untouched(tab)
+  expect place_of(tab) == ["Launch beacon", "minus_y", "-150", "-480"]
+    and shows_unedited_sample(tab)
 }
 
 test "on a phone, a finger drags an item to another face, as one step to undo" {
@@ -72,7 +68,8 @@ test "on a phone, a finger drags an item to another face, as one step to undo" {
   touch(tab, telescope)
   tab.finger_move(sheet_target, 265.6, 344.2)
   tab.finger_up()
-  expect tab.is_visible("Telescope on +X") and place_of(tab) == ["Telescope", "-200", "-100"]
+  expect tab.is_visible("Telescope on +X")
+    and place_of(tab) == ["Telescope", "plus_x", "-200", "-100"]
   tab.click("Undo")
   expect tab.is_visible("Telescope on +Z") and tab.is_disabled("Undo")
 }
@@ -84,7 +81,7 @@ test "a pinch that starts on an item leaves it where it was, whichever finger li
   slide(tab, radiator, 26.0, -15.0)
   slide(tab, bare, -26.0, 15.0, finger: 2)
   for finger in each([1, 2], [2, 1]) { tab.finger_up(finger: finger) }
-  expect place_of(tab) == ["Radiator", "0", "100"] and is_untouched(tab)
+  expect place_of(tab) == ["Radiator", "minus_x", "0", "100"] and shows_unedited_sample(tab)
 }
 
 test "a finger selects within 8 pixels and drags beyond, any way and at any width and zoom" {
@@ -97,7 +94,7 @@ test "a finger selects within 8 pixels and drags beyond, any way and at any widt
       touch(tab, camera_b)
       slide(tab, camera_b, 8.0 * way.x, 8.0 * way.y)
       tab.finger_up()
-      expect place_of(tab) == ["Star camera B", "220", "-250"] and tab.is_disabled("Undo")
+      expect place_of(tab) == ["Star camera B", "plus_x", "220", "-250"] and tab.is_disabled("Undo")
     }
 
     touch(tab, camera_b)
@@ -142,7 +139,7 @@ test "two fingers never change the design, wherever they land and however they g
       tab.finger_up(finger: lifted)
       landings[left - 1].slide(tab, left, 70.0)
       tab.finger_up(finger: left)
-      expect (second, head_start, is_untouched(tab)) == (second, head_start, true)
+      expect (second, head_start, shows_unedited_sample(tab)) == (second, head_start, true)
       tab.click(css(".panel.sheet [aria-label='Show all']"))
       wait(1s)
     }
@@ -152,5 +149,5 @@ test "two fingers never change the design, wherever they land and however they g
   Landing.on_radiator.touch(tab, 1)
   Landing.on_radiator.slide(tab, 1, 38.4)
   tab.finger_up()
-  expect place_of(tab) == ["Radiator", "-10", "300"]
+  expect place_of(tab) == ["Radiator", "minus_x", "-10", "300"]
 }
