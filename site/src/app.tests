@@ -1,6 +1,6 @@
 import test_tabs { css, open_tab, role, wait }
-import ./helpers/readings { table_rows }
-import ./helpers/steps { open_on, open_setup }
+import ./helpers/readings { downloaded, keep_outs_of, table_rows, verdict }
+import ./helpers/steps { enter, open_on, open_setup }
 import ./helpers/stored { has_stored }
 import ./model/body { Face, Spot }
 import ./model/design { Design, max_items }
@@ -12,6 +12,27 @@ with test_tabs
 
 test "the page has its title" {
   expect open_tab("/").title() == "Satellite Faces and Clear Views"
+}
+
+test "README.md's example mends the sample, and the three files say so" {
+  set_time_limit(120s)
+  tab = open_tab("/")
+  enter(tab, "Tilt", "30")
+  expect verdict(tab) == "2 conflicts"
+
+  tab.focus("Trim thruster on +Y")
+  tab.click("Through the whole turn")
+  tab.click("Keep out of the wings")
+  expect keep_outs_of(tab) == ["46° to 134°"] and verdict(tab) == "1 conflict"
+
+  tab.focus("Launch beacon on −Y")
+  enter(tab, "Up", "-540")
+  expect verdict(tab) == "No conflicts"
+
+  expect downloaded(tab, "Conflicts CSV") == ["item|problem|obstacle|wing_position|depth_deg"]
+  expect downloaded(tab, "Keep-outs CSV") == ["item|from_deg|to_deg", "Trim thruster|46|134"]
+  expect downloaded(tab, "Mounting CSV")[1]
+    == "Star camera A|+X|500.0|-220.0|300.0|0.8660|0.0000|0.5000|35"
 }
 
 test "the help opens, and keeps the Delete key from the design" {

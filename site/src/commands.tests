@@ -45,6 +45,16 @@ test "Ctrl+Z in one field takes back a tick, and not another field's entry" {
   expect not tab.is_checked(role(:checkbox, "Folded")) and tab.value("Right") == "-100"
 }
 
+test "an entry that was refused is neither typing to take back nor a step to undo" {
+  tab = open_tab("/")
+  enter(tab, "Tilt", "10")
+  enter(tab, "Height", "1")
+  expect tab.has_text(css(".toast"), "Height must be a whole number from 10 to 3000.")
+  expect tab.value("Height") == "240"
+  tab.press("ctrl+z")
+  expect tab.value("Tilt") == "65" and tab.is_disabled("Undo")
+}
+
 test "in every field, Ctrl+Z takes back its typing and then the latest change, and nothing else" {
   set_time_limit(5m)
   tab = open_tab("/")

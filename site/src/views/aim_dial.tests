@@ -1,5 +1,6 @@
-import test_tabs { css, open_tab, wait }
-import ../helpers/readings { verdict }
+import test_tabs { BrowserTab, css, open_tab, wait }
+import ../helpers/readings { cases_of, verdict }
+import ../helpers/steps { keep_out, open_turning }
 
 with test_tabs
 
@@ -15,12 +16,26 @@ test "dragging on the dial aims the item, as one step" {
   expect tab.value("Tilt") == "65" and tab.is_disabled("Undo")
 }
 
-test "the dial is green away from the dish, and not toward it" {
-  tab = open_tab("/")
+fn is_green_toward(tab: BrowserTab, tilt: Int, azimuth: Int) -> Bool {
   wait(1s)
   green = tab.attribute(css("#dial .hint"), "d") else ""
-  expect green.contains(dial.cell_round(item.Aim { tilt: 15, azimuth: 180 }))
-  expect not green.contains(dial.cell_round(item.Aim { tilt: 65, azimuth: 0 }))
+  green.contains(dial.cell_round(item.Aim { tilt, azimuth }))
+}
+
+test "the dial is green away from the dish, and not toward it" {
+  tab = open_tab("/")
+  expect is_green_toward(tab, 15, 180) and not is_green_toward(tab, 65, 0)
+}
+
+test "the dial allows for the one degree that a keep-out leaves" {
+  set_time_limit(120s)
+  tab = open_turning("Trim thruster on +Y")
+  keep_out(tab, 114, 112)
+  expect cases_of(tab, "Trim thruster +Y exhaust hits +Y wing") == ["Turning 113° by 3.8°"]
+  expect not is_green_toward(tab, 15, 0)
+  tab.click("Undo")
+  keep_out(tab, 131, 129)
+  expect verdict(tab) == "2 conflicts" and is_green_toward(tab, 15, 0)
 }
 
 test "selecting another item in the middle of a drag abandons the drag" {

@@ -1,9 +1,7 @@
 import test_tabs { BrowserTab, css, open_tab, role }
 import ../helpers/designs { design_of }
 import ../helpers/items { jet }
-import ../helpers/readings {
-  cases_of, downloaded, keep_outs_of, said, shown_pose, table_rows, ticks, verdict,
-}
+import ../helpers/readings { cases_of, downloaded, keep_outs_of, said, shown_pose, table_rows, ticks, verdict }
 import ../helpers/steps { enter, keep_out, list_angle, open_on, open_turning, refuses_beyond }
 import ../helpers/stored { stored_text }
 import ../model/body { Spot }
@@ -148,6 +146,22 @@ test "keeping out of the wings clears the trim thruster in one step, which is sa
   expect cases_of(tab, trim_row) == ["Deployed 90° by 6.1°"]
   tab.click("Through the whole turn")
   expect keep_outs_of(tab) == ["51° to 129°"]
+}
+
+test "the guard that was entered carries over to another item, until a reload" {
+  set_time_limit(120s)
+  tab = open_turning("Trim thruster on +Y")
+  enter(tab, "Guard", "12")
+  expect keep_outs_of(tab) == ["39° to 141°"]
+  tab.focus("Main engine on −Z")
+  tab.click("Through the whole turn")
+  expect tab.value("Guard") == "12"
+  tab.type("Guard", "3")
+  tab.press("ctrl+z")
+  expect tab.value("Guard") == "12" and tab.is_checked("Through the whole turn")
+  tab.reload()
+  tab.focus("Trim thruster on +Y")
+  expect tab.value("Guard") == "5" and keep_outs_of(tab) == ["39° to 141°"]
 }
 
 test "a new thruster is checked between the listed angles, and its guard goes round through 0°" {

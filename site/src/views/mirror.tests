@@ -2,9 +2,7 @@ import json
 import test_tabs { BrowserTab, css, open_tab, role }
 import ../helpers/designs { design_of }
 import ../helpers/items { jet }
-import ../helpers/readings {
-  cases_of, keep_outs_of, place_of, said, sheet_target, table_rows, ticks, verdict,
-}
+import ../helpers/readings { cases_of, keep_outs_of, place_of, said, sheet_target, table_rows, ticks, verdict }
 import ../helpers/steps { enter, keep_out, list_angle, open_on }
 import ../helpers/stored { has_stored, stored_text }
 import ../model/sample { sample_design }
@@ -155,6 +153,18 @@ test "a mirrored angle that isn't listed is shown and checked, even from ticks t
   expect not tab.is_checked(role(:checkbox, "Deployed 30°"))
   expect tab.texts(css(".inspector .outcome"))
     == ["Clear", "Clear", "Off", "Clear", "Clear", "Clear", "Clear"]
+}
+
+test "a mirrored angle that isn't listed comes last, and goes with its last tick" {
+  set_time_limit(120s)
+  tab = open_tab("/")
+  list_angle(tab, "30")
+  tab.focus("Trim thruster on +Y")
+  tab.click("Mirror Z")
+  positions = css(".pose")
+  expect tab.count(positions) == 7 and tab.texts(positions)[6].starts_with("Deployed 150°")
+  tab.click(role(:checkbox, "Deployed 150°"))
+  expect tab.count(positions) == 6 and not tab.has_text(css(".pose-bar"), "150°")
 }
 
 test "the keyboard alone makes a set of four, and the focus stays on the button" {

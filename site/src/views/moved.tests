@@ -113,3 +113,18 @@ test "the notice outlasts the next change, and goes when its own is undone or ca
   store_design(tab, Design())
   expect notices(tab) == []
 }
+
+test "a second notice takes the first one's place, and neither Undo nor Redo brings one back" {
+  set_time_limit(120s)
+  tab = open_tab("/")
+  open_setup(tab)
+  enter(tab, "Along Z", "900")
+  enter(tab, "Along Y", "500")
+  expect notices(tab) == [
+    "Moved to fit: Star camera A, Star camera B, Downlink dish and 1 more. Undo puts them back.",
+  ]
+  tab.press("ctrl+z")
+  expect (tab.value("Along Y"), tab.value("Along Z")) == ("1000", "900") and notices(tab) == []
+  tab.press("ctrl+shift+z")
+  expect tab.value("Along Y") == "500" and notices(tab) == []
+}
