@@ -4,7 +4,7 @@ import widgets/shortcuts
 import widgets/toasts
 import widgets/tooltips
 import ./commands
-import ./editor
+import ./state/drag
 import ./views/file_menu { UnreadableWarning }
 import ./views/inspector { Inspector }
 import ./views/model { Model }
@@ -21,7 +21,7 @@ view Page() {
     class="app dark"
     // These capture, since an item keeps its presses to itself, and a dialog its keys.
     on.mount={
-      document.on_pointerdown(press => editor.note_press(press.is_primary), capture: true)
+      document.on_pointerdown(press => drag.note_press(press.is_primary), capture: true)
       document.on_keydown(press => commands.undo_by_key(press), capture: true)
     }
     on.keydown={if @listener.press(event, commands.available) is some(id) { commands.run(id) }}

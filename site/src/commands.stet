@@ -1,7 +1,9 @@
 // The page's keyboard shortcuts.
 import browser
 import widgets/shortcuts { Command }
-import ./editor
+import ./state/drag
+import ./state/editor
+import ./state/history
 import ./views/field { take_back_typing }
 
 pub type Shortcut = undo | redo | remove | cancel
@@ -19,7 +21,7 @@ const others: List<Command<Shortcut>> = [
 pub const all = undo_and_redo + others
 
 // What the page's Listener runs. Escape is left to close a menu unless there's a drag to cancel.
-pub live available = others.filter(command => command.id != :cancel or editor.is_dragging)
+pub live available = others.filter(command => command.id != :cancel or drag.is_under_way)
 
 // Hears every key, even in a field or a dialog. The Listener would leave Undo and Redo to the
 // browser there, which knows only of typing, and takes that back in whichever field it was.
@@ -40,12 +42,12 @@ pub fn undo_by_key(press: KeyboardEvent) {
 
 pub fn run(shortcut: Shortcut) {
   match shortcut {
-    :undo => if not take_back_typing() { editor.step_back() }
-    :redo => if editor.can_redo {
+    :undo => if not take_back_typing() { history.step_back() }
+    :redo => if history.can_redo {
       take_back_typing()
-      editor.step_forward()
+      history.step_forward()
     }
     :remove => editor.remove_selected()
-    :cancel => editor.cancel_drag()
+    :cancel => drag.cancel()
   }
 }

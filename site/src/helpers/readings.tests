@@ -40,7 +40,7 @@ pub fn said(tab: BrowserTab) -> Text {
 // A notice's words, without its buttons.
 pub fn without_buttons(toast: Str) -> Text { toast.cut_text(" OK ").0 }
 
-pub fn notices(tab: BrowserTab) -> List<Text> {
+pub fn notices_shown(tab: BrowserTab) -> List<Text> {
   tab.texts(css(".toast")).map(it => without_buttons(it))
 }
 

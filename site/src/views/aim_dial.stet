@@ -1,9 +1,9 @@
 // A dial for aiming an item by hand. The fields beside it do the same from the keyboard.
 import vectors { vec2 }
 import ../drawing/dial
-import ../editor
-import ../hints
 import ../model/item { Item }
+import ../state/drag
+import ../state/hints
 
 const dial_size = 236.0
 
@@ -13,13 +13,13 @@ pub view AimDial(item: Item) {
   fn follow(event: PointerEvent) {
     if @pointer != event.id { return }
     aim = dial.aim_at(vec2(event.x / event.width - 0.5, event.y / event.height - 0.5) * dial_size)
-    editor.drag_item(item.id, it => it.aim = aim)
+    drag.change_item(item.id, it => it.aim = aim)
   }
 
   fn let_go(event: PointerEvent, keeps_aim: Bool) {
     if @pointer != event.id { return }
     @pointer = none
-    if keeps_aim { editor.finish_drag() } else { editor.cancel_drag() }
+    if keeps_aim { drag.finish() } else { drag.cancel() }
   }
 
   (face, knob) = (item.spot.face, dial.point_of(item.aim))
@@ -33,7 +33,7 @@ pub view AimDial(item: Item) {
     on.pointerdown={
       if event.button != 0 { return }
       @pointer = event.id
-      editor.begin_drag()
+      drag.begin()
       follow(event)
     }
     on.pointermove={follow(event)}

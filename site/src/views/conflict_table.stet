@@ -1,8 +1,10 @@
 // Who obstructs whom, and in which wing positions.
 import fields
 import extra/data_table { column }
-import ../editor
 import ../model/findings { Case, Finding, depth_text }
+import ../state/checks
+import ../state/selection
+import ../state/wing_position
 import ./model
 import ./part_name { PartName, name_column }
 
@@ -32,7 +34,7 @@ pub view ConflictTable() {
     column("cases", "Wing positions", width: 360, cell_class: "wrap", has_data: false),
   ]
   live rows =
-    data_table.table(editor.findings.map(it => Row(it)), row => row.id, @columns, is_paged: false)
+    data_table.table(checks.findings.map(it => Row(it)), row => row.id, @columns, is_paged: false)
 
   <data_table.Table
     table={@rows}
@@ -40,7 +42,7 @@ pub view ConflictTable() {
     empty="Nothing obstructs anything, in any wing position that's checked."
   >
     view cell(row, field) {
-      finding = editor.findings.first_where(it => row_id(it) == row.id) else return
+      finding = checks.findings.first_where(it => row_id(it) == row.id) else return
       match field {
         "item" => <PartName part={:equipment(finding.source)}/>
         "problem" => <span class="muted">{row.problem}</span>
@@ -58,11 +60,11 @@ pub view ConflictTable() {
 view CaseButton(finding: Finding, case: Case) {
   <button
     class="small case"
-    class.shown={case.phase.covers(editor.pose)}
+    class.shown={case.phase.covers(wing_position.shown)}
     aria-label="Show {finding.sentence()}, {case.phase.label()}"
     on.click={
-      editor.select(finding.source.id)
-      editor.show_case(finding, case.phase)
+      selection.select(finding.source.id)
+      wing_position.show_case(finding, case.phase)
       model.turn_to(finding.source.spot.face)
     }
   >

@@ -1,10 +1,11 @@
 // When the selected item operates: its way, its ticks and its keep-outs.
 import icons { Icon }
-import ../editor { change_item }
 import ../model/findings { status_of }
 import ../model/guard { keep_out_of_wings }
 import ../model/item { Item, Way }
 import ../model/keep_outs { span }
+import ../state/checks
+import ../state/editor { change_item }
 import ./checks_table { Outcome }
 import ./field { FormField, checked_entry }
 import ./strip { Strip }
@@ -41,7 +42,7 @@ pub view Duty(item: Item) {
             />
             {pose.label()}
           </label>
-          <Outcome status={status_of(editor.findings, item, pose)}/>
+          <Outcome status={status_of(checks.findings, item, pose)}/>
         </li>
       }
     </ul>

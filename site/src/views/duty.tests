@@ -1,7 +1,9 @@
 import test_tabs { BrowserTab, css, open_tab, role }
 import ../helpers/designs { design_of }
 import ../helpers/items { jet }
-import ../helpers/readings { cases_of, downloaded, keep_outs_of, said, shown_pose, table_rows, ticks, verdict }
+import ../helpers/readings {
+  cases_of, downloaded, keep_outs_of, said, shown_pose, table_rows, ticks, verdict,
+}
 import ../helpers/steps { enter, keep_out, list_angle, open_on, open_turning, refuses_beyond }
 import ../helpers/stored { stored_text }
 import ../model/body { Spot }

@@ -5,9 +5,12 @@ import json
 import widgets/dialog
 import widgets/menus
 import widgets/toasts
-import ../editor
 import ../model/design { Design }
 import ../model/sample { sample_design }
+import ../state/drag
+import ../state/editor
+import ../state/notices
+import ../state/saved
 
 // A design to put in place of the present one, and what to call it in a sentence.
 data Replacement { design: Design, what: Text }
@@ -20,7 +23,7 @@ fn save_file() {
 }
 
 fn save_unreadable() {
-  Files.download(File([editor.saved_text() else return], "unreadable.json"))
+  Files.download(File([saved.text() else return], "unreadable.json"))
 }
 
 // A menu's item can't be a file field, so it presses one that's out of sight.
@@ -35,10 +38,10 @@ fn is_untouched() -> Bool {
 }
 
 // Whether the sample is shown only because someone's own design couldn't be read.
-fn is_standing_in() -> Bool { editor.is_unreadable and is_untouched() }
+fn is_standing_in() -> Bool { saved.is_unreadable and is_untouched() }
 
 fn start_from(other: Design, what: Str, is_agreed: Bool = false) {
-  editor.cancel_drag()  // A file may finish loading in the middle of one.
+  drag.cancel()  // A file may finish loading in the middle of one.
   if other.is_same_as(editor.design) {
     return toasts.show("That's the design that's already open.")
   }
@@ -48,7 +51,7 @@ fn start_from(other: Design, what: Str, is_agreed: Bool = false) {
     @proposed = Replacement { design: other, what }
   } else if editor.open(other) {
     if was_standing_in { return toasts.show("Opened {what}.") }
-    editor.promise_undo(before, "Opened {what}. Undo brings back the design that you had.")
+    notices.promise_undo(before, "Opened {what}. Undo brings back the design that you had.")
   }
 }
 
@@ -86,7 +89,7 @@ pub view ReplaceQuestion() {
 }
 
 pub view UnreadableWarning() {
-  if editor.is_unreadable {
+  if saved.is_unreadable {
     <p class="alert warning row unreadable" role="alert">
       "The design saved in this browser couldn't be read, so this is the sample. Your next change "
       "will replace that design."

@@ -1,9 +1,10 @@
 // Everything about the selected item, to read and to change.
 import icons { Icon }
-import ../editor { change_item }
 import ../model/body { Face }
 import ../model/item { Item }
 import ../model/mirror { Axis }
+import ../state/editor { change_item, place_item }
+import ../state/selection
 import ./aim_dial { AimDial }
 import ./duty { Duty }
 import ./field { NumberField }
@@ -12,7 +13,7 @@ import ./field { NumberField }
 pub fn take_focus() { Window.focus("item-name") }
 
 pub view Inspector() {
-  if editor.selected is some(chosen) {
+  if selection.item is some(chosen) {
     <Details item={chosen} key={chosen.id}/>
   } else {
     <p class="empty">
@@ -118,13 +119,13 @@ view Placing(item: Item) {
         label="Right"
         range={:offset}
         number={item.spot.right}
-        on.change={change_item(item.id, it => it.spot.right = value, is_placing: true)}
+        on.change={place_item(item.id, it => it.right = value)}
       />
       <NumberField
         label="Up"
         range={:offset}
         number={item.spot.up}
-        on.change={change_item(item.id, it => it.spot.up = value, is_placing: true)}
+        on.change={place_item(item.id, it => it.up = value)}
       />
       <NumberField
         label={if item.kind.is_round { "Diameter" } else { "Width" }}

@@ -1,6 +1,6 @@
 // The angles at which each item must be off.
 import extra/data_table { column }
-import ../editor
+import ../state/editor
 import ../model/report { keep_outs_in_force }
 import ./part_name { PartName, name_column }
 

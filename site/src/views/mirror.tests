@@ -2,7 +2,9 @@ import json
 import test_tabs { BrowserTab, css, open_tab, role }
 import ../helpers/designs { design_of }
 import ../helpers/items { jet }
-import ../helpers/readings { cases_of, keep_outs_of, place_of, said, sheet_target, table_rows, ticks, verdict }
+import ../helpers/readings {
+  cases_of, keep_outs_of, place_of, said, sheet_target, table_rows, ticks, verdict,
+}
 import ../helpers/steps { enter, keep_out, list_angle, open_on }
 import ../helpers/stored { has_stored, stored_text }
 import ../model/sample { sample_design }

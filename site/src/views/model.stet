@@ -3,8 +3,11 @@ import extra/gestures { Motion }
 import extra/zoomable/buttons
 import ../drawing/camera { Camera }
 import ../drawing/scene { Glow, Scene, Tile }
-import ../editor
 import ../model/body { Face }
+import ../state/checks
+import ../state/editor
+import ../state/selection
+import ../state/wing_position
 import ./field { finish_entry }
 
 const degrees_per_pixel = 0.4
@@ -17,7 +20,7 @@ var viewpoint = Camera {}
 // The item under the pointer when it went down. It's selected if that turns out to be a click.
 var pressed_item: u32? = none
 
-live shown = Scene(editor.design, editor.pose, editor.findings)
+live shown = Scene(editor.design, wing_position.shown, checks.findings)
 live lens = @viewpoint.lens(drawn_radius / @shown.radius())
 
 fn follow(motion: Motion) {
@@ -52,7 +55,7 @@ pub view Model() {
     on.pointermove={if @pointers.move(event) is some(motion) { follow(motion) }}
     on.pointerup={
       pressed = @pressed_item.take()
-      if @pointers.lift(event) and pressed is not none { editor.select(pressed) }
+      if @pointers.lift(event) and pressed is not none { selection.select(pressed) }
     }
     on.pointercancel={
       @pressed_item = none
@@ -78,7 +81,7 @@ pub view Model() {
     for glow in @glows key glow.item.id { <Hits glow={glow}/> }
   </svg>
   <p class="legend">
-    <span class="caption">{editor.pose.label()}</span>
+    <span class="caption">{wing_position.shown.label()}</span>
     "{@glows.size.with_noun("cone", "cones")} operating. Drag to turn."
   </p>
   <Axes/>
@@ -96,7 +99,7 @@ view Side(tile: Tile) {
       :wing(_) => "tile wing"
       :body => "tile hull"
     }}
-    class.chosen={editor.selected is some(item) and tile.owner.is_item(item.id)}
+    class.chosen={selection.item is some(item) and tile.owner.is_item(item.id)}
     style.--light="{(22.0 + 78.0 * tile.light.powi(2)).round()}%"
     d={tile.outline}
     on.pointerdown={if tile.owner is :equipment(item) { @pressed_item = item.id }}
@@ -109,7 +112,7 @@ view Beam(glow: Glow) {
   <g
     class="beam kind-{glow.item.kind.name}"
     class.blocked={not glow.hits.is_empty()}
-    class.chosen={editor.selected?.id == glow.item.id}
+    class.chosen={selection.item?.id == glow.item.id}
   >
     <radialGradient
       id="fade-{glow.item.id}"

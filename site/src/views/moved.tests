@@ -2,7 +2,7 @@
 import json
 import test_tabs { BrowserTab, css, open_tab, role }
 import ../helpers/plain_notice { notice_between }
-import ../helpers/readings { notices }
+import ../helpers/readings { notices_shown }
 import ../helpers/steps { enter, open_setup }
 import ../helpers/stored { has_stored, store_design, store_text, stored_design }
 import ../model/body { Face }
@@ -21,17 +21,18 @@ test "a shorter body names the first three items that it moves, and one Undo put
   tab = open_tab("/")
   open_setup(tab)
   enter(tab, "Along Z", "120")
-  expect notices(tab)
+  expect notices_shown(tab)
     == ["Moved to fit: Star camera A, Star camera B, Radiator and 2 more. Undo puts them back."]
   tab.press("ctrl+z")
-  expect has_stored(tab, sample_design()) and notices(tab) == []
+  expect has_stored(tab, sample_design()) and notices_shown(tab) == []
 
   enter(tab, "Along Z", "1400")
-  expect notices(tab) == []
+  expect notices_shown(tab) == []
   enter(tab, "Along Z", "900")
-  expect notices(tab) == ["Moved to fit: Trim thruster and Launch beacon. Undo puts them back."]
+  expect notices_shown(tab)
+    == ["Moved to fit: Trim thruster and Launch beacon. Undo puts them back."]
   tab.click("Done")
-  expect notices(tab).size == 1
+  expect notices_shown(tab).size == 1
   expect ["Trim thruster on +Y", "Launch beacon on −Y"].map(it => up_of(tab, it)) == ["400", "-395"]
 }
 
@@ -40,7 +41,7 @@ test "a change of face that moves an item names it alone" {
   tab.focus("Trim thruster on +Y")
   tab.type(role(:field, "Face"), "+Z")
   expect tab.value("Up") == "450"
-  expect notices(tab) == ["Moved to fit: Trim thruster. Undo puts it back."]
+  expect notices_shown(tab) == ["Moved to fit: Trim thruster. Undo puts it back."]
   expect not tab.bounding_box(css(".toast")).overlaps(tab.bounding_box(css(".inspector")))
 }
 
@@ -49,9 +50,9 @@ fn is_told(tab: BrowserTab, step: fn()) -> Bool {
   before = stored_design(tab)
   step()
   expected = notice_between(before, stored_design(tab))
-  expect notices(tab).join("") == expected
+  expect notices_shown(tab).join("") == expected
   tab.press("ctrl+z")
-  expect stored_design(tab) == before and notices(tab) == []
+  expect stored_design(tab) == before and notices_shown(tab) == []
   expected != ""
 }
 
@@ -94,7 +95,7 @@ test "any edit that brings in an overhanging item says so, but for one that plac
   for label in ["Right", "Up"] { enter(tab, label, "2000") }
   tab.press_in("Star camera A on +X", "left")
   tab.drag(css(".kind-radiator .shape"), css(".kind-instrument .shape"))
-  expect tab.is_visible("Radiator on +Z") and notices(tab) == []
+  expect tab.is_visible("Radiator on +Z") and notices_shown(tab) == []
 }
 
 test "the notice outlasts the next change, and goes when its own is undone or can't be" {
@@ -103,15 +104,15 @@ test "the notice outlasts the next change, and goes when its own is undone or ca
   open_setup(tab)
   for size in ["120", "1200"] { enter(tab, "Along Z", size) }
   for _ in 0..2 {
-    expect notices(tab).size == 1
+    expect notices_shown(tab).size == 1
     tab.press("ctrl+z")
   }
 
-  expect stored_design(tab) == sample_design() and notices(tab) == []
+  expect stored_design(tab) == sample_design() and notices_shown(tab) == []
   enter(tab, "Along Z", "120")
-  expect notices(tab).size == 1
+  expect notices_shown(tab).size == 1
   store_design(tab, Design())
-  expect notices(tab) == []
+  expect notices_shown(tab) == []
 }
 
 test "a second notice takes the first one's place, and neither Undo nor Redo brings one back" {
@@ -120,11 +121,12 @@ test "a second notice takes the first one's place, and neither Undo nor Redo bri
   open_setup(tab)
   enter(tab, "Along Z", "900")
   enter(tab, "Along Y", "500")
-  expect notices(tab) == [
+  expect notices_shown(tab) == [
     "Moved to fit: Star camera A, Star camera B, Downlink dish and 1 more. Undo puts them back.",
   ]
   tab.press("ctrl+z")
-  expect (tab.value("Along Y"), tab.value("Along Z")) == ("1000", "900") and notices(tab) == []
+  expect (tab.value("Along Y"), tab.value("Along Z")) == ("1000", "900")
+    and notices_shown(tab) == []
   tab.press("ctrl+shift+z")
-  expect tab.value("Along Y") == "500" and notices(tab) == []
+  expect tab.value("Along Y") == "500" and notices_shown(tab) == []
 }

@@ -2,12 +2,15 @@
 import page
 import vectors { vec2 }
 import ../drawing/sheet { Point, Sheet, path_of, sheet_height, sheet_width, toward }
-import ../editor
-import ../hints
 import ../model/body { Face }
 import ../model/findings { Finding }
 import ../model/item { Item }
 import ../model/wings { boom_width }
+import ../state/drag
+import ../state/editor
+import ../state/hints
+import ../state/selection
+import ../state/wing_position
 import ./field { finish_entry }
 import ./inspector
 
@@ -61,8 +64,8 @@ action pick_up(id: u32, event: PointerEvent) {
   offset = @layout.point_of(spot) - start
   @grip = Grip { pointer: event.id, item: id, start, start_on_screen: on_screen(event), offset }
 
-  editor.select(id)
-  editor.begin_drag()
+  selection.select(id)
+  drag.begin()
 }
 
 fn carry(event: PointerEvent) {
@@ -71,13 +74,13 @@ fn carry(event: PointerEvent) {
   if not held.has_moved and not held.has_left_start(event) { return }
   @grip = Grip { ..held, has_moved: true }
   spot = @layout.spot_near(point_under(event) + held.offset)
-  editor.drag_item(held.item, it => it.spot = spot)
+  drag.change_item(held.item, it => it.spot = spot)
 }
 
 fn let_go(event: PointerEvent, keeps_move: Bool) {
   if @grip?.pointer != event.id { return }
   @grip = none
-  if keeps_move { editor.finish_drag() } else { editor.cancel_drag() }
+  if keeps_move { drag.finish() } else { drag.cancel() }
 }
 
 fn nudge(id: u32, event: KeyEvent) {
@@ -91,7 +94,7 @@ fn nudge(id: u32, event: KeyEvent) {
   }
 
   event.prevent_default()
-  editor.change_item(id, it => it.spot = it.spot.shifted(right, up), is_placing: true)
+  editor.place_item(id, it => it = it.shifted(right, up))
 }
 
 pub view Net() {
@@ -105,14 +108,14 @@ pub view Net() {
     <path class="hint" d={@clear_cells}/>
     <WingOutline face={:plus_y}/>
     <WingOutline face={:minus_y}/>
-    for finding in editor.shown_findings key finding.key() { <Link finding={finding}/> }
+    for finding in wing_position.findings key finding.key() { <Link finding={finding}/> }
     for item in @largest_first { <Piece item={item}/> }
   </svg>
 }
 
 pub view NetKey() {
   <p>
-    if editor.selected is some(chosen) {
+    if selection.item is some(chosen) {
       "Drag items to any face. "
       <span class="green">"Green"</span>
       " is where {chosen.name} would be clear."
@@ -149,7 +152,7 @@ view WingOutline(face: Face) {
   center = @layout.center_of(face)
 
   <g class="wing-outline">
-    <path d={path_of(@layout.wing_outline(editor.design, face, editor.pose))}/>
+    <path d={path_of(@layout.wing_outline(editor.design, face, wing_position.shown))}/>
     <circle cx={center.x} cy={center.y} r={boom_width * 0.7 * @layout.scale}/>
   </g>
 }
@@ -173,13 +176,13 @@ view Piece(item: Item) {
 
   <g
     class="piece kind-{item.kind.name}"
-    class.troubled={editor.shown_findings.any(finding => finding.source.id == item.id)}
+    class.troubled={wing_position.findings.any(finding => finding.source.id == item.id)}
     transform="translate({center.x.round_to(1)} {center.y.round_to(1)})"
     role="button"
     tabindex="0"
     aria-label="{item.name} on {item.spot.face.label}"
-    aria-pressed={editor.selected?.id == item.id}
-    on.focus={editor.select(item.id)}
+    aria-pressed={selection.item?.id == item.id}
+    on.focus={selection.select(item.id)}
     on.keydown={nudge(item.id, event)}
     on.keydown.enter.prevent={inspector.take_focus()}
     on.keydown.space.prevent={inspector.take_focus()}

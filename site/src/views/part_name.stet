@@ -1,6 +1,6 @@
 import extra/data_table { Column, column }
-import ../editor
 import ../model/parts { Part }
+import ../state/selection
 
 // Names often differ only at their ends, so a long one wraps and isn't cut off.
 pub fn name_column(field: Str, label: Str) -> Column {
@@ -10,7 +10,7 @@ pub fn name_column(field: Str, label: Str) -> Column {
 // A part's name in a table. An item's has its color and its face, and selects it.
 pub view PartName(part: Part) {
   if part is :equipment(item) {
-    <button class="plain name kind-{item.kind.name}" on.click={editor.select(item.id)}>
+    <button class="plain name kind-{item.kind.name}" on.click={selection.select(item.id)}>
       <span>{item.name}</span>" "<small>{item.spot.face.label}</small>
     </button>
   } else {

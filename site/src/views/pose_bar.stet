@@ -1,18 +1,20 @@
 // Chooses the wing position that the drawings show, and counts the conflicts in each.
 import icons { Icon }
-import ../editor
 import ../model/findings { count_in }
+import ../state/checks
+import ../state/editor
+import ../state/wing_position
 
 pub view PoseBar() {
   <div class="pose-bar" role="group" aria-label="Wing position">
     <span class="caption">"Wings"</span>
     for pose in editor.design.poses() key pose.label() {
-      count = count_in(editor.findings, pose)
+      count = count_in(checks.findings, pose)
       <button
         class="pose"
         aria-label="{pose.label()}, {count.with_noun("conflict", "conflicts")}"
-        aria-pressed={pose == editor.pose}
-        on.click={editor.show_pose(pose)}
+        aria-pressed={pose == wing_position.shown}
+        on.click={wing_position.show(pose)}
       >
         {pose.label()}
         <span class="tally" class.bad={count > 0}>

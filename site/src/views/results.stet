@@ -3,8 +3,9 @@ import browser
 import icons { Icon }
 import extra/data_table { column }
 import widgets/tabs
-import ../editor
 import ../model/report { conflicts_csv, keep_outs_csv, mounting_csv, mountings }
+import ../state/checks
+import ../state/editor
 import ./checks_table { ChecksTable }
 import ./conflict_table { ConflictTable }
 import ./keep_out_table { KeepOutTable }
@@ -34,7 +35,7 @@ pub view Results() {
     </tabs.Tabs>
     <button
       class="ghost small"
-      on.click={download("conflicts.csv", conflicts_csv(editor.findings))}
+      on.click={download("conflicts.csv", conflicts_csv(checks.findings))}
     >
       <Icon name={icons.download}/>"Conflicts CSV"
     </button>

@@ -1,7 +1,7 @@
 // The sizes of the body and the wings, and the angles at which the wings are checked.
 import icons { Icon }
 import widgets/dialog
-import ../editor { change_body, change_wings }
+import ../state/editor { change_body, change_wings }
 import ./field { FormField, NumberField, checked_entry }
 
 pub view Setup(on.close) {

@@ -1,6 +1,6 @@
 // The kinds of equipment that can be added.
 import icons { Icon }
-import ../editor
+import ../state/editor
 import ../model/item { Kind }
 
 pub view Shelf() {

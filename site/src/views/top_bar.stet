@@ -1,7 +1,9 @@
 // The page's title, its verdict, and the buttons that act on the whole design.
 import icons { Icon }
-import ../editor
 import ../model/names { shared_name }
+import ../state/checks
+import ../state/editor
+import ../state/history
 import ./file_menu { FileMenu, ReplaceQuestion }
 import ./help { Help }
 import ./setup { Setup }
@@ -18,8 +20,8 @@ pub view TopBar() {
         class="ghost icon"
         aria-label="Undo"
         data-tip="Undo"
-        disabled={not editor.can_undo}
-        on.click={editor.step_back()}
+        disabled={not history.can_undo}
+        on.click={history.step_back()}
       >
         <Icon name={icons.undo_2}/>
       </button>
@@ -27,8 +29,8 @@ pub view TopBar() {
         class="ghost icon"
         aria-label="Redo"
         data-tip="Redo"
-        disabled={not editor.can_redo}
-        on.click={editor.step_forward()}
+        disabled={not history.can_redo}
+        on.click={history.step_forward()}
       >
         <Icon name={icons.redo_2}/>
       </button>
@@ -52,7 +54,7 @@ pub view TopBar() {
 }
 
 view Verdict() {
-  count = editor.findings.size
+  count = checks.findings.size
 
   <p class="verdict" class.bad={count > 0} role="status">
     if count > 0 { {count.with_noun("conflict", "conflicts")} } else { "No conflicts" }

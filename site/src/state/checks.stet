@@ -1,0 +1,26 @@
+// What's wrong with the design that's shown, and the work that's kept to find that out quickly.
+import ../model/findings { Finding, find_all }
+import ../model/scans { Scan, scans_of }
+import ../model/sweep { Sweep }
+import ../model/wings { Phase, Pose }
+import ./editor
+
+// The sweep reads only the sizes, so that moving an item doesn't build it again.
+live sizes = (editor.design.body, editor.design.wings)
+live swept = Sweep(@sizes.0, @sizes.1)
+
+// The last scans are kept, so that moving one item doesn't scan the others' cones again.
+var last_scans: List<Scan> = []
+live scans = scans_of(editor.design, @swept, @last_scans)
+
+task keep_scans {
+  restart on @scans
+
+  @last_scans = @scans
+}
+
+pub live findings = find_all(editor.design, @swept, @scans)
+
+pub fn pose_to_show(finding: Finding, phase: Phase) -> Pose {
+  finding.pose_to_show(phase, editor.design, @swept, @scans)
+}
