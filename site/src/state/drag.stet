@@ -17,19 +17,44 @@ pub fn note_press(is_first: Bool) {
   if @is_pinching { cancel() }
 }
 
-pub fn begin() {
-  if not @is_pinching { @draft = editor.design }
-}
-
-// This does nothing once the drag has been canceled, though the pointer may still be down.
-pub fn change_item(id: u32, make: fn(edit Item)) {
-  var next = @draft else return
-  var changed = next.item(id) else return
-  make(edit changed)
-  next.update(changed) catch _ { panic("a drag doesn't rename an item") }
-  @draft = next
-}
-
-pub fn finish() { history.commit(@draft.take() else return) }
-
 pub fn cancel() { @draft = none }
+
+// A view's hold on an item, from a pointer's press until it's let go. Other pointers are ignored.
+// Once the drag has been canceled nothing more changes, though the pointer may still be down.
+pub helper hold() {
+  var held: Held? = none
+
+  pub fn press(event: PointerEvent, item: u32) {
+    @held = Held { pointer: event.id, item }
+    if not @is_pinching { @draft = editor.design }
+  }
+
+  pub fn is_by(event: PointerEvent) -> Bool { @held?.pointer == event.id }
+
+  pub fn follow(event: PointerEvent, make: fn(edit Item)) {
+    if not is_by(event) { return }
+    var next = @draft else return
+    var changed = next.item(@held?.item else return) else return
+    make(edit changed)
+    next.update(changed) catch _ { panic("a drag doesn't rename an item") }
+    @draft = next
+  }
+
+  // The pointer has lifted, so the drag is saved as one step to undo.
+  pub fn finish(event: PointerEvent) {
+    if let_go(event) { history.commit(@draft.take() else return) }
+  }
+
+  // The browser has taken the pointer away.
+  pub fn abandon(event: PointerEvent) {
+    if let_go(event) { cancel() }
+  }
+
+  fn let_go(event: PointerEvent) -> Bool {
+    if not is_by(event) { return false }
+    @held = none
+    true
+  }
+}
+
+data Held { pointer: Int, item: u32 }

@@ -8,18 +8,11 @@ import ../state/hints
 const dial_size = 236.0
 
 pub view AimDial(item: Item) {
-  var pointer: Int? = none
+  live hold = drag.hold()
 
   fn follow(event: PointerEvent) {
-    if @pointer != event.id { return }
-    aim = dial.aim_at(vec2(event.x / event.width - 0.5, event.y / event.height - 0.5) * dial_size)
-    drag.change_item(item.id, it => it.aim = aim)
-  }
-
-  fn let_go(event: PointerEvent, keeps_aim: Bool) {
-    if @pointer != event.id { return }
-    @pointer = none
-    if keeps_aim { drag.finish() } else { drag.cancel() }
+    point = vec2(event.x / event.width - 0.5, event.y / event.height - 0.5) * dial_size
+    @hold.follow(event, it => it.aim = dial.aim_at(point))
   }
 
   (face, knob) = (item.spot.face, dial.point_of(item.aim))
@@ -32,13 +25,12 @@ pub view AimDial(item: Item) {
     aria-label="Aiming dial"
     on.pointerdown={
       if event.button != 0 { return }
-      @pointer = event.id
-      drag.begin()
+      @hold.press(event, item.id)
       follow(event)
     }
     on.pointermove={follow(event)}
-    on.pointerup={let_go(event, true)}
-    on.pointercancel={let_go(event, false)}
+    on.pointerup={@hold.finish(event)}
+    on.pointercancel={@hold.abandon(event)}
   >
     <circle class="sky" r="90"/>
     <path class="hint" d={hints.clear_aims.map(dial.cell_round).join("")}/>

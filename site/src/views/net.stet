@@ -26,16 +26,10 @@ live clear_cells = hints.clear_spots.map(spot => @layout.cell_round(spot)).join(
 // A small item is drawn over a large one, so that it can still be picked up.
 live largest_first = editor.design.items.sorted_by(it => -it.footprint().0 * it.footprint().1)
 
-// The pointer that's dragging an item, and how far the item's center is from it.
-data Grip {
-  pointer: Int,
-  item: u32,
-  start: Point,
-  start_on_screen: Point,
-  offset: Point,
-  has_moved: Bool = false,
-}
+// Where an item was picked up, and how far its center is from the pointer.
+data Grip { start: Point, start_on_screen: Point, offset: Point, has_moved: Bool = false }
 
+live hold = drag.hold()
 var grip: Grip? = none
 
 fn point_under(event: PointerEvent) -> Point {
@@ -62,25 +56,19 @@ action pick_up(id: u32, event: PointerEvent) {
   spot = editor.design.item(id)?.spot else return
   start = point_under(event)
   offset = @layout.point_of(spot) - start
-  @grip = Grip { pointer: event.id, item: id, start, start_on_screen: on_screen(event), offset }
+  @grip = Grip { start, start_on_screen: on_screen(event), offset }
 
   selection.select(id)
-  drag.begin()
+  @hold.press(event, id)
 }
 
 fn carry(event: PointerEvent) {
+  if not @hold.is_by(event) { return }
   held = @grip else return
-  if held.pointer != event.id { return }
   if not held.has_moved and not held.has_left_start(event) { return }
   @grip = Grip { ..held, has_moved: true }
   spot = @layout.spot_near(point_under(event) + held.offset)
-  drag.change_item(held.item, it => it.spot = spot)
-}
-
-fn let_go(event: PointerEvent, keeps_move: Bool) {
-  if @grip?.pointer != event.id { return }
-  @grip = none
-  if keeps_move { drag.finish() } else { drag.cancel() }
+  @hold.follow(event, it => it.spot = spot)
 }
 
 fn nudge(id: u32, event: KeyEvent) {
@@ -188,8 +176,8 @@ view Piece(item: Item) {
     on.keydown.space.prevent={inspector.take_focus()}
     on.pointerdown={pick_up(item.id, event)}
     on.pointermove={carry(event)}
-    on.pointerup={let_go(event, true)}
-    on.pointercancel={let_go(event, false)}
+    on.pointerup={@hold.finish(event)}
+    on.pointercancel={@hold.abandon(event)}
   >
     <Footprint
       class="halo"
