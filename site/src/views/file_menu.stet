@@ -15,6 +15,8 @@ import ../state/saved
 // A design to put in place of the present one, and what to call it in a sentence.
 data Replacement { design: Design, what: Text }
 
+fn Replacement.is_open(self) -> Bool { @design.is_same_as(saved.design) }
+
 // This waits for the person to agree.
 var proposed: Replacement? = none
 
@@ -33,35 +35,40 @@ action choose_file() {
   await document.element("input#design-file").click()
 }
 
-fn is_untouched() -> Bool {
-  editor.design.is_same_as(sample_design()) or editor.design.is_same_as(Design())
+// What would be lost with the present design. While the sample stands in for a saved design that
+// can't be read, it's that one.
+type Stake = nothing | own_design | unreadable_design
+
+fn at_stake() -> Stake {
+  is_untouched = saved.design.is_same_as(sample_design()) or saved.design.is_same_as(Design())
+  if not is_untouched { return :own_design }
+  if saved.is_unreadable { :unreadable_design } else { :nothing }
 }
 
-// Whether the sample is shown only because someone's own design couldn't be read.
-fn is_standing_in() -> Bool { saved.is_unreadable and is_untouched() }
-
-fn start_from(other: Design, what: Str, is_agreed: Bool = false) {
+// Asks first if there's something to lose.
+fn propose(next: Replacement) {
   drag.cancel()  // A file may finish loading in the middle of one.
-  if other.is_same_as(editor.design) {
-    return toasts.show("That's the design that's already open.")
-  }
-
-  (before, was_standing_in) = (copy editor.design, is_standing_in())
-  if not is_agreed and (was_standing_in or not is_untouched()) {
-    @proposed = Replacement { design: other, what }
-  } else if editor.open(other) {
-    if was_standing_in { return toasts.show("Opened {what}.") }
-    notices.promise_undo(before, "Opened {what}. Undo brings back the design that you had.")
-  }
+  if at_stake() == :nothing or next.is_open() { replace_with(next) } else { @proposed = next }
 }
 
 fn agree(saves_first: Bool) {
   next = @proposed.take() else return
   if saves_first {
-    if is_standing_in() { save_unreadable() } else { save_file() }
+    if at_stake() == :unreadable_design { save_unreadable() } else { save_file() }
   }
 
-  start_from(next.design, next.what, is_agreed: true)
+  replace_with(next)
+}
+
+fn replace_with(next: Replacement) {
+  if next.is_open() { return toasts.show("That's the design that's already open.") }
+  (before, stake) = (copy saved.design, at_stake())
+  if not editor.open(next.design) { return }
+  match stake {
+    :unreadable_design => toasts.show("Opened {next.what}.")
+    :nothing | :own_design =>
+      notices.promise_undo(before, "Opened {next.what}. Undo brings back the design that you had.")
+  }
 }
 
 pub view ReplaceQuestion() {
@@ -72,7 +79,7 @@ pub view ReplaceQuestion() {
       <h2>"Replace your design?"</h2>
       <p>
         "This opens {next.what} in its place. "
-        if is_standing_in() {
+        if at_stake() == :unreadable_design {
           "Your design couldn't be read, so Undo can't bring it back."
         } else {
           "Undo can bring yours back, but not after a reload or another tab's edit."
@@ -106,7 +113,7 @@ pub view FileMenu() {
 
     text = await Files.read_text(file)
     if text is some(contents) and json.try_decode<Design>(contents) is some(opened) {
-      start_from(opened, "the file")
+      propose(Replacement { design: opened, what: "the file" })
     } else {
       toasts.show("That file isn't a design from this page, so nothing has changed.", kind: :error)
     }
@@ -119,10 +126,10 @@ pub view FileMenu() {
     view label() { <Icon name={icons.folder}/>"File" }
     <menus.MenuItem on.click={save_file()}>"Save to a file"</menus.MenuItem>
     <menus.MenuItem on.click={choose_file()}>"Open a file…"</menus.MenuItem>
-    <menus.MenuItem on.click={start_from(Design(), "an empty body")}>
+    <menus.MenuItem on.click={propose(Replacement { design: Design(), what: "an empty body" })}>
       "Start with an empty body"
     </menus.MenuItem>
-    <menus.MenuItem on.click={start_from(sample_design(), "the sample")}>
+    <menus.MenuItem on.click={propose(Replacement { design: sample_design(), what: "the sample" })}>
       "Start with the sample"
     </menus.MenuItem>
   </menus.Menu>

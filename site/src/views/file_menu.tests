@@ -218,6 +218,14 @@ test "what another tab saves while the question is open goes into the file, and 
   expect stored_text(tab) == newer
 }
 
+test "agreeing changes nothing if another tab has opened that very design meanwhile" {
+  tab = open_on(design_of([mast]))
+  choose(tab, :empty)
+  store_design(tab, Design())
+  tab.click("Replace")
+  expect said(tab).contains("already open") and tab.is_disabled("Undo")
+}
+
 test "a saved design that can't be read is asked about too, and it's what goes into the file" {
   tab = open_tab("/")
   store_text(tab, "damaged")
