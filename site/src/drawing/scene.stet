@@ -1,11 +1,11 @@
 // Turns the satellite into flat shapes to paint, from the same solids and cones that are tested.
 import ../geometry/cone { Cone }
 import ../geometry/solid { Facet, Solid, Vector }
-import ../model/conflicts { Conflict }
 import ../model/design { Design }
 import ../model/findings { Finding }
 import ../model/item { Item }
 import ../model/mount { cone_of }
+import ../model/obstructions { Obstruction }
 import ../model/parts { Part, assemble }
 import ../model/wings { Pose }
 import ./camera { Lens }
@@ -37,7 +37,7 @@ fn LitCone.new(design: Design, item: Item, pose: Pose, findings: [Finding]) -> L
   hits = findings.filter(it => it.blocks(item, pose)).map(it => {
     (
       it.obstacle,
-      Conflict { source: copy item, obstacle: it.obstacle, pose }.approach(design).point,
+      Obstruction { source: copy item, obstacle: it.obstacle, pose }.approach(design).point,
     )
   })
 

@@ -1,12 +1,16 @@
-// Lists conflicts, blockages, clashes and strikes together, as all that's wrong with a design.
-import ./blockages { Blockage, find_blockages, is_blockage }
-import ./clashes { Clash, find_clashes, is_clash }
-import ./conflicts { Conflict, find_conflicts, is_conflict }
+// Lists all that's wrong with a design. There are two problems, and each is found in two ways:
+//
+//                              In one wing position    Through a run of degrees
+//     A part is in a cone      Obstruction             ObstructionRun
+//     Two parts overlap        Collision               CollisionRun
+import ./collision_runs { CollisionRun, find_collision_runs, is_collision_run }
+import ./collisions { Collision, find_collisions, is_collision }
 import ./design { Design }
 import ./item { Item }
+import ./obstruction_runs { ObstructionRun, find_obstruction_runs, is_obstruction_run }
+import ./obstructions { Obstruction, find_obstructions, is_obstruction }
 import ./parts { Part }
 import ./scans { Scan }
-import ./strikes { Strike, find_strikes, is_strike }
 import ./sweep { Sweep }
 import ./wings { Phase }
 
@@ -17,7 +21,7 @@ pub table Problem | phrase: Str {
   collision       | "collides with"
 }
 
-// One problem between two parts, in one wing position or through one run.
+// Any one of the four: a problem between two parts, in one wing position or through one run.
 pub data Fault { source: Item, problem: Problem, obstacle: Part, phase: Phase }
 
 pub spec fn is_fault(design: Design, it: Fault) -> Bool {
@@ -27,20 +31,20 @@ pub spec fn is_fault(design: Design, it: Fault) -> Bool {
 
   match it.phase {
     :at(pose) => {
-      conflict = Conflict { source: it.source, obstacle: it.obstacle, pose }
+      obstruction = Obstruction { source: it.source, obstacle: it.obstacle, pose }
       match it.problem {
-        :view => it.source.kind != :thruster and is_conflict(design, conflict)
-        :exhaust => it.source.kind == :thruster and is_conflict(design, conflict)
-        :collision => is_clash(design, Clash { item: it.source, other: it.obstacle, pose })
+        :view => it.source.kind != :thruster and is_obstruction(design, obstruction)
+        :exhaust => it.source.kind == :thruster and is_obstruction(design, obstruction)
+        :collision => is_collision(design, Collision { item: it.source, other: it.obstacle, pose })
       }
     }
     :turning(run) => {
-      blockage = Blockage { source: it.source, obstacle: it.obstacle, run }
+      obstruction_run = ObstructionRun { source: it.source, obstacle: it.obstacle, run }
       match it.problem {
-        :view => it.source.kind != :thruster and is_blockage(design, blockage)
-        :exhaust => it.source.kind == :thruster and is_blockage(design, blockage)
-        :collision =>
-          it.obstacle is :wing(face) and is_strike(design, Strike { item: it.source, face, run })
+        :view => it.source.kind != :thruster and is_obstruction_run(design, obstruction_run)
+        :exhaust => it.source.kind == :thruster and is_obstruction_run(design, obstruction_run)
+        :collision => it.obstacle is :wing(face)
+          and is_collision_run(design, CollisionRun { item: it.source, face, run })
       }
     }
   }
@@ -56,7 +60,7 @@ pub fn find_faults(design: Design, sweep: Sweep, known: [Scan]) -> List<Fault> {
   claim every it: Fault { result.has(it) == is_fault(design, it) }
   claim result.all_distinct(it => it)
 
-  obstructions = find_conflicts(design).map(it => {
+  obstructions = find_obstructions(design).map(it => {
     Fault {
       source: it.source,
       problem: cone_problem(it.source),
@@ -65,7 +69,7 @@ pub fn find_faults(design: Design, sweep: Sweep, known: [Scan]) -> List<Fault> {
     }
   })
 
-  shadows = find_blockages(design, sweep, known).map(it => {
+  obstruction_runs = find_obstruction_runs(design, sweep, known).map(it => {
     Fault {
       source: it.source,
       problem: cone_problem(it.source),
@@ -74,11 +78,11 @@ pub fn find_faults(design: Design, sweep: Sweep, known: [Scan]) -> List<Fault> {
     }
   })
 
-  collisions = find_clashes(design).map(it => {
+  collisions = find_collisions(design).map(it => {
     Fault { source: it.item, problem: :collision, obstacle: it.other, phase: :at(it.pose) }
   })
 
-  jams = find_strikes(design, sweep).map(it => {
+  collision_runs = find_collision_runs(design, sweep).map(it => {
     Fault {
       source: it.item,
       problem: :collision,
@@ -97,23 +101,24 @@ pub fn find_faults(design: Design, sweep: Sweep, known: [Scan]) -> List<Fault> {
   }
 
   prove every it: Fault {
-    shadows.has(it)
+    obstruction_runs.has(it)
       == (it.phase is :turning(_) and it.problem != :collision and is_fault(design, it))
   }
 
   prove every it: Fault {
-    jams.has(it) == (it.phase is :turning(_) and it.problem == :collision and is_fault(design, it))
+    collision_runs.has(it)
+      == (it.phase is :turning(_) and it.problem == :collision and is_fault(design, it))
   }
 
-  obstructions + shadows + collisions + jams
+  obstructions + obstruction_runs + collisions + collision_runs
 }
 
 // How many degrees the obstacle comes into the cone, at most. A collision has no depth.
 pub fn Fault.depth(self, design: Design, sweep: Sweep, known: [Scan]) -> F64? {
   if @problem == :collision { return none }
   match @phase {
-    :at(pose) => Conflict { source: @source, obstacle: @obstacle, pose }.depth(design)
+    :at(pose) => Obstruction { source: @source, obstacle: @obstacle, pose }.depth(design)
     :turning(run) =>
-      Blockage { source: @source, obstacle: @obstacle, run }.depth(design, sweep, known)
+      ObstructionRun { source: @source, obstacle: @obstacle, run }.depth(design, sweep, known)
   }
 }

@@ -1,14 +1,14 @@
 // Gathers faults into what a person reads: one finding for each problem between two parts.
-import ./blockages { Blockage }
 import ./body { Face }
-import ./conflicts { Conflict, is_in_cone }
+import ./collision_runs { CollisionRun, collides_with_wing, widened }
 import ./design { Design }
 import ./faults { Fault, Problem, find_faults, is_fault }
 import ./item { Item }
+import ./obstruction_runs { ObstructionRun }
+import ./obstructions { Obstruction, is_in_cone }
 import ./parts { Part, is_part_of }
 import ./runs { runs_of, whole_run }
 import ./scans { Scan }
-import ./strikes { Strike, is_struck, widened }
 import ./sweep { Sweep }
 import ./wings { Phase, Pose, Run, WingAngle }
 
@@ -46,7 +46,9 @@ pub fn Finding.pose_to_show(
     :at(pose) => pose
     :turning(run) if @problem == :collision => :deployed(run.first)
     :turning(run) => :deployed(
-      Blockage { source: @source, obstacle: @obstacle, run }.deepest_angle(design, sweep, known)
+      ObstructionRun { source: @source, obstacle: @obstacle, run }.deepest_angle(
+        design, sweep, known,
+      )
     )
   }
 }

@@ -1,9 +1,9 @@
 // "Keep out of the wings": switches an item off wherever a deployed wing would be in its cone.
 import ./body { Face }
-import ./conflicts { Conflict, is_in_cone }
 import ./design { Design, Refusal, changes_only_keep_outs }
 import ./item { Item }
 import ./mount { cone_of }
+import ./obstructions { Obstruction, is_in_cone }
 import ./wings { WingAngle }
 
 // How many more degrees to keep out on either side.
@@ -11,8 +11,8 @@ pub type Guard = Int where 0 <= it <= 30
 
 // What the geometry says, whether or not the item operates at this angle.
 spec fn meets_wing(design: Design, source: Item, angle: WingAngle) -> Bool {
-  is_in_cone(design, Conflict { source, obstacle: :wing(:plus_y), pose: :deployed(angle) })
-    or is_in_cone(design, Conflict { source, obstacle: :wing(:minus_y), pose: :deployed(angle) })
+  is_in_cone(design, Obstruction { source, obstacle: :wing(:plus_y), pose: :deployed(angle) })
+    or is_in_cone(design, Obstruction { source, obstacle: :wing(:minus_y), pose: :deployed(angle) })
 }
 
 // Whether a wing is in the cone at most so many degrees away, going either way round.

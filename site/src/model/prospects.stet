@@ -3,7 +3,7 @@
 import ../geometry/cone { Cone }
 import ../geometry/solid { Solid }
 import ./body { Body, Face, Spot }
-import ./clashes { collide }
+import ./collisions { collide }
 import ./design { Design }
 import ./item { Aim, Item, Kind }
 import ./mount { Mount, cone_of }
@@ -70,7 +70,7 @@ pub fn Prospects.is_clear(self, spot: Spot, aim: Aim) -> Bool {
   not collide(own, @solids)
     and beam.deepest(@solids_while_operating) is none
     and @cones.all(other => other.deepest(own) is none)
-    and not [Face.plus_y, Face.minus_y].any(face => @sweep.struck_angles(own, face).has(true))
+    and not [Face.plus_y, Face.minus_y].any(face => @sweep.colliding_degrees(own, face).has(true))
     and not @meets_turning_wing(beam)
 }
 

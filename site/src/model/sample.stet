@@ -1,4 +1,5 @@
-// The satellite that the page opens with. It has one conflict of each sort to mend.
+// The satellite that the page opens with. It has three obstructions to mend, and no collision: one
+// by an item on another face, one by a deployed wing and one by a folded wing.
 import ./body { Spot }
 import ./design { Design }
 import ./item { Aim, Item }

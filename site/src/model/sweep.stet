@@ -2,7 +2,7 @@
 // for as long as the body and the wings keep their sizes.
 import ../geometry/solid { Solid }
 import ./body { Body, Face }
-import ./clashes { collide }
+import ./collisions { collide }
 import ./design { Design }
 import ./wings { WingAngle, Wings }
 
@@ -43,7 +43,7 @@ pub fn Sweep.solids(self, face: Face, angle: WingAngle) -> read List<Solid> {
 }
 
 // For each angle, whether the wing on this face collides with the solids.
-pub fn Sweep.struck_angles(self, solids: [Solid], face: Face) -> List<Bool> {
+pub fn Sweep.colliding_degrees(self, solids: [Solid], face: Face) -> List<Bool> {
   require face is :plus_y | :minus_y
   claim result.size == 180 and every angle: WingAngle {
     result[angle] == collide(solids, @wings.solids(@body, face, :deployed(angle)))

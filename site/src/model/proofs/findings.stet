@@ -40,7 +40,10 @@ pub proof fn blocks_are_true(
     every case in it.cases { is_fault(design, it.fault(case.phase)) }
   }
 
-  if pose is :deployed(angle) { cone_runs_are_true(findings, design, item, part, angle) }
+  if pose is :deployed(angle) {
+    obstruction_runs_are_true(findings, design, item, part, angle)
+  }
+
   prove every it in findings {
     every case in it.cases {
       if it.source == item and it.problem != :collision and case.phase.covers(pose) {
@@ -65,7 +68,7 @@ pub proof fn blocks_are_true(
 
 // A cone's runs name just the degrees at which it's on and the part is in it. One that operates at
 // its ticked angles, as all did before there were keep-outs, has no runs.
-pub proof fn cone_runs_are_true(
+pub proof fn obstruction_runs_are_true(
   findings: [Finding],
   design: Design,
   item: Item,
@@ -88,11 +91,20 @@ pub proof fn cone_runs_are_true(
 
   if is_blocked {
     marked = range_list(0, 180).map(other => {
-      conflicts.is_real(design, Conflict { source: item, obstacle: part, pose: :deployed(other) })
+      obstructions.obstructs(design, Obstruction {
+        source: item,
+        obstacle: part,
+        pose: :deployed(other),
+      })
     })
 
     run = whole_run(marked, Run { first: angle, last: angle })
-    prove blockages.is_blockage(design, Blockage { source: item, obstacle: part, run })
+    prove obstruction_runs.is_obstruction_run(design, ObstructionRun {
+      source: item,
+      obstacle: part,
+      run,
+    })
+
     problem: Problem = if item.kind == :thruster { :exhaust } else { :view }
     prove is_fault(design, Fault { source: item, problem, obstacle: part, phase: :turning(run) })
   }
@@ -127,14 +139,14 @@ pub proof fn turning_status_is_true(findings: [Finding], design: Design, item: I
       if it.blocks(item, :deployed(angle)) { turning_status_of(findings, item) == :blocked }
     }
   } by {
-    cone_runs_are_true(findings, design, item, it.obstacle, angle)
+    obstruction_runs_are_true(findings, design, item, it.obstacle, angle)
   }
 }
 
 spec fn is_in_the_way(design: Design, item: Item, part: Part, pose: Pose) -> Bool {
   is_part_of(design, part)
     and part != :equipment(item)
-    and is_in_cone(design, Conflict { source: item, obstacle: part, pose })
+    and is_in_cone(design, Obstruction { source: item, obstacle: part, pose })
 }
 
 // The page says "No conflicts" just when the design has no fault.
@@ -146,8 +158,9 @@ pub proof fn verdict_is_true(findings: [Finding], design: Design) {
   prove if findings.first() is some(it) { is_fault(design, it.fault(it.cases[0].phase)) }
 }
 
-// A wing never jams unannounced, and nobody is sent to mend an angle at which it turns freely.
-pub proof fn runs_are_true(
+// A wing never hits an item unannounced, and nobody is sent to mend an angle at which it turns
+// freely.
+pub proof fn collision_runs_are_true(
   findings: [Finding],
   design: Design,
   item: Item,
@@ -156,8 +169,8 @@ pub proof fn runs_are_true(
 ) {
   require is_report(findings, design) and design.items.has(item) and is_part_of(design, :wing(face))
 
-  claim if is_struck(design, item, face, angle) { not findings.is_empty() }
-  claim is_struck(design, item, face, angle) == any it in findings {
+  claim if collides_with_wing(design, item, face, angle) { not findings.is_empty() }
+  claim collides_with_wing(design, item, face, angle) == any it in findings {
     it.source == item
       and it.problem == :collision
       and it.obstacle == :wing(face)
@@ -166,8 +179,8 @@ pub proof fn runs_are_true(
       }
   }
 
-  if is_struck(design, item, face, angle) {
-    run = widened(design, Strike { item, face, run: Run { first: angle, last: angle } }).run
+  if collides_with_wing(design, item, face, angle) {
+    run = widened(design, CollisionRun { item, face, run: Run { first: angle, last: angle } }).run
     prove is_fault(design, Fault {
       source: item,
       problem: :collision,

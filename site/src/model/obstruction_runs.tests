@@ -80,7 +80,7 @@ test "a run's depth and deepest degree are those that ticking each of its degree
   satellite = random_turning_design(edit dice).0
   swept = Sweep(satellite.body, satellite.wings)
   known = scans_of(satellite, swept, [])
-  for it in find_blockages(satellite, swept, known) {
+  for it in find_obstruction_runs(satellite, swept, known) {
     angles = List.filled_by(it.run.last - it.run.first + 1, i => it.run.first + i)
     depths = angles.map(angle => it.at(angle).depth(satellite))
     greatest = depths.max() else panic("a run has a degree")
@@ -102,7 +102,7 @@ test "a scan isn't used again once its item or a size has changed" {
   }
 
   swept = Sweep(after.body, after.wings)
-  runs = find_blockages(after, swept, known).map(it => it.run)
-  expect runs == find_blockages(after, swept, []).map(it => it.run)
+  runs = find_obstruction_runs(after, swept, known).map(it => it.run)
+  expect runs == find_obstruction_runs(after, swept, []).map(it => it.run)
   expect runs != [Run { first: 138, last: 173 }]
 }

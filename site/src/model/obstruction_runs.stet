@@ -1,9 +1,9 @@
 // Finds what's in the cones that operate through the whole turn, at every whole degree.
 import ../geometry/cone { Cone }
-import ./conflicts { Conflict, depth_in_cone, is_real }
 import ./design { Design }
 import ./item { Item }
 import ./mount { cone_of }
+import ./obstructions { Obstruction, depth_in_cone, obstructs }
 import ./parts { Part, Placed, assemble }
 import ./runs { runs_of }
 import ./scans { Scan, scan_of }
@@ -11,14 +11,14 @@ import ./sweep { Sweep }
 import ./wings { Run, WingAngle }
 
 // The obstacle is in the source's cone all through the run.
-pub data Blockage { source: Item, obstacle: Part, run: Run }
+pub data ObstructionRun { source: Item, obstacle: Part, run: Run }
 
-pub fn Blockage.at(self, angle: WingAngle) -> Conflict {
-  Conflict { source: @source, obstacle: @obstacle, pose: :deployed(angle) }
+pub fn ObstructionRun.at(self, angle: WingAngle) -> Obstruction {
+  Obstruction { source: @source, obstacle: @obstacle, pose: :deployed(angle) }
 }
 
 // Whether the cone is on and blocked at each degree of the run, and at neither of those next to it.
-pub spec fn is_blockage(design: Design, it: Blockage) -> Bool {
+pub spec fn is_obstruction_run(design: Design, it: ObstructionRun) -> Bool {
   (first, last) = (it.run.first, it.run.last)
   design.items.has(it.source)
     and it.source.way == :whole_turn
@@ -26,68 +26,68 @@ pub spec fn is_blockage(design: Design, it: Blockage) -> Bool {
     and first <= last
     and every angle: WingAngle {
       if first - 1 <= angle <= last + 1 {
-        is_real(design, it.at(angle)) == (first <= angle <= last)
+        obstructs(design, it.at(angle)) == (first <= angle <= last)
       }
     }
 }
 
-pub fn find_blockages(design: Design, sweep: Sweep, known: [Scan]) -> List<Blockage> {
+pub fn find_obstruction_runs(design: Design, sweep: Sweep, known: [Scan]) -> List<ObstructionRun> {
   proved require sweep.is_for(design)
-  claim every it: Blockage { result.has(it) == is_blockage(design, it) }
+  claim every it: ObstructionRun { result.has(it) == is_obstruction_run(design, it) }
   claim result.all_distinct(it => it)
 
   placed = assemble(design, :folded)
-  var found = List<Blockage>()
+  var found = List<ObstructionRun>()
   for done, source in design.items {
-    invariant every it: Blockage {
-      found.has(it) == (design.items[..done].has(it.source) and is_blockage(design, it))
+    invariant every it: ObstructionRun {
+      found.has(it) == (design.items[..done].has(it.source) and is_obstruction_run(design, it))
     }
 
     invariant found.all_distinct(it => it)
 
-    found += blockages_of(design, sweep, known, source, placed)
+    found += obstruction_runs_of(design, sweep, known, source, placed)
   }
 
   found
 }
 
-fn blockages_of(
+fn obstruction_runs_of(
   design: Design,
   sweep: Sweep,
   known: [Scan],
   source: Item,
   placed: [Placed],
-) -> List<Blockage> {
+) -> List<ObstructionRun> {
   proved require sweep.is_for(design) and design.items.has(source)
   proved require parts.is_assembly(placed, design, :folded)
-  claim every it: Blockage {
-    result.has(it) == (it.source == source and is_blockage(design, it))
+  claim every it: ObstructionRun {
+    result.has(it) == (it.source == source and is_obstruction_run(design, it))
   }
 
   claim result.all_distinct(it => it)
 
-  var found = List<Blockage>()
+  var found = List<ObstructionRun>()
   if not source.has_turning_cone() { return found }
   (beam, scan) = (cone_of(design.body, source), scan_of(design, sweep, source, known))
   operating = List.filled_by(180, angle => source.operates_in(:deployed(angle)))
   for done, other in placed {
-    invariant every it: Blockage {
+    invariant every it: ObstructionRun {
       found.has(it)
         == (it.source == source
-          and is_blockage(design, it)
+          and is_obstruction_run(design, it)
           and any earlier in placed[..done] { earlier.part == it.obstacle })
     }
 
     invariant found.all_distinct(it => it)
 
-    runs = runs_blocked_by(design, source, other, beam, scan, operating)
-    found += runs.map(run => Blockage { source: copy source, obstacle: other.part, run })
+    runs = runs_obstructed_by(design, source, other, beam, scan, operating)
+    found += runs.map(run => ObstructionRun { source: copy source, obstacle: other.part, run })
   }
 
   found
 }
 
-fn runs_blocked_by(
+fn runs_obstructed_by(
   design: Design,
   source: Item,
   other: Placed,
@@ -102,7 +102,8 @@ fn runs_blocked_by(
   proved require operating.size == 180
     and every angle: WingAngle { operating[angle] == source.operates_in(:deployed(angle)) }
   claim every run: Run {
-    result.has(run) == is_blockage(design, Blockage { source, obstacle: other.part, run })
+    result.has(run)
+      == is_obstruction_run(design, ObstructionRun { source, obstacle: other.part, run })
   }
 
   claim result.all_distinct(it => it)
@@ -111,7 +112,7 @@ fn runs_blocked_by(
     marked = scan.depths(face).map(depth => depth is not none)
     prove every angle: WingAngle {
       marked[angle]
-        == is_real(design, Conflict { source, obstacle: other.part, pose: :deployed(angle) })
+        == obstructs(design, Obstruction { source, obstacle: other.part, pose: :deployed(angle) })
     }
 
     return runs_of(marked)
@@ -123,7 +124,7 @@ fn runs_blocked_by(
 }
 
 // The most degrees that the obstacle comes in from the cone's edge, anywhere in the run.
-pub fn Blockage.depth(self, design: Design, sweep: Sweep, known: [Scan]) -> F64 {
+pub fn ObstructionRun.depth(self, design: Design, sweep: Sweep, known: [Scan]) -> F64 {
   claim if @run.first <= @run.last
       and every angle in @run.first..=@run.last { depth_in_cone(design, @at(angle)) returns _ } {
     any angle in @run.first..=@run.last {
@@ -160,7 +161,12 @@ fn greatest_in(depths: [F64?], run: Run) -> F64 {
 }
 
 // The lowest degree of the run whose depth is the greatest, to the three decimals of the CSV.
-pub fn Blockage.deepest_angle(self, design: Design, sweep: Sweep, known: [Scan]) -> WingAngle {
+pub fn ObstructionRun.deepest_angle(
+  self,
+  design: Design,
+  sweep: Sweep,
+  known: [Scan],
+) -> WingAngle {
   :wing(face) = @obstacle else return @run.first
   scan = scan_of(design, sweep, @source, known)
   greatest = @depth(design, sweep, known).to_fixed(3)

@@ -1,5 +1,5 @@
-// Finds who obstructs whom. Everything is in the body's coordinates by now, so it makes no
-// difference which faces two items are on.
+// Finds who obstructs whom in each wing position. Everything is in the body's coordinates by now,
+// so it makes no difference which faces two items are on.
 import ../geometry/cone { Approach }
 import ./design { Design }
 import ./item { Item }
@@ -8,38 +8,38 @@ import ./parts { Part, Placed, assemble, is_part_of }
 import ./wings { Pose }
 
 // The obstacle is in the source's cone while the wings are in this position.
-pub data Conflict { source: Item, obstacle: Part, pose: Pose }
+pub data Obstruction { source: Item, obstacle: Part, pose: Pose }
 
 // What the geometry says of one cone and one part, taken by themselves.
-pub spec fn is_in_cone(design: Design, it: Conflict) -> Bool {
+pub spec fn is_in_cone(design: Design, it: Obstruction) -> Bool {
   cone_of(design.body, it.source).deepest(it.obstacle.solids(design, it.pose)) is not none
 }
 
-pub fn depth_in_cone(design: Design, it: Conflict) -> F64? {
+pub fn depth_in_cone(design: Design, it: Obstruction) -> F64? {
   cone_of(design.body, it.source).depth_of(it.obstacle.solids(design, it.pose))
 }
 
-pub spec fn is_real(design: Design, it: Conflict) -> Bool {
+pub spec fn obstructs(design: Design, it: Obstruction) -> Bool {
   it.source.operates_in(it.pose)
     and is_part_of(design, it.obstacle)
     and not it.obstacle.is_item(it.source.id)
     and is_in_cone(design, it)
 }
 
-pub spec fn is_conflict(design: Design, it: Conflict) -> Bool {
-  design.poses().has(it.pose) and design.items.has(it.source) and is_real(design, it)
+pub spec fn is_obstruction(design: Design, it: Obstruction) -> Bool {
+  design.poses().has(it.pose) and design.items.has(it.source) and obstructs(design, it)
 }
 
-pub fn find_conflicts(design: Design) -> List<Conflict> {
-  // Every real conflict is reported, and nothing else is.
-  claim every it: Conflict { result.has(it) == is_conflict(design, it) }
+pub fn find_obstructions(design: Design) -> List<Obstruction> {
+  // Every real obstruction is reported, and nothing else is.
+  claim every it: Obstruction { result.has(it) == is_obstruction(design, it) }
   claim result.all_distinct(it => it)
 
   // An obstruction never goes unseen because the two items are on different faces.
   claim every source in design.items {
     every other in design.items {
       every pose in if source.way == :ticked { source.operates } else { design.poses() } {
-        it = Conflict { source, obstacle: :equipment(other), pose }
+        it = Obstruction { source, obstacle: :equipment(other), pose }
         if source.operates_in(pose)
             and source.spot.face != other.spot.face
             and is_in_cone(design, it) {
@@ -50,9 +50,9 @@ pub fn find_conflicts(design: Design) -> List<Conflict> {
   }
 
   // Wherever an item is ticked, nothing that's in its cone goes unreported. The degrees between the
-  // wing positions are left to find_blockages.
-  claim every it: Conflict {
-    if design.items.has(it.source) and it.source.way == :ticked and is_real(design, it) {
+  // wing positions are left to find_obstruction_runs.
+  claim every it: Obstruction {
+    if design.items.has(it.source) and it.source.way == :ticked and obstructs(design, it) {
       result.has(it)
     }
   }
@@ -67,50 +67,55 @@ pub fn find_conflicts(design: Design) -> List<Conflict> {
       }
   }
 
-  var found = List<Conflict>()
-  for pose in design.poses() { found += conflicts_in(design, pose) }
+  var found = List<Obstruction>()
+  for pose in design.poses() { found += obstructions_in(design, pose) }
   found
 }
 
-fn conflicts_in(design: Design, pose: Pose) -> List<Conflict> {
-  claim every it: Conflict {
-    result.has(it) == (it.pose == pose and design.items.has(it.source) and is_real(design, it))
+fn obstructions_in(design: Design, pose: Pose) -> List<Obstruction> {
+  claim every it: Obstruction {
+    result.has(it) == (it.pose == pose and design.items.has(it.source) and obstructs(design, it))
   }
 
   claim result.all_distinct(it => it)
 
   placed = assemble(design, pose)
-  var found = List<Conflict>()
-  for source in design.items { found += conflicts_of(design, source, pose, placed) }
+  var found = List<Obstruction>()
+  for source in design.items { found += obstructions_of(design, source, pose, placed) }
   found
 }
 
-fn conflicts_of(design: Design, source: Item, pose: Pose, placed: [Placed]) -> List<Conflict> {
+fn obstructions_of(
+  design: Design,
+  source: Item,
+  pose: Pose,
+  placed: [Placed],
+) -> List<Obstruction> {
   proved require parts.is_assembly(placed, design, pose)
-  claim every it: Conflict {
-    result.has(it) == (it.pose == pose and it.source == source and is_real(design, it))
+  claim every it: Obstruction {
+    result.has(it) == (it.pose == pose and it.source == source and obstructs(design, it))
   }
 
   claim result.all_distinct(it => it)
 
-  var found = List<Conflict>()
+  var found = List<Obstruction>()
   if not source.operates_in(pose) { return found }
   source_cone = cone_of(design.body, source)
   for done, other in placed {
     invariant every it in found {
       it.pose == pose
         and it.source == source
-        and is_real(design, it)
+        and obstructs(design, it)
         and any earlier in placed[..done] { earlier.part == it.obstacle }
     }
 
     invariant every earlier in placed[..done] {
-      it = Conflict { source, obstacle: earlier.part, pose }
-      if is_real(design, it) { found.has(it) }
+      it = Obstruction { source, obstacle: earlier.part, pose }
+      if obstructs(design, it) { found.has(it) }
     }
 
     if not other.part.is_item(source.id) and source_cone.deepest(other.solids) is not none {
-      found.push(Conflict { source, obstacle: other.part, pose })
+      found.push(Obstruction { source, obstacle: other.part, pose })
     }
   }
 
@@ -118,12 +123,12 @@ fn conflicts_of(design: Design, source: Item, pose: Pose, placed: [Placed]) -> L
 }
 
 // The obstacle's deepest point in the cone.
-pub fn Conflict.approach(self, design: Design) -> Approach {
+pub fn Obstruction.approach(self, design: Design) -> Approach {
   cone_of(design.body, @source).deepest(@obstacle.solids(design, @pose))
-    else panic("a conflict's obstacle is in its cone")
+    else panic("an obstruction's obstacle is in its cone")
 }
 
 // How many degrees the obstacle comes in from the cone's edge.
-pub fn Conflict.depth(self, design: Design) -> F64 {
-  depth_in_cone(design, self) else panic("a conflict's obstacle is in its cone")
+pub fn Obstruction.depth(self, design: Design) -> F64 {
+  depth_in_cone(design, self) else panic("an obstruction's obstacle is in its cone")
 }

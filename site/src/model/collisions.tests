@@ -2,7 +2,8 @@ import ../helpers/designs { design_of }
 import ./body { Spot }
 
 fn collisions_among(items: [Item]) -> List<Text> {
-  find_clashes(design_of(items)).map(it => "{it.item.name}, {it.other.label()}, {it.pose.label()}")
+  find_collisions(design_of(items))
+    .map(it => "{it.item.name}, {it.other.label()}, {it.pose.label()}")
 }
 
 test "a tall item is struck by a deployed wing only at the angle that turns it that way" {

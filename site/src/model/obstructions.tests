@@ -5,7 +5,7 @@ import ./item { Aim }
 
 fn obstructions_among(items: [Item]) -> List<Text> {
   satellite = design_of(items)
-  find_conflicts(satellite).map(it => {
+  find_obstructions(satellite).map(it => {
     "{it.source.name}, {it.obstacle.label()}, {it.pose.label()}, {it.depth(satellite).to_fixed(2)}"
   })
 }
@@ -118,7 +118,7 @@ fn spot_toward(face: Face, neighbor: Face, distance: Int) -> Spot {
 fn angle_between(source: Item, other: Item, half_angle: Int) -> Text {
   var satellite = design_of([Item { ..source, half_angle, operates: [:folded] }, other])
   satellite.resize(Body { x: 1000, y: 800, z: 1200 })
-  found = find_conflicts(satellite).first_where(it => it.obstacle.is_item(other.id))
+  found = find_obstructions(satellite).first_where(it => it.obstacle.is_item(other.id))
   found.map(it => it.approach(satellite).angle.to_fixed(2)) else "clear"
 }
 
