@@ -1,8 +1,8 @@
 // Turns the satellite into flat shapes to paint, from the same solids and cones that are tested.
 import ../geometry/cone { Cone }
 import ../geometry/solid { Facet, Solid, Vector }
+import ../model/conflicts { Conflict }
 import ../model/design { Design }
-import ../model/findings { Finding }
 import ../model/item { Item }
 import ../model/mount { cone_of }
 import ../model/obstructions { Obstruction }
@@ -22,19 +22,19 @@ data LitCone { item: Item, cone: Cone, hits: List<(Part, Vector)> }
 // All that's to be drawn for one wing position. `owners` has the part that each solid belongs to.
 pub type Scene { solids: List<Solid>, owners: List<Part>, cones: List<LitCone>, body_radius: F64 }
 
-pub fn Scene.new(design: Design, pose: Pose, findings: [Finding]) -> Scene {
+pub fn Scene.new(design: Design, pose: Pose, conflicts: [Conflict]) -> Scene {
   placed = assemble(design, pose)
   operating = design.items.filter(item => item.operates_in(pose))
   Scene {
     solids: placed.flat_map(it => it.solids),
     owners: placed.flat_map(it => List.filled(it.solids.size, it.part)),
-    cones: operating.map(item => LitCone(design, item, pose, findings)),
+    cones: operating.map(item => LitCone(design, item, pose, conflicts)),
     body_radius: design.body.solid().radius,
   }
 }
 
-fn LitCone.new(design: Design, item: Item, pose: Pose, findings: [Finding]) -> LitCone {
-  hits = findings.filter(it => it.blocks(item, pose)).map(it => {
+fn LitCone.new(design: Design, item: Item, pose: Pose, conflicts: [Conflict]) -> LitCone {
+  hits = conflicts.filter(it => it.blocks(item, pose)).map(it => {
     (
       it.obstacle,
       Obstruction { source: copy item, obstacle: it.obstacle, pose }.approach(design).point,

@@ -1,6 +1,6 @@
 import ../geometry/drawn { Dice }
 import ../geometry/plain { distance_outside }
-import ../helpers/designs { design_of, findings_of, random_design }
+import ../helpers/designs { conflicts_of, design_of, random_design }
 import ../helpers/items { pillar, star_camera, thruster }
 import ../model/body { Body }
 import ../model/plain_satellite { PlainItem }
@@ -8,7 +8,7 @@ import ../model/sample { sample_design }
 import ./camera { Camera }
 
 fn scene_of(items: [Item], pose: Pose) -> Scene {
-  Scene(design_of(items), pose, findings_of(design_of(items)))
+  Scene(design_of(items), pose, conflicts_of(design_of(items)))
 }
 
 test "a cone is drawn only where it operates, from its aperture to what it meets" {
@@ -38,7 +38,7 @@ test "any satellite can be checked and drawn" (
   ])
   satellite.resize(bus)
   satellite.set_wings(wing)
-  found = findings_of(satellite)
+  found = conflicts_of(satellite)
   expect found.all(it => it.cases.all(case => 0.0 < (case.depth else 1.0) <= 85.0))
 
   (shown, lens) = (Scene(satellite, :deployed(45), found), Camera {}.lens(1.0))
@@ -53,7 +53,7 @@ const close_up = 1000.0
 data Painted { owner: Part, side: Facet, patches: List<List<Vector>> }
 
 fn painted_sides(satellite: Design, pose: Pose, lens: Lens) -> List<Painted> {
-  shown = Scene(satellite, pose, findings_of(satellite))
+  shown = Scene(satellite, pose, conflicts_of(satellite))
   sides = Map.of(shown.solids.flat_map(it => it.facets), it => (outline(it.corners, lens), it))
   shown.tiles(lens).filter_map(tile => {
     side = sides.get(tile.outline) else panic("a tile is a side of a solid")

@@ -2,8 +2,8 @@
 import csv
 import ../geometry/drawn { Dice }
 import ../model/body { Body, Face, Spot }
+import ../model/conflicts { Conflict, find_conflicts }
 import ../model/design { Design }
-import ../model/findings { Finding, find_all }
 import ../model/item { Aim, Item, Kind }
 import ../model/scans { scans_of }
 import ../model/sweep { Sweep }
@@ -16,9 +16,9 @@ pub fn design_of(items: [Item]) -> Design {
   design
 }
 
-pub fn findings_of(satellite: Design) -> List<Finding> {
+pub fn conflicts_of(satellite: Design) -> List<Conflict> {
   swept = Sweep(satellite.body, satellite.wings)
-  find_all(satellite, swept, scans_of(satellite, swept, []))
+  find_conflicts(satellite, swept, scans_of(satellite, swept, []))
 }
 
 // A CSV file's rows, each with bars between its cells.

@@ -1,9 +1,9 @@
-import ../helpers/designs { design_of, findings_of }
+import ../helpers/designs { conflicts_of, design_of }
 import ../helpers/items { mast }
 import ./body { Spot }
 
 fn collisions_found(item: Item) -> Text {
-  findings_of(design_of([item]))
+  conflicts_of(design_of([item]))
     .map(it => "{it.obstacle.label()}: {it.cases.map(case => case.phase.label()).join(", ")}")
     .join(". ")
 }

@@ -1,6 +1,6 @@
 import json
 import ../geometry/drawn { Dice }
-import ../helpers/designs { design_of, findings_of, random_turning_design }
+import ../helpers/designs { conflicts_of, design_of, random_turning_design }
 import ../helpers/items { jet, kept_out }
 import ./body { Spot }
 import ./item { Aim }
@@ -69,9 +69,9 @@ test "just the degrees of a cone's runs on the wings are added, with their guard
   expect wing_hits(after, source.id).is_empty()
 }
 
-// The degrees at which the findings have a wing in this item's cone.
+// The degrees at which the conflicts have a wing in this item's cone.
 fn wing_hits(satellite: Design, id: u32) -> List<Int> {
-  found = findings_of(satellite)
+  found = conflicts_of(satellite)
     .filter(it => it.source.id == id and it.problem != :collision and it.obstacle is :wing(_))
   List.filled_by(180, angle => angle).filter(angle => found.any(it => it.covers(:deployed(angle))))
 }

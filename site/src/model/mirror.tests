@@ -1,7 +1,7 @@
 import json
 import vectors { vec3 }
 import ../geometry/solid { Solid, Vector }
-import ../helpers/designs { design_of, findings_of }
+import ../helpers/designs { conflicts_of, design_of }
 import ../helpers/items { jet, kept_out }
 import ./mount { Mount, cone_of }
 
@@ -109,7 +109,7 @@ test "an image is checked at a mirrored angle that isn't listed, and no other it
   before = copy design
   _ = add_mirror_image(edit design, before.items[0], :z)
   expect design.angles == before.angles and design.items[0] == before.items[0]
-  expect findings_of(design).flat_map(it => it.cases.map(case => {
+  expect conflicts_of(design).flat_map(it => it.cases.map(case => {
     "{it.source.name}, {it.obstacle.label()}, {case.phase.label()}"
   })) == ["Jet, +Y wing, Deployed 150°", "Jet mirror, +Y wing, Deployed 30°"]
 }

@@ -1,16 +1,16 @@
 import ../geometry/drawn { Dice }
 import ../geometry/plain { cone_sliver, is_right, most_shared }
-import ../helpers/designs { design_of, findings_of, random_turning_design }
+import ../helpers/designs { conflicts_of, design_of, random_turning_design }
 import ../helpers/items { jet, kept_out, star_camera }
 import ./body { Body, Spot }
-import ./findings { depth_text }
+import ./conflicts { depth_text }
 import ./item { Aim }
 import ./plain_satellite { PlainItem, is_plainly_kept_out, plain_solids }
 import ./scans { scans_of }
 import ./wings { Wings }
 
 fn depths_found(item: Item) -> List<Text> {
-  findings_of(design_of([item])).flat_map(it => it.cases.map(case => {
+  conflicts_of(design_of([item])).flat_map(it => it.cases.map(case => {
     "{it.obstacle.label()}: {case.phase.label()} by {depth_text(case.depth else 0.0)}"
   }))
 }
@@ -46,7 +46,7 @@ test "a cone's runs are just the degrees at which it's on and a plain part is in
   set_time_limit(5m)
   var dice = Dice(seed, is_round)
   (satellite, spans) = random_turning_design(edit dice)
-  found = findings_of(satellite).filter(it => it.problem != :collision)
+  found = conflicts_of(satellite).filter(it => it.problem != :collision)
   all_parts =
     satellite.items.map(it => Part.equipment(it)) + [:wing(:plus_y), :wing(:minus_y), :body]
   for i, source in satellite.items {

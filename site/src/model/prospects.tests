@@ -1,10 +1,10 @@
 import random
-import ../helpers/designs { design_of, findings_of }
+import ../helpers/designs { conflicts_of, design_of }
 import ../helpers/items { jet, kept_out, mast, thruster }
 import ./sample { sample_design }
 import ./wings { Wings }
 
-test "an item is called clear just when moving it there would leave it out of every finding" (
+test "an item is called clear just when moving it there would leave it out of every conflict" (
   seed: u32,
   face: Face,
 ) {
@@ -15,14 +15,14 @@ test "an item is called clear just when moving it there would leave it out of ev
   is_clear = Prospects(satellite, tried).is_clear(spot, aim)
 
   satellite.update(Item { ..tried, spot, aim })
-  expect is_clear == not findings_of(satellite)
+  expect is_clear == not conflicts_of(satellite)
     .any(it => it.source.id == tried.id or it.obstacle.is_item(tried.id))
 }
 
 test "a new item makes no conflict while there's room for it" {
   var satellite = Design()
   for kind in Kind.all { satellite.add(new_item(satellite, kind)) }
-  expect findings_of(satellite).is_empty()
+  expect conflicts_of(satellite).is_empty()
 }
 
 test "an item isn't called clear if it's blocked at an angle that only it has" {
@@ -36,7 +36,7 @@ test "a mast by a wing is called clear just where that wing never strikes it" (s
   spot = Spot { face, right: rng.below(600) - 300, up: 411 + rng.below(60) }
   aim = Aim { tilt: rng.below(20), azimuth: rng.below(360) }
   expect Prospects(Design(), mast).is_clear(spot, aim)
-    == findings_of(design_of([Item { ..mast, spot, aim }])).is_empty()
+    == conflicts_of(design_of([Item { ..mast, spot, aim }])).is_empty()
 }
 
 // Only 0° is listed, and boxes cover every face but the wings' own.
@@ -56,7 +56,7 @@ test "a new item that has to go on a wing's face is put out of that wing's way" 
   var satellite = with_only_wing_faces(100)
   added = new_item(satellite, :box)
   satellite.add(added)
-  expect added.spot.face == :plus_y and findings_of(satellite).is_empty()
+  expect added.spot.face == :plus_y and conflicts_of(satellite).is_empty()
 }
 
 test "an item that's blocked at any one degree of the turn isn't called clear" {
@@ -67,7 +67,7 @@ test "an item that's blocked at any one degree of the turn isn't called clear" {
   }
 }
 
-test "a narrow cone by a turning wing is called clear just when it has no finding" (seed: u32) {
+test "a narrow cone by a turning wing is called clear just when it has no conflict" (seed: u32) {
   set_time_limit(120s)
   var satellite = Design(), rng = random.new(seed)
   for angle in [45, 90, 135] { satellite.remove_angle(angle) }
@@ -96,7 +96,7 @@ test "a narrow cone by a turning wing is called clear just when it has no findin
 
   is_clear = Prospects(satellite, tried).is_clear(tried.spot, tried.aim)
   satellite.add(tried)
-  expect is_clear == findings_of(satellite).is_empty()
+  expect is_clear == conflicts_of(satellite).is_empty()
 }
 
 test "a new item is put where its cone is clear between the listed angles too" {
@@ -108,5 +108,5 @@ test "a new item is put where its cone is clear between the listed angles too" {
   ticked = Prospects(satellite, Item { ..added, way: :ticked }).clear_spots(:plus_y)
   expect ticked.any(spot => crowding(satellite, spot) < crowding(satellite, added.spot))
   satellite.add(added)
-  expect findings_of(satellite).is_empty()
+  expect conflicts_of(satellite).is_empty()
 }

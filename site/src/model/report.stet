@@ -2,9 +2,9 @@
 // spreadsheets.
 import csv
 import fields
+import ./conflicts { Case, Conflict, faults_in }
 import ./design { Design }
 import ./faults { Fault }
-import ./findings { Case, Finding, faults_in }
 import ./item { Item }
 import ./mount { Mount }
 import ./wings { WingAngle }
@@ -93,11 +93,11 @@ pub fn mounting_csv(design: Design) -> Text {
 // One row of the conflict sheet, as its cells are written.
 data ConflictRow { item: Text, problem: Text, obstacle: Text, wing_position: Text, depth: Text }
 
-fn ConflictRow.new(finding: Finding, case: Case) -> ConflictRow {
+fn ConflictRow.new(conflict: Conflict, case: Case) -> ConflictRow {
   ConflictRow {
-    item: finding.source.name,
-    problem: finding.problem.phrase,
-    obstacle: finding.obstacle.label(),
+    item: conflict.source.name,
+    problem: conflict.problem.phrase,
+    obstacle: conflict.obstacle.label(),
     wing_position: case.phase.label(),
     depth: case.depth.map(degrees => degrees.to_fixed(3)) else "",
   }
@@ -110,25 +110,25 @@ spec fn ConflictRow.names(self, fault: Fault) -> Bool {
     and @wing_position == fault.phase.label()
 }
 
-fn conflict_rows(findings: [Finding]) -> List<ConflictRow> {
-  claim result.size == faults_in(findings).size
-  claim every i, fault in faults_in(findings) { result[i].names(fault) }
+fn conflict_rows(conflicts: [Conflict]) -> List<ConflictRow> {
+  claim result.size == faults_in(conflicts).size
+  claim every i, fault in faults_in(conflicts) { result[i].names(fault) }
 
   var rows = List<ConflictRow>()
-  for done, finding in findings {
-    invariant rows.size == faults_in(findings[..done]).size
-    invariant every i, fault in faults_in(findings[..done]) { rows[i].names(fault) }
+  for done, conflict in conflicts {
+    invariant rows.size == faults_in(conflicts[..done]).size
+    invariant every i, fault in faults_in(conflicts[..done]) { rows[i].names(fault) }
 
-    rows += finding.cases.map(case => ConflictRow(finding, case))
+    rows += conflict.cases.map(case => ConflictRow(conflict, case))
   }
 
   rows
 }
 
-pub fn conflicts_csv(findings: [Finding]) -> Text {
+pub fn conflicts_csv(conflicts: [Conflict]) -> Text {
   var writer = csv.Writer.for_people(',', [:words, :words, :words])
   writer.write_row(["item", "problem", "obstacle", "wing_position", "depth_deg"])
-  for row in conflict_rows(findings) {
+  for row in conflict_rows(conflicts) {
     writer.write_row([row.item, row.problem, row.obstacle, row.wing_position, row.depth])
   }
 

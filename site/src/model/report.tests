@@ -1,6 +1,6 @@
 import ../geometry/drawn { Dice }
 import ../geometry/plain { collision_sliver, is_right, most_shared }
-import ../helpers/designs { design_of, findings_of, lines_of, random_design }
+import ../helpers/designs { conflicts_of, design_of, lines_of, random_design }
 import ../helpers/items { kept_out, pillar, star_camera, thruster }
 import ./body { Face, Spot }
 import ./plain_satellite { plain_solids }
@@ -15,7 +15,7 @@ test "the mounting sheet has each foot and axis in the body's coordinates" {
 
 test "each row of the conflict sheet names both parts and a wing position" {
   edge_on = Item { ..thruster, operates: [:deployed(90)] }
-  expect lines_of(conflicts_csv(findings_of(design_of([star_camera, pillar, edge_on])))) == [
+  expect lines_of(conflicts_csv(conflicts_of(design_of([star_camera, pillar, edge_on])))) == [
     "item|problem|obstacle|wing_position|depth_deg",
     "Camera|view blocked by|Pillar|Folded|14.114",
     "Camera|view blocked by|Pillar|Deployed 90°|14.114",
@@ -25,7 +25,7 @@ test "each row of the conflict sheet names both parts and a wing position" {
 
 test "a collision has a row with no depth, and an awkward name stays in its own cell" {
   name: item.Name = each(`Dish, 12"`, "=A1", "-Y horn", "007")
-  rows = lines_of(conflicts_csv(findings_of(design_of([pillar, Item { ..pillar, id: 9, name }]))))
+  rows = lines_of(conflicts_csv(conflicts_of(design_of([pillar, Item { ..pillar, id: 9, name }]))))
   expect rows[1..]
     == ["Folded", "Deployed 0°", "Deployed 45°", "Deployed 90°", "Deployed 135°"].map(
       position => "Pillar|collides with|{name}|{position}|"
@@ -71,7 +71,7 @@ test "the sheet's runs are just the whole degrees at which a plain wing strikes 
     length: dice.whole(20, 100, 20),
   })
 
-  sheet = lines_of(conflicts_csv(findings_of(satellite)))
+  sheet = lines_of(conflicts_csv(conflicts_of(satellite)))
   for it in satellite.items {
     own = plain_solids(satellite, :equipment(it), :folded)
     for face in [Face.plus_y, Face.minus_y] {

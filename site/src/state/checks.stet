@@ -1,5 +1,5 @@
 // What's wrong with the design that's shown, and the work that's kept to find that out quickly.
-import ../model/findings { Finding, find_all }
+import ../model/conflicts { Conflict, find_conflicts }
 import ../model/scans { Scan, scans_of }
 import ../model/sweep { Sweep }
 import ../model/wings { Phase, Pose }
@@ -19,8 +19,8 @@ task keep_scans {
   @last_scans = @scans
 }
 
-pub live findings = find_all(editor.design, @swept, @scans)
+pub live conflicts = find_conflicts(editor.design, @swept, @scans)
 
-pub fn pose_to_show(finding: Finding, phase: Phase) -> Pose {
-  finding.pose_to_show(phase, editor.design, @swept, @scans)
+pub fn pose_to_show(conflict: Conflict, phase: Phase) -> Pose {
+  conflict.pose_to_show(phase, editor.design, @swept, @scans)
 }

@@ -1,5 +1,5 @@
 // The wing position that the drawings show.
-import ../model/findings { Finding }
+import ../model/conflicts { Conflict }
 import ../model/wings { Phase, Pose }
 import ./checks
 import ./editor
@@ -16,15 +16,15 @@ pub live shown = if @is_showing_run or editor.design.poses().has(@chosen) {
 }
 
 // What's wrong with the wings there.
-pub live findings = checks.findings.filter(finding => finding.covers(@shown))
+pub live conflicts = checks.conflicts.filter(conflict => conflict.covers(@shown))
 
 pub fn show(wanted: Pose) {
   @chosen = wanted
   @is_showing_run = false
 }
 
-pub fn show_case(finding: Finding, phase: Phase) {
-  @chosen = checks.pose_to_show(finding, phase)
+pub fn show_case(conflict: Conflict, phase: Phase) {
+  @chosen = checks.pose_to_show(conflict, phase)
   @is_showing_run = phase is :turning(_)
 }
 

@@ -1,7 +1,7 @@
 // Every cone against every wing position, so that it's plain what was checked and what wasn't.
 import fields
 import extra/data_table { column }
-import ../model/findings { Status, status_of, turning_status_of }
+import ../model/conflicts { Status, status_of, turning_status_of }
 import ../state/checks
 import ../state/editor
 import ./part_name { PartName, name_column }
@@ -23,9 +23,9 @@ pub view ChecksTable() {
     view cell(row, field) {
       found = editor.design.item(row.id) else return
       if @poses.first_where(pose => pose.label() == field) is some(pose) {
-        <Outcome status={status_of(checks.findings, found, pose)}/>
+        <Outcome status={status_of(checks.conflicts, found, pose)}/>
       } else if field == "turning" {
-        <Outcome status={turning_status_of(checks.findings, found)}/>
+        <Outcome status={turning_status_of(checks.conflicts, found)}/>
       } else {
         <PartName part={:equipment(found)}/>
       }

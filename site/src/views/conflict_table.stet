@@ -1,7 +1,7 @@
 // Who obstructs whom, and in which wing positions.
 import fields
 import extra/data_table { column }
-import ../model/findings { Case, Finding, depth_text }
+import ../model/conflicts { Case, Conflict, depth_text }
 import ../state/checks
 import ../state/selection
 import ../state/wing_position
@@ -12,12 +12,12 @@ import ./part_name { PartName, name_column }
 data Row { id: Text, item: Text, problem: Text, obstacle: Text }
 Row is fields.Fields
 
-fn row_id(it: Finding) -> Text {
+fn row_id(it: Conflict) -> Text {
   (source, problem, obstacle) = it.key()
   "{source} {problem.name} {obstacle}"
 }
 
-fn Row.new(it: Finding) -> Row {
+fn Row.new(it: Conflict) -> Row {
   Row {
     id: row_id(it),
     item: it.source.name,
@@ -34,7 +34,7 @@ pub view ConflictTable() {
     column("cases", "Wing positions", width: 360, cell_class: "wrap", has_data: false),
   ]
   live rows =
-    data_table.table(checks.findings.map(it => Row(it)), row => row.id, @columns, is_paged: false)
+    data_table.table(checks.conflicts.map(it => Row(it)), row => row.id, @columns, is_paged: false)
 
   <data_table.Table
     table={@rows}
@@ -42,14 +42,14 @@ pub view ConflictTable() {
     empty="Nothing obstructs anything, in any wing position that's checked."
   >
     view cell(row, field) {
-      finding = checks.findings.first_where(it => row_id(it) == row.id) else return
+      conflict = checks.conflicts.first_where(it => row_id(it) == row.id) else return
       match field {
-        "item" => <PartName part={:equipment(finding.source)}/>
+        "item" => <PartName part={:equipment(conflict.source)}/>
         "problem" => <span class="muted">{row.problem}</span>
-        "obstacle" => <PartName part={finding.obstacle}/>
+        "obstacle" => <PartName part={conflict.obstacle}/>
         else => <div class="cases">
-          for case in finding.cases key case.phase.label() {
-            <CaseButton finding={finding} case={case}/>
+          for case in conflict.cases key case.phase.label() {
+            <CaseButton conflict={conflict} case={case}/>
           }
         </div>
       }
@@ -57,15 +57,15 @@ pub view ConflictTable() {
   </data_table.Table>
 }
 
-view CaseButton(finding: Finding, case: Case) {
+view CaseButton(conflict: Conflict, case: Case) {
   <button
     class="small case"
     class.shown={case.phase.covers(wing_position.shown)}
-    aria-label="Show {finding.sentence()}, {case.phase.label()}"
+    aria-label="Show {conflict.sentence()}, {case.phase.label()}"
     on.click={
-      selection.select(finding.source.id)
-      wing_position.show_case(finding, case.phase)
-      model.turn_to(finding.source.spot.face)
+      selection.select(conflict.source.id)
+      wing_position.show_case(conflict, case.phase)
+      model.turn_to(conflict.source.spot.face)
     }
   >
     {case.phase.label()}

@@ -1,7 +1,7 @@
 import test_tabs { BrowserTab, css, open_tab, role }
 import ../drawing/camera { Camera }
 import ../drawing/scene { Scene }
-import ../helpers/designs { design_of, findings_of }
+import ../helpers/designs { conflicts_of, design_of }
 import ../helpers/items { mast }
 import ../helpers/readings { downloaded, shown_pose, table_rows, verdict }
 import ../helpers/steps { enter, open_on, open_setup }
@@ -99,10 +99,10 @@ test "every button in the table shows its own item, with the wings where it says
   satellite.add(Item { ..mast, id: 9, spot: Spot { face: :minus_y, right: 440 } })
   tab = open_on(satellite)
   var pressed = List<Text>()
-  for finding in findings_of(satellite) {
-    for words in finding.cases.map(case => case.phase.label()) {
-      tab.click("Show {finding.sentence()}, {words}")
-      (source, pose) = (finding.source, named_pose(words))
+  for conflict in conflicts_of(satellite) {
+    for words in conflict.cases.map(case => case.phase.label()) {
+      tab.click("Show {conflict.sentence()}, {words}")
+      (source, pose) = (conflict.source, named_pose(words))
       expect (tab.value("Name"), shown_pose(tab)) == (source.name, pose.label())
       expect is_drawn(tab, Scene(satellite, pose, []), camera.facing(source.spot.face))
       pressed.push(words)

@@ -1,6 +1,6 @@
 // When the selected item operates: its way, its ticks and its keep-outs.
 import icons { Icon }
-import ../model/findings { status_of }
+import ../model/conflicts { status_of }
 import ../model/guard { keep_out_of_wings }
 import ../model/item { Item, Way }
 import ../model/keep_outs { span }
@@ -42,7 +42,7 @@ pub view Duty(item: Item) {
             />
             {pose.label()}
           </label>
-          <Outcome status={status_of(checks.findings, item, pose)}/>
+          <Outcome status={status_of(checks.conflicts, item, pose)}/>
         </li>
       }
     </ul>

@@ -20,7 +20,7 @@ var viewpoint = Camera {}
 // The item under the pointer when it went down. It's selected if that turns out to be a click.
 var pressed_item: u32? = none
 
-live shown = Scene(editor.design, wing_position.shown, checks.findings)
+live shown = Scene(editor.design, wing_position.shown, checks.conflicts)
 live lens = @viewpoint.lens(drawn_radius / @shown.radius())
 
 fn follow(motion: Motion) {

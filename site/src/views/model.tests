@@ -1,7 +1,7 @@
 import test_tabs { BrowserTab, css, open_tab }
 import vectors { vec2 }
 import ../drawing/sheet { Point }
-import ../helpers/designs { design_of, findings_of }
+import ../helpers/designs { conflicts_of, design_of }
 import ../helpers/steps { open_on }
 import ../model/body { Body, Spot }
 import ../model/item { Item }
@@ -43,7 +43,7 @@ test "clicking an item in the model selects it" {
 
 test "the model has just the red patches of its scene" {
   tab = open_tab("/")
-  expected = Scene(sample_design(), :deployed(90), findings_of(sample_design()))
+  expected = Scene(sample_design(), :deployed(90), conflicts_of(sample_design()))
   red = expected.tiles(Camera {}.lens(drawn_radius / expected.radius()))
     .filter(it => it.scorch != "")
   expect red.any(it => it.owner == :wing(:plus_y)) and tab.count(css(".scorch")) == red.size

@@ -3,7 +3,7 @@ import page
 import vectors { vec2 }
 import ../drawing/sheet { Point, Sheet, path_of, sheet_height, sheet_width, toward }
 import ../model/body { Face }
-import ../model/findings { Finding }
+import ../model/conflicts { Conflict }
 import ../model/item { Item }
 import ../model/wings { boom_width }
 import ../state/drag
@@ -96,7 +96,7 @@ pub view Net() {
     <path class="hint" d={@clear_cells}/>
     <WingOutline face={:plus_y}/>
     <WingOutline face={:minus_y}/>
-    for finding in wing_position.findings key finding.key() { <Link finding={finding}/> }
+    for conflict in wing_position.conflicts key conflict.key() { <Link conflict={conflict}/> }
     for item in @largest_first { <Piece item={item}/> }
   </svg>
 }
@@ -146,9 +146,9 @@ view WingOutline(face: Face) {
 }
 
 // A line from an item to what's in its way.
-view Link(finding: Finding) {
-  from = @layout.point_of(finding.source.spot)
-  to = match finding.obstacle {
+view Link(conflict: Conflict) {
+  from = @layout.point_of(conflict.source.spot)
+  to = match conflict.obstacle {
     :equipment(other) => @layout.point_of(other.spot)
     :wing(face) => @layout.center_of(face)
     :body => from
@@ -164,7 +164,7 @@ view Piece(item: Item) {
 
   <g
     class="piece kind-{item.kind.name}"
-    class.troubled={wing_position.findings.any(finding => finding.source.id == item.id)}
+    class.troubled={wing_position.conflicts.any(conflict => conflict.source.id == item.id)}
     transform="translate({center.x.round_to(1)} {center.y.round_to(1)})"
     role="button"
     tabindex="0"

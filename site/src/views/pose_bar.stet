@@ -1,6 +1,6 @@
 // Chooses the wing position that the drawings show, and counts the conflicts in each.
 import icons { Icon }
-import ../model/findings { count_in }
+import ../model/conflicts { count_in }
 import ../state/checks
 import ../state/editor
 import ../state/wing_position
@@ -9,7 +9,7 @@ pub view PoseBar() {
   <div class="pose-bar" role="group" aria-label="Wing position">
     <span class="caption">"Wings"</span>
     for pose in editor.design.poses() key pose.label() {
-      count = count_in(checks.findings, pose)
+      count = count_in(checks.conflicts, pose)
       <button
         class="pose"
         aria-label="{pose.label()}, {count.with_noun("conflict", "conflicts")}"

@@ -35,7 +35,7 @@ pub view Results() {
     </tabs.Tabs>
     <button
       class="ghost small"
-      on.click={download("conflicts.csv", conflicts_csv(checks.findings))}
+      on.click={download("conflicts.csv", conflicts_csv(checks.conflicts))}
     >
       <Icon name={icons.download}/>"Conflicts CSV"
     </button>

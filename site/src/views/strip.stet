@@ -1,5 +1,5 @@
 // The whole turn of one cone, from 0° to 179°. Each status has its own shape, and is put in words.
-import ../model/findings { Status, degrees_with }
+import ../model/conflicts { Status, degrees_with }
 import ../model/item { Item }
 import ../state/checks
 
@@ -13,7 +13,7 @@ table look(status: Status) -> (Int, Int) {
 pub view Strip(item: Item) {
   // Each status keeps its line, so that an edit seldom moves the buttons below from under a press.
   live shown = [Status.blocked, Status.off, Status.clear].map(
-    status => (status, degrees_with(checks.findings, item, status))
+    status => (status, degrees_with(checks.conflicts, item, status))
   )
 
   <figure class="strip" aria-label="The whole turn">

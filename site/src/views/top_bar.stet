@@ -54,7 +54,7 @@ pub view TopBar() {
 }
 
 view Verdict() {
-  count = checks.findings.size
+  count = checks.conflicts.size
 
   <p class="verdict" class.bad={count > 0} role="status">
     if count > 0 { {count.with_noun("conflict", "conflicts")} } else { "No conflicts" }

@@ -1,13 +1,13 @@
-import ../helpers/designs { design_of, findings_of }
+import ../helpers/designs { conflicts_of, design_of }
 import ../helpers/items { pillar, star_camera, thruster }
 import ./body { Spot }
 
 fn sentences_for(items: [Item]) -> List<Text> {
-  findings_of(design_of(items))
+  conflicts_of(design_of(items))
     .map(it => "{it.sentence()}: {it.cases.map(case => case.phase.label()).join(", ")}")
 }
 
-test "a pair's wing positions are gathered into one finding" {
+test "a pair's wing positions are gathered into one conflict" {
   expect sentences_for([thruster, star_camera, pillar]) == [
     "Camera view blocked by Pillar: Folded, Deployed 90°",
     "Thruster exhaust hits +Y wing: Deployed 45°, Deployed 90°, Deployed 135°",
@@ -31,7 +31,7 @@ test "two items in one place collide once, and side by side they don't" {
 test "a cone is off, clear or blocked in each position" {
   part_time = thruster.with_operating(:deployed(90), false)
   satellite = design_of([star_camera, pillar, part_time])
-  expect satellite.poses().map(pose => status_of(findings_of(satellite), part_time, pose))
+  expect satellite.poses().map(pose => status_of(conflicts_of(satellite), part_time, pose))
     == [:clear, :clear, :blocked, :off, :blocked]
 }
 
@@ -40,7 +40,7 @@ expect depth_text(0.01) == "<0.1°" and depth_text(3.64) == "3.6°"
 test "a collision doesn't make a cone blocked, and nor does being in another's cone" {
   tall = Item { ..Item(1, "Tall", :instrument), operates: [:folded] }
   low = Item { ..Item(2, "Low", :radiator), operates: [:folded] }
-  found = findings_of(design_of([tall, low]))
+  found = conflicts_of(design_of([tall, low]))
   expect found.map(it => it.sentence()) == ["Tall collides with Low", "Low view blocked by Tall"]
   expect [tall, low].map(it => status_of(found, it, :folded)) == [:clear, :blocked]
   expect (count_in(found, :folded), count_in(found, :deployed(0))) == (2, 1)

@@ -1,50 +1,50 @@
-// What follows from findings being a true report, and the lemmas that show they are one.
-part of findings
+// What follows from conflicts being a true report, and the lemmas that show they are one.
+part of conflicts
 
 // A cone is called clear only if every other part is out of it, and blocked only if one is in it.
 // That goes for every whole degree, listed or not.
-pub proof fn status_is_true(findings: [Finding], design: Design, item: Item, pose: Pose) {
-  require is_report(findings, design) and design.items.has(item) and design.poses() returns _
+pub proof fn status_is_true(conflicts: [Conflict], design: Design, item: Item, pose: Pose) {
+  require is_report(conflicts, design) and design.items.has(item) and design.poses() returns _
 
-  claim if status_of(findings, item, pose) == :clear {
+  claim if status_of(conflicts, item, pose) == :clear {
     every part: Part { not is_in_the_way(design, item, part, pose) }
   }
 
-  claim if status_of(findings, item, pose) == :blocked {
+  claim if status_of(conflicts, item, pose) == :blocked {
     any part: Part { is_in_the_way(design, item, part, pose) }
   }
 
   prove every part: Part {
     (item.operates_in(pose) and is_in_the_way(design, item, part, pose))
-      == any it in findings { it.blocks(item, pose) and it.obstacle == part }
+      == any it in conflicts { it.blocks(item, pose) and it.obstacle == part }
   } by {
-    blocks_are_true(findings, design, item, part, pose)
+    blocks_are_true(conflicts, design, item, part, pose)
   }
 }
 
 // Wherever an item operates, nothing that's in its cone goes unreported, and nothing is reported
 // where it's off.
 pub proof fn blocks_are_true(
-  findings: [Finding],
+  conflicts: [Conflict],
   design: Design,
   item: Item,
   part: Part,
   pose: Pose,
 ) {
-  require is_report(findings, design) and design.items.has(item) and design.poses() returns _
+  require is_report(conflicts, design) and design.items.has(item) and design.poses() returns _
 
   claim (item.operates_in(pose) and is_in_the_way(design, item, part, pose))
-    == any it in findings { it.blocks(item, pose) and it.obstacle == part }
+    == any it in conflicts { it.blocks(item, pose) and it.obstacle == part }
 
-  prove every it in findings {
+  prove every it in conflicts {
     every case in it.cases { is_fault(design, it.fault(case.phase)) }
   }
 
   if pose is :deployed(angle) {
-    obstruction_runs_are_true(findings, design, item, part, angle)
+    obstruction_runs_are_true(conflicts, design, item, part, angle)
   }
 
-  prove every it in findings {
+  prove every it in conflicts {
     every case in it.cases {
       if it.source == item and it.problem != :collision and case.phase.covers(pose) {
         it.blocks(item, pose)
@@ -57,11 +57,11 @@ pub proof fn blocks_are_true(
       problem: Problem = if item.kind == :thruster { :exhaust } else { :view }
       fault = Fault { source: item, problem, obstacle: part, phase: :at(pose) }
       prove is_fault(design, fault)
-      prove any it in findings { it.reports(fault) }
-      prove any it in findings { it.blocks(item, pose) and it.obstacle == part }
+      prove any it in conflicts { it.reports(fault) }
+      prove any it in conflicts { it.blocks(item, pose) and it.obstacle == part }
     } else {
       prove item.has_turning_cone() and pose is :deployed(angle) and not item.keep_outs.has(angle)
-      prove any it in findings { it.blocks(item, pose) and it.obstacle == part }
+      prove any it in conflicts { it.blocks(item, pose) and it.obstacle == part }
     }
   }
 }
@@ -69,18 +69,18 @@ pub proof fn blocks_are_true(
 // A cone's runs name just the degrees at which it's on and the part is in it. One that operates at
 // its ticked angles, as all did before there were keep-outs, has no runs.
 pub proof fn obstruction_runs_are_true(
-  findings: [Finding],
+  conflicts: [Conflict],
   design: Design,
   item: Item,
   part: Part,
   angle: WingAngle,
 ) {
-  require is_report(findings, design) and design.items.has(item)
+  require is_report(conflicts, design) and design.items.has(item)
 
   spec is_blocked = item.has_turning_cone()
     and not item.keep_outs.has(angle)
     and is_in_the_way(design, item, part, :deployed(angle))
-  claim is_blocked == any it in findings {
+  claim is_blocked == any it in conflicts {
     it.source == item
       and it.problem != :collision
       and it.obstacle == part
@@ -109,37 +109,37 @@ pub proof fn obstruction_runs_are_true(
     prove is_fault(design, Fault { source: item, problem, obstacle: part, phase: :turning(run) })
   }
 
-  prove every it in findings {
+  prove every it in conflicts {
     every case in it.cases { is_fault(design, it.fault(case.phase)) }
   }
 }
 
 // The "Turning" column calls a cone blocked just when it's blocked at some degree of the turn.
-pub proof fn turning_status_is_true(findings: [Finding], design: Design, item: Item) {
-  require is_report(findings, design) and design.items.has(item) and item.has_turning_cone()
+pub proof fn turning_status_is_true(conflicts: [Conflict], design: Design, item: Item) {
+  require is_report(conflicts, design) and design.items.has(item) and item.has_turning_cone()
   require design.poses() returns _
 
-  claim (turning_status_of(findings, item) == :blocked)
-    == any angle: WingAngle { status_of(findings, item, :deployed(angle)) == :blocked }
+  claim (turning_status_of(conflicts, item) == :blocked)
+    == any angle: WingAngle { status_of(conflicts, item, :deployed(angle)) == :blocked }
 
-  prove every it in findings {
+  prove every it in conflicts {
     every case in it.cases { is_fault(design, it.fault(case.phase)) }
   }
 
-  prove every it in findings {
+  prove every it in conflicts {
     every case in it.cases {
       if it.has_run_blocking(item) and case.phase is :turning(run) {
-        status_of(findings, item, :deployed(run.first)) == :blocked
+        status_of(conflicts, item, :deployed(run.first)) == :blocked
       }
     }
   }
 
   prove every angle: WingAngle {
-    every it in findings {
-      if it.blocks(item, :deployed(angle)) { turning_status_of(findings, item) == :blocked }
+    every it in conflicts {
+      if it.blocks(item, :deployed(angle)) { turning_status_of(conflicts, item) == :blocked }
     }
   } by {
-    obstruction_runs_are_true(findings, design, item, it.obstacle, angle)
+    obstruction_runs_are_true(conflicts, design, item, it.obstacle, angle)
   }
 }
 
@@ -150,27 +150,29 @@ spec fn is_in_the_way(design: Design, item: Item, part: Part, pose: Pose) -> Boo
 }
 
 // The page says "No conflicts" just when the design has no fault.
-pub proof fn verdict_is_true(findings: [Finding], design: Design) {
-  require is_report(findings, design)
+pub proof fn verdict_is_true(conflicts: [Conflict], design: Design) {
+  require is_report(conflicts, design)
 
-  claim findings.is_empty() == every fault: Fault { not is_fault(design, fault) }
+  claim conflicts.is_empty() == every fault: Fault { not is_fault(design, fault) }
 
-  prove if findings.first() is some(it) { is_fault(design, it.fault(it.cases[0].phase)) }
+  prove if conflicts.first() is some(it) { is_fault(design, it.fault(it.cases[0].phase)) }
 }
 
 // A wing never hits an item unannounced, and nobody is sent to mend an angle at which it turns
 // freely.
 pub proof fn collision_runs_are_true(
-  findings: [Finding],
+  conflicts: [Conflict],
   design: Design,
   item: Item,
   face: Face,
   angle: WingAngle,
 ) {
-  require is_report(findings, design) and design.items.has(item) and is_part_of(design, :wing(face))
+  require is_report(conflicts, design)
+    and design.items.has(item)
+    and is_part_of(design, :wing(face))
 
-  claim if collides_with_wing(design, item, face, angle) { not findings.is_empty() }
-  claim collides_with_wing(design, item, face, angle) == any it in findings {
+  claim if collides_with_wing(design, item, face, angle) { not conflicts.is_empty() }
+  claim collides_with_wing(design, item, face, angle) == any it in conflicts {
     it.source == item
       and it.problem == :collision
       and it.obstacle == :wing(face)
@@ -189,32 +191,32 @@ pub proof fn collision_runs_are_true(
     })
   }
 
-  prove every it in findings {
+  prove every it in conflicts {
     every case in it.cases { is_fault(design, it.fault(case.phase)) }
   }
 }
 
-// Whoever goes through every case of every finding meets each fault once, and nothing else.
-pub proof fn lists_each_fault_once(findings: [Finding], design: Design) {
-  require is_report(findings, design)
+// Whoever goes through every case of every conflict meets each fault once, and nothing else.
+pub proof fn lists_each_fault_once(conflicts: [Conflict], design: Design) {
+  require is_report(conflicts, design)
 
-  claim every fault: Fault { faults_in(findings).has(fault) == is_fault(design, fault) }
-  claim faults_in(findings).all_distinct(it => it)
+  claim every fault: Fault { faults_in(conflicts).has(fault) == is_fault(design, fault) }
+  claim faults_in(conflicts).all_distinct(it => it)
 
-  lists_what_is_reported(findings)
+  lists_what_is_reported(conflicts)
 }
 
-proof fn lists_what_is_reported(findings: [Finding]) {
-  require has_no_repeats(findings)
+proof fn lists_what_is_reported(conflicts: [Conflict]) {
+  require has_no_repeats(conflicts)
 
   claim every fault: Fault {
-    faults_in(findings).has(fault) == any it in findings { it.reports(fault) }
+    faults_in(conflicts).has(fault) == any it in conflicts { it.reports(fault) }
   }
 
-  claim faults_in(findings).all_distinct(it => it)
+  claim faults_in(conflicts).all_distinct(it => it)
 
-  if findings.last() is some(last) {
-    rest = findings[..findings.size - 1]
+  if conflicts.last() is some(last) {
+    rest = conflicts[..conflicts.size - 1]
     lists_what_is_reported(rest)
     added = last.cases.map(case => last.fault(case.phase))
     prove every fault in added { not faults_in(rest).has(fault) }
@@ -239,7 +241,7 @@ proof fn keys_tell(all: [Fault], design: Design) {
   parts.labels_differ(design)
 }
 
-spec fn Finding.has_depths_from(self, all: [Fault], depths: [F64?]) -> Bool {
+spec fn Conflict.has_depths_from(self, all: [Fault], depths: [F64?]) -> Bool {
   every case in @cases {
     any i, fault in all {
       fault == @fault(case.phase) and i < depths.size and identical(case.depth, depths[i])
