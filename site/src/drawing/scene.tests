@@ -28,7 +28,7 @@ test "only the part that's hit is scorched" {
 
 test "any satellite can be checked and drawn" (
   bus: Body,
-  wing: wings.Wings,
+  sizes: wings.Wings,
   one: Item,
   other: Item,
 ) {
@@ -37,7 +37,7 @@ test "any satellite can be checked and drawn" (
     Item { ..other, id: 2, name: "Other" },
   ])
   satellite.resize(bus)
-  satellite.set_wings(wing)
+  satellite.set_wings(sizes)
   found = conflicts_of(satellite)
   expect found.all(it => it.cases.all(case => 0.0 < (case.depth else 1.0) <= 85.0))
 

@@ -4,7 +4,7 @@ import vectors { Vec2, vec2 }
 import ../model/body { Body, Face, Spot }
 import ../model/design { Design }
 import ../model/prospects { cells_across }
-import ../model/wings { Pose }
+import ../model/wings { Pose, Wing }
 
 pub type Point = Vec2<F64>
 
@@ -71,12 +71,10 @@ pub fn Sheet.cell_round(self, spot: Spot) -> Text {
 }
 
 // A wing's outline, as it's seen by someone who looks straight at its face.
-pub fn Sheet.wing_outline(self, design: Design, face: Face, pose: Pose) -> List<Point> {
-  frame = @body.frame(face)
-  end = design.wings.panel_solids(@body, face, pose)[0].front()
-  end.map(
-    corner => @center_of(face) + vec2(corner.dot(frame.right), -corner.dot(frame.up)) * @scale
-  )
+pub fn Sheet.wing_outline(self, design: Design, wing: Wing, pose: Pose) -> List<Point> {
+  (frame, center) = (@body.frame(wing.face), @center_of(wing.face))
+  end = design.wings.panel_solids(@body, wing, pose)[0].front()
+  end.map(corner => center + vec2(corner.dot(frame.right), -corner.dot(frame.up)) * @scale)
 }
 
 // The step of length 1 that goes toward an azimuth, which is clockwise from the top of the sheet.

@@ -25,8 +25,8 @@ test "a spot is found again where it's drawn" (face: Face) {
 
 // At 45° the wing's upper edge is toward −X, which is to the right on +Y and to the left on −Y.
 test "a wing's outline leans as it would to someone who faces it" {
-  (face, right) = each((Face.plus_y, 310), (Face.minus_y, -310))
+  (wing, face, right) = each((Wing.plus_y, Face.plus_y, 310), (Wing.minus_y, Face.minus_y, -310))
   layout = Sheet(Design().body)
-  highest = layout.wing_outline(Design(), face, :deployed(45)).min_by(point => point.y)
+  highest = layout.wing_outline(Design(), wing, :deployed(45)).min_by(point => point.y)
   expect highest.map(point => layout.spot_near(point)) == Spot { face, right, up: 330 }
 }

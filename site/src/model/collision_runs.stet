@@ -1,5 +1,4 @@
 // Finds what a wing collides with as it turns. Every whole degree is tried, listed or not.
-import ./body { Face }
 import ./collisions { collide }
 import ./design { Design }
 import ./item { Item }
@@ -7,28 +6,25 @@ import ./mount { Mount }
 import ./parts { Part }
 import ./runs { runs_of }
 import ./sweep { Sweep }
-import ./wings { Run, WingAngle }
+import ./wings { Run, Wing, WingAngle }
 
-// The wing on this face is in the item's space all through the run.
-pub data CollisionRun { item: Item, face: Face, run: Run }
+// The wing is in the item's space all through the run.
+pub data CollisionRun { item: Item, wing: Wing, run: Run }
 
 // What the geometry says of one item and one deployed wing, taken by themselves.
-pub spec fn collides_with_wing(design: Design, item: Item, face: Face, angle: WingAngle) -> Bool {
+pub spec fn collides_with_wing(design: Design, item: Item, wing: Wing, angle: WingAngle) -> Bool {
   pose = wings.Pose.deployed(angle)
-  collide(Part.equipment(item).solids(design, pose), Part.wing(face).solids(design, pose))
+  collide(Part.equipment(item).solids(design, pose), Part.wing(wing).solids(design, pose))
 }
 
 // Whether the two collide at each degree of the run, and at neither of the degrees next to it.
 pub spec fn is_collision_run(design: Design, it: CollisionRun) -> Bool {
   (first, last) = (it.run.first, it.run.last)
-  design.items.has(it.item)
-    and parts.is_part_of(design, :wing(it.face))
-    and first <= last
-    and every angle: WingAngle {
-      if first - 1 <= angle <= last + 1 {
-        collides_with_wing(design, it.item, it.face, angle) == (first <= angle <= last)
-      }
+  design.items.has(it.item) and first <= last and every angle: WingAngle {
+    if first - 1 <= angle <= last + 1 {
+      collides_with_wing(design, it.item, it.wing, angle) == (first <= angle <= last)
     }
+  }
 }
 
 pub fn find_collision_runs(design: Design, sweep: Sweep) -> List<CollisionRun> {
@@ -38,40 +34,39 @@ pub fn find_collision_runs(design: Design, sweep: Sweep) -> List<CollisionRun> {
 
   var found = List<CollisionRun>()
   for item in design.items {
-    found += collision_runs_of(design, item, :plus_y, sweep)
-      + collision_runs_of(design, item, :minus_y, sweep)
+    for wing in Wing.all { found += collision_runs_of(design, item, wing, sweep) }
   }
 
   found
 }
 
-fn collision_runs_of(design: Design, item: Item, face: Face, sweep: Sweep) -> List<CollisionRun> {
-  proved require sweep.is_for(design) and design.items.has(item) and face is :plus_y | :minus_y
+fn collision_runs_of(design: Design, item: Item, wing: Wing, sweep: Sweep) -> List<CollisionRun> {
+  proved require sweep.is_for(design) and design.items.has(item)
   claim every it: CollisionRun {
-    result.has(it) == (it.item == item and it.face == face and is_collision_run(design, it))
+    result.has(it) == (it.item == item and it.wing == wing and is_collision_run(design, it))
   }
 
   claim result.all_distinct(it => it)
 
-  colliding = sweep.colliding_degrees(Mount(design.body, item).solids(), face)
-  runs_of(colliding).map(run => CollisionRun { item, face, run })
+  colliding = sweep.colliding_degrees(Mount(design.body, item).solids(), wing)
+  runs_of(colliding).map(run => CollisionRun { item, wing, run })
 }
 
 // The whole of the run that a colliding degree is in, given a part of it.
 pub spec fn widened(design: Design, it: CollisionRun) -> CollisionRun {
   require it.run.first <= it.run.last and every angle: WingAngle {
-    if it.run.first <= angle <= it.run.last { collides_with_wing(design, it.item, it.face, angle) }
+    if it.run.first <= angle <= it.run.last { collides_with_wing(design, it.item, it.wing, angle) }
   }
 
-  require design.items.has(it.item) and parts.is_part_of(design, :wing(it.face))
-  claim is_collision_run(design, result) and result.item == it.item and result.face == it.face
+  require design.items.has(it.item)
+  claim is_collision_run(design, result) and result.item == it.item and result.wing == it.wing
   claim result.run.first <= it.run.first and it.run.last <= result.run.last
   decreases 179 - it.run.last + it.run.first
 
   (first, last) = (it.run.first, it.run.last)
-  if first > 0 and collides_with_wing(design, it.item, it.face, first - 1) {
+  if first > 0 and collides_with_wing(design, it.item, it.wing, first - 1) {
     widened(design, CollisionRun { ..it, run: Run { first: first - 1, last } })
-  } else if last < 179 and collides_with_wing(design, it.item, it.face, last + 1) {
+  } else if last < 179 and collides_with_wing(design, it.item, it.wing, last + 1) {
     widened(design, CollisionRun { ..it, run: Run { first, last: last + 1 } })
   } else {
     it

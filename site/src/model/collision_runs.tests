@@ -1,6 +1,6 @@
 import ../helpers/designs { conflicts_of, design_of }
 import ../helpers/items { mast }
-import ./body { Spot }
+import ./body { Face, Spot }
 
 fn collisions_found(item: Item) -> Text {
   conflicts_of(design_of([item]))

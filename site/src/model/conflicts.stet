@@ -1,6 +1,5 @@
 // Gathers faults into what the page counts and lists: one conflict for each problem between two
 // parts, with a case for each wing position or run in which it arises.
-import ./body { Face }
 import ./collision_runs { CollisionRun, collides_with_wing, widened }
 import ./design { Design }
 import ./faults { Fault, Problem, find_faults, is_fault }
@@ -11,7 +10,7 @@ import ./parts { Part, is_part_of }
 import ./runs { runs_of, whole_run }
 import ./scans { Scan }
 import ./sweep { Sweep }
-import ./wings { Phase, Pose, Run, WingAngle }
+import ./wings { Phase, Pose, Run, Wing, WingAngle }
 
 part proofs/conflicts
 

@@ -43,8 +43,8 @@ pub spec fn is_fault(design: Design, it: Fault) -> Bool {
       match it.problem {
         :view => it.source.kind != :thruster and is_obstruction_run(design, obstruction_run)
         :exhaust => it.source.kind == :thruster and is_obstruction_run(design, obstruction_run)
-        :collision => it.obstacle is :wing(face)
-          and is_collision_run(design, CollisionRun { item: it.source, face, run })
+        :collision => it.obstacle is :wing(wing)
+          and is_collision_run(design, CollisionRun { item: it.source, wing, run })
       }
     }
   }
@@ -86,7 +86,7 @@ pub fn find_faults(design: Design, sweep: Sweep, known: [Scan]) -> List<Fault> {
     Fault {
       source: it.item,
       problem: :collision,
-      obstacle: :wing(it.face),
+      obstacle: :wing(it.wing),
       phase: :turning(it.run),
     }
   })

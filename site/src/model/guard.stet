@@ -1,18 +1,18 @@
 // "Keep out of the wings": switches an item off wherever a deployed wing would be in its cone.
-import ./body { Face }
 import ./design { Design, Refusal, changes_only_keep_outs }
 import ./item { Item }
 import ./mount { cone_of }
 import ./obstructions { Obstruction, is_in_cone }
-import ./wings { WingAngle }
+import ./wings { Wing, WingAngle }
 
 // How many more degrees to keep out on either side.
 pub type Guard = Int where 0 <= it <= 30
 
 // What the geometry says, whether or not the item operates at this angle.
 spec fn meets_wing(design: Design, source: Item, angle: WingAngle) -> Bool {
-  is_in_cone(design, Obstruction { source, obstacle: :wing(:plus_y), pose: :deployed(angle) })
-    or is_in_cone(design, Obstruction { source, obstacle: :wing(:minus_y), pose: :deployed(angle) })
+  any wing: Wing {
+    is_in_cone(design, Obstruction { source, obstacle: :wing(wing), pose: :deployed(angle) })
+  }
 }
 
 // Whether a wing is in the cone at most so many degrees away, going either way round.
@@ -70,8 +70,8 @@ fn wing_angles(design: Design, source: Item) -> List<Bool> {
     and every angle: WingAngle { result[angle] == meets_wing(design, source, angle) }
 
   beam = cone_of(design.body, source)
-  List.filled_by(180, angle => [Face.plus_y, Face.minus_y].any(face => {
-    beam.deepest(design.wings.solids(design.body, face, :deployed(angle))) is not none
+  List.filled_by(180, angle => Wing.all.any(wing => {
+    beam.deepest(design.wings.solids(design.body, wing, :deployed(angle))) is not none
   }))
 }
 

@@ -4,6 +4,7 @@ import ../geometry/solid { Solid, Vector }
 import ../helpers/designs { conflicts_of, design_of }
 import ../helpers/items { jet, kept_out }
 import ./mount { Mount, cone_of }
+import ./wings { Wing }
 
 fn seen_in(axis: Axis, point: Vector) -> Vector {
   match axis {
@@ -53,12 +54,13 @@ test "any item's image has the mirrored post, head and cone" (bus: Body, any_ite
 }
 
 test "at the mirrored angle, the wings are where the mirror puts them" {
-  (axis, face, empty) = (each(Axis.all), each(Face.plus_y, Face.minus_y), Design())
+  (axis, wing, empty) = (each(Axis.all), each(Wing.all), Design())
+  image = Wing.all.first_where(it => it.face == axis.mirror_face(wing.face)) else panic("a wing")
   for angle in 0..180 {
     expect are_mirrored(
       axis,
-      empty.wings.solids(empty.body, face, :deployed(angle)),
-      empty.wings.solids(empty.body, axis.mirror_face(face), :deployed(axis.mirror_angle(angle))),
+      empty.wings.solids(empty.body, wing, :deployed(angle)),
+      empty.wings.solids(empty.body, image, :deployed(axis.mirror_angle(angle))),
     )
   }
 }

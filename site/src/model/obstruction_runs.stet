@@ -108,8 +108,8 @@ fn runs_obstructed_by(
 
   claim result.all_distinct(it => it)
 
-  if other.part is :wing(face) {
-    marked = scan.depths(face).map(depth => depth is not none)
+  if other.part is :wing(wing) {
+    marked = scan.depths(wing).map(depth => depth is not none)
     prove every angle: WingAngle {
       marked[angle]
         == obstructs(design, Obstruction { source, obstacle: other.part, pose: :deployed(angle) })
@@ -138,9 +138,9 @@ pub fn ObstructionRun.depth(self, design: Design, sweep: Sweep, known: [Scan]) -
     }
   }
 
-  :wing(face) = @obstacle else return @at(@run.first).depth(design)
+  :wing(wing) = @obstacle else return @at(@run.first).depth(design)
   scan = scan_of(design, sweep, @source, known)
-  greatest_in(scan.depths(face), @run)
+  greatest_in(scan.depths(wing), @run)
 }
 
 fn greatest_in(depths: [F64?], run: Run) -> F64 {
@@ -167,11 +167,11 @@ pub fn ObstructionRun.deepest_angle(
   sweep: Sweep,
   known: [Scan],
 ) -> WingAngle {
-  :wing(face) = @obstacle else return @run.first
+  :wing(wing) = @obstacle else return @run.first
   scan = scan_of(design, sweep, @source, known)
   greatest = @depth(design, sweep, known).to_fixed(3)
   for angle in @run.first..=@run.last {
-    if depth_at(scan.depths(face), angle).to_fixed(3) == greatest { return angle }
+    if depth_at(scan.depths(wing), angle).to_fixed(3) == greatest { return angle }
   }
 
   panic("the greatest depth is at some degree of the run")

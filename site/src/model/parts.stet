@@ -1,18 +1,17 @@
 // Puts the whole satellite together, with its wings in one position.
 import ../geometry/solid { Solid }
-import ./body { Face }
 import ./design { Design }
 import ./item { Item }
 import ./mount { Mount }
-import ./wings { Pose }
+import ./wings { Pose, Wing }
 
 // Anything that can get in the way.
-pub type Part = equipment(Item) | wing(Face) | body
+pub type Part = equipment(Item) | wing(Wing) | body
 
 pub fn Part.label(self) -> Text {
   match self {
     :equipment(item) => item.name
-    :wing(face) => "{face.label} wing"
+    :wing(wing) => "{wing.face.label} wing"
     :body => "Body"
   }
 }
@@ -22,7 +21,7 @@ pub fn Part.is_item(self, id: u32) -> Bool { self is :equipment(item) and item.i
 pub fn Part.solids(self, design: Design, pose: Pose) -> List<Solid> {
   match self {
     :equipment(item) => Mount(design.body, item).solids()
-    :wing(face) => design.wings.solids(design.body, face, pose)
+    :wing(wing) => design.wings.solids(design.body, wing, pose)
     :body => [design.body.solid()]
   }
 }
@@ -30,8 +29,7 @@ pub fn Part.solids(self, design: Design, pose: Pose) -> List<Solid> {
 pub spec fn is_part_of(design: Design, part: Part) -> Bool {
   match part {
     :equipment(item) => design.items.has(item)
-    :wing(face) => face == :plus_y or face == :minus_y
-    :body => true
+    :wing(_) | :body => true
   }
 }
 
@@ -48,7 +46,7 @@ pub fn parts_of(design: Design) -> List<Part> {
   claim every part: Part { result.has(part) == is_part_of(design, part) }
   claim result.all_distinct(part => part)
 
-  design.items.map(item => Part.equipment(item)) + [:wing(:plus_y), :wing(:minus_y), :body]
+  design.items.map(item => Part.equipment(item)) + Wing.all.map(wing => Part.wing(wing)) + [:body]
 }
 
 pub data Placed { part: Part, solids: List<Solid> }

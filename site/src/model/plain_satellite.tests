@@ -8,7 +8,7 @@ import ./body { Body, Face, Spot }
 import ./design { Design }
 import ./item { Item }
 import ./parts { Part }
-import ./wings { Pose }
+import ./wings { Pose, Wing }
 
 pub fn plain_foot(bus: Body, spot: Spot) -> Frame {
   (x, y, z) = (vec3(1.0, 0.0, 0.0), vec3(0.0, 1.0, 0.0), vec3(0.0, 0.0, 1.0))
@@ -91,7 +91,8 @@ pub fn PlainItem.new(bus: Body, it: Item) -> PlainItem {
 }
 
 // All of a wing's panels are one slab here.
-fn plain_wing(whole: Design, face: Face, pose: Pose) -> List<Shape> {
+fn plain_wing(whole: Design, wing: Wing, pose: Pose) -> List<Shape> {
+  face = if wing == :plus_y { Face.plus_y } else { Face.minus_y }
   root = plain_foot(whole.body, Spot { face })
   (panels, boom) = (F64(whole.wings.panels), F64(whole.wings.boom))
   (width, length) = (F64(whole.wings.panel_width), F64(whole.wings.panel_length))
@@ -113,7 +114,7 @@ pub fn plain_solids(whole: Design, part: Part, pose: Pose) -> List<Shape> {
   bus = whole.body
   match part {
     :equipment(it) => PlainItem(bus, it).solids
-    :wing(face) => plain_wing(whole, face, pose)
+    :wing(wing) => plain_wing(whole, wing, pose)
     :body => [plain_box(Frame {}, F64(bus.x), F64(bus.y), F64(-bus.z) / 2.0, F64(bus.z) / 2.0)]
   }
 }

@@ -9,6 +9,7 @@ import ./item { Aim, Item, Kind }
 import ./mount { Mount, cone_of }
 import ./parts { assemble }
 import ./sweep { Sweep }
+import ./wings { Wing }
 
 // Each face is tried on a grid with this many cells each way.
 pub const cells_across = 12
@@ -24,7 +25,7 @@ pub type Prospects {
   body: Body,
   item: Item,
   sweep: Sweep,
-  turning_spaces: List<(Face, List<Solid>)>,
+  turning_spaces: List<(Wing, List<Solid>)>,
   solids: List<Solid> = [],
   solids_while_operating: List<Solid> = [],
   cones: List<Cone> = [],
@@ -35,9 +36,7 @@ pub fn Prospects.new(design: Design, item: Item) -> Prospects {
     body: design.body,
     item,
     sweep: Sweep(design.body, design.wings),
-    turning_spaces: [Face.plus_y, Face.minus_y].map(
-      face => (face, design.wings.turning_space(design.body, face))
-    ),
+    turning_spaces: Wing.all.map(wing => (wing, design.wings.turning_space(design.body, wing))),
   }
 
   var poses = design.poses()
@@ -70,19 +69,19 @@ pub fn Prospects.is_clear(self, spot: Spot, aim: Aim) -> Bool {
   not collide(own, @solids)
     and beam.deepest(@solids_while_operating) is none
     and @cones.all(other => other.deepest(own) is none)
-    and not [Face.plus_y, Face.minus_y].any(face => @sweep.colliding_degrees(own, face).has(true))
+    and not Wing.all.any(wing => @sweep.colliding_degrees(own, wing).has(true))
     and not @meets_turning_wing(beam)
 }
 
 fn Prospects.meets_turning_wing(self, beam: Cone) -> Bool {
   if not @item.has_turning_cone() { return false }
-  for (face, space) in @turning_spaces {
+  for (wing, space) in @turning_spaces {
     if beam.deepest(space) is none { continue }
     for step in 0..180 {
       // Steps of 67° come to every degree once, and to a long run much sooner than steps of 1°.
       angle = step * 67 % 180
       if not @item.operates_in(:deployed(angle)) { continue }
-      if beam.deepest(@sweep.solids(face, angle)) is not none { return true }
+      if beam.deepest(@sweep.solids(wing, angle)) is not none { return true }
     }
   }
 

@@ -4,6 +4,7 @@ import ../helpers/designs { conflicts_of, design_of, lines_of, random_design }
 import ../helpers/items { kept_out, pillar, star_camera, thruster }
 import ./body { Face, Spot }
 import ./plain_satellite { plain_solids }
+import ./wings { Wing }
 
 test "the mounting sheet has each foot and axis in the body's coordinates" {
   expect lines_of(mounting_csv(design_of([star_camera, pillar]))) == [
@@ -46,9 +47,9 @@ test "the keep-out sheet leaves out a box, and keeps an awkward name in its own 
 }
 
 // The first and last degrees of each run that the conflict sheet has for this item and this wing.
-fn runs_in(sheet: [Text], name: Str, face: Face) -> List<(Int, Int)> {
+fn runs_in(sheet: [Text], name: Str, wing: Wing) -> List<(Int, Int)> {
   sheet.filter_map(line => {
-    run = try line.strip_prefix("{name}|collides with|{face.label} wing|Turning ")
+    run = try line.strip_prefix("{name}|collides with|{wing.face.label} wing|Turning ")
     ends = run.replace("°|", "").split_text("° to ").map(end => end.to_int() else panic("a number"))
     (ends[0], ends[ends.size - 1])
   })
@@ -74,11 +75,11 @@ test "the sheet's runs are just the whole degrees at which a plain wing strikes 
   sheet = lines_of(conflicts_csv(conflicts_of(satellite)))
   for it in satellite.items {
     own = plain_solids(satellite, :equipment(it), :folded)
-    for face in [Face.plus_y, Face.minus_y] {
-      runs = runs_in(sheet, it.name, face)
+    for wing in Wing.all {
+      runs = runs_in(sheet, it.name, wing)
       for i in 1..runs.size { expect runs[i - 1].1 + 1 < runs[i].0 }
       for angle in 0..180 {
-        shared = most_shared(own, plain_solids(satellite, :wing(face), :deployed(angle)))
+        shared = most_shared(own, plain_solids(satellite, :wing(wing), :deployed(angle)))
         expect is_right(runs.any(run => run.0 <= angle <= run.1), shared, collision_sliver)
       }
     }

@@ -1,10 +1,10 @@
 // The two deployed wings at every whole degree. That's up to 2,520 solids, so the page keeps them
 // for as long as the body and the wings keep their sizes.
 import ../geometry/solid { Solid }
-import ./body { Body, Face }
+import ./body { Body }
 import ./collisions { collide }
 import ./design { Design }
-import ./wings { WingAngle, Wings }
+import ./wings { Wing, WingAngle, Wings }
 
 // A wing's solids at each angle in turn.
 type Turn = List<List<Solid>>
@@ -12,9 +12,9 @@ type Turn = List<List<Solid>>
 pub type Sweep { body: Body, wings: Wings, plus_y: Turn, minus_y: Turn }
   claim is_turn(@plus_y, @body, @wings, :plus_y) and is_turn(@minus_y, @body, @wings, :minus_y)
 
-spec fn is_turn(turn: [List<Solid>], body: Body, wings: Wings, face: Face) -> Bool {
+spec fn is_turn(turn: [List<Solid>], body: Body, wings: Wings, wing: Wing) -> Bool {
   turn.size == 180 and every angle: WingAngle {
-    identical(turn[angle], wings.solids(body, face, :deployed(angle)))
+    identical(turn[angle], wings.solids(body, wing, :deployed(angle)))
   }
 }
 
@@ -31,24 +31,22 @@ pub fn Sweep.is_for(self, design: Design) -> Bool {
   @body == design.body and @wings == design.wings
 }
 
-fn turn_of(body: Body, wings: Wings, face: Face) -> Turn {
-  List.filled_by(180, angle => wings.solids(body, face, :deployed(angle)))
+fn turn_of(body: Body, wings: Wings, wing: Wing) -> Turn {
+  List.filled_by(180, angle => wings.solids(body, wing, :deployed(angle)))
 }
 
-pub fn Sweep.solids(self, face: Face, angle: WingAngle) -> read List<Solid> {
-  require face is :plus_y | :minus_y
-  claim identical(result, @wings.solids(@body, face, :deployed(angle)))
+pub fn Sweep.solids(self, wing: Wing, angle: WingAngle) -> read List<Solid> {
+  claim identical(result, @wings.solids(@body, wing, :deployed(angle)))
 
-  if face == :plus_y { @plus_y[angle] } else { @minus_y[angle] }
+  if wing == :plus_y { @plus_y[angle] } else { @minus_y[angle] }
 }
 
-// For each angle, whether the wing on this face collides with the solids.
-pub fn Sweep.colliding_degrees(self, solids: [Solid], face: Face) -> List<Bool> {
-  require face is :plus_y | :minus_y
+// For each angle, whether the wing collides with the solids.
+pub fn Sweep.colliding_degrees(self, solids: [Solid], wing: Wing) -> List<Bool> {
   claim result.size == 180 and every angle: WingAngle {
-    result[angle] == collide(solids, @wings.solids(@body, face, :deployed(angle)))
+    result[angle] == collide(solids, @wings.solids(@body, wing, :deployed(angle)))
   }
 
-  turn = if face == :plus_y { @plus_y[..] } else { @minus_y[..] }
-  turn.map(wing => collide(solids, wing))
+  turn = if wing == :plus_y { @plus_y[..] } else { @minus_y[..] }
+  turn.map(turned => collide(solids, turned))
 }

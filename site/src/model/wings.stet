@@ -10,6 +10,12 @@ pub const standoff = 80.0
 pub const boom_width = 50.0
 const panel_thickness = 20.0
 
+// One of the two wings, and the face that it's on.
+pub table Wing | face: Face {
+  plus_y       | :plus_y
+  minus_y      | :minus_y
+}
+
 // At 0° the cells face +Z, and at 90° they face +X. Half a turn leaves a wing in the same space.
 pub type WingAngle = Int where 0 <= it <= 179, "Enter a whole number from 0 to 179."
 
@@ -56,27 +62,28 @@ pub proof fn labels_differ(a: Phase, b: Phase) { claim a == b or a.label() != b.
 
 pub type PanelCount = Int where 1 <= it <= 6, "Enter a whole number from 1 to 6."
 
-// A panel's length runs along Z when it's folded, and along the wing when it's deployed.
+// The sizes that both wings have. A panel's length runs along Z when it's folded, and along the
+// wing when it's deployed.
 pub data Wings { panels: PanelCount, panel_width: Side, panel_length: Side, boom: Side }
 pub Wings is Json
 
-pub fn Wings.solids(self, body: Body, face: Face, pose: Pose) -> List<Solid> {
-  [@boom_solid(body, face, pose)] + @panel_solids(body, face, pose)
+pub fn Wings.solids(self, body: Body, wing: Wing, pose: Pose) -> List<Solid> {
+  [@boom_solid(body, wing, pose)] + @panel_solids(body, wing, pose)
 }
 
 // What holds the wing to the center of its face. Only a stub of it shows while the wing is folded.
-pub fn Wings.boom_solid(self, body: Body, face: Face, pose: Pose) -> Solid {
+pub fn Wings.boom_solid(self, body: Body, wing: Wing, pose: Pose) -> Solid {
   length = if pose is :folded { standoff } else { F64(@boom) }
-  Solid.box(root(body, face, pose), boom_width, boom_width, 0.0, length)
+  Solid.box(root(body, wing, pose), boom_width, boom_width, 0.0, length)
 }
 
-pub fn Wings.panel_solids(self, body: Body, face: Face, pose: Pose) -> List<Solid> {
+pub fn Wings.panel_solids(self, body: Body, wing: Wing, pose: Pose) -> List<Solid> {
   (start, step, across) = match pose {
     :folded => (standoff, panel_thickness, F64(@panel_length))
     :deployed(_) => (F64(@boom), F64(@panel_length), panel_thickness)
   }
 
-  frame = root(body, face, pose)
+  frame = root(body, wing, pose)
   List.filled_by(@panels, i => {
     from = start + step * F64(i)
     Solid.box(frame, F64(@panel_width), across, from, from + step)
@@ -84,8 +91,8 @@ pub fn Wings.panel_solids(self, body: Body, face: Face, pose: Pose) -> List<Soli
 }
 
 // Two drums that hold the deployed boom and panels at every angle, with a millimeter to spare.
-pub fn Wings.turning_space(self, body: Body, face: Face) -> List<Solid> {
-  (frame, boom) = (body.frame(face), F64(@boom))
+pub fn Wings.turning_space(self, body: Body, wing: Wing) -> List<Solid> {
+  (frame, boom) = (body.frame(wing.face), F64(@boom))
   tip = boom + F64(@panels * @panel_length)
   [
     drum(frame, boom_width.hypot(boom_width), 0.0, boom),
@@ -99,8 +106,8 @@ fn drum(frame: Frame, diameter: F64, from: F64, to: F64) -> Solid {
 }
 
 // The frame where a wing meets the body. Once it's deployed, its cells face `up`.
-fn root(body: Body, face: Face, pose: Pose) -> Frame {
-  frame = body.frame(face)
+fn root(body: Body, wing: Wing, pose: Pose) -> Frame {
+  frame = body.frame(wing.face)
   :deployed(angle) = pose else return frame
   turn = F64(angle).to_radians()
   up = vec3(turn.sin(), 0.0, turn.cos())

@@ -1,8 +1,8 @@
 const bus = Body { x: 1000, y: 800, z: 1200 }
 const wings = Wings { panels: 2, panel_width: 600, panel_length: 900, boom: 300 }
 
-fn is_in_panel(face: Face, pose: Pose, x: F64, y: F64, z: F64) -> Bool {
-  wings.panel_solids(bus, face, pose).any(panel => panel.contains(vec3(x, y, z)))
+fn is_in_panel(wing: Wing, pose: Pose, x: F64, y: F64, z: F64) -> Bool {
+  wings.panel_solids(bus, wing, pose).any(panel => panel.contains(vec3(x, y, z)))
 }
 
 test "a folded wing is a stack that stands off its face" {
@@ -21,16 +21,16 @@ test "a deployed wing runs from the end of its boom" {
 }
 
 test "both wings turn the same way, from +Z toward +X" {
-  (face, y) = each((Face.plus_y, 1000.0), (Face.minus_y, -1000.0))
-  expect is_in_panel(face, :deployed(45), 200.0, y, -200.0)
-  expect not is_in_panel(face, :deployed(45), 200.0, y, 200.0)
-  expect is_in_panel(face, :deployed(90), 0.0, y, 299.0)
+  (wing, y) = each((Wing.plus_y, 1000.0), (Wing.minus_y, -1000.0))
+  expect is_in_panel(wing, :deployed(45), 200.0, y, -200.0)
+  expect not is_in_panel(wing, :deployed(45), 200.0, y, 200.0)
+  expect is_in_panel(wing, :deployed(90), 0.0, y, 299.0)
 }
 
 test "a wing's turning space holds it at every angle" (hull: Body, sizes: Wings, angle: WingAngle) {
-  face = each(Face.plus_y, Face.minus_y)
-  space = sizes.turning_space(hull, face)
-  for piece in sizes.solids(hull, face, :deployed(angle)) {
+  wing = each(Wing.all)
+  space = sizes.turning_space(hull, wing)
+  for piece in sizes.solids(hull, wing, :deployed(angle)) {
     expect space.any(held => piece.corners.all(corner => held.contains(corner)))
   }
 }

@@ -5,7 +5,7 @@ import ../drawing/sheet { Point, Sheet, path_of, sheet_height, sheet_width, towa
 import ../model/body { Face }
 import ../model/conflicts { Conflict }
 import ../model/item { Item }
-import ../model/wings { boom_width }
+import ../model/wings { Wing, boom_width }
 import ../state/drag
 import ../state/editor
 import ../state/hints
@@ -94,8 +94,7 @@ pub view Net() {
   >
     for face in Face.all { <FacePanel face={face}/> }
     <path class="hint" d={@clear_cells}/>
-    <WingOutline face={:plus_y}/>
-    <WingOutline face={:minus_y}/>
+    for wing in Wing.all { <WingOutline wing={wing}/> }
     for conflict in wing_position.conflicts key conflict.key() { <Link conflict={conflict}/> }
     for item in @largest_first { <Piece item={item}/> }
   </svg>
@@ -136,11 +135,11 @@ view FacePanel(face: Face) {
   </g>
 }
 
-view WingOutline(face: Face) {
-  center = @layout.center_of(face)
+view WingOutline(wing: Wing) {
+  center = @layout.center_of(wing.face)
 
   <g class="wing-outline">
-    <path d={path_of(@layout.wing_outline(editor.design, face, wing_position.shown))}/>
+    <path d={path_of(@layout.wing_outline(editor.design, wing, wing_position.shown))}/>
     <circle cx={center.x} cy={center.y} r={boom_width * 0.7 * @layout.scale}/>
   </g>
 }
@@ -150,7 +149,7 @@ view Link(conflict: Conflict) {
   from = @layout.point_of(conflict.source.spot)
   to = match conflict.obstacle {
     :equipment(other) => @layout.point_of(other.spot)
-    :wing(face) => @layout.center_of(face)
+    :wing(wing) => @layout.center_of(wing.face)
     :body => from
   }
 

@@ -43,32 +43,32 @@ view BodySize() {
 }
 
 view WingSize() {
-  wing = editor.design.wings
+  sizes = editor.design.wings
 
   <h3 class="caption">"Each wing"</h3>
   <div class="fields">
     <NumberField
       label="Panels"
       range={:panels}
-      number={wing.panels}
+      number={sizes.panels}
       on.change={change_wings(it => it.panels = value)}
     />
     <NumberField
       label="Panel width"
       range={:side}
-      number={wing.panel_width}
+      number={sizes.panel_width}
       on.change={change_wings(it => it.panel_width = value)}
     />
     <NumberField
       label="Panel length"
       range={:side}
-      number={wing.panel_length}
+      number={sizes.panel_length}
       on.change={change_wings(it => it.panel_length = value)}
     />
     <NumberField
       label="Boom length"
       range={:side}
-      number={wing.boom}
+      number={sizes.boom}
       on.change={change_wings(it => it.boom = value)}
     />
   </div>

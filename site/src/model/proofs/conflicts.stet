@@ -164,29 +164,27 @@ pub proof fn collision_runs_are_true(
   conflicts: [Conflict],
   design: Design,
   item: Item,
-  face: Face,
+  wing: Wing,
   angle: WingAngle,
 ) {
-  require is_report(conflicts, design)
-    and design.items.has(item)
-    and is_part_of(design, :wing(face))
+  require is_report(conflicts, design) and design.items.has(item)
 
-  claim if collides_with_wing(design, item, face, angle) { not conflicts.is_empty() }
-  claim collides_with_wing(design, item, face, angle) == any it in conflicts {
+  claim if collides_with_wing(design, item, wing, angle) { not conflicts.is_empty() }
+  claim collides_with_wing(design, item, wing, angle) == any it in conflicts {
     it.source == item
       and it.problem == :collision
-      and it.obstacle == :wing(face)
+      and it.obstacle == :wing(wing)
       and any case in it.cases {
         case.phase is :turning(run) and run.first <= angle <= run.last
       }
   }
 
-  if collides_with_wing(design, item, face, angle) {
-    run = widened(design, CollisionRun { item, face, run: Run { first: angle, last: angle } }).run
+  if collides_with_wing(design, item, wing, angle) {
+    run = widened(design, CollisionRun { item, wing, run: Run { first: angle, last: angle } }).run
     prove is_fault(design, Fault {
       source: item,
       problem: :collision,
-      obstacle: :wing(face),
+      obstacle: :wing(wing),
       phase: :turning(run),
     })
   }
