@@ -2,9 +2,10 @@
 // 1000 by 1200. Each of its deployed wings is 900 wide and 20 thick, and runs from 800 to 2400
 // along Y.
 import ../model/body { Spot }
+import ../model/degrees { span }
 import ../model/design { Design }
 import ../model/item { Aim, Item }
-import ../model/keep_outs { KeepOuts, span }
+import ../model/keep_outs { KeepOuts }
 
 // It lies on the top face and looks along +X, from a disc of radius 70 at (580, 0, 670).
 pub const star_camera = Item {

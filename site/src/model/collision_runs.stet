@@ -4,7 +4,6 @@ import ./design { Design }
 import ./item { Item }
 import ./mount { Mount }
 import ./parts { Part }
-import ./runs { runs_of }
 import ./sweep { Sweep }
 import ./wings { Run, Wing, WingAngle }
 
@@ -33,8 +32,24 @@ pub fn find_collision_runs(design: Design, sweep: Sweep) -> List<CollisionRun> {
   claim result.all_distinct(it => it)
 
   var found = List<CollisionRun>()
-  for item in design.items {
-    for wing in Wing.all { found += collision_runs_of(design, item, wing, sweep) }
+  for done, item in design.items {
+    invariant every it: CollisionRun {
+      found.has(it) == (design.items[..done].has(it.item) and is_collision_run(design, it))
+    }
+
+    invariant found.all_distinct(it => it)
+
+    for tried, wing in Wing.all {
+      invariant every it: CollisionRun {
+        is_tried =
+          design.items[..done].has(it.item) or (it.item == item and Wing.all[..tried].has(it.wing))
+        found.has(it) == (is_tried and is_collision_run(design, it))
+      }
+
+      invariant found.all_distinct(it => it)
+
+      found += collision_runs_of(design, item, wing, sweep)
+    }
   }
 
   found
@@ -49,26 +64,5 @@ fn collision_runs_of(design: Design, item: Item, wing: Wing, sweep: Sweep) -> Li
   claim result.all_distinct(it => it)
 
   colliding = sweep.colliding_degrees(Mount(design.body, item).solids(), wing)
-  runs_of(colliding).map(run => CollisionRun { item, wing, run })
-}
-
-// The whole of the run that a colliding degree is in, given a part of it.
-pub spec fn widened(design: Design, it: CollisionRun) -> CollisionRun {
-  require it.run.first <= it.run.last and every angle: WingAngle {
-    if it.run.first <= angle <= it.run.last { collides_with_wing(design, it.item, it.wing, angle) }
-  }
-
-  require design.items.has(it.item)
-  claim is_collision_run(design, result) and result.item == it.item and result.wing == it.wing
-  claim result.run.first <= it.run.first and it.run.last <= result.run.last
-  decreases 179 - it.run.last + it.run.first
-
-  (first, last) = (it.run.first, it.run.last)
-  if first > 0 and collides_with_wing(design, it.item, it.wing, first - 1) {
-    widened(design, CollisionRun { ..it, run: Run { first: first - 1, last } })
-  } else if last < 179 and collides_with_wing(design, it.item, it.wing, last + 1) {
-    widened(design, CollisionRun { ..it, run: Run { first, last: last + 1 } })
-  } else {
-    it
-  }
+  colliding.runs().map(run => CollisionRun { item, wing, run })
 }

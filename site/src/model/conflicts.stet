@@ -1,13 +1,13 @@
 // Gathers faults into what the page counts and lists: one conflict for each problem between two
 // parts, with a case for each wing position or run in which it arises.
-import ./collision_runs { CollisionRun, collides_with_wing, widened }
+import ./collision_runs { CollisionRun, collides_with_wing }
+import ./degrees { Degrees }
 import ./design { Design }
 import ./faults { Fault, Problem, find_faults, is_fault }
 import ./item { Item }
 import ./obstruction_runs { ObstructionRun }
 import ./obstructions { Obstruction, is_in_cone }
 import ./parts { Part, is_part_of }
-import ./runs { runs_of, whole_run }
 import ./scans { Scan }
 import ./sweep { Sweep }
 import ./wings { Phase, Pose, Run, Wing, WingAngle }
@@ -192,7 +192,7 @@ pub fn degrees_with(conflicts: [Conflict], item: Item, status: Status) -> List<R
   }
 
   own = conflicts.filter(it => it.source.id == item.id)
-  runs_of(List.filled_by(180, angle => status_of(own, item, :deployed(angle)) == status))
+  Degrees(angle => status_of(own, item, :deployed(angle)) == status).runs()
 }
 
 // The faults that the conflicts report, in the order that they're read.

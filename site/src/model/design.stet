@@ -1,6 +1,7 @@
 // A whole satellite, as it's edited and saved.
 import json { Json }
 import ./body { Body }
+import ./degrees { Degrees }
 import ./item { Item, Kind, Name }
 import ./wings { Pose, Run, WingAngle, Wings }
 
@@ -200,13 +201,12 @@ pub fn Design.remove_angle(edit self, angle: WingAngle) {
   @items = @items.map(item => item.with_operating(:deployed(angle), false))
 }
 
-// Adds the marked degrees to the keep-outs of the item with this id, if there's one.
-pub fn Design.keep_out(edit self, id: u32, marked: [Bool]) {
-  require marked.size == 180
+// Adds these degrees to the keep-outs of the item with this id, if there's one.
+pub fn Design.keep_out(edit self, id: u32, added: Degrees) {
   claim fails == any item in old @items {
     item.id == id
-      and ((every angle: WingAngle { item.keep_outs.has(angle) or not marked[angle] })
-        or every angle: WingAngle { item.keep_outs.has(angle) or marked[angle] })
+      and ((every angle: WingAngle { item.keep_outs.has(angle) or not added.has(angle) })
+        or every angle: WingAngle { item.keep_outs.has(angle) or added.has(angle) })
   }
 
   claim if fails { identical(self, old self) }
@@ -214,15 +214,15 @@ pub fn Design.keep_out(edit self, id: u32, marked: [Bool]) {
   claim every i, before in old @items {
     if succeeds and before.id == id {
       every angle: WingAngle {
-        @items[i].keep_outs.has(angle) == (before.keep_outs.has(angle) or marked[angle])
+        @items[i].keep_outs.has(angle) == (before.keep_outs.has(angle) or added.has(angle))
       }
     }
   }
 
   index = @items.find_where(item => item.id == id) else return
   kept = @items[index].keep_outs
-  if kept.has_all(marked) { fail Refusal.already_kept_out }
-  @items[index].keep_outs = kept.plus(marked) else fail Refusal.all_kept_out
+  if kept.has_all(added) { fail Refusal.already_kept_out }
+  @items[index].keep_outs = kept.plus(added) else fail Refusal.all_kept_out
 }
 
 pub fn Design.remove_keep_out(edit self, id: u32, run: Run) {

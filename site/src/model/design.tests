@@ -1,7 +1,7 @@
 import ../helpers/designs { design_of }
 import ../helpers/items { kept_out }
 import ./body { Spot }
-import ./keep_outs { span }
+import ./degrees { span }
 
 test "a name can't be used twice, or be that of a wing" {
   var design = design_of([Item(1, "Antenna 1", :antenna), Item(2, "B", :box)])

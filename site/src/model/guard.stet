@@ -1,4 +1,5 @@
 // "Keep out of the wings": switches an item off wherever a deployed wing would be in its cone.
+import ./degrees { Degrees }
 import ./design { Design, Refusal, changes_only_keep_outs }
 import ./item { Item }
 import ./mount { cone_of }
@@ -57,38 +58,36 @@ pub fn keep_out_of_wings(edit design: Design, id: u32, guard: Guard) {
   }
 
   item = design.item(id) else return
-  met = wing_angles(design, item)
-  marked = with_guard(met, guard)
-  prove every angle: WingAngle { marked[angle] == is_guarded(before, item, guard, angle) }
-  if not met.has(true) { fail Refusal.no_wing_in_cone }
-  design.keep_out(id, marked)
+  met = degrees_meeting_wing(design, item)
+  added = with_guard(met, guard)
+  prove every angle: WingAngle { added.has(angle) == is_guarded(before, item, guard, angle) }
+  if met.is_empty() { fail Refusal.no_wing_in_cone }
+  design.keep_out(id, added)
 }
 
-// Marks each degree at which a wing would be in the item's cone.
-fn wing_angles(design: Design, source: Item) -> List<Bool> {
-  claim result.size == 180
-    and every angle: WingAngle { result[angle] == meets_wing(design, source, angle) }
+// The degrees at which a wing would be in the item's cone.
+fn degrees_meeting_wing(design: Design, source: Item) -> Degrees {
+  claim every angle: WingAngle { result.has(angle) == meets_wing(design, source, angle) }
 
   beam = cone_of(design.body, source)
-  List.filled_by(180, angle => Wing.all.any(wing => {
+  Degrees(angle => Wing.all.any(wing => {
     beam.deepest(design.wings.solids(design.body, wing, :deployed(angle))) is not none
   }))
 }
 
-fn with_guard(marked: [Bool], guard: Guard) -> List<Bool> {
-  require marked.size == 180
-  claim result.size == 180 and every angle: WingAngle {
-    result[angle] == any met: WingAngle {
-      marked[met] and min((angle - met).abs(), 180 - (angle - met).abs()) <= guard
+fn with_guard(degrees: Degrees, guard: Guard) -> Degrees {
+  claim every angle: WingAngle {
+    result.has(angle) == any met: WingAngle {
+      degrees.has(met) and min((angle - met).abs(), 180 - (angle - met).abs()) <= guard
     }
   }
 
-  List.filled_by(180, angle => is_near_a_mark(marked, angle, guard))
+  Degrees(angle => is_near_any(degrees, angle, guard))
 }
 
-fn is_near_a_mark(marked: [Bool], angle: WingAngle, guard: Guard) -> Bool {
+fn is_near_any(degrees: Degrees, angle: WingAngle, guard: Guard) -> Bool {
   for met in 0..180 {
-    if marked[met] and (met - angle + guard).floor_mod(180) <= 2 * guard { return true }
+    if degrees.has(met) and (met - angle + guard).floor_mod(180) <= 2 * guard { return true }
   }
 
   false

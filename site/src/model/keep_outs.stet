@@ -1,6 +1,6 @@
 // The whole degrees at which an item is off, though it operates through the rest of the turn.
 import json { Json }
-import ./runs { runs_of }
+import ./degrees { Degrees }
 import ./wings { Run, WingAngle }
 
 pub type KeepOuts { pub readonly runs: List<Run> }
@@ -29,27 +29,25 @@ pub fn KeepOuts.has(self, angle: WingAngle) -> Bool {
   @runs.any(run => run.has(angle))
 }
 
-pub fn KeepOuts.has_all(self, marked: [Bool]) -> Bool {
-  require marked.size == 180
-  claim result == every angle: WingAngle { @has(angle) or not marked[angle] }
+pub fn KeepOuts.has_all(self, degrees: Degrees) -> Bool {
+  claim result == every angle: WingAngle { @has(angle) or not degrees.has(angle) }
 
   for angle in 0..180 {
-    if marked[angle] and not @has(angle) { return false }
+    if degrees.has(angle) and not @has(angle) { return false }
   }
 
   true
 }
 
-// These and the marked degrees together, or none if that would be all 180.
-pub fn KeepOuts.plus(self, marked: [Bool]) -> KeepOuts? {
-  require marked.size == 180
-  claim (result is none) == every angle: WingAngle { @has(angle) or marked[angle] }
+// These and the added degrees together, or none if that would be all 180.
+pub fn KeepOuts.plus(self, added: Degrees) -> KeepOuts? {
+  claim (result is none) == every angle: WingAngle { @has(angle) or added.has(angle) }
   claim if result is some(more) {
-    every angle: WingAngle { more.has(angle) == (@has(angle) or marked[angle]) }
+    every angle: WingAngle { more.has(angle) == (@has(angle) or added.has(angle)) }
   }
 
-  all = List.filled_by(180, angle => @has(angle) or marked[angle])
-  if all.has(false) { KeepOuts { runs: runs_of(all) } } else { none }
+  all = Degrees(angle => @has(angle) or added.has(angle))
+  if all.is_whole_turn() { none } else { KeepOuts { runs: all.runs() } }
 }
 
 pub fn KeepOuts.minus(self, removed: Run) -> KeepOuts {
@@ -60,15 +58,4 @@ pub fn KeepOuts.minus(self, removed: Run) -> KeepOuts {
   var runs = copy @runs
   if runs.find(removed) is some(index) { _ = runs.remove(index) }
   KeepOuts { runs }
-}
-
-// Marks the degrees that are passed on the way up from one to another, where 0 follows 179.
-pub fn span(from: WingAngle, to: WingAngle) -> List<Bool> {
-  claim result.size == 180 and every angle: WingAngle {
-    result[angle] == ((angle - from + 180) % 180 <= (to - from + 180) % 180)
-  }
-
-  List.filled_by(180, angle => {
-    if from <= to { from <= angle <= to } else { from <= angle or angle <= to }
-  })
 }

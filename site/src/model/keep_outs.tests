@@ -1,4 +1,5 @@
 import ../helpers/items { kept_out }
+import ./degrees { span }
 
 fn listed(spans: [(Int, Int)]) -> Text { kept_out(spans).runs.map(run => run.label()).join(", ") }
 

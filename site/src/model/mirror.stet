@@ -1,5 +1,6 @@
 // An item's mirror image, in which one body coordinate changes sign.
 import ./body { Body, Face, Spot }
+import ./degrees { Degrees }
 import ./design { Design, Refusal, max_items }
 import ./item { Aim, Azimuth, Item }
 import ./keep_outs { KeepOuts }
@@ -182,6 +183,6 @@ fn Axis.mirror_ticks(self, ticks: [Pose]) -> List<Pose> {
 fn Axis.mirror_keep_outs(self, kept: KeepOuts) -> KeepOuts {
   claim every angle: WingAngle { result.has(angle) == kept.has(@mirror_angle(angle)) }
 
-  marked = List.filled_by(180, angle => kept.has(@mirror_angle(angle)))
-  KeepOuts().plus(marked) else panic("the image of a degree that's left is left too")
+  mirrored = Degrees(angle => kept.has(@mirror_angle(angle)))
+  KeepOuts().plus(mirrored) else panic("the image of a degree that's left is left too")
 }

@@ -1,11 +1,11 @@
 // Finds what's in the cones that operate through the whole turn, at every whole degree.
 import ../geometry/cone { Cone }
+import ./degrees { Degrees }
 import ./design { Design }
 import ./item { Item }
 import ./mount { cone_of }
 import ./obstructions { Obstruction, depth_in_cone, obstructs }
 import ./parts { Part, Placed, assemble }
-import ./runs { runs_of }
 import ./scans { Scan, scan_of }
 import ./sweep { Sweep }
 import ./wings { Run, WingAngle }
@@ -69,7 +69,7 @@ fn obstruction_runs_of(
   var found = List<ObstructionRun>()
   if not source.has_turning_cone() { return found }
   (beam, scan) = (cone_of(design.body, source), scan_of(design, sweep, source, known))
-  operating = List.filled_by(180, angle => source.operates_in(:deployed(angle)))
+  operating = Degrees(angle => source.operates_in(:deployed(angle)))
   for done, other in placed {
     invariant every it: ObstructionRun {
       found.has(it)
@@ -93,14 +93,16 @@ fn runs_obstructed_by(
   other: Placed,
   beam: Cone,
   scan: Scan,
-  operating: [Bool],
+  operating: Degrees,
 ) -> List<Run> {
   proved require design.items.has(source) and source.way == :whole_turn
   proved require parts.is_part_of(design, other.part)
   proved require identical(other.solids, other.part.solids(design, :folded))
   proved require identical(beam, cone_of(design.body, source)) and scan.is_for(design, source)
-  proved require operating.size == 180
-    and every angle: WingAngle { operating[angle] == source.operates_in(:deployed(angle)) }
+  proved require every angle: WingAngle {
+    operating.has(angle) == source.operates_in(:deployed(angle))
+  }
+
   claim every run: Run {
     result.has(run)
       == is_obstruction_run(design, ObstructionRun { source, obstacle: other.part, run })
@@ -109,18 +111,19 @@ fn runs_obstructed_by(
   claim result.all_distinct(it => it)
 
   if other.part is :wing(wing) {
-    marked = scan.depths(wing).map(depth => depth is not none)
+    depths = scan.depths(wing)
+    obstructed = Degrees(angle => depths[angle] is not none)
     prove every angle: WingAngle {
-      marked[angle]
+      obstructed.has(angle)
         == obstructs(design, Obstruction { source, obstacle: other.part, pose: :deployed(angle) })
     }
 
-    return runs_of(marked)
+    return obstructed.runs()
   }
 
   // Only the wings move, so any other part is in the cone either all the way round or not at all.
   if other.part.is_item(source.id) or beam.deepest(other.solids) is none { return [] }
-  runs_of(operating)
+  operating.runs()
 }
 
 // The most degrees that the obstacle comes in from the cone's edge, anywhere in the run.

@@ -69,7 +69,7 @@ pub fn Prospects.is_clear(self, spot: Spot, aim: Aim) -> Bool {
   not collide(own, @solids)
     and beam.deepest(@solids_while_operating) is none
     and @cones.all(other => other.deepest(own) is none)
-    and not Wing.all.any(wing => @sweep.colliding_degrees(own, wing).has(true))
+    and Wing.all.all(wing => @sweep.colliding_degrees(own, wing).is_empty())
     and not @meets_turning_wing(beam)
 }
 

@@ -3,6 +3,7 @@
 import ../geometry/solid { Solid }
 import ./body { Body }
 import ./collisions { collide }
+import ./degrees { Degrees }
 import ./design { Design }
 import ./wings { Wing, WingAngle, Wings }
 
@@ -41,12 +42,11 @@ pub fn Sweep.solids(self, wing: Wing, angle: WingAngle) -> read List<Solid> {
   if wing == :plus_y { @plus_y[angle] } else { @minus_y[angle] }
 }
 
-// For each angle, whether the wing collides with the solids.
-pub fn Sweep.colliding_degrees(self, solids: [Solid], wing: Wing) -> List<Bool> {
-  claim result.size == 180 and every angle: WingAngle {
-    result[angle] == collide(solids, @wings.solids(@body, wing, :deployed(angle)))
+// The degrees at which the wing collides with the solids.
+pub fn Sweep.colliding_degrees(self, solids: [Solid], wing: Wing) -> Degrees {
+  claim every angle: WingAngle {
+    result.has(angle) == collide(solids, @wings.solids(@body, wing, :deployed(angle)))
   }
 
-  turn = if wing == :plus_y { @plus_y[..] } else { @minus_y[..] }
-  turn.map(turned => collide(solids, turned))
+  Degrees(angle => collide(solids, @solids(wing, angle)))
 }

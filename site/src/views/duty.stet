@@ -1,9 +1,9 @@
 // When the selected item operates: its way, its ticks and its keep-outs.
 import icons { Icon }
 import ../model/conflicts { status_of }
+import ../model/degrees { span }
 import ../model/guard { keep_out_of_wings }
 import ../model/item { Item, Way }
-import ../model/keep_outs { span }
 import ../state/checks
 import ../state/editor { change_item }
 import ./checks_table { Outcome }

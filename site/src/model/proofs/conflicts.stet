@@ -90,7 +90,7 @@ pub proof fn obstruction_runs_are_true(
   }
 
   if is_blocked {
-    marked = range_list(0, 180).map(other => {
+    obstructed = Degrees.passing(other => {
       obstructions.obstructs(design, Obstruction {
         source: item,
         obstacle: part,
@@ -98,7 +98,7 @@ pub proof fn obstruction_runs_are_true(
       })
     })
 
-    run = whole_run(marked, Run { first: angle, last: angle })
+    run = obstructed.whole_run(Run { first: angle, last: angle })
     prove obstruction_runs.is_obstruction_run(design, ObstructionRun {
       source: item,
       obstacle: part,
@@ -180,7 +180,9 @@ pub proof fn collision_runs_are_true(
   }
 
   if collides_with_wing(design, item, wing, angle) {
-    run = widened(design, CollisionRun { item, wing, run: Run { first: angle, last: angle } }).run
+    colliding = Degrees.passing(other => collides_with_wing(design, item, wing, other))
+    run = colliding.whole_run(Run { first: angle, last: angle })
+    prove collision_runs.is_collision_run(design, CollisionRun { item, wing, run })
     prove is_fault(design, Fault {
       source: item,
       problem: :collision,
