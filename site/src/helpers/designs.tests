@@ -5,7 +5,7 @@ import ../model/body { Body, Face, Spot }
 import ../model/conflicts { Conflict, find_conflicts }
 import ../model/design { Design }
 import ../model/item { Aim, Item, Kind }
-import ../model/scans { scans_of }
+import ../model/survey { Survey }
 import ../model/sweep { Sweep }
 import ../model/wings { Wings }
 import ./items { kept_out }
@@ -18,7 +18,8 @@ pub fn design_of(items: [Item]) -> Design {
 
 pub fn conflicts_of(satellite: Design) -> List<Conflict> {
   swept = Sweep(satellite.body, satellite.wings)
-  find_conflicts(satellite, swept, scans_of(satellite, swept, []))
+  cached = Survey(satellite, swept, []).scans()
+  find_conflicts(Survey(satellite, swept, cached))
 }
 
 // A CSV file's rows, each with bars between its cells.

@@ -4,7 +4,7 @@ import ./design { Design }
 import ./item { Item }
 import ./mount { Mount }
 import ./parts { Part }
-import ./sweep { Sweep }
+import ./survey { Survey }
 import ./wings { Run, Wing, WingAngle }
 
 // The wing is in the item's space all through the run.
@@ -26,43 +26,43 @@ pub spec fn is_collision_run(design: Design, it: CollisionRun) -> Bool {
   }
 }
 
-pub fn find_collision_runs(design: Design, sweep: Sweep) -> List<CollisionRun> {
-  proved require sweep.is_for(design)
-  claim every it: CollisionRun { result.has(it) == is_collision_run(design, it) }
+pub fn find_collision_runs(survey: Survey) -> List<CollisionRun> {
+  claim every it: CollisionRun { result.has(it) == is_collision_run(survey.design, it) }
   claim result.all_distinct(it => it)
 
   var found = List<CollisionRun>()
-  for done, item in design.items {
+  for done, item in survey.design.items {
     invariant every it: CollisionRun {
-      found.has(it) == (design.items[..done].has(it.item) and is_collision_run(design, it))
+      found.has(it)
+        == (survey.design.items[..done].has(it.item) and is_collision_run(survey.design, it))
     }
 
     invariant found.all_distinct(it => it)
 
     for tried, wing in Wing.all {
       invariant every it: CollisionRun {
-        is_tried =
-          design.items[..done].has(it.item) or (it.item == item and Wing.all[..tried].has(it.wing))
-        found.has(it) == (is_tried and is_collision_run(design, it))
+        is_tried = survey.design.items[..done].has(it.item)
+          or (it.item == item and Wing.all[..tried].has(it.wing))
+        found.has(it) == (is_tried and is_collision_run(survey.design, it))
       }
 
       invariant found.all_distinct(it => it)
 
-      found += collision_runs_of(design, item, wing, sweep)
+      found += collision_runs_of(survey, item, wing)
     }
   }
 
   found
 }
 
-fn collision_runs_of(design: Design, item: Item, wing: Wing, sweep: Sweep) -> List<CollisionRun> {
-  proved require sweep.is_for(design) and design.items.has(item)
+fn collision_runs_of(survey: Survey, item: Item, wing: Wing) -> List<CollisionRun> {
+  proved require survey.design.items.has(item)
   claim every it: CollisionRun {
-    result.has(it) == (it.item == item and it.wing == wing and is_collision_run(design, it))
+    result.has(it) == (it.item == item and it.wing == wing and is_collision_run(survey.design, it))
   }
 
   claim result.all_distinct(it => it)
 
-  colliding = sweep.colliding_degrees(Mount(design.body, item).solids(), wing)
+  colliding = survey.sweep.colliding_degrees(Mount(survey.design.body, item).solids(), wing)
   colliding.runs().map(run => CollisionRun { item, wing, run })
 }

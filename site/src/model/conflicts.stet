@@ -8,8 +8,7 @@ import ./item { Item }
 import ./obstruction_runs { ObstructionRun }
 import ./obstructions { Obstruction, is_in_cone }
 import ./parts { Part, is_part_of }
-import ./scans { Scan }
-import ./sweep { Sweep }
+import ./survey { Survey }
 import ./wings { Phase, Pose, Run, Wing, WingAngle }
 
 part proofs/conflicts
@@ -35,21 +34,12 @@ pub fn Conflict.blocks(self, item: Item, pose: Pose) -> Bool {
 
 // Where to put the wings to see one of its cases. In a run, that's where the obstacle is deepest in
 // the cone, or where a collision begins.
-pub fn Conflict.pose_to_show(
-  self,
-  phase: Phase,
-  design: Design,
-  sweep: Sweep,
-  known: [Scan],
-) -> Pose {
+pub fn Conflict.pose_to_show(self, phase: Phase, survey: Survey) -> Pose {
   match phase {
     :at(pose) => pose
     :turning(run) if @problem == :collision => :deployed(run.first)
-    :turning(run) => :deployed(
-      ObstructionRun { source: @source, obstacle: @obstacle, run }.deepest_angle(
-        design, sweep, known,
-      )
-    )
+    :turning(run) =>
+      :deployed(ObstructionRun { source: @source, obstacle: @obstacle, run }.deepest_angle(survey))
   }
 }
 
@@ -83,23 +73,19 @@ pub spec fn is_report(conflicts: [Conflict], design: Design) -> Bool {
   }
 }
 
-pub fn find_conflicts(design: Design, sweep: Sweep, known: [Scan]) -> List<Conflict> {
-  require sweep.is_for(design)
-  claim is_report(result, design)
+pub fn find_conflicts(survey: Survey) -> List<Conflict> {
+  claim is_report(result, survey.design)
   claim every it in result {
-    every case in it.cases {
-      identical(case.depth, it.fault(case.phase).depth(design, sweep, known))
-    }
+    every case in it.cases { identical(case.depth, it.fault(case.phase).depth(survey)) }
   }
 
   claim every pose: Pose {
-    count_in(result, pose) == find_faults(design, sweep, known).count(it => it.phase == :at(pose))
+    count_in(result, pose) == find_faults(survey).count(it => it.phase == :at(pose))
   }
 
-  all = find_faults(design, sweep, known)
-  proof keys_tell(all, design)
-  gather(all, all.map(it => it.depth(design, sweep, known)))
-    .sorted_by(conflict => conflict.source.id)
+  all = find_faults(survey)
+  proof keys_tell(all, survey.design)
+  gather(all, all.map(it => it.depth(survey))).sorted_by(conflict => conflict.source.id)
 }
 
 // Groups the faults by key. `depths` has the depth of each.

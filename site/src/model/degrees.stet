@@ -1,8 +1,7 @@
 // A set of the whole degrees, from 0 to 179, through which the wings turn.
 import ./wings { Run, WingAngle }
 
-pub type Degrees { marks: List<Bool> }
-  claim @marks.size == 180
+pub type Degrees { marks: List<Bool> } where marks.size == 180
 
 // The degrees that pass a test.
 pub fn Degrees.new(is_in: fn(WingAngle) -> Bool) -> Degrees {

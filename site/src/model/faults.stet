@@ -10,8 +10,7 @@ import ./item { Item }
 import ./obstruction_runs { ObstructionRun, find_obstruction_runs, is_obstruction_run }
 import ./obstructions { Obstruction, find_obstructions, is_obstruction }
 import ./parts { Part }
-import ./scans { Scan }
-import ./sweep { Sweep }
+import ./survey { Survey }
 import ./wings { Phase }
 
 // The phrase goes between the names of the two parts.
@@ -54,13 +53,11 @@ fn cone_problem(source: Item) -> Problem {
   if source.kind.beam == :exhaust { :exhaust } else { :view }
 }
 
-// Any scans that are known only save time.
-pub fn find_faults(design: Design, sweep: Sweep, known: [Scan]) -> List<Fault> {
-  proved require sweep.is_for(design)
-  claim every it: Fault { result.has(it) == is_fault(design, it) }
+pub fn find_faults(survey: Survey) -> List<Fault> {
+  claim every it: Fault { result.has(it) == is_fault(survey.design, it) }
   claim result.all_distinct(it => it)
 
-  obstructions = find_obstructions(design).map(it => {
+  obstructions = find_obstructions(survey.design).map(it => {
     Fault {
       source: it.source,
       problem: cone_problem(it.source),
@@ -69,7 +66,7 @@ pub fn find_faults(design: Design, sweep: Sweep, known: [Scan]) -> List<Fault> {
     }
   })
 
-  obstruction_runs = find_obstruction_runs(design, sweep, known).map(it => {
+  obstruction_runs = find_obstruction_runs(survey).map(it => {
     Fault {
       source: it.source,
       problem: cone_problem(it.source),
@@ -78,11 +75,11 @@ pub fn find_faults(design: Design, sweep: Sweep, known: [Scan]) -> List<Fault> {
     }
   })
 
-  collisions = find_collisions(design).map(it => {
+  collisions = find_collisions(survey.design).map(it => {
     Fault { source: it.item, problem: :collision, obstacle: it.other, phase: :at(it.pose) }
   })
 
-  collision_runs = find_collision_runs(design, sweep).map(it => {
+  collision_runs = find_collision_runs(survey).map(it => {
     Fault {
       source: it.item,
       problem: :collision,
@@ -93,32 +90,32 @@ pub fn find_faults(design: Design, sweep: Sweep, known: [Scan]) -> List<Fault> {
 
   prove every it: Fault {
     obstructions.has(it)
-      == (it.phase is :at(_) and it.problem != :collision and is_fault(design, it))
+      == (it.phase is :at(_) and it.problem != :collision and is_fault(survey.design, it))
   }
 
   prove every it: Fault {
-    collisions.has(it) == (it.phase is :at(_) and it.problem == :collision and is_fault(design, it))
+    collisions.has(it)
+      == (it.phase is :at(_) and it.problem == :collision and is_fault(survey.design, it))
   }
 
   prove every it: Fault {
     obstruction_runs.has(it)
-      == (it.phase is :turning(_) and it.problem != :collision and is_fault(design, it))
+      == (it.phase is :turning(_) and it.problem != :collision and is_fault(survey.design, it))
   }
 
   prove every it: Fault {
     collision_runs.has(it)
-      == (it.phase is :turning(_) and it.problem == :collision and is_fault(design, it))
+      == (it.phase is :turning(_) and it.problem == :collision and is_fault(survey.design, it))
   }
 
   obstructions + obstruction_runs + collisions + collision_runs
 }
 
 // How many degrees the obstacle comes into the cone, at most. A collision has no depth.
-pub fn Fault.depth(self, design: Design, sweep: Sweep, known: [Scan]) -> F64? {
+pub fn Fault.depth(self, survey: Survey) -> F64? {
   if @problem == :collision { return none }
   match @phase {
-    :at(pose) => Obstruction { source: @source, obstacle: @obstacle, pose }.depth(design)
-    :turning(run) =>
-      ObstructionRun { source: @source, obstacle: @obstacle, run }.depth(design, sweep, known)
+    :at(pose) => Obstruction { source: @source, obstacle: @obstacle, pose }.depth(survey.design)
+    :turning(run) => ObstructionRun { source: @source, obstacle: @obstacle, run }.depth(survey)
   }
 }

@@ -4,11 +4,13 @@ import ../geometry/plain {
 }
 import ../helpers/designs { random_design }
 import ./plain_satellite { PlainItem, plain_solids }
+import ./sweep { Sweep }
 
 test "a random satellite has just the faults that a plain one has" (seed: u32, is_round: Bool) {
   var dice = Dice(seed, is_round)
   satellite = random_design(edit dice)
-  found = find_faults(satellite, Sweep(satellite.body, satellite.wings), [])
+  swept = Sweep(satellite.body, satellite.wings)
+  found = find_faults(Survey(satellite, swept, []))
   all_parts =
     satellite.items.map(it => Part.equipment(it)) + [:wing(:plus_y), :wing(:minus_y), :body]
   for pose in satellite.poses() {

@@ -6,8 +6,8 @@ import ./item { Item }
 import ./mount { cone_of }
 import ./obstructions { Obstruction, depth_in_cone, obstructs }
 import ./parts { Part, Placed, assemble }
-import ./scans { Scan, scan_of }
-import ./sweep { Sweep }
+import ./scans { Scan }
+import ./survey { Survey }
 import ./wings { Run, WingAngle }
 
 // The obstacle is in the source's cone all through the run.
@@ -31,56 +31,50 @@ pub spec fn is_obstruction_run(design: Design, it: ObstructionRun) -> Bool {
     }
 }
 
-pub fn find_obstruction_runs(design: Design, sweep: Sweep, known: [Scan]) -> List<ObstructionRun> {
-  proved require sweep.is_for(design)
-  claim every it: ObstructionRun { result.has(it) == is_obstruction_run(design, it) }
+pub fn find_obstruction_runs(survey: Survey) -> List<ObstructionRun> {
+  claim every it: ObstructionRun { result.has(it) == is_obstruction_run(survey.design, it) }
   claim result.all_distinct(it => it)
 
-  placed = assemble(design, :folded)
+  placed = assemble(survey.design, :folded)
   var found = List<ObstructionRun>()
-  for done, source in design.items {
+  for done, source in survey.design.items {
     invariant every it: ObstructionRun {
-      found.has(it) == (design.items[..done].has(it.source) and is_obstruction_run(design, it))
+      found.has(it)
+        == (survey.design.items[..done].has(it.source) and is_obstruction_run(survey.design, it))
     }
 
     invariant found.all_distinct(it => it)
 
-    found += obstruction_runs_of(design, sweep, known, source, placed)
+    found += obstruction_runs_of(survey, source, placed)
   }
 
   found
 }
 
-fn obstruction_runs_of(
-  design: Design,
-  sweep: Sweep,
-  known: [Scan],
-  source: Item,
-  placed: [Placed],
-) -> List<ObstructionRun> {
-  proved require sweep.is_for(design) and design.items.has(source)
-  proved require parts.is_assembly(placed, design, :folded)
+fn obstruction_runs_of(survey: Survey, source: Item, placed: [Placed]) -> List<ObstructionRun> {
+  proved require survey.design.items.has(source)
+  proved require parts.is_assembly(placed, survey.design, :folded)
   claim every it: ObstructionRun {
-    result.has(it) == (it.source == source and is_obstruction_run(design, it))
+    result.has(it) == (it.source == source and is_obstruction_run(survey.design, it))
   }
 
   claim result.all_distinct(it => it)
 
   var found = List<ObstructionRun>()
   if not source.has_turning_cone() { return found }
-  (beam, scan) = (cone_of(design.body, source), scan_of(design, sweep, source, known))
+  (beam, scan) = (cone_of(survey.design.body, source), survey.scan_of(source))
   operating = Degrees(angle => source.operates_in(:deployed(angle)))
   for done, other in placed {
     invariant every it: ObstructionRun {
       found.has(it)
         == (it.source == source
-          and is_obstruction_run(design, it)
+          and is_obstruction_run(survey.design, it)
           and any earlier in placed[..done] { earlier.part == it.obstacle })
     }
 
     invariant found.all_distinct(it => it)
 
-    runs = runs_obstructed_by(design, source, other, beam, scan, operating)
+    runs = runs_obstructed_by(survey.design, source, other, beam, scan, operating)
     found += runs.map(run => ObstructionRun { source: copy source, obstacle: other.part, run })
   }
 
@@ -127,22 +121,23 @@ fn runs_obstructed_by(
 }
 
 // The most degrees that the obstacle comes in from the cone's edge, anywhere in the run.
-pub fn ObstructionRun.depth(self, design: Design, sweep: Sweep, known: [Scan]) -> F64 {
-  claim if @run.first <= @run.last
-      and every angle in @run.first..=@run.last { depth_in_cone(design, @at(angle)) returns _ } {
+pub fn ObstructionRun.depth(self, survey: Survey) -> F64 {
+  claim if @run.first <= @run.last and every angle in @run.first..=@run.last {
+    depth_in_cone(survey.design, @at(angle)) returns _
+  } {
     any angle in @run.first..=@run.last {
-      identical(depth_in_cone(design, @at(angle)), some(result))
+      identical(depth_in_cone(survey.design, @at(angle)), some(result))
     }
   }
 
   claim every angle in @run.first..=@run.last {
-    if depth_in_cone(design, @at(angle)) returns found {
+    if depth_in_cone(survey.design, @at(angle)) returns found {
       found is some(depth) and not (depth > result)
     }
   }
 
-  :wing(wing) = @obstacle else return @at(@run.first).depth(design)
-  scan = scan_of(design, sweep, @source, known)
+  :wing(wing) = @obstacle else return @at(@run.first).depth(survey.design)
+  scan = survey.scan_of(@source)
   greatest_in(scan.depths(wing), @run)
 }
 
@@ -164,15 +159,10 @@ fn greatest_in(depths: [F64?], run: Run) -> F64 {
 }
 
 // The lowest degree of the run whose depth is the greatest, to the three decimals of the CSV.
-pub fn ObstructionRun.deepest_angle(
-  self,
-  design: Design,
-  sweep: Sweep,
-  known: [Scan],
-) -> WingAngle {
+pub fn ObstructionRun.deepest_angle(self, survey: Survey) -> WingAngle {
   :wing(wing) = @obstacle else return @run.first
-  scan = scan_of(design, sweep, @source, known)
-  greatest = @depth(design, sweep, known).to_fixed(3)
+  scan = survey.scan_of(@source)
+  greatest = @depth(survey).to_fixed(3)
   for angle in @run.first..=@run.last {
     if depth_at(scan.depths(wing), angle).to_fixed(3) == greatest { return angle }
   }

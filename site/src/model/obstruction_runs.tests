@@ -6,7 +6,7 @@ import ./body { Body, Spot }
 import ./conflicts { depth_text }
 import ./item { Aim }
 import ./plain_satellite { PlainItem, is_plainly_kept_out, plain_solids }
-import ./scans { scans_of }
+import ./sweep { Sweep }
 import ./wings { Wings }
 
 fn depths_found(item: Item) -> List<Text> {
@@ -79,20 +79,21 @@ test "a run's depth and deepest degree are those that ticking each of its degree
   var dice = Dice(seed, is_round)
   satellite = random_turning_design(edit dice).0
   swept = Sweep(satellite.body, satellite.wings)
-  known = scans_of(satellite, swept, [])
-  for it in find_obstruction_runs(satellite, swept, known) {
+  cached = Survey(satellite, swept, []).scans()
+  survey = Survey(satellite, swept, cached)
+  for it in find_obstruction_runs(survey) {
     angles = List.filled_by(it.run.last - it.run.first + 1, i => it.run.first + i)
     depths = angles.map(angle => it.at(angle).depth(satellite))
     greatest = depths.max() else panic("a run has a degree")
-    expect it.depth(satellite, swept, known) == greatest
-    expect it.deepest_angle(satellite, swept, known) - it.run.first
+    expect it.depth(survey) == greatest
+    expect it.deepest_angle(survey) - it.run.first
       == depths.find_where(depth => depth.to_fixed(3) == greatest.to_fixed(3))
   }
 }
 
 test "a scan isn't used again once its item or a size has changed" {
   before = design_of([jet])
-  known = scans_of(before, Sweep(before.body, before.wings), [])
+  cached = Survey(before, Sweep(before.body, before.wings), []).scans()
   var after = copy before
   match each(0..4) {
     0 => after.update(Item { ..jet, half_angle: 6 })
@@ -102,7 +103,7 @@ test "a scan isn't used again once its item or a size has changed" {
   }
 
   swept = Sweep(after.body, after.wings)
-  runs = find_obstruction_runs(after, swept, known).map(it => it.run)
-  expect runs == find_obstruction_runs(after, swept, []).map(it => it.run)
+  runs = find_obstruction_runs(Survey(after, swept, cached)).map(it => it.run)
+  expect runs == find_obstruction_runs(Survey(after, swept, [])).map(it => it.run)
   expect runs != [Run { first: 138, last: 173 }]
 }

@@ -27,23 +27,17 @@ pub spec fn are_depths(depths: [F64?], body: Body, wings: Wings, source: Item, w
   }
 }
 
-// The item's scan, which is taken from the known ones if any of them still holds.
-pub fn scan_of(design: Design, sweep: Sweep, source: Item, known: [Scan]) -> Scan {
-  require sweep.is_for(design)
+pub fn Scan.new(design: Design, sweep: Sweep, source: Item) -> Scan {
+  proved require sweep.is_for(design)
   claim result.is_for(design, source)
 
-  known.first_where(scan => scan.is_for(design, source)) else Scan {
+  Scan {
     body: design.body,
     wings: design.wings,
     source,
     plus_y: depths_of(design, sweep, source, :plus_y),
     minus_y: depths_of(design, sweep, source, :minus_y),
   }
-}
-
-// The scans that finding a design's faults will call for.
-pub fn scans_of(design: Design, sweep: Sweep, known: [Scan]) -> List<Scan> {
-  design.items.filter(it => it.has_turning_cone()).map(it => scan_of(design, sweep, it, known))
 }
 
 pub fn Scan.is_for(self, design: Design, source: Item) -> Bool {
