@@ -2,6 +2,7 @@
 // units from there as it has degrees of tilt.
 import ../model/item { Aim }
 import ../model/prospects { aim_step }
+import ../model/ranges { Range }
 import ./sheet { Point, path_of, toward }
 
 pub fn point_of(aim: Aim) -> Point { toward(F64(aim.azimuth)) * F64(aim.tilt) }
@@ -10,7 +11,7 @@ pub fn point_of(aim: Aim) -> Point { toward(F64(aim.azimuth)) * F64(aim.tilt) }
 pub fn aim_at(point: Point) -> Aim {
   if point.length() < 3.0 { return Aim {} }
   azimuth = point.x.atan2(-point.y).to_degrees().round().to_int_clamped().floor_mod(360)
-  Aim { tilt: point.length().round().to_int_clamped(0, 90), azimuth }
+  Aim { tilt: Range.tilt.nearest(point.length().round().to_int_clamped()), azimuth }
 }
 
 // The outline of the patch of sky that one tried aim stands for.

@@ -4,6 +4,7 @@ import vectors { Vec2, vec2 }
 import ../model/body { Body, Face, Spot }
 import ../model/design { Design }
 import ../model/prospects { cells_across }
+import ../model/ranges { Range }
 import ../model/wings { Pose, Wing }
 
 pub type Point = Vec2<F64>
@@ -53,8 +54,8 @@ pub fn Sheet.spot_near(self, point: Point) -> Spot {
   offset = ((@nearest_on(face, point) - @center_of(face)) / (@scale * step)).map(F64.round) * step
   Spot {
     face,
-    right: offset.x.to_int_clamped(-2000, 2000),
-    up: (-offset.y).to_int_clamped(-2000, 2000),
+    right: Range.offset.nearest(offset.x.to_int_clamped()),
+    up: Range.offset.nearest((-offset.y).to_int_clamped()),
   }
 }
 

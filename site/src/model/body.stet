@@ -2,6 +2,7 @@
 import json { Json }
 import vectors { vec3 }
 import ../geometry/solid { Frame, Solid, Vector }
+import ./ranges { Range }
 
 // A face is named for the axis that points out of it. `right` and `up` are the directions in which
 // it runs on the unfolded sheet, where it's seen from outside.
@@ -27,7 +28,7 @@ pub fn Face.normal(self) -> Vector {
   }
 }
 
-pub type Side = Int where 100 <= it <= 4000, "Enter a whole number from 100 to 4000."
+pub type Side = Int where Range.side.least <= it <= Range.side.most
 
 pub data Body { x: Side, y: Side, z: Side }
 pub Body is Json
@@ -56,7 +57,7 @@ pub fn Body.solid(self) -> Solid {
   Solid.box(Frame {}, F64(@x), F64(@y), F64(@z) / -2.0, F64(@z) / 2.0)
 }
 
-pub type Offset = Int where -2000 <= it <= 2000, "Enter a whole number from -2000 to 2000."
+pub type Offset = Int where Range.offset.least <= it <= Range.offset.most
 
 // A point on the body, measured from the center of its face.
 pub data Spot { face: Face, right: Offset = 0, up: Offset = 0 }
@@ -65,8 +66,8 @@ pub Spot is Json
 pub fn Spot.shifted(self, right: Int, up: Int) -> Spot {
   Spot {
     face: @face,
-    right: (@right + right).clamp(-2000, 2000),
-    up: (@up + up).clamp(-2000, 2000),
+    right: Range.offset.nearest(@right + right),
+    up: Range.offset.nearest(@up + up),
   }
 }
 

@@ -4,10 +4,11 @@ import ./design { Design, Refusal, changes_only_keep_outs }
 import ./item { Item }
 import ./mount { cone_of }
 import ./obstructions { Obstruction, is_in_cone }
+import ./ranges { Range }
 import ./wings { Wing, WingAngle }
 
 // How many more degrees to keep out on either side.
-pub type Guard = Int where 0 <= it <= 30
+pub type Guard = Int where Range.guard.least <= it <= Range.guard.most
 
 // What the geometry says, whether or not the item operates at this angle.
 spec fn meets_wing(design: Design, source: Item, angle: WingAngle) -> Bool {

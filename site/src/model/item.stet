@@ -2,6 +2,7 @@
 import json { Json }
 import ./body { Body, Spot }
 import ./keep_outs { KeepOuts }
+import ./ranges { Range }
 import ./wings { Pose, WingAngle }
 
 // What an item's cone is. A view has no end, and exhaust only matters as far as its reach.
@@ -21,11 +22,11 @@ pub Kind is Json
 pub const max_name_length = 24
 
 pub type Name = Text where 1 <= it.char_count() <= max_name_length and not it.is_blank()
-pub type Extent = Int where 10 <= it <= 3000, "Enter a whole number from 10 to 3000."
-pub type Reach = Int where 100 <= it <= 20_000, "Enter a whole number from 100 to 20000."
-pub type HalfAngle = Int where 1 <= it <= 85, "Enter a whole number from 1 to 85."
-pub type Tilt = Int where 0 <= it <= 90, "Enter a whole number from 0 to 90."
-pub type Azimuth = Int where 0 <= it <= 359, "Enter a whole number from 0 to 359."
+pub type Extent = Int where Range.extent.least <= it <= Range.extent.most
+pub type Reach = Int where Range.reach.least <= it <= Range.reach.most
+pub type HalfAngle = Int where Range.half_angle.least <= it <= Range.half_angle.most
+pub type Tilt = Int where Range.tilt.least <= it <= Range.tilt.most
+pub type Azimuth = Int where Range.azimuth.least <= it <= Range.azimuth.most
 
 // The tilt is from straight out of the face. The azimuth says which way it leans, clockwise from
 // the top of the unfolded sheet.

@@ -8,6 +8,7 @@ import ./design { Design }
 import ./item { Aim, Item, Kind }
 import ./mount { Mount, cone_of }
 import ./parts { assemble }
+import ./ranges { Range }
 import ./sweep { Sweep }
 import ./wings { Wing }
 
@@ -109,7 +110,7 @@ fn cell_middle(index: Int, size: Int) -> Int {
 // The aims with which the item would be clear, where it now is.
 pub fn Prospects.clear_aims(self) -> List<Aim> {
   var clear = List<Aim>()
-  for tilt in (aim_step / 2)..90 by aim_step {
+  for tilt in (aim_step / 2)..Range.tilt.most by aim_step {
     for azimuth in 0..360 by aim_step {
       aim = Aim { tilt, azimuth }
       if @is_clear(@item.spot, aim) { clear.push(aim) }

@@ -7,6 +7,7 @@ import ./design { Design }
 import ./faults { Fault }
 import ./item { Item }
 import ./mount { Mount }
+import ./ranges { Range }
 import ./wings { WingAngle }
 
 type Millimeters = Decimal(1)
@@ -68,7 +69,7 @@ fn Mounting.new(design: Design, item: Item) -> Mounting {
 }
 
 fn millimeters(value: F64) -> Millimeters {
-  claim every doubled in -4000..=4000 {
+  claim every doubled in -Range.side.most..=Range.side.most {
     if (2.0 * value - F64(doubled)).abs() <= 1e-6 { result.units == 5 * doubled }
   }
 

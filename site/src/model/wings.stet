@@ -4,6 +4,7 @@ import json { Json }
 import vectors { vec3 }
 import ../geometry/solid { Frame, Section, Solid }
 import ./body { Body, Face, Side }
+import ./ranges { Range }
 
 // Equipment that's no taller than this fits under a folded wing.
 pub const standoff = 80.0
@@ -17,7 +18,7 @@ pub table Wing | face: Face {
 }
 
 // At 0° the cells face +Z, and at 90° they face +X. Half a turn leaves a wing in the same space.
-pub type WingAngle = Int where 0 <= it <= 179, "Enter a whole number from 0 to 179."
+pub type WingAngle = Int where Range.wing_angle.least <= it <= Range.wing_angle.most
 
 // A position of the wings.
 pub type Pose = folded | deployed(WingAngle)
@@ -60,7 +61,7 @@ pub fn Phase.covers(self, pose: Pose) -> Bool {
 // A label in a table stands for just one wing position, or one run.
 pub proof fn labels_differ(a: Phase, b: Phase) { claim a == b or a.label() != b.label() }
 
-pub type PanelCount = Int where 1 <= it <= 6, "Enter a whole number from 1 to 6."
+pub type PanelCount = Int where Range.panels.least <= it <= Range.panels.most
 
 // The sizes that both wings have. A panel's length runs along Z when it's folded, and along the
 // wing when it's deployed.

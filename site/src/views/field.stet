@@ -1,19 +1,6 @@
 import browser
 import widgets/toasts
-
-// The whole numbers that each sort of field takes. They're those of the type that it's stored in.
-pub table Range | least: Int | most: Int | unit: Str {
-  tilt          | 0          | 90        | "°"
-  azimuth       | 0          | 359       | "°"
-  half_angle    | 1          | 85        | "°"
-  reach         | 100        | 20_000    | "mm"
-  offset        | -2000      | 2000      | "mm"
-  extent        | 10         | 3000      | "mm"
-  side          | 100        | 4000      | "mm"
-  panels        | 1          | 6         | ""
-  wing_angle    | 0          | 179       | "°"
-  guard         | 0          | 30        | "°"
-}
+import ../model/ranges { Range }
 
 // The number that was typed in a field. If it isn't in range, this says what is and returns none.
 // Stet's own check of a field would only say "This isn't valid."
