@@ -7,12 +7,11 @@ import ../model/item { Item, Way }
 import ../state/checks
 import ../state/editor { change_item }
 import ./checks_table { Outcome }
-import ./field { FormField, checked_entry }
+import ./field { FormEntry, FormField }
 import ./strip { Strip }
 
 // It carries over from one item to the next, and isn't part of the design.
-var typed_guard = "5"
-var entered_guard = "5"
+var guard_entry = FormEntry("Guard", :guard, first: "5")
 
 pub view Duty(item: Item) {
   <section>
@@ -52,21 +51,21 @@ pub view Duty(item: Item) {
 }
 
 view KeepOutList(item: Item) {
-  var typed_from = ""
-  var typed_to = ""
+  var from_entry = FormEntry("From", :wing_angle)
+  var to_entry = FormEntry("To", :wing_angle)
 
   fn add() {
-    from = checked_entry("From", :wing_angle, @typed_from) else return
-    to = checked_entry("To", :wing_angle, @typed_to) else return
+    from = @from_entry.number() else return
+    to = @to_entry.number() else return
     if editor.change(it => it.keep_out(item.id, span(from, to))) {
-      @typed_from = ""
-      @typed_to = ""
+      @from_entry.clear()
+      @to_entry.clear()
     }
   }
 
   fn add_wings() {
-    degrees = checked_entry("Guard", :guard, @typed_guard) else return
-    @entered_guard = @typed_guard
+    degrees = @guard_entry.number() else return
+    @guard_entry.keep()
     editor.change(it => keep_out_of_wings(edit it, item.id, degrees))
   }
 
@@ -87,12 +86,12 @@ view KeepOutList(item: Item) {
       }
     </div>
     <form class="fields" novalidate on.submit={add()}>
-      <FormField label="From" range={:wing_angle} typed={edit @typed_from}/>
-      <FormField label="To" range={:wing_angle} typed={edit @typed_to}/>
+      <FormField entry={edit @from_entry}/>
+      <FormField entry={edit @to_entry}/>
       <button aria-label="Add keep-out">"Add"</button>
     </form>
     <form class="fields" novalidate on.submit={add_wings()}>
-      <FormField label="Guard" range={:guard} typed={edit @typed_guard} entered={@entered_guard}/>
+      <FormField entry={edit @guard_entry}/>
       <button class="two-wide">"Keep out of the wings"</button>
     </form>
   </section>

@@ -1,10 +1,15 @@
+// Every field that's typed in has to be one of these views, so that Ctrl+Z works in it.
+//
+// That key takes back typing that isn't yet entered before it undoes anything. It's heard for the
+// whole page, where all that's known of the field is its element. So each input here has a
+// `data-entered` with what it held before the typing, which take_back_typing reads.
 import browser
 import widgets/toasts
 import ../model/ranges { Range }
 
 // The number that was typed in a field. If it isn't in range, this says what is and returns none.
 // Stet's own check of a field would only say "This isn't valid."
-pub fn checked_entry(label: Str, range: Range, typed: Str) -> Int? {
+fn checked_number(label: Str, range: Range, typed: Str) -> Int? {
   if typed.to_float() is some(number) and number == number.round() {
     if F64(range.least) <= number <= F64(range.most) { return number.to_int() }
   }
@@ -28,16 +33,38 @@ pub view NumberField(label: Str, range: Range, number: Int, on.change: Int) {
       type="number"
       value="{number}"
       data-entered="{number}"
-      on.change={on.change(checked_entry(label, range, value) else return)}
+      on.change={on.change(checked_number(label, range, value) else return)}
     />
   </Field>
 }
 
-// A number in a form, whose handler passes it to checked_entry. The form has to say `novalidate`,
-// or the browser would speak first. `entered` is what the field held after the form was last sent.
-pub view FormField(label: Str, range: Range, edit typed: Text, entered: Str = "") {
-  <Field label={label} unit={range.unit}>
-    <input type="number" value={edit @typed} data-entered={entered}/>
+// Some text of the design, such as a name.
+pub view TextField(text: Text, on.change: Text, ...input) {
+  <input value={text} data-entered={text} on.change={on.change(value)} .../>
+}
+
+// A number in a form, which isn't entered until the form is sent. The design doesn't hold it, so
+// this keeps both what's typed and what Ctrl+Z goes back to.
+pub type FormEntry { label: Text, range: Range, typed: Text, entered: Text }
+
+pub fn FormEntry.new(label: Str, range: Range, first: Str = "") -> FormEntry {
+  FormEntry { label, range, typed: first, entered: first }
+}
+
+pub fn FormEntry.number(self) -> Int? { checked_number(@label, @range, @typed) }
+
+// Once its form has been sent, an entry is either kept for next time or cleared.
+pub fn FormEntry.keep(edit self) { @entered = @typed }
+
+pub fn FormEntry.clear(edit self) {
+  @typed = ""
+  @entered = ""
+}
+
+// The form has to say `novalidate`, or the browser would refuse an entry before `number` could.
+pub view FormField(edit entry: FormEntry) {
+  <Field label={@entry.label} unit={@entry.range.unit}>
+    <input type="number" value={edit @entry.typed} data-entered={@entry.entered}/>
   </Field>
 }
 

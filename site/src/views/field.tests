@@ -1,7 +1,7 @@
 import test_tabs { BrowserTab, css, open_tab, role }
 import ../helpers/plain_notice { notice_between }
 import ../helpers/readings { said, without_buttons }
-import ../helpers/steps { enter, open_setup, refuses_beyond }
+import ../helpers/steps { enter, open_setup, open_turning, refuses_beyond }
 import ../helpers/stored { stored_design }
 
 with test_tabs
@@ -50,4 +50,12 @@ test "so does each number of the body and the wings" {
     enter(tab, "New angle", end)
     expect tab.is_visible("Remove {end}°") and tab.value("New angle") == ""
   }
+}
+
+test "each field that's typed in says what Ctrl+Z goes back to" {
+  tab = open_turning("Trim thruster on +Y")
+  open_setup(tab)
+  typed_in = "input:not([type=checkbox], [type=radio], [type=file]), textarea"
+  expect tab.count(css(typed_in)) == 20
+  expect tab.count(css(":is({typed_in}):not([data-entered])")) == 0
 }

@@ -3,7 +3,7 @@ section + section { border-block-start: 1px solid var(--line); }
 h2.caption { color: var(--kind, var(--muted-foreground)); }
 
 .title { display: flex; gap: 4px; }
-.title input { flex: 1; min-width: 0; font-size: 16px; font-weight: 700; }
+.name-field { flex: 1; min-width: 0; font-size: 16px; font-weight: 700; }
 
 .mirrors button { width: 100%; padding-inline: 4px; }
 

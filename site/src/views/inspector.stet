@@ -7,7 +7,7 @@ import ../state/editor { change_item, place_item }
 import ../state/selection
 import ./aim_dial { AimDial }
 import ./duty { Duty }
-import ./field { NumberField }
+import ./field { NumberField, TextField }
 
 // Tab can't get here from an item, since it selects each of the others on the way.
 pub fn take_focus() { Window.focus("item-name") }
@@ -26,11 +26,11 @@ view Details(item: Item) {
   <section class="kind-{item.kind.name}">
     <h2 class="caption">{item.kind.label}</h2>
     <div class="title">
-      <input
+      <TextField
+        class="name-field"
         id="item-name"
         aria-label="Name"
-        value={Text(item.name)}
-        data-entered={item.name}
+        text={item.name}
         on.change={editor.rename(item.id, value)}
       />
       <button

@@ -2,7 +2,7 @@
 import icons { Icon }
 import widgets/dialog
 import ../state/editor { change_body, change_wings }
-import ./field { FormField, NumberField, checked_entry }
+import ./field { FormEntry, FormField, NumberField }
 
 pub view Setup(on.close) {
   <dialog.Sheet side={:right} aria-label="Body and wings" data-allows-undo="" on.close={on.close()}>
@@ -75,11 +75,11 @@ view WingSize() {
 }
 
 view Angles() {
-  var typed = ""
+  var entry = FormEntry("New angle", :wing_angle)
 
   fn add() {
-    angle = checked_entry("New angle", :wing_angle, @typed) else return
-    if editor.change(it => it.add_angle(angle)) { @typed = "" }
+    angle = @entry.number() else return
+    if editor.change(it => it.add_angle(angle)) { @entry.clear() }
   }
 
   <h3 class="caption">"Deployed angles to check"</h3>
@@ -95,7 +95,7 @@ view Angles() {
     }
   </div>
   <form class="fields" novalidate on.submit={add()}>
-    <FormField label="New angle" range={:wing_angle} typed={edit @typed}/>
+    <FormField entry={edit @entry}/>
     <button>"Add angle"</button>
   </form>
   <small class="muted">
