@@ -1,9 +1,7 @@
-import browser
 import extra/zoomable { Zoomable }
-import widgets/shortcuts
 import widgets/toasts
 import widgets/tooltips
-import ./commands
+import ./commands { WithShortcuts }
 import ./state/drag
 import ./views/file_menu { UnreadableWarning }
 import ./views/inspector { Inspector }
@@ -15,20 +13,10 @@ import ./views/shelf { Shelf }
 import ./views/top_bar { TopBar }
 
 view Page() {
-  var listener = shortcuts.Listener()
-
-  <div
-    class="app dark"
-    // These capture, since an item keeps its presses to itself, and a dialog its keys.
-    on.mount={
-      document.on_pointerdown(press => drag.note_press(press.is_primary), capture: true)
-      document.on_keydown(press => commands.undo_by_key(press), capture: true)
-    }
-    on.keydown={if @listener.press(event, commands.available) is some(id) { commands.run(id) }}
-  >
+  <WithShortcuts class="app dark">
     <TopBar/>
     <UnreadableWarning/>
-    <main>
+    <main on.mount={drag.watch_for_pinches()}>
       <PoseBar/>
       <section class="panel sheet" aria-label="Unfolded body">
         <Shelf/>
@@ -41,5 +29,5 @@ view Page() {
     </main>
     <toasts.ToastList/>
     <tooltips.Tooltips/>
-  </div>
+  </WithShortcuts>
 }

@@ -168,3 +168,11 @@ test "the keys change nothing behind the help or the question, wherever the focu
     }
   }
 }
+
+test "Delete and Ctrl+Z are heard while nothing has the focus" {
+  tab = open_tab("/")
+  tab.press("delete")
+  expect tab.count(css(".piece")) == 7
+  tab.press("ctrl+z")
+  expect tab.count(css(".piece")) == 8
+}

@@ -1,4 +1,5 @@
 // Dragging an item over the sheet, or its aim over the dial.
+import browser
 import ../model/design { Design }
 import ../model/item { Item }
 import ./editor
@@ -10,9 +11,14 @@ var is_pinching = false
 
 pub live is_under_way = @draft is not none
 
-// Hears of each pointer that comes down anywhere on the page. A second finger makes a pinch, which
-// takes back the first one's drag, and starts none of its own.
-pub fn note_press(is_first: Bool) {
+// The page calls this once. The listener captures, since an item keeps its presses to itself.
+pub fn watch_for_pinches() {
+  document.on_pointerdown(press => note_press(press.is_primary), capture: true)
+}
+
+// A second finger anywhere on the page makes a pinch, which takes back the first one's drag, and
+// starts none of its own.
+fn note_press(is_first: Bool) {
   @is_pinching = not is_first
   if @is_pinching { cancel() }
 }

@@ -1,11 +1,11 @@
 // The sizes of the body and the wings, and the angles at which the wings are checked.
 import icons { Icon }
-import widgets/dialog
+import ../commands { UndoableSheet }
 import ../state/editor { change_body, change_wings }
 import ./field { FormEntry, FormField, NumberField }
 
 pub view Setup(on.close) {
-  <dialog.Sheet side={:right} aria-label="Body and wings" data-allows-undo="" on.close={on.close()}>
+  <UndoableSheet label="Body and wings" on.close={on.close()}>
     <div class="stack">
       <h2>"Body and wings"</h2>
       <BodySize/>
@@ -13,7 +13,7 @@ pub view Setup(on.close) {
       <Angles/>
       <button class="primary" on.click={on.close()}>"Done"</button>
     </div>
-  </dialog.Sheet>
+  </UndoableSheet>
 }
 
 view BodySize() {
