@@ -83,10 +83,10 @@ main {
 .hint { fill: var(--good); fill-opacity: 0.2; }
 
 /* The corner is where the keep-outs' fields are, and a toast about one mustn't cover it. The same
-   goes for an item's place and size, and the warning with two buttons that says it has moved. Nor
-   may a toast cover a dialog, so it stays in the corner while one is open. */
+   goes for an item's place and size while a notice says that it has moved, which app.stet marks.
+   Nor may a toast cover a dialog, so it stays in the corner while one is open. */
 @media (width >= 720px) {
-  :root:has(.keep-outs, .toast[data-kind="warning"] button ~ button):not(:has(:modal)) .toasts {
+  :root:has(.keep-outs, .telling-of-moves):not(:has(:modal)) .toasts {
     --toasts-inset: auto 320px 1rem auto;
   }
 }

@@ -3,6 +3,7 @@ import widgets/toasts
 import widgets/tooltips
 import ./commands { WithShortcuts }
 import ./state/drag
+import ./state/notices
 import ./views/file_menu { UnreadableWarning }
 import ./views/inspector { Inspector }
 import ./views/model { Model }
@@ -27,7 +28,7 @@ view Page() {
       <section class="panel inspector" aria-label="Selected item"><Inspector/></section>
       <section class="results" aria-label="Tables"><Results/></section>
     </main>
-    <toasts.ToastList/>
+    <toasts.ToastList class.telling-of-moves={notices.is_telling_of_moves}/>
     <tooltips.Tooltips/>
   </WithShortcuts>
 }

@@ -23,7 +23,7 @@ pub fn change(make: fn(edit Design) fails Refusal) -> ignorable Bool {
   before = copy saved.design
   if not apply(make) { return false }
   if notice_of_moves(before, saved.design) is some(notice) {
-    notices.promise_undo(before, notice, kind: :warning)
+    notices.promise_undo(:items_moved, before, notice)
   }
 
   true

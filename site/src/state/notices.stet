@@ -18,20 +18,29 @@ fn explain(refusal: Refusal) -> Text {
   }
 }
 
-// The design that the latest notice said Undo would bring back.
-var promised: Design? = none
-
-// Says that Undo will bring back this design, in place of any earlier promise.
-pub action promise_undo(before: Design, notice: Text, kind: toasts.Kind = :info) {
-  restart if running
-
-  @promised = before
-
-  // Only a toast with a button can be withdrawn.
-  _ = await toasts.show_with_button(notice, "OK", kind: kind)
+// What a notice that promises an Undo is about.
+pub table Occasion | kind: toasts.Kind {
+  items_moved      | :warning
+  design_opened    | :info
 }
 
-pub fn promises(restored: Design) -> Bool { restored == @promised }
+// The latest such notice, and the design that it said Undo would bring back.
+data Promise { occasion: Occasion, design: Design }
+var promised: Promise? = none
+
+pub live is_telling_of_moves = promise_undo.running and @promised?.occasion == :items_moved
+
+// Says that Undo will bring back this design, in place of any earlier promise.
+pub action promise_undo(occasion: Occasion, before: Design, notice: Text) {
+  restart if running
+
+  @promised = Promise { occasion, design: before }
+
+  // The toolkit can withdraw only a toast that has a button, which it does when this is stopped.
+  _ = await toasts.show_with_button(notice, "OK", kind: occasion.kind)
+}
+
+pub fn promises(restored: Design) -> Bool { @promised is some(it) and it.design == restored }
 
 // For when Undo has kept the promise, or no longer can.
 pub fn withdraw_promise() { promise_undo.stop() }

@@ -66,8 +66,11 @@ fn replace_with(next: Replacement) {
   if not editor.open(next.design) { return }
   match stake {
     :unreadable_design => toasts.show("Opened {next.what}.")
-    :nothing | :own_design =>
-      notices.promise_undo(before, "Opened {next.what}. Undo brings back the design that you had.")
+    :nothing | :own_design => notices.promise_undo(
+      :design_opened,
+      before,
+      "Opened {next.what}. Undo brings back the design that you had.",
+    )
   }
 }
 

@@ -1,8 +1,8 @@
 // The notice that items were moved to fit.
 import json
-import test_tabs { BrowserTab, css, open_tab, role }
+import test_tabs { BrowserTab, css, open_tab, role, wait }
 import ../helpers/plain_notice { notice_between }
-import ../helpers/readings { notices_shown }
+import ../helpers/readings { notices_shown, said }
 import ../helpers/steps { enter, open_setup }
 import ../helpers/stored { has_stored, store_design, store_text, stored_design }
 import ../model/body { Face }
@@ -42,7 +42,27 @@ test "a change of face that moves an item names it alone" {
   tab.type(role(:field, "Face"), "+Z")
   expect tab.value("Up") == "450"
   expect notices_shown(tab) == ["Moved to fit: Trim thruster. Undo puts it back."]
-  expect not tab.bounding_box(css(".toast")).overlaps(tab.bounding_box(css(".inspector")))
+  expect not covers_inspector(tab)
+}
+
+fn covers_inspector(tab: BrowserTab) -> Bool {
+  tab.bounding_box(css(".toast")).overlaps(tab.bounding_box(css(".inspector")))
+}
+
+test "the toasts go back to their corner however the notice goes" {
+  set_time_limit(120s)
+  tab = open_tab("/")
+  tab.focus("Trim thruster on +Y")
+  tab.type(role(:field, "Face"), "+Z")
+  match each(0..4) {
+    0 => tab.click("OK")
+    1 => _ = said(tab)
+    2 => tab.click("Undo")
+    else => wait(11s)
+  }
+
+  enter(tab, "Tilt", "91")
+  expect covers_inspector(tab)
 }
 
 // Takes a step, checks what's said of it, and undoes it. Returns whether anything was said.
