@@ -15,6 +15,7 @@ pub type Survey {
 
 pub fn Survey.new(design: Design, sweep: Sweep, cached_scans: [Scan]) -> Survey {
   require sweep.is_for(design)
+  claim identical(result.design, design)
 
   Survey { design, sweep, cached_scans }
 }
