@@ -1,44 +1,44 @@
 # Satellite Faces and Clear Views
 
-A web page for laying out a small satellite's equipment so that every instrument can see, and no thruster fires at anything. It has no server, and keeps your design in the browser. It's written in Stet, whose pages are experimental, and has been tried only in Chromium.
+This is a web page for laying out a small satellite's equipment so that every instrument can see, and no thruster fires at anything. You drag items over the six unfolded faces of the body and aim them. The page tests each cone of view or exhaust in three dimensions, with the solar wings folded and deployed, and tells you who obstructs whom and where each item is mounted.
 
-    stet run --watch    # serves it at http://127.0.0.1:8080, with Node 22.15 or later
-    stet prove          # proves the claims
-    stet test           # runs the tests, of which the page's need Chromium
-    stet release        # writes the site to site/dist
+It has no server, and keeps your design in the browser. It's written in Stet, whose pages are experimental, and has been tried only in Chromium.
 
-## What the owner decided
+## Start it
 
-1. **A turning wing.** Each item is checked for collisions with each deployed wing at every whole degree from 0 to 179, listed or not. Touching doesn't count. Cones are checked only where their items operate. Fractions of a degree and the unfolding aren't checked.
-2. **Only solids obstruct,** so looking through exhaust is no conflict.
-3. **Replacing a design.** Opening a file, or starting with the sample or an empty body, asks first, with "Save to a file and replace", "Replace" and "Cancel". Escape cancels. The file saved is the design that's being replaced, and Undo still brings that back. It doesn't ask if the present design is the untouched sample or the untouched empty body, if the new one is the same, or if the file is refused. Shrinking the body doesn't ask.
-4. **Saving.** Each change is saved in the browser at once, but a browser that's killed can lose the last minute of saves.
-5. **The CSV files are for spreadsheets.** So +X is `'+X`, lest it run as a formula, and −X has a minus sign that isn't ASCII.
-6. **Two ways to operate.** An item with a cone operates "At the ticked angles", or "Through the whole turn", which is at every whole degree from 0 to 179 outside its keep-outs. Folded keeps its own tick. Switching ways sets the ticks or the keep-outs aside, and switching back restores them. New items start in the second way, and the sample and older designs open in the first.
-7. **Keep-outs** are whole degrees with both ends included, and pass through 179° and 0° if From is greater than To. Any that overlap or adjoin become one, but they're split between 179° and 0°. They can't cover all 180 degrees. They stay put when anything is moved or aimed, and never hide a collision.
-8. **A mirror image** is a new item in which one body coordinate has changed sign. It has the original's kind, sizes, tilt, half-angle, reach and way. "Mirror X" and "Mirror Z" turn a wing angle of a into 180 − a, and 0 stays 0, in ticks and keep-outs alike, in force or set aside. "Mirror Y" changes no angle, and Folded is as it was. The image comes last, is selected, and doesn't follow the original afterward. It's added even if it makes a conflict, and refused if its foot would be the original's own or the design has 40 items.
-9. **Items move to fit, without asking.** When a change of the body's size, or of an item's size or face, changes any item's Right or Up, a notice names the first three in the order added, counts the rest, and says that Undo puts them back. Drags, arrow keys and a typed Right or Up get none.
+With Stet and Node 22.15 or later, run this in the project's folder, and open http://127.0.0.1:8080.
 
-## Using it
+    stet run --watch
 
-It opens on a sample that has three conflicts to mend.
+`stet prove` proves the claims, and `stet test` runs the tests, some of which need Chromium. `stet release` writes the site to site/dist.
 
-- **Place.** Add antennas, star cameras, radiators, thrusters, instruments and boxes, and drag them over the six unfolded faces. Green shows where the selected item would be clear. From the keyboard, the arrows move an item, and Enter goes to its fields.
-- **Aim.** Drag on the dial, or type a tilt and an azimuth. Tick the wing positions in which the item operates, or have it operate through the whole turn.
-- **Keep out.** Add a keep-out by From and To. "Keep out of the wings" adds each degree at which a deployed wing would be in the cone, and a guard of 0 to 30 degrees on either side. A strip shows where the selected item is clear, blocked and kept out.
-- **Mirror.** "Mirror X", "Mirror Y" and "Mirror Z" add the selected item's mirror image, named as in "Trim thruster mirror", as one step to undo.
-- **Look.** Choose a wing position and turn the model. Red patches show where a cone falls on something.
-- **Read.** The tables say who obstructs whom, what was checked, which keep-outs are in force, and where each item is mounted. The conflicts, the keep-outs and the coordinates download as CSV.
-- **Turn.** Each unbroken run of degrees at which a wing strikes an item reads "Turning 65° to 70°", or "Turning 67°". Runs follow the wing positions in that pair's row, in rising order, and don't wrap from 179° to 0°. Each is a row of the CSV, and none adds to a wing position's count. Press one to see the wings at its first angle. A cone that operates through the whole turn has runs too, for any obstacle, each with its greatest depth: "Turning 51° to 129° by 6.1°". Press one of those to see its deepest degree, which is the lowest of any that agree to three decimals. Green hints and new items keep out of the wings' way, and allow for every degree at which an item operates.
+## Clear your first design
 
-"Body and wings" sets the sizes and the deployed angles, and "File" saves or opens a design. A number that's out of range is refused with its range. Every change can be undone, however many there are, until the page is reloaded or another tab edits the design. If a tab has missed another's save, its next change is turned down, and it shows the newer design. If what's saved can't be read, the page says so and offers it as a download.
+The page opens on a sample that has 3 conflicts, which are listed under "Who obstructs whom". If you see another design, choose "Start with the sample" from "File". Click an item on the unfolded body, or its name in that table, to select it and see its fields.
 
-## Its rules
+1. Select Star camera A, which is looking at the dish. Type `30` as its Tilt, and press Enter. There are now 2 conflicts.
+2. Select Trim thruster, whose exhaust hits a wing at some angles. Choose "Through the whole turn", and press "Keep out of the wings". It gets a keep-out of 46° to 134°, where it has to be off, and there's 1 conflict.
+3. Select Launch beacon, whose view is blocked by a folded wing. Type `-540` as its Up, and press Enter. The page says "No conflicts".
+4. Download the results with the three buttons above the tables.
+
+"Conflicts CSV" now has only its header. "Keep-outs CSV" has this:
+
+    item,from_deg,to_deg
+    Trim thruster,46,134
+
+"Mounting CSV" has a row for each item, and begins like this:
+
+    name,face,x_mm,y_mm,z_mm,axis_x,axis_y,axis_z,half_angle_deg
+    "Star camera A","'+X","500.0","-220.0","300.0","0.8660","0.0000","0.5000","35"
+
+For a satellite of your own, choose "Start with an empty body" from "File", set its sizes in "Body and wings", and add items with the buttons above the unfolded body.
+
+## Rules that must always hold
 
 1. An obstruction is found whichever faces the two items are on.
 2. A cone is checked in exactly the wing positions and at exactly the degrees at which its item operates, and its runs name just those at which the obstacle is in it.
 3. Each conflict names both parts, and the wing position that causes it.
-4. The page never says "No conflicts" when a wing would strike an item at some whole degree, and a run names just the degrees at which it would.
+4. The page never says "No conflicts" when a wing would collide with an item at some whole degree, and a run names just the degrees at which it would.
 5. A design that you've changed is replaced from the File menu only when you agree.
 6. Once "Keep out of the wings" succeeds, no deployed wing is in that cone wherever it still operates, and only those degrees and their guard were added.
 7. A design that was saved before there were keep-outs gives the same answers as it did.
@@ -48,95 +48,147 @@ It opens on a sample that has three conflicts to mend.
 11. Undo, by button or by key, takes back the latest change, and the page never promises an Undo that it can't give.
 12. No change of size or face shifts an item without saying so.
 
-**Proved,** for every design. The proofs take the geometry's word for whether a part is in a cone or collides with another, and for how deep it is. They don't cover what the page draws, and don't rule out a crash or a hang. A *run* is an unbroken stretch of whole degrees, as in "Turning 65° to 70°".
+## The other rules
 
-Conflicts:
+### The satellite
 
-- An obstruction is found just when the item operates in that wing position and the part is in its cone. No part is left out, whether it's an item on any face, a wing or the body. Nor is any position or whole degree at which the item operates.
-- A cone's runs have just the degrees at which its item operates and the part is in it. An item that operates at its ticked angles has none. What's remembered of a cone from one edit to the next can't change an answer.
-- A collision is found just when an item overlaps another, a wing or the body. No pair or wing position is left out. A collision's runs have just the degrees at which the wing overlaps the item.
-- Each run is as long as it can be. The depth that's worked out for a cone's run is the greatest at any of its degrees. Passing it on to the tables and the CSV is only tested.
-- Each obstruction, collision and run is reported once, with its own two parts, its problem and its wing position or degrees, and nothing else is reported. That goes for the rows of the conflicts CSV too. No two parts have exactly the same name, and nor do two wing positions or runs.
-- The report is empty just when there's no conflict, so never when a wing strikes an item at a whole degree. A wing position's count is the number of conflicts in it, leaving out runs.
-- A cone is "Off" just where its item doesn't operate. Elsewhere it's "Blocked" if another part is in it, and "Clear" if none is. That goes for each degree of the strip too.
-- In the "Turning" column, a cone is "Off" just if its item operates at its ticked angles. Otherwise it's "Blocked" just if it's blocked at some degree.
+- Coordinates are millimeters from the center of the body. An item's mounting point is its foot, and its Right and Up are measured from the center of its face.
+- An item is an antenna, a star camera, a radiator, a thruster, an instrument or a box. It's a head on a post. The head turns with the aim, and the post grows if the head would dig into the face. A round head is tested as a 16-sided solid that encloses it.
+- Every item but a box has a cone, which starts from the whole of the head's front, a disc or a rectangle. Its half-angle is 1° to 85°. A view has no end, and exhaust stops at its reach.
+- The wings are on the Y faces. Folded, they stand 80 mm off them, and deployed, they turn together about Y. A *wing position* is Folded or one deployed angle, and "Body and wings" lists those angles.
 
-Keep-outs:
+### Conflicts
 
-- An item's keep-outs are in rising order, never overlap or adjoin, and leave at least one degree. Adding one adds just the degrees from From to To, removing one frees just its own, and neither changes anything else.
-- The keep-outs table covers just the degrees at which an item that operates through the whole turn is off.
-- "Keep out of the wings" adds just the degrees at which a deployed wing would be in the cone, and the guard on either side, and changes nothing else. No deployed wing is then in that cone where it operates. It's refused just when it would add nothing or leave nothing.
+- An *obstruction* is an item, a wing or the body in a cone. Every such part is reported, even one that's behind another. An item doesn't obstruct itself, and one that's off still obstructs others. Only solids obstruct, so cones may cross, and looking through exhaust is no conflict.
+- A *collision* is an item that overlaps another part, whether or not it operates. Each item is also checked against each deployed wing and its boom at every whole degree from 0 to 179, listed or not.
+- Touching is neither of those. Parts that overlap by less than 0.01 mm only touch.
+- A *conflict* is one such problem between two parts, and is one row of the table. It lists its wing positions, and then its runs in rising order.
+- A *run* is an unbroken stretch of whole degrees, such as "Turning 65° to 70°" or "Turning 67°". It doesn't wrap from 179° to 0°, and adds to no wing position's count. A collision with a wing has runs. So does a cone that operates through the whole turn, for any obstacle, and each gives its greatest depth, as in "Turning 51° to 129° by 6.1°".
 
-Mirror images:
+### When an item operates
 
-- An image's foot is the original's with the sign of that one coordinate changed, and so is the direction in which it leans. The axis that's worked out from that is only tested.
-- It has the original's kind, sizes, tilt, half-angle, reach, way of operating and Folded tick, and just the mirrored ticks and keep-outs. Each deployed angle at which it operates is checked, listed or not.
-- It comes last, and the other items, the body, the wings and the listed angles stay as they were. It's refused just when its foot would be the original's own or there are 40 items, and so never for its name.
+- An item with a cone operates either "At the ticked angles" or "Through the whole turn", which is at every whole degree from 0 to 179 outside its keep-outs. Folded has its own tick either way.
+- Switching ways sets the ticks or the keep-outs aside, and switching back restores them.
+- A new item operates through the whole turn, with every angle ticked in reserve. The sample's items, and those saved before there were keep-outs, operate at their ticked angles.
+- A new angle starts ticked for each item that's ticked at some deployed angle, and removing an angle takes away the ticks at it. That goes for ticks that are set aside too.
+- A file or a mirror can tick an angle that isn't listed. It isn't added to the list, since that would tick it for the other items too. It's shown and checked after the listed ones, for as long as an item that operates at its ticked angles is ticked there.
 
-Other edits, and mounting:
+### Keep-outs
 
-- Adding, changing or removing an item leaves the other items, the body, the wings and the angles as they were. Resizing the body changes nothing about an item but its spot, and resizing the wings changes nothing else.
-- An item's foot is always on its face. Adding an item, changing it or resizing the body moves it to the nearest spot where its footprint fits, or centers it along a side that's too short. Mirroring doesn't. Working out the footprint is only tested. It ignores the tilt, so a tilted head can overhang.
-- An item is ticked at a new wing angle just if it was ticked at some deployed angle. Removing an angle takes away the ticks at it, which is only tested. Neither changes anything else, including the other ticks and the keep-outs.
-- These edits, and adding a keep-out, are refused just when a name, an id or an angle is taken, a limit is reached, the last angle would go, or a keep-out would add nothing or leave nothing. Nothing then changes.
-- An edit has a notice of moves just when some item's Right or Up has changed. Its wording, and which edits show it, are only tested.
+- A keep-out is the whole degrees from From to To, both included. It passes through 179° and 0° if From is greater than To.
+- Any that overlap or adjoin become one, but they're split between 179° and 0°. They can't cover all 180 degrees.
+- They stay put when anything is moved or aimed, and never hide a collision.
+- "Keep out of the wings" adds each degree at which a deployed wing would be in the cone, and a Guard of 0 to 30 degrees on either side. The Guard isn't part of the design, and stays as it was typed from one item to the next, until a reload.
+- If a keep-out or that button would add nothing, the page says so, and there's no step to undo.
+
+### Placing, aiming and naming
+
+- You can drag an item to any face. The arrow keys move it by 10 mm, or with Shift by 1 mm, and Enter goes to its fields. To aim it, drag on the dial, or type a tilt and an azimuth.
+- Green patches on the sheet and the dial show where the selected item would be clear. They keep out of the turning wings' way and allow for every degree at which an item operates, and so does the place that a new item is given.
+- A tap is a finger or a pen that stays within 8 screen pixels of where it came down, and it only selects. A second finger anywhere on the page makes a pinch, which takes back a drag on the sheet or the dial. A pinch zooms only if both fingers are on bare sheet.
+- A number that's out of range is refused with its range.
+- Adding an item, changing it or resizing the body moves it to fit, without asking. It goes to the nearest spot where its footprint is on its face, or is centered along a side that's too short. The footprint ignores the tilt, so a tilted head can overhang.
+- If an edit changes any item's Right or Up, a notice names the first three in the order added, counts the rest, and says that Undo puts them back. That includes renaming an item that a file left overhanging. Drags, arrow keys, a typed Right or Up, Undo and Redo give no such notice.
+- You can't type a name that differs from another part's only in its spaces, in invisible characters, in how an accent is encoded or by a hyphen for a minus sign. A file that has two such names opens with a warning.
+
+### Mirror images
+
+- "Mirror X", "Mirror Y" and "Mirror Z" add the selected item's image, as one step to undo. It has the original's kind, sizes, tilt, half-angle, reach and way of operating. It comes last, is selected, and doesn't follow the original afterward.
+- "Mirror X" and "Mirror Z" turn a wing angle of a into 180 − a, and 0 stays 0. That goes for ticks and keep-outs alike, in force or set aside. "Mirror Y" changes no angle, and Folded is always as it was.
+- An image is added even if it makes a conflict, and is refused if its foot would be the original's own or the design is full. It isn't moved to fit, so the image of an item that a file left overhanging overhangs too, until it's edited.
+- The image of "Jet" is named "Jet mirror", or "Jet mirror 2" if that would read like another part's name. If the whole wouldn't fit in 24 characters, the original's own ending of "mirror", with any number, goes first, so the image of "Trim thruster mirror" is "Trim thruster mirror 2". If it still wouldn't fit, the name keeps its end, from its last space on but eight characters at most, and as much of its start as fits, as in "Cold gas nozz… 12 mirror". So the images of names that differ only in the middle are told apart just by a number.
+
+### The drawings, the tables and the CSV files
+
+- You can choose a wing position and turn the model. Red patches show where a cone falls on something, and a cone is drawn only if its item operates there.
+- Pressing a wing position in a conflict's row shows it. Pressing a collision's run shows its first degree. Pressing a cone's run shows its deepest degree, which is the lowest of any that agree to three decimals. That angle stays in view until you choose another or replace the design, so that you can move the item clear.
+- A strip shows the degrees at which the selected item is clear, blocked and kept out. If it operates at its ticked angles, every other degree is "Off".
+- A cone is "Off" where its item doesn't operate, and elsewhere "Blocked" or "Clear". In the "Turning" column, it's "Off" if its item operates at its ticked angles, and otherwise "Blocked" if it's blocked at any degree.
+- The four tables say who obstructs whom, what was checked, which keep-outs are in force, and where each item is mounted. The keep-outs are in the order that their items were added.
+- The conflicts CSV has a row for each wing position and each run. The CSV files are for spreadsheets, so +X is `'+X`, lest it run as a formula, and −X has a minus sign that isn't ASCII.
+
+### Undo
+
+- Every change can be undone, however many there are, until the page is reloaded or another tab edits the design.
+- Ctrl+Z and Ctrl+Shift+Z do what Undo and Redo do, in fields and in "Body and wings" too, but nothing while the help or a question is open.
+- In a field with typing that isn't yet entered, Ctrl+Z takes back only that, and Ctrl+Shift+Z drops it if there's something to redo. From, To, Guard and "New angle" are entered when their form is sent.
+- A notice that promises an Undo stays for 10 seconds, through any later changes, which Undo takes back first. It goes sooner once Undo has done what it says, another tab edits the design, or another such notice takes its place.
+
+### Saving and replacing a design
+
+- Each change is saved in the browser at once, and "File" saves or opens a design as a file. If a tab has missed another's save, its next change is turned down, and it shows the newer design.
+- Opening a file, or starting with the sample or an empty body, asks first, with "Save to a file and replace", "Replace" and "Cancel". Escape cancels. The file that's saved is the design that's being replaced, and Undo still brings that back. If another tab edits the design while the question is open, the answer is about the design as it then is.
+- It doesn't ask if the new design is the same as the present one, or if the file is refused. Nor does it if the present one is the same as the sample or the empty body, however it got that way.
+- If what's saved can't be read, the page says so, shows the sample, and offers the unreadable design as a download. It does ask before replacing that, saves the unreadable design if you choose a file, and promises no Undo.
+
+## Limits
+
+- A design has up to 40 items, and from 1 to 12 listed angles.
+- Only whole degrees are checked, and the unfolding isn't checked at all. A very wide wing can pass through a small item between two degrees while the page says "No conflicts".
+- A green patch is tried only at its middle, so go by the table near its edges.
+- An angle that's removed and added back doesn't get its ticks back. So an item that was ticked at no other deployed angle is then off at all of them, with no warning if it's ticked Folded.
+- Unknown fields in a file are ignored without a word. So if one is misspelled, an item's aim, ticks or way of operating can take its default.
+- Delete removes the selected item from anywhere but a field or a dialog, even from one of its keep-outs' buttons. Undo brings it back.
+- A browser that's killed can lose the last minute of saves. Clearing its storage turns an open design into the sample at once, with no message and no Undo. Keep a copy with "Save to a file".
+
+The largest design is slow to edit. These times are from `stet profile`. Each move that can be undone also keeps about 4 KB.
+
+| With 40 items and 12 angles | It takes about |
+|-|-|
+| An arrow key's move | 140 ms, or 200 with all 40 in the wings' way |
+| A frame of a drag | 180 ms, or 350 if each item has 90 keep-outs, or has the widest cone and the wings have six panels |
+| A new size for the body or the wings | 0.4 to 0.8 seconds |
+| Mirroring the 40th item, where the images bring in 12 more angles | 0.6 seconds, and then 180 ms for a move |
+
+## What's proved, and what's only tested
+
+### Proved, for every design
+
+The proofs take the geometry's word for whether a part is in a cone or collides with another, and for how deep it is. They don't cover what the page draws, and don't rule out a crash or a hang.
+
+- Rules 1 to 4 are proved of the report that the page shows. Each obstruction, collision and run is reported once, with its own parts, its problem and its wing position or degrees, and nothing else is. That goes for the rows of the conflicts CSV too, and no two parts, wing positions or runs have exactly the same name.
+- Each run is as long as it can be, and the depth that's worked out for a cone's run is its greatest. What's remembered of a cone between edits can't change an answer.
+- The report is empty just when there's no conflict, and a wing position's count is the number of conflicts in it. Each "Off", "Blocked" and "Clear" is true, in the strip and the "Turning" column too.
+- Rule 6 is proved. Keep-outs stay in order and apart, and leave a degree. Adding or removing one changes just its own degrees, and the keep-outs table covers just those that are in force.
+- Rule 9 is proved, and so is rule 8 for the foot and for the direction in which the image leans. The image comes last, has the original's kind, sizes, tilt, half-angle, reach and way, with just the mirrored ticks and keep-outs, and is checked at each deployed angle at which it operates.
+- An item's foot is always on its face, and moving to fit takes it to the nearest spot that will do. An edit has a notice of moves just when some item's Right or Up has changed.
+- Adding, changing or removing an item changes nothing else, and nor does resizing the wings. Resizing the body changes only the items' spots. Adding or removing an angle changes only the ticks at it, and a new angle is ticked for just the items that were ticked at a deployed one.
+- These edits, mirroring and keeping out are refused just when a name, an id or an angle is taken, a limit is reached, the last angle would go, an image would have its original's foot, or a keep-out would add nothing or leave nothing. Nothing then changes, and an image is never refused for its name.
 - Each item has one row of mounting coordinates, with its name, its face and exactly the X, Y and Z of its foot.
 
-**Checked as the page runs:** a saved design or a file is refused unless its numbers are in range, its names and ids are distinct, its angles are in rising order, each foot is on its face, and each item's keep-outs are in order, apart and leave a degree. The turned wings are kept between edits, and each use checks that they were built for the design's sizes.
+### Checked as the page runs
 
-**Only tested:**
+A saved design or a file is refused unless its numbers are in range, its names and ids are distinct, its angles are in rising order, each foot is on its face, and each item's keep-outs are in order, apart and leave a degree. The turned wings are kept between edits, and each use checks that they were built for the design's sizes.
 
-- Where each part and cone is built. Random satellites are compared with ones built by other formulas, with their wings and their cones at every whole degree, and an obstruction is worked out by hand for all 30 pairs of different faces. Rules 1, 2, 4 and 6 rest on these tests as well as on the proof.
-- That a mirror image's axis, which is worked out in floating point from its tilt and its lean, is the original's with one sign changed. That's tried on every face at every azimuth, so rule 8 rests on it as well as on the proof. The corners of random items and their images are compared too, and those of the wings at every degree and its image.
-- Whether two shapes meet, and at what angle, which is worked out in floating point. It's compared with a slow search for a point in both, on boxes, drums and horns, and on cones from discs and rectangles. Those are drawn at any angle, and at round numbers that make them level or touching.
-- The green hints, the place of a new item, the wording of an image's name, the order and wording of runs, which degree a pressed run shows, the order of the keep-outs table, whether two names read alike, the axes and half-angles in the mounting table, which depth is shown for each conflict and how it's rounded, and writing rows out as CSV.
-- Rule 7, by the sample as the last release saved it. As a one-off, 2,000 random designs that it saved gave the same conflicts CSV in both.
-- All that the page shows and does, including which design and edits it passes to the proved code. That includes rule 5, for which each answer is tried with each way of replacing a design. Tests switch ways, try each number field at both ends of its range and beyond, and read back the tables, the strip, the model's axes, its red patches and the wings that each conflict's button shows. They try interrupted drags, bad entries, bad files, touch, the keyboard alone and two tabs at once.
-- Rules 10 and 11, and most of 12. Taps slip 8 pixels in eight directions at three widths and three zooms, and two fingers land on items, bare sheet, the model and the dial. That's in Chromium's emulation, and not on a real phone. Ctrl+Z is tried in every field, and 1,002 changes are undone and redone. The notice of moves is compared with the saved design after each size and face.
+### Only tested
 
-## What was decided where the brief is silent
-
-- **Coordinates** are millimeters from the center of the body. A mounting point is the foot of the item.
-- **An item** is a head on a post. The head turns with the aim, and the post grows if the head would dig into the face. A round head is tested as a 16-sided solid that encloses it. An item doesn't obstruct itself, and one that's off still obstructs others. A box has no cone.
-- **A cone** starts from the whole of the head's front, which is a disc or a rectangle. Its half-angle is 1° to 85°. A view has no end, and exhaust stops at its reach. Every part in a cone is reported, even one that's behind another. Touching doesn't count, and cones may cross each other.
-- **The wings** are on the Y faces. Folded, they stand 80 mm off them. Deployed, they turn together about Y. The listed angles are checked, along with any other that a file or a mirror has ticked for an item in the first way. Between them, collisions with the wings are checked, booms included, and so are the cones that operate through the whole turn. A new angle starts ticked for each item that's ticked at some deployed angle.
-- **Ticks that are set aside** follow the list of angles as the others do. A new item has them all ticked.
-- **A mirrored angle that isn't listed,** such as 150° for 30°, is ticked for the image and isn't added to the list, since that would tick it for the other items too. It's shown and checked after the listed ones, for as long as an item in the first way is ticked there, so unticking the last takes it away.
-- **An image's name** gets a number if it would read like another part's, as in "Jet mirror 2". If the whole wouldn't fit in 24 characters, the original's own ending of "mirror", with any number, goes first. So the image of "Trim thruster mirror" is "Trim thruster mirror 2". If it still wouldn't, the name keeps its end, from its last space on but eight characters at most, and as much of its start as fits, as in "Cold gas nozz… 12 mirror". So the images of names that differ only in the middle are told apart just by a number.
-- **An image's spot** is never moved to fit. If a file has the original overhanging its face, the image overhangs too, until it's edited.
-- **The guard** isn't part of the design. It stays as it was typed from one item to the next, until a reload. A keep-out that's typed and adds nothing is answered as "Keep out of the wings" is, and isn't a step to undo.
-- **The strip** is shown in the first way too, where every degree that isn't ticked is "Off". The "Keep-outs" tab has the items in the order that they were added.
-- **Collisions** of an item with another or with a wing are conflicts too, whether or not it operates. Parts that overlap by less than 0.01 mm only touch.
-- **A run's angle** stays in view until another position is chosen or the design is replaced, so that the item can be moved clear of it. No cone is drawn there unless its item operates at that angle.
-- **"Untouched"** means the same as the sample or the empty body, however it got that way. While the sample stands in for a saved design that can't be read, the page does ask, and the file that it saves is the unreadable one. If another tab edits the design while the question is open, the answer is about the design as it then is.
-- **Names** that differ only in their spaces, in invisible characters, in how an accent is encoded or by a hyphen for a minus sign can't be typed. A file that has two such opens with a warning.
-- **Ctrl+Z and Ctrl+Shift+Z** do what Undo and Redo do, in fields and in "Body and wings" too, and nothing while the help or a question is open. In a field with typing that isn't yet entered, Ctrl+Z takes back only that, and Ctrl+Shift+Z drops it if there's something to redo. From, To, Guard and "New angle" are entered when their form is sent.
-- **A notice that promises an Undo** stays for 10 seconds, through any later changes, which Undo takes back first. It goes sooner once Undo has done what it says, another tab edits the design, or another such notice takes its place. Replacing a design that can't be read promises none.
-- **Moving to fit** is told of after any other edit that does it too, such as renaming an item that a file left overhanging. Undo and Redo tell of nothing.
-- **A tap** is a finger or a pen that stays within 8 screen pixels of where it came down, and only selects. A second finger anywhere on the page makes a pinch, which takes back a drag on the sheet or the dial. A pinch zooms only if both fingers are on bare sheet.
-- **Green hints** are tried at the middle of each patch, so go by the table near their edges.
-- **Limits.** A design has up to 40 items and 12 deployed angles. At that size, by `stet profile`, an arrow key's move takes about 140 ms to check and draw, and about 200 with all 40 in the wings' way. A drag takes about 180 ms a frame, with all 40 operating through the whole turn or none, since only the moved item's cone is tried against the turning wings again. That rises to about 350 if each has 90 keep-outs, or if each has the widest cone and the wings have six panels. Changing the size of the body or the wings tries all 40 again, which takes 0.4 to 0.8 seconds. Mirroring the 40th item takes about 0.6 seconds where the images bring in 12 more angles, and a move then takes about 180 ms. Each move that can be undone keeps about 4 KB.
-
-## Limits that the owner has accepted
-
-- **An angle that's removed and added back** doesn't get its ticks back. It starts ticked only for items that are ticked at another deployed angle, so one that was ticked just there is then off at every deployed angle, with no warning if it's ticked Folded.
-- **Unknown fields in a file** are ignored without a word. So if one is misspelled, an item's aim, ticks or way of operating can take its default.
-- **Only whole degrees are checked.** A very wide wing can pass through a small item between two of them, while the page says "No conflicts".
-- **Delete** removes the selected item from anywhere but a field or a dialog, even from one of its keep-outs' buttons. Undo brings it back.
-- **Clearing the browser's storage** turns an open design into the sample at once, with no message and no Undo. Keep a copy with "Save to a file".
+- Rules 1, 2, 4 and 6 also rest on where each part and cone is built. Random satellites are compared with ones built by other formulas, at every whole degree, and an obstruction is worked out by hand for all 30 pairs of different faces.
+- Whether two shapes meet, and at what angle, is worked out in floating point. It's compared with a slow search for a point in both, on shapes at any angle, and at round numbers that make them level or touching.
+- A mirror image's axis is worked out in floating point too, so rule 8 rests on trying every face at every azimuth. The corners of random items and of the wings are also compared with their images'.
+- Rule 7 is tested on the sample as it was saved before there were keep-outs.
+- Tests alone cover the green patches, a new item's place, an item's footprint, that removing an angle takes away its ticks, and whether two names read alike. The same goes for the wording of runs, images' names and notices, the order of runs and keep-outs in the tables, which degree and depth are shown, the mounting table's axes and half-angles, and writing rows out as CSV.
+- All that the page shows and does is only tested, including which design and edits it passes to the proved code, and which edits give the notice of moves. That takes in rules 5, 10 and 11, most of rule 12, and the example above. The tests read back the tables and the drawings, and try each field's range, interrupted drags, bad files, the keyboard alone, two tabs at once and 1,002 Undos. Touch is tried in Chromium's emulation, and not on a real phone.
 
 ## The code
 
-In site/src, geometry/ has solids and cones, model/ has the satellite and its rules, and drawing/ turns those into flat shapes. None of them has vars or views. editor.stet and hints.stet hold the state, and views/ has the page.
+It's all in site/src, and the tests of x.stet are beside it in x.tests. The first three folders have no vars or views.
 
-In model/, a *conflict* is a part in a cone in one wing position, and a *blockage* is that through a run of degrees. A *clash* is a collision in one wing position, a *strike* is one through a run of degrees, and a *fault* is any of those. A fault's *phase* is its wing position or its run, and a *finding* gathers the faults that differ only in that. A *sweep* has the wings at every degree, and a *scan* has how far they come into one cone. geometry/plain.tests and model/plain_satellite.tests are the slow versions that the tests compare with, so keep them apart from the real code.
+| Where | What's there |
+|-|-|
+| geometry/ | Solids and cones. |
+| model/ | The satellite and its rules. Start with design.stet, and then faults.stet and conflicts.stet. The limits on numbers are in ranges.stet. |
+| drawing/ | The flat shapes of the sheet, the dial and the model. |
+| state/ | What the page remembers, a file for each thing. The edits are in editor.stet. |
+| views/, app.stet | The page. A field that's typed in has to come from views/field.stet. |
+| commands.stet | The keyboard shortcuts, and the dialog in which Undo works. |
+| helpers/ | The items, designs and steps that the tests share. |
 
-The shortcuts' Listener leaves Ctrl+Z to the browser in fields and dialogs, so commands.stet hears Undo and Redo for itself. For that, a field needs a `data-entered`, and a dialog that allows them a `data-allows-undo`.
+geometry/plain.tests, model/plain_satellite.tests and helpers/plain_notice.tests work out the answers a second way for the tests to compare with, so keep them apart from the real code.
 
-The page uses Stet's look, data_table, zoomable, gestures, undo, icons, tabs, dialog, menus, toasts, tooltips and shortcuts. It leaves these:
+The page uses Stet's look, data_table, zoomable, gestures, undo, icons, tabs, dialog, menus, toasts, tooltips and shortcuts. It leaves these parts:
 
-- extra/panes, since the sheet keeps its proportions, and the panels stack on a phone.
-- extra/zoomable's frame for the model, since a drag there turns it. Its buttons are used.
-- dialog's `confirm`, since the question about replacing a design has three answers. It's an AlertDialog.
-- range_slider for From and To, since its thumbs can't cross to pass through 179° and 0°, and combobox's chips for the keep-outs, since those aren't picked from a list.
-- uploads, since one small file is opened from a menu, with nothing to send and no progress to show.
+- It has no use for extra/panes, since the sheet keeps its proportions, and the panels stack on a phone.
+- The model has extra/zoomable's buttons but not its frame, since a drag there turns it.
+- The question about replacing a design has three answers, so it's an AlertDialog and not dialog's `confirm`.
+- From and To aren't a range_slider, whose thumbs can't cross to pass through 179° and 0°. The keep-outs aren't combobox's chips, since they aren't picked from a list.
+- It has no use for uploads, since one small file is opened from a menu, with nothing to send and no progress to show.
