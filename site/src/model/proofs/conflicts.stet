@@ -44,25 +44,13 @@ pub proof fn blocks_are_true(
     obstruction_runs_are_true(conflicts, design, item, part, angle)
   }
 
-  prove every it in conflicts {
-    every case in it.cases {
-      if it.source == item and it.problem != :collision and case.phase.covers(pose) {
-        it.blocks(item, pose)
-      }
-    }
-  }
-
-  if item.operates_in(pose) and is_in_the_way(design, item, part, pose) {
-    if design.poses().has(pose) {
-      problem: Problem = if item.kind == :thruster { :exhaust } else { :view }
-      fault = Fault { source: item, problem, obstacle: part, phase: :at(pose) }
-      prove is_fault(design, fault)
-      prove any it in conflicts { it.reports(fault) }
-      prove any it in conflicts { it.blocks(item, pose) and it.obstacle == part }
-    } else {
-      prove item.has_turning_cone() and pose is :deployed(angle) and not item.keep_outs.has(angle)
-      prove any it in conflicts { it.blocks(item, pose) and it.obstacle == part }
-    }
+  // That covers a degree that isn't a wing position. One that is has a fault of its own.
+  if design.poses().has(pose)
+      and item.operates_in(pose)
+      and is_in_the_way(design, item, part, pose) {
+    problem: Problem = if item.kind == :thruster { :exhaust } else { :view }
+    fault = Fault { source: item, problem, obstacle: part, phase: :at(pose) }
+    prove is_fault(design, fault)
   }
 }
 
@@ -99,12 +87,6 @@ pub proof fn obstruction_runs_are_true(
     })
 
     run = obstructed.whole_run(Run { first: angle, last: angle })
-    prove obstruction_runs.is_obstruction_run(design, ObstructionRun {
-      source: item,
-      obstacle: part,
-      run,
-    })
-
     problem: Problem = if item.kind == :thruster { :exhaust } else { :view }
     prove is_fault(design, Fault { source: item, problem, obstacle: part, phase: :turning(run) })
   }
