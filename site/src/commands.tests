@@ -1,4 +1,4 @@
-import test_tabs { BrowserTab, css, open_tab, role }
+import test_tabs { css, open_tab, role }
 import ./helpers/readings { keep_outs_of, verdict }
 import ./helpers/steps { enter, open_setup }
 import ./helpers/stored { stored_text }

@@ -1,7 +1,5 @@
 import ../geometry/drawn { Dice }
-import ../geometry/plain {
-  Shape, collision_sliver, cone_sliver, is_right, most_shared, shared_radius,
-}
+import ../geometry/plain { collision_sliver, cone_sliver, is_right, most_shared }
 import ../helpers/designs { random_design }
 import ./plain_satellite { PlainItem, plain_solids }
 import ./sweep { Sweep }

@@ -4,7 +4,6 @@ import ../helpers/designs { conflicts_of, design_of, random_turning_design }
 import ../helpers/items { jet, kept_out, star_camera }
 import ./body { Body, Spot }
 import ./conflicts { depth_text }
-import ./item { Aim }
 import ./plain_satellite { PlainItem, is_plainly_kept_out, plain_solids }
 import ./sweep { Sweep }
 import ./wings { Wings }

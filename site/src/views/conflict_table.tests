@@ -1,4 +1,4 @@
-import test_tabs { BrowserTab, css, open_tab, role }
+import test_tabs { BrowserTab, css, open_tab }
 import ../drawing/camera { Camera }
 import ../drawing/scene { Scene }
 import ../helpers/designs { conflicts_of, design_of }

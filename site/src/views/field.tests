@@ -1,4 +1,4 @@
-import test_tabs { BrowserTab, css, open_tab, role }
+import test_tabs { BrowserTab, css, open_tab }
 import ../helpers/plain_notice { notice_between }
 import ../helpers/readings { said, without_buttons }
 import ../helpers/steps { enter, open_setup, open_turning, refuses_beyond }

@@ -1,5 +1,5 @@
 import json
-import test_tabs { BrowserTab, css, open_tab, role }
+import test_tabs { css, open_tab, role }
 import ../helpers/readings { sheet_target, table_rows, verdict }
 import ../helpers/steps { enter }
 import ../helpers/stored { store_text }

@@ -1,4 +1,4 @@
-import test_tabs { BrowserTab, css, role }
+import test_tabs { role }
 import ../helpers/readings { downloaded, table_rows }
 import ../helpers/steps { keep_out, open_turning }
 

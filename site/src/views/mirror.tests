@@ -1,4 +1,3 @@
-import json
 import test_tabs { BrowserTab, css, open_tab, role }
 import ../helpers/designs { design_of }
 import ../helpers/items { jet }

@@ -1,4 +1,4 @@
-import test_tabs { css, open_tab, role }
+import test_tabs { css, open_tab }
 import ../helpers/readings { shown_pose, verdict }
 import ../helpers/steps { enter, open_setup }
 import ../helpers/stored { stored_design, stored_text }
